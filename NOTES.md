@@ -1,0 +1,15 @@
+# Notes
+
+## Open questions
+- **Are all the chosen stages on the table at once?** We assume so, and give each its own food. A stage that could be photographed alone and then cooked further isn't modeled.
+- **Is a batch to eat cooked as well?** We assume not. The plan makes only what the photographs need, and calls whatever is beyond the recipe's one batch extra.
+- **Should the server keep recipes?** The spec doesn't ask for it, so a recipe lasts as long as its connection. The stylist can take away a script that rebuilds it.
+- **May leftover pieces of whole items be put together?** The spec rounds up only after all needs are combined, so we assume they may. Three portions of 2/3 of a tart take two tarts.
+
+## Rules that must always hold
+1. No food goes missing or comes from nowhere. All that's bought or made is used later, set aside or explicitly discarded, to the exact fraction.
+2. No two things on the table share a portion. What's set aside for a photograph or a spare is never cooked further, or counted for another.
+3. The cook never runs short. The plan gives each step its ingredients in the recipe's proportions, and the stylist every stage and spare that she asked for.
+4. Whole items are rounded up once, after all the needs for them are added together. Nobody buys an egg or bakes a tart too many.
+5. The server never guesses. Food that's unused or used twice stops the dialogue until the stylist says what to do.
+6. A line that's refused changes nothing, and nobody's recipe affects anyone else's.
