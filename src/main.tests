@@ -1,0 +1,66 @@
+// These tests run the real main on a simulated network and clock.
+import server/scenarios { checkpoint, send_sigterm, wait, write_bytes }
+
+with scenarios
+
+fn with_server(scenario: fn()) {
+  scenarios.run(main, settings: ["--listen", "127.0.0.1:8090"], scenario)
+}
+
+// Sends text on the named connection, which stays open, and returns what arrives within a second.
+fn send(connection: Str, text: Str) -> Text {
+  write_bytes(connection, text, 1s).bytes().utf8_lossy()
+}
+
+fn connect(connection: Str) {
+  expect send(connection, "") == "OK Recipe to Photo Prep. Enter a recipe, or ask for HELP.\n"
+}
+
+test "blank lines and comments get no reply, and QUIT closes the connection" {
+  with_server(() => {
+    connect("ann")
+    answer = write_bytes("ann", "\r\n  # a note\n quit \r\nHELP\n", 1s)
+    expect answer.bytes() == "BYE Happy shooting.\n"
+    expect answer.is_closed()
+  })
+}
+
+test "the dialogue goes on after a bad line" {
+  with_server(() => {
+    connect("ann")
+    expect send("ann", "BAKE\n") == "ERR I don't understand that. HELP lists the commands.\n"
+    expect send("ann", "x".repeat(2_001) + "\n") == "ERR A line can have at most 2000 bytes.\n"
+    expect send("ann", "HELP \u{1b}[2J\n") == "ERR That line has a control character in it.\n"
+    expect write_bytes("ann", [0xff, '\n'], 1s).bytes() == "ERR That line isn't UTF-8 text.\n"
+    expect send("ann", "QUIT\n") == "BYE Happy shooting.\n"
+  })
+}
+
+test "a browser's request is hung up on" {
+  with_server(() => {
+    connect("browser")
+    answer = write_bytes("browser", "POST / HTTP/1.1\r\n\r\nHELP\n", 1s)
+    expect answer.bytes().is_empty() and answer.is_closed()
+  })
+}
+
+test "a stylist can be away for almost two hours" {
+  with_server(() => {
+    connect("ann")
+    wait(119m)
+    expect send("ann", "") == ""
+    wait(1m)
+    expect send("ann", "") == "BYE You've been away too long.\n"
+  })
+}
+
+test "a shutdown doesn't wait for an idle client" {
+  with_server(() => {
+    connect("ann")
+    since = checkpoint()
+    send_sigterm()
+    expect since.exit_codes() == [0]
+    expect checkpoint().at - since.at < 3_000
+    expect send("ann", "") == "BYE The server is shutting down.\n"
+  })
+}

@@ -1,0 +1,24 @@
+// One stylist's dialogue. It takes lines and gives replies, and never touches the network.
+import ./command { Command }
+import ./reply { Reply }
+
+pub type Session {}
+
+pub fn Session.new() -> Session { Session {} }
+
+// Returns none for a blank line or a comment.
+pub fn Session.respond(edit self, bytes: [u8]) -> Reply? {
+  {
+    line = try command.tidy(bytes)
+    @run(command.parse(line))
+  } catch refusal {
+    reply.error(refusal.reason)
+  }
+}
+
+fn Session.run(edit self, request: Command) -> Reply {
+  match request {
+    :help => reply.ok("Commands and names can be in any case.", command.help)
+    :quit => reply.goodbye("Happy shooting.")
+  }
+}

@@ -1,0 +1,46 @@
+// Handles one connection. Each has a session of its own, and they share nothing.
+import net
+import tasks
+import server/listener
+import ./reply
+import ./session { Session }
+
+const max_line_size = 2_000
+
+pub const options: listener.Options = listener.Options {
+  idle_timeout: 2h,  // A person is typing, and may be called away to the kitchen.
+  request_read_timeout: 5m,
+  shutdown_timeout: 4s,
+  limits: tasks.Limits { cpu: :per_slice(10s), memory: 16 << 20 },
+  memory_per_connection: 256 << 10,
+}
+
+pub fn handle_connection(edit connection: listener.Connection) {
+  var session = Session()
+  connection.send(reply.ok("Recipe to Photo Prep. Enter a recipe, or ask for HELP.").lines())
+  loop {
+    connection.mark_idle()  // A shutdown doesn't wait for a connection that is between requests.
+    line = connection.read_line(max_line_size) catch :too_long {
+      connection.skip_line()
+      connection.send(reply.error("A line can have at most {max_line_size} bytes.").lines())
+      continue
+    }
+
+    // A bad line leaves the connection open, since a typo shouldn't cost the stylist her recipe.
+    // A client that speaks another protocol can reach only its own session.
+    answer = session.respond(line) else continue
+    connection.send(answer.lines())
+    if answer.status is :goodbye { return }
+  }
+}
+
+pub fn send_goodbye(socket: net.Conn, reason: listener.EndReason) {
+  why = match reason {
+    :full => "The server is full. Try again later."
+    :idle => "You've been away too long."
+    :draining => "The server is shutting down."
+    :too_long | :stopped(_) | :closed | :aborted => return
+  }
+
+  _ = Net.write(socket, reply.goodbye(why).lines())
+}
