@@ -1,0 +1,145 @@
+// Exact quantities, so that three thirds of a dough are all of it. Nothing here rounds unless it's
+// asked to, and a result that doesn't fit is refused.
+import ./reply { refusal, Refusal }
+
+type Natural = Int where it >= 0
+type Positive = Int where it >= 1
+
+// A fraction that's 0 or more. It's kept in lowest terms.
+pub type Fraction { pub readonly top: Natural, pub readonly bottom: Positive }
+
+pub const zero: Fraction = whole(0)
+pub const one: Fraction = whole(1)
+
+pub fn whole(count: Int) -> Fraction {
+  require count >= 0
+
+  Fraction { top: count, bottom: 1 }
+}
+
+pub fn ratio(top: Int, bottom: Int) -> Fraction {
+  require top >= 0, bottom >= 1
+  claim result.top * bottom == top * result.bottom
+
+  common = top.gcd(bottom)
+  Fraction { top: top / common, bottom: bottom / common }
+}
+
+// ## What the claims mean by arithmetic
+// These multiply out the denominators, so they use only whole numbers.
+
+pub spec fn same(a: Fraction, b: Fraction) -> Bool { a.top * b.bottom == b.top * a.bottom }
+
+pub spec fn at_most(a: Fraction, b: Fraction) -> Bool { a.top * b.bottom <= b.top * a.bottom }
+
+pub spec fn is_sum(sum: Fraction, a: Fraction, b: Fraction) -> Bool {
+  sum.top * (a.bottom * b.bottom) == (a.top * b.bottom + b.top * a.bottom) * sum.bottom
+}
+
+pub spec fn is_product(product: Fraction, a: Fraction, b: Fraction) -> Bool {
+  product.top * (a.bottom * b.bottom) == (a.top * b.top) * product.bottom
+}
+
+// ## Arithmetic
+
+pub fn Fraction.is_zero(self) -> Bool { @top == 0 }
+
+pub fn Fraction.is_whole(self) -> Bool { @top % @bottom == 0 }
+
+pub fn Fraction.exceeds(self, other: Fraction) -> Bool {
+  claim result == not at_most(self, other)
+
+  i128(@top) * other.bottom > i128(other.top) * @bottom
+}
+
+pub fn Fraction.plus(self, other: Fraction) -> Fraction {
+  claim if succeeds { is_sum(result, self, other) }
+
+  reduce(i128(@top) * other.bottom + i128(other.top) * @bottom, i128(@bottom) * other.bottom)
+}
+
+pub fn Fraction.minus(self, other: Fraction) -> Fraction {
+  require not other.exceeds(self)
+  claim if succeeds { is_sum(self, result, other) }
+
+  reduce(i128(@top) * other.bottom - i128(other.top) * @bottom, i128(@bottom) * other.bottom)
+}
+
+pub fn Fraction.times(self, other: Fraction) -> Fraction {
+  claim if succeeds { is_product(result, self, other) }
+
+  reduce(i128(@top) * other.top, i128(@bottom) * other.bottom)
+}
+
+pub fn Fraction.divided_by(self, other: Fraction) -> Fraction {
+  require not other.is_zero()
+  claim if succeeds { is_product(self, result, other) }
+
+  reduce(i128(@top) * other.bottom, i128(@bottom) * other.top)
+}
+
+pub fn Fraction.rounded_up(self) -> Fraction {
+  // It's the first whole number that's enough.
+  claim result.bottom == 1
+  claim (result.top - 1) * @bottom < @top <= result.top * @bottom
+
+  whole(@top.ceil_div(@bottom))
+}
+
+fn reduce(top: i128, bottom: i128) -> Fraction {
+  require top >= 0, bottom >= 1
+  claim if succeeds { result.top * bottom == top * result.bottom }
+
+  common = common_divisor(top, bottom)
+  Fraction {
+    top: Int.of(top / common) else fail too_many_digits(),
+    bottom: Int.of(bottom / common) else fail too_many_digits(),
+  }
+}
+
+// Euclid's algorithm, since an i128 has no `gcd`.
+fn common_divisor(a: i128, b: i128) -> i128 {
+  require a >= 0, b >= 0, a > 0 or b > 0
+  decreases b
+  claim result >= 1 and a % result == 0 and b % result == 0
+
+  if b == 0 { a } else { common_divisor(b, a % b) }
+}
+
+fn too_many_digits() -> Refusal {
+  refusal("Keeping that exact would take a number of over 18 digits. Try rounder amounts.")
+}
+
+// ## Text
+
+// Reads "3", "1.5", "3/4" or "1 1/2". Returns none for anything else.
+pub fn parse(text: Str) -> Fraction? {
+  if text.cut(' ') is (first, some(second)) {
+    part = try parse_ratio(second)
+    return if one.exceeds(part) { whole(try parse_natural(first)).plus(part) } else { none }
+  }
+
+  if text.cut('.') is (units, some(places)) {
+    _ = try parse_natural(places)
+    return ratio(try parse_natural(units + places), try 10.checked_pow(places.size))
+  }
+
+  if text.has('/') { parse_ratio(text) } else { whole(try parse_natural(text)) }
+}
+
+fn parse_ratio(text: Str) -> Fraction? {
+  (top, bottom) = text.cut('/')
+  ratio(try parse_natural(top), try Positive.of(try parse_natural(try bottom)))
+}
+
+fn parse_natural(text: Str) -> Natural? { Natural.of(try Int.of(try text.to_u64())) }
+
+// Writes it as a cook would, as in "1 1/2".
+pub Fraction is Shown {
+  fn text(self) -> Text {
+    units = @top / @bottom
+    rest = @top % @bottom
+    if rest == 0 { return "{units}" }
+    if units == 0 { "{rest}/{@bottom}" } else { "{units} {rest}/{@bottom}" }
+  }
+}
