@@ -1,0 +1,18 @@
+import ./fraction { one, ratio, whole }
+
+expect Quantity { amount: ratio(1, 4), unit: :kilogram }.amount_in(:gram) == whole(250)
+expect Quantity { amount: whole(4), unit: :ounce }.amount_in(:pound) == ratio(1, 4)
+expect Quantity { amount: whole(250), unit: :milliliter }.amount_in(:liter) == ratio(1, 4)
+expect Quantity { amount: one, unit: :cup }.amount_in(:tablespoon) == whole(16)
+expect Quantity { amount: one, unit: :teaspoon }.amount_in(:tablespoon) == ratio(1, 3)
+expect Quantity { amount: one, unit: :cup }.amount_in(:gram) is none
+
+expect unit_named(each("l", "liter", "litres")) == :liter
+expect unit_named(each("lb", "lbs", "pounds")) == :pound
+expect unit_named("pinches") == :pinch
+expect unit_named(each("", "s", "item", "eggs")) is none
+
+expect Unit.batch.show_of(ratio(1, 2), "dough") == "1/2 batch of dough"
+expect Unit.cup.show(ratio(3, 2)) == "1 1/2 cups"
+expect Unit.item.show_of(whole(3), "egg") == "3 x egg"
+expect Unit.gram.show(ratio(1000, 37)) == "27 1/37 g (about 27.03)"
