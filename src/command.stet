@@ -1,9 +1,21 @@
 // Parses a line of the dialogue.
+import ./measure { Quantity }
+import ./mention
 import ./reply { refusal }
 
-pub type Command = help | quit
+// A command that changes the recipe or the shots.
+pub type Change = | ingredient(name: Text, quantity: Quantity)
 
-pub const help: List<Text> = ["HELP, QUIT"]
+pub type Command = change(Change) | trace | help | quit
+
+pub const help: List<Text> = [
+  "To enter a recipe:",
+  "  INGREDIENT 250 g flour   list something to buy; with no unit, it's a whole item",
+  "  Units are g, kg, oz, lb, ml, l, tsp, tbsp, cup and pinch.",
+  "At any time:",
+  "  TRACE                    show where each food goes",
+  "  HELP, QUIT",
+]
 
 // Returns the line with single spaces between its words, or none for a blank line or a comment.
 pub fn tidy(bytes: [u8]) -> Text? {
@@ -27,8 +39,19 @@ pub fn tidy(bytes: [u8]) -> Text? {
 pub fn parse(line: Str) -> Command {
   (verb, rest) = line.cut(' ')
   match (verb.upper_ascii()[..], rest) {
+    ("INGREDIENT", _) => :change(parse_ingredient(rest else ""))
+    ("TRACE", none) => :trace
     ("HELP", _) => :help
     ("QUIT", none) => :quit
     else => fail refusal("I don't understand that. HELP lists the commands.")
   }
+}
+
+fn parse_ingredient(text: Str) -> Change {
+  food = mention.parse(text)
+  if food.amount is :exactly(quantity) and quantity.unit is not :batch {
+    return :ingredient(food.name, quantity)
+  }
+
+  fail refusal("Say how much to buy, as in 250 g flour, 3 eggs or 1 pinch of salt.")
 }

@@ -1,8 +1,9 @@
 // One stylist's dialogue. It takes lines and gives replies, and never touches the network.
-import ./command { Command }
+import ./command { Change, Command }
+import ./dialogue { Dialogue }
 import ./reply { Reply }
 
-pub type Session {}
+pub type Session { dialogue: Dialogue = Dialogue() }
 
 pub fn Session.new() -> Session { Session {} }
 
@@ -18,7 +19,16 @@ pub fn Session.respond(edit self, bytes: [u8]) -> Reply? {
 
 fn Session.run(edit self, request: Command) -> Reply {
   match request {
+    :change(change) => @change(change)
+    :trace => @dialogue.trace()
     :help => reply.ok("Commands and names can be in any case.", command.help)
     :quit => reply.goodbye("Happy shooting.")
   }
+}
+
+fn Session.change(edit self, change: Change) -> Reply {
+  var draft = copy @dialogue
+  answer = draft.apply(change)
+  @dialogue = draft
+  answer
 }
