@@ -1,10 +1,16 @@
 // Parses a line of the dialogue.
+import ./fraction
 import ./measure { Quantity }
-import ./mention
+import ./mention { Mention }
+import ./recipe { NewFood }
 import ./reply { refusal }
 
+const max_inputs = 30
+
 // A command that changes the recipe or the shots.
-pub type Change = | ingredient(name: Text, quantity: Quantity)
+pub type Change =
+  | ingredient(NewFood)
+  | step(action: Text, inputs: List<Mention>, outputs: List<NewFood>)
 
 pub type Command = change(Change) | trace | help | quit
 
@@ -12,6 +18,9 @@ pub const help: List<Text> = [
   "To enter a recipe:",
   "  INGREDIENT 250 g flour   list something to buy; with no unit, it's a whole item",
   "  Units are g, kg, oz, lb, ml, l, tsp, tbsp, cup and pinch.",
+  "  STEP Whisk: 2 eggs, 100 g sugar, 1/3 of cream, rest of milk, vanilla -> filling",
+  "    A name by itself takes all of that food. After the arrow comes what the step makes:",
+  "    a mixture (filling, or 600 g filling), or whole items (1 tart, or 3 yolks, 3 whites).",
   "At any time:",
   "  TRACE                    show where each food goes",
   "  HELP, QUIT",
@@ -40,6 +49,7 @@ pub fn parse(line: Str) -> Command {
   (verb, rest) = line.cut(' ')
   match (verb.upper_ascii()[..], rest) {
     ("INGREDIENT", _) => :change(parse_ingredient(rest else ""))
+    ("STEP", _) => :change(parse_step(rest else ""))
     ("TRACE", none) => :trace
     ("HELP", _) => :help
     ("QUIT", none) => :quit
@@ -50,8 +60,35 @@ pub fn parse(line: Str) -> Command {
 fn parse_ingredient(text: Str) -> Change {
   food = mention.parse(text)
   if food.amount is :exactly(quantity) and quantity.unit is not :batch {
-    return :ingredient(food.name, quantity)
+    return :ingredient(NewFood { name: food.name, quantity })
   }
 
   fail refusal("Say how much to buy, as in 250 g flour, 3 eggs or 1 pinch of salt.")
+}
+
+fn parse_step(text: Str) -> Change {
+  (before_arrow, after_arrow) = text.cut_text("->")
+  (action, after_colon) = before_arrow.cut_last(':')
+  if after_colon is some(taken) and after_arrow is some(made) and not action.is_blank() {
+    inputs = taken.split(',').map(part => mention.parse(part))
+    if inputs.size > max_inputs { fail refusal("A step can take at most {max_inputs} foods.") }
+    return :step(action.trim(), inputs, made.split(',').map(part => parse_output(part)))
+  }
+
+  fail refusal("Write a step like this: STEP Rub in: flour, 125 g butter -> dough")
+}
+
+fn parse_output(text: Str) -> NewFood {
+  Mention { amount, name } = mention.parse(text)
+  quantity = match amount {
+    :unstated => Quantity { amount: fraction.one, unit: :batch }
+    :exactly(stated)
+      if stated.unit is not :batch and (stated.unit is not :item or stated.amount.is_whole()) =>
+        stated
+    else => fail refusal(
+      "A step makes a mixture, as in dough or 500 g dough, or whole items, as in 1 tart."
+    )
+  }
+
+  NewFood { name, quantity }
 }

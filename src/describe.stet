@@ -22,4 +22,35 @@ pub fn portions(food: Food) -> Text {
 
 pub fn balance(food: Food) -> Text { "{food.show(food.stock.total)}: {portions(food)}" }
 
-pub fn trace(recipe: Recipe) -> List<Text> { recipe.foods.map(food => balance(food)) }
+// Lists what goes into a step.
+pub fn inputs(foods: [Food], step: Size) -> Text {
+  var parts = List<Text>()
+  for food in foods {
+    amount = food.stock.given(:step(step))
+    if not amount.is_zero() { parts.push(food.show(amount)) }
+  }
+
+  parts.join(", ")
+}
+
+// Lists what comes out of a step.
+pub fn outputs(foods: [Food], step: Size) -> Text {
+  foods.filter(food => food.source == step).map(food => food.show(food.stock.total)).join(", ")
+}
+
+pub fn step(recipe: Recipe, at: Size) -> Text {
+  "Step {at + 1}. {recipe.steps[at]}: {inputs(recipe.foods, at)} -> {outputs(recipe.foods, at)}"
+}
+
+// Lists the ingredients, and then each step with what it makes.
+pub fn trace(recipe: Recipe) -> List<Text> {
+  var lines = recipe.foods.filter(food => food.source is none).map(food => balance(food))
+  for at in 0..recipe.steps.size {
+    lines.push(step(recipe, at))
+    for food in recipe.foods {
+      if food.source == at { lines.push("  {balance(food)}") }
+    }
+  }
+
+  lines
+}

@@ -1,8 +1,8 @@
 // Where the dialogue stands, and how each command moves it on.
 import ./command { Change }
 import ./describe
-import ./recipe { Recipe }
-import ./reply { Reply }
+import ./recipe { Need, Recipe }
+import ./reply { refusal, Reply }
 
 pub type Dialogue { pub readonly recipe: Recipe = Recipe() }
 
@@ -11,11 +11,26 @@ pub fn Dialogue.new() -> Dialogue { Dialogue {} }
 // If this fails, discard the dialogue, since it may be partly changed.
 pub fn Dialogue.apply(edit self, change: Change) -> Reply {
   match change {
-    :ingredient(name, quantity) => {
-      @recipe.add_ingredient(name, quantity)
-      reply.ok("Listed {quantity.unit.show_of(quantity.amount, name)}.")
+    :ingredient(food) => {
+      @recipe.add_ingredient(food)
+      reply.ok("Listed {food.quantity.unit.show_of(food.quantity.amount, food.name)}.")
+    }
+    :step(action, inputs, outputs) => {
+      needs = @recipe.needs(inputs)
+      @recipe.add_step(action, outputs)
+      @supply_step(needs)
     }
   }
+}
+
+fn Dialogue.supply_step(edit self, needs: [Need]) -> Reply {
+  for need in needs {
+    if not @recipe.supply(need) {
+      fail refusal("There isn't enough {@recipe.foods[need.food].name}.")
+    }
+  }
+
+  reply.ok(describe.step(@recipe, @recipe.steps.size - 1))
 }
 
 pub fn Dialogue.trace(self) -> Reply {

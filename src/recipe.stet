@@ -1,14 +1,20 @@
 // A recipe is its foods, each with a stock that says where it goes, and the steps between them.
 import ./fraction { Fraction }
 import ./measure { Quantity, Unit }
-import ./mention
+import ./mention { Amount, Mention }
 import ./reply { refusal }
 import ./stock { Stock }
 
 const max_foods = 300
+const max_steps = 100
+
+pub data NewFood { name: Text, quantity: Quantity }
 
 // An ingredient has no source. Any other food has the step that makes it.
 pub data Food { name: Text, unit: Unit, source: Size?, stock: Stock }
+
+// An amount of one of a recipe's foods, in that food's unit.
+pub data Need { food: Size, amount: Fraction }
 
 // Foods and steps are named by their positions, which never change.
 pub type Recipe { pub readonly foods: List<Food> = [], pub readonly steps: List<Text> = [] }
@@ -17,16 +23,77 @@ pub fn Recipe.new() -> Recipe { Recipe {} }
 
 pub fn Food.show(self, amount: Fraction) -> Text { @unit.show_of(amount, @name) }
 
+// Works out what an amount comes to in this food's unit. An unstated amount is all of it.
+pub fn Food.measure(self, amount: Amount) -> Fraction {
+  match amount {
+    :unstated => @stock.total
+    :rest => {
+      if @stock.left.is_zero() {
+        fail refusal("There's no {@name} left, so say how much you want.")
+      }
+
+      @stock.left
+    }
+    :share(share) => @stock.total.times(share)
+    :exactly(quantity) => {
+      // "1/2 filling" is half a batch, if the filling has no other unit.
+      if quantity.unit is :batch or (quantity.unit is :item and @unit is :batch) {
+        return @stock.total.times(quantity.amount)
+      }
+
+      quantity.amount_in(@unit) else fail refusal(
+        "The recipe has {@show(@stock.total)}. Measure it that way, or as a share such as 1/2 of {@name}."
+      )
+    }
+  }
+}
+
+// ## Reading
+
 fn Recipe.lookup(self, name: Str) -> Size? {
   @foods.find_where(food => food.name == name)
     else @foods.find_where(food => mention.differ_by_plural(food.name, name))
 }
 
-pub fn Recipe.add_ingredient(edit self, name: Str, quantity: Quantity) {
-  @add_food(name, quantity, none)
+pub fn Recipe.find(self, name: Str) -> Size {
+  @lookup(name) else fail refusal("There's no food called {name}. TRACE lists them.")
 }
 
-fn Recipe.add_food(edit self, name: Str, quantity: Quantity, source: Size?) {
+// Works out what a step's inputs come to.
+pub fn Recipe.needs(self, inputs: [Mention]) -> List<Need> {
+  var needs = List<Need>()
+  for input in inputs {
+    food = @find(input.name)
+    if needs.any(need => need.food == food) {
+      fail refusal("This step lists {@foods[food].name} twice. Give one amount for it.")
+    }
+
+    needs.push(Need { food, amount: @foods[food].measure(input.amount) })
+  }
+
+  needs
+}
+
+// ## Changing
+
+pub fn Recipe.add_ingredient(edit self, food: NewFood) { @add_food(food, none) }
+
+// Adds a step that has no inputs yet.
+pub fn Recipe.add_step(edit self, action: Str, outputs: [NewFood]) {
+  if @steps.size >= max_steps { fail refusal("A recipe can have at most {max_steps} steps.") }
+  @steps.push(action)
+  for output in outputs { @add_food(output, @steps.size - 1) }
+}
+
+// Gives the latest step an input, or returns false if there isn't that much left.
+pub fn Recipe.supply(edit self, need: Need) -> Bool {
+  if not @foods[need.food].stock.can_give(need.amount) { return false }
+  @foods[need.food].stock.give(:step(@steps.size - 1), need.amount)
+  true
+}
+
+fn Recipe.add_food(edit self, food: NewFood, source: Size?) {
+  NewFood { name, quantity } = food
   if @lookup(name) is some(other) {
     fail refusal("There's already a food called {@foods[other].name}. Give this one another name.")
   }

@@ -44,3 +44,58 @@ test "an ingredient needs an amount and a name of its own" {
     "There's already a food called eggs. Give this one another name.",
   )
 }
+
+// ## Steps
+
+const pantry = """
+  INGREDIENT 1 kg flour
+  INGREDIENT 200 g butter
+  INGREDIENT 3 eggs
+  """
+
+test "each mixture is followed through the steps" {
+  var session = after(pantry)
+  expect session.say("STEP Separate: eggs -> 3 yolks, 3 whites")
+    == "OK Step 1. Separate: 3 x eggs -> 3 x yolks, 3 x whites"
+  expect session.say("STEP Rub in: 250 g flour, 3/4 of butter, 1 yolk -> dough")
+    == "OK Step 2. Rub in: 1/4 kg flour, 150 g butter, 1 x yolks -> 1 batch of dough"
+  _ = session.say("STEP Line: trim the edge: 2/3 dough, rest of butter -> 1 shell")
+  expect session.say("TRACE") == """
+      1 kg flour: 1/4 kg to step 2, 3/4 kg unused
+      200 g butter: 150 g to step 2, 50 g to step 3
+      3 x eggs: 3 to step 1
+      Step 1. Separate: 3 x eggs -> 3 x yolks, 3 x whites
+        3 x yolks: 1 to step 2, 2 unused
+        3 x whites: 3 unused
+      Step 2. Rub in: 1/4 kg flour, 150 g butter, 1 x yolks -> 1 batch of dough
+        1 batch of dough: 2/3 batch to step 3, 1/3 batch unused
+      Step 3. Line: trim the edge: 50 g butter, 2/3 batch of dough -> 1 x shell
+        1 x shell: 1 unused
+    OK 7 foods in 3 steps.
+    """
+}
+
+test "a step that can't be followed is refused whole" {
+  session = after("{pantry}\nSTEP Melt: butter -> ghee")
+  (line, reason) = each(
+    ("Mix flour -> dough", "Write a step like this: STEP Rub in: flour, 125 g butter -> dough"),
+    ("Mix: flour, sugar -> dough", "There's no food called sugar. TRACE lists them."),
+    ("Mix: flour, dough -> dough", "There's no food called dough. TRACE lists them."),
+    (
+      "Mix: flour -> dough, ghee",
+      "There's already a food called ghee. Give this one another name.",
+    ),
+    ("Mix: 1 egg, 2 eggs -> dough", "This step lists eggs twice. Give one amount for it."),
+    ("Mix: rest of butter -> dough", "There's no butter left, so say how much you want."),
+    ("Mix: flour ->", "A food's name is missing."),
+    (
+      "Mix: 1 cup flour -> dough",
+      "The recipe has 1 kg flour. Measure it that way, or as a share such as 1/2 of flour.",
+    ),
+    (
+      "Mix: flour -> 1/2 loaf",
+      "A step makes a mixture, as in dough or 500 g dough, or whole items, as in 1 tart.",
+    ),
+  )
+  expect_refusal(session, "STEP {line}", reason)
+}
