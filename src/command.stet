@@ -12,7 +12,7 @@ pub type Change =
   | ingredient(NewFood)
   | step(action: Text, inputs: List<Mention>, outputs: List<NewFood>)
 
-pub type Command = change(Change) | trace | help | quit
+pub type Command = change(Change) | undo | trace | script | help | quit
 
 pub const help: List<Text> = [
   "To enter a recipe:",
@@ -23,6 +23,8 @@ pub const help: List<Text> = [
   "    a mixture (filling, or 600 g filling), or whole items (1 tart, or 3 yolks, 3 whites).",
   "At any time:",
   "  TRACE                    show where each food goes",
+  "  UNDO                     take back the last command",
+  "  SCRIPT                   list the lines that rebuild your work, which isn't saved here",
   "  HELP, QUIT",
 ]
 
@@ -50,6 +52,8 @@ pub fn parse(line: Str) -> Command {
   match (verb.upper_ascii()[..], rest) {
     ("INGREDIENT", _) => :change(parse_ingredient(rest else ""))
     ("STEP", _) => :change(parse_step(rest else ""))
+    ("UNDO", none) => :undo
+    ("SCRIPT", none) => :script
     ("TRACE", none) => :trace
     ("HELP", _) => :help
     ("QUIT", none) => :quit

@@ -44,23 +44,25 @@ test "a browser's request is hung up on" {
   })
 }
 
-test "a stylist can be away for almost two hours" {
+test "a stylist can be away for almost two hours, and then gets her script" {
   with_server(() => {
     connect("ann")
+    _ = send("ann", "INGREDIENT 3 eggs\n")
     wait(119m)
     expect send("ann", "") == ""
     wait(1m)
-    expect send("ann", "") == "BYE You've been away too long.\n"
+    expect send("ann", "") == "  INGREDIENT 3 eggs\nBYE You've been away too long.\n"
   })
 }
 
-test "a shutdown doesn't wait for an idle client" {
+test "a shutdown doesn't wait for an idle client, and hands over her script" {
   with_server(() => {
     connect("ann")
+    _ = send("ann", "INGREDIENT 3 eggs\n")
     since = checkpoint()
     send_sigterm()
     expect since.exit_codes() == [0]
     expect checkpoint().at - since.at < 3_000
-    expect send("ann", "") == "BYE The server is shutting down.\n"
+    expect send("ann", "") == "  INGREDIENT 3 eggs\nBYE The server is shutting down.\n"
   })
 }

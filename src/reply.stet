@@ -22,8 +22,8 @@ pub fn error(take summary: Text) -> Reply { Reply { status: :error, summary } }
 
 pub fn goodbye(take summary: Text) -> Reply { Reply { status: :goodbye, summary } }
 
-pub fn Reply.lines(self) -> Text {
-  @details.map(line => "  {line}\n").join("") + "{@status.word} {@summary}\n"
-}
+pub fn indent(details: [Text]) -> Text { details.map(line => "  {line}\n").join("") }
+
+pub fn Reply.lines(self) -> Text { indent(@details) + "{@status.word} {@summary}\n" }
 
 expect ok("Two things.", ["one", "two"]).lines() == "  one\n  two\nOK Two things.\n"

@@ -99,3 +99,33 @@ test "a step that can't be followed is refused whole" {
   )
   expect_refusal(session, "STEP {line}", reason)
 }
+
+// ## History
+
+test "UNDO takes back the latest commands, one at a time" {
+  var session = after("{pantry}\nSTEP Melt: butter -> ghee\nTRACE")
+  expect session.say("UNDO") == "OK Took back: STEP Melt: butter -> ghee"
+  expect session == after(pantry)
+
+  for _ in 0..3 { _ = session.say("UNDO") }
+
+  expect session == Session()
+  expect_refusal(session, "UNDO", "There's nothing more to undo.")
+}
+
+test "UNDO goes back twenty commands" {
+  var session = after(List.filled_by(25, i => "INGREDIENT 1 g spice {i}").join("\n"))
+  for _ in 0..20 { expect session.say("UNDO").starts_with("OK") }
+
+  expect_refusal(session, "UNDO", "There's nothing more to undo.")
+  expect session.dialogue.recipe.foods.size == 5
+}
+
+test "SCRIPT has just the lines that still count" {
+  var session = after("INGREDIENT  3 eggs\nINGREDIENT 1 lemon\nUNDO\nTRACE")
+  _ = session.say("INGREDIENT salt")
+  expect session.say("SCRIPT") == """
+      INGREDIENT 3 eggs
+    OK Send these lines on a new connection to pick up from here.
+    """
+}

@@ -20,10 +20,21 @@ pub fn handle_connection(edit connection: listener.Connection) {
   connection.send(reply.ok("Recipe to Photo Prep. Enter a recipe, or ask for HELP.").lines())
   loop {
     connection.mark_idle()  // A shutdown doesn't wait for a connection that is between requests.
-    line = connection.read_line(max_line_size) catch :too_long {
-      connection.skip_line()
-      connection.send(reply.error("A line can have at most {max_line_size} bytes.").lines())
-      continue
+    line = connection.read_line(max_line_size) catch reason {
+      if reason is :too_long {
+        connection.skip_line()
+        connection.send(reply.error("A line can have at most {max_line_size} bytes.").lines())
+        continue
+      }
+
+      // Her work is about to be dropped, so she gets its script ahead of the goodbye.
+      if reason is :idle | :draining {
+        connection.send(reply.indent(session.script_lines()))
+        connection.flush()
+        connection.mark_idle()
+      }
+
+      fail reason
     }
 
     // A bad line leaves the connection open, since a typo shouldn't cost the stylist her recipe.
