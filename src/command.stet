@@ -1,5 +1,5 @@
 // Parses a line of the dialogue.
-import ./fraction
+import ./fraction { Fraction }
 import ./measure { Quantity }
 import ./mention { Mention }
 import ./recipe { NewFood }
@@ -7,10 +7,14 @@ import ./reply { refusal }
 
 const max_inputs = 30
 
+// An answer to one of the server's questions.
+pub type Answer = use_rest | split(share: Fraction)
+
 // A command that changes the recipe or the shots.
 pub type Change =
   | ingredient(NewFood)
   | step(action: Text, inputs: List<Mention>, outputs: List<NewFood>)
+  | answer(Answer)
 
 pub type Command = change(Change) | undo | trace | script | help | quit
 
@@ -23,7 +27,7 @@ pub const help: List<Text> = [
   "    a mixture (filling, or 600 g filling), or whole items (1 tart, or 3 yolks, 3 whites).",
   "At any time:",
   "  TRACE                    show where each food goes",
-  "  UNDO                     take back the last command",
+  "  UNDO                     take back the last command, with its questions",
   "  SCRIPT                   list the lines that rebuild your work, which isn't saved here",
   "  HELP, QUIT",
 ]
@@ -52,6 +56,8 @@ pub fn parse(line: Str) -> Command {
   match (verb.upper_ascii()[..], rest) {
     ("INGREDIENT", _) => :change(parse_ingredient(rest else ""))
     ("STEP", _) => :change(parse_step(rest else ""))
+    ("REST", none) => :change(:answer(:use_rest))
+    ("SPLIT", _) => :change(:answer(:split(parse_share(rest else ""))))
     ("UNDO", none) => :undo
     ("SCRIPT", none) => :script
     ("TRACE", none) => :trace
@@ -95,4 +101,12 @@ fn parse_output(text: Str) -> NewFood {
   }
 
   NewFood { name, quantity }
+}
+
+fn parse_share(text: Str) -> Fraction {
+  if fraction.parse(text) is some(share) and not share.is_zero() and fraction.one.exceeds(share) {
+    return share
+  }
+
+  fail refusal("Give this step's share, between 0 and 1, as in SPLIT 1/2.")
 }

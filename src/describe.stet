@@ -54,3 +54,13 @@ pub fn trace(recipe: Recipe) -> List<Text> {
 
   lines
 }
+
+// Lists the foods whose stocks differ between two versions of a recipe.
+pub fn changes(before: Recipe, after: Recipe) -> List<Text> {
+  var lines = List<Text>()
+  for at, food in after.foods {
+    if food != before.foods[at] { lines.push("Now {balance(food)}") }
+  }
+
+  lines
+}

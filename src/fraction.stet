@@ -103,6 +103,7 @@ fn common_divisor(a: i128, b: i128) -> i128 {
   decreases b
   claim result >= 1 and a % result == 0 and b % result == 0
 
+  // allow(deep-input): b at least halves in every two calls, so there are at most 256.
   if b == 0 { a } else { common_divisor(b, a % b) }
 }
 

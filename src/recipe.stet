@@ -92,6 +92,18 @@ pub fn Recipe.supply(edit self, need: Need) -> Bool {
   true
 }
 
+// Cuts back the earlier uses of a food, all in the same proportion, until `need` is left.
+pub fn Recipe.make_room(edit self, need: Need) {
+  before = @foods[need.food].stock
+  if before.can_give(need.amount) { return }
+
+  factor = before.total.minus(need.amount).divided_by(before.total.minus(before.left))
+  var stock = Stock(before.total)
+  for portion in before.portions { stock.give(portion.to, portion.amount.times(factor)) }
+
+  @foods[need.food].stock = stock
+}
+
 fn Recipe.add_food(edit self, food: NewFood, source: Size?) {
   NewFood { name, quantity } = food
   if @lookup(name) is some(other) {

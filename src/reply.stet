@@ -18,6 +18,10 @@ pub fn ok(take summary: Text, take details: List<Text> = []) -> Reply {
   Reply { status: :ok, summary, details }
 }
 
+pub fn question(take summary: Text, take choices: List<Text>) -> Reply {
+  Reply { status: :question, summary, details: choices }
+}
+
 pub fn error(take summary: Text) -> Reply { Reply { status: :error, summary } }
 
 pub fn goodbye(take summary: Text) -> Reply { Reply { status: :goodbye, summary } }

@@ -48,8 +48,13 @@ fn Session.change(edit self, change: Change, line: Str) -> Reply {
   var draft = copy @dialogue
   answer = draft.apply(change)
   before = replace(edit @dialogue, draft)
-  if @checkpoints.size == max_undos { _ = @checkpoints.remove(0) }
-  @checkpoints.push(Checkpoint { dialogue: before, script_size: @script.size })
+
+  // An answer is undone along with the command that raised its question.
+  if change is not :answer(_) {
+    if @checkpoints.size == max_undos { _ = @checkpoints.remove(0) }
+    @checkpoints.push(Checkpoint { dialogue: before, script_size: @script.size })
+  }
+
   @script.add("{line}\n")
   answer
 }

@@ -129,3 +129,64 @@ test "SCRIPT has just the lines that still count" {
     OK Send these lines on a new connection to pick up from here.
     """
 }
+
+// ## Food that's used twice
+
+const butter_twice = """
+  INGREDIENT 200 g butter
+  INGREDIENT 3 eggs
+  STEP Rub in: 150 g butter, 2 eggs -> dough
+  STEP Melt: 100 g butter -> glaze
+  """
+
+test "the dialogue stops at food that's used twice" {
+  var session = after("{butter_twice}\nUNDO")
+  expect session.say("STEP Melt: 100 g butter -> glaze") == """
+      SPLIT 1/2  give this step that share of it, and cut back the others
+      REST       use just the 50 g butter
+      UNDO       take back this step
+    ASK Used twice: this step wants 100 g butter, but there's 200 g butter: 150 g to step 1, 50 g unused.
+    """
+  expect_refusal(
+    session,
+    each("INGREDIENT 1 lemon", "STEP Bake: dough -> 1 shell"),
+    "Answer the question first, or UNDO.",
+  )
+  expect_refusal(
+    session,
+    each("SPLIT", "SPLIT 0", "SPLIT 1"),
+    "Give this step's share, between 0 and 1, as in SPLIT 1/2.",
+  )
+}
+
+test "REST takes what's left" {
+  var session = after(butter_twice)
+  expect session.say("REST") == """
+      Now 200 g butter: 150 g to step 1, 50 g to step 2
+    OK Step 2. Melt: 50 g butter -> 1 batch of glaze
+    """
+  expect_refusal(session, "REST", "There's no question to answer.")
+}
+
+test "SPLIT cuts back the earlier steps in proportion, and only if it has to" {
+  var session = after("{butter_twice}\nREST\nSTEP Fry: butter -> sauce")
+  expect_refusal(session, "REST", "That isn't one of the choices.")
+  expect session.say("SPLIT 1/3")
+    .starts_with("  Now 200 g butter: 100 g to step 1, 33 1/3 g to step 2, 66 2/3 g to step 3\n")
+
+  session = after(butter_twice)
+  expect session.say("SPLIT 1/10")
+    .starts_with("  Now 200 g butter: 150 g to step 1, 20 g to step 2, 30 g unused\n")
+}
+
+test "each shortage in a step gets its own question, and UNDO takes back the answers too" {
+  before = after("{butter_twice}\nREST\nINGREDIENT 1 lemon")
+  var session = copy before
+  expect session.say("STEP Mix: 2 lemons, eggs -> curd")
+    .ends_with("ASK Not enough: this step wants 2 x lemon, but there's 1 x lemon: 1 unused.")
+  expect_refusal(session, "SPLIT 1/2", "That isn't one of the choices.")
+  expect session.say("REST").contains("ASK Used twice: this step wants 3 x eggs")
+  expect session.say("SPLIT 2/3").ends_with("Mix: 2 x eggs, 1 x lemon -> 1 batch of curd")
+  expect session.say("UNDO") == "OK Took back: STEP Mix: 2 lemons, eggs -> curd"
+  expect session == before
+}

@@ -1,0 +1,25 @@
+// The questions that stop the dialogue, with the answers that each allows.
+import ./describe
+import ./fraction { Fraction }
+import ./recipe { Food }
+import ./reply { Reply }
+
+// Asks about a food that has less left than a new step wants.
+pub fn shortage(food: Food, wanted: Fraction) -> Reply {
+  is_used = not food.stock.portions.is_empty()
+  var choices = List<Text>()
+  if is_used {
+    choices.push("SPLIT 1/2  give this step that share of it, and cut back the others")
+  }
+
+  if not food.stock.left.is_zero() {
+    choices.push("REST       use just the {food.show(food.stock.left)}")
+  }
+
+  choices.push("UNDO       take back this step")
+  problem = if is_used { "Used twice" } else { "Not enough" }
+  reply.question(
+    "{problem}: this step wants {food.show(wanted)}, but there's {describe.balance(food)}.",
+    choices,
+  )
+}
