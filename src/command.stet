@@ -8,12 +8,14 @@ import ./reply { refusal }
 const max_inputs = 30
 
 // An answer to one of the server's questions.
-pub type Answer = use_rest | split(share: Fraction)
+pub type Answer = use_rest | split(share: Fraction) | discard | serve | add_to(step: Size)
 
 // A command that changes the recipe or the shots.
 pub type Change =
   | ingredient(NewFood)
   | step(action: Text, inputs: List<Mention>, outputs: List<NewFood>)
+  | done
+  | reopen
   | answer(Answer)
 
 pub type Command = change(Change) | undo | trace | script | help | quit
@@ -25,6 +27,9 @@ pub const help: List<Text> = [
   "  STEP Whisk: 2 eggs, 100 g sugar, 1/3 of cream, rest of milk, vanilla -> filling",
   "    A name by itself takes all of that food. After the arrow comes what the step makes:",
   "    a mixture (filling, or 600 g filling), or whole items (1 tart, or 3 yolks, 3 whites).",
+  "  DONE                     account for what's unused, and go to shot mode",
+  "In shot mode:",
+  "  EDIT                     go back to add to the recipe",
   "At any time:",
   "  TRACE                    show where each food goes",
   "  UNDO                     take back the last command, with its questions",
@@ -56,6 +61,11 @@ pub fn parse(line: Str) -> Command {
   match (verb.upper_ascii()[..], rest) {
     ("INGREDIENT", _) => :change(parse_ingredient(rest else ""))
     ("STEP", _) => :change(parse_step(rest else ""))
+    ("DONE", none) => :change(:done)
+    ("EDIT", none) => :change(:reopen)
+    ("DISCARD", none) => :change(:answer(:discard))
+    ("SERVE", none) => :change(:answer(:serve))
+    ("ADD", _) => :change(:answer(:add_to(parse_step_number(rest else ""))))
     ("REST", none) => :change(:answer(:use_rest))
     ("SPLIT", _) => :change(:answer(:split(parse_share(rest else ""))))
     ("UNDO", none) => :undo
@@ -109,4 +119,13 @@ fn parse_share(text: Str) -> Fraction {
   }
 
   fail refusal("Give this step's share, between 0 and 1, as in SPLIT 1/2.")
+}
+
+// People count steps from 1, and the code counts from 0.
+fn parse_step_number(text: Str) -> Size {
+  if text.to_int() is some(number) and number >= 1 and Size.of(number - 1) is some(step) {
+    return step
+  }
+
+  fail refusal("Give a step's number, as in ADD 2.")
 }

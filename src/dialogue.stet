@@ -3,14 +3,18 @@ import ./command { Answer, Change }
 import ./describe
 import ./mention { Mention }
 import ./questions
-import ./recipe { Need, NewFood, Recipe }
+import ./recipe { is_accounted_for, Need, NewFood, Recipe }
 import ./reply { refusal, Reply }
 
-// While the dialogue is `short`, the latest step still lacks these inputs, and the question is
-// about the first.
-pub type Mode = entering | short(List<Need>)
+pub type Mode =
+  | entering
+  | short(List<Need>)   // The latest step lacks these inputs, and the question is about the first.
+  | unused(food: Size)  // The question is where the rest of this food goes.
+  | shooting
 
 pub type Dialogue { pub readonly recipe: Recipe = Recipe(), pub readonly mode: Mode = :entering }
+  // Shot mode is closed until all of the recipe's food has somewhere to go.
+  claim if @mode is :shooting { is_accounted_for(@recipe) }
 
 pub fn Dialogue.new() -> Dialogue { Dialogue {} }
 
@@ -19,9 +23,14 @@ pub fn Dialogue.apply(edit self, change: Change) -> Reply {
   match (copy @mode, change) {
     (:entering, :ingredient(food)) => @add_ingredient(food)
     (:entering, :step(action, inputs, outputs)) => @add_step(action, inputs, outputs)
+    (:entering, :done) => @finish()
+    (:shooting, :reopen) => @reopen()
+    (:unused(food), :answer(answer)) => @settle_leftover(food, answer)
     (:short(needs), :answer(answer)) => @settle_shortage(needs, answer)
-    (:short(_), _) => fail refusal("Answer the question first, or UNDO.")
+    (:short(_) | :unused(_), _) => fail refusal("Answer the question first, or UNDO.")
     (_, :answer(_)) => fail refusal("There's no question to answer.")
+    (:entering, _) => fail refusal("That's for shot mode. Finish the recipe with DONE first.")
+    (:shooting, _) => fail refusal("This is shot mode. EDIT goes back to the recipe.")
   }
 }
 
@@ -34,11 +43,15 @@ pub fn Dialogue.trace(self) -> Reply {
 // ## Entering the recipe
 
 fn Dialogue.add_ingredient(edit self, food: NewFood) -> Reply {
+  proved require @mode is :entering
+
   @recipe.add_ingredient(food)
   reply.ok("Listed {food.quantity.unit.show_of(food.quantity.amount, food.name)}.")
 }
 
 fn Dialogue.add_step(edit self, action: Str, inputs: [Mention], outputs: [NewFood]) -> Reply {
+  proved require @mode is :entering
+
   needs = @recipe.needs(inputs)
   @recipe.add_step(action, outputs)
   @supply_step(needs)
@@ -46,6 +59,8 @@ fn Dialogue.add_step(edit self, action: Str, inputs: [Mention], outputs: [NewFoo
 
 // Gives the latest step its inputs, and stops to ask at the first that has run out.
 fn Dialogue.supply_step(edit self, needs: [Need]) -> Reply {
+  proved require @mode is not :shooting
+
   for at, need in needs {
     if not @recipe.supply(need) {
       @mode = :short(copy needs[at..])
@@ -58,6 +73,8 @@ fn Dialogue.supply_step(edit self, needs: [Need]) -> Reply {
 }
 
 fn Dialogue.settle_shortage(edit self, take needs: List<Need>, answer: Answer) -> Reply {
+  proved require @mode is :short(_)
+
   before = copy @recipe
   stock = before.foods[needs[0].food].stock
   match answer {
@@ -70,5 +87,55 @@ fn Dialogue.settle_shortage(edit self, take needs: List<Need>, answer: Answer) -
   }
 
   next = @supply_step(needs)
+  @with_changes(before, next)
+}
+
+// ## Finishing the recipe
+
+fn Dialogue.finish(edit self) -> Reply {
+  proved require @mode is :entering
+
+  if @recipe.steps.is_empty() { fail refusal("Enter a STEP first.") }
+  if @recipe.dish() is some(dish) { @recipe.place_rest(dish, :served) }
+  @ask_about_leftovers()
+}
+
+// Asks about the next food that's unused, or goes to shot mode if there's none.
+fn Dialogue.ask_about_leftovers(edit self) -> Reply {
+  if @recipe.first_unused() is some(food) {
+    @mode = :unused(food)
+    return questions.leftover(@recipe.foods[food], @recipe.steps.size)
+  }
+
+  @mode = :shooting
+  stages = @recipe.foods.filter(food => food.source is not none).map(food => food.name)
+  reply.ok("Everything is accounted for. Shot mode: SHOW the stages that you want, then PLAN.", [
+    "Stages: {stages.join(", ")}",
+  ])
+}
+
+fn Dialogue.settle_leftover(edit self, food: Size, answer: Answer) -> Reply {
+  proved require @mode is :unused(_)
+
+  before = copy @recipe
+  match answer {
+    :discard => @recipe.place_rest(food, :discarded)
+    :serve => @recipe.place_rest(food, :served)
+    :add_to(step) => @recipe.place_rest(food, :step(step))
+    else => fail refusal("That isn't one of the choices.")
+  }
+
+  next = @ask_about_leftovers()
+  @with_changes(before, next)
+}
+
+fn Dialogue.reopen(edit self) -> Reply {
+  @mode = :entering
+  @recipe.reopen()
+  reply.ok("Back in the recipe. What was served or discarded is free to use again.")
+}
+
+// Puts what an answer changed at the top of the next reply.
+fn Dialogue.with_changes(self, before: Recipe, next: Reply) -> Reply {
   Reply { ..next, details: describe.changes(before, @recipe) + next.details }
 }

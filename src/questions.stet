@@ -23,3 +23,14 @@ pub fn shortage(food: Food, wanted: Fraction) -> Reply {
     choices,
   )
 }
+
+// Asks about a food that has some left at the end of the recipe.
+pub fn leftover(food: Food, step_count: Size) -> Reply {
+  var choices: List<Text> = ["DISCARD    throw it away", "SERVE      serve it with the dish"]
+  if food.first_step() < step_count {
+    choices.push("ADD n      put it into step n, from {food.first_step() + 1} to {step_count}")
+  }
+
+  choices.push("UNDO       go back to enter more steps")
+  reply.question("Unused: what happens to {food.show(food.stock.left)}?", choices)
+}

@@ -3,7 +3,7 @@ import ./fraction { Fraction }
 import ./measure { Quantity, Unit }
 import ./mention { Amount, Mention }
 import ./reply { refusal }
-import ./stock { Stock }
+import ./stock { Destination, Stock }
 
 const max_foods = 300
 const max_steps = 100
@@ -48,6 +48,11 @@ pub fn Food.measure(self, amount: Amount) -> Fraction {
   }
 }
 
+// The earliest step that could take this food.
+pub fn Food.first_step(self) -> Int {
+  if @source is some(step) { step + 1 } else { 0 }
+}
+
 // ## Reading
 
 fn Recipe.lookup(self, name: Str) -> Size? {
@@ -72,6 +77,24 @@ pub fn Recipe.needs(self, inputs: [Mention]) -> List<Need> {
   }
 
   needs
+}
+
+// Returns the first food that has some left with nowhere to go.
+pub fn Recipe.first_unused(self) -> Size? {
+  claim (result is none) == is_accounted_for(self)
+
+  @foods.find_where(food => not food.stock.left.is_zero())
+}
+
+pub spec fn is_accounted_for(recipe: Recipe) -> Bool {
+  every food in recipe.foods { food.stock.left.top == 0 }
+}
+
+// The dish is what the last step makes, unless it makes several things.
+pub fn Recipe.dish(self) -> Size? {
+  last_step = @steps.size - 1
+  if @foods.count(food => food.source == last_step) != 1 { return none }
+  @foods.find_where(food => food.source == last_step)
 }
 
 // ## Changing
@@ -102,6 +125,30 @@ pub fn Recipe.make_room(edit self, need: Need) {
   for portion in before.portions { stock.give(portion.to, portion.amount.times(factor)) }
 
   @foods[need.food].stock = stock
+}
+
+// Sends all that's left of a food somewhere.
+pub fn Recipe.place_rest(edit self, food: Size, to: Destination) {
+  if to is :step(step) {
+    if step >= @steps.size { fail refusal("There's no step {step + 1}.") }
+    if step < @foods[food].first_step() {
+      fail refusal("There's no {@foods[food].name} yet at step {step + 1}.")
+    }
+  }
+
+  @foods[food].stock.give_rest(to)
+}
+
+// Takes back what was served or discarded, so that new steps can use it.
+pub fn Recipe.reopen(edit self) {
+  for edit food in @foods {
+    var stock = Stock(food.stock.total)
+    for portion in food.stock.portions {
+      if portion.to is :step(_) { stock.give(portion.to, portion.amount) }
+    }
+
+    food.stock = stock
+  }
 }
 
 fn Recipe.add_food(edit self, food: NewFood, source: Size?) {

@@ -190,3 +190,60 @@ test "each shortage in a step gets its own question, and UNDO takes back the ans
   expect session.say("UNDO") == "OK Took back: STEP Mix: 2 lemons, eggs -> curd"
   expect session == before
 }
+
+// ## Food that's unused
+
+const custard = """
+  INGREDIENT 3 eggs
+  INGREDIENT 500 ml milk
+  STEP Separate: eggs -> 3 yolks, 3 whites
+  STEP Cook: yolks, 400 ml milk -> custard
+  """
+
+test "DONE asks about each food that's unused, and serves the dish" {
+  var session = after(custard)
+  expect session.say("DONE") == """
+      DISCARD    throw it away
+      SERVE      serve it with the dish
+      ADD n      put it into step n, from 1 to 2
+      UNDO       go back to enter more steps
+    ASK Unused: what happens to 100 ml milk?
+    """
+  expect session.say("ADD 2").ends_with("ASK Unused: what happens to 3 x whites?")
+  expect session.say("DISCARD") == """
+      Now 3 x whites: 3 discarded
+      Stages: yolks, whites, custard
+    OK Everything is accounted for. Shot mode: SHOW the stages that you want, then PLAN.
+    """
+
+  traced = session.say("TRACE")
+  expect traced.contains("Cook: 500 ml milk, 3 x yolks -> 1 batch of custard")
+  expect traced.contains("1 batch of custard: 1 batch served")
+}
+
+test "a leftover can go only into a step that comes after it's made" {
+  session = after("{custard}\nDONE\nSERVE")
+  expect_refusal(session, "ADD 1", "There's no whites yet at step 1.")
+  expect_refusal(session, "ADD 3", "There's no step 3.")
+  expect_refusal(session, each("ADD 0", "ADD -1", "ADD"), "Give a step's number, as in ADD 2.")
+  expect_refusal(session, "REST", "That isn't one of the choices.")
+}
+
+test "if the last step makes several things, none is taken for the dish" {
+  var session = after("INGREDIENT 1 egg\nSTEP Separate: egg -> 1 yolk, 1 white")
+  expect session.say("DONE").ends_with("ASK Unused: what happens to 1 x yolk?")
+}
+
+test "EDIT frees what was served or discarded" {
+  var session = after("{custard}\nDONE\nSERVE\nDISCARD")
+  expect_refusal(
+    session,
+    "STEP Whip: whites -> foam",
+    "This is shot mode. EDIT goes back to the recipe.",
+  )
+  _ = session.say("EDIT")
+  expect session.dialogue == after(custard).dialogue
+  expect_refusal(session, "EDIT", "That's for shot mode. Finish the recipe with DONE first.")
+}
+
+test "a recipe needs a step" { expect_refusal(after(pantry), "DONE", "Enter a STEP first.") }
