@@ -1,5 +1,6 @@
 // Puts a recipe into words.
-import ./recipe { Food, Recipe }
+import ./food { Food }
+import ./recipe { Recipe }
 import ./stock { Destination, Portion }
 
 fn destination(to: Destination) -> Text {

@@ -1,7 +1,7 @@
 // The questions that stop the dialogue, with the answers that each allows.
 import ./describe
+import ./food { Food }
 import ./fraction { Fraction }
-import ./recipe { Food }
 import ./reply { Reply }
 
 // Asks about a food that has less left than a new step wants.

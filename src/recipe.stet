@@ -1,7 +1,8 @@
 // A recipe is its foods, each with a stock that says where it goes, and the steps between them.
+import ./food { Food }
 import ./fraction { Fraction }
-import ./measure { Quantity, Unit }
-import ./mention { Amount, Mention }
+import ./measure { Quantity }
+import ./mention { Mention }
 import ./reply { refusal }
 import ./stock { Destination, Stock }
 
@@ -10,9 +11,6 @@ const max_steps = 100
 
 pub data NewFood { name: Text, quantity: Quantity }
 
-// An ingredient has no source. Any other food has the step that makes it.
-pub data Food { name: Text, unit: Unit, source: Size?, stock: Stock }
-
 // An amount of one of a recipe's foods, in that food's unit.
 pub data Need { food: Size, amount: Fraction }
 
@@ -20,38 +18,6 @@ pub data Need { food: Size, amount: Fraction }
 pub type Recipe { pub readonly foods: List<Food> = [], pub readonly steps: List<Text> = [] }
 
 pub fn Recipe.new() -> Recipe { Recipe {} }
-
-pub fn Food.show(self, amount: Fraction) -> Text { @unit.show_of(amount, @name) }
-
-// Works out what an amount comes to in this food's unit. An unstated amount is all of it.
-pub fn Food.measure(self, amount: Amount) -> Fraction {
-  match amount {
-    :unstated => @stock.total
-    :rest => {
-      if @stock.left.is_zero() {
-        fail refusal("There's no {@name} left, so say how much you want.")
-      }
-
-      @stock.left
-    }
-    :share(share) => @stock.total.times(share)
-    :exactly(quantity) => {
-      // "1/2 filling" is half a batch, if the filling has no other unit.
-      if quantity.unit is :batch or (quantity.unit is :item and @unit is :batch) {
-        return @stock.total.times(quantity.amount)
-      }
-
-      quantity.amount_in(@unit) else fail refusal(
-        "The recipe has {@show(@stock.total)}. Measure it that way, or as a share such as 1/2 of {@name}."
-      )
-    }
-  }
-}
-
-// The earliest step that could take this food.
-pub fn Food.first_step(self) -> Int {
-  if @source is some(step) { step + 1 } else { 0 }
-}
 
 // ## Reading
 

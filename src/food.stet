@@ -1,0 +1,41 @@
+// An ingredient, or something that a step makes.
+import ./fraction { Fraction }
+import ./measure { Unit }
+import ./mention { Amount }
+import ./reply { refusal }
+import ./stock { Stock }
+
+// An ingredient has no source. Any other food has the step that makes it.
+pub data Food { name: Text, unit: Unit, source: Size?, stock: Stock }
+
+pub fn Food.show(self, amount: Fraction) -> Text { @unit.show_of(amount, @name) }
+
+// Works out what an amount comes to in this food's unit. An unstated amount is all of it.
+pub fn Food.measure(self, amount: Amount) -> Fraction {
+  match amount {
+    :unstated => @stock.total
+    :rest => {
+      if @stock.left.is_zero() {
+        fail refusal("There's no {@name} left, so say how much you want.")
+      }
+
+      @stock.left
+    }
+    :share(share) => @stock.total.times(share)
+    :exactly(quantity) => {
+      // "1/2 filling" is half a batch, if the filling has no other unit.
+      if quantity.unit is :batch or (quantity.unit is :item and @unit is :batch) {
+        return @stock.total.times(quantity.amount)
+      }
+
+      quantity.amount_in(@unit) else fail refusal(
+        "The recipe has {@show(@stock.total)}. Measure it that way, or as a share such as 1/2 of {@name}."
+      )
+    }
+  }
+}
+
+// The earliest step that could take this food.
+pub fn Food.first_step(self) -> Int {
+  if @source is some(step) { step + 1 } else { 0 }
+}
