@@ -8,7 +8,7 @@ import ./reply { refusal }
 const max_inputs = 30
 
 // An answer to one of the server's questions.
-pub type Answer = use_rest | split(share: Fraction) | discard | serve | add_to(step: Size)
+pub type Answer = more | use_rest | split(share: Fraction) | discard | serve | add_to(step: Size)
 
 // A command that changes the recipe or the shots.
 pub type Change =
@@ -66,6 +66,7 @@ pub fn parse(line: Str) -> Command {
     ("DISCARD", none) => :change(:answer(:discard))
     ("SERVE", none) => :change(:answer(:serve))
     ("ADD", _) => :change(:answer(:add_to(parse_step_number(rest else ""))))
+    ("MORE", none) => :change(:answer(:more))
     ("REST", none) => :change(:answer(:use_rest))
     ("SPLIT", _) => :change(:answer(:split(parse_share(rest else ""))))
     ("UNDO", none) => :undo

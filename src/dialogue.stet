@@ -78,6 +78,7 @@ fn Dialogue.settle_shortage(edit self, take needs: List<Need>, answer: Answer) -
   before = copy @recipe
   stock = before.foods[needs[0].food].stock
   match answer {
+    :more => @recipe.make_more(needs[0])
     :use_rest if not stock.left.is_zero() => needs[0].amount = stock.left
     :split(share) if not stock.portions.is_empty() => {
       needs[0].amount = stock.total.times(share)

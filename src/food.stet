@@ -24,9 +24,8 @@ pub fn Food.measure(self, amount: Amount) -> Fraction {
     :share(share) => @stock.total.times(share)
     :exactly(quantity) => {
       // "1/2 filling" is half a batch, if the filling has no other unit.
-      if quantity.unit is :batch or (quantity.unit is :item and @unit is :batch) {
-        return @stock.total.times(quantity.amount)
-      }
+      if @unit is :batch and quantity.unit is :item | :batch { return quantity.amount }
+      if quantity.unit is :batch { return @stock.total.times(quantity.amount) }
 
       quantity.amount_in(@unit) else fail refusal(
         "The recipe has {@show(@stock.total)}. Measure it that way, or as a share such as 1/2 of {@name}."

@@ -5,7 +5,7 @@ import ./fraction { Fraction }
 type Family = items | batches | metric_weight | imperial_weight | metric_volume | spoons | pinches
 
 // `size` counts the family's smallest unit. An item is something whole, such as an egg or a tart,
-// and a batch is as much of a food as the recipe has.
+// and a batch measures a mixture whose step gives no yield.
 pub table Unit | family: Family   | size: Int | singular: Str | plural: Str | long_name: Str {
   item         | :items           | 1         | ""            | ""          | ""
   batch        | :batches         | 1         | "batch"       | "batches"   | "batch"

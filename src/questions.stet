@@ -7,7 +7,8 @@ import ./reply { Reply }
 // Asks about a food that has less left than a new step wants.
 pub fn shortage(food: Food, wanted: Fraction) -> Reply {
   is_used = not food.stock.portions.is_empty()
-  var choices = List<Text>()
+  verb = if food.source is none { "buy" } else { "make" }
+  var choices: List<Text> = ["MORE       {verb} enough for this step too"]
   if is_used {
     choices.push("SPLIT 1/2  give this step that share of it, and cut back the others")
   }

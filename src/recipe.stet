@@ -4,6 +4,7 @@ import ./fraction { Fraction }
 import ./measure { Quantity }
 import ./mention { Mention }
 import ./reply { refusal }
+import ./scaling
 import ./stock { Destination, Stock }
 
 const max_foods = 300
@@ -79,6 +80,14 @@ pub fn Recipe.supply(edit self, need: Need) -> Bool {
   if not @foods[need.food].stock.can_give(need.amount) { return false }
   @foods[need.food].stock.give(:step(@steps.size - 1), need.amount)
   true
+}
+
+// Scales up whatever leads to a food until `need` is left. Leftovers are used before more is
+// bought.
+pub fn Recipe.make_more(edit self, need: Need) {
+  var wanted = List.filled(@foods.size, fraction.zero)
+  wanted[need.food] = need.amount
+  @foods = scaling.scale(@foods, @steps.size, wanted, least: fraction.one).foods
 }
 
 // Cuts back the earlier uses of a food, all in the same proportion, until `need` is left.

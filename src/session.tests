@@ -142,6 +142,7 @@ const butter_twice = """
 test "the dialogue stops at food that's used twice" {
   var session = after("{butter_twice}\nUNDO")
   expect session.say("STEP Melt: 100 g butter -> glaze") == """
+      MORE       buy enough for this step too
       SPLIT 1/2  give this step that share of it, and cut back the others
       REST       use just the 50 g butter
       UNDO       take back this step
@@ -177,6 +178,34 @@ test "SPLIT cuts back the earlier steps in proportion, and only if it has to" {
   session = after(butter_twice)
   expect session.say("SPLIT 1/10")
     .starts_with("  Now 200 g butter: 150 g to step 1, 20 g to step 2, 30 g unused\n")
+}
+
+test "MORE of an ingredient buys the difference" {
+  var session = after(butter_twice)
+  expect session.say("MORE") == """
+      Now 250 g butter: 150 g to step 1, 100 g to step 2
+    OK Step 2. Melt: 100 g butter -> 1 batch of glaze
+    """
+}
+
+test "MORE of a mixture scales up its step, uses leftovers first and buys whole items" {
+  var session = after("""
+    INGREDIENT 200 g butter
+    INGREDIENT 3 eggs
+    INGREDIENT 1/2 lemon
+    STEP Rub in: 100 g butter, eggs -> dough
+    STEP Line: dough, lemon -> 1 shell
+    STEP Weave: 1/2 dough -> 1 lattice
+    """)
+  expect session.say("MORE") == """
+      Now 200 g butter: 150 g to step 1, 50 g unused
+      Now 5 x eggs: 4 1/2 to step 1, 1/2 unused
+      Now 1 1/2 batches of dough: 1 batch to step 2, 1/2 batch to step 3
+    OK Step 3. Weave: 1/2 batch of dough -> 1 x lattice
+    """
+
+  // A batch is the same size as before.
+  expect session.say("STEP Roll: 1/2 dough -> 4 cookies").contains("wants 1/2 batch of dough")
 }
 
 test "each shortage in a step gets its own question, and UNDO takes back the answers too" {
