@@ -2,6 +2,7 @@
 import ./fraction { Fraction }
 import ./measure { Quantity }
 import ./mention { Mention }
+import ./plan { Spares }
 import ./recipe { NewFood }
 import ./reply { refusal }
 
@@ -16,9 +17,11 @@ pub type Change =
   | step(action: Text, inputs: List<Mention>, outputs: List<NewFood>)
   | done
   | reopen
+  | show(stage: Mention, spares: Spares)
+  | drop(name: Text)
   | answer(Answer)
 
-pub type Command = change(Change) | undo | trace | script | help | quit
+pub type Command = change(Change) | undo | plan | trace | script | help | quit
 
 pub const help: List<Text> = [
   "To enter a recipe:",
@@ -29,6 +32,9 @@ pub const help: List<Text> = [
   "    a mixture (filling, or 600 g filling), or whole items (1 tart, or 3 yolks, 3 whites).",
   "  DONE                     account for what's unused, and go to shot mode",
   "In shot mode:",
+  "  SHOW slice, 2 spares     put a stage on the table; it can have an amount, as in a step",
+  "  DROP slice               take it off",
+  "  PLAN                     the shopping list, and what to make and set aside at each step",
   "  EDIT                     go back to add to the recipe",
   "At any time:",
   "  TRACE                    show where each food goes",
@@ -63,6 +69,9 @@ pub fn parse(line: Str) -> Command {
     ("STEP", _) => :change(parse_step(rest else ""))
     ("DONE", none) => :change(:done)
     ("EDIT", none) => :change(:reopen)
+    ("SHOW", _) => :change(parse_show(rest else ""))
+    ("DROP", _) => :change(:drop(mention.parse(rest else "").name))
+    ("PLAN", none) => :plan
     ("DISCARD", none) => :change(:answer(:discard))
     ("SERVE", none) => :change(:answer(:serve))
     ("ADD", _) => :change(:answer(:add_to(parse_step_number(rest else ""))))
@@ -129,4 +138,18 @@ fn parse_step_number(text: Str) -> Size {
   }
 
   fail refusal("Give a step's number, as in ADD 2.")
+}
+
+fn parse_show(text: Str) -> Change {
+  (stage, after_comma) = text.cut(',')
+  spares = parse_spares(after_comma else "0 spares")
+    else fail refusal("Ask for 0 to 1000 spares, as in SHOW slice, 2 spares.")
+  :show(mention.parse(stage), spares)
+}
+
+fn parse_spares(text: Str) -> Spares? {
+  match text.lower_ascii().words().list() {
+    [count, "spare" | "spares"] => Spares.of(try count.to_int())
+    else => none
+  }
 }

@@ -1,7 +1,10 @@
 // Where the dialogue stands, and how each command moves it on.
 import ./command { Answer, Change }
+import ./cook_sheet
 import ./describe
+import ./fraction
 import ./mention { Mention }
+import ./plan { Shot, Spares }
 import ./questions
 import ./recipe { is_accounted_for, Need, NewFood, Recipe }
 import ./reply { refusal, Reply }
@@ -12,7 +15,11 @@ pub type Mode =
   | unused(food: Size)  // The question is where the rest of this food goes.
   | shooting
 
-pub type Dialogue { pub readonly recipe: Recipe = Recipe(), pub readonly mode: Mode = :entering }
+pub type Dialogue {
+  pub readonly recipe: Recipe = Recipe(),
+  pub readonly mode: Mode = :entering,
+  pub readonly shots: Map<Size, Shot> = Map(),
+}
   // Shot mode is closed until all of the recipe's food has somewhere to go.
   claim if @mode is :shooting { is_accounted_for(@recipe) }
 
@@ -25,6 +32,8 @@ pub fn Dialogue.apply(edit self, change: Change) -> Reply {
     (:entering, :step(action, inputs, outputs)) => @add_step(action, inputs, outputs)
     (:entering, :done) => @finish()
     (:shooting, :reopen) => @reopen()
+    (:shooting, :show(stage, spares)) => @show(stage, spares)
+    (:shooting, :drop(name)) => @drop_shot(name)
     (:unused(food), :answer(answer)) => @settle_leftover(food, answer)
     (:short(needs), :answer(answer)) => @settle_shortage(needs, answer)
     (:short(_) | :unused(_), _) => fail refusal("Answer the question first, or UNDO.")
@@ -139,4 +148,50 @@ fn Dialogue.reopen(edit self) -> Reply {
 // Puts what an answer changed at the top of the next reply.
 fn Dialogue.with_changes(self, before: Recipe, next: Reply) -> Reply {
   Reply { ..next, details: describe.changes(before, @recipe) + next.details }
+}
+
+// ## Shot mode
+
+// Replaces any earlier shot of the same food.
+fn Dialogue.show(edit self, stage: Mention, spares: Spares) -> Reply {
+  at = @recipe.find(stage.name)
+  food = @recipe.foods[at]
+
+  // A shot of "slices" is one slice, and a shot of "dough" is all the dough.
+  amount = if stage.amount is :unstated and food.unit is :item {
+    fraction.one
+  } else {
+    food.measure(stage.amount)
+  }
+
+  @shots[at] = Shot { amount, spares }
+  @table_reply()
+}
+
+fn Dialogue.drop_shot(edit self, name: Str) -> Reply {
+  at = @recipe.find(name)
+  if not @shots.has(at) { fail refusal("There's no {name} on the table.") }
+  @shots.retain((food, _) => food != at)
+  @table_reply()
+}
+
+fn Dialogue.table_reply(self) -> Reply {
+  lines = @shots.map(
+    (
+      food,
+      shot,
+    ) => "{@recipe.foods[food].show(shot.amount)}, {shot.spares.with_noun("spare", "spares")}"
+  )
+  reply.ok("{@shots.size.with_noun("stage", "stages")} on the table.", lines)
+}
+
+pub fn Dialogue.plan(self) -> Reply {
+  if @mode is not :shooting {
+    fail refusal("That's for shot mode. Finish the recipe with DONE first.")
+  }
+
+  if @shots.is_empty() { fail refusal("SHOW a stage first.") }
+
+  sheet = cook_sheet.lines(plan.make(@recipe, @shots), @recipe.steps)
+  reply.ok("That puts {@shots.size.with_noun("stage", "stages")} on the table together.", sheet)
 }

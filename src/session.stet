@@ -32,6 +32,7 @@ fn Session.run(edit self, line: Str) -> Reply {
   match command.parse(line) {
     :change(change) => @change(change, line)
     :undo => @undo()
+    :plan => @dialogue.plan()
     :trace => @dialogue.trace()
     :script =>
       reply.ok("Send these lines on a new connection to pick up from here.", @script_lines())

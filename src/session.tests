@@ -276,3 +276,109 @@ test "EDIT frees what was served or discarded" {
 }
 
 test "a recipe needs a step" { expect_refusal(after(pantry), "DONE", "Enter a STEP first.") }
+
+// ## Shot mode
+
+const tart = """
+  INGREDIENT 250 g flour
+  INGREDIENT 125 g butter
+  INGREDIENT 3 eggs
+  INGREDIENT 300 ml cream
+  STEP Rub in: flour, butter, 1 egg -> dough
+  STEP Blind-bake: dough -> 1 shell
+  STEP Whisk: rest of eggs, cream -> filling
+  STEP Half fill: shell, half of filling -> 1 half-filled tart
+  STEP Top up and bake: half-filled tart, rest of filling -> 1 tart
+  STEP Cut: tart -> 8 slices
+  DONE
+  """
+
+fn plan_for(shots: Str) -> Text { after("{tart}\n{shots}").say("PLAN") }
+
+test "raw dough, a half-filled tart and a slice are on the table together" {
+  expect plan_for("SHOW 1/2 dough\nSHOW half-filled tart\nSHOW slice, 2 spares") == """
+      Shopping list
+        625 g flour: 625 g to step 1
+        312 1/2 g butter: 312 1/2 g to step 1
+        6 x eggs: 2 1/2 to step 1, 3 to step 3, 1/2 discarded
+        450 ml cream: 450 ml to step 3
+      Step 1. Rub in: 2 1/2 x the recipe (1 1/2 extra)
+        Take 625 g flour, 312 1/2 g butter, 2 1/2 x eggs
+        Make 2 1/2 batches of dough
+        Keep 2 batches of dough for step 2
+        SET ASIDE 1/2 batch of dough to photograph
+      Step 2. Blind-bake: 2 x the recipe (1 extra)
+        Take 2 batches of dough
+        Make 2 x shell
+        Keep 2 x shell for step 4
+      Step 3. Whisk: 1 1/2 x the recipe (1/2 extra)
+        Take 3 x eggs, 450 ml cream
+        Make 1 1/2 batches of filling
+        Keep 1 batch of filling for step 4
+        Keep 1/2 batch of filling for step 5
+      Step 4. Half fill: 2 x the recipe (1 extra)
+        Take 2 x shell, 1 batch of filling
+        Make 2 x half-filled tart
+        Keep 1 x half-filled tart for step 5
+        SET ASIDE 1 x half-filled tart to photograph
+      Step 5. Top up and bake: 1 x the recipe
+        Take 1/2 batch of filling, 1 x half-filled tart
+        Make 1 x tart
+        Keep 3/8 x tart for step 6
+        Discard 5/8 x tart
+      Step 6. Cut: 3/8 x the recipe
+        Take 3/8 x tart
+        Make 3 x slices
+        SET ASIDE 1 x slices to photograph
+        SET ASIDE 2 x slices as spare
+    OK That puts 3 stages on the table together.
+    """
+}
+
+test "whole items round up only after their needs are combined" {
+  expect plan_for("SHOW 1/2 dough\nSHOW 1/4 filling")
+    .contains("1 x eggs: 1/2 to step 1, 1/2 to step 3\n")
+  expect plan_for("SHOW 7/8 tart\nSHOW slice").contains("Make 1 x tart\n")
+  expect plan_for("SHOW slice, 7 spares").contains("Make 1 x tart\n")
+  expect plan_for("SHOW slice, 8 spares").contains("Make 2 x tart\n")
+}
+
+expect plan_for("SHOW tart\nSHOW slice").contains("Make 2 x tart\n")
+
+test "an ingredient can be shown, and steps that no shot needs are skipped" {
+  sheet = plan_for("SHOW egg, 1 spare\nSHOW dough")
+  expect sheet.contains("3 x eggs: 1 to step 1, 1 to photograph, 1 spare\n")
+  expect sheet.contains("Step 3. Whisk: skip it\n")
+  expect not sheet.contains("cream")
+}
+
+test "a step's outputs come from the same batch, and the surplus is discarded" {
+  sheet = after("{custard}\nDONE\nDISCARD\nDISCARD\nSHOW 1/2 custard\nSHOW white").say("PLAN")
+  expect sheet.contains("2 x eggs: 2 to step 1\n")
+    and sheet.contains("200 ml milk: 200 ml to step 2\n")
+  expect sheet.contains("Discard 1/2 x yolks\n") and sheet.contains("Discard 1 x whites\n")
+}
+
+test "shots can be replaced and dropped, and outlast an EDIT" {
+  var session = after("{tart}\nSHOW dough\nSHOW tart\nSHOW slice\nDROP dough\nEDIT\nDONE")
+  expect session.say("SHOW 2 tarts, 1 spare") == """
+      2 x tart, 1 spare
+      1 x slices, 0 spares
+    OK 2 stages on the table.
+    """
+  expect_refusal(session, "DROP dough", "There's no dough on the table.")
+  expect_refusal(
+    session,
+    each("SHOW tart, -1 spares", "SHOW tart, 1001 spares", "SHOW tart, dough"),
+    "Ask for 0 to 1000 spares, as in SHOW slice, 2 spares.",
+  )
+}
+
+test "a plan needs a finished recipe and a shot" {
+  expect_refusal(
+    after(custard),
+    each("PLAN", "SHOW custard"),
+    "That's for shot mode. Finish the recipe with DONE first.",
+  )
+  expect_refusal(after(tart), "PLAN", "SHOW a stage first.")
+}
