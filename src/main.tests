@@ -1,4 +1,5 @@
 // These tests run the real main on a simulated network and clock.
+import tasks
 import server/scenarios { checkpoint, send_sigterm, wait, write_bytes }
 
 with scenarios
@@ -64,5 +65,28 @@ test "a shutdown doesn't wait for an idle client, and hands over her script" {
     expect since.exit_codes() == [0]
     expect checkpoint().at - since.at < 3_000
     expect send("ann", "") == "  INGREDIENT 3 eggs\nBYE The server is shutting down.\n"
+  })
+}
+
+test "stylists who work at once each have their own recipe" {
+  with_server(() => {
+    plans = simulate(only: [], () => tasks.map_index(3, i => {
+      name = "stylist {i}"
+      connect(name)
+      for line in [
+        "INGREDIENT {i + 1} eggs",
+        "STEP Fry: eggs -> 1 omelet",
+        "DONE",
+        "SHOW omelet, 1 spare",
+      ] {
+        expect not send(name, "{line}\n").starts_with("ERR")
+      }
+
+      send(name, "PLAN\n")
+    }))
+
+    for i, plan in plans {
+      expect plan.starts_with("  Shopping list\n    {2 * (i + 1)} x eggs:")
+    }
   })
 }

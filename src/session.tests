@@ -1,3 +1,7 @@
+import random { Rng }
+import ./kitchen
+import ./plan
+
 fn Session.say(edit self, line: Str) -> Text { (@respond(line)?.lines() else "").trim_end() }
 
 // Returns a session that has accepted these lines.
@@ -381,4 +385,54 @@ test "a plan needs a finished recipe and a shot" {
     "That's for shot mode. Finish the recipe with DONE first.",
   )
   expect_refusal(after(tart), "PLAN", "SHOW a stage first.")
+}
+
+// ## Random dialogues
+
+fn pick(edit rng: Rng, options: [Str]) -> Text { options[rng.below(options.size)] }
+
+fn any_food(edit rng: Rng, session: Session) -> Text {
+  foods = session.dialogue.recipe.foods
+  amount = pick(edit rng, ["", "", "1/2 of", "2/3 of", "rest of", "1/4 batch", "1", "50 g"])
+  "{amount} {foods[rng.below(foods.size)].name}"
+}
+
+// Sends a line, and then answers at random until there are no more questions. Many of these lines
+// are refused, as a real stylist's would be.
+fn Session.muddle_through(edit self, edit rng: Rng, first_line: Str) {
+  var line: Text = first_line
+  loop {
+    before = copy self
+    if @say(line).starts_with("ERR") { expect self == before }
+    line = match @dialogue.mode {
+      :short(_) => pick(edit rng, ["MORE", "MORE", "REST", "SPLIT 1/2", "SPLIT 1/3", "UNDO"])
+      :unused(_) => pick(edit rng, ["DISCARD", "SERVE", "ADD 1", "ADD 3", "ADD 5"])
+      :entering | :shooting => return
+    }
+  }
+}
+
+test "the plan for any recipe can be cooked, and wastes nothing" (seed: u64) {
+  var rng = random.new(seed), session = after("{pantry}\nSTEP Chop: 1/2 of butter -> cubes")
+  for step in 0..10 {
+    inputs = List.filled_by(1 + rng.below(3), _ => any_food(edit rng, session))
+    outputs = List.filled_by(
+      1 + rng.below(2),
+      at => "{pick(edit rng, ["", "", "1", "4", "6", "300 g"])} food {step}.{at}",
+    )
+    session.muddle_through(edit rng, "STEP Cook: {inputs.join(",")} -> {outputs.join(",")}")
+  }
+
+  session.muddle_through(edit rng, "DONE")
+  for _ in 0..5 {
+    line = "SHOW {any_food(edit rng, session)}, {rng.below(4)} spares"
+    session.muddle_through(edit rng, line)
+  }
+
+  Dialogue { recipe, shots, mode } = session.dialogue
+  expect mode is :shooting
+  planned = plan.make(recipe, shots)
+  kitchen.expect_it_cooks(recipe, shots, planned)
+  kitchen.expect_no_waste(recipe, planned)
+  expect after(session.script).dialogue == session.dialogue
 }

@@ -1,0 +1,104 @@
+// A model kitchen that cooks a plan forward, with arithmetic of its own, to see that it works.
+import big { Integer }
+import ./fraction { Fraction }
+import ./plan { Plan, Shot }
+import ./recipe { Recipe }
+import ./stock { Destination, Stock }
+
+// Never reduced, and may be negative. `under` is positive.
+data Rational { over: Integer, under: Integer }
+
+fn number(over: Int, under: Int = 1) -> Rational {
+  Rational { over: Integer.from_int(over), under: Integer.from_int(under) }
+}
+
+fn exact(amount: Fraction) -> Rational { number(amount.top, amount.bottom) }
+
+fn Rational.add(self, other: Rational) -> Rational {
+  Rational {
+    over: @over.mul(other.under).add(other.over.mul(@under)),
+    under: @under.mul(other.under),
+  }
+}
+
+fn Rational.mul(self, other: Rational) -> Rational {
+  Rational { over: @over.mul(other.over), under: @under.mul(other.under) }
+}
+
+fn Rational.sub(self, other: Rational) -> Rational { @add(other.mul(number(-1))) }
+
+fn Rational.equals(self, other: Rational) -> Bool { @sub(other).over.is_zero() }
+
+fn sent(stock: Stock, to: Destination) -> Rational {
+  var sum = number(0)
+  for portion in stock.portions {
+    if portion.to == to { sum = sum.add(exact(portion.amount)) }
+  }
+
+  sum
+}
+
+// Shops, cooks each step, and lays the table. Nothing may run out, and what remains has to be just
+// what the plan discards.
+pub fn expect_it_cooks(recipe: Recipe, shots: Map<Size, Shot>, plan: Plan) {
+  var counter =
+    plan.foods.map(food => if food.source is none { exact(food.stock.total) } else { number(0) })
+  for step, batches in plan.batches {
+    for at, food in recipe.foods {
+      taken = sent(food.stock, :step(step)).mul(exact(batches))
+      expect taken.equals(sent(plan.foods[at].stock, :step(step)))
+      counter[at] = counter[at].sub(taken)
+      expect counter[at].over.sign() >= 0
+
+      if food.source == step {
+        counter[at] = exact(food.stock.total).mul(exact(batches))
+        expect counter[at].equals(exact(plan.foods[at].stock.total))
+      }
+    }
+  }
+
+  for at, food in plan.foods {
+    shot = shots.get(at) else Shot { amount: fraction.zero, spares: 0 }
+    expect sent(food.stock, :photo).equals(exact(shot.amount))
+    expect sent(food.stock, :spares).equals(exact(shot.amount).mul(number(shot.spares)))
+
+    remains = counter[at].sub(exact(shot.amount).mul(number(1 + shot.spares)))
+    expect remains.over.sign() >= 0
+    expect remains.equals(sent(food.stock, :discarded))
+    if food.unit is :item { expect food.stock.total.bottom == 1 }
+  }
+}
+
+// Nothing could be bought or made in a smaller amount.
+pub fn expect_no_waste(recipe: Recipe, plan: Plan) {
+  for food in plan.foods {
+    if food.source is not none { continue }
+    surplus = sent(food.stock, :discarded)
+    expect if food.unit is :item {
+      surplus.sub(number(1)).over.sign() < 0
+    } else {
+      surplus.over.is_zero()
+    }
+  }
+
+  for step in 0..recipe.steps.size {
+    outputs =
+      List.filled_by(recipe.foods.size, at => at).filter(at => recipe.foods[at].source == step)
+    counts = outputs
+      .filter(at => recipe.foods[at].unit is :item)
+      .map(at => recipe.foods[at].stock.total.top)
+    if counts.is_empty() {
+      expect outputs.any(at => sent(plan.foods[at].stock, :discarded).over.is_zero())
+      continue
+    }
+
+    // Doing the step less, by the smallest part that keeps its items whole, would leave one short.
+    var parts = counts[0]
+    while not counts.all(count => count % parts == 0) { parts -= 1 }
+
+    expect outputs.any(at => {
+      saved = exact(recipe.foods[at].stock.total).mul(number(1, parts))
+      sent(plan.foods[at].stock, :discarded).sub(saved).over.sign() < 0
+    })
+  }
+}
