@@ -1,20 +1,54 @@
 // Works backward through a recipe, from the food that's wanted to the batches that provide it.
 import ./food { Food }
-import ./fraction { Fraction }
-import ./stock { Stock }
+import ./fraction { at_most, Fraction, is_product }
+import ./stock { Destination, Portion, Stock }
 
 // `batches` has how many times over each step is done. In `foods`, the steps have had their
 // portions, and at least what was wanted is left.
 pub data Scaled { batches: List<Fraction>, foods: List<Food> }
 
+// Whether a stock has a portion for `to` that's `amount` times `count`. Nothing needs no portion.
+pub spec fn provides(stock: Stock, to: Destination, amount: Fraction, count: Fraction) -> Bool {
+  amount.top == 0 or count.top == 0 or any portion in stock.portions {
+    portion.to == to and is_product(portion.amount, amount, count)
+  }
+}
+
+// Whether each step gets the recipe's amount of a food, for every batch that it makes.
+pub spec fn feeds_steps(stock: Stock, in_recipe: [Portion], batches: [Fraction]) -> Bool {
+  every portion in in_recipe {
+    if portion.to is :step(step) {
+      step < batches.size and provides(stock, portion.to, portion.amount, batches[step])
+    }
+  }
+}
+
+// Whether there's exactly as much of a food as its step's batches make.
+pub spec fn is_made_by(stock: Stock, in_recipe: Food, batches: [Fraction]) -> Bool {
+  if in_recipe.source is some(step) {
+    step < batches.size and is_product(stock.total, in_recipe.stock.total, batches[step])
+  }
+}
+
 // `wanted` has an amount for each food, beyond what the steps take. No step or ingredient is scaled
 // to less than `least` batches.
 pub fn scale(foods: [Food], step_count: Size, wanted: [Fraction], least: Fraction) -> Scaled {
   require wanted.size == foods.size
+  claim if succeeds {
+    result.foods.size == foods.size and every at, food in foods {
+      is_made_by(result.foods[at].stock, food, result.batches)
+        and feeds_steps(result.foods[at].stock, food.stock.portions, result.batches)
+    }
+  }
 
   batches = work_backward(foods, step_count, wanted, least)
   var scaled = List<Food>()
   for at, food in foods {
+    invariant scaled.size == at and every done in 0..at {
+      is_made_by(scaled[done].stock, foods[done], batches)
+        and feeds_steps(scaled[done].stock, foods[done].stock.portions, batches)
+    }
+
     total = if food.source is some(step) {
       food.stock.total.times(batches[step])
     } else {
@@ -73,20 +107,60 @@ fn combined_need(food: Food, batches: [Fraction], wanted: Fraction) -> Fraction 
 fn in_whole_pieces(needed: Fraction, pieces: Int) -> Fraction {
   require pieces >= 1
 
-  fraction.ratio(needed.times(fraction.whole(pieces)).rounded_up().top, pieces)
+  // It's enough, it's a whole number of pieces, and one piece fewer would be too little.
+  claim if succeeds {
+    at_most(needed, result)
+      and (result.top * pieces) % result.bottom == 0
+      and (result.top * pieces - result.bottom) * needed.bottom
+        < needed.top * pieces * result.bottom
+  }
+
+  exact_count = needed.times(fraction.whole(pieces))
+  count = exact_count.rounded_up().top
+  batches = fraction.ratio(count, pieces)
+  proof same_ceiling(count, exact_count.top, exact_count.bottom, needed.top * pieces, needed.bottom)
+  prove (count - 1) * needed.bottom * batches.bottom < needed.top * pieces * batches.bottom
+  prove needed.top * pieces * batches.bottom <= count * needed.bottom * batches.bottom
+  prove batches.top * pieces * needed.bottom == count * batches.bottom * needed.bottom
+  prove needed.top * batches.bottom * pieces <= batches.top * needed.bottom * pieces
+  batches
 }
 
 // Returns how much of an ingredient to buy, which is at least `listed`.
 fn to_buy(need: Fraction, is_whole_item: Bool, listed: Fraction) -> Fraction {
+  claim at_most(need, result) and at_most(listed, result)
+
+  // Beyond what's listed, it's exactly the need, or whole items with less than one to spare.
+  claim result == listed
+    or if is_whole_item {
+      result.bottom == 1 and (result.top - 1) * need.bottom < need.top
+    } else {
+      result == need
+    }
+
   if not need.exceeds(listed) { listed } else if is_whole_item { need.rounded_up() } else { need }
 }
 
 // Gives each step its portion of a new total, for the number of batches that the step makes.
 fn share_out(total: Fraction, in_recipe: Stock, batches: [Fraction]) -> Stock {
+  claim if succeeds {
+    result.total == total and feeds_steps(result, in_recipe.portions, batches)
+  }
+
   var stock = Stock(total)
-  for portion in in_recipe.portions {
+  for at, portion in in_recipe.portions {
+    invariant stock.total == total and feeds_steps(stock, in_recipe.portions[..at], batches)
+
     if portion.to is :step(step) { stock.give(portion.to, portion.amount.times(batches[step])) }
   }
 
   stock
+}
+
+// If a/b and c/d are equal, they round up to the same number.
+proof fn same_ceiling(ceiling: Int, a: Int, b: Int, c: Int, d: Int) {
+  require b >= 1, d >= 1, a * d == c * b, (ceiling - 1) * b < a <= ceiling * b
+  claim (ceiling - 1) * d < c <= ceiling * d
+
+  prove (ceiling - 1) * b * d < a * d <= ceiling * b * d
 }
