@@ -111,19 +111,14 @@ pub fn Recipe.place_rest(edit self, food: Size, to: Destination) {
     }
   }
 
+  // If some goes there already, the cook should see one portion and not two.
+  @foods[food].stock.take_back(earlier => earlier == to)
   @foods[food].stock.give_rest(to)
 }
 
 // Takes back what was served or discarded, so that new steps can use it.
 pub fn Recipe.reopen(edit self) {
-  for edit food in @foods {
-    var stock = Stock(food.stock.total)
-    for portion in food.stock.portions {
-      if portion.to is :step(_) { stock.give(portion.to, portion.amount) }
-    }
-
-    food.stock = stock
-  }
+  for edit food in @foods { food.stock.take_back(to => to is not :step(_)) }
 }
 
 fn Recipe.add_food(edit self, food: NewFood, source: Size?) {

@@ -251,6 +251,7 @@ test "DONE asks about each food that's unused, and serves the dish" {
 
   traced = session.say("TRACE")
   expect traced.contains("Cook: 500 ml milk, 3 x yolks -> 1 batch of custard")
+  expect traced.contains("500 ml milk: 500 ml to step 2\n")
   expect traced.contains("1 batch of custard: 1 batch served")
 }
 

@@ -71,6 +71,16 @@ pub fn Stock.give_rest(edit self, to: Destination) {
   @left = fraction.zero
 }
 
+// Puts the chosen portions back with what's left.
+pub fn Stock.take_back(edit self, is_chosen: fn(Destination) -> Bool) {
+  var stock = Stock(@total)
+  for portion in @portions {
+    if not is_chosen(portion.to) { stock.give(portion.to, portion.amount) }
+  }
+
+  self = stock
+}
+
 // Returns how much goes to one place.
 pub fn Stock.given(self, to: Destination) -> Fraction {
   var sum = fraction.zero
