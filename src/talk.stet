@@ -6,13 +6,14 @@ import ./reply
 import ./session { Session }
 
 const max_line_size = 2_000
+const max_memory = 32 << 20  // Enough for the largest recipe, and the copies that UNDO keeps.
 
 pub const options: listener.Options = listener.Options {
   idle_timeout: 2h,  // A person is typing, and may be called away to the kitchen.
   request_read_timeout: 5m,
   shutdown_timeout: 4s,
-  limits: tasks.Limits { cpu: :per_slice(10s), memory: 16 << 20 },
-  memory_per_connection: 256 << 10,
+  limits: tasks.Limits { cpu: :per_slice(10s), memory: max_memory },
+  memory_per_connection: max_memory,
 }
 
 pub fn handle_connection(edit connection: listener.Connection) {

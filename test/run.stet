@@ -2,14 +2,81 @@
 import exec
 import net
 import settings
+import tasks
 
 // Sends some lines and a QUIT on a new connection, and returns all that the server says.
 fn converse(port: net.Port, lines: Str) -> Text {
   client = net.connect("127.0.0.1", port)
-  client.add("{lines}\nQUIT\n".bytes)
+  (_, heard) = tasks.all(() => client.add("{lines}\nQUIT\n".bytes), () => read_all(client))
+  heard
+}
+
+fn read_all(client: net.Conn) -> Text {
   var heard = List<u8>()
   while client.next() is some(bytes) { heard.extend(bytes) }
   heard.utf8_lossy()
+}
+
+fn expect_to_hear(heard: Str, wanted: Str) {
+  if not heard.contains(wanted) {
+    panic("didn't hear {wanted}, but ended {heard.last_bytes(300)}")
+  }
+}
+
+fn check_many_stylists(port: net.Port) {
+  _ = tasks.map_index(20, i => {
+    heard = converse(
+      port,
+      "INGREDIENT 1 egg\nSTEP Fry: egg -> 1 omelet\nDONE\nSHOW omelet, {i} spares\nPLAN",
+    )
+    expect_to_hear(heard, "Shopping list\n    {i + 1} x egg:")
+  })
+}
+
+fn spice(number: Int) -> Text { "spice {number.zero_pad(3)} ".pad_end(40, 'x') }
+
+fn stage(number: Int) -> Text { "stage {number.zero_pad(3)} ".pad_end(80, 'x') }
+
+// 300 foods, and 100 steps with 30 inputs and a full line each. Every spice after its first use is
+// used twice, and every food is shown with the most spares.
+fn check_largest_recipe(port: net.Port) {
+  var lines = List.filled_by(199, i => "INGREDIENT 1 g {spice(i)}")
+  lines.push("INGREDIENT 1 {stage(0)}")
+  for step in 0..100 {
+    inputs = List.filled_by(29, i => "1 g {spice((step * 29 + i) % 199)}").join(",")
+    lines.push(
+      "STEP Stir".pad_end(2_000 - inputs.size - 167, 'r')
+        + ":{inputs},{stage(step)}-> 1 {stage(step + 1)}"
+    )
+    for i in 0..29 {
+      if step * 29 + i >= 199 { lines.push("MORE") }
+    }
+  }
+
+  lines.append(["STEP Again: {stage(100)} -> extra", "INGREDIENT 1 extra", "DONE"])
+  for i in 0..199 { lines.push("SHOW 1 g {spice(i)}, 1000 spares") }
+  for i in 0..=100 { lines.push("SHOW {stage(i)}, 1000 spares") }
+  lines.append(["TRACE", "SCRIPT", "PLAN"])
+
+  heard = converse(port, lines.join("\n"))
+  errors = heard.lines().filter(line => line.starts_with("ERR")).join("\n")
+  if errors
+      != "ERR A recipe can have at most 100 steps.\nERR A recipe can have at most 300 foods." {
+    panic("wrong errors: {errors.first_bytes(300)}")
+  }
+
+  expect_to_hear(
+    heard,
+    "{101 * 1_001} x {stage(0)}: {100 * 1_001} to step 1, 1 to photograph, 1000 spare",
+  )
+  expect_to_hear(heard, "OK That puts 300 stages on the table together.\nBYE")
+}
+
+fn check_longest_session(port: net.Port) {
+  shots = "SHOW egg\n".repeat(56_000)
+  heard = converse(port, "INGREDIENT 1 egg\nSTEP Fry: egg -> 1 omelet\nDONE\n{shots}SCRIPT\nPLAN")
+  expect_to_hear(heard, "ERR This session is full.")
+  expect_to_hear(heard, "OK That puts 1 stage on the table together.\nBYE")
 }
 
 fn main() {
@@ -20,7 +87,9 @@ fn main() {
     else panic("the server didn't start")
   if Exec.stream(server, :output)?.next() is none { panic("the server didn't start") }
 
-  if not converse(port, "HELP").ends_with("BYE Happy shooting.\n") { panic("no goodbye") }
+  check_many_stylists(port)
+  check_largest_recipe(port)
+  check_longest_session(port)
 
   if exec.stop(server, :term, 10s) is not :exited(0) { panic("the server didn't stop cleanly") }
 }
