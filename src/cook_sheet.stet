@@ -2,6 +2,7 @@
 import ./describe
 import ./food { Food }
 import ./fraction { Fraction }
+import ./measure
 import ./plan { Plan }
 
 pub fn lines(plan: Plan, steps: [Text]) -> List<Text> {
@@ -30,8 +31,12 @@ pub fn lines(plan: Plan, steps: [Text]) -> List<Text> {
 }
 
 fn describe_batches(batches: Fraction) -> Text {
-  if not batches.exceeds(fraction.one) { return "{batches} x the recipe" }
-  "{batches} x the recipe ({batches.minus(fraction.one)} extra)"
+  scale = "{batches} x the recipe{measure.estimate(batches)}"
+  if batches.exceeds(fraction.one) {
+    "{scale}, so {batches.minus(fraction.one)} extra"
+  } else {
+    scale
+  }
 }
 
 // Says what to do with a food once it's made.

@@ -38,20 +38,26 @@ pub fn Quantity.amount_in(self, unit: Unit) -> Fraction? {
   @amount.times(fraction.ratio(@unit.size, unit.size))
 }
 
-// Writes an amount exactly. One that no cook could measure also gets a decimal.
-pub fn Unit.show(self, amount: Fraction) -> Text {
-  word = if amount.is_zero() or amount.exceeds(fraction.one) { @plural } else { @singular }
-  exact = "{amount} {word}".trim_end()
-  if amount.bottom <= 16 { return exact }
-
-  "{exact} (about {(F64(amount.top) / F64(amount.bottom)).to_fixed(2)})"
-}
+pub fn Unit.show(self, amount: Fraction) -> Text { @show_exactly(amount) + estimate(amount) }
 
 // Writes an amount of a food, as in "250 g flour", "3 x egg" or "1/2 batch of dough".
 pub fn Unit.show_of(self, amount: Fraction, name: Str) -> Text {
-  match self {
-    :item => "{@show(amount)} x {name}"
-    :batch | :pinch | :cup => "{@show(amount)} of {name}"
-    else => "{@show(amount)} {name}"
+  joiner = match self {
+    :item => " x "
+    :batch | :pinch | :cup => " of "
+    else => " "
   }
+
+  "{@show_exactly(amount)}{joiner}{name}{estimate(amount)}"
+}
+
+fn Unit.show_exactly(self, amount: Fraction) -> Text {
+  word = if amount.is_zero() or amount.exceeds(fraction.one) { @plural } else { @singular }
+  "{amount} {word}".trim_end()
+}
+
+// A fraction that no cook could measure is followed by a decimal.
+pub fn estimate(amount: Fraction) -> Text {
+  if amount.bottom <= 16 { return "" }
+  " (about {(F64(amount.top) / F64(amount.bottom)).to_fixed(2)})"
 }

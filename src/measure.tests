@@ -16,3 +16,4 @@ expect Unit.batch.show_of(ratio(1, 2), "dough") == "1/2 batch of dough"
 expect Unit.cup.show(ratio(3, 2)) == "1 1/2 cups"
 expect Unit.item.show_of(whole(3), "egg") == "3 x egg"
 expect Unit.gram.show(ratio(1000, 37)) == "27 1/37 g (about 27.03)"
+expect Unit.gram.show_of(ratio(1000, 37), "flour") == "27 1/37 g flour (about 27.03)"

@@ -307,21 +307,21 @@ test "raw dough, a half-filled tart and a slice are on the table together" {
         312 1/2 g butter: 312 1/2 g to step 1
         6 x eggs: 2 1/2 to step 1, 3 to step 3, 1/2 discarded
         450 ml cream: 450 ml to step 3
-      Step 1. Rub in: 2 1/2 x the recipe (1 1/2 extra)
+      Step 1. Rub in: 2 1/2 x the recipe, so 1 1/2 extra
         Take 625 g flour, 312 1/2 g butter, 2 1/2 x eggs
         Make 2 1/2 batches of dough
         Keep 2 batches of dough for step 2
         SET ASIDE 1/2 batch of dough to photograph
-      Step 2. Blind-bake: 2 x the recipe (1 extra)
+      Step 2. Blind-bake: 2 x the recipe, so 1 extra
         Take 2 batches of dough
         Make 2 x shell
         Keep 2 x shell for step 4
-      Step 3. Whisk: 1 1/2 x the recipe (1/2 extra)
+      Step 3. Whisk: 1 1/2 x the recipe, so 1/2 extra
         Take 3 x eggs, 450 ml cream
         Make 1 1/2 batches of filling
         Keep 1 batch of filling for step 4
         Keep 1/2 batch of filling for step 5
-      Step 4. Half fill: 2 x the recipe (1 extra)
+      Step 4. Half fill: 2 x the recipe, so 1 extra
         Take 2 x shell, 1 batch of filling
         Make 2 x half-filled tart
         Keep 1 x half-filled tart for step 5
