@@ -6,7 +6,10 @@ import ./plan { Spares }
 import ./recipe { NewFood }
 import ./reply { refusal }
 
+pub const max_line_size = 2_000
 const max_inputs = 30
+
+pub const too_long: Text = "A line can have at most {max_line_size} bytes."
 
 // An answer to one of the server's questions.
 pub type Answer = more | use_rest | split(share: Fraction) | discard | serve | add_to(step: Size)
@@ -58,6 +61,7 @@ pub fn tidy(bytes: [u8]) -> Text? {
   }
 
   line = spaced.words().list().join(" ")
+  if line.size > max_line_size { fail refusal(too_long) }
   if line.is_empty() or line.starts_with("#") { none } else { line }
 }
 

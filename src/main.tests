@@ -30,10 +30,23 @@ test "the dialogue goes on after a bad line" {
   with_server(() => {
     connect("ann")
     expect send("ann", "BAKE\n") == "ERR I don't understand that. HELP lists the commands.\n"
-    expect send("ann", "x".repeat(2_001) + "\n") == "ERR A line can have at most 2000 bytes.\n"
+    expect send("ann", "x".repeat(each(2_001, 9_000)) + "\n")
+      == "ERR A line can have at most 2000 bytes.\n"
     expect send("ann", "HELP \u{1b}[2J\n") == "ERR That line has a control character in it.\n"
     expect write_bytes("ann", [0xff, '\n'], 1s).bytes() == "ERR That line isn't UTF-8 text.\n"
     expect send("ann", "QUIT\n") == "BYE Happy shooting.\n"
+  })
+}
+
+test "SCRIPT's lines can be sent back as they are, even the longest" {
+  with_server(() => {
+    for name in ["ann", "later"] { connect(name) }
+    step = "STEP {"r".repeat(1_980)}: egg -> omelet"
+    expect step.size == 2_000
+    replies = send("ann", "INGREDIENT 1 egg\n{step}\n")
+    script = send("ann", "SCRIPT\n").lines().filter(line => line.starts_with("  "))
+    expect send("later", script.join("\n") + "\n") == replies
+    expect replies.contains("OK Step 1.")
   })
 }
 

@@ -388,7 +388,29 @@ test "a plan needs a finished recipe and a shot" {
   expect_refusal(after(tart), "PLAN", "SHOW a stage first.")
 }
 
+test "a plan that can't be exact is refused, and isn't rounded" {
+  session = after("""
+    INGREDIENT 1 l stock
+    STEP Reduce: stock -> glaze
+    STEP Dilute: 1/10000000000 glaze -> broth
+    DONE
+    DISCARD
+    SHOW 1/10000000000 broth
+    """)
+  expect_refusal(
+    session,
+    "PLAN",
+    "Keeping that exact would take a number of over 18 digits. Try rounder amounts.",
+  )
+}
+
 // ## Random dialogues
+
+test "no line panics, in any mode" (verb: u8, text: Text) {
+  verbs = ["", "INGREDIENT", "STEP Mix:", "SHOW", "DROP", "SPLIT", "ADD"]
+  var session = after(each(pantry, butter_twice, "{custard}\nDONE", tart))
+  _ = session.say("{verbs[verb % 7]} {text}")
+}
 
 fn pick(edit rng: Rng, options: [Str]) -> Text { options[rng.below(options.size)] }
 

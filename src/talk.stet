@@ -2,10 +2,12 @@
 import net
 import tasks
 import server/listener
+import ./command
 import ./reply
 import ./session { Session }
 
-const max_line_size = 2_000
+// A line's limit leaves out spare spaces, so that SCRIPT's indented lines can be sent back.
+const max_read_size = 2 * command.max_line_size
 const max_memory = 32 << 20  // Enough for the largest recipe, and the copies that UNDO keeps.
 
 pub const options: listener.Options = listener.Options {
@@ -21,10 +23,10 @@ pub fn handle_connection(edit connection: listener.Connection) {
   connection.send(reply.ok("Recipe to Photo Prep. Enter a recipe, or ask for HELP.").lines())
   loop {
     connection.mark_idle()  // A shutdown doesn't wait for a connection that is between requests.
-    line = connection.read_line(max_line_size) catch reason {
+    line = connection.read_line(max_read_size) catch reason {
       if reason is :too_long {
         connection.skip_line()
-        connection.send(reply.error("A line can have at most {max_line_size} bytes.").lines())
+        connection.send(reply.error(command.too_long).lines())
         continue
       }
 
