@@ -28,8 +28,6 @@ pub fn ratio(top: Int, bottom: Int) -> Fraction {
 // ## What the claims mean by arithmetic
 // These multiply out the denominators, so they use only whole numbers.
 
-pub spec fn same(a: Fraction, b: Fraction) -> Bool { a.top * b.bottom == b.top * a.bottom }
-
 pub spec fn at_most(a: Fraction, b: Fraction) -> Bool { a.top * b.bottom <= b.top * a.bottom }
 
 pub spec fn is_sum(sum: Fraction, a: Fraction, b: Fraction) -> Bool {

@@ -120,9 +120,6 @@ fn in_whole_pieces(needed: Fraction, pieces: Int) -> Fraction {
   batches = fraction.ratio(count, pieces)
   proof same_ceiling(count, exact_count.top, exact_count.bottom, needed.top * pieces, needed.bottom)
   prove (count - 1) * needed.bottom * batches.bottom < needed.top * pieces * batches.bottom
-  prove needed.top * pieces * batches.bottom <= count * needed.bottom * batches.bottom
-  prove batches.top * pieces * needed.bottom == count * batches.bottom * needed.bottom
-  prove needed.top * batches.bottom * pieces <= batches.top * needed.bottom * pieces
   batches
 }
 
@@ -148,9 +145,7 @@ fn share_out(total: Fraction, in_recipe: Stock, batches: [Fraction]) -> Stock {
   }
 
   var stock = Stock(total)
-  for at, portion in in_recipe.portions {
-    invariant stock.total == total and feeds_steps(stock, in_recipe.portions[..at], batches)
-
+  for portion in in_recipe.portions {
     if portion.to is :step(step) { stock.give(portion.to, portion.amount.times(batches[step])) }
   }
 
@@ -161,6 +156,4 @@ fn share_out(total: Fraction, in_recipe: Stock, batches: [Fraction]) -> Stock {
 proof fn same_ceiling(ceiling: Int, a: Int, b: Int, c: Int, d: Int) {
   require b >= 1, d >= 1, a * d == c * b, (ceiling - 1) * b < a <= ceiling * b
   claim (ceiling - 1) * d < c <= ceiling * d
-
-  prove (ceiling - 1) * b * d < a * d <= ceiling * b * d
 }
