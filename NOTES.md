@@ -13,3 +13,15 @@
 4. Whole items are rounded up once, after all the needs for them are added together. Nobody buys an egg or bakes a tart too many.
 5. The server never guesses. Food that's unused or used twice stops the dialogue until the stylist says what to do.
 6. A line that's refused changes nothing, and nobody's recipe affects anyone else's.
+
+## Other rules
+- Names ignore case, and a regular plural matches its singular. Two foods can't have names that match.
+- A name begins with a letter. If it begins like a unit, count it with an x, as in `12 x cup cakes`.
+- Units convert only between g and kg, oz and lb, ml and l, or tsp, tbsp and cup (1 cup = 16 tbsp = 48 tsp).
+- `DONE` serves what the last step makes without asking, unless that step makes several things.
+- `MORE` uses up leftovers before it buys anything, and can leave new ones for `DONE` to ask about.
+- `SPLIT` cuts back the earlier steps in proportion, and no more than it has to.
+- A step that makes several kinds of whole item is scaled so that all of them come out whole.
+- A plan doesn't provide for what the recipe serves or discards. To allow for trimmings, make them an output of the step.
+- A second `SHOW` of a food replaces the first. Shots keep their amounts through an `EDIT`.
+- Blank lines and lines that begin with `#` get no reply. A line that isn't understood leaves the connection open.

@@ -1,6 +1,85 @@
 # Recipe to Photo Prep
 
-A TCP dialogue that follows ingredients through a recipe, and plans the extra batches for photographing its stages.
+A TCP dialogue for food stylists. Enter a recipe, and the server follows each mixture through it, asking about anything unused or used twice. Then choose the stages to photograph together. It works backward to one shopping list, the extra batches, and what to set aside at each step.
 
     stet build
     tmp/main --listen 127.0.0.1:7070
+
+Connect with any line client, such as `nc 127.0.0.1 7070`, and send this:
+
+    INGREDIENT 250 g flour
+    INGREDIENT 125 g butter
+    INGREDIENT 3 eggs
+    INGREDIENT 300 ml cream
+    STEP Rub in: flour, butter, 1 egg -> dough
+    STEP Blind-bake: dough -> 1 shell
+    STEP Whisk: rest of eggs, cream -> filling
+    STEP Half fill: shell, half of filling -> 1 half-filled tart
+    STEP Top up and bake: half-filled tart, rest of filling -> 1 tart
+    STEP Cut: tart -> 8 slices
+    DONE
+    SHOW 1/2 dough
+    SHOW half-filled tart
+    SHOW slice, 2 spares
+    PLAN
+
+The plan begins:
+
+    Shopping list
+      625 g flour: 625 g to step 1
+      312 1/2 g butter: 312 1/2 g to step 1
+      6 x eggs: 2 1/2 to step 1, 3 to step 3, 1/2 discarded
+      450 ml cream: 450 ml to step 3
+    Step 1. Rub in: 2 1/2 x the recipe, so 1 1/2 extra
+      Take 625 g flour, 312 1/2 g butter, 2 1/2 x eggs
+      Make 2 1/2 batches of dough
+      Keep 2 batches of dough for step 2
+      SET ASIDE 1/2 batch of dough to photograph
+
+## The dialogue
+Send one command on each line, in UTF-8. A reply is any number of indented lines, and then one that begins with `OK`, `ASK`, `ERR` or `BYE`. The server greets you with an `OK`.
+
+| Command | What it does |
+|-|-|
+| `INGREDIENT 250 g flour` | Lists something to buy. With no unit, as in `3 eggs`, it's bought whole. |
+| `STEP action: inputs -> outputs` | Adds a step. Commas separate the foods. |
+| `DONE` | Asks about whatever is unused, and goes to shot mode. |
+| `SHOW slice, 2 spares` | Puts a stage or an ingredient on the table. Spares are optional. With no amount, it shows one whole item, or all of anything else. |
+| `DROP slice` | Takes it off the table. |
+| `PLAN` | Gives the shopping list and the cook's instructions. |
+| `EDIT` | Leaves shot mode, to add to the recipe. |
+| `TRACE` | Shows where each food goes in the recipe. |
+| `UNDO` | Takes back the last command, along with its questions. |
+| `SCRIPT` | Lists the lines that rebuild your work. |
+| `HELP`, `QUIT` | |
+
+**An input** is `flour` (all of it), `100 g flour`, `2 eggs`, `1/3 of flour`, `half of flour` or `rest of flour`. Numbers look like `2`, `1.5`, `3/4`, `1 1/2` or `1½`. The units are g, kg, oz, lb, ml, l, tsp, tbsp, cup and pinch.
+
+**An output** is a mixture, such as `dough` or `500 g dough`, which can be made in any amount. Or it's a count of whole items, such as `1 tart` or `3 yolks, 3 whites`. Give a count to anything that can't be made in part, or the plan for one slice will bake an eighth of a tart.
+
+**A question** has to be answered, or undone, before the recipe can go on:
+
+| When | Answers |
+|-|-|
+| A step wants more of a food than is left | `MORE` buys or makes enough. `SPLIT 1/2` gives this step that share, and cuts back the earlier ones. `REST` uses what's left. |
+| A food is unused at `DONE` | `DISCARD`, `SERVE`, or `ADD 2` to put it into step 2. |
+
+**Nothing is saved.** Each connection has its own recipe, and there's no sign-in. Keep the lines from `SCRIPT`, and send them again to resume, or edit them to correct an early step. The server also sends them before it hangs up, at a shutdown or after two idle hours.
+
+**Limits.** A recipe has up to 300 foods and 100 steps, a step 30 inputs, and a shot 1,000 spares. A name has up to 80 bytes, a line 2,000 and a script 500,000. `UNDO` goes back 20 commands. An amount whose fraction won't fit in 64-bit numbers is refused, and never rounded.
+
+## What's proved
+These are about the amounts that the server works out, whenever it gives an answer.
+- Adding, subtracting, multiplying and dividing amounts is exact.
+- In a recipe or a plan, a food's portions and what's left of it add up to exactly its total, so no two portions overlap. A plan has nothing left.
+- A plan has a portion for each photograph and one for its spares, of the size that was asked for. It has one for each step's use of a food, and makes each step's outputs, in the recipe's amounts times that step's batches.
+- Given the combined need for a whole item, rounding takes the fewest that are enough. Combining the needs first is only tested.
+- Shot mode is closed while any of the recipe's food is unused.
+- A command that's refused leaves the session as it was.
+
+That there's enough of a food for each portion is checked on every call, as the portion is taken.
+
+The rest is only tested: reading lines and units, the questions and what their answers do, that a plan is found and wastes nothing, the wording of replies, `UNDO`, `SCRIPT` and connections. Plans for random recipes are cooked forward in a model kitchen, which has its own arithmetic. test/run.stet sends the largest recipe to the built server.
+
+## The code
+In src/, `fraction` and `stock` keep exact books, `recipe` traces food forward, and `scaling` and `plan` work backward. `command` and `mention` parse lines, `dialogue` carries them out, `session` keeps their history, and `talk` handles the connection.
