@@ -1,33 +1,9 @@
 // A model kitchen that cooks a plan forward, with arithmetic of its own, to see that it works.
-import big { Integer }
-import ./fraction { Fraction }
+import ./fraction
 import ./plan { Plan, Shot }
+import ./rational { exact, number, Rational }
 import ./recipe { Recipe }
 import ./stock { Destination, Stock }
-
-// Never reduced, and may be negative. `under` is positive.
-data Rational { over: Integer, under: Integer }
-
-fn number(over: Int, under: Int = 1) -> Rational {
-  Rational { over: Integer.from_int(over), under: Integer.from_int(under) }
-}
-
-fn exact(amount: Fraction) -> Rational { number(amount.top, amount.bottom) }
-
-fn Rational.add(self, other: Rational) -> Rational {
-  Rational {
-    over: @over.mul(other.under).add(other.over.mul(@under)),
-    under: @under.mul(other.under),
-  }
-}
-
-fn Rational.mul(self, other: Rational) -> Rational {
-  Rational { over: @over.mul(other.over), under: @under.mul(other.under) }
-}
-
-fn Rational.sub(self, other: Rational) -> Rational { @add(other.mul(number(-1))) }
-
-fn Rational.equals(self, other: Rational) -> Bool { @sub(other).over.is_zero() }
 
 fn sent(stock: Stock, to: Destination) -> Rational {
   var sum = number(0)
@@ -46,25 +22,25 @@ pub fn expect_it_cooks(recipe: Recipe, shots: Map<Size, Shot>, plan: Plan) {
   for step, batches in plan.batches {
     for at, food in recipe.foods {
       taken = sent(food.stock, :step(step)).mul(exact(batches))
-      expect taken.equals(sent(plan.foods[at].stock, :step(step)))
+      expect taken == sent(plan.foods[at].stock, :step(step))
       counter[at] = counter[at].sub(taken)
-      expect counter[at].over.sign() >= 0
+      expect not counter[at].is_below(number(0))
 
       if food.source == step {
         counter[at] = exact(food.stock.total).mul(exact(batches))
-        expect counter[at].equals(exact(plan.foods[at].stock.total))
+        expect counter[at] == exact(plan.foods[at].stock.total)
       }
     }
   }
 
   for at, food in plan.foods {
     shot = shots.get(at) else Shot { amount: fraction.zero, spares: 0 }
-    expect sent(food.stock, :photo).equals(exact(shot.amount))
-    expect sent(food.stock, :spares).equals(exact(shot.amount).mul(number(shot.spares)))
+    expect sent(food.stock, :photo) == exact(shot.amount)
+    expect sent(food.stock, :spares) == exact(shot.amount).mul(number(shot.spares))
 
     remains = counter[at].sub(exact(shot.amount).mul(number(1 + shot.spares)))
-    expect remains.over.sign() >= 0
-    expect remains.equals(sent(food.stock, :discarded))
+    expect not remains.is_below(number(0))
+    expect remains == sent(food.stock, :discarded)
     if food.unit is :item { expect food.stock.total.bottom == 1 }
   }
 }
@@ -74,11 +50,7 @@ pub fn expect_no_waste(recipe: Recipe, plan: Plan) {
   for food in plan.foods {
     if food.source is not none { continue }
     surplus = sent(food.stock, :discarded)
-    expect if food.unit is :item {
-      surplus.sub(number(1)).over.sign() < 0
-    } else {
-      surplus.over.is_zero()
-    }
+    expect if food.unit is :item { surplus.is_below(number(1)) } else { surplus.is_zero() }
   }
 
   for step in 0..recipe.steps.size {
@@ -88,7 +60,7 @@ pub fn expect_no_waste(recipe: Recipe, plan: Plan) {
       .filter(at => recipe.foods[at].unit is :item)
       .map(at => recipe.foods[at].stock.total.top)
     if counts.is_empty() {
-      expect outputs.any(at => sent(plan.foods[at].stock, :discarded).over.is_zero())
+      expect outputs.any(at => sent(plan.foods[at].stock, :discarded).is_zero())
       continue
     }
 
@@ -98,7 +70,7 @@ pub fn expect_no_waste(recipe: Recipe, plan: Plan) {
 
     expect outputs.any(at => {
       saved = exact(recipe.foods[at].stock.total).mul(number(1, parts))
-      sent(plan.foods[at].stock, :discarded).sub(saved).over.sign() < 0
+      sent(plan.foods[at].stock, :discarded).is_below(saved)
     })
   }
 }

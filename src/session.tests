@@ -1,4 +1,5 @@
 import random { Rng }
+import ./cook
 import ./kitchen
 import ./plan
 
@@ -298,7 +299,14 @@ const tart = """
   DONE
   """
 
-fn plan_for(shots: Str) -> Text { after("{tart}\n{shots}").say("PLAN") }
+// Returns the reply to PLAN, once a model cook has followed it.
+fn cooked_plan(take session: Session) -> Text {
+  sheet = session.say("PLAN")
+  cook.expect_sheet_lays_table(session.dialogue.recipe, session.dialogue.shots, sheet)
+  sheet
+}
+
+fn plan_for(shots: Str) -> Text { cooked_plan(after("{tart}\n{shots}")) }
 
 test "raw dough, a half-filled tart and a slice are on the table together" {
   expect plan_for("SHOW 1/2 dough\nSHOW half-filled tart\nSHOW slice, 2 spares") == """
@@ -457,5 +465,6 @@ test "the plan for any recipe can be cooked, and wastes nothing" (seed: u64) {
   planned = plan.make(recipe, shots)
   kitchen.expect_it_cooks(recipe, shots, planned)
   kitchen.expect_no_waste(recipe, planned)
+  if not shots.is_empty() { _ = cooked_plan(session) }
   expect after(session.script).dialogue == session.dialogue
 }

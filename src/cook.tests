@@ -1,0 +1,194 @@
+// A model cook, who has the recipe but knows a plan only from its printed lines. She does just what
+// they say, in order, and has to understand every one.
+import ./plan { Shot }
+import ./rational { exact, number, Rational }
+import ./recipe { Recipe }
+
+// Food is on the counter from when it's bought or made until a line says where it goes.
+type Place = counter | for_step(Int) | photograph | spare | bin
+
+type Cook {
+  recipe: Recipe,
+  bowls: Map<(Size, Place), Rational> = Map(),  // How much of each food is in each place.
+  step: Int = 0,                                // As it's printed, so it's 0 while she shops.
+  batches: Rational = number(0),
+}
+
+// Follows the reply to PLAN. Every shot has to end up on the table, and all else in the bin.
+pub fn expect_sheet_lays_table(recipe: Recipe, shots: Map<Size, Shot>, reply: Str) {
+  var cook = Cook { recipe }
+  sheet = reply.strip_prefix("  Shopping list\n") else panic("no shopping list in {reply}")
+  sections = sheet.cut_text("\nOK ").0.split_text("\n  Step ").list()
+  for line in sections[0].lines() { cook.buy(line.trim()) }
+  for section in sections[1..] { cook.do_step(section.lines().map(line => line.trim())) }
+
+  expect cook.step == recipe.steps.size
+  for food, shot in shots {
+    expect cook.empty(food, :photograph) == exact(shot.amount)
+    expect cook.empty(food, :spare) == exact(shot.amount).mul(number(shot.spares))
+  }
+
+  expect cook.bowls.all(((_, place), amount) => place is :bin or amount.is_zero())
+}
+
+// ## Following the lines
+
+// Follows a line such as "6 x eggs: 2 1/2 to step 1, 3 to step 3, 1/2 discarded".
+fn Cook.buy(edit self, line: Str) {
+  (bought, portions) = cut_at(line, ": ")
+  (food, amount) = @read_food(bought)
+  expect @recipe.foods[food].source is none
+  @fill(food, :counter, amount)
+
+  for portion in portions.split_text(", ") {
+    (part, words) = read_number(portion)
+    place = match @skip_unit(food, words).words().list() {
+      ["to", "step", step] => Place.for_step(read_int(step))
+      ["to", "photograph"] => :photograph
+      ["spare"] => :spare
+      ["discarded"] => :bin
+      else => panic("can't follow {line}")
+    }
+
+    @move(food, part, place)
+  }
+}
+
+// Follows a heading such as "1. Rub in: 2 x the recipe, so 1 extra", and the lines below it.
+fn Cook.do_step(edit self, lines: [Str]) {
+  @step += 1
+  scale = skip(lines[0], "{@step}. {@recipe.steps[@step - 1]}: ")
+  if scale == "skip it" {
+    expect lines.size == 1
+    return
+  }
+
+  (batches, words) = read_number(scale)
+  @batches = batches
+  if number(1).is_below(@batches) {
+    expect read_number(skip(words, "x the recipe, so ")) == (@batches.sub(number(1)), "extra")
+  } else {
+    expect words == "x the recipe"
+  }
+
+  @use_inputs(@read_foods(skip(lines[1], "Take ")))
+  @make_outputs(@read_foods(skip(lines[2], "Make ")))
+  for line in lines[3..] { @put_away(line) }
+}
+
+// A step takes just what was kept for it, and that's in the recipe's proportions.
+fn Cook.use_inputs(edit self, amounts: [Rational]) {
+  for at, food in @recipe.foods {
+    expect amounts[at] == exact(food.stock.given(:step(@step - 1))).mul(@batches)
+  }
+
+  for food, amount in amounts { expect @empty(food, :for_step(@step)) == amount }
+}
+
+fn Cook.make_outputs(edit self, amounts: [Rational]) {
+  for at, amount in amounts {
+    food = @recipe.foods[at]
+    if food.source == @step - 1 {
+      expect amount == exact(food.stock.total).mul(@batches)
+      @fill(at, :counter, amount)
+    } else {
+      expect amount.is_zero()
+    }
+  }
+}
+
+fn Cook.put_away(edit self, line: Str) {
+  (what, place) = if line.cut_text(" for step ") is (kept, some(step)) {
+    (skip(kept, "Keep "), Place.for_step(read_int(step)))
+  } else if line.strip_suffix(" to photograph") is some(shown) {
+    (skip(shown, "SET ASIDE "), Place.photograph)
+  } else if line.strip_suffix(" as spare") is some(spare) {
+    (skip(spare, "SET ASIDE "), Place.spare)
+  } else {
+    (skip(line, "Discard "), Place.bin)
+  }
+
+  (food, amount) = @read_food(what)
+  expect @recipe.foods[food].source == @step - 1
+  @move(food, amount, place)
+}
+
+// ## Bowls
+
+// Each bowl is filled once, and a whole item can't be bought or made in part.
+fn Cook.fill(edit self, food: Size, place: Place, amount: Rational) {
+  expect not amount.is_zero() and not @bowls.has((food, place))
+  if place is :counter and @recipe.foods[food].unit is :item { expect amount.is_whole() }
+  @bowls[(food, place)] = amount
+}
+
+fn Cook.empty(edit self, food: Size, place: Place) -> Rational {
+  @bowls.swap_remove((food, place)) else number(0)
+}
+
+fn Cook.move(edit self, food: Size, amount: Rational, to: Place) {
+  on_counter = @empty(food, :counter)
+  expect not on_counter.is_below(amount)
+  @bowls[(food, :counter)] = on_counter.sub(amount)
+  @fill(food, to, amount)
+}
+
+// ## Reading
+
+// Reads a list of foods, and returns its amount of each of the recipe's.
+fn Cook.read_foods(self, text: Str) -> List<Rational> {
+  var amounts = List.filled(@recipe.foods.size, number(0))
+  for part in text.split_text(", ") {
+    (food, amount) = @read_food(part)
+    amounts[food] = amounts[food].add(amount)
+  }
+
+  amounts
+}
+
+// Reads "250 g flour", "3 x eggs" or "1/2 batch of dough".
+fn Cook.read_food(self, text: Str) -> (Size, Rational) {
+  (amount, words) = read_number(text)
+  name = cut_at(words, " ").1.trim_prefix("of ")
+  food = @recipe.foods.find_where(each => each.name == name) else panic("no food in {text}")
+  expect [name, "of {name}", "x {name}"].has(@skip_unit(food, words))
+  (food, amount)
+}
+
+// Returns what follows a food's unit, which the text has to begin with.
+fn Cook.skip_unit(self, food: Size, text: Str) -> Text {
+  unit = @recipe.foods[food].unit
+  if unit is :item { return text }
+  (word, rest) = cut_at(text, " ")
+  expect word == unit.singular or word == unit.plural
+  rest
+}
+
+// Returns the number that a text begins with, such as "2 1/2", and the words after it. A decimal
+// among those words has to agree with the number, and is left out.
+fn read_number(text: Str) -> (Rational, Text) {
+  size = text.bytes.skip(0, ascii_set("0123456789/ "))
+  var amount = number(0)
+  for part in text[..size].words() {
+    (over, under) = part.cut('/')
+    amount = amount.add(number(read_int(over), read_int(under else "1")))
+  }
+
+  (before, some(rest)) = text[size..].cut_text("(about ") else return (amount, text[size..])
+  (decimal, after) = cut_at(rest, ")")
+  thousandths = 10 * read_int(decimal.replace(".", ""))
+  expect not amount.is_below(number(thousandths - 5, 1_000))
+  expect not number(thousandths + 5, 1_000).is_below(amount)
+  (amount, (before.trim() + after).trim())
+}
+
+fn read_int(text: Str) -> Int { text.to_int() else panic("{text} isn't a number") }
+
+fn skip(text: Str, prefix: Str) -> Text {
+  text.strip_prefix(prefix) else panic("{text} doesn't begin with {prefix}")
+}
+
+fn cut_at(text: Str, separator: Str) -> (Text, Text) {
+  (before, some(after)) = text.cut_text(separator) else panic("{text} has no {separator}")
+  (before, after)
+}
