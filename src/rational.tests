@@ -36,10 +36,22 @@ pub fn Rational.mul(self, other: Rational) -> Rational {
   reduced(@over.mul(other.over), @under.mul(other.under))
 }
 
+pub fn Rational.div(self, other: Rational) -> Rational {
+  reduced(@over.mul(other.under), @under.mul(other.over))
+}
+
 pub fn Rational.is_zero(self) -> Bool { @over.is_zero() }
 
 pub fn Rational.is_whole(self) -> Bool { @under.to_int() == 1 }
 
 pub fn Rational.is_below(self, other: Rational) -> Bool {
   @over.mul(other.under).compare(other.over.mul(@under)) < 0
+}
+
+pub fn Rational.ceiling(self) -> Rational {
+  Rational { over: divide(@over.neg(), @under).quotient.neg(), under: Integer.from_int(1) }
+}
+
+pub Rational is Shown {
+  fn text(self) -> Text { "{@over}/{@under}" }
 }

@@ -1,7 +1,11 @@
 import random { Rng }
 import ./cook
+import ./fraction
 import ./kitchen
+import ./model { Model }
 import ./plan
+import ./rational { exact }
+import ./stylist
 
 fn Session.say(edit self, line: Str) -> Text { (@respond(line)?.lines() else "").trim_end() }
 
@@ -467,4 +471,58 @@ test "the plan for any recipe can be cooked, and wastes nothing" (seed: u64) {
   kitchen.expect_no_waste(recipe, planned)
   if not shots.is_empty() { _ = cooked_plan(session) }
   expect after(session.script).dialogue == session.dialogue
+}
+
+// ## The dialogue against a model
+
+fn expect_same_books(session: Session, expected: Model) {
+  Dialogue { recipe, shots, mode } = session.dialogue
+  expect (recipe.steps.size, recipe.foods.size) == (expected.steps, expected.foods.size)
+  for at, food in recipe.foods {
+    sent = Map.of(food.stock.portions, portion => (portion.to, exact(portion.amount)))
+    expect sent.size == food.stock.portions.size
+    expect expected.foods[at]
+      == model.Food { unit: food.unit, total: exact(food.stock.total), source: food.source, sent }
+  }
+
+  expect expected.shots
+    == Map.of_pairs(shots.map((food, shot) => (food, (exact(shot.amount), Int(shot.spares)))))
+  expect (mode is :shooting) == (expected.is_done and expected.question() is none)
+}
+
+// Returns how the last line of a reply should begin.
+fn expected_status(expected: Model) -> Text {
+  (opening, at, amount) = match expected.question() {
+    none => return "OK "
+    some(:unused(food, left)) => ("Unused: what happens to", food, left)
+    some(:short(food, wanted)) if expected.foods[food].sent.is_empty() =>
+      ("Not enough: this step wants", food, wanted)
+    some(:short(food, wanted)) => ("Used twice: this step wants", food, wanted)
+  }
+
+  shown = fraction.parse("{amount}") else panic("{amount} doesn't fit")
+  "ASK {opening} {expected.foods[at].unit.show_of(shown, "food {at}")}"
+}
+
+test "every line, question and answer does what a plain model does" (seed: u64) {
+  var rng = random.new(seed), session = Session(), expected = Model {}, past = List<Model>()
+  for _ in 0..70 {
+    if rng.below(25) == 0 and past.pop() is some(earlier) {
+      expect session.say("UNDO").starts_with("OK")
+      expected = earlier
+    }
+
+    line = stylist.next_line(edit rng, expected)
+    status = session.say(stylist.typed(line, expected)).lines().last() else panic("no reply")
+    if expected.after(line) is some(next) {
+      expect status.starts_with(expected_status(next))
+      if line is not :answer(_) { past.push(expected) }
+      expected = next
+      if line is :show(_, _) { _ = cooked_plan(session) }
+    } else {
+      expect status.starts_with("ERR ")
+    }
+
+    expect_same_books(session, expected)
+  }
 }

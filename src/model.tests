@@ -1,0 +1,215 @@
+// A slow, plain model of the dialogue, written from README.md and NOTES.md. It keeps its own books,
+// and calls none of the server's code.
+import ./measure { Unit }
+import ./rational { number, Rational }
+import ./stock { Destination }
+
+pub data Food {
+  unit: Unit,
+  total: Rational,
+  source: Size? = none,
+  sent: Map<Destination, Rational> = Map(),
+}
+
+pub type Amount = unstated | rest | share(Rational) | exactly(Rational)
+
+pub data Mention { food: Size, amount: Amount }
+
+pub type Answer = more | use_rest | split(Rational) | discard | serve | add_to(step: Size)
+
+pub type Line =
+  | ingredient(Food)
+  | step(inputs: List<Mention>, outputs: List<Food>)
+  | done
+  | reopen
+  | show(Mention, spares: Int)
+  | drop(food: Size)
+  | answer(Answer)
+
+pub type Question = short(food: Size, wanted: Rational) | unused(food: Size, left: Rational)
+
+pub data Model {
+  foods: List<Food> = [],
+  steps: Size = 0,
+  lacking: List<(Size, Rational)> = [],  // The inputs that the latest step still has to get.
+  is_done: Bool = false,
+  shots: Map<Size, (Rational, Int)> = Map(),
+}
+
+data Refused {}
+
+fn refuse_unless(is_allowed: Bool) {
+  if not is_allowed { fail Refused {} }
+}
+
+fn Food.left(self) -> Rational {
+  var left = copy @total
+  for _, amount in @sent { left = left.sub(amount) }
+
+  left
+}
+
+fn Food.send(edit self, to: Destination, amount: Rational) {
+  if not amount.is_zero() { @sent[to] = amount.add(@sent.get(to) else number(0)) }
+}
+
+pub fn Model.question(self) -> Question? {
+  if @lacking.first() is some((food, wanted)) { return :short(food, wanted) }
+  if not @is_done { return none }
+  food = try @foods.find_where(each => not each.left().is_zero())
+  :unused(food, @foods[food].left())
+}
+
+// Returns the model as a line leaves it, or none if the line should be refused.
+pub fn Model.after(self, line: Line) -> Model? {
+  var next = copy self
+  next.apply(line) catch _ { return none }
+  next
+}
+
+fn Model.apply(edit self, line: Line) {
+  match (@question(), line) {
+    (some(:short(food, wanted)), :answer(answer)) => @settle_shortage(food, wanted, answer)
+    (some(:unused(food, left)), :answer(answer)) => @settle_leftover(food, left, answer)
+    (some(_), _) => fail Refused {}
+    (none, _) => if @is_done { @shoot(line) } else { @enter(line) }
+  }
+
+  while @lacking.first() is some(need) and not @foods[need.0].left().is_below(need.1) {
+    (food, amount) = @lacking.remove(0)
+    @foods[food].send(:step(@steps - 1), amount)
+  }
+}
+
+fn Model.measure(self, mention: Mention) -> Rational {
+  food = @foods[mention.food]
+  amount: Rational = match mention.amount {
+    :unstated => food.total
+    :rest => food.left()
+    :share(share) => food.total.mul(share)
+    :exactly(stated) => stated
+  }
+
+  refuse_unless(not amount.is_zero())
+  amount
+}
+
+fn Model.enter(edit self, line: Line) {
+  match line {
+    :ingredient(food) if food.unit is not :batch => @foods.push(food)
+    :step(inputs, outputs) => {
+      refuse_unless(Set.of(inputs.map(input => input.food)).size == inputs.size)
+      refuse_unless(outputs.all(food => food.unit is not :item or food.total.is_whole()))
+      @lacking = inputs.map(input => (input.food, @measure(input)))
+      for food in outputs { @foods.push(Food { ..food, source: @steps }) }
+
+      @steps += 1
+    }
+    :done => {
+      refuse_unless(@steps > 0)
+      @is_done = true
+      last = @steps - 1
+      has_dish = @foods.count(food => food.source == last) == 1
+      for edit food in @foods {
+        if has_dish and food.source == last { food.send(:served, food.left()) }
+      }
+    }
+    else => fail Refused {}
+  }
+}
+
+fn Model.shoot(edit self, line: Line) {
+  match line {
+    :show(stage, spares) => {
+      is_one = stage.amount is :unstated and @foods[stage.food].unit is :item
+      @shots[stage.food] = (if is_one { number(1) } else { @measure(stage) }, spares)
+    }
+    :drop(food) => refuse_unless(@shots.swap_remove(food) is not none)
+    :reopen => {
+      @is_done = false
+      for edit food in @foods { food.sent.retain((to, _) => to is not :served | :discarded) }
+    }
+    else => fail Refused {}
+  }
+}
+
+fn Model.settle_leftover(edit self, at: Size, left: Rational, answer: Answer) {
+  edit food = @foods[at]
+  match answer {
+    :discard => food.send(:discarded, left)
+    :serve => food.send(:served, left)
+    :add_to(step) if (food.source else -1) < step < @steps => food.send(:step(step), left)
+    else => fail Refused {}
+  }
+}
+
+fn Model.settle_shortage(edit self, at: Size, wanted: Rational, answer: Answer) {
+  match answer {
+    :more => @make_more(at, wanted)
+    :use_rest => @lacking[0].1 = @measure(Mention { food: at, amount: :rest })
+    :split(share) => {
+      edit food = @foods[at]
+      refuse_unless(not food.sent.is_empty())
+      @lacking[0].1 = food.total.mul(share)
+      used = food.total.sub(food.left())
+      for_others = food.total.mul(number(1).sub(share))
+      if for_others.is_below(used) {
+        food.sent = Map.of_pairs(food.sent.map((to, had) => (to, for_others.mul(had.div(used)))))
+      }
+    }
+    else => fail Refused {}
+  }
+}
+
+// ## MORE
+// The server works backward once. This goes on raising whichever step falls short, until none does.
+
+fn Model.make_more(edit self, short: Size, wanted: Rational) {
+  extra = List.filled_by(@foods.size, at => if at == short { copy wanted } else { number(0) })
+  var batches = List.filled(@steps, number(1)), is_settled = false
+  while not is_settled {
+    is_settled = true
+    for at, food in @foods {
+      step = food.source else continue
+      needed = food.taken(batches).add(extra[at]).div(food.total)
+      if batches[step].is_below(needed) {
+        batches[step] = @next_possible(step, needed)
+        is_settled = false
+      }
+    }
+  }
+
+  for at, edit food in @foods {
+    need = food.taken(batches).add(extra[at])
+    if food.source is some(step) {
+      food.total = food.total.mul(batches[step])
+    } else if food.total.is_below(need) {
+      food.total = if food.unit is :item { need.ceiling() } else { need }
+    }
+
+    for step, count in batches {
+      if food.sent.get(:step(step)) is some(amount) { food.sent[:step(step)] = amount.mul(count) }
+    }
+  }
+}
+
+fn Food.taken(self, batches: [Rational]) -> Rational {
+  var sum = number(0)
+  for to, amount in @sent {
+    if to is :step(step) { sum = sum.add(amount.mul(batches[step])) }
+  }
+
+  sum
+}
+
+// Counts up one of a step's items, until the step makes enough and all its items are whole.
+fn Model.next_possible(self, step: Size, needed: Rational) -> Rational {
+  items = @foods.filter(food => food.source == step and food.unit is :item)
+  first = items.first() else return needed
+  var count = first.total.mul(needed).ceiling()
+  while not items.all(item => item.total.mul(count.div(first.total)).is_whole()) {
+    count = count.add(number(1))
+  }
+
+  count.div(first.total)
+}

@@ -1,0 +1,120 @@
+// A stylist who types at random. Most of her lines suit the moment, and some don't.
+import random { Rng }
+import ./model { Answer, Food, Line, Mention, Model }
+import ./rational { number, Rational }
+
+pub fn next_line(edit rng: Rng, model: Model) -> Line {
+  if model.foods.size < 2 { return :ingredient(new_food(edit rng)) }
+  if rng.below(10) == 0 {
+    return match rng.below(4) {
+      0 => :answer(shortage_answer(edit rng))
+      1 => :answer(leftover_answer(edit rng, model))
+      2 => shot_line(edit rng, model)
+      else => recipe_line(edit rng, model)
+    }
+  }
+
+  match model.question() {
+    some(:short(_, _)) => :answer(shortage_answer(edit rng))
+    some(:unused(_, _)) => :answer(leftover_answer(edit rng, model))
+    none => if model.is_done { shot_line(edit rng, model) } else { recipe_line(edit rng, model) }
+  }
+}
+
+fn recipe_line(edit rng: Rng, model: Model) -> Line {
+  match rng.below(7) {
+    0 => :ingredient(new_food(edit rng))
+    1 => :done
+    else => :step(
+      List.filled_by(1 + rng.below(3), _ => mention(edit rng, model)),
+      List.filled_by(1 + rng.below(3), _ => new_food(edit rng)),
+    )
+  }
+}
+
+fn shot_line(edit rng: Rng, model: Model) -> Line {
+  match rng.below(6) {
+    0 => :reopen
+    1 => :drop(rng.below(model.foods.size))
+    else => :show(mention(edit rng, model), rng.below(4))
+  }
+}
+
+fn shortage_answer(edit rng: Rng) -> Answer {
+  match rng.below(4) {
+    0 => :use_rest
+    1 => :split(share(edit rng))
+    else => :more
+  }
+}
+
+fn leftover_answer(edit rng: Rng, model: Model) -> Answer {
+  match rng.below(3) {
+    0 => :discard
+    1 => :serve
+    else => :add_to(rng.below(model.steps + 1))
+  }
+}
+
+fn new_food(edit rng: Rng) -> Food {
+  match rng.below(12) {
+    0..=2 => Food { unit: :batch, total: number(1) }
+    3..=5 => Food { unit: :gram, total: number(1 + rng.below(8), 2) }
+    6 => Food { unit: :item, total: number(3, 2) }
+    else => Food { unit: :item, total: number(1 + rng.below(6)) }
+  }
+}
+
+// Amounts are small and few, so that a step often wants exactly what's left.
+fn mention(edit rng: Rng, model: Model) -> Mention {
+  Mention {
+    food: rng.below(model.foods.size),
+    amount: match rng.below(4) {
+      0 => :unstated
+      1 => :rest
+      2 => :share(share(edit rng))
+      else => :exactly(number(1 + rng.below(4), 2))
+    },
+  }
+}
+
+fn share(edit rng: Rng) -> Rational { number(1 + rng.below(5), 6) }
+
+// ## Typing
+
+// A food is named for its position, so new ones are numbered on from the model's.
+pub fn typed(line: Line, model: Model) -> Text {
+  match line {
+    :ingredient(food) => "INGREDIENT {typed_food(food, model.foods.size)}"
+    :step(inputs, outputs) => {
+      taken = inputs.map(input => typed_mention(input, model))
+      made = List.filled_by(outputs.size, at => typed_food(outputs[at], model.foods.size + at))
+      "STEP Cook: {taken.join(", ")} -> {made.join(", ")}"
+    }
+    :done => "DONE"
+    :reopen => "EDIT"
+    :show(stage, spares) => "SHOW {typed_mention(stage, model)}, {spares} spares"
+    :drop(food) => "DROP food {food}"
+    :answer(:more) => "MORE"
+    :answer(:use_rest) => "REST"
+    :answer(:split(part)) => "SPLIT {part}"
+    :answer(:discard) => "DISCARD"
+    :answer(:serve) => "SERVE"
+    :answer(:add_to(step)) => "ADD {step + 1}"
+  }
+}
+
+fn typed_food(food: Food, at: Size) -> Text {
+  if food.unit is :batch { "food {at}" } else { "{food.total} {food.unit.singular} food {at}" }
+}
+
+fn typed_mention(mentioned: Mention, model: Model) -> Text {
+  amount = match mentioned.amount {
+    :unstated => ""
+    :rest => "rest of"
+    :share(part) => "{part} of"
+    :exactly(stated) => "{stated} {model.foods[mentioned.food].unit.singular}"
+  }
+
+  "{amount} food {mentioned.food}"
+}
