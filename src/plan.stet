@@ -1,9 +1,9 @@
 // Plans a shoot: what to buy and make so that every shot is on the table at once.
 import ./food { Food }
-import ./fraction { Fraction }
+import ./fraction { Fraction, is_product }
 import ./recipe { Recipe }
-import ./scaling { feeds_steps, is_made_by, provides }
-import ./stock { Stock }
+import ./scaling { feeds_steps, is_for_step, is_made_by, provides }
+import ./stock { Portion, Stock }
 
 pub type Spares = Int where 0 <= it <= 1_000
 
@@ -26,20 +26,36 @@ pub spec fn has_shot(stock: Stock, shot: Shot?) -> Bool {
   }
 }
 
-pub spec fn is_planned(stock: Stock, in_recipe: Food, shot: Shot?, batches: [Fraction]) -> Bool {
-  is_made_by(stock, in_recipe, batches)
+// Whether a portion is a shot or its spares, at the size that was asked for, or else is discarded.
+pub spec fn is_for_table_or_bin(portion: Portion, shot: Shot?) -> Bool {
+  match portion.to {
+    :photo => shot is some(shown) and portion.amount == shown.amount
+    :spares =>
+      shot is some(shown) and is_product(portion.amount, shown.amount, fraction.whole(shown.spares))
+    :discarded => true
+    :step(_) | :served => false
+  }
+}
+
+pub spec fn is_planned(food: Food, in_recipe: Food, shot: Shot?, batches: [Fraction]) -> Bool {
+  stock = food.stock
+  food == Food { ..in_recipe, stock }
+    and is_made_by(stock, in_recipe, batches)
     and feeds_steps(stock, in_recipe.stock.portions, batches)
     and has_shot(stock, shot)
     and stock.left.top == 0
+    and every portion in stock.portions {
+      is_for_step(portion, in_recipe.stock.portions, batches) or is_for_table_or_bin(portion, shot)
+    }
 }
 
 // Shots are found by their foods' positions in the recipe.
 pub fn make(recipe: Recipe, shots: Map<Size, Shot>) -> Plan {
-  // The steps and the shots all get their amounts of each food, and none is left unaccounted for.
+  // The steps and the shots all get their amounts of each food, and all the rest is discarded.
   // A Stock's own claim adds that these portions don't overlap, and make up exactly its total.
   claim if succeeds {
     result.foods.size == recipe.foods.size and every at, food in recipe.foods {
-      is_planned(result.foods[at].stock, food, shots.get(at), result.batches)
+      is_planned(result.foods[at], food, shots.get(at), result.batches)
     }
   }
 
@@ -48,7 +64,7 @@ pub fn make(recipe: Recipe, shots: Map<Size, Shot>) -> Plan {
   var foods = List<Food>()
   for at, food in scaled.foods {
     invariant foods.size == at and every done in 0..at {
-      is_planned(foods[done].stock, recipe.foods[done], shots.get(done), scaled.batches)
+      is_planned(foods[done], recipe.foods[done], shots.get(done), scaled.batches)
     }
 
     foods.push(set_aside(food, shots.get(at)))
@@ -64,6 +80,12 @@ fn set_aside(take food: Food, shot: Shot?) -> Food {
       and (every portion in (old food).stock.portions { result.stock.portions.has(portion) })
       and has_shot(result.stock, shot)
       and result.stock.left.top == 0
+  }
+
+  claim if succeeds {
+    result == Food { ..old food, stock: result.stock } and every portion in result.stock.portions {
+      (old food).stock.portions.has(portion) or is_for_table_or_bin(portion, shot)
+    }
   }
 
   if shot is some(shown) {

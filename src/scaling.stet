@@ -23,6 +23,13 @@ pub spec fn feeds_steps(stock: Stock, in_recipe: [Portion], batches: [Fraction])
   }
 }
 
+// Whether a portion is for a step that uses this food in the recipe, and is the right size.
+pub spec fn is_for_step(portion: Portion, in_recipe: [Portion], batches: [Fraction]) -> Bool {
+  portion.to is :step(step) and step < batches.size and any original in in_recipe {
+    original.to == portion.to and is_product(portion.amount, original.amount, batches[step])
+  }
+}
+
 // Whether there's exactly as much of a food as its step's batches make.
 pub spec fn is_made_by(stock: Stock, in_recipe: Food, batches: [Fraction]) -> Bool {
   if in_recipe.source is some(step) {
@@ -30,24 +37,31 @@ pub spec fn is_made_by(stock: Stock, in_recipe: Food, batches: [Fraction]) -> Bo
   }
 }
 
+// Whether a food is the recipe's, with its step's yield and the steps' portions scaled, and no
+// other portions.
+pub spec fn is_scaled(food: Food, in_recipe: Food, batches: [Fraction]) -> Bool {
+  food == Food { ..in_recipe, stock: food.stock }
+    and is_made_by(food.stock, in_recipe, batches)
+    and feeds_steps(food.stock, in_recipe.stock.portions, batches)
+    and every portion in food.stock.portions {
+      is_for_step(portion, in_recipe.stock.portions, batches)
+    }
+}
+
 // `wanted` has an amount for each food, beyond what the steps take. No step or ingredient is scaled
 // to less than `least` batches.
 pub fn scale(foods: [Food], step_count: Size, wanted: [Fraction], least: Fraction) -> Scaled {
   require wanted.size == foods.size
   claim if succeeds {
-    result.foods.size == foods.size and every at, food in foods {
-      is_made_by(result.foods[at].stock, food, result.batches)
-        and feeds_steps(result.foods[at].stock, food.stock.portions, result.batches)
-    }
+    result.foods.size == foods.size
+      and every at, food in foods { is_scaled(result.foods[at], food, result.batches) }
   }
 
   batches = work_backward(foods, step_count, wanted, least)
   var scaled = List<Food>()
   for at, food in foods {
-    invariant scaled.size == at and every done in 0..at {
-      is_made_by(scaled[done].stock, foods[done], batches)
-        and feeds_steps(scaled[done].stock, foods[done].stock.portions, batches)
-    }
+    invariant scaled.size == at
+      and every done in 0..at { is_scaled(scaled[done], foods[done], batches) }
 
     total = if food.source is some(step) {
       food.stock.total.times(batches[step])
@@ -141,7 +155,9 @@ fn to_buy(need: Fraction, is_whole_item: Bool, listed: Fraction) -> Fraction {
 // Gives each step its portion of a new total, for the number of batches that the step makes.
 fn share_out(total: Fraction, in_recipe: Stock, batches: [Fraction]) -> Stock {
   claim if succeeds {
-    result.total == total and feeds_steps(result, in_recipe.portions, batches)
+    result.total == total
+      and feeds_steps(result, in_recipe.portions, batches)
+      and every portion in result.portions { is_for_step(portion, in_recipe.portions, batches) }
   }
 
   var stock = Stock(total)
