@@ -22,6 +22,11 @@ pub type Dialogue {
 }
   // Shot mode is closed until all of the recipe's food has somewhere to go.
   claim if @mode is :shooting { is_accounted_for(@recipe) }
+  claim if @mode is :short(needs) { can_supply_all(@recipe, needs) }
+
+spec fn can_supply_all(recipe: Recipe, needs: [Need]) -> Bool {
+  every need in needs { recipe.can_supply(need.food) }
+}
 
 pub fn Dialogue.new() -> Dialogue { Dialogue {} }
 
@@ -68,7 +73,7 @@ fn Dialogue.add_step(edit self, action: Str, inputs: [Mention], outputs: [NewFoo
 
 // Gives the latest step its inputs, and stops to ask at the first that has run out.
 fn Dialogue.supply_step(edit self, needs: [Need]) -> Reply {
-  proved require @mode is not :shooting
+  proved require @mode is not :shooting, can_supply_all(@recipe, needs)
 
   for at, need in needs {
     if not @recipe.supply(need) {
@@ -82,7 +87,7 @@ fn Dialogue.supply_step(edit self, needs: [Need]) -> Reply {
 }
 
 fn Dialogue.settle_shortage(edit self, take needs: List<Need>, answer: Answer) -> Reply {
-  proved require @mode is :short(_)
+  proved require @mode == :short(needs)
 
   before = copy @recipe
   stock = before.foods[needs[0].food].stock

@@ -38,3 +38,15 @@ pub fn Food.measure(self, amount: Amount) -> Fraction {
 pub fn Food.first_step(self) -> Int {
   if @source is some(step) { step + 1 } else { 0 }
 }
+
+// Whether a food is bought, or is made before this step.
+pub spec fn Food.is_ready_for(self, step: Int) -> Bool {
+  if @source is some(made_at) { made_at < step }
+}
+
+// Whether a food goes only to steps that exist, and that come after the one that makes it.
+pub spec fn Food.flows_forward(self, step_count: Int) -> Bool {
+  @is_ready_for(step_count) and every portion in @stock.portions {
+    if portion.to is :step(step) { @is_ready_for(step) and step < step_count }
+  }
+}

@@ -17,6 +17,8 @@ pub data Need { food: Size, amount: Fraction }
 
 // Foods and steps are named by their positions, which never change.
 pub type Recipe { pub readonly foods: List<Food> = [], pub readonly steps: List<Text> = [] }
+  // No step takes food that isn't made yet. Working backward relies on that.
+  claim every food in @foods { food.flows_forward(@steps.size) }
 
 pub fn Recipe.new() -> Recipe { Recipe {} }
 
@@ -33,6 +35,10 @@ pub fn Recipe.find(self, name: Str) -> Size {
 
 // Works out what a step's inputs come to.
 pub fn Recipe.needs(self, inputs: [Mention]) -> List<Need> {
+  claim if succeeds {
+    result.size == inputs.size and every need in result { need.food < @foods.size }
+  }
+
   var needs = List<Need>()
   for input in inputs {
     food = @find(input.name)
@@ -57,6 +63,11 @@ pub spec fn is_accounted_for(recipe: Recipe) -> Bool {
   every food in recipe.foods { food.stock.left.top == 0 }
 }
 
+// Whether a food is there in time for the latest step.
+pub spec fn Recipe.can_supply(self, food: Size) -> Bool {
+  food < @foods.size and @steps.size > 0 and @foods[food].is_ready_for(@steps.size - 1)
+}
+
 // The dish is what the last step makes, unless it makes several things.
 pub fn Recipe.dish(self) -> Size? {
   last_step = @steps.size - 1
@@ -77,6 +88,8 @@ pub fn Recipe.add_step(edit self, action: Str, outputs: [NewFood]) {
 
 // Gives the latest step an input, or returns false if there isn't that much left.
 pub fn Recipe.supply(edit self, need: Need) -> Bool {
+  proved require @can_supply(need.food)
+
   if not @foods[need.food].stock.can_give(need.amount) { return false }
   @foods[need.food].stock.give(:step(@steps.size - 1), need.amount)
   true
@@ -122,6 +135,8 @@ pub fn Recipe.reopen(edit self) {
 }
 
 fn Recipe.add_food(edit self, food: NewFood, source: Size?) {
+  proved require if source is some(step) { step < @steps.size }
+
   NewFood { name, quantity } = food
   if @lookup(name) is some(other) {
     fail refusal("There's already a food called {@foods[other].name}. Give this one another name.")

@@ -14,6 +14,7 @@ pub type Stock {
 }
   // The portions and what's left add up to exactly the total. So none is lost, and no two overlap.
   claim adds_up(@total, @portions, @left)
+  claim every portion in @portions { portion.amount.top > 0 }
 
 // The sum of some portions is `sum_top` over `sum_bottom`.
 pub spec fn sum_top(portions: [Portion]) -> Int {
@@ -34,6 +35,10 @@ pub spec fn sum_bottom(portions: [Portion]) -> Int {
 pub spec fn adds_up(total: Fraction, portions: [Portion], left: Fraction) -> Bool {
   total.top * (sum_bottom(portions) * left.bottom)
     == (sum_top(portions) * left.bottom + left.top * sum_bottom(portions)) * total.bottom
+}
+
+pub spec fn Stock.goes_to(self, to: Destination) -> Bool {
+  any portion in @portions { portion.to == to }
 }
 
 pub fn Stock.new(total: Fraction) -> Stock {
@@ -73,6 +78,13 @@ pub fn Stock.give_rest(edit self, to: Destination) {
 
 // Puts the chosen portions back with what's left.
 pub fn Stock.take_back(edit self, is_chosen: fn(Destination) -> Bool) {
+  claim @total == old @total
+  claim if succeeds {
+    @portions == (old @portions).filter(portion => not is_chosen(portion.to))
+  } else {
+    self == old self
+  }
+
   var stock = Stock(@total)
   for portion in @portions {
     if not is_chosen(portion.to) { stock.give(portion.to, portion.amount) }
