@@ -6,7 +6,7 @@ import ./fraction
 import ./mention { Mention }
 import ./plan { Shot, Spares }
 import ./questions
-import ./recipe { is_accounted_for, Need, NewFood, Recipe }
+import ./recipe { are_distinct, is_accounted_for, Need, NewFood, Recipe }
 import ./reply { refusal, Reply }
 
 pub type Mode =
@@ -25,7 +25,7 @@ pub type Dialogue {
   claim if @mode is :short(needs) { can_supply_all(@recipe, needs) }
 
 spec fn can_supply_all(recipe: Recipe, needs: [Need]) -> Bool {
-  every need in needs { recipe.can_supply(need.food) }
+  are_distinct(needs) and every need in needs { recipe.can_supply(need.food) }
 }
 
 pub fn Dialogue.new() -> Dialogue { Dialogue {} }
@@ -73,16 +73,18 @@ fn Dialogue.add_step(edit self, action: Str, inputs: [Mention], outputs: [NewFoo
 
 // Gives the latest step its inputs, and stops to ask at the first that has run out.
 fn Dialogue.supply_step(edit self, needs: [Need]) -> Reply {
-  proved require @mode is not :shooting, can_supply_all(@recipe, needs)
+  proved require can_supply_all(@recipe, needs)
 
+  @mode = :entering
   for at, need in needs {
+    invariant every later in at..needs.size { @recipe.can_supply(needs[later].food) }
+
     if not @recipe.supply(need) {
       @mode = :short(copy needs[at..])
       return questions.shortage(@recipe.foods[need.food], need.amount)
     }
   }
 
-  @mode = :entering
   reply.ok(describe.step(@recipe, @recipe.steps.size - 1))
 }
 

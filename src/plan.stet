@@ -75,6 +75,7 @@ pub fn make(recipe: Recipe, shots: Map<Size, Shot>) -> Plan {
 
 // Divides what the steps leave of a food between the table and the bin.
 fn set_aside(take food: Food, shot: Shot?) -> Food {
+  proved require every portion in food.stock.portions { portion.to is :step(_) }
   claim if succeeds {
     result.stock.total == (old food).stock.total
       and (every portion in (old food).stock.portions { result.stock.portions.has(portion) })

@@ -15,6 +15,12 @@ pub data NewFood { name: Text, quantity: Quantity }
 // An amount of one of a recipe's foods, in that food's unit.
 pub data Need { food: Size, amount: Fraction }
 
+pub spec fn are_distinct(needs: [Need]) -> Bool {
+  every at, need in needs {
+    every earlier in 0..at { needs[earlier].food != need.food }
+  }
+}
+
 // Foods and steps are named by their positions, which never change.
 pub type Recipe { pub readonly foods: List<Food> = [], pub readonly steps: List<Text> = [] }
   // No step takes food that isn't made yet. Working backward relies on that.
@@ -36,7 +42,9 @@ pub fn Recipe.find(self, name: Str) -> Size {
 // Works out what a step's inputs come to.
 pub fn Recipe.needs(self, inputs: [Mention]) -> List<Need> {
   claim if succeeds {
-    result.size == inputs.size and every need in result { need.food < @foods.size }
+    result.size == inputs.size
+      and are_distinct(result)
+      and every need in result { need.food < @foods.size }
   }
 
   var needs = List<Need>()
@@ -63,9 +71,18 @@ pub spec fn is_accounted_for(recipe: Recipe) -> Bool {
   every food in recipe.foods { food.stock.left.top == 0 }
 }
 
-// Whether a food is there in time for the latest step.
+// Whether a food is there in time for the latest step, which hasn't had any of it yet.
 pub spec fn Recipe.can_supply(self, food: Size) -> Bool {
-  food < @foods.size and @steps.size > 0 and @foods[food].is_ready_for(@steps.size - 1)
+  food < @foods.size
+    and @steps.size > 0
+    and @foods[food].is_ready_for(@steps.size - 1)
+    and not @foods[food].stock.goes_to(:step(@steps.size - 1))
+}
+
+pub spec fn Recipe.can_still_supply(self, before: Recipe) -> Bool {
+  every food in 0..before.foods.size {
+    if before.can_supply(food) { @can_supply(food) }
+  }
 }
 
 // The dish is what the last step makes, unless it makes several things.
@@ -98,6 +115,8 @@ pub fn Recipe.supply(edit self, need: Need) -> Bool {
 // Scales up whatever leads to a food until `need` is left. Leftovers are used before more is
 // bought.
 pub fn Recipe.make_more(edit self, need: Need) {
+  claim @can_still_supply(old self)
+
   var wanted = List.filled(@foods.size, fraction.zero)
   wanted[need.food] = need.amount
   @foods = scaling.scale(@foods, @steps.size, wanted, least: fraction.one).foods
@@ -105,6 +124,8 @@ pub fn Recipe.make_more(edit self, need: Need) {
 
 // Cuts back the earlier uses of a food, all in the same proportion, until `need` is left.
 pub fn Recipe.make_room(edit self, need: Need) {
+  claim @can_still_supply(old self)
+
   before = @foods[need.food].stock
   if before.can_give(need.amount) { return }
 

@@ -15,6 +15,10 @@ pub type Stock {
   // The portions and what's left add up to exactly the total. So none is lost, and no two overlap.
   claim adds_up(@total, @portions, @left)
   claim every portion in @portions { portion.amount.top > 0 }
+  // No place gets two portions.
+  claim every at, portion in @portions {
+    every earlier in 0..at { @portions[earlier].to != portion.to }
+  }
 
 // The sum of some portions is `sum_top` over `sum_bottom`.
 pub spec fn sum_top(portions: [Portion]) -> Int {
@@ -52,6 +56,7 @@ pub fn Stock.can_give(self, amount: Fraction) -> Bool { not amount.exceeds(@left
 // Sends a portion of what's left somewhere. A portion of nothing isn't recorded.
 pub fn Stock.give(edit self, to: Destination, amount: Fraction) {
   require @can_give(amount)
+  proved require not @goes_to(to)
   claim @total == old @total
   claim if succeeds and not amount.is_zero() {
     @portions == old @portions + [Portion { to, amount }]
@@ -67,6 +72,7 @@ pub fn Stock.give(edit self, to: Destination, amount: Fraction) {
 }
 
 pub fn Stock.give_rest(edit self, to: Destination) {
+  proved require not @goes_to(to)
   claim @total == old @total and @left.is_zero()
   claim @portions
     == old @portions + if (old @left).is_zero() { [] } else { [Portion { to, amount: old @left }] }
@@ -95,12 +101,13 @@ pub fn Stock.take_back(edit self, is_chosen: fn(Destination) -> Bool) {
 
 // Returns how much goes to one place.
 pub fn Stock.given(self, to: Destination) -> Fraction {
-  var sum = fraction.zero
-  for portion in @portions {
-    if portion.to == to { sum = sum.plus(portion.amount) }
+  claim every portion in @portions {
+    if portion.to == to { result == portion.amount }
   }
 
-  sum
+  claim @goes_to(to) or result.top == 0
+
+  @portions.first_where(portion => portion.to == to)?.amount else fraction.zero
 }
 
 // Moving a portion out of what's left keeps the books balanced.

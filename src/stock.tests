@@ -12,11 +12,13 @@ test "the rest is what no other portion took" {
   var dough = Stock(one)
   dough.give(:photo, ratio(1, 4))
   dough.give(:spares, fraction.zero)
-  dough.give(:photo, ratio(1, 3))
+  dough.give(:step(0), ratio(1, 3))
   dough.give_rest(:discarded)
   dough.give_rest(:served)
 
-  expect dough.portions.map(portion => portion.to) == [:photo, :photo, :discarded]
-  expect dough.given(:photo) == ratio(7, 12)
+  expect dough.portions.map(portion => portion.to) == [:photo, :step(0), :discarded]
+  expect dough.given(:photo) == ratio(1, 4)
+  expect dough.given(:step(0)) == ratio(1, 3)
+  expect dough.given(:spares).is_zero()
   expect dough.given(:discarded) == ratio(5, 12)
 }
