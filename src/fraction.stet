@@ -5,14 +5,18 @@ import ./reply { refusal, Refusal }
 type Natural = Int where it >= 0
 type Positive = Int where it >= 1
 
-// A fraction that's 0 or more. It's kept in lowest terms.
+// A fraction that's 0 or more.
 pub type Fraction { pub readonly top: Natural, pub readonly bottom: Positive }
+  // It's in lowest terms, so a whole number's `top` is that number.
+  claim @top.gcd(@bottom) == 1
+  claim if @top % @bottom == 0 { @bottom == 1 }
 
 pub const zero: Fraction = whole(0)
 pub const one: Fraction = whole(1)
 
 pub fn whole(count: Int) -> Fraction {
   require count >= 0
+  claim result.top == count and result.bottom == 1
 
   Fraction { top: count, bottom: 1 }
 }
@@ -22,6 +26,8 @@ pub fn ratio(top: Int, bottom: Int) -> Fraction {
   claim result.top * bottom == top * result.bottom
 
   common = top.gcd(bottom)
+  proof divides_further(top, common, (top / common).gcd(bottom / common))
+  proof divides_further(bottom, common, (top / common).gcd(bottom / common))
   Fraction { top: top / common, bottom: bottom / common }
 }
 
@@ -89,10 +95,11 @@ fn reduce(top: i128, bottom: i128) -> Fraction {
   claim if succeeds { result.top * bottom == top * result.bottom }
 
   common = common_divisor(top, bottom)
-  Fraction {
-    top: Int.of(top / common) else fail too_many_digits(),
-    bottom: Int.of(bottom / common) else fail too_many_digits(),
-  }
+  new_top = Int.of(top / common) else fail too_many_digits()
+  new_bottom = Int.of(bottom / common) else fail too_many_digits()
+  proof divides_further(top, common, new_top.gcd(new_bottom))
+  proof divides_further(bottom, common, new_top.gcd(new_bottom))
+  Fraction { top: new_top, bottom: new_bottom }
 }
 
 // Euclid's algorithm, since an i128 has no `gcd`.
@@ -100,9 +107,18 @@ fn common_divisor(a: i128, b: i128) -> i128 {
   require a >= 0, b >= 0, a > 0 or b > 0
   decreases b
   claim result >= 1 and a % result == 0 and b % result == 0
+  claim every divisor: i128 {
+    if divisor >= 1 and a % divisor == 0 and b % divisor == 0 { result % divisor == 0 }
+  }
 
   // allow(deep-input): b at least halves in every two calls, so there are at most 256.
   if b == 0 { a } else { common_divisor(b, a % b) }
+}
+
+proof fn divides_further(number: Int, first: Int, second: Int) {
+  require number >= 0, first >= 1, second >= 1, number % first == 0, (number / first) % second == 0
+  claim number % (first * second) == 0
+  claim second == 1 or first % (first * second) != 0
 }
 
 fn too_many_digits() -> Refusal {
