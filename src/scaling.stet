@@ -1,6 +1,13 @@
 // Works backward through a recipe, from the food that's wanted to the batches that provide it.
+part proofs/scaling
+
+import ./demand { demand, makes_enough, meets_demand, taken }
+import ./exact {
+  can_take, equal_sums, exact, Exact, in_order, product_is_exact, rest_covers, scaling_keeps_order,
+  sum_is_exact, sums_regroup,
+}
 import ./food { Food }
-import ./fraction { at_most, Fraction, is_product }
+import ./fraction { at_most, Fraction, is_product, is_sum }
 import ./stock { Destination, Portion, Stock }
 
 // `batches` has how many times over each step is done. In `foods`, the steps have had their
@@ -52,31 +59,57 @@ pub spec fn is_scaled(food: Food, in_recipe: Food, batches: [Fraction]) -> Bool 
 // to less than `least` batches.
 pub fn scale(foods: [Food], step_count: Size, wanted: [Fraction], least: Fraction) -> Scaled {
   require wanted.size == foods.size
+  proved require every food in foods { food.flows_forward(step_count) }
   claim if succeeds {
-    result.foods.size == foods.size
-      and every at, food in foods { is_scaled(result.foods[at], food, result.batches) }
+    result.foods.size == foods.size and every at, food in foods {
+      is_scaled(result.foods[at], food, result.batches)
+        and at_most(wanted[at], result.foods[at].stock.left)
+    }
   }
 
   batches = work_backward(foods, step_count, wanted, least)
   var scaled = List<Food>()
   for at, food in foods {
-    invariant scaled.size == at
-      and every done in 0..at { is_scaled(scaled[done], foods[done], batches) }
-
-    total = if food.source is some(step) {
-      food.stock.total.times(batches[step])
-    } else {
-      to_buy(
-        combined_need(food, batches, wanted[at]),
-        food.unit is :item,
-        food.stock.total.times(least),
-      )
+    invariant scaled.size == at and every done in 0..at {
+      is_scaled(scaled[done], foods[done], batches)
+        and at_most(wanted[done], scaled[done].stock.left)
     }
 
-    scaled.push(Food { ..food, stock: share_out(total, food.stock, batches) })
+    scaled.push(scale_food(food, batches, wanted[at], least))
   }
 
   Scaled { batches, foods: scaled }
+}
+
+fn scale_food(food: Food, batches: [Fraction], wanted: Fraction, least: Fraction) -> Food {
+  spec need = demand(food, batches, wanted)
+  proved require if food.source is some(step) {
+    step < batches.size and makes_enough(food, batches[step], need)
+  }
+
+  claim if succeeds {
+    is_scaled(result, food, batches) and at_most(wanted, result.stock.left)
+  }
+
+  total = if food.source is some(step) {
+    made = food.stock.total.times(batches[step])
+    proof product_is_exact(made, food.stock.total, batches[step])
+    proof in_order(need, exact(food.stock.total).times(exact(batches[step])), exact(made))
+    made
+  } else {
+    combined = combined_need(food, batches, wanted)
+    bought = to_buy(combined, food.unit is :item, food.stock.total.times(least))
+    proof in_order(need, exact(combined), exact(bought))
+    bought
+  }
+
+  spec for_steps = taken(food.stock.portions, batches)
+  prove need.at_most(exact(total))
+  prove for_steps.at_most(need)
+  proof in_order(for_steps, need, exact(total))
+  stock = share_out(total, food.stock, batches)
+  proof rest_covers(exact(total), exact(stock.left), for_steps, exact(wanted))
+  Food { ..food, stock }
 }
 
 // Only later steps use a food, so all the needs for it are known by the time its own step is
@@ -87,30 +120,93 @@ fn work_backward(
   wanted: [Fraction],
   least: Fraction,
 ) -> List<Fraction> {
+  proved require wanted.size == foods.size
+  proved require every food in foods { food.flows_forward(step_count) }
+  claim if succeeds {
+    result.size == step_count
+      and every step in 0..step_count { meets_demand(foods, step, result[step], result, wanted) }
+  }
+
   var batches = List.filled(step_count, least)
   for step in reverse 0..step_count {
-    // A step makes all its outputs together, so the one that's most in demand decides.
-    var needed = fraction.zero, pieces = 0
-    for at, food in foods {
-      if food.source != step { continue }
-      for_this = combined_need(food, batches, wanted[at]).divided_by(food.stock.total)
-      if for_this.exceeds(needed) { needed = for_this }
-      if food.unit is :item { pieces = pieces.gcd(food.stock.total.top) }
+    invariant batches.size == step_count
+    invariant every done in step..step_count {
+      meets_demand(foods, done, batches[done], batches, wanted)
     }
 
-    if needed.exceeds(least) {
-      batches[step] = if pieces == 0 { needed } else { in_whole_pieces(needed, pieces) }
-    }
+    spec before = batches
+    batches[step] = batches_for(foods, step, batches, wanted, least)
+    proof demand_is_settled(foods, step, before, batches)
   }
 
   batches
 }
 
+// A step makes all its outputs together, so the one that's most in demand decides.
+fn batches_for(
+  foods: [Food],
+  step: Size,
+  batches: [Fraction],
+  wanted: [Fraction],
+  least: Fraction,
+) -> Fraction {
+  proved require wanted.size == foods.size
+  claim if succeeds { meets_demand(foods, step, result, batches, wanted) }
+
+  var needed = fraction.zero, pieces = 0
+  for at, food in foods {
+    invariant every count: Fraction {
+      at_most(needed, count) == meets_demand(foods[..at], step, count, batches, wanted)
+    }
+
+    if food.source != step { continue }
+    for_this = batches_to_make(food, batches, wanted[at])
+    if for_this.exceeds(needed) { needed = for_this }
+    if food.unit is :item { pieces = pieces.gcd(food.stock.total.top) }
+  }
+
+  if not needed.exceeds(least) { return least }
+  if pieces == 0 { needed } else { in_whole_pieces(needed, pieces) }
+}
+
+fn batches_to_make(food: Food, batches: [Fraction], wanted: Fraction) -> Fraction {
+  claim if succeeds {
+    every count: Fraction {
+      at_most(result, count) == makes_enough(food, count, demand(food, batches, wanted))
+    }
+  }
+
+  need = combined_need(food, batches, wanted)
+  needed = need.divided_by(food.stock.total)
+  proof is_threshold(food, needed, need, demand(food, batches, wanted))
+  needed
+}
+
 // Adds what's wanted of a food to what every step takes of it. Nothing is rounded yet.
 fn combined_need(food: Food, batches: [Fraction], wanted: Fraction) -> Fraction {
+  claim if succeeds { exact(result).equals(demand(food, batches, wanted)) }
+
+  portions = food.stock.portions
   var need = wanted
-  for portion in food.stock.portions {
-    if portion.to is :step(step) { need = need.plus(portion.amount.times(batches[step])) }
+  for at, portion in portions {
+    invariant exact(need).equals(exact(wanted).plus(taken(portions[..at], batches)))
+
+    proof takes_next(portions, batches, at)
+    :step(step) = portion.to else continue
+    amount = portion.amount.times(batches[step])
+    spec before = need
+    need = need.plus(amount)
+    proof {
+      product_is_exact(amount, portion.amount, batches[step])
+      adds_portion(
+        need,
+        before,
+        amount,
+        exact(wanted),
+        taken(portions[..at], batches),
+        exact(portion.amount).times(exact(batches[step])),
+      )
+    }
   }
 
   need
@@ -154,6 +250,11 @@ fn to_buy(need: Fraction, is_whole_item: Bool, listed: Fraction) -> Fraction {
 
 // Gives each step its portion of a new total, for the number of batches that the step makes.
 fn share_out(total: Fraction, in_recipe: Stock, batches: [Fraction]) -> Stock {
+  proved require taken(in_recipe.portions, batches).at_most(exact(total))
+  claim if succeeds {
+    exact(total).equals(exact(result.left).plus(taken(in_recipe.portions, batches)))
+  }
+
   claim if succeeds {
     result.total == total
       and feeds_steps(result, in_recipe.portions, batches)
@@ -161,15 +262,31 @@ fn share_out(total: Fraction, in_recipe: Stock, batches: [Fraction]) -> Stock {
   }
 
   var stock = Stock(total)
-  for portion in in_recipe.portions {
-    if portion.to is :step(step) { stock.give(portion.to, portion.amount.times(batches[step])) }
+  portions = in_recipe.portions
+  for at, portion in portions {
+    invariant exact(total).equals(exact(stock.left).plus(taken(portions[..at], batches)))
+    invariant stock.total == total and feeds_steps(stock, portions[..at], batches)
+    invariant every given in stock.portions { is_for_step(given, portions[..at], batches) }
+
+    proof takes_next(portions, batches, at)
+    :step(step) = portion.to else continue
+    amount = portion.amount.times(batches[step])
+    proof {
+      taken_grows(portions, batches, at + 1)
+      in_order(taken(portions[..at + 1], batches), taken(portions, batches), exact(total))
+      product_is_exact(amount, portion.amount, batches[step])
+      can_take(
+        exact(total),
+        stock.left,
+        taken(portions[..at], batches),
+        amount,
+        exact(portion.amount).times(exact(batches[step])),
+      )
+    }
+
+    prove stock.can_give(amount)
+    stock.give(portion.to, amount)
   }
 
   stock
-}
-
-// If a/b and c/d are equal, they round up to the same number.
-proof fn same_ceiling(ceiling: Int, a: Int, b: Int, c: Int, d: Int) {
-  require b >= 1, d >= 1, a * d == c * b, (ceiling - 1) * b < a <= ceiling * b
-  claim (ceiling - 1) * d < c <= ceiling * d
 }

@@ -58,6 +58,7 @@ pub fn Stock.give(edit self, to: Destination, amount: Fraction) {
   require @can_give(amount)
   proved require not @goes_to(to)
   claim @total == old @total
+  claim if succeeds { is_sum(old @left, @left, amount) }
   claim if succeeds and not amount.is_zero() {
     @portions == old @portions + [Portion { to, amount }]
   } else {
