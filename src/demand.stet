@@ -1,7 +1,8 @@
 // What the claims mean by the need for a food, and by enough of it. None of this is built.
 import ./exact { exact, Exact }
 import ./food { Food }
-import ./fraction { Fraction }
+import ./fraction { at_most, Fraction }
+import ./measure { Unit }
 import ./stock { Portion }
 
 // All that the steps take of a food, if each is done this many times over.
@@ -37,5 +38,44 @@ pub spec fn meets_demand(
     if food.source is some(source) and source == step {
       at < wanted.size and makes_enough(food, count, demand(food, batches, wanted[at]))
     }
+  }
+}
+
+// Whether doing a step `count` times over makes no part of a whole item.
+pub spec fn makes_whole_items(foods: [Food], step: Int, count: Fraction) -> Bool {
+  every food in foods {
+    if food.source is some(source) and source == step and food.unit is :item {
+      (food.stock.total.top * count.top) % (food.stock.total.bottom * count.bottom) == 0
+    }
+  }
+}
+
+// Whether a step is done the fewest times, from `least` up, that make enough and keep items whole.
+pub spec fn makes_just_enough(
+  foods: [Food],
+  step: Int,
+  count: Fraction,
+  batches: [Fraction],
+  wanted: [Fraction],
+  least: Fraction,
+) -> Bool {
+  at_most(least, count)
+    and meets_demand(foods, step, count, batches, wanted)
+    and makes_whole_items(foods, step, count)
+    and every other: Fraction {
+      if at_most(least, other)
+          and meets_demand(foods, step, other, batches, wanted)
+          and makes_whole_items(foods, step, other) {
+        at_most(count, other)
+      }
+    }
+}
+
+// Whether an amount is the need itself, or for a whole item, the need rounded up.
+pub spec fn is_just_enough(amount: Fraction, unit: Unit, need: Exact) -> Bool {
+  if unit is :item {
+    amount.bottom == 1 and (amount.top - 1) * need.bottom < need.top <= amount.top * need.bottom
+  } else {
+    exact(amount).equals(need)
   }
 }

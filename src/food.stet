@@ -50,3 +50,8 @@ pub spec fn Food.flows_forward(self, step_count: Int) -> Bool {
     if portion.to is :step(step) { @is_ready_for(step) and step < step_count }
   }
 }
+
+// Whether there's some of a food, and it isn't part of a whole item that a step makes.
+pub spec fn Food.can_be_scaled(self) -> Bool {
+  @stock.total.top > 0 and if @source is not none and @unit is :item { @stock.total.bottom == 1 }
+}

@@ -1,4 +1,5 @@
 // Plans a shoot: what to buy and make so that every shot is on the table at once.
+import ./demand { demand, is_just_enough, makes_just_enough }
 import ./food { Food }
 import ./fraction { Fraction, is_product }
 import ./recipe { Recipe }
@@ -16,7 +17,11 @@ pub data Plan { batches: List<Fraction>, foods: List<Food> }
 
 pub fn Shot.for_spares(self) -> Fraction { @amount.times(fraction.whole(@spares)) }
 
-pub fn Shot.with_spares(self) -> Fraction { @amount.plus(@for_spares()) }
+pub fn Shot.with_spares(self) -> Fraction {
+  claim if succeeds { is_product(result, @amount, fraction.whole(@spares + 1)) }
+
+  @amount.plus(@for_spares())
+}
 
 // Whether a shot and its spares each have a portion in a stock.
 pub spec fn has_shot(stock: Stock, shot: Shot?) -> Bool {
@@ -49,6 +54,25 @@ pub spec fn is_planned(food: Food, in_recipe: Food, shot: Shot?, batches: [Fract
     }
 }
 
+// Whether a plan buys and makes the least that covers each food's combined need, in whole items.
+pub spec fn rounds_once(plan: Plan, recipe: Recipe, wanted: [Fraction]) -> Bool {
+  plan.foods.size == recipe.foods.size
+    and wanted.size == recipe.foods.size
+    and plan.batches.size == recipe.steps.size
+    and (every step, count in plan.batches {
+      makes_just_enough(recipe.foods, step, count, plan.batches, wanted, fraction.zero)
+    })
+    and every at, food in recipe.foods {
+      if food.source is none {
+        is_just_enough(
+          plan.foods[at].stock.total,
+          food.unit,
+          demand(food, plan.batches, wanted[at]),
+        )
+      }
+    }
+}
+
 // Shots are found by their foods' positions in the recipe.
 pub fn make(recipe: Recipe, shots: Map<Size, Shot>) -> Plan {
   // The steps and the shots all get their amounts of each food, and all the rest is discarded.
@@ -59,18 +83,39 @@ pub fn make(recipe: Recipe, shots: Map<Size, Shot>) -> Plan {
     }
   }
 
-  wanted = List.filled_by(recipe.foods.size, at => shots.get(at)?.with_spares() else fraction.zero)
+  // Rounding comes after the needs of all the steps, the shots and the spares are added together.
+  claim if succeeds {
+    rounds_once(result, recipe, wanted_on_table(recipe.foods.size, shots))
+  }
+
+  wanted = wanted_on_table(recipe.foods.size, shots)
   scaled = scaling.scale(recipe.foods, recipe.steps.size, wanted, least: fraction.zero)
   var foods = List<Food>()
   for at, food in scaled.foods {
     invariant foods.size == at and every done in 0..at {
       is_planned(foods[done], recipe.foods[done], shots.get(done), scaled.batches)
+        and foods[done].stock.total == scaled.foods[done].stock.total
     }
 
     foods.push(set_aside(food, shots.get(at)))
   }
 
   Plan { batches: scaled.batches, foods }
+}
+
+// Returns how much of each food the shots and their spares come to.
+pub fn wanted_on_table(food_count: Size, shots: Map<Size, Shot>) -> List<Fraction> {
+  claim if succeeds {
+    result.size == food_count and every at, amount in result {
+      if shots.get(at) is some(shot) {
+        is_product(amount, shot.amount, fraction.whole(shot.spares + 1))
+      } else {
+        amount.top == 0
+      }
+    }
+  }
+
+  List.filled_by(food_count, at => shots.get(at)?.with_spares() else fraction.zero)
 }
 
 // Divides what the steps leave of a food between the table and the bin.

@@ -25,6 +25,7 @@ pub spec fn are_distinct(needs: [Need]) -> Bool {
 pub type Recipe { pub readonly foods: List<Food> = [], pub readonly steps: List<Text> = [] }
   // No step takes food that isn't made yet. Working backward relies on that.
   claim every food in @foods { food.flows_forward(@steps.size) }
+  claim every food in @foods { food.can_be_scaled() }
 
 pub fn Recipe.new() -> Recipe { Recipe {} }
 
@@ -156,6 +157,8 @@ pub fn Recipe.reopen(edit self) {
 }
 
 fn Recipe.add_food(edit self, food: NewFood, source: Size?) {
+  require not food.quantity.amount.is_zero()
+  require source is none or food.quantity.unit is not :item or food.quantity.amount.is_whole()
   proved require if source is some(step) { step < @steps.size }
 
   NewFood { name, quantity } = food

@@ -1,7 +1,9 @@
 // Works backward through a recipe, from the food that's wanted to the batches that provide it.
 part proofs/scaling
 
-import ./demand { demand, makes_enough, meets_demand, taken }
+import ./demand {
+  demand, is_just_enough, makes_enough, makes_just_enough, makes_whole_items, meets_demand, taken,
+}
 import ./exact {
   can_take, equal_sums, exact, Exact, in_order, product_is_exact, rest_covers, scaling_keeps_order,
   sum_is_exact, sums_regroup,
@@ -55,15 +57,46 @@ pub spec fn is_scaled(food: Food, in_recipe: Food, batches: [Fraction]) -> Bool 
     }
 }
 
+// Whether all that the steps don't take is left. An ingredient has to be `least` times what's
+// listed, or else just enough.
+pub spec fn is_stocked(
+  stock: Stock,
+  in_recipe: Food,
+  batches: [Fraction],
+  wanted: Fraction,
+  least: Fraction,
+) -> Bool {
+  need = demand(in_recipe, batches, wanted)
+  listed = exact(in_recipe.stock.total).times(exact(least))
+  exact(stock.total).equals(exact(stock.left).plus(taken(in_recipe.stock.portions, batches)))
+    and if in_recipe.source is none {
+      if least.top > 0 and need.at_most(listed) {
+        exact(stock.total).equals(listed)
+      } else {
+        is_just_enough(stock.total, in_recipe.unit, need)
+      }
+    } else {
+      in_recipe.unit is not :item or stock.total.bottom == 1
+    }
+}
+
 // `wanted` has an amount for each food, beyond what the steps take. No step or ingredient is scaled
 // to less than `least` batches.
 pub fn scale(foods: [Food], step_count: Size, wanted: [Fraction], least: Fraction) -> Scaled {
   require wanted.size == foods.size
-  proved require every food in foods { food.flows_forward(step_count) }
+  proved require least.bottom == 1
+  proved require every food in foods { food.flows_forward(step_count) and food.can_be_scaled() }
   claim if succeeds {
     result.foods.size == foods.size and every at, food in foods {
       is_scaled(result.foods[at], food, result.batches)
         and at_most(wanted[at], result.foods[at].stock.left)
+        and is_stocked(result.foods[at].stock, food, result.batches, wanted[at], least)
+    }
+  }
+
+  claim if succeeds {
+    result.batches.size == step_count and every step, count in result.batches {
+      makes_just_enough(foods, step, count, result.batches, wanted, least)
     }
   }
 
@@ -73,6 +106,7 @@ pub fn scale(foods: [Food], step_count: Size, wanted: [Fraction], least: Fractio
     invariant scaled.size == at and every done in 0..at {
       is_scaled(scaled[done], foods[done], batches)
         and at_most(wanted[done], scaled[done].stock.left)
+        and is_stocked(scaled[done].stock, foods[done], batches, wanted[done], least)
     }
 
     scaled.push(scale_food(food, batches, wanted[at], least))
@@ -84,22 +118,46 @@ pub fn scale(foods: [Food], step_count: Size, wanted: [Fraction], least: Fractio
 fn scale_food(food: Food, batches: [Fraction], wanted: Fraction, least: Fraction) -> Food {
   spec need = demand(food, batches, wanted)
   proved require if food.source is some(step) {
-    step < batches.size and makes_enough(food, batches[step], need)
+    step < batches.size
+      and makes_enough(food, batches[step], need)
+      and if food.unit is :item {
+        food.stock.total.bottom == 1 and comes_out_whole(food.stock.total.top, batches[step])
+      }
   }
 
   claim if succeeds {
-    is_scaled(result, food, batches) and at_most(wanted, result.stock.left)
+    is_scaled(result, food, batches)
+      and at_most(wanted, result.stock.left)
+      and is_stocked(result.stock, food, batches, wanted, least)
   }
 
   total = if food.source is some(step) {
     made = food.stock.total.times(batches[step])
     proof product_is_exact(made, food.stock.total, batches[step])
     proof in_order(need, exact(food.stock.total).times(exact(batches[step])), exact(made))
+    proof if food.unit is :item { product_is_whole(made, food.stock.total, batches[step]) }
     made
   } else {
     combined = combined_need(food, batches, wanted)
-    bought = to_buy(combined, food.unit is :item, food.stock.total.times(least))
-    proof in_order(need, exact(combined), exact(bought))
+    listed = food.stock.total.times(least)
+    bought = to_buy(combined, food.unit is :item, listed)
+    proof {
+      spec on_list = exact(food.stock.total).times(exact(least))
+      product_is_exact(listed, food.stock.total, least)
+      in_order(need, exact(combined), exact(bought))
+      in_order(need, exact(listed), on_list)
+      in_order(need, on_list, exact(listed))
+      in_order(exact(combined), need, exact(listed))
+      if least.top == 0 and at_most(combined, listed) {
+        prove listed.top == 0 and combined.top == 0
+        prove need.top == 0 and bought.top == 0 and bought.bottom == 1
+      }
+
+      if food.unit is :item and not at_most(combined, listed) {
+        same_ceiling(bought.top, combined.top, combined.bottom, need.top, need.bottom)
+      }
+    }
+
     bought
   }
 
@@ -120,23 +178,24 @@ fn work_backward(
   wanted: [Fraction],
   least: Fraction,
 ) -> List<Fraction> {
-  proved require wanted.size == foods.size
-  proved require every food in foods { food.flows_forward(step_count) }
+  proved require wanted.size == foods.size, least.bottom == 1
+  proved require every food in foods { food.flows_forward(step_count) and food.can_be_scaled() }
   claim if succeeds {
-    result.size == step_count
-      and every step in 0..step_count { meets_demand(foods, step, result[step], result, wanted) }
+    result.size == step_count and every step in 0..step_count {
+      makes_just_enough(foods, step, result[step], result, wanted, least)
+    }
   }
 
   var batches = List.filled(step_count, least)
   for step in reverse 0..step_count {
     invariant batches.size == step_count
     invariant every done in step..step_count {
-      meets_demand(foods, done, batches[done], batches, wanted)
+      makes_just_enough(foods, done, batches[done], batches, wanted, least)
     }
 
     spec before = batches
     batches[step] = batches_for(foods, step, batches, wanted, least)
-    proof demand_is_settled(foods, step, before, batches)
+    proof demand_is_settled(foods, step, before, batches, wanted)
   }
 
   batches
@@ -150,8 +209,11 @@ fn batches_for(
   wanted: [Fraction],
   least: Fraction,
 ) -> Fraction {
-  proved require wanted.size == foods.size
-  claim if succeeds { meets_demand(foods, step, result, batches, wanted) }
+  proved require wanted.size == foods.size, least.bottom == 1
+  proved require every food in foods { food.can_be_scaled() }
+  claim if succeeds {
+    makes_just_enough(foods, step, result, batches, wanted, least)
+  }
 
   var needed = fraction.zero, pieces = 0
   for at, food in foods {
@@ -159,9 +221,14 @@ fn batches_for(
       at_most(needed, count) == meets_demand(foods[..at], step, count, batches, wanted)
     }
 
+    invariant pieces >= 0 and every count: Fraction {
+      comes_out_whole(pieces, count) == makes_whole_items(foods[..at], step, count)
+    }
+
     if food.source != step { continue }
     for_this = batches_to_make(food, batches, wanted[at])
     if for_this.exceeds(needed) { needed = for_this }
+    proof gcd_comes_out_whole(pieces, food.stock.total.top)
     if food.unit is :item { pieces = pieces.gcd(food.stock.total.top) }
   }
 
@@ -225,11 +292,18 @@ fn in_whole_pieces(needed: Fraction, pieces: Int) -> Fraction {
         < needed.top * pieces * result.bottom
   }
 
+  claim if succeeds {
+    every other: Fraction {
+      if at_most(needed, other) and comes_out_whole(pieces, other) { at_most(result, other) }
+    }
+  }
+
   exact_count = needed.times(fraction.whole(pieces))
   count = exact_count.rounded_up().top
   batches = fraction.ratio(count, pieces)
   proof same_ceiling(count, exact_count.top, exact_count.bottom, needed.top * pieces, needed.bottom)
   prove (count - 1) * needed.bottom * batches.bottom < needed.top * pieces * batches.bottom
+  proof fewer_pieces_fall_short(needed, pieces, count, batches)
   batches
 }
 

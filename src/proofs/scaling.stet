@@ -78,15 +78,91 @@ proof fn is_threshold(food: Food, needed: Fraction, need: Fraction, demanded: Ex
 }
 
 // Deciding a step's batches leaves the demand for its outputs, and for later ones, as it was.
-proof fn demand_is_settled(foods: [Food], step: Int, before: [Fraction], after: [Fraction]) {
+proof fn demand_is_settled(
+  foods: [Food],
+  step: Int,
+  before: [Fraction],
+  after: [Fraction],
+  wanted: [Fraction],
+) {
   require 0 <= step < before.size, before.size == after.size
   require every later in step + 1..before.size { before[later] == after[later] }
   require every food in foods { food.flows_forward(before.size) }
-  claim every food in foods {
+  claim every done in step..before.size {
+    every count: Fraction {
+      meets_demand(foods, done, count, before, wanted)
+        == meets_demand(foods, done, count, after, wanted)
+    }
+  }
+
+  prove every food in foods {
     if not food.is_ready_for(step) {
       taken(food.stock.portions, before) == taken(food.stock.portions, after)
     }
   } by {
     taken_ignores(food.stock.portions, before, after)
   }
+}
+
+// Whether `count` batches of this many items are a whole number of them.
+spec fn comes_out_whole(items: Int, count: Fraction) -> Bool {
+  (items * count.top) % count.bottom == 0
+}
+
+// Two counts of items both come out whole just when their greatest common divisor does.
+proof fn gcd_comes_out_whole(a: Int, b: Int) {
+  require 0 <= a <= Int.max_value(), 0 <= b <= Int.max_value()
+  decreases b
+  claim every count: Fraction {
+    comes_out_whole(a.gcd(b), count) == (comes_out_whole(a, count) and comes_out_whole(b, count))
+  }
+
+  if b == 0 {
+    prove a.gcd(b) == a
+  } else {
+    gcd_comes_out_whole(b, a % b)
+    remainder_divides(a, b, 1, a.gcd(b))
+    remainder_divides(a, b, 1, b.gcd(a % b))
+    prove b.gcd(a % b) % a.gcd(b) == 0 and a.gcd(b) % b.gcd(a % b) == 0
+    prove a.gcd(b) == b.gcd(a % b)
+    prove every count: Fraction {
+      if comes_out_whole(b, count) { comes_out_whole(a, count) == comes_out_whole(a % b, count) }
+    } by {
+      remainder_divides(a, b, count.top, count.bottom)
+    }
+  }
+}
+
+proof fn remainder_divides(a: Int, b: Int, top: Int, bottom: Int) {
+  require a >= 0, b >= 1, top >= 0, bottom >= 1, (b * top) % bottom == 0
+  claim (a * top) % bottom == (a % b * top) % bottom
+
+  spec quotient = a / b * (b * top / bottom) + a % b * top / bottom
+  prove a * top == quotient * bottom + (a % b * top) % bottom
+  division_is_unique(a * top, bottom, quotient, (a % b * top) % bottom)
+}
+
+proof fn fewer_pieces_fall_short(needed: Fraction, pieces: Int, count: Int, batches: Fraction) {
+  require pieces >= 1, (count - 1) * needed.bottom < needed.top * pieces
+  require batches.top * pieces == count * batches.bottom
+  claim every other: Fraction {
+    if at_most(needed, other) and comes_out_whole(pieces, other) { at_most(batches, other) }
+  } by {
+    spec others = pieces * other.top / other.bottom
+    prove others * other.bottom == pieces * other.top
+    prove needed.top * pieces * other.bottom <= others * needed.bottom * other.bottom
+    prove count <= others
+    prove count * other.bottom * batches.bottom <= others * other.bottom * batches.bottom
+    prove batches.top * other.bottom * pieces <= other.top * batches.bottom * pieces
+  }
+}
+
+proof fn product_is_whole(product: Fraction, items: Fraction, count: Fraction) {
+  require is_product(product, items, count), items.bottom == 1, comes_out_whole(items.top, count)
+  claim product.bottom == 1
+
+  spec made = items.top * count.top / count.bottom
+  prove product.top * count.bottom == made * product.bottom * count.bottom
+  prove product.top == made * product.bottom
+  division_is_unique(product.top, product.bottom, made, 0)
 }
