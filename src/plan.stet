@@ -1,7 +1,16 @@
 // Plans a shoot: what to buy and make so that every shot is on the table at once.
-import ./demand { demand, is_just_enough, makes_just_enough }
+part proofs/plan
+
+import ./demand {
+  demand, is_just_enough, makes_enough, makes_just_enough, makes_whole_items, taken,
+}
+import ./exact {
+  can_take, equal_sums, exact, Exact, in_order, product_is_exact, rest_covers, sum_is_exact,
+  sums_regroup,
+}
 import ./food { Food }
-import ./fraction { Fraction, is_product }
+import ./fraction { at_most, Fraction, is_product, is_sum }
+import ./measure { Unit }
 import ./recipe { Recipe }
 import ./scaling { feeds_steps, is_for_step, is_made_by, provides }
 import ./stock { Portion, Stock }
@@ -15,12 +24,18 @@ pub data Shot { amount: Fraction, spares: Spares }
 // their stocks for the shoot.
 pub data Plan { batches: List<Fraction>, foods: List<Food> }
 
+// What a shot and its spares come to.
+pub spec fn on_table(shot: Shot?) -> Exact {
+  shown = shot else return Exact { top: 0, bottom: 1 }
+  Exact { top: shown.amount.top * (1 + shown.spares), bottom: shown.amount.bottom }
+}
+
 pub fn Shot.for_spares(self) -> Fraction { @amount.times(fraction.whole(@spares)) }
 
 pub fn Shot.with_spares(self) -> Fraction {
-  claim if succeeds { is_product(result, @amount, fraction.whole(@spares + 1)) }
+  claim if succeeds { exact(result).equals(on_table(self)) }
 
-  @amount.plus(@for_spares())
+  @amount.times(fraction.whole(1 + @spares))
 }
 
 // Whether a shot and its spares each have a portion in a stock.
@@ -73,6 +88,23 @@ pub spec fn rounds_once(plan: Plan, recipe: Recipe, wanted: [Fraction]) -> Bool 
     }
 }
 
+pub spec fn is_made_alone(foods: [Food], at: Int) -> Bool {
+  0 <= at < foods.size
+    and every other, food in foods { other == at or food.source != foods[at].source }
+}
+
+// Nobody is sent for half an egg, or bins a whole one, or bins any other ingredient. A whole item
+// that a step makes is binned only if the step makes something else too, as with whites and yolks.
+pub spec fn is_thrifty(food: Food, is_alone: Bool) -> Bool {
+  binned = food.stock.given(:discarded)
+  if food.unit is :item {
+    food.stock.total.bottom == 1
+      and if food.source is none or is_alone { binned.top < binned.bottom }
+  } else {
+    food.source is not none or binned.top == 0
+  }
+}
+
 // Shots are found by their foods' positions in the recipe.
 pub fn make(recipe: Recipe, shots: Map<Size, Shot>) -> Plan {
   // The steps and the shots all get their amounts of each food, and all the rest is discarded.
@@ -88,6 +120,10 @@ pub fn make(recipe: Recipe, shots: Map<Size, Shot>) -> Plan {
     rounds_once(result, recipe, wanted_on_table(recipe.foods.size, shots))
   }
 
+  claim if succeeds {
+    every at, food in result.foods { is_thrifty(food, is_made_alone(recipe.foods, at)) }
+  }
+
   wanted = wanted_on_table(recipe.foods.size, shots)
   scaled = scaling.scale(recipe.foods, recipe.steps.size, wanted, least: fraction.zero)
   var foods = List<Food>()
@@ -95,9 +131,25 @@ pub fn make(recipe: Recipe, shots: Map<Size, Shot>) -> Plan {
     invariant foods.size == at and every done in 0..at {
       is_planned(foods[done], recipe.foods[done], shots.get(done), scaled.batches)
         and foods[done].stock.total == scaled.foods[done].stock.total
+        and is_thrifty(foods[done], is_made_alone(recipe.foods, done))
     }
 
+    prove exact(wanted[at]).at_most(exact(food.stock.left))
+    proof in_order(on_table(shots.get(at)), exact(wanted[at]), exact(food.stock.left))
     foods.push(set_aside(food, shots.get(at)))
+    proof {
+      spec is_lone_item = food.unit is :item and is_made_alone(recipe.foods, at)
+      if is_lone_item and food.source is some(step) {
+        lone_item_is_just_enough(recipe.foods, at, step, scaled.batches, wanted, food.stock.total)
+      }
+
+      if is_lone_item or food.source is none {
+        spec for_steps = taken(recipe.foods[at].stock.portions, scaled.batches)
+        spec shown = on_table(shots.get(at))
+        spec binned = foods[at].stock.given(:discarded)
+        little_is_binned(food.stock, food.unit, for_steps, exact(wanted[at]), shown, binned)
+      }
+    }
   }
 
   Plan { batches: scaled.batches, foods }
@@ -106,13 +158,8 @@ pub fn make(recipe: Recipe, shots: Map<Size, Shot>) -> Plan {
 // Returns how much of each food the shots and their spares come to.
 pub fn wanted_on_table(food_count: Size, shots: Map<Size, Shot>) -> List<Fraction> {
   claim if succeeds {
-    result.size == food_count and every at, amount in result {
-      if shots.get(at) is some(shot) {
-        is_product(amount, shot.amount, fraction.whole(shot.spares + 1))
-      } else {
-        amount.top == 0
-      }
-    }
+    result.size == food_count
+      and every at, amount in result { exact(amount).equals(on_table(shots.get(at))) }
   }
 
   List.filled_by(food_count, at => shots.get(at)?.with_spares() else fraction.zero)
@@ -121,6 +168,11 @@ pub fn wanted_on_table(food_count: Size, shots: Map<Size, Shot>) -> List<Fractio
 // Divides what the steps leave of a food between the table and the bin.
 fn set_aside(take food: Food, shot: Shot?) -> Food {
   proved require every portion in food.stock.portions { portion.to is :step(_) }
+  proved require on_table(shot).at_most(exact(food.stock.left))
+  claim if succeeds {
+    exact((old food).stock.left).equals(exact(result.stock.given(:discarded)).plus(on_table(shot)))
+  }
+
   claim if succeeds {
     result.stock.total == (old food).stock.total
       and (every portion in (old food).stock.portions { result.stock.portions.has(portion) })
@@ -135,10 +187,15 @@ fn set_aside(take food: Food, shot: Shot?) -> Food {
   }
 
   if shot is some(shown) {
+    spares = shown.for_spares()
+    proof shot_fits(food.stock.left, shown, spares)
     food.stock.give(:photo, shown.amount)
-    food.stock.give(:spares, shown.for_spares())
+    food.stock.give(:spares, spares)
   }
 
+  spec binned = food.stock.left
+  prove exact((old food).stock.left).equals(exact(binned).plus(on_table(shot)))
   food.stock.give_rest(:discarded)
+  prove food.stock.given(:discarded) == binned
   food
 }
