@@ -54,12 +54,25 @@ pub proof fn scaling_keeps_order(a: Exact, b: Exact, factor: Exact) {
   claim a.at_most(b) == factor.times(a).at_most(factor.times(b))
 }
 
+pub proof fn scaling_distributes(a: Exact, b: Exact, factor: Exact) {
+  claim factor.times(a.plus(b)).equals(factor.times(a).plus(factor.times(b)))
+}
+
 pub proof fn sums_regroup(a: Exact, b: Exact, c: Exact) {
   claim a.plus(b).plus(c) == a.plus(b.plus(c)) and a.plus(b) == b.plus(a)
 }
 
 pub proof fn sum_is_exact(sum: Fraction, a: Fraction, b: Fraction) {
   claim is_sum(sum, a, b) == exact(sum).equals(exact(a).plus(exact(b)))
+}
+
+pub proof fn part_is_smaller(sum: Fraction, part: Fraction, rest: Fraction) {
+  require is_sum(sum, part, rest)
+  claim exact(part).at_most(exact(sum))
+
+  sum_is_exact(sum, part, rest)
+  prove exact(part).at_most(exact(part).plus(exact(rest)))
+  in_order(exact(part), exact(part).plus(exact(rest)), exact(sum))
 }
 
 pub proof fn product_is_exact(product: Fraction, a: Fraction, b: Fraction) {

@@ -1,6 +1,6 @@
 // A recipe is its foods, each with a stock that says where it goes, and the steps between them.
 import ./food { Food }
-import ./fraction { Fraction }
+import ./fraction { at_most, Fraction }
 import ./measure { Quantity }
 import ./mention { Mention }
 import ./reply { refusal }
@@ -86,6 +86,15 @@ pub spec fn Recipe.can_still_supply(self, before: Recipe) -> Bool {
   }
 }
 
+// Whether all is as it was, apart from one food's stock.
+pub spec fn Recipe.differs_only_in(self, food: Size, before: Recipe) -> Bool {
+  @steps == before.steps
+    and food < @foods.size
+    and food < before.foods.size
+    and @foods
+      == before.foods.with_item_at(food, Food { ..before.foods[food], stock: @foods[food].stock })
+}
+
 // The dish is what the last step makes, unless it makes several things.
 pub fn Recipe.dish(self) -> Size? {
   last_step = @steps.size - 1
@@ -126,15 +135,19 @@ pub fn Recipe.make_more(edit self, need: Need) {
 // Cuts back the earlier uses of a food, all in the same proportion, until `need` is left.
 pub fn Recipe.make_room(edit self, need: Need) {
   claim @can_still_supply(old self)
+  claim if succeeds {
+    before = (old @foods)[need.food].stock
+    after = @foods[need.food].stock
+    @differs_only_in(need.food, old self)
+      and if at_most(need.amount, before.left) {
+        after == before
+      } else {
+        after.is_cut_back(before, need.amount)
+      }
+  }
 
-  before = @foods[need.food].stock
-  if before.can_give(need.amount) { return }
-
-  factor = before.total.minus(need.amount).divided_by(before.total.minus(before.left))
-  var stock = Stock(before.total)
-  for portion in before.portions { stock.give(portion.to, portion.amount.times(factor)) }
-
-  @foods[need.food].stock = stock
+  if @foods[need.food].stock.can_give(need.amount) { return }
+  @foods[need.food].stock = @foods[need.food].stock.cut_back(need.amount)
 }
 
 // Sends all that's left of a food somewhere.

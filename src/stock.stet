@@ -1,6 +1,12 @@
 // An amount of one food, and where each part of it goes. Recipes and plans both keep their books
 // in these, and no other module can write the fields.
-import ./fraction { is_sum, Fraction }
+part proofs/stock
+
+import ./exact {
+  adding_keeps_order, can_take, equal_sums, exact, Exact, in_order, part_is_smaller,
+  product_is_exact, scaling_distributes, scaling_keeps_order, sum_is_exact,
+}
+import ./fraction { Fraction, is_product, is_sum }
 
 // A step is named by its position in the recipe, from 0.
 pub type Destination = step(Size) | served | photo | spares | discarded
@@ -56,7 +62,7 @@ pub fn Stock.can_give(self, amount: Fraction) -> Bool { not amount.exceeds(@left
 // Sends a portion of what's left somewhere. A portion of nothing isn't recorded.
 pub fn Stock.give(edit self, to: Destination, amount: Fraction) {
   require @can_give(amount)
-  proved require not @goes_to(to)
+  proved require @can_give(amount), not @goes_to(to)
   claim @total == old @total
   claim if succeeds { is_sum(old @left, @left, amount) }
   claim if succeeds and not amount.is_zero() {
@@ -93,11 +99,68 @@ pub fn Stock.take_back(edit self, is_chosen: fn(Destination) -> Bool) {
   }
 
   var stock = Stock(@total)
-  for portion in @portions {
+  for at, portion in @portions {
+    invariant sum(stock.portions).at_most(sum(@portions[..at]))
+
+    proof has_room_to_keep(stock, self, at)
     if not is_chosen(portion.to) { stock.give(portion.to, portion.amount) }
   }
 
   self = stock
+}
+
+// Whether each portion goes where it did, and is `factor` times the size.
+pub spec fn are_scaled(portions: [Portion], before: [Portion], factor: Fraction) -> Bool {
+  portions.size == before.size and every at, portion in portions {
+    portion.to == before[at].to and is_product(portion.amount, before[at].amount, factor)
+  }
+}
+
+// Whether the portions have shrunk in proportion, to leave `room` and no more.
+pub spec fn Stock.is_cut_back(self, before: Stock, room: Fraction) -> Bool {
+  @total == before.total
+    and exact(@left).equals(exact(room))
+    and any factor: Fraction { are_scaled(@portions, before.portions, factor) }
+}
+
+pub fn Stock.cut_back(self, room: Fraction) -> Stock {
+  require not @can_give(room), @total.exceeds(room)
+  claim if succeeds { result.is_cut_back(self, room) }
+
+  kept = @total.minus(room)
+  used = @total.minus(@left)
+  factor = kept.divided_by(used)
+  spec scaled_sum = exact(factor).times(sum(@portions))
+  prove kept.top > 0
+  proof part_is_smaller(@total, kept, room)
+  proof scales_to(self, used, kept, factor)
+  proof in_order(scaled_sum, exact(kept), exact(@total))
+  stock = @with_portions_scaled(factor)
+  proof in_order(sum(stock.portions), scaled_sum, exact(kept))
+  proof leaves_the_rest(stock, kept, room)
+  stock
+}
+
+fn Stock.with_portions_scaled(self, factor: Fraction) -> Stock {
+  proved require factor.top > 0, exact(factor).times(sum(@portions)).at_most(exact(@total))
+  claim if succeeds {
+    result.total == @total
+      and are_scaled(result.portions, @portions, factor)
+      and sum(result.portions).equals(exact(factor).times(sum(@portions)))
+  }
+
+  var stock = Stock(@total)
+  for at, portion in @portions {
+    invariant stock.total == @total and are_scaled(stock.portions, @portions[..at], factor)
+    invariant sum(stock.portions).equals(exact(factor).times(sum(@portions[..at])))
+
+    amount = portion.amount.times(factor)
+    prove amount.top > 0
+    proof has_room_to_scale(stock, @portions, at, factor, Portion { to: portion.to, amount })
+    stock.give(portion.to, amount)
+  }
+
+  stock
 }
 
 // Returns how much goes to one place.
@@ -109,34 +172,4 @@ pub fn Stock.given(self, to: Destination) -> Fraction {
   claim @goes_to(to) or result.top == 0
 
   @portions.first_where(portion => portion.to == to)?.amount else fraction.zero
-}
-
-// Moving a portion out of what's left keeps the books balanced.
-proof fn still_adds_up(
-  total: Fraction,
-  portions: [Portion],
-  left: Fraction,
-  next: Portion,
-  rest: Fraction,
-) {
-  require adds_up(total, portions, left), is_sum(left, rest, next.amount)
-  claim adds_up(total, portions + [next], rest)
-
-  spec top = sum_top(portions)
-  spec bottom = sum_bottom(portions)
-  spec new_top = top * next.amount.bottom + next.amount.top * bottom
-  spec new_bottom = bottom * next.amount.bottom
-  prove sum_top(portions + [next]) == new_top and sum_bottom(portions + [next]) == new_bottom
-
-  // Both sides are multiplied by `left.bottom`, so that each requirement can be substituted.
-  spec scale = next.amount.bottom * rest.bottom
-  prove total.top * (bottom * left.bottom) * scale
-    == (top * left.bottom + left.top * bottom) * total.bottom * scale
-  prove left.top * (rest.bottom * next.amount.bottom) * (bottom * total.bottom)
-    == (rest.top * next.amount.bottom + next.amount.top * rest.bottom) * left.bottom
-      * (bottom * total.bottom)
-  prove total.top * (new_bottom * rest.bottom) * left.bottom
-    == (new_top * rest.bottom + rest.top * new_bottom) * total.bottom * left.bottom
-  prove total.top * (new_bottom * rest.bottom)
-    == (new_top * rest.bottom + rest.top * new_bottom) * total.bottom
 }
