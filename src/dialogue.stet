@@ -2,7 +2,7 @@
 import ./command { Answer, Change }
 import ./cook_sheet
 import ./describe
-import ./fraction
+import ./fraction { at_most }
 import ./mention { Mention }
 import ./plan { Shot, Spares }
 import ./questions
@@ -74,10 +74,24 @@ fn Dialogue.add_step(edit self, action: Str, inputs: [Mention], outputs: [NewFoo
 // Gives the latest step its inputs, and stops to ask at the first that has run out.
 fn Dialogue.supply_step(edit self, needs: [Need]) -> Reply {
   proved require can_supply_all(@recipe, needs)
+  claim if succeeds {
+    is_short = any need in needs {
+      not at_most(need.amount, (old @recipe).foods[need.food].stock.left)
+    }
+
+    (@mode is :short(_)) == is_short and (result.status is :question) == is_short
+  }
 
   @mode = :entering
   for at, need in needs {
-    invariant every later in at..needs.size { @recipe.can_supply(needs[later].food) }
+    invariant every later in at..needs.size {
+      food = needs[later].food
+      @recipe.can_supply(food) and @recipe.foods[food] == (old @recipe).foods[food]
+    }
+
+    invariant every done in needs[..at] {
+      at_most(done.amount, (old @recipe).foods[done.food].stock.left)
+    }
 
     if not @recipe.supply(need) {
       @mode = :short(copy needs[at..])
@@ -119,6 +133,13 @@ fn Dialogue.finish(edit self) -> Reply {
 
 // Asks about the next food that's unused, or goes to shot mode if there's none.
 fn Dialogue.ask_about_leftovers(edit self) -> Reply {
+  claim @recipe == old @recipe
+  claim if is_accounted_for(@recipe) {
+    @mode is :shooting and result.status is :ok
+  } else {
+    @mode is :unused(food) and @recipe.foods[food].stock.left.top > 0 and result.status is :question
+  }
+
   if @recipe.first_unused() is some(food) {
     @mode = :unused(food)
     return questions.leftover(@recipe.foods[food], @recipe.steps.size)

@@ -1,11 +1,12 @@
 // A recipe is its foods, each with a stock that says where it goes, and the steps between them.
+import ./demand { makes_just_enough }
 import ./food { Food }
 import ./fraction { at_most, Fraction }
 import ./measure { Quantity }
 import ./mention { Mention }
 import ./reply { refusal }
-import ./scaling
-import ./stock { Destination, Stock }
+import ./scaling { is_scaled, is_stocked }
+import ./stock { Destination, Portion, Stock }
 
 const max_foods = 300
 const max_steps = 100
@@ -14,6 +15,17 @@ pub data NewFood { name: Text, quantity: Quantity }
 
 // An amount of one of a recipe's foods, in that food's unit.
 pub data Need { food: Size, amount: Fraction }
+
+// Returns an amount for each food, which is nothing for all but this one.
+pub fn Need.as_list(self, food_count: Size) -> List<Fraction> {
+  claim result.size == food_count and every at, amount in result {
+    amount == if at == @food { @amount } else { fraction.zero }
+  }
+
+  var wanted = List.filled(food_count, fraction.zero)
+  wanted[@food] = @amount
+  wanted
+}
 
 pub spec fn are_distinct(needs: [Need]) -> Bool {
   every at, need in needs {
@@ -95,6 +107,27 @@ pub spec fn Recipe.differs_only_in(self, food: Size, before: Recipe) -> Bool {
       == before.foods.with_item_at(food, Food { ..before.foods[food], stock: @foods[food].stock })
 }
 
+// Whether each step keeps its proportions, and has grown just enough to leave what's wanted.
+pub spec fn Recipe.is_scaled_up(
+  self,
+  before: Recipe,
+  batches: [Fraction],
+  wanted: [Fraction],
+) -> Bool {
+  @steps == before.steps
+    and batches.size == @steps.size
+    and @foods.size == before.foods.size
+    and wanted.size == @foods.size
+    and (every step, count in batches {
+      makes_just_enough(before.foods, step, count, batches, wanted, fraction.one)
+    })
+    and every at, food in @foods {
+      is_scaled(food, before.foods[at], batches)
+        and is_stocked(food.stock, before.foods[at], batches, wanted[at], fraction.one)
+        and at_most(wanted[at], food.stock.left)
+    }
+}
+
 // The dish is what the last step makes, unless it makes several things.
 pub fn Recipe.dish(self) -> Size? {
   last_step = @steps.size - 1
@@ -116,6 +149,19 @@ pub fn Recipe.add_step(edit self, action: Str, outputs: [NewFood]) {
 // Gives the latest step an input, or returns false if there isn't that much left.
 pub fn Recipe.supply(edit self, need: Need) -> Bool {
   proved require @can_supply(need.food)
+  claim @differs_only_in(need.food, old self)
+  claim if succeeds {
+    before = (old @foods)[need.food].stock
+    after = @foods[need.food].stock
+    result == at_most(need.amount, before.left)
+      and if result and need.amount.top > 0 {
+        after.total == before.total
+          and after.portions
+            == before.portions + [Portion { to: :step(@steps.size - 1), amount: need.amount }]
+      } else {
+        after == before
+      }
+  }
 
   if not @foods[need.food].stock.can_give(need.amount) { return false }
   @foods[need.food].stock.give(:step(@steps.size - 1), need.amount)
@@ -126,10 +172,16 @@ pub fn Recipe.supply(edit self, need: Need) -> Bool {
 // bought.
 pub fn Recipe.make_more(edit self, need: Need) {
   claim @can_still_supply(old self)
+  claim if succeeds {
+    any batches: List<Fraction> { @is_scaled_up(old self, batches, need.as_list(@foods.size)) }
+  }
 
-  var wanted = List.filled(@foods.size, fraction.zero)
-  wanted[need.food] = need.amount
-  @foods = scaling.scale(@foods, @steps.size, wanted, least: fraction.one).foods
+  spec before = self
+  wanted = need.as_list(@foods.size)
+  scaled = scaling.scale(@foods, @steps.size, wanted, least: fraction.one)
+  spec batches = scaled.batches
+  @foods = scaled.foods
+  prove @is_scaled_up(before, batches, wanted)
 }
 
 // Cuts back the earlier uses of a food, all in the same proportion, until `need` is left.
