@@ -15,7 +15,7 @@
 6. A line that's refused changes nothing, and nobody's recipe affects anyone else's.
 
 ## Other rules
-- Names ignore case, and a regular plural matches its singular. Two foods can't have names that match.
+- Names ignore case, and a regular plural matches its singular. Two foods can't have names that match, and a name that would match two foods is refused.
 - A name begins with a letter. If it begins like a unit, count it with an x, as in `12 x cup cakes`.
 - Units convert only between g and kg, oz and lb, ml and l, or tsp, tbsp and cup (1 cup = 16 tbsp = 48 tsp).
 - `DONE` serves what the last step makes without asking, unless that step makes several things.

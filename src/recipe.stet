@@ -43,13 +43,25 @@ pub fn Recipe.new() -> Recipe { Recipe {} }
 
 // ## Reading
 
-fn Recipe.lookup(self, name: Str) -> Size? {
-  @foods.find_where(food => food.name == name)
-    else @foods.find_where(food => mention.differ_by_plural(food.name, name))
+// Returns the foods that a name could mean. "pat" could be both "pats" and "pates".
+fn Recipe.lookup(self, name: Str) -> List<Size> {
+  if @foods.find_where(food => food.name == name) is some(at) { return [at] }
+
+  var matches = List<Size>()
+  for at, food in @foods {
+    if mention.differ_by_plural(food.name, name) { matches.push(at) }
+  }
+
+  matches
 }
 
 pub fn Recipe.find(self, name: Str) -> Size {
-  @lookup(name) else fail refusal("There's no food called {name}. TRACE lists them.")
+  match @lookup(name) {
+    [] => fail refusal("There's no food called {name}. TRACE lists them.")
+    [food] => food
+    [first, second, ..] =>
+      fail refusal("That could be {@foods[first].name} or {@foods[second].name}. Say which.")
+  }
 }
 
 // Works out what a step's inputs come to.
@@ -227,7 +239,7 @@ fn Recipe.add_food(edit self, food: NewFood, source: Size?) {
   proved require if source is some(step) { step < @steps.size }
 
   NewFood { name, quantity } = food
-  if @lookup(name) is some(other) {
+  if @lookup(name).first() is some(other) {
     fail refusal("There's already a food called {@foods[other].name}. Give this one another name.")
   }
 

@@ -109,6 +109,12 @@ test "a step that can't be followed is refused whole" {
   expect_refusal(session, "STEP {line}", reason)
 }
 
+test "a name that could be either of two foods is refused" {
+  var session = after("INGREDIENT 2 pats\nINGREDIENT 3 pates")
+  expect_refusal(session, "STEP Melt: pat -> sauce", "That could be pats or pates. Say which.")
+  expect session.say("STEP Melt: pate -> sauce") == "OK Step 1. Melt: 3 x pates -> 1 batch of sauce"
+}
+
 // ## History
 
 test "UNDO takes back the latest commands, one at a time" {
