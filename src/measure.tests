@@ -7,6 +7,21 @@ expect Quantity { amount: one, unit: :cup }.amount_in(:tablespoon) == whole(16)
 expect Quantity { amount: one, unit: :teaspoon }.amount_in(:tablespoon) == ratio(1, 3)
 expect Quantity { amount: one, unit: :cup }.amount_in(:gram) is none
 
+test "a unit converts only to others of its kind" {
+  kinds: List<List<Unit>> = [
+    [:gram, :kilogram],
+    [:ounce, :pound],
+    [:milliliter, :liter],
+    [:teaspoon, :tablespoon, :cup],
+  ]
+  for from in Unit.all {
+    for to in Unit.all {
+      converts = Quantity { amount: one, unit: from }.amount_in(to) is not none
+      expect converts == (from == to or kinds.any(kind => kind.has(from) and kind.has(to)))
+    }
+  }
+}
+
 expect unit_named(each("l", "liter", "litres")) == :liter
 expect unit_named(each("lb", "lbs", "pounds")) == :pound
 expect unit_named("pinches") == :pinch

@@ -67,6 +67,8 @@ pub fn Model.after(self, line: Line) -> Model? {
   next
 }
 
+pub fn Model.accepts(self, answer: Answer) -> Bool { @after(:answer(answer)) is not none }
+
 fn Model.apply(edit self, line: Line) {
   match (@question(), line) {
     (some(:short(food, wanted)), :answer(answer)) => @settle_shortage(food, wanted, answer)

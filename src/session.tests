@@ -4,7 +4,7 @@ import ./fraction
 import ./kitchen
 import ./model { Model }
 import ./plan
-import ./rational { exact }
+import ./rational { exact, number }
 import ./stylist
 
 fn Session.say(edit self, line: Str) -> Text { (@respond(line)?.lines() else "").trim_end() }
@@ -115,6 +115,17 @@ test "a name that could be either of two foods is refused" {
   expect session.say("STEP Melt: pate -> sauce") == "OK Step 1. Melt: 3 x pates -> 1 batch of sauce"
 }
 
+test "a step takes up to thirty foods" {
+  spices = List.filled_by(31, i => "spice {i}")
+  var session = after(spices.map(spice => "INGREDIENT 1 g {spice}").join("\n"))
+  expect_refusal(
+    session,
+    "STEP Mix: {spices.join(",")} -> rub",
+    "A step can take at most 30 foods.",
+  )
+  expect session.say("STEP Mix: {spices[..30].join(",")} -> rub").starts_with("OK")
+}
+
 // ## History
 
 test "UNDO takes back the latest commands, one at a time" {
@@ -221,6 +232,23 @@ test "MORE of a mixture scales up its step, uses leftovers first and buys whole 
 
   // A batch is the same size as before.
   expect session.say("STEP Roll: 1/2 dough -> 4 cookies").contains("wants 1/2 batch of dough")
+}
+
+test "a batch of a food that's weighed is all that the recipe has, even after MORE" {
+  var session = after("{pantry}\nSTEP Rub in: flour -> 500 g dough")
+  expect session.say("STEP Line: 2 batches of dough -> 1 shell").contains("wants 1000 g dough")
+  _ = session.say("MORE")
+  expect session.say("STEP Weave: 1/4 batch of dough -> 1 lattice").contains("wants 250 g dough")
+}
+
+test "an answer that can't be exact is refused, and the question stays open" {
+  var session = after("{butter_twice}\nREST\nSTEP Line: {Int.max_value()} dough -> 1 shell")
+  expect_refusal(
+    session,
+    "MORE",
+    "Keeping that exact would take a number of over 18 digits. Try rounder amounts.",
+  )
+  expect session.say("REST").ends_with("OK Step 3. Line: 1 batch of dough -> 1 x shell")
 }
 
 test "each shortage in a step gets its own question, and UNDO takes back the answers too" {
@@ -510,6 +538,38 @@ fn expected_status(expected: Model) -> Text {
   "ASK {opening} {expected.foods[at].unit.show_of(shown, "food {at}")}"
 }
 
+// Returns how each of a question's choices should begin. They're the answers that the model
+// accepts.
+fn expected_choices(expected: Model) -> List<Text> {
+  is_made = expected.question() is some(:short(food, _)) and expected.foods[food].source is not none
+  answers: List<(model.Answer, Text)> = [
+    (:more, if is_made { "MORE       make" } else { "MORE       buy" }),
+    (:split(number(1, 2)), "SPLIT"),
+    (:use_rest, "REST"),
+    (:discard, "DISCARD"),
+    (:serve, "SERVE"),
+  ]
+  var choices = answers.filter(pair => expected.accepts(pair.0)).map(pair => pair.1)
+  steps = List.filled_by(expected.steps, at => at).filter(step => expected.accepts(:add_to(step)))
+  if steps.first() is some(first) and steps.last() is some(last) {
+    choices.push("ADD n      put it into step n, from {first + 1} to {last + 1}")
+  }
+
+  choices + ["UNDO"]
+}
+
+fn expect_reply(answer: Str, expected: Model) {
+  lines = answer.lines()
+  expect lines[lines.size - 1].starts_with(expected_status(expected))
+  if expected.question() is none { return }
+
+  // Above the choices is what the last answer changed.
+  offered = lines[..lines.size - 1].filter(line => not line.starts_with("  Now "))
+  choices = expected_choices(expected)
+  expect offered.size == choices.size
+  for at, choice in choices { expect offered[at].starts_with("  {choice}") }
+}
+
 test "every line, question and answer does what a plain model does" (seed: u64) {
   var rng = random.new(seed), session = Session(), expected = Model {}, past = List<Model>()
   for _ in 0..70 {
@@ -519,14 +579,14 @@ test "every line, question and answer does what a plain model does" (seed: u64) 
     }
 
     line = stylist.next_line(edit rng, expected)
-    status = session.say(stylist.typed(line, expected)).lines().last() else panic("no reply")
+    answer = session.say(stylist.typed(line, expected))
     if expected.after(line) is some(next) {
-      expect status.starts_with(expected_status(next))
+      expect_reply(answer, next)
       if line is not :answer(_) { past.push(expected) }
       expected = next
       if line is :show(_, _) { _ = cooked_plan(session) }
     } else {
-      expect status.starts_with("ERR ")
+      expect answer.starts_with("ERR ")
     }
 
     expect_same_books(session, expected)
