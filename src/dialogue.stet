@@ -89,10 +89,6 @@ fn Dialogue.supply_step(edit self, needs: [Need]) -> Reply {
       @recipe.can_supply(food) and @recipe.foods[food] == (old @recipe).foods[food]
     }
 
-    invariant every done in needs[..at] {
-      at_most(done.amount, (old @recipe).foods[done.food].stock.left)
-    }
-
     if not @recipe.supply(need) {
       @mode = :short(copy needs[at..])
       return questions.shortage(@recipe.foods[need.food], need.amount)

@@ -41,12 +41,6 @@ pub proof fn adding_keeps_order(a: Exact, b: Exact, added: Exact) {
 pub proof fn equal_sums(a: Exact, b: Exact, c: Exact, d: Exact) {
   require a.equals(c), b.equals(d)
   claim a.plus(b).equals(c.plus(d))
-
-  adding_keeps_order(a, c, b)
-  adding_keeps_order(c, a, b)
-  adding_keeps_order(b, d, c)
-  adding_keeps_order(d, b, c)
-  in_order(a.plus(b), c.plus(b), c.plus(d))
 }
 
 pub proof fn scaling_keeps_order(a: Exact, b: Exact, factor: Exact) {
@@ -71,8 +65,6 @@ pub proof fn part_is_smaller(sum: Fraction, part: Fraction, rest: Fraction) {
   claim exact(part).at_most(exact(sum))
 
   sum_is_exact(sum, part, rest)
-  prove exact(part).at_most(exact(part).plus(exact(rest)))
-  in_order(exact(part), exact(part).plus(exact(rest)), exact(sum))
 }
 
 pub proof fn product_is_exact(product: Fraction, a: Fraction, b: Fraction) {
@@ -85,9 +77,7 @@ pub proof fn rest_covers(total: Exact, left: Exact, gone: Exact, more: Exact) {
   require total.equals(left.plus(gone))
   claim more.plus(gone).at_most(total) == more.at_most(left)
 
-  in_order(more.plus(gone), total, left.plus(gone))
   in_order(more.plus(gone), left.plus(gone), total)
-  adding_keeps_order(more, left, gone)
 }
 
 // A portion that the total has room for can be taken from what's left, and is then part of what's
@@ -102,14 +92,10 @@ pub proof fn can_take(total: Exact, left: Fraction, gone: Exact, portion: Fracti
   } by {
     sum_is_exact(left, rest, portion)
     equal_sums(exact(rest), exact(portion), exact(rest), size)
-    in_order(exact(left), exact(rest).plus(exact(portion)), exact(rest).plus(size))
     equal_sums(exact(left), gone, exact(rest).plus(size), gone)
     sums_regroup(exact(rest), size, gone)
-    sums_regroup(size, gone, gone)
     in_order(total, exact(left).plus(gone), exact(rest).plus(size).plus(gone))
   }
 
-  sums_regroup(size, gone, gone)
   rest_covers(total, exact(left), gone, size)
-  in_order(exact(portion), size, exact(left))
 }

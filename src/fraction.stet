@@ -27,7 +27,6 @@ pub fn ratio(top: Int, bottom: Int) -> Fraction {
 
   common = top.gcd(bottom)
   proof divides_further(top, common, (top / common).gcd(bottom / common))
-  proof divides_further(bottom, common, (top / common).gcd(bottom / common))
   Fraction { top: top / common, bottom: bottom / common }
 }
 

@@ -134,7 +134,6 @@ pub fn make(recipe: Recipe, shots: Map<Size, Shot>) -> Plan {
         and is_thrifty(foods[done], is_made_alone(recipe.foods, done))
     }
 
-    prove exact(wanted[at]).at_most(exact(food.stock.left))
     proof in_order(on_table(shots.get(at)), exact(wanted[at]), exact(food.stock.left))
     foods.push(set_aside(food, shots.get(at)))
     proof {
@@ -196,6 +195,5 @@ fn set_aside(take food: Food, shot: Shot?) -> Food {
   spec binned = food.stock.left
   prove exact((old food).stock.left).equals(exact(binned).plus(on_table(shot)))
   food.stock.give_rest(:discarded)
-  prove food.stock.given(:discarded) == binned
   food
 }

@@ -144,7 +144,6 @@ fn scale_food(food: Food, batches: [Fraction], wanted: Fraction, least: Fraction
     proof {
       spec on_list = exact(food.stock.total).times(exact(least))
       product_is_exact(listed, food.stock.total, least)
-      in_order(need, exact(combined), exact(bought))
       in_order(need, exact(listed), on_list)
       in_order(need, on_list, exact(listed))
       in_order(exact(combined), need, exact(listed))
@@ -164,7 +163,6 @@ fn scale_food(food: Food, batches: [Fraction], wanted: Fraction, least: Fraction
   spec for_steps = taken(food.stock.portions, batches)
   prove need.at_most(exact(total))
   prove for_steps.at_most(need)
-  proof in_order(for_steps, need, exact(total))
   stock = share_out(total, food.stock, batches)
   proof rest_covers(exact(total), exact(stock.left), for_steps, exact(wanted))
   Food { ..food, stock }
@@ -188,8 +186,8 @@ fn work_backward(
 
   var batches = List.filled(step_count, least)
   for step in reverse 0..step_count {
-    invariant batches.size == step_count
-    invariant every done in step..step_count {
+    // The steps that are decided stay right, whatever is decided for the earlier ones.
+    invariant batches.size == step_count and every done in step..step_count {
       makes_just_enough(foods, done, batches[done], batches, wanted, least)
     }
 
@@ -258,13 +256,11 @@ fn combined_need(food: Food, batches: [Fraction], wanted: Fraction) -> Fraction 
   for at, portion in portions {
     invariant exact(need).equals(exact(wanted).plus(taken(portions[..at], batches)))
 
-    proof takes_next(portions, batches, at)
     :step(step) = portion.to else continue
     amount = portion.amount.times(batches[step])
     spec before = need
     need = need.plus(amount)
     proof {
-      product_is_exact(amount, portion.amount, batches[step])
       adds_portion(
         need,
         before,
@@ -303,7 +299,6 @@ fn in_whole_pieces(needed: Fraction, pieces: Int) -> Fraction {
   batches = fraction.ratio(count, pieces)
   proof same_ceiling(count, exact_count.top, exact_count.bottom, needed.top * pieces, needed.bottom)
   prove (count - 1) * needed.bottom * batches.bottom < needed.top * pieces * batches.bottom
-  proof fewer_pieces_fall_short(needed, pieces, count, batches)
   batches
 }
 
@@ -338,11 +333,9 @@ fn share_out(total: Fraction, in_recipe: Stock, batches: [Fraction]) -> Stock {
   var stock = Stock(total)
   portions = in_recipe.portions
   for at, portion in portions {
-    invariant exact(total).equals(exact(stock.left).plus(taken(portions[..at], batches)))
     invariant stock.total == total and feeds_steps(stock, portions[..at], batches)
     invariant every given in stock.portions { is_for_step(given, portions[..at], batches) }
 
-    proof takes_next(portions, batches, at)
     :step(step) = portion.to else continue
     amount = portion.amount.times(batches[step])
     proof {
@@ -358,7 +351,6 @@ fn share_out(total: Fraction, in_recipe: Stock, batches: [Fraction]) -> Stock {
       )
     }
 
-    prove stock.can_give(amount)
     stock.give(portion.to, amount)
   }
 

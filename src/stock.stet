@@ -100,8 +100,6 @@ pub fn Stock.take_back(edit self, is_chosen: fn(Destination) -> Bool) {
 
   var stock = Stock(@total)
   for at, portion in @portions {
-    invariant sum(stock.portions).at_most(sum(@portions[..at]))
-
     proof has_room_to_keep(stock, self, at)
     if not is_chosen(portion.to) { stock.give(portion.to, portion.amount) }
   }
@@ -131,10 +129,8 @@ pub fn Stock.cut_back(self, room: Fraction) -> Stock {
   used = @total.minus(@left)
   factor = kept.divided_by(used)
   spec scaled_sum = exact(factor).times(sum(@portions))
-  prove kept.top > 0
   proof part_is_smaller(@total, kept, room)
   proof scales_to(self, used, kept, factor)
-  proof in_order(scaled_sum, exact(kept), exact(@total))
   stock = @with_portions_scaled(factor)
   proof in_order(sum(stock.portions), scaled_sum, exact(kept))
   proof leaves_the_rest(stock, kept, room)
@@ -152,7 +148,6 @@ fn Stock.with_portions_scaled(self, factor: Fraction) -> Stock {
   var stock = Stock(@total)
   for at, portion in @portions {
     invariant stock.total == @total and are_scaled(stock.portions, @portions[..at], factor)
-    invariant sum(stock.portions).equals(exact(factor).times(sum(@portions[..at])))
 
     amount = portion.amount.times(factor)
     prove amount.top > 0

@@ -15,17 +15,13 @@ proof fn shot_fits(left: Fraction, shot: Shot, spares: Fraction) {
   } by {
     spec both = exact(shot.amount).plus(exact(spares))
     sum_is_exact(left, rest, shot.amount)
-    in_order(both, on_table(shot), exact(left))
     can_take(exact(left), rest, exact(shot.amount), spares, exact(spares))
     prove every binned: Fraction {
       if is_sum(rest, binned, spares) { exact(left).equals(exact(binned).plus(on_table(shot))) }
     } by {
       equal_sums(exact(binned), both, exact(binned), on_table(shot))
-      in_order(exact(left), exact(binned).plus(both), exact(binned).plus(on_table(shot)))
     }
   }
-
-  prove exact(shot.amount).plus(exact(spares)).equals(on_table(shot))
 }
 
 // What's discarded is the total less the demand, so it's small if the total is just enough.
@@ -44,16 +40,11 @@ proof fn little_is_binned(
 
   spec need = wanted.plus(for_steps)
   spec total = exact(stock.total)
-  equal_sums(exact(binned), shown, exact(binned), wanted)
-  in_order(exact(stock.left), exact(binned).plus(shown), exact(binned).plus(wanted))
   equal_sums(exact(stock.left), for_steps, exact(binned).plus(wanted), for_steps)
-  sums_regroup(exact(binned), wanted, for_steps)
   in_order(total, exact(stock.left).plus(for_steps), exact(binned).plus(need))
   if unit is :item {
     rest_covers(total, exact(binned), need, exact(fraction.one))
-    prove not exact(fraction.one).plus(need).at_most(total)
   } else {
-    in_order(exact(binned).plus(need), total, need)
     prove exact(binned).plus(need).at_most(need)
   }
 }
@@ -76,18 +67,14 @@ proof fn lone_item_is_just_enough(
 
   spec need = demand(foods[at], batches, wanted[at])
   spec yield = foods[at].stock.total
-  product_is_exact(made, yield, batches[step])
   in_order(need, exact(yield).times(exact(batches[step])), exact(made))
   prove need.at_most(exact(made))
   if made.top > 0 {
     spec one_fewer = fraction.whole(made.top - 1)
     spec count = fraction.ratio(made.top - 1, yield.top)
-    prove not at_most(batches[step], count)
     division_is_unique(yield.top * count.top, count.bottom, made.top - 1, 0)
-    prove makes_whole_items(foods, step, count)
     prove not makes_enough(foods[at], count, need)
     product_is_exact(one_fewer, yield, count)
-    in_order(need, exact(one_fewer), exact(yield).times(exact(count)))
     prove not need.at_most(exact(one_fewer))
   }
 }

@@ -1,15 +1,5 @@
 part of scaling
 
-// A step's batches don't matter to a food that it doesn't take.
-proof fn taken_ignores(portions: [Portion], before: [Fraction], after: [Fraction]) {
-  require before.size == after.size
-  require every portion in portions {
-    if portion.to is :step(step) and step < before.size { before[step] == after[step] }
-  }
-
-  claim taken(portions, before) == taken(portions, after)
-}
-
 proof fn taken_grows(portions: [Portion], batches: [Fraction], count: Int) {
   require 0 <= count <= portions.size
   claim taken(portions[..count], batches).at_most(taken(portions, batches))
@@ -17,9 +7,7 @@ proof fn taken_grows(portions: [Portion], batches: [Fraction], count: Int) {
   if count < portions.size {
     spec earlier = portions[..portions.size - 1]
     taken_grows(earlier, batches, count)
-    prove earlier[..count] == portions[..count]
     prove taken(earlier, batches).at_most(taken(portions, batches))
-    in_order(taken(portions[..count], batches), taken(earlier, batches), taken(portions, batches))
   }
 }
 
@@ -40,23 +28,12 @@ proof fn adds_portion(
   sum_is_exact(sum, before, portion)
   equal_sums(exact(before), exact(portion), wanted.plus(earlier), next)
   sums_regroup(wanted, earlier, next)
-  in_order(exact(sum), exact(before).plus(exact(portion)), wanted.plus(earlier).plus(next))
 }
 
 // If a/b and c/d are equal, they round up to the same number.
 proof fn same_ceiling(ceiling: Int, a: Int, b: Int, c: Int, d: Int) {
   require b >= 1, d >= 1, a * d == c * b, (ceiling - 1) * b < a <= ceiling * b
   claim (ceiling - 1) * d < c <= ceiling * d
-}
-
-proof fn takes_next(portions: [Portion], batches: [Fraction], at: Int) {
-  require 0 <= at < portions.size
-  claim taken(portions[..at + 1], batches)
-    == if portions[at].to is :step(step) and step < batches.size {
-      taken(portions[..at], batches).plus(exact(portions[at].amount).times(exact(batches[step])))
-    } else {
-      taken(portions[..at], batches)
-    }
 }
 
 // The need for a food over its step's yield is just the batches that make enough.
@@ -69,11 +46,7 @@ proof fn is_threshold(food: Food, needed: Fraction, need: Fraction, demanded: Ex
   } by {
     spec total = exact(food.stock.total)
     product_is_exact(need, food.stock.total, needed)
-    in_order(demanded, exact(need), total.times(exact(needed)))
     scaling_keeps_order(exact(needed), exact(count), total)
-    prove at_most(needed, count) == exact(needed).at_most(exact(count))
-    in_order(demanded, total.times(exact(needed)), total.times(exact(count)))
-    in_order(total.times(exact(needed)), demanded, total.times(exact(count)))
   }
 }
 
@@ -99,8 +72,6 @@ proof fn demand_is_settled(
     if not food.is_ready_for(step) {
       taken(food.stock.portions, before) == taken(food.stock.portions, after)
     }
-  } by {
-    taken_ignores(food.stock.portions, before, after)
   }
 }
 
@@ -122,13 +93,10 @@ proof fn gcd_comes_out_whole(a: Int, b: Int) {
   } else {
     gcd_comes_out_whole(b, a % b)
     remainder_divides(a, b, 1, a.gcd(b))
-    remainder_divides(a, b, 1, b.gcd(a % b))
     prove b.gcd(a % b) % a.gcd(b) == 0 and a.gcd(b) % b.gcd(a % b) == 0
     prove a.gcd(b) == b.gcd(a % b)
     prove every count: Fraction {
       if comes_out_whole(b, count) { comes_out_whole(a, count) == comes_out_whole(a % b, count) }
-    } by {
-      remainder_divides(a, b, count.top, count.bottom)
     }
   }
 }
@@ -136,25 +104,6 @@ proof fn gcd_comes_out_whole(a: Int, b: Int) {
 proof fn remainder_divides(a: Int, b: Int, top: Int, bottom: Int) {
   require a >= 0, b >= 1, top >= 0, bottom >= 1, (b * top) % bottom == 0
   claim (a * top) % bottom == (a % b * top) % bottom
-
-  spec quotient = a / b * (b * top / bottom) + a % b * top / bottom
-  prove a * top == quotient * bottom + (a % b * top) % bottom
-  division_is_unique(a * top, bottom, quotient, (a % b * top) % bottom)
-}
-
-proof fn fewer_pieces_fall_short(needed: Fraction, pieces: Int, count: Int, batches: Fraction) {
-  require pieces >= 1, (count - 1) * needed.bottom < needed.top * pieces
-  require batches.top * pieces == count * batches.bottom
-  claim every other: Fraction {
-    if at_most(needed, other) and comes_out_whole(pieces, other) { at_most(batches, other) }
-  } by {
-    spec others = pieces * other.top / other.bottom
-    prove others * other.bottom == pieces * other.top
-    prove needed.top * pieces * other.bottom <= others * needed.bottom * other.bottom
-    prove count <= others
-    prove count * other.bottom * batches.bottom <= others * other.bottom * batches.bottom
-    prove batches.top * other.bottom * pieces <= other.top * batches.bottom * pieces
-  }
 }
 
 proof fn product_is_whole(product: Fraction, items: Fraction, count: Fraction) {
@@ -163,6 +112,4 @@ proof fn product_is_whole(product: Fraction, items: Fraction, count: Fraction) {
 
   spec made = items.top * count.top / count.bottom
   prove product.top * count.bottom == made * product.bottom * count.bottom
-  prove product.top == made * product.bottom
-  division_is_unique(product.top, product.bottom, made, 0)
 }

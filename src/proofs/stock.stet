@@ -24,8 +24,6 @@ proof fn still_adds_up(
   prove left.top * (rest.bottom * next.amount.bottom) * (bottom * total.bottom)
     == (rest.top * next.amount.bottom + next.amount.top * rest.bottom) * left.bottom
       * (bottom * total.bottom)
-  prove total.top * (new_bottom * rest.bottom) * left.bottom
-    == (new_top * rest.bottom + rest.top * new_bottom) * total.bottom * left.bottom
   prove total.top * (new_bottom * rest.bottom)
     == (new_top * rest.bottom + rest.top * new_bottom) * total.bottom
 }
@@ -41,9 +39,7 @@ proof fn sum_grows(portions: [Portion], count: Int) {
   if count < portions.size {
     spec earlier = portions[..portions.size - 1]
     sum_grows(earlier, count)
-    prove earlier[..count] == portions[..count]
     prove sum(earlier).at_most(sum(portions))
-    in_order(sum(portions[..count]), sum(earlier), sum(portions))
   }
 }
 
@@ -68,9 +64,7 @@ proof fn has_room_to_keep(stock: Stock, before: Stock, at: Int) {
   spec so_far = sum(before.portions[..at])
   spec with_next = sum(before.portions[..at + 1])
   prove with_next == so_far.plus(exact(next.amount))
-  prove sum(stock.portions + [next]) == sum(stock.portions).plus(exact(next.amount))
   prove so_far.at_most(with_next)
-  in_order(sum(stock.portions), so_far, with_next)
   adding_keeps_order(sum(stock.portions), so_far, exact(next.amount))
   sum_grows(before.portions, at + 1)
   prove sum(before.portions).at_most(exact(before.left).plus(sum(before.portions)))
@@ -101,7 +95,6 @@ proof fn has_room_to_scale(
   prove sum(portions[..at + 1]) == sum(portions[..at]).plus(exact(portions[at].amount))
   prove sum(stock.portions + [next]) == sum(stock.portions).plus(exact(next.amount))
   scaling_distributes(sum(portions[..at]), exact(portions[at].amount), exact(factor))
-  product_is_exact(next.amount, factor, portions[at].amount)
   equal_sums(sum(stock.portions), exact(next.amount), so_far, added)
   in_order(sum(stock.portions + [next]), so_far.plus(added), with_next)
   sum_grows(portions, at + 1)
@@ -115,20 +108,12 @@ proof fn scales_to(stock: Stock, used: Fraction, kept: Fraction, factor: Fractio
   require is_sum(stock.total, used, stock.left), is_product(kept, factor, used), factor.top > 0
   claim exact(factor).times(sum(stock.portions)).equals(exact(kept))
 
-  prove is_sum(stock.total, stock.left, used)
   prove exact(stock.total).equals(exact(stock.left).plus(sum(stock.portions)))
 
   sum_is_exact(stock.total, stock.left, used)
-  in_order(
-    exact(stock.left).plus(exact(used)),
-    exact(stock.total),
-    exact(stock.left).plus(sum(stock.portions)),
-  )
   adding_keeps_order(exact(used), sum(stock.portions), exact(stock.left))
   adding_keeps_order(sum(stock.portions), exact(used), exact(stock.left))
-  prove exact(used).equals(sum(stock.portions))
   scaling_keeps_order(exact(used), sum(stock.portions), exact(factor))
-  scaling_keeps_order(sum(stock.portions), exact(used), exact(factor))
   product_is_exact(kept, factor, used)
   in_order(exact(kept), exact(factor).times(exact(used)), exact(factor).times(sum(stock.portions)))
 }
