@@ -70,16 +70,33 @@ Send one command on each line, in UTF-8. A reply is any number of indented lines
 
 ## What's proved
 These are about the amounts that the server works out, whenever it gives an answer.
+
+**In any recipe or plan**
 - Adding, subtracting, multiplying and dividing amounts is exact.
-- In a recipe or a plan, a food's portions and what's left of it add up to exactly its total, so no two portions overlap. A plan has nothing left.
-- A plan has a portion for each photograph and one for its spares, of the size that was asked for. It has one for each step's use of a food, and makes each step's outputs, in the recipe's amounts times that step's batches.
-- Given the combined need for a whole item, rounding takes the fewest that are enough. Combining the needs first is only tested.
-- Shot mode is closed while any of the recipe's food is unused.
+- A food's portions and what's left of it add up to exactly its total, so no two portions overlap. There's always enough for a portion when it's taken.
+- No step, photograph or other place gets two portions of one food.
+- A food goes only to steps after the one that makes it.
+
+**In a plan**
+- Each photograph has a portion, and so do its spares, of the size that was asked for. Each step takes and makes the recipe's amounts, times that step's batches. All the rest is discarded, and there are no other portions.
+- An ingredient is bought in just the amount that all the steps, photographs and spares need together. For a whole item, that sum is rounded up, once.
+- Each step is scaled to the least that covers those combined needs and keeps its items whole.
+- Nobody buys or makes part of a whole item. Less than one is discarded, unless it comes from a step that makes something else too, as whites come with yolks. No other ingredient is discarded at all.
+
+**In the dialogue**
+- A step gets a question if, and only if, it wants more of a food than is left. `DONE` asks about food that's unused until there's none, and shot mode is closed until then.
+- `MORE` keeps every step's proportions, and adds the least that covers the shortage and keeps items whole.
+- `SPLIT` changes no earlier portion if the share is already left. Otherwise it shrinks that food's portions in one proportion, to leave exactly the share.
 - A command that's refused leaves the session as it was.
 
-That there's enough of a food for each portion is checked on every call, as the portion is taken.
+**Where the proofs stop.** They begin after a line has been turned into a command, its foods and their amounts, and end before a reply is put into words. They don't say that a good line is accepted, or that a plan is found.
 
-The rest is only tested: reading lines and units, the questions and what their answers do, that a plan is found and wastes nothing, the wording of replies, `UNDO`, `SCRIPT` and connections. Plans for random recipes are cooked forward in a model kitchen, which has its own arithmetic. test/run.stet sends the largest recipe to the built server.
+**Checked as the server runs.** The proofs rely on a new food's amount being more than 0, a step's count of items being whole, and a `SPLIT` share being less than 1. The parser refuses anything else, and each is checked again where it's used.
+
+## What's only tested
+- Random dialogues are compared, after every line, with a plain model that keeps its own books. That covers which lines are accepted, the amounts that they come to, each question and its choices, and what the answers, `EDIT`, `SHOW`, `DROP` and `UNDO` do.
+- A model cook follows the printed lines of random plans, and has to end with every shot on the table and all else in the bin. A model kitchen cooks plans from their data. All three models use arithmetic that isn't the server's.
+- Names, units, limits, the wording of other replies, `SCRIPT`, connections and stylists who work at once have tests of their own. test/run.stet sends the largest recipe to the built server.
 
 ## The code
-In src/, `fraction` and `stock` keep exact books, `recipe` traces food forward, and `scaling` and `plan` work backward. `command` and `mention` parse lines, `dialogue` carries them out, `session` keeps their history, and `talk` handles the connection.
+In src/, `fraction` and `stock` keep exact books, `recipe` traces food forward, and `scaling` and `plan` work backward. `command` and `mention` parse lines, `dialogue` carries them out, `session` keeps their history, and `talk` handles the connection. `exact` and `demand` define the words that the claims use, and src/proofs/ has the lemmas.
