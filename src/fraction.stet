@@ -45,7 +45,11 @@ pub spec fn is_product(product: Fraction, a: Fraction, b: Fraction) -> Bool {
 
 // ## Arithmetic
 
-pub fn Fraction.is_zero(self) -> Bool { @top == 0 }
+pub fn Fraction.is_zero(self) -> Bool {
+  claim result == at_most(self, zero)
+
+  @top == 0
+}
 
 pub fn Fraction.is_whole(self) -> Bool { @top % @bottom == 0 }
 

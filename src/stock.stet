@@ -6,7 +6,7 @@ import ./exact {
   adding_keeps_order, can_take, equal_sums, exact, Exact, in_order, part_is_smaller,
   product_is_exact, scaling_distributes, scaling_keeps_order, sum_is_exact,
 }
-import ./fraction { Fraction, is_product, is_sum }
+import ./fraction { at_most, Fraction, is_product, is_sum }
 
 // A step is named by its position in the recipe, from 0.
 pub type Destination = step(Size) | served | photo | spares | discarded
@@ -57,7 +57,11 @@ pub fn Stock.new(total: Fraction) -> Stock {
   Stock { total, portions: [], left: total }
 }
 
-pub fn Stock.can_give(self, amount: Fraction) -> Bool { not amount.exceeds(@left) }
+pub fn Stock.can_give(self, amount: Fraction) -> Bool {
+  claim result == at_most(amount, @left)
+
+  not amount.exceeds(@left)
+}
 
 // Sends a portion of what's left somewhere. A portion of nothing isn't recorded.
 pub fn Stock.give(edit self, to: Destination, amount: Fraction) {
