@@ -410,6 +410,20 @@ test "a step's outputs come from the same batch, and the surplus is discarded" {
   expect sheet.contains("Discard 1/2 x yolks\n") and sheet.contains("Discard 1 x whites\n")
 }
 
+test "a small part of a large unit gets a decimal that the cook can weigh by" {
+  session = after("""
+    INGREDIENT 1 kg sugar
+    INGREDIENT 1 l milk
+    STEP Mix: 15 g sugar, 4 ml milk -> glaze
+    DONE
+    DISCARD
+    DISCARD
+    SHOW glaze
+    """)
+  expect cooked_plan(session)
+    .contains("Take 3/200 kg sugar (about 0.0150), 1/250 l milk (about 0.00400)\n")
+}
+
 test "shots can be replaced and dropped, and outlast an EDIT" {
   var session = after("{tart}\nSHOW dough\nSHOW tart\nSHOW slice\nDROP dough\nEDIT\nDONE")
   expect session.say("SHOW 2 tarts, 1 spare") == """
