@@ -1,5 +1,7 @@
 // A model cook, who has the recipe but knows a plan only from its printed lines. She does just what
 // they say, in order, and has to understand every one.
+import ./fraction
+import ./measure { Unit }
 import ./plan { Shot }
 import ./rational { exact, number, Rational }
 import ./recipe { Recipe }
@@ -176,10 +178,30 @@ fn read_number(text: Str) -> (Rational, Text) {
 
   (before, some(rest)) = text[size..].cut_text("(about ") else return (amount, text[size..])
   (decimal, after) = cut_at(rest, ")")
-  thousandths = 10 * read_int(decimal.replace(".", ""))
-  expect not amount.is_below(number(thousandths - 5, 1_000))
-  expect not number(thousandths + 5, 1_000).is_below(amount)
+  expect_good_decimal(decimal, amount)
   (amount, (before.trim() + after).trim())
+}
+
+// The cook weighs by the decimal, so it's right to its last place, of two or more, and is never
+// over half a percent out.
+fn expect_good_decimal(decimal: Str, amount: Rational) {
+  (units, places) = cut_at(decimal, ".")
+  expect places.size >= 2
+
+  var last_place = number(1)
+  for _ in 0..places.size { last_place = last_place.div(number(10)) }
+
+  weighed = number(read_int(units + places)).mul(last_place)
+  error = if weighed.is_below(amount) { amount.sub(weighed) } else { weighed.sub(amount) }
+  expect not last_place.div(number(2)).is_below(error)
+  expect not amount.div(number(200)).is_below(error)
+}
+
+type Positive = Int where it >= 1
+
+test "an amount reads back, with a good decimal" (top: u32, bottom: Positive) {
+  amount = fraction.ratio(top, bottom)
+  expect read_number(Unit.item.show(amount)) == (exact(amount), "")
 }
 
 fn read_int(text: Str) -> Int { text.to_int() else panic("{text} isn't a number") }
