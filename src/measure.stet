@@ -56,8 +56,14 @@ fn Unit.show_exactly(self, amount: Fraction) -> Text {
   "{amount} {word}".trim_end()
 }
 
-// A fraction that no cook could measure is followed by a decimal.
+// A fraction that no cook could measure is followed by a decimal. It has two places, or as many as
+// it takes to show three significant digits.
 pub fn estimate(amount: Fraction) -> Text {
   if amount.bottom <= 16 { return "" }
-  " (about {(F64(amount.top) / F64(amount.bottom)).to_fixed(2)})"
+
+  value = F64(amount.top) / F64(amount.bottom)
+  var places = 2
+  while value * 10.0.powi(places) < 100.0 { places += 1 }
+
+  " (about {value.to_fixed(places)})"
 }
