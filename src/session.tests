@@ -234,11 +234,20 @@ test "MORE of a mixture scales up its step, uses leftovers first and buys whole 
   expect session.say("STEP Roll: 1/2 dough -> 4 cookies").contains("wants 1/2 batch of dough")
 }
 
-test "a batch of a food that's weighed is all that the recipe has, even after MORE" {
-  var session = after("{pantry}\nSTEP Rub in: flour -> 500 g dough")
-  expect session.say("STEP Line: 2 batches of dough -> 1 shell").contains("wants 1000 g dough")
-  _ = session.say("MORE")
-  expect session.say("STEP Weave: 1/4 batch of dough -> 1 lattice").contains("wants 250 g dough")
+test "a batch keeps its size after MORE, whether or not it's weighed" {
+  session = after("""
+    INGREDIENT 500 g flour
+    STEP Mix: flour -> {each("dough", "500 g dough")}
+    STEP Line: 1 batch of dough -> 1 shell
+    STEP Weave: 1 batch of dough -> 1 lattice
+    MORE
+    STEP Roll: 1 batch of dough -> 1 lid
+    MORE
+    STEP Assemble: shell, lattice, lid -> 1 pie
+    DONE
+    SHOW pie
+    """)
+  expect cooked_plan(session).starts_with("  Shopping list\n    1500 g flour:")
 }
 
 test "an answer that can't be exact is refused, and the question stays open" {
