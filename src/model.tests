@@ -11,7 +11,7 @@ pub data Food {
   sent: Map<Destination, Rational> = Map(),
 }
 
-pub type Amount = unstated | rest | share(Rational) | exactly(Rational)
+pub type Amount = unstated | rest | share(Rational) | batches(Rational) | exactly(Rational)
 
 pub data Mention { food: Size, amount: Amount }
 
@@ -30,6 +30,7 @@ pub type Question = short(food: Size, wanted: Rational) | unused(food: Size, lef
 
 pub data Model {
   foods: List<Food> = [],
+  as_entered: List<Rational> = [],  // Each food's amount on the line that brought it in.
   steps: Size = 0,
   lacking: List<(Size, Rational)> = [],  // The inputs that the latest step still has to get.
   is_done: Bool = false,
@@ -89,6 +90,7 @@ fn Model.measure(self, mention: Mention) -> Rational {
     :unstated => food.total
     :rest => food.left()
     :share(share) => food.total.mul(share)
+    :batches(count) => @as_entered[mention.food].mul(count)
     :exactly(stated) => stated
   }
 
@@ -96,14 +98,19 @@ fn Model.measure(self, mention: Mention) -> Rational {
   amount
 }
 
+fn Model.add_food(edit self, food: Food) {
+  @foods.push(food)
+  @as_entered.push(food.total)
+}
+
 fn Model.enter(edit self, line: Line) {
   match line {
-    :ingredient(food) if food.unit is not :batch => @foods.push(food)
+    :ingredient(food) if food.unit is not :batch => @add_food(food)
     :step(inputs, outputs) => {
       refuse_unless(Set.of(inputs.map(input => input.food)).size == inputs.size)
       refuse_unless(outputs.all(food => food.unit is not :item or food.total.is_whole()))
       @lacking = inputs.map(input => (input.food, @measure(input)))
-      for food in outputs { @foods.push(Food { ..food, source: @steps }) }
+      for food in outputs { @add_food(Food { ..food, source: @steps }) }
 
       @steps += 1
     }

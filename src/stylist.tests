@@ -69,10 +69,11 @@ fn new_food(edit rng: Rng) -> Food {
 fn mention(edit rng: Rng, model: Model) -> Mention {
   Mention {
     food: rng.below(model.foods.size),
-    amount: match rng.below(4) {
+    amount: match rng.below(5) {
       0 => :unstated
       1 => :rest
       2 => :share(share(edit rng))
+      3 => :batches(number(1 + rng.below(4), 2))
       else => :exactly(number(1 + rng.below(4), 2))
     },
   }
@@ -113,6 +114,7 @@ fn typed_mention(mentioned: Mention, model: Model) -> Text {
     :unstated => ""
     :rest => "rest of"
     :share(part) => "{part} of"
+    :batches(count) => "{count} batch of"
     :exactly(stated) => "{stated} {model.foods[mentioned.food].unit.singular}"
   }
 
