@@ -19,7 +19,7 @@
 - A name begins with a letter. If it begins like a unit, count it with an x, as in `12 x cup cakes`.
 - Units convert only between g and kg, oz and lb, ml and l, or tsp, tbsp and cup (1 cup = 16 tbsp = 48 tsp).
 - A fraction with a denominator over 16 is followed by a decimal, which is within half a percent of it.
-- A share, or a batch of a food that has its own unit, is measured against all that the recipe has, including what `MORE` added.
+- A batch is the amount that a food was entered with, even after `MORE`. A share, or a name by itself, is measured against all that the recipe has, including what `MORE` added.
 - `DONE` serves what the last step makes without asking, unless that step makes several things.
 - `MORE` uses up leftovers before it buys anything, and can leave new ones for `DONE` to ask about.
 - `SPLIT` cuts back the earlier steps in proportion, and no more than it has to.

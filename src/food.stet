@@ -5,8 +5,9 @@ import ./mention { Amount }
 import ./reply { refusal }
 import ./stock { Stock }
 
-// An ingredient has no source. Any other food has the step that makes it.
-pub data Food { name: Text, unit: Unit, source: Size?, stock: Stock }
+// An ingredient has no source. Any other food has the step that makes it. A batch is the amount
+// that the food was entered with, however much the stock has grown since.
+pub data Food { name: Text, unit: Unit, batch_size: Fraction, source: Size?, stock: Stock }
 
 pub fn Food.show(self, amount: Fraction) -> Text { @unit.show_of(amount, @name) }
 
@@ -24,8 +25,9 @@ pub fn Food.measure(self, amount: Amount) -> Fraction {
     :share(share) => @stock.total.times(share)
     :exactly(quantity) => {
       // "1/2 filling" is half a batch, if the filling has no other unit.
-      if @unit is :batch and quantity.unit is :item | :batch { return quantity.amount }
-      if quantity.unit is :batch { return @stock.total.times(quantity.amount) }
+      if quantity.unit is :batch or (quantity.unit is :item and @unit is :batch) {
+        return @batch_size.times(quantity.amount)
+      }
 
       quantity.amount_in(@unit) else fail refusal(
         "The recipe has {@show(@stock.total)}. Measure it that way, or as a share such as 1/2 of {@name}."

@@ -238,11 +238,11 @@ fn Recipe.add_food(edit self, food: NewFood, source: Size?) {
   require source is none or food.quantity.unit is not :item or food.quantity.amount.is_whole()
   proved require if source is some(step) { step < @steps.size }
 
-  NewFood { name, quantity } = food
+  NewFood { name, quantity: Quantity { amount, unit } } = food
   if @lookup(name).first() is some(other) {
     fail refusal("There's already a food called {@foods[other].name}. Give this one another name.")
   }
 
   if @foods.size >= max_foods { fail refusal("A recipe can have at most {max_foods} foods.") }
-  @foods.push(Food { name, unit: quantity.unit, source, stock: Stock(quantity.amount) })
+  @foods.push(Food { name, unit, batch_size: amount, source, stock: Stock(amount) })
 }
