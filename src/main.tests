@@ -81,6 +81,15 @@ test "a shutdown doesn't wait for an idle client, and hands over her script" {
   })
 }
 
+test "a stylist gets her script at a shutdown, even partway through a line that's too long" {
+  with_server(() => {
+    connect("ann")
+    _ = send("ann", "INGREDIENT 3 eggs\n" + "x".repeat(5_000))
+    send_sigterm()
+    expect send("ann", "") == "  INGREDIENT 3 eggs\nBYE The server is shutting down.\n"
+  })
+}
+
 test "stylists who work at once each have their own recipe" {
   with_server(() => {
     plans = simulate(only: [], () => tasks.map_index(3, i => {
