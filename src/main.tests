@@ -90,6 +90,24 @@ test "a stylist gets her script at a shutdown, even partway through a line that'
   })
 }
 
+test "the server hands over the script before it hangs up, wherever the stylist has got to" {
+  lines = ["INGREDIENT 3 eggs", "STEP Fry: 2 eggs -> 1 omelet", "DONE", "DISCARD", "SHOW omelet"]
+  entered = lines[..each(0..=lines.size)]
+  unfinished = "x".repeat(each(0, 1, 2_001, 4_000, 4_002, 50_000))
+  is_shutdown = each(false, true)
+  with_server(() => {
+    connect("ann")
+    for line in entered { _ = send("ann", "{line}\n") }
+
+    expect send("ann", unfinished) == ""
+    if is_shutdown { send_sigterm() } else { wait(2h) }
+
+    script = entered.map(line => "  {line}\n").join("")
+    why = if is_shutdown { "The server is shutting down." } else { "You've been away too long." }
+    expect send("ann", "") == "{script}BYE {why}\n"
+  })
+}
+
 test "stylists who work at once each have their own recipe" {
   with_server(() => {
     plans = simulate(only: [], () => tasks.map_index(3, i => {
