@@ -38,6 +38,14 @@ test "the dialogue goes on after a bad line" {
   })
 }
 
+test "no part of a line that's too long is taken for a command" {
+  with_server(() => {
+    connect("ann")
+    expect send("ann", " ".repeat(each(3_997, 4_000, 8_000)) + "QUIT\nTRACE\n")
+      == "ERR A line can have at most 2000 bytes.\nOK 0 foods in 0 steps.\n"
+  })
+}
+
 test "SCRIPT's lines can be sent back as they are, even the longest" {
   with_server(() => {
     for name in ["ann", "later"] { connect(name) }

@@ -20,24 +20,26 @@ pub const options: listener.Options = listener.Options {
 
 pub fn handle_connection(edit connection: listener.Connection) {
   var session = Session()
+  converse(edit connection, edit session) catch reason {
+    // Her work is about to be dropped, so she gets its script ahead of the goodbye.
+    if reason is :idle | :draining {
+      connection.send(reply.indent(session.script_lines()))
+      connection.flush()
+      connection.mark_idle()
+    }
+
+    fail reason
+  }
+}
+
+// Answers each line, until the stylist quits.
+fn converse(edit connection: listener.Connection, edit session: Session) {
   connection.send(reply.ok("Recipe to Photo Prep. Enter a recipe, or ask for HELP.").lines())
   loop {
     connection.mark_idle()  // A shutdown doesn't wait for a connection that is between requests.
-    line = connection.read_line(max_read_size) catch reason {
-      if reason is :too_long {
-        connection.skip_line()
-        connection.send(reply.error(command.too_long).lines())
-        continue
-      }
-
-      // Her work is about to be dropped, so she gets its script ahead of the goodbye.
-      if reason is :idle | :draining {
-        connection.send(reply.indent(session.script_lines()))
-        connection.flush()
-        connection.mark_idle()
-      }
-
-      fail reason
+    line = next_line(edit connection) else {
+      connection.send(reply.error(command.too_long).lines())
+      continue
     }
 
     // A bad line leaves the connection open, since a typo shouldn't cost the stylist her recipe.
@@ -45,6 +47,21 @@ pub fn handle_connection(edit connection: listener.Connection) {
     answer = session.respond(line) else continue
     connection.send(answer.lines())
     if answer.status is :goodbye { return }
+  }
+}
+
+// Returns none for a line that's too long, once it has ended. This avoids `skip_line`, because
+// nothing more can be sent if a timeout or a shutdown interrupts that.
+fn next_line(edit connection: listener.Connection) -> List<u8>? {
+  var is_too_long = false
+  loop {
+    line = connection.read_line(max_read_size) catch :too_long {
+      connection.skip(max_read_size)
+      is_too_long = true
+      continue
+    }
+
+    return if is_too_long { none } else { line }
   }
 }
 
