@@ -206,6 +206,13 @@ test "SPLIT cuts back the earlier steps in proportion, and only if it has to" {
     .starts_with("  Now 200 g butter: 150 g to step 1, 20 g to step 2, 30 g unused\n")
 }
 
+test "SPLIT takes a fraction sign, and so does an amount in eighths" {
+  expect after(butter_twice)
+    .say("SPLIT ½")
+    .starts_with("  Now 200 g butter: 100 g to step 1, 100 g to step 2\n")
+  expect Session().say("INGREDIENT 1⅜ cups milk") == "OK Listed 1 3/8 cups of milk."
+}
+
 test "MORE of an ingredient buys the difference" {
   var session = after(butter_twice)
   expect session.say("MORE") == """
