@@ -1,4 +1,5 @@
 import random { Rng }
+import unicode
 import ./cook
 import ./fraction
 import ./kitchen
@@ -478,6 +479,23 @@ test "a plan that can't be exact is refused, and isn't rounded" {
     "PLAN",
     "Keeping that exact would take a number of over 18 digits. Try rounder amounts.",
   )
+}
+
+// ## Numbers
+
+test "a fraction sign means the same as its digits, wherever an amount can go" {
+  sign = "{each("¼½¾⅐⅑⅒⅓⅔⅕⅖⅗⅘⅙⅚⅛⅜⅝⅞".char_list())}"
+  digits = unicode.nfkc(sign).replace("\u{2044}", "/")
+  (so_far, line) = each(
+    (pantry, "INGREDIENT _ lemon"),
+    (pantry, "INGREDIENT 1_ cups milk"),
+    (pantry, "STEP Mix: _ of flour, 2 _ eggs -> _ kg dough"),
+    (butter_twice, "SPLIT _"),
+    (tart, "SHOW _ dough"),
+  )
+  answer = after(so_far).say(line.replace("_", sign))
+  expect answer == after(so_far).say(line.replace("_", " {digits}"))
+  expect not answer.starts_with("ERR")
 }
 
 // ## Random dialogues
