@@ -128,7 +128,9 @@ fn parse_output(text: Str) -> NewFood {
 }
 
 fn parse_share(text: Str) -> Fraction {
-  if fraction.parse(text) is some(share) and not share.is_zero() and fraction.one.exceeds(share) {
+  if fraction.parse(fraction.spell_out_signs(text)) is some(share)
+      and not share.is_zero()
+      and fraction.one.exceeds(share) {
     return share
   }
 

@@ -130,6 +130,35 @@ fn too_many_digits() -> Refusal {
 
 // ## Text
 
+const signs: List<(Text, Text)> = [
+  ("½", "1/2"),
+  ("⅓", "1/3"),
+  ("⅔", "2/3"),
+  ("¼", "1/4"),
+  ("¾", "3/4"),
+  ("⅕", "1/5"),
+  ("⅖", "2/5"),
+  ("⅗", "3/5"),
+  ("⅘", "4/5"),
+  ("⅙", "1/6"),
+  ("⅚", "5/6"),
+  ("⅐", "1/7"),
+  ("⅛", "1/8"),
+  ("⅜", "3/8"),
+  ("⅝", "5/8"),
+  ("⅞", "7/8"),
+  ("⅑", "1/9"),
+  ("⅒", "1/10"),
+]
+
+// Turns "1½ cups" into "1 1/2 cups", with single spaces between the words.
+pub fn spell_out_signs(text: Str) -> Text {
+  var spelled: Text = text
+  for (sign, digits) in signs { spelled = spelled.replace(sign, " {digits}") }
+
+  spelled.words().list().join(" ")
+}
+
 // Reads "3", "1.5", "3/4" or "1 1/2". Returns none for anything else.
 pub fn parse(text: Str) -> Fraction? {
   if text.cut(' ') is (first, some(second)) {

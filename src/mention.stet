@@ -11,20 +11,8 @@ pub type Amount = unstated | rest | share(Fraction) | exactly(Quantity)
 
 pub data Mention { amount: Amount, name: Text }
 
-const fraction_signs: List<(Text, Text)> = [
-  ("½", "1/2"),
-  ("⅓", "1/3"),
-  ("⅔", "2/3"),
-  ("¼", "1/4"),
-  ("¾", "3/4"),
-  ("⅛", "1/8"),
-]
-
 pub fn parse(text: Str) -> Mention {
-  var spelled = unicode.name_key(text)
-  for (sign, digits) in fraction_signs { spelled = spelled.replace(sign, " {digits}") }
-
-  (amount, name) = split_amount(spelled.words().list().join(" "))
+  (amount, name) = split_amount(fraction.spell_out_signs(unicode.name_key(text)))
   Mention { amount, name: check_name(name.trim_prefix("the ")) }
 }
 
