@@ -498,6 +498,10 @@ test "a fraction sign means the same as its digits, wherever an amount can go" {
   expect not answer.starts_with("ERR")
 }
 
+test "a stray digit doesn't become part of a fraction sign" {
+  expect_refusal(Session(), "INGREDIENT ½2 lemons", "I can't read \"1/2 2\" as a number.")
+}
+
 // ## Random dialogues
 
 test "no line panics, in any mode" (verb: u8, text: Text) {
