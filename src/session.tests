@@ -483,19 +483,32 @@ test "a plan that can't be exact is refused, and isn't rounded" {
 
 // ## Numbers
 
-test "a fraction sign means the same as its digits, wherever an amount can go" {
-  sign = "{each("¼½¾⅐⅑⅒⅓⅔⅕⅖⅗⅘⅙⅚⅛⅜⅝⅞".char_list())}"
-  digits = unicode.nfkc(sign).replace("\u{2044}", "/")
-  (so_far, line) = each(
+fn each_sign() -> Text { "{each("¼½¾⅐⅑⅒⅓⅔⅕⅖⅗⅘⅙⅚⅛⅜⅝⅞".char_list())}" }
+
+// Returns the dialogue so far, and a next line with a blank for an amount.
+fn each_blank() -> (Str, Str) {
+  each(
     (pantry, "INGREDIENT _ lemon"),
     (pantry, "INGREDIENT 1_ cups milk"),
     (pantry, "STEP Mix: _ of flour, 2 _ eggs -> _ kg dough"),
     (butter_twice, "SPLIT _"),
     (tart, "SHOW _ dough"),
   )
+}
+
+test "a fraction sign means the same as its digits, wherever an amount can go" {
+  sign = each_sign()
+  digits = unicode.nfkc(sign).replace("\u{2044}", "/")
+  (so_far, line) = each_blank()
   answer = after(so_far).say(line.replace("_", sign))
   expect answer == after(so_far).say(line.replace("_", " {digits}"))
   expect not answer.starts_with("ERR")
+}
+
+test "a fraction sign ends its number" {
+  number = each_sign() + each("0", "7", ".5", "/2", "½")
+  (so_far, line) = each_blank()
+  expect after(so_far).say(line.replace("_", number)).starts_with("ERR")
 }
 
 test "a stray digit doesn't become part of a fraction sign" {
