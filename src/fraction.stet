@@ -130,31 +130,42 @@ fn too_many_digits() -> Refusal {
 
 // ## Text
 
-const signs: List<(Text, Text)> = [
-  ("½", "1/2"),
-  ("⅓", "1/3"),
-  ("⅔", "2/3"),
-  ("¼", "1/4"),
-  ("¾", "3/4"),
-  ("⅕", "1/5"),
-  ("⅖", "2/5"),
-  ("⅗", "3/5"),
-  ("⅘", "4/5"),
-  ("⅙", "1/6"),
-  ("⅚", "5/6"),
-  ("⅐", "1/7"),
-  ("⅛", "1/8"),
-  ("⅜", "3/8"),
-  ("⅝", "5/8"),
-  ("⅞", "7/8"),
-  ("⅑", "1/9"),
-  ("⅒", "1/10"),
-]
+table digits_of_sign(character: Char) -> Str? {
+  '½'  => "1/2"
+  '⅓'  => "1/3"
+  '⅔'  => "2/3"
+  '¼'  => "1/4"
+  '¾'  => "3/4"
+  '⅕'  => "1/5"
+  '⅖'  => "2/5"
+  '⅗'  => "3/5"
+  '⅘'  => "4/5"
+  '⅙'  => "1/6"
+  '⅚'  => "5/6"
+  '⅐'  => "1/7"
+  '⅛'  => "1/8"
+  '⅜'  => "3/8"
+  '⅝'  => "5/8"
+  '⅞'  => "7/8"
+  '⅑'  => "1/9"
+  '⅒'  => "1/10"
+  else => none
+}
 
-// Turns "1½ cups" into "1 1/2 cups", with single spaces between the words.
+// Turns "1½ cups" into "1 1/2 cups", with single spaces between the words. A sign is kept apart
+// from any digit beside it.
 pub fn spell_out_signs(text: Str) -> Text {
-  var spelled: Text = text
-  for (sign, digits) in signs { spelled = spelled.replace(sign, " {digits}") }
+  var spelled = "", follows_sign = false
+  for character in text.chars {
+    if digits_of_sign(character) is some(digits) {
+      spelled.add(" {digits}")
+      follows_sign = true
+    } else {
+      if follows_sign and character.is_digit() { spelled.push(' ') }
+      spelled.push_char(character)
+      follows_sign = false
+    }
+  }
 
   spelled.words().list().join(" ")
 }
