@@ -4,7 +4,14 @@
 - **Are all the chosen stages on the table at once?** We assume so, and give each its own food. A stage that could be photographed alone and then cooked further isn't modeled.
 - **Is a batch to eat cooked as well?** We assume not. The plan makes only what the photographs need, and calls whatever is beyond the recipe's one batch extra.
 - **Should the server keep recipes?** The spec doesn't ask for it, so a recipe lasts as long as its connection. The stylist can take away a script that rebuilds it.
-- **May leftover pieces of whole items be put together?** The spec rounds up only after all needs are combined, so we assume they may. Three portions of 2/3 of a tart take two tarts.
+- **May leftover pieces of whole items be put together?** The spec rounds up only after all needs are combined, so we assume they may. `SHOW 3/4 tart, 3 spares` bakes three tarts, so one spare is three loose quarters. Giving each shot its own item would bake four.
+- **Should a step's yield be checked against its inputs?** We take it on trust, and `SPLIT` leaves it alone. So after a `SPLIT 1/2` of 200 g of butter, a plan can melt 100 g to get 200 g. `SPLIT` could shrink the yields too, or a step that gains weight could get a question.
+- **Should a plan allow for what the recipe discards?** We assume not. If a quarter of a custard is strained out and answered with `DISCARD`, the plan cooks only 3/4 of a batch, and the cook runs short. For now, make such a loss an output of the step.
+- **Can one food be shown in two ways,** such as a whole tart beside a cut one? We assume not, so a second `SHOW` replaces the first.
+- **Should a doubtful amount get a question?** We read it one way, and the reply shows how. `1 pound cake` is a pound of cake, and `1 tsp. salt` is one whole item. `3 cookies` is three batches if their step gave no count. `egg` is all the eggs, including any that `MORE` added.
+- **Should a plan switch to a smaller unit?** It keeps the one that the food was entered in, so 1/4 tsp out of a cup is printed as 1/192 cup. It could print 1/4 tsp.
+- **Are 64-bit fractions enough?** A cake that takes part of each of eight weighed mixtures, with yields such as 437 g and a shared ingredient, has its plan refused about a third of the time. Numbers of any size would end that.
+- **Should an answer name its food?** It goes to whichever question is open. If a script is edited so that a question goes away, the `ADD 2` that was meant for the milk can go to the whites.
 
 ## Rules that must always hold
 1. No food goes missing or comes from nowhere. All that's bought or made is used later, set aside or explicitly discarded, to the exact fraction.
@@ -22,8 +29,9 @@
 - A batch is the amount that a food was entered with, even after `MORE`. A share, or a name by itself, is measured against all that the recipe has, including what `MORE` added.
 - `DONE` serves what the last step makes without asking, unless that step makes several things.
 - `MORE` uses up leftovers before it buys anything, and can leave new ones for `DONE` to ask about.
-- `SPLIT` cuts back the earlier steps in proportion, and no more than it has to.
+- `SPLIT` cuts back the earlier steps' portions of that food in proportion, and no more than it has to.
 - A step that makes several kinds of whole item is scaled so that all of them come out whole.
-- A plan doesn't provide for what the recipe serves or discards. To allow for trimmings, make them an output of the step.
-- A second `SHOW` of a food replaces the first. Shots keep their amounts through an `EDIT`.
+- A plan doesn't provide for what the recipe serves or discards.
+- Shots keep their amounts through an `EDIT`. `DROP` takes off a food's whole shot, whatever amount it names.
 - Blank lines and lines that begin with `#` get no reply. A line that isn't understood leaves the connection open.
+- A line counts only once its newline arrives. If that takes over five minutes, the server sends the script and hangs up.

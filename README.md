@@ -89,13 +89,13 @@ These are about the amounts that the server works out, whenever it gives an answ
 - `SPLIT` changes no earlier portion if the share is already left. Otherwise it shrinks that food's portions in one proportion, to leave exactly the share.
 - A command that's refused leaves the session as it was.
 
-**Where the proofs stop.** They begin after a line has been turned into a command, its foods and their amounts, and end before a reply is put into words. Those about the dialogue cover the function that does each job. That a command calls the right one, with the right amount, is only tested. They don't say that a good line is accepted, or that a plan is found.
+**Where the proofs stop.** They begin after a line has been turned into a command, its foods and their amounts, and end before a reply is put into words. Those about the dialogue cover the function that does each job. That a command calls the right one, with the right amount, is only tested. They don't say that a good line is accepted, or that a plan is found. Each food balances by itself, so nothing says that a step's inputs can really make its yield, or that a portion of a whole item is in one piece.
 
 **Checked as the server runs.** The proofs rely on a new food's amount being more than 0, a step's count of items being whole, and a `SPLIT` share being less than 1. The parser refuses anything else, and each is checked again where it's used.
 
 ## What's only tested
 - Random dialogues are compared, after every line, with a plain model that keeps its own books. That covers which lines are accepted, the amounts that they come to, each question and its choices, and what the answers, `EDIT`, `SHOW`, `DROP` and `UNDO` do.
-- A model cook follows the printed lines of random plans, and has to end with every shot on the table and all else in the bin. A model kitchen cooks plans from their data. All three models use arithmetic that isn't the server's.
+- A model cook follows the printed lines of random plans, and has to end with every shot on the table and all else in the bin. She checks each "about" decimal too. A model kitchen cooks plans from their data. All three models use arithmetic that isn't the server's.
 - Names, units, limits, the wording of other replies, `SCRIPT`, connections and stylists who work at once have tests of their own. test/run.stet sends the largest recipe to the built server.
 
 ## The code
