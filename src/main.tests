@@ -77,6 +77,17 @@ test "a stylist can be away for almost two hours, and then gets her script" {
   })
 }
 
+test "a line has five minutes to arrive" {
+  with_server(() => {
+    connect("ann")
+    _ = send("ann", "INGREDIENT 3 eggs\nINGREDIENT 1 lem")
+    wait(290s)
+    expect send("ann", "") == ""
+    wait(10s)
+    expect send("ann", "") == "  INGREDIENT 3 eggs\nBYE You've been away too long.\n"
+  })
+}
+
 test "a shutdown doesn't wait for an idle client, and hands over her script" {
   with_server(() => {
     connect("ann")
