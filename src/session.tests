@@ -280,6 +280,69 @@ test "each shortage in a step gets its own question, and UNDO takes back the ans
   expect session == before
 }
 
+// ## Stated yields
+
+fn too_little_for(step: Int) -> Text {
+  "That would leave step {step} too little for its stated yield. Answer MORE, or correct its amounts."
+}
+
+test "SPLIT can't cut back a step that gives a weight for what it makes" {
+  var session = after("""
+    INGREDIENT 200 g butter
+    INGREDIENT 100 g flour
+    STEP Melt: butter -> 200 g melted butter
+    STEP Rub: butter, flour -> dough
+    """)
+  expect_refusal(session, "SPLIT 1/2", too_little_for(step: 1))
+  expect session.say("MORE").contains("\nOK Step 2.")
+  expect session.say("TRACE").contains("400 g butter: 200 g to step 1, 200 g to step 2\n")
+}
+
+test "a new step with a stated yield gets at least what it asked for" {
+  var session = after("INGREDIENT 200 g butter\nSTEP Rub: 150 g butter -> dough")
+  expect session.say("STEP Melt: 100 g butter -> 100 g melted butter") == """
+      MORE       buy enough for this step too
+      SPLIT 1/2  give this step that share of it, and cut back the others
+      UNDO       take back this step
+    ASK Used twice: this step wants 100 g butter, but there's 200 g butter: 150 g to step 1, 50 g unused.
+    """
+  expect_refusal(session, each("REST", "SPLIT 1/4"), too_little_for(step: 2))
+  expect session.say("SPLIT 1/2")
+    .starts_with("  Now 200 g butter: 100 g to step 1, 100 g to step 2\n")
+}
+
+test "two eggs can't be separated into three yolks" {
+  session = after("""
+    INGREDIENT 3 eggs
+    STEP Separate: eggs -> 3 yolks, 3 whites
+    STEP Beat: 1 egg -> glaze
+    """)
+  expect_refusal(session, "SPLIT 1/3", too_little_for(step: 1))
+}
+
+test "a count isn't a stated yield if it's made from a mixture, or from several foods" {
+  var session = after("""
+    INGREDIENT 300 g flour
+    STEP Mix: flour -> dough
+    STEP Line: dough -> 1 shell
+    STEP Weave: shell, dough -> 1 pie
+    """)
+  expect session.say("SPLIT 1/3").contains("dough: 2/3 batch to step 2, 1/3 batch to step 3\n")
+}
+
+test "a step keeps its stated yield when ADD gives it another food" {
+  session = after("""
+    INGREDIENT 3 eggs
+    INGREDIENT 1 pinch salt
+    STEP Boil: eggs -> 3 boiled eggs
+    DONE
+    ADD 1
+    EDIT
+    STEP Beat: 1 egg -> glaze
+    """)
+  expect_refusal(session, "SPLIT 1/3", too_little_for(step: 1))
+}
+
 // ## Food that's unused
 
 const custard = """
