@@ -32,6 +32,7 @@ pub data Model {
   foods: List<Food> = [],
   as_entered: List<Rational> = [],  // Each food's amount on the line that brought it in.
   steps: Size = 0,
+  with_stated_yields: List<Size> = [],
   lacking: List<(Size, Rational)> = [],  // The inputs that the latest step still has to get.
   is_done: Bool = false,
   shots: Map<Size, (Rational, Int)> = Map(),
@@ -65,7 +66,27 @@ pub fn Model.question(self) -> Question? {
 pub fn Model.after(self, line: Line) -> Model? {
   var next = copy self
   next.apply(line) catch _ { return none }
-  next
+  if next.starves_a_step(self) { none } else { next }
+}
+
+// Whether a step with a stated yield is due less of any food than it was.
+fn Model.starves_a_step(self, before: Model) -> Bool {
+  for step in before.with_stated_yields {
+    for food in 0..before.foods.size {
+      if @due(step, food).is_below(before.due(step, food)) { return true }
+    }
+  }
+
+  false
+}
+
+// How much of a food a step has, or is still waiting for.
+fn Model.due(self, step: Size, food: Size) -> Rational {
+  if step == @steps - 1 and @lacking.first_where(need => need.0 == food) is some((_, wanted)) {
+    return wanted
+  }
+
+  @foods[food].sent.get(:step(step)) else number(0)
 }
 
 pub fn Model.accepts(self, answer: Answer) -> Bool { @after(:answer(answer)) is not none }
@@ -111,6 +132,12 @@ fn Model.enter(edit self, line: Line) {
       refuse_unless(outputs.all(food => food.unit is not :item or food.total.is_whole()))
       @lacking = inputs.map(input => (input.food, @measure(input)))
       for food in outputs { @add_food(Food { ..food, source: @steps }) }
+
+      units = outputs.map(food => food.unit)
+      takes_one_counted_food = inputs.map(input => @foods[input.food].unit) == [:item]
+      if units.has(:gram) or (takes_one_counted_food and units.has(:item)) {
+        @with_stated_yields.push(@steps)
+      }
 
       @steps += 1
     }

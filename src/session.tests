@@ -3,6 +3,7 @@ import unicode
 import ./cook
 import ./fraction
 import ./kitchen
+import ./measure { Unit }
 import ./model { Model }
 import ./plan
 import ./rational { exact, number }
@@ -343,6 +344,14 @@ test "a step keeps its stated yield when ADD gives it another food" {
   expect_refusal(session, "SPLIT 1/3", too_little_for(step: 1))
 }
 
+test "any unit states a yield, for any of a step's outputs" {
+  unit = each(Unit.all.filter(unit => unit is not :item | :batch))
+  outputs = each("2 _ syrup", "foam, 2 _ syrup", "2 _ syrup, 1 pit").replace("_", unit.singular)
+  session =
+    after("INGREDIENT 2 g sugar\nINGREDIENT 1 plum\nSTEP Boil: 3 g sugar, plum -> {outputs}")
+  expect_refusal(session, "REST", too_little_for(step: 1))
+}
+
 // ## Food that's unused
 
 const custard = """
@@ -666,10 +675,11 @@ fn expected_status(expected: Model) -> Text {
   "ASK {opening} {expected.foods[at].unit.show_of(shown, "food {at}")}"
 }
 
-// Returns how each of a question's choices should begin. They're the answers that the model
-// accepts.
+// Returns how each of a question's choices should begin. They're the answers that the model would
+// accept, except that SPLIT is offered whatever the yields are.
 fn expected_choices(expected: Model) -> List<Text> {
   is_made = expected.question() is some(:short(food, _)) and expected.foods[food].source is not none
+  without_yields = Model { ..expected, with_stated_yields: [] }
   answers: List<(model.Answer, Text)> = [
     (:more, if is_made { "MORE       make" } else { "MORE       buy" }),
     (:split(number(1, 2)), "SPLIT"),
@@ -677,7 +687,13 @@ fn expected_choices(expected: Model) -> List<Text> {
     (:discard, "DISCARD"),
     (:serve, "SERVE"),
   ]
-  var choices = answers.filter(pair => expected.accepts(pair.0)).map(pair => pair.1)
+  var choices = answers
+    .filter(pair => if pair.0 is :split(_) {
+      without_yields.accepts(pair.0)
+    } else {
+      expected.accepts(pair.0)
+    })
+    .map(pair => pair.1)
   steps = List.filled_by(expected.steps, at => at).filter(step => expected.accepts(:add_to(step)))
   if steps.first() is some(first) and steps.last() is some(last) {
     choices.push("ADD n      put it into step n, from {first + 1} to {last + 1}")
