@@ -59,7 +59,7 @@ fn Cook.buy(edit self, line: Str) {
 // Follows a heading such as "1. Rub in: 2 x the recipe, so 1 extra", and the lines below it.
 fn Cook.do_step(edit self, lines: [Str]) {
   @step += 1
-  scale = skip(lines[0], "{@step}. {@recipe.steps[@step - 1]}: ")
+  scale = skip(lines[0], "{@step}. {@recipe.steps[@step - 1].action}: ")
   if scale == "skip it" {
     expect lines.size == 1
     return

@@ -4,8 +4,9 @@ import ./food { Food }
 import ./fraction { Fraction }
 import ./measure
 import ./plan { Plan }
+import ./recipe { Step }
 
-pub fn lines(plan: Plan, steps: [Text]) -> List<Text> {
+pub fn lines(plan: Plan, steps: [Step]) -> List<Text> {
   var sheet: List<Text> = ["Shopping list"]
   for food in plan.foods {
     if food.source is none and not food.stock.total.is_zero() {
@@ -15,11 +16,11 @@ pub fn lines(plan: Plan, steps: [Text]) -> List<Text> {
 
   for step, batches in plan.batches {
     if batches.is_zero() {
-      sheet.push("Step {step + 1}. {steps[step]}: skip it")
+      sheet.push("Step {step + 1}. {steps[step].action}: skip it")
       continue
     }
 
-    sheet.push("Step {step + 1}. {steps[step]}: {describe_batches(batches)}")
+    sheet.push("Step {step + 1}. {steps[step].action}: {describe_batches(batches)}")
     sheet.push("  Take {describe.inputs(plan.foods, step)}")
     sheet.push("  Make {describe.outputs(plan.foods, step)}")
     for food in plan.foods {

@@ -40,7 +40,7 @@ pub fn outputs(foods: [Food], step: Size) -> Text {
 }
 
 pub fn step(recipe: Recipe, at: Size) -> Text {
-  "Step {at + 1}. {recipe.steps[at]}: {inputs(recipe.foods, at)} -> {outputs(recipe.foods, at)}"
+  "Step {at + 1}. {recipe.steps[at].action}: {inputs(recipe.foods, at)} -> {outputs(recipe.foods, at)}"
 }
 
 // Lists the ingredients, and then each step with what it makes.

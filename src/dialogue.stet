@@ -8,6 +8,7 @@ import ./plan { Shot, Spares }
 import ./questions
 import ./recipe { are_distinct, is_accounted_for, Need, NewFood, Recipe }
 import ./reply { refusal, Reply }
+import ./stock { Portion }
 
 pub type Mode =
   | entering
@@ -26,6 +27,22 @@ pub type Dialogue {
 
 spec fn can_supply_all(recipe: Recipe, needs: [Need]) -> Bool {
   are_distinct(needs) and every need in needs { recipe.can_supply(need.food) }
+}
+
+// Whether the latest step has at least this much of a food, or is still waiting for it.
+spec fn Dialogue.provides_for(self, need: Need) -> Bool {
+  is_awaited = @mode is :short(needs) and any awaited in needs {
+    awaited.food == need.food and at_most(need.amount, awaited.amount)
+  }
+
+  is_given = need.food < @recipe.foods.size
+    and @recipe.steps.size > 0
+    and @recipe.foods[need.food].stock.covers(Portion {
+      to: :step(@recipe.steps.size - 1),
+      amount: need.amount,
+    })
+
+  need.amount.top == 0 or is_awaited or is_given
 }
 
 pub fn Dialogue.new() -> Dialogue { Dialogue {} }
@@ -67,7 +84,7 @@ fn Dialogue.add_step(edit self, action: Str, inputs: [Mention], outputs: [NewFoo
   proved require @mode is :entering
 
   needs = @recipe.needs(inputs)
-  @recipe.add_step(action, outputs)
+  @recipe.add_step(action, needs, outputs)
   @supply_step(needs)
 }
 
@@ -80,6 +97,10 @@ fn Dialogue.supply_step(edit self, needs: [Need]) -> Reply {
     }
 
     (@mode is :short(_)) == is_short and (result.status is :question) == is_short
+  }
+
+  claim if succeeds {
+    every need in needs { @provides_for(need) }
   }
 
   @mode = :entering
@@ -100,6 +121,11 @@ fn Dialogue.supply_step(edit self, needs: [Need]) -> Reply {
 
 fn Dialogue.settle_shortage(edit self, take needs: List<Need>, answer: Answer) -> Reply {
   proved require @mode == :short(needs)
+
+  // No answer makes a new step with a stated yield settle for less than it asked for.
+  claim if succeeds and (old @recipe).steps.last()?.has_stated_yield == true {
+    every need in old needs { @provides_for(need) }
+  }
 
   before = copy @recipe
   stock = before.foods[needs[0].food].stock

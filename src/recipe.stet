@@ -33,11 +33,17 @@ pub spec fn are_distinct(needs: [Need]) -> Bool {
   }
 }
 
+// A stated yield is one that the step couldn't make from less food. It's settled as the step is
+// entered, so a leftover that's added later doesn't change it.
+pub data Step { action: Text, has_stated_yield: Bool }
+
 // Foods and steps are named by their positions, which never change.
-pub type Recipe { pub readonly foods: List<Food> = [], pub readonly steps: List<Text> = [] }
+pub type Recipe { pub readonly foods: List<Food> = [], pub readonly steps: List<Step> = [] }
   // No step takes food that isn't made yet. Working backward relies on that.
   claim every food in @foods { food.flows_forward(@steps.size) }
   claim every food in @foods { food.can_be_scaled() }
+  // Nothing ever takes food away from a step with a stated yield.
+  claim every method { @keeps_stated_yields(old self) }
 
 pub fn Recipe.new() -> Recipe { Recipe {} }
 
@@ -85,6 +91,11 @@ pub fn Recipe.needs(self, inputs: [Mention]) -> List<Need> {
   needs
 }
 
+// Whether a destination is a step with a stated yield.
+pub fn Recipe.has_stated_yield(self, to: Destination) -> Bool {
+  to is :step(step) and @steps.get(step)?.has_stated_yield == true
+}
+
 // Returns the first food that has some left with nowhere to go.
 pub fn Recipe.first_unused(self) -> Size? {
   claim (result is none) == is_accounted_for(self)
@@ -108,6 +119,18 @@ pub spec fn Recipe.can_still_supply(self, before: Recipe) -> Bool {
   every food in 0..before.foods.size {
     if before.can_supply(food) { @can_supply(food) }
   }
+}
+
+// Whether each step with a stated yield still has it, and has at least as much of every food.
+pub spec fn Recipe.keeps_stated_yields(self, before: Recipe) -> Bool {
+  @foods.size >= before.foods.size
+    and @steps.size >= before.steps.size
+    and (every at, step in before.steps { @steps[at] == step })
+    and every at, food in before.foods {
+      every portion in food.stock.portions {
+        if before.has_stated_yield(portion.to) { @foods[at].stock.covers(portion) }
+      }
+    }
 }
 
 // Whether all is as it was, apart from one food's stock.
@@ -151,10 +174,19 @@ pub fn Recipe.dish(self) -> Size? {
 
 pub fn Recipe.add_ingredient(edit self, food: NewFood) { @add_food(food, none) }
 
-// Adds a step that has no inputs yet.
-pub fn Recipe.add_step(edit self, action: Str, outputs: [NewFood]) {
+// Adds a step that hasn't been given its inputs yet.
+pub fn Recipe.add_step(edit self, action: Str, inputs: [Need], outputs: [NewFood]) {
   if @steps.size >= max_steps { fail refusal("A recipe can have at most {max_steps} steps.") }
-  @steps.push(action)
+
+  // Three yolks take three eggs, but one shell can be made from more dough or less.
+  takes_one_counted_food = inputs is [only] and @foods[only.food].unit is :item
+  has_stated_yield = outputs.any(output => match output.quantity.unit {
+    :batch => false
+    :item => takes_one_counted_food
+    else => true
+  })
+
+  @steps.push(Step { action, has_stated_yield })
   for output in outputs { @add_food(output, @steps.size - 1) }
 }
 
@@ -192,6 +224,13 @@ pub fn Recipe.make_more(edit self, need: Need) {
   wanted = need.as_list(@foods.size)
   scaled = scaling.scale(@foods, @steps.size, wanted, least: fraction.one)
   spec batches = scaled.batches
+  prove every count in batches { at_most(fraction.one, count) }
+  prove every at, food in before.foods {
+    every portion in food.stock.portions {
+      if portion.to is :step(_) { scaled.foods[at].stock.covers(portion) }
+    }
+  }
+
   @foods = scaled.foods
   prove @is_scaled_up(before, batches, wanted)
 }

@@ -51,6 +51,13 @@ pub spec fn Stock.goes_to(self, to: Destination) -> Bool {
   any portion in @portions { portion.to == to }
 }
 
+// Whether at least this portion goes to its place.
+pub spec fn Stock.covers(self, wanted: Portion) -> Bool {
+  any portion in @portions {
+    portion.to == wanted.to and at_most(wanted.amount, portion.amount)
+  }
+}
+
 pub fn Stock.new(total: Fraction) -> Stock {
   claim result.total == total and result.left == total and result.portions.is_empty()
 
@@ -102,12 +109,27 @@ pub fn Stock.take_back(edit self, is_chosen: fn(Destination) -> Bool) {
     self == old self
   }
 
+  claim if succeeds {
+    every portion in old @portions {
+      if is_chosen(portion.to) { at_most(portion.amount, @left) }
+    }
+  }
+
   var stock = Stock(@total)
   for at, portion in @portions {
+    invariant stock.total == @total and sum(stock.portions).at_most(sum(@portions[..at]))
+    invariant every done in 0..at {
+      if is_chosen(@portions[done].to) {
+        falls_short(stock.portions, @portions[..at], @portions[done].amount)
+      }
+    }
+
     proof has_room_to_keep(stock, self, at)
+    proof still_falls_short(stock.portions, @portions, at)
     if not is_chosen(portion.to) { stock.give(portion.to, portion.amount) }
   }
 
+  proof shortfall_is_left(stock, self)
   self = stock
 }
 

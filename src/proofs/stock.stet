@@ -103,6 +103,53 @@ proof fn has_room_to_scale(
   has_room(stock, next.amount, with_next)
 }
 
+// Whether some portions come to less than others, by at least `gap`.
+spec fn falls_short(kept: [Portion], portions: [Portion], gap: Fraction) -> Bool {
+  opaque
+
+  sum(kept).plus(exact(gap)).at_most(sum(portions))
+}
+
+// A gap stays open whether or not the next portion is kept, and leaving that out opens another.
+proof fn still_falls_short(kept: [Portion], portions: [Portion], at: Int) {
+  require 0 <= at < portions.size, sum(kept).at_most(sum(portions[..at]))
+
+  spec next = portions[at]
+  claim falls_short(kept, portions[..at + 1], next.amount)
+  claim every gap: Fraction {
+    if falls_short(kept, portions[..at], gap) {
+      falls_short(kept, portions[..at + 1], gap)
+        and falls_short(kept + [next], portions[..at + 1], gap)
+    }
+  } by {
+    spec with_gap = sum(kept).plus(exact(gap))
+    prove sum(portions[..at]).at_most(sum(portions[..at + 1]))
+    in_order(with_gap, sum(portions[..at]), sum(portions[..at + 1]))
+    adding_keeps_order(with_gap, sum(portions[..at]), exact(next.amount))
+    prove sum(kept + [next]).plus(exact(gap)) == with_gap.plus(exact(next.amount))
+  }
+
+  prove sum(portions[..at + 1]) == sum(portions[..at]).plus(exact(next.amount))
+  prove sum(kept + [next]) == sum(kept).plus(exact(next.amount))
+  adding_keeps_order(sum(kept), sum(portions[..at]), exact(next.amount))
+}
+
+// Of two stocks with the same total, one has left whatever its portions fall short by.
+proof fn shortfall_is_left(stock: Stock, before: Stock) {
+  require stock.total == before.total
+  claim every gap: Fraction {
+    if falls_short(stock.portions, before.portions, gap) { at_most(gap, stock.left) }
+  } by {
+    if falls_short(stock.portions, before.portions, gap) {
+      has_room(stock, gap, sum(before.portions))
+    }
+  }
+
+  prove sum(before.portions).at_most(exact(before.left).plus(sum(before.portions)))
+
+  in_order(sum(before.portions), exact(before.left).plus(sum(before.portions)), exact(before.total))
+}
+
 // Scaling the portions by what they may keep, over what they use, makes them come to the former.
 proof fn scales_to(stock: Stock, used: Fraction, kept: Fraction, factor: Fraction) {
   require is_sum(stock.total, used, stock.left), is_product(kept, factor, used), factor.top > 0
