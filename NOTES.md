@@ -5,7 +5,6 @@
 - **Is a batch to eat cooked as well?** We assume not. The plan makes only what the photographs need, and calls whatever is beyond the recipe's one batch extra.
 - **Should the server keep recipes?** The spec doesn't ask for it, so a recipe lasts as long as its connection. The stylist can take away a script that rebuilds it.
 - **May leftover pieces of whole items be put together?** The spec rounds up only after all needs are combined, so we assume they may. `SHOW 3/4 tart, 3 spares` bakes three tarts, so one spare is three loose quarters. Giving each shot its own item would bake four.
-- **Should a step's yield be checked against its inputs?** We take it on trust, and `SPLIT` leaves it alone. So after a `SPLIT 1/2` of 200 g of butter, a plan can melt 100 g to get 200 g. `SPLIT` could shrink the yields too, or a step that gains weight could get a question.
 - **Should a plan allow for what the recipe discards?** We assume not. If a quarter of a custard is strained out and answered with `DISCARD`, the plan cooks only 3/4 of a batch, and the cook runs short. For now, make such a loss an output of the step.
 - **Can one food be shown in two ways,** such as a whole tart beside a cut one? We assume not, so a second `SHOW` replaces the first.
 - **Should a doubtful amount get a question?** We read it one way, and the reply shows how. `1 pound cake` is a pound of cake, and `1 tsp. salt` is one whole item. `3 cookies` is three batches if their step gave no count. `egg` is all the eggs, including any that `MORE` added.
@@ -20,6 +19,7 @@
 4. Whole items are rounded up once, after all the needs for them are added together. Nobody buys an egg or bakes a tart too many.
 5. The server never guesses. Food that's unused or used twice stops the dialogue until the stylist says what to do.
 6. A line that's refused changes nothing, and nobody's recipe affects anyone else's.
+7. No answer leaves a step with a stated yield less food than it was entered with.
 
 ## Other rules
 - Names ignore case, and a regular plural matches its singular. Two foods can't have names that match, and a name that would match two foods is refused.
@@ -30,6 +30,8 @@
 - `DONE` serves what the last step makes without asking, unless that step makes several things.
 - `MORE` uses up leftovers before it buys anything, and can leave new ones for `DONE` to ask about.
 - `SPLIT` cuts back the earlier steps' portions of that food in proportion, and no more than it has to.
+- Whether a step has a stated yield is settled when it's entered, and `ADD` doesn't change that. `SPLIT` can't cut back even what `ADD` or `MORE` gave such a step.
+- A question doesn't offer `REST` to a step with a stated yield. It offers `SPLIT` whenever the food is used twice, even if a stated yield rules out every share.
 - A step that makes several kinds of whole item is scaled so that all of them come out whole.
 - A plan doesn't provide for what the recipe serves or discards.
 - Shots keep their amounts through an `EDIT`. `DROP` takes off a food's whole shot, whatever amount it names.

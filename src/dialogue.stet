@@ -2,11 +2,11 @@
 import ./command { Answer, Change }
 import ./cook_sheet
 import ./describe
-import ./fraction { at_most }
+import ./fraction { at_most, Fraction }
 import ./mention { Mention }
 import ./plan { Shot, Spares }
 import ./questions
-import ./recipe { are_distinct, is_accounted_for, Need, NewFood, Recipe }
+import ./recipe { are_distinct, is_accounted_for, Need, NewFood, Recipe, too_little_for }
 import ./reply { refusal, Reply }
 import ./stock { Portion }
 
@@ -43,6 +43,15 @@ spec fn Dialogue.provides_for(self, need: Need) -> Bool {
     })
 
   need.amount.top == 0 or is_awaited or is_given
+}
+
+proof fn provides_for_less(dialogue: Dialogue, more: Need, less: Need) {
+  require dialogue.provides_for(more), more.food == less.food, at_most(less.amount, more.amount)
+  claim dialogue.provides_for(less)
+
+  prove every amount: Fraction {
+    if at_most(more.amount, amount) { at_most(less.amount, amount) }
+  }
 }
 
 pub fn Dialogue.new() -> Dialogue { Dialogue {} }
@@ -103,6 +112,7 @@ fn Dialogue.supply_step(edit self, needs: [Need]) -> Reply {
     every need in needs { @provides_for(need) }
   }
 
+  step = @recipe.steps.size - 1
   @mode = :entering
   for at, need in needs {
     invariant every later in at..needs.size {
@@ -112,11 +122,11 @@ fn Dialogue.supply_step(edit self, needs: [Need]) -> Reply {
 
     if not @recipe.supply(need) {
       @mode = :short(copy needs[at..])
-      return questions.shortage(@recipe.foods[need.food], need.amount)
+      return questions.shortage(@recipe.steps[step], @recipe.foods[need.food], need.amount)
     }
   }
 
-  reply.ok(describe.step(@recipe, @recipe.steps.size - 1))
+  reply.ok(describe.step(@recipe, step))
 }
 
 fn Dialogue.settle_shortage(edit self, take needs: List<Need>, answer: Answer) -> Reply {
@@ -129,8 +139,13 @@ fn Dialogue.settle_shortage(edit self, take needs: List<Need>, answer: Answer) -
 
   before = copy @recipe
   stock = before.foods[needs[0].food].stock
+  step = before.steps.size - 1
+  has_stated_yield = before.steps[step].has_stated_yield
   match answer {
     :more => @recipe.make_more(needs[0])
+    :use_rest if has_stated_yield => fail too_little_for(step)
+    :split(share) if has_stated_yield and needs[0].amount.exceeds(stock.total.times(share)) =>
+      fail too_little_for(step)
     :use_rest if not stock.left.is_zero() => needs[0].amount = stock.left
     :split(share) if not stock.portions.is_empty() => {
       needs[0].amount = stock.total.times(share)
@@ -140,6 +155,7 @@ fn Dialogue.settle_shortage(edit self, take needs: List<Need>, answer: Answer) -
   }
 
   next = @supply_step(needs)
+  proof if has_stated_yield { provides_for_less(self, needs[0], (old needs)[0]) }
   @with_changes(before, next)
 }
 

@@ -2,10 +2,11 @@
 import ./describe
 import ./food { Food }
 import ./fraction { Fraction }
+import ./recipe { Step }
 import ./reply { Reply }
 
 // Asks about a food that has less left than a new step wants.
-pub fn shortage(food: Food, wanted: Fraction) -> Reply {
+pub fn shortage(step: Step, food: Food, wanted: Fraction) -> Reply {
   is_used = not food.stock.portions.is_empty()
   verb = if food.source is none { "buy" } else { "make" }
   var choices: List<Text> = ["MORE       {verb} enough for this step too"]
@@ -13,7 +14,7 @@ pub fn shortage(food: Food, wanted: Fraction) -> Reply {
     choices.push("SPLIT 1/2  give this step that share of it, and cut back the others")
   }
 
-  if not food.stock.left.is_zero() {
+  if not food.stock.left.is_zero() and not step.has_stated_yield {
     choices.push("REST       use just the {food.show(food.stock.left)}")
   }
 

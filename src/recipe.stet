@@ -4,7 +4,7 @@ import ./food { Food }
 import ./fraction { at_most, Fraction }
 import ./measure { Quantity }
 import ./mention { Mention }
-import ./reply { refusal }
+import ./reply { refusal, Refusal }
 import ./scaling { is_scaled, is_stocked }
 import ./stock { Destination, Portion, Stock }
 
@@ -36,6 +36,12 @@ pub spec fn are_distinct(needs: [Need]) -> Bool {
 // A stated yield is one that the step couldn't make from less food. It's settled as the step is
 // entered, so a leftover that's added later doesn't change it.
 pub data Step { action: Text, has_stated_yield: Bool }
+
+pub fn too_little_for(step: Size) -> Refusal {
+  refusal(
+    "That would leave step {step + 1} too little for its stated yield. Answer MORE, or correct its amounts."
+  )
+}
 
 // Foods and steps are named by their positions, which never change.
 pub type Recipe { pub readonly foods: List<Food> = [], pub readonly steps: List<Step> = [] }
@@ -91,11 +97,6 @@ pub fn Recipe.needs(self, inputs: [Mention]) -> List<Need> {
   needs
 }
 
-// Whether a destination is a step with a stated yield.
-pub fn Recipe.has_stated_yield(self, to: Destination) -> Bool {
-  to is :step(step) and @steps.get(step)?.has_stated_yield == true
-}
-
 // Returns the first food that has some left with nowhere to go.
 pub fn Recipe.first_unused(self) -> Size? {
   claim (result is none) == is_accounted_for(self)
@@ -128,7 +129,9 @@ pub spec fn Recipe.keeps_stated_yields(self, before: Recipe) -> Bool {
     and (every at, step in before.steps { @steps[at] == step })
     and every at, food in before.foods {
       every portion in food.stock.portions {
-        if before.has_stated_yield(portion.to) { @foods[at].stock.covers(portion) }
+        if portion.to is :step(step) and before.steps.get(step)?.has_stated_yield == true {
+          @foods[at].stock.covers(portion)
+        }
       }
     }
 }
@@ -250,6 +253,10 @@ pub fn Recipe.make_room(edit self, need: Need) {
   }
 
   if @foods[need.food].stock.can_give(need.amount) { return }
+  for portion in @foods[need.food].stock.portions {
+    if portion.to is :step(step) and @steps[step].has_stated_yield { fail too_little_for(step) }
+  }
+
   @foods[need.food].stock = @foods[need.food].stock.cut_back(need.amount)
 }
 
