@@ -410,6 +410,35 @@ test "EDIT frees what was served or discarded" {
 
 test "a recipe needs a step" { expect_refusal(after(pantry), "DONE", "Enter a STEP first.") }
 
+// ## Answers that name their food
+
+test "an answer in an edited script doesn't land on another food" {
+  var original = after("""
+    INGREDIENT 300 ml milk
+    INGREDIENT 2 eggs
+    STEP Separate: eggs -> 2 yolks, 2 whites
+    STEP Cook: yolks, 200 ml milk -> custard
+    DONE
+    ADD 2
+    DISCARD
+    """)
+  script = original.say("SCRIPT").cut_text("\nOK ").0.replace("300", "200")
+  var edited = Session()
+  replies = script.lines().map(line => edited.say(line))
+
+  expect edited.say("TRACE").contains("2 x whites: 2 discarded\n")
+  expect script.ends_with("  ADD 2 for milk\n  DISCARD for whites")
+  expect replies[5] == "ERR This question is about whites."
+  expect replies[6].contains("OK Everything is accounted for. Shot mode")
+}
+
+test "an answer can name its food, in any case and number" {
+  var session = after("INGREDIENT 2 eggs\nSTEP Beat: eggs -> glaze\nSTEP Boil: 1 egg -> garnish")
+  expect_refusal(session, each("MORE for glaze", "MORE for figs"), "This question is about eggs.")
+  expect session.say("more FOR Egg").contains("OK Step 2.")
+  expect session.say("TRACE").starts_with("  3 x eggs:")
+}
+
 // ## Shot mode
 
 const tart = """
