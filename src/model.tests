@@ -24,7 +24,7 @@ pub type Line =
   | reopen
   | show(Mention, spares: Int)
   | drop(food: Size)
-  | answer(Answer)
+  | answer(Answer, food: Size?)
 
 pub type Question = short(food: Size, wanted: Rational) | unused(food: Size, left: Rational)
 
@@ -89,12 +89,14 @@ fn Model.due(self, step: Size, food: Size) -> Rational {
   @foods[food].sent.get(:step(step)) else number(0)
 }
 
-pub fn Model.accepts(self, answer: Answer) -> Bool { @after(:answer(answer)) is not none }
+pub fn Model.accepts(self, answer: Answer) -> Bool { @after(:answer(answer, none)) is not none }
 
 fn Model.apply(edit self, line: Line) {
   match (@question(), line) {
-    (some(:short(food, wanted)), :answer(answer)) => @settle_shortage(food, wanted, answer)
-    (some(:unused(food, left)), :answer(answer)) => @settle_leftover(food, left, answer)
+    (some(:short(food, _) | :unused(food, _)), :answer(_, some(named)))
+      if named != food => fail Refused {}
+    (some(:short(food, wanted)), :answer(answer, _)) => @settle_shortage(food, wanted, answer)
+    (some(:unused(food, left)), :answer(answer, _)) => @settle_leftover(food, left, answer)
     (some(_), _) => fail Refused {}
     (none, _) => if @is_done { @shoot(line) } else { @enter(line) }
   }

@@ -755,7 +755,7 @@ test "every line, question and answer does what a plain model does" (seed: u64) 
     answer = session.say(stylist.typed(line, expected))
     if expected.after(line) is some(next) {
       expect_reply(answer, next)
-      if line is not :answer(_) { past.push(expected) }
+      if line is not :answer(_, _) { past.push(expected) }
       expected = next
       if line is :show(_, _) { _ = cooked_plan(session) }
     } else {
@@ -763,5 +763,37 @@ test "every line, question and answer does what a plain model does" (seed: u64) 
     }
 
     expect_same_books(session, expected)
+  }
+}
+
+// Returns the name of the food that a line would be answering for, if there's a question.
+fn Session.asks_about(self) -> Text? {
+  match @dialogue.mode {
+    :short(needs) => @dialogue.recipe.foods[needs[0].food].name
+    :unused(food) => @dialogue.recipe.foods[food].name
+    :entering | :shooting => none
+  }
+}
+
+test "however a script is edited, each answer goes to its own food or is refused" (seed: u64) {
+  var rng = random.new(seed), session = Session(), books = Model {}, meant_for = List<Text?>()
+  for _ in 0..50 {
+    line = stylist.next_line(edit rng, books)
+    if line is :answer(_, some(_)) { continue }  // It's left to SCRIPT to name the foods.
+    next = books.after(line) else continue
+    meant_for.push(session.asks_about())
+    _ = session.say(stylist.typed(line, books))
+    books = next
+  }
+
+  script = session.script_lines()
+  expect script.size == meant_for.size
+  var edited = Session()
+  for at, line in script {
+    // Some lines are left out, and some have larger amounts.
+    if rng.below(15) == 0 { continue }
+    sent = if rng.below(4) == 0 { line.replace("INGREDIENT ", "INGREDIENT 1") } else { line }
+    asked = edited.asks_about()
+    if not edited.say(sent).starts_with("ERR") { expect asked == meant_for[at] }
   }
 }

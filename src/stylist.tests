@@ -7,16 +7,16 @@ pub fn next_line(edit rng: Rng, model: Model) -> Line {
   if model.foods.size < 2 { return :ingredient(new_food(edit rng)) }
   if rng.below(10) == 0 {
     return match rng.below(4) {
-      0 => :answer(shortage_answer(edit rng))
-      1 => :answer(leftover_answer(edit rng, model))
+      0 => :answer(shortage_answer(edit rng), named_food(edit rng, model))
+      1 => :answer(leftover_answer(edit rng, model), named_food(edit rng, model))
       2 => shot_line(edit rng, model)
       else => recipe_line(edit rng, model)
     }
   }
 
   match model.question() {
-    some(:short(_, _)) => :answer(shortage_answer(edit rng))
-    some(:unused(_, _)) => :answer(leftover_answer(edit rng, model))
+    some(:short(_, _)) => :answer(shortage_answer(edit rng), named_food(edit rng, model))
+    some(:unused(_, _)) => :answer(leftover_answer(edit rng, model), named_food(edit rng, model))
     none => if model.is_done { shot_line(edit rng, model) } else { recipe_line(edit rng, model) }
   }
 }
@@ -53,6 +53,15 @@ fn leftover_answer(edit rng: Rng, model: Model) -> Answer {
     0 => :discard
     1 => :serve
     else => :add_to(rng.below(model.steps + 1))
+  }
+}
+
+// An answer names the food in question, or no food, or now and then any at all.
+fn named_food(edit rng: Rng, model: Model) -> Size? {
+  match (rng.below(8), model.question()) {
+    (0, _) => rng.below(model.foods.size + 1)
+    (1..=3, some(:short(food, _) | :unused(food, _))) => food
+    else => none
   }
 }
 
@@ -96,12 +105,19 @@ pub fn typed(line: Line, model: Model) -> Text {
     :reopen => "EDIT"
     :show(stage, spares) => "SHOW {typed_mention(stage, model)}, {spares} spares"
     :drop(food) => "DROP food {food}"
-    :answer(:more) => "MORE"
-    :answer(:use_rest) => "REST"
-    :answer(:split(part)) => "SPLIT {part}"
-    :answer(:discard) => "DISCARD"
-    :answer(:serve) => "SERVE"
-    :answer(:add_to(step)) => "ADD {step + 1}"
+    :answer(answer, none) => typed_answer(answer)
+    :answer(answer, some(food)) => "{typed_answer(answer)} for food {food}"
+  }
+}
+
+fn typed_answer(answer: Answer) -> Text {
+  match answer {
+    :more => "MORE"
+    :use_rest => "REST"
+    :split(part) => "SPLIT {part}"
+    :discard => "DISCARD"
+    :serve => "SERVE"
+    :add_to(step) => "ADD {step + 1}"
   }
 }
 
