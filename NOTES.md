@@ -10,7 +10,6 @@
 - **Should a doubtful amount get a question?** We read it one way, and the reply shows how. `1 pound cake` is a pound of cake, and `1 tsp. salt` is one whole item. `3 cookies` is three batches if their step gave no count. `egg` is all the eggs, including any that `MORE` added.
 - **Should a plan switch to a smaller unit?** It keeps the one that the food was entered in, so 1/4 tsp out of a cup is printed as 1/192 cup. It could print 1/4 tsp.
 - **Are 64-bit fractions enough?** A cake that takes part of each of eight weighed mixtures, with yields such as 437 g and a shared ingredient, has its plan refused about a third of the time. Numbers of any size would end that.
-- **Should an answer name its food?** It goes to whichever question is open. If a script is edited so that a question goes away, the `ADD 2` that was meant for the milk can go to the whites.
 
 ## Rules that must always hold
 1. No food goes missing or comes from nowhere. All that's bought or made is used later, set aside or explicitly discarded, to the exact fraction.
@@ -20,6 +19,7 @@
 5. The server never guesses. Food that's unused or used twice stops the dialogue until the stylist says what to do.
 6. A line that's refused changes nothing, and nobody's recipe affects anyone else's.
 7. No answer leaves a step with a stated yield less food than it was entered with.
+8. An answer that names a food is never applied to another.
 
 ## Other rules
 - Names ignore case, and a regular plural matches its singular. Two foods can't have names that match, and a name that would match two foods is refused.
@@ -32,6 +32,8 @@
 - `SPLIT` cuts back the earlier steps' portions of that food in proportion, and no more than it has to.
 - Whether a step has a stated yield is settled when it's entered, and `ADD` doesn't change that. `SPLIT` can't cut back even what `ADD` or `MORE` gave such a step.
 - A question doesn't offer `REST` to a step with a stated yield. It offers `SPLIT` whenever the food is used twice, even if a stated yield rules out every share.
+- After an answer's `for` comes just a name. `DISCARD for half of milk` is refused, since an answer can't take an amount.
+- `SCRIPT` writes an answer in one form, so `split 0.5` becomes `SPLIT 1/2 for butter`. That's the line that counts toward the script's limit.
 - A step that makes several kinds of whole item is scaled so that all of them come out whole.
 - A plan doesn't provide for what the recipe serves or discards.
 - Shots keep their amounts through an `EDIT`. `DROP` takes off a food's whole shot, whatever amount it names.

@@ -64,6 +64,8 @@ Send one command on each line, in UTF-8. A reply is any number of indented lines
 | A step wants more of a food than is left | `MORE` buys or makes enough. `SPLIT 1/2` gives this step that share, and cuts back the earlier ones. `REST` uses what's left. |
 | A food is unused at `DONE` | `DISCARD`, `SERVE`, or `ADD 2` to put it into step 2. |
 
+Any answer can end with `for` and a food, as in `ADD 2 for milk`. It's then refused unless the question is about that food. `SCRIPT` writes every answer this way, so an edit can't move one to another food.
+
 **A stated yield** is a unit on anything that a step makes, as in `butter -> 200 g melted butter`, or a count where the step's only input is a counted food, as in `eggs -> 3 yolks`. A `SPLIT` or `REST` that would give such a step less food is refused, so answer `MORE` or correct the step's amounts. Yields are otherwise taken on trust, since rice gains weight. If you enter a step that melts 100 g of butter into 200 g, the plan believes it.
 
 **Nothing is saved.** Each connection has its own recipe, and there's no sign-in. Keep the lines from `SCRIPT`, and send them again to resume, or edit them to correct an early step. The server also sends them before it hangs up, at a shutdown or after two idle hours.
@@ -90,6 +92,7 @@ These are about the amounts that the server works out, whenever it gives an answ
 - `MORE` keeps every step's proportions, and adds the least that covers the shortage and keeps items whole.
 - `SPLIT` changes no earlier portion if the share is already left. Otherwise it shrinks that food's portions in one proportion, to leave exactly the share.
 - Nothing takes food away from a step with a stated yield, and no answer gives a new one less than it asked for. Telling which steps have one is only tested.
+- An answer that names a food is accepted only while the question is about that food. The rules for plurals, and the names that `SCRIPT` writes, are only tested.
 - A command that's refused leaves the session as it was.
 
 **Where the proofs stop.** They begin after a line has been turned into a command, its foods and their amounts, and end before a reply is put into words. Those about the dialogue cover the function that does each job. That a command calls the right one, with the right amount, is only tested. They don't say that a good line is accepted, or that a plan is found. Each food balances by itself, so nothing says that a step's inputs can really make its yield, or that a portion of a whole item is in one piece.

@@ -14,6 +14,20 @@ pub const too_long: Text = "A line can have at most {max_line_size} bytes."
 // An answer to one of the server's questions.
 pub type Answer = more | use_rest | split(share: Fraction) | discard | serve | add_to(step: Size)
 
+// Writes it as it's typed.
+pub Answer is Shown {
+  fn text(self) -> Text {
+    match self {
+      :more => "MORE"
+      :use_rest => "REST"
+      :split(share) => "SPLIT {share}"
+      :discard => "DISCARD"
+      :serve => "SERVE"
+      :add_to(step) => "ADD {step + 1}"
+    }
+  }
+}
+
 // A command that changes the recipe or the shots.
 pub type Change =
   | ingredient(NewFood)
@@ -22,7 +36,7 @@ pub type Change =
   | reopen
   | show(stage: Mention, spares: Spares)
   | drop(name: Text)
-  | answer(Answer)
+  | answer(Answer, food: Text?)
 
 pub type Command = change(Change) | undo | plan | trace | script | help | quit
 
@@ -34,6 +48,7 @@ pub const help: List<Text> = [
   "    A name by itself takes all of that food. After the arrow comes what the step makes:",
   "    a mixture (filling, or 600 g filling), or whole items (1 tart, or 3 yolks, 3 whites).",
   "  DONE                     account for what's unused, and go to shot mode",
+  "  An answer to a question can name its food, as in SPLIT 1/2 for butter.",
   "In shot mode:",
   "  SHOW slice, 2 spares     put a stage on the table; it can have an amount, as in a step",
   "  DROP slice               take it off",
@@ -76,19 +91,33 @@ pub fn parse(line: Str) -> Command {
     ("SHOW", _) => :change(parse_show(rest else ""))
     ("DROP", _) => :change(:drop(mention.parse(rest else "").name))
     ("PLAN", none) => :plan
-    ("DISCARD", none) => :change(:answer(:discard))
-    ("SERVE", none) => :change(:answer(:serve))
-    ("ADD", _) => :change(:answer(:add_to(parse_step_number(rest else ""))))
-    ("MORE", none) => :change(:answer(:more))
-    ("REST", none) => :change(:answer(:use_rest))
-    ("SPLIT", _) => :change(:answer(:split(parse_share(rest else ""))))
     ("UNDO", none) => :undo
     ("SCRIPT", none) => :script
     ("TRACE", none) => :trace
     ("HELP", _) => :help
     ("QUIT", none) => :quit
-    else => fail refusal("I don't understand that. HELP lists the commands.")
+    else => :change(
+      parse_answer(line) else fail refusal("I don't understand that. HELP lists the commands.")
+    )
   }
+}
+
+// Returns none if the line isn't an answer.
+fn parse_answer(line: Str) -> Change? {
+  // Any "for" after the first is part of the name, as in "MORE for butter for greasing".
+  lowered = "{line.lower_ascii()} "
+  (choice, food) = lowered.cut_text(" for ")
+  answer: Answer = match choice.trim_end().cut(' ') {
+    ("discard", none) => :discard
+    ("serve", none) => :serve
+    ("add", number) => :add_to(parse_step_number(number else ""))
+    ("more", none) => :more
+    ("rest", none) => :use_rest
+    ("split", share) => :split(parse_share(share else ""))
+    else => return none
+  }
+
+  :answer(answer, food.map(name => mention.read_name(name)))
 }
 
 fn parse_ingredient(text: Str) -> Change {

@@ -58,6 +58,17 @@ pub fn Dialogue.new() -> Dialogue { Dialogue {} }
 
 // If this fails, discard the dialogue, since it may be partly changed.
 pub fn Dialogue.apply(edit self, change: Change) -> Reply {
+  // An answer that names a food is accepted only for a question about that food.
+  claim if succeeds and change is :answer(_, some(name)) {
+    (old self).food_in_question() is some(food) and (old @recipe).can_mean(name, food)
+  }
+
+  if change is :answer(_, some(name))
+      and @food_in_question() is some(food)
+      and not @recipe.is_called(food, name) {
+    fail refusal("This question is about {@recipe.foods[food].name}.")
+  }
+
   match (copy @mode, change) {
     (:entering, :ingredient(food)) => @add_ingredient(food)
     (:entering, :step(action, inputs, outputs)) => @add_step(action, inputs, outputs)
@@ -65,12 +76,21 @@ pub fn Dialogue.apply(edit self, change: Change) -> Reply {
     (:shooting, :reopen) => @reopen()
     (:shooting, :show(stage, spares)) => @show(stage, spares)
     (:shooting, :drop(name)) => @drop_shot(name)
-    (:unused(food), :answer(answer)) => @settle_leftover(food, answer)
-    (:short(needs), :answer(answer)) => @settle_shortage(needs, answer)
+    (:unused(food), :answer(answer, _)) => @settle_leftover(food, answer)
+    (:short(needs), :answer(answer, _)) => @settle_shortage(needs, answer)
     (:short(_) | :unused(_), _) => fail refusal("Answer the question first, or UNDO.")
-    (_, :answer(_)) => fail refusal("There's no question to answer.")
+    (_, :answer(_, _)) => fail refusal("There's no question to answer.")
     (:entering, _) => fail refusal("That's for shot mode. Finish the recipe with DONE first.")
     (:shooting, _) => fail refusal("This is shot mode. EDIT goes back to the recipe.")
+  }
+}
+
+// Returns none if no question is open.
+pub fn Dialogue.food_in_question(self) -> Size? {
+  match @mode {
+    :short(needs) => needs[0].food
+    :unused(food) => food
+    :entering | :shooting => none
   }
 }
 

@@ -121,7 +121,7 @@ test "the server hands over the script before it hangs up, wherever the stylist 
     expect send("ann", unfinished) == ""
     if is_shutdown { send_sigterm() } else { wait(2h) }
 
-    script = entered.map(line => "  {line}\n").join("")
+    script = entered.map(line => "  {line}\n").join("").replace("DISCARD", "DISCARD for eggs")
     why = if is_shutdown { "The server is shutting down." } else { "You've been away too long." }
     expect send("ann", "") == "{script}BYE {why}\n"
   })

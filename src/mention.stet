@@ -12,9 +12,14 @@ pub type Amount = unstated | rest | share(Fraction) | exactly(Quantity)
 pub data Mention { amount: Amount, name: Text }
 
 pub fn parse(text: Str) -> Mention {
-  (amount, name) = split_amount(fraction.spell_out_signs(unicode.name_key(text)))
+  (amount, name) = split_amount(normalize(text))
   Mention { amount, name: check_name(name.trim_prefix("the ")) }
 }
+
+// Reads a name that has no amount, to look it up. It needn't be one that a food could have.
+pub fn read_name(text: Str) -> Text { normalize(text).trim_prefix("the ") }
+
+fn normalize(text: Str) -> Text { fraction.spell_out_signs(unicode.name_key(text)) }
 
 // Returns the amount, and the text after it.
 fn split_amount(text: Str) -> (Amount, Text) {

@@ -57,6 +57,8 @@ pub fn Recipe.new() -> Recipe { Recipe {} }
 
 // Returns the foods that a name could mean. "pat" could be both "pats" and "pates".
 fn Recipe.lookup(self, name: Str) -> List<Size> {
+  claim every at in result { @can_mean(name, at) }
+
   if @foods.find_where(food => food.name == name) is some(at) { return [at] }
 
   var matches = List<Size>()
@@ -67,6 +69,15 @@ fn Recipe.lookup(self, name: Str) -> List<Size> {
   matches
 }
 
+// Whether a name is a food's own, or is its singular or plural and no food's own.
+pub spec fn Recipe.can_mean(self, name: Str, food: Size) -> Bool {
+  food < @foods.size
+    and if @foods[food].name != name {
+      mention.differ_by_plural(@foods[food].name, name)
+        and every other in @foods { other.name != name }
+    }
+}
+
 pub fn Recipe.find(self, name: Str) -> Size {
   match @lookup(name) {
     [] => fail refusal("There's no food called {name}. TRACE lists them.")
@@ -75,6 +86,9 @@ pub fn Recipe.find(self, name: Str) -> Size {
       fail refusal("That could be {@foods[first].name} or {@foods[second].name}. Say which.")
   }
 }
+
+// Whether a name means this food, and no other.
+pub fn Recipe.is_called(self, food: Size, name: Str) -> Bool { @lookup(name) == [food] }
 
 // Works out what a step's inputs come to.
 pub fn Recipe.needs(self, inputs: [Mention]) -> List<Need> {

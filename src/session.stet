@@ -30,7 +30,7 @@ fn Session.run(edit self, line: Str) -> Reply {
   claim if fails { identical(self, old self) }
 
   match command.parse(line) {
-    :change(change) => @change(change, line)
+    :change(change) => @change(change, @script_line(change, line))
     :undo => @undo()
     :plan => @dialogue.plan()
     :trace => @dialogue.trace()
@@ -39,6 +39,16 @@ fn Session.run(edit self, line: Str) -> Reply {
     :help => reply.ok("Commands and names can be in any case.", command.help)
     :quit => reply.goodbye("Happy shooting.")
   }
+}
+
+// An answer is written with its food, so that editing the script can't move it to another. It's
+// written afresh, since the line that was typed may have no room for a name.
+fn Session.script_line(self, change: Change, typed: Str) -> Text {
+  if change is :answer(answer, _) and @dialogue.food_in_question() is some(food) {
+    return "{answer} for {@dialogue.recipe.foods[food].name}"
+  }
+
+  typed
 }
 
 fn Session.change(edit self, change: Change, line: Str) -> Reply {
@@ -51,7 +61,7 @@ fn Session.change(edit self, change: Change, line: Str) -> Reply {
   before = replace(edit @dialogue, draft)
 
   // An answer is undone along with the command that raised its question.
-  if change is not :answer(_) {
+  if change is not :answer(_, _) {
     if @checkpoints.size == max_undos { _ = @checkpoints.remove(0) }
     @checkpoints.push(Checkpoint { dialogue: before, script_size: @script.size })
   }

@@ -439,6 +439,63 @@ test "an answer can name its food, in any case and number" {
   expect session.say("TRACE").starts_with("  3 x eggs:")
 }
 
+test "SCRIPT writes each answer with its food, however it was typed" {
+  (so_far, typed, written) = each(
+    (butter_twice, "more", "MORE for butter"),
+    (butter_twice, "Rest For The Butters", "REST for butter"),
+    (butter_twice, "split ½ for butter", "SPLIT 1/2 for butter"),
+    (butter_twice, "SPLIT {"0".repeat(1_992)}.5", "SPLIT 1/2 for butter"),
+    ("{custard}\nDONE", "serve", "SERVE for milk"),
+    ("{custard}\nDONE", "add 2 for MILK", "ADD 2 for milk"),
+    ("{custard}\nDONE\nSERVE", "discard for white", "DISCARD for whites"),
+  )
+  session = after("{so_far}\n{typed}")
+  expect session.script.ends_with("\n{written}\n")
+  expect after(session.script) == session
+}
+
+test "an answer is refused unless its name means just the food in question" {
+  session = after("INGREDIENT 2 pats\nINGREDIENT 3 pates\nSTEP Melt: pates -> sauce\nDONE")
+  expect_refusal(
+    session,
+    "DISCARD for {each("pates", "pat", "", "1 pats", "half of pats", "pats, pates", "x".repeat(81))}",
+    "This question is about pats.",
+  )
+  expect_refusal(
+    session,
+    each("DISCARD pats", "DISCARD forpats"),
+    "I don't understand that. HELP lists the commands.",
+  )
+  expect_refusal(after(pantry), "MORE for eggs", "There's no question to answer.")
+}
+
+// Expects a script to come back whole if it has an answer for a food with this name.
+fn expect_name_survives_script(name: Str) {
+  var session = after("INGREDIENT 1 egg")
+  if session.say("INGREDIENT 1 g {name}").starts_with("ERR") { return }
+
+  for line in ["STEP Fry: egg -> 1 omelet", "DONE", "SERVE"] { _ = session.say(line) }
+  expect after(session.script) == session
+}
+
+test "a script can answer for a food with an awkward name" {
+  expect_name_survives_script(
+    each("oil for greasing", "for", "cup cakes", "CRÈME №½", "İzmir figs")
+  )
+}
+
+test "a script can answer for any food" (name: Text) { expect_name_survives_script("x{name}") }
+
+test "the name that SCRIPT adds to an answer counts toward its limit" {
+  var session = after(butter_twice)
+  session.script = "#".repeat(max_script_size - "MORE for butter".size)
+  expect_refusal(
+    session,
+    "MORE",
+    "This session is full. Shorten its SCRIPT, and send that on a new connection.",
+  )
+}
+
 // ## Shot mode
 
 const tart = """
