@@ -614,6 +614,38 @@ test "shots can be replaced and dropped, and outlast an EDIT" {
   )
 }
 
+fn in_scraps(name: Str) -> Text {
+  "Cutting that much {name} would leave a spare in scraps. Show whole ones instead."
+}
+
+test "a spare can't be three loose quarters, and the earlier shot stays" {
+  session =
+    after("INGREDIENT 200 g flour\nSTEP Bake: flour -> 1 tart\nDONE\nSHOW 3/4 tart, 2 spares")
+  expect_refusal(session, "SHOW 3/4 tart, 3 spares", in_scraps("tart"))
+
+  sheet = cooked_plan(session)
+  expect sheet.starts_with("  Shopping list\n    600 g flour:")
+  expect sheet.contains("""
+        SET ASIDE 3/4 x tart to photograph
+        SET ASIDE 1 1/2 x tart as spare
+        Discard 3/4 x tart
+    """)
+}
+
+test "pieces share an item where they fit, and a mixture can be divided in any way" {
+  var session = after("INGREDIENT 1 lemon\nSTEP Squeeze: lemon -> juice\nDONE")
+  expect_refusal(
+    session,
+    each("SHOW 2/5 lemon, 4 spares", "SHOW 1 2/3 lemons, 2 spares"),
+    in_scraps("lemon"),
+  )
+  for shot in ["2/5 lemon, 3 spares", "1/2 lemon, 3 spares", "2/3 batch of juice, 2 spares"] {
+    expect session.say("SHOW {shot}").contains("\nOK ")
+  }
+
+  expect cooked_plan(session).starts_with("  Shopping list\n    4 x lemon:")
+}
+
 test "a plan needs a finished recipe and a shot" {
   expect_refusal(
     after(custard),
