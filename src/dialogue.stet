@@ -4,7 +4,7 @@ import ./cook_sheet
 import ./describe
 import ./fraction { at_most, Fraction }
 import ./mention { Mention }
-import ./plan { Shot, Spares }
+import ./plan { can_be_cut, Shot, Spares }
 import ./questions
 import ./recipe { are_distinct, is_accounted_for, Need, NewFood, Recipe, too_little_for }
 import ./reply { refusal, Reply }
@@ -24,6 +24,10 @@ pub type Dialogue {
   // Shot mode is closed until all of the recipe's food has somewhere to go.
   claim if @mode is :shooting { is_accounted_for(@recipe) }
   claim if @mode is :short(needs) { can_supply_all(@recipe, needs) }
+  // No photograph or spare of a counted food has to be put together from scraps.
+  claim every food, shot in @shots {
+    food < @recipe.foods.size and if @recipe.foods[food].unit is :item { can_be_cut(shot) }
+  }
 
 spec fn can_supply_all(recipe: Recipe, needs: [Need]) -> Bool {
   are_distinct(needs) and every need in needs { recipe.can_supply(need.food) }

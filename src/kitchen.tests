@@ -1,5 +1,6 @@
 // A model kitchen that cooks a plan forward, with arithmetic of its own, to see that it works.
 import ./fraction
+import ./knife
 import ./plan { Plan, Shot }
 import ./rational { exact, number, Rational }
 import ./recipe { Recipe }
@@ -42,6 +43,10 @@ pub fn expect_it_cooks(recipe: Recipe, shots: Map<Size, Shot>, plan: Plan) {
     expect not remains.is_below(number(0))
     expect remains == sent(food.stock, :discarded)
     if food.unit is :item { expect food.stock.total.bottom == 1 }
+    if food.unit is :item and shots.has(at) {
+      expect not exact(food.stock.total)
+        .is_below(knife.items_used(exact(shot.amount), 1 + shot.spares))
+    }
   }
 }
 

@@ -1,5 +1,6 @@
 // A slow, plain model of the dialogue, written from README.md and NOTES.md. It keeps its own books,
 // and calls none of the server's code.
+import ./knife
 import ./measure { Unit }
 import ./rational { number, Rational }
 import ./stock { Destination }
@@ -159,8 +160,11 @@ fn Model.enter(edit self, line: Line) {
 fn Model.shoot(edit self, line: Line) {
   match line {
     :show(stage, spares) => {
-      is_one = stage.amount is :unstated and @foods[stage.food].unit is :item
-      @shots[stage.food] = (if is_one { number(1) } else { @measure(stage) }, spares)
+      is_counted = @foods[stage.food].unit is :item
+      amount = if is_counted and stage.amount is :unstated { number(1) } else { @measure(stage) }
+      items = amount.mul(number(1 + spares)).ceiling()
+      refuse_unless(not is_counted or not items.is_below(knife.items_used(amount, 1 + spares)))
+      @shots[stage.food] = (amount, spares)
     }
     :drop(food) => refuse_unless(@shots.swap_remove(food) is not none)
     :reopen => {

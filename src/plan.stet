@@ -30,6 +30,18 @@ pub spec fn on_table(shot: Shot?) -> Exact {
   Exact { top: shown.amount.top * (1 + shown.spares), bottom: shown.amount.bottom }
 }
 
+// Whether a shot and its spares can each be whole items and one piece, out of their total rounded
+// up. The items that aren't shown whole have to give all the pieces, at so many from each.
+pub spec fn can_be_cut(shot: Shot) -> Bool {
+  count = 1 + shot.spares
+  shown_whole = count * (shot.amount.top / shot.amount.bottom)
+  to_cut = on_table(shot).top.ceil_div(on_table(shot).bottom) - shown_whole
+  piece = shot.amount.top % shot.amount.bottom
+  piece == 0 or any per_item: Int {
+    per_item * piece <= shot.amount.bottom and count <= per_item * to_cut
+  }
+}
+
 pub fn Shot.for_spares(self) -> Fraction { @amount.times(fraction.whole(@spares)) }
 
 pub fn Shot.with_spares(self) -> Fraction {

@@ -50,6 +50,7 @@ pub type Recipe { pub readonly foods: List<Food> = [], pub readonly steps: List<
   claim every food in @foods { food.can_be_scaled() }
   // Nothing ever takes food away from a step with a stated yield.
   claim every method { @keeps_stated_yields(old self) }
+  claim every method { @keeps_units(old self) }
 
 pub fn Recipe.new() -> Recipe { Recipe {} }
 
@@ -148,6 +149,11 @@ pub spec fn Recipe.keeps_stated_yields(self, before: Recipe) -> Bool {
         }
       }
     }
+}
+
+pub spec fn Recipe.keeps_units(self, before: Recipe) -> Bool {
+  @foods.size >= before.foods.size
+    and every at, food in before.foods { @foods[at].unit == food.unit }
 }
 
 // Whether all is as it was, apart from one food's stock.

@@ -3,6 +3,7 @@ import unicode
 import ./cook
 import ./fraction
 import ./kitchen
+import ./knife
 import ./measure { Unit }
 import ./model { Model }
 import ./plan
@@ -644,6 +645,22 @@ test "pieces share an item where they fit, and a mixture can be divided in any w
   }
 
   expect cooked_plan(session).starts_with("  Shopping list\n    4 x lemon:")
+}
+
+test "a shot is accepted just when a cook could cut it from its total, rounded up" {
+  session = after(tart)
+  parts = each(1..=12)
+  for taken in 1..=2 * parts {
+    for spares in [0, 1, 2, 3, 4, 5, 6, 7, 11, 12, 1_000] {
+      items = number(taken * (1 + spares), parts).ceiling()
+      line = "SHOW {taken}/{parts} tart, {spares} spares"
+      if items.is_below(knife.items_used(number(taken, parts), 1 + spares)) {
+        expect_refusal(session, line, in_scraps("tart"))
+      } else {
+        expect cooked_plan(after("{tart}\n{line}")).contains("Make {items.over} x tart\n")
+      }
+    }
+  }
 }
 
 test "a plan needs a finished recipe and a shot" {
