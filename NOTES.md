@@ -4,7 +4,6 @@
 - **Are all the chosen stages on the table at once?** We assume so, and give each its own food. A stage that could be photographed alone and then cooked further isn't modeled.
 - **Is a batch to eat cooked as well?** We assume not. The plan makes only what the photographs need, and calls whatever is beyond the recipe's one batch extra.
 - **Should the server keep recipes?** The spec doesn't ask for it, so a recipe lasts as long as its connection. The stylist can take away a script that rebuilds it.
-- **May leftover pieces of whole items be put together?** The spec rounds up only after all needs are combined, so we assume they may. `SHOW 3/4 tart, 3 spares` bakes three tarts, so one spare is three loose quarters. Giving each shot its own item would bake four.
 - **Should a plan allow for what the recipe discards?** We assume not. If a quarter of a custard is strained out and answered with `DISCARD`, the plan cooks only 3/4 of a batch, and the cook runs short. For now, make such a loss an output of the step.
 - **Can one food be shown in two ways,** such as a whole tart beside a cut one? We assume not, so a second `SHOW` replaces the first.
 - **Should a doubtful amount get a question?** We read it one way, and the reply shows how. `1 pound cake` is a pound of cake, and `1 tsp. salt` is one whole item. `3 cookies` is three batches if their step gave no count. `egg` is all the eggs, including any that `MORE` added.
@@ -20,6 +19,7 @@
 6. A line that's refused changes nothing, and nobody's recipe affects anyone else's.
 7. No answer leaves a step with a stated yield less food than it was entered with.
 8. An answer that names a food is never applied to another.
+9. Every photograph and spare that's accepted can be cut without joining scraps.
 
 ## Other rules
 - Names ignore case, and a regular plural matches its singular. Two foods can't have names that match, and a name that would match two foods is refused.
@@ -35,6 +35,7 @@
 - After an answer's `for` comes just a name. `DISCARD for half of milk` is refused, since an answer can't take an amount.
 - `SCRIPT` writes an answer in one form, so `split 0.5` becomes `SPLIT 1/2 for butter`. That's the line that counts toward the script's limit.
 - A step that makes several kinds of whole item is scaled so that all of them come out whole.
+- A step may get its part of a counted food as scraps, such as the quarters that three shots of 3/4 tart leave.
 - A plan doesn't provide for what the recipe serves or discards.
 - Shots keep their amounts through an `EDIT`. `DROP` takes off a food's whole shot, whatever amount it names.
 - Blank lines and lines that begin with `#` get no reply. A line that isn't understood leaves the connection open.

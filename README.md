@@ -68,6 +68,8 @@ Any answer can end with `for` and a food, as in `ADD 2 for milk`. It's then refu
 
 **A stated yield** is a unit on anything that a step makes, as in `butter -> 200 g melted butter`, or a count where the step's only input is a counted food, as in `eggs -> 3 yolks`. A `SPLIT` or `REST` that would give such a step less food is refused, so answer `MORE` or correct the step's amounts. Yields are otherwise taken on trust, since rice gains weight. If you enter a step that melts 100 g of butter into 200 g, the plan believes it.
 
+**A shot of a counted food** is whole items and at most one piece, cut from a single item, and so is each spare. Pieces share an item where they fit. `SHOW` is refused if they can't all be cut that way from their own total, rounded up. So `3/4 tart` can have two spares but not three, since three tarts would leave the last as loose quarters.
+
 **Nothing is saved.** Each connection has its own recipe, and there's no sign-in. Keep the lines from `SCRIPT`, and send them again to resume, or edit them to correct an early step. The server also sends them before it hangs up, at a shutdown or after two idle hours.
 
 **Limits.** A recipe has up to 300 foods and 100 steps, a step 30 inputs, and a shot 1,000 spares. A name has up to 80 bytes, a line 2,000 and a script 500,000. `UNDO` goes back 20 commands. An amount whose fraction won't fit in 64-bit numbers is refused, and never rounded.
@@ -93,9 +95,10 @@ These are about the amounts that the server works out, whenever it gives an answ
 - `SPLIT` changes no earlier portion if the share is already left. Otherwise it shrinks that food's portions in one proportion, to leave exactly the share.
 - Nothing takes food away from a step with a stated yield, and no answer gives a new one less than it asked for. Telling which steps have one is only tested.
 - An answer that names a food is accepted only while the question is about that food. The rules for plurals, and the names that `SCRIPT` writes, are only tested.
+- Every shot of a counted food, with its spares, can be cut from their total, rounded up, without joining scraps. The check for that refuses no shot that can.
 - A command that's refused leaves the session as it was.
 
-**Where the proofs stop.** They begin after a line has been turned into a command, its foods and their amounts, and end before a reply is put into words. Those about the dialogue cover the function that does each job. That a command calls the right one, with the right amount, is only tested. They don't say that a good line is accepted, or that a plan is found. Each food balances by itself, so nothing says that a step's inputs can really make its yield, or that a portion of a whole item is in one piece.
+**Where the proofs stop.** They begin after a line has been turned into a command, its foods and their amounts, and end before a reply is put into words. Those about the dialogue cover the function that does each job. That a command calls the right one, with the right amount, is only tested. They don't say that a good line is accepted, or that a plan is found. Each food balances by itself, so nothing says that a step's inputs can really make its yield, or that a step's portion of a whole item is in one piece.
 
 **Checked as the server runs.** The proofs rely on a new food's amount being more than 0, a step's count of items being whole, and a `SPLIT` share being less than 1. The parser refuses anything else, and each is checked again where it's used.
 

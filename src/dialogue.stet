@@ -254,7 +254,14 @@ fn Dialogue.show(edit self, stage: Mention, spares: Spares) -> Reply {
     food.measure(stage.amount)
   }
 
-  @shots[at] = Shot { amount, spares }
+  shot = Shot { amount, spares }
+  if food.unit is :item and shot.needs_scraps() {
+    fail refusal(
+      "Cutting that much {food.name} would leave a spare in scraps. Show whole ones instead."
+    )
+  }
+
+  @shots[at] = shot
   @table_reply()
 }
 

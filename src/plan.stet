@@ -50,6 +50,20 @@ pub fn Shot.with_spares(self) -> Fraction {
   @amount.times(fraction.whole(1 + @spares))
 }
 
+// For a counted food. An item gives only so many pieces, and what remains of it is scrap.
+pub fn Shot.needs_scraps(self) -> Bool {
+  claim result == not can_be_cut(self)
+
+  count = 1 + @spares
+  piece = @amount.top % @amount.bottom
+  if piece == 0 { return false }
+
+  per_item = @amount.bottom / piece
+  to_cut = (i128(count) * piece + @amount.bottom - 1) / @amount.bottom  // The pieces, rounded up.
+  proof most_pieces_decide(self, per_item, to_cut)
+  per_item * to_cut < count
+}
+
 // Whether a shot and its spares each have a portion in a stock.
 pub spec fn has_shot(stock: Stock, shot: Shot?) -> Bool {
   if shot is some(shown) {

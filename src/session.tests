@@ -663,6 +663,17 @@ test "a shot is accepted just when a cook could cut it from its total, rounded u
   }
 }
 
+test "a shot is checked for scraps however its amount is given, and however long its fraction" {
+  var session = after(tart)
+  most = Int.max_value()
+  expect_refusal(
+    session,
+    "SHOW {each("3/4 of tart", "3/4 batch of tart", "{most / 3 * 2}/{most} tart")}, 1000 spares",
+    in_scraps("tart"),
+  )
+  expect session.say("SHOW {each(1, most - 1)}/{most} tart, 1000 spares").contains("\nOK ")
+}
+
 test "a plan needs a finished recipe and a shot" {
   expect_refusal(
     after(custard),
