@@ -57,6 +57,20 @@ test "an ingredient needs an amount and a name of its own" {
   )
 }
 
+test "a unit can have a full stop, as cookbooks print it" {
+  var session = Session()
+  expect session.say("INGREDIENT 1/2 tsp. salt") == "OK Listed 1/2 tsp salt."
+  expect session.say("INGREDIENT 2 Tbsp. oil") == "OK Listed 2 tbsp oil."
+  expect session.say("INGREDIENT 8oz. cheese") == "OK Listed 8 oz cheese."
+  expect session.say("STEP Mix: 1/4 tsp salt, 3 tsp. oil, 1/2 lb. cheese -> 9 oz. spread")
+    == "OK Step 1. Mix: 1/4 tsp salt, 1 tbsp oil, 8 oz cheese -> 9 oz spread"
+}
+
+test "a word that isn't a unit begins the name of a whole item" {
+  name = each("St. Clement cakes", "pint cream", "tsp.. salt", "s. truffles")
+  expect Session().say("INGREDIENT 2 {name}") == "OK Listed 2 x {name.lower_ascii()}."
+}
+
 // ## Steps
 
 const pantry = """
