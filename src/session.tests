@@ -747,6 +747,30 @@ test "a stray digit doesn't become part of a fraction sign" {
   expect_refusal(Session(), "INGREDIENT ½2 lemons", "I can't read \"1/2 2\" as a number.")
 }
 
+test "a full stop after a unit changes nothing, wherever a unit can go" {
+  unit = each(Unit.all.filter(unit => unit is not :item))
+  recipe = "INGREDIENT 1 plum\nSTEP Boil: plum -> {if unit is :batch { "" } else { "5 {unit.singular}" }} jam"
+  places = [
+    (recipe, "INGREDIENT 2_ sugar"),
+    (recipe, "STEP Warm: 1½_ of jam -> glaze"),
+    (recipe, "STEP Warm: jam -> 2.5_ glaze"),
+    ("{recipe}\nDONE", "SHOW 2_ jam, 1 spare"),
+    ("{recipe}\nDONE\nSHOW jam", "DROP 2_ jam"),
+  ]
+  for (so_far, line) in places {
+    session = after(so_far)
+    for word in [unit.singular, unit.plural, unit.long_name, unit.plural.upper_ascii()] {
+      for gap in ["", " "] {
+        var plain = copy session, stopped = copy session
+        answer = plain.say(line.replace("_", "{gap}{word}"))
+        expect stopped.say(line.replace("_", "{gap}{word}.")) == answer
+        expect stopped.dialogue == plain.dialogue
+        expect unit is :batch or not answer.starts_with("ERR")
+      }
+    }
+  }
+}
+
 // ## Random dialogues
 
 test "no line panics, in any mode" (verb: u8, text: Text) {
