@@ -6,7 +6,7 @@
 - **Should the server keep recipes?** The spec doesn't ask for it, so a recipe lasts as long as its connection. The stylist can take away a script that rebuilds it.
 - **Should a plan allow for what the recipe discards?** We assume not. If a quarter of a custard is strained out and answered with `DISCARD`, the plan cooks only 3/4 of a batch, and the cook runs short. For now, make such a loss an output of the step.
 - **Can one food be shown in two ways,** such as a whole tart beside a cut one? We assume not, so a second `SHOW` replaces the first.
-- **Should a doubtful amount get a question?** We read it one way, and the reply shows how. `1 pound cake` is a pound of cake, and `1 tsp. salt` is one whole item. `3 cookies` is three batches if their step gave no count. `egg` is all the eggs, including any that `MORE` added.
+- **Should a doubtful amount get a question?** We read it one way, and the reply shows how. `1 pound cake` is a pound of cake. `3 cookies` is three batches if their step gave no count. `egg` is all the eggs, including any that `MORE` added.
 - **Should a plan switch to a smaller unit?** It keeps the one that the food was entered in, so 1/4 tsp out of a cup is printed as 1/192 cup. It could print 1/4 tsp.
 - **Are 64-bit fractions enough?** A cake that takes part of each of eight weighed mixtures, with yields such as 437 g and a shared ingredient, has its plan refused about a third of the time. Numbers of any size would end that.
 

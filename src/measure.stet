@@ -21,8 +21,9 @@ pub table Unit | family: Family   | size: Int | singular: Str | plural: Str | lo
   pinch        | :pinches         | 1         | "pinch"       | "pinches"   | "pinch"
 }
 
-// Looks up a word in lower case. An item has no word.
-pub fn unit_named(word: Str) -> Unit? {
+// Looks up a word in lower case, which may end with a full stop. An item has no word.
+pub fn unit_named(written: Str) -> Unit? {
+  word = written.trim_suffix(".")
   singular = word.replace("litre", "liter").trim_suffix("s")
   if singular.is_empty() { return none }
   Unit.all.first_where(
