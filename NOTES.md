@@ -1,14 +1,7 @@
 # Notes
 
 ## Open questions
-- **Are all the chosen stages on the table at once?** We assume so, and give each its own food. A stage that could be photographed alone and then cooked further isn't modeled.
-- **Is a batch to eat cooked as well?** We assume not. The plan makes only what the photographs need, and calls whatever is beyond the recipe's one batch extra.
-- **Should the server keep recipes?** The spec doesn't ask for it, so a recipe lasts as long as its connection. The stylist can take away a script that rebuilds it.
-- **Should a plan allow for what the recipe discards?** We assume not. If a quarter of a custard is strained out and answered with `DISCARD`, the plan cooks only 3/4 of a batch, and the cook runs short. For now, make such a loss an output of the step.
-- **Can one food be shown in two ways,** such as a whole tart beside a cut one? We assume not, so a second `SHOW` replaces the first.
-- **Should a doubtful amount get a question?** We read it one way, and the reply shows how. `1 pound cake` is a pound of cake. `3 cookies` is three batches if their step gave no count. `egg` is all the eggs, including any that `MORE` added.
-- **Should a plan switch to a smaller unit?** It keeps the one that the food was entered in, so 1/4 tsp out of a cup is printed as 1/192 cup. It could print 1/4 tsp.
-- **Are 64-bit fractions enough?** A cake that takes part of each of eight weighed mixtures, with yields such as 437 g and a shared ingredient, has its plan refused about a third of the time. Numbers of any size would end that.
+None.
 
 ## Rules that must always hold
 1. No food goes missing or comes from nowhere. All that's bought or made is used later, set aside or explicitly discarded, to the exact fraction.
@@ -25,6 +18,8 @@
 - Names ignore case, and a regular plural matches its singular. Two foods can't have names that match, and a name that would match two foods is refused.
 - A name begins with a letter. If it begins like a unit, count it with an x, as in `12 x cup cakes`.
 - Units convert only between g and kg, oz and lb, ml and l, or tsp, tbsp and cup (1 cup = 16 tbsp = 48 tsp).
+- A doubtful amount is read one way, and the reply shows how. `1 pound cake` is a pound of cake, and `3 cookies` is three batches if their step gave no count.
+- A food keeps the unit that it was entered in, so 1/4 tsp out of a cup is printed as 1/192 cup.
 - A fraction with a denominator over 16 is followed by a decimal, which is within half a percent of it.
 - A batch is the amount that a food was entered with, even after `MORE`. A share, or a name by itself, is measured against all that the recipe has, including what `MORE` added.
 - `DONE` serves what the last step makes without asking, unless that step makes several things.
@@ -36,7 +31,9 @@
 - `SCRIPT` writes an answer in one form, so `split 0.5` becomes `SPLIT 1/2 for butter`. That's the line that counts toward the script's limit.
 - A step that makes several kinds of whole item is scaled so that all of them come out whole.
 - A step may get its part of a counted food as scraps, such as the quarters that three shots of 3/4 tart leave.
-- A plan doesn't provide for what the recipe serves or discards.
+- All the chosen stages are on the table at once, so each has its own food.
+- No batch is cooked to eat. A plan makes only what the shots need, and doesn't provide for what the recipe serves or discards. It calls whatever is beyond the recipe's one batch extra.
+- A food has one shot, so a second `SHOW` of it replaces the first.
 - Shots keep their amounts through an `EDIT`. `DROP` takes off a food's whole shot, whatever amount it names.
 - Blank lines and lines that begin with `#` get no reply. A line that isn't understood leaves the connection open.
 - A line counts only once its newline arrives. If that takes over five minutes, the server sends the script and hangs up.

@@ -64,6 +64,8 @@ Send one command on each line, in UTF-8. A reply is any number of indented lines
 | A step wants more of a food than is left | `MORE` buys or makes enough. `SPLIT 1/2` gives this step that share, and cuts back the earlier ones. `REST` uses what's left. |
 | A food is unused at `DONE` | `DISCARD`, `SERVE`, or `ADD 2` to put it into step 2. |
 
+`DISCARD` means surplus, which a plan doesn't make. So enter a cooking loss as an output of its step, as in `STEP Strain: custard -> 300 g smooth custard, 100 g lumps`, and discard that.
+
 Any answer can end with `for` and a food, as in `ADD 2 for milk`. It's then refused unless the question is about that food. `SCRIPT` writes every answer this way, so an edit can't move one to another food.
 
 **A stated yield** is a unit on anything that a step makes, as in `butter -> 200 g melted butter`, or a count where the step's only input is a counted food, as in `eggs -> 3 yolks`. A `SPLIT` or `REST` that would give such a step less food is refused, so answer `MORE` or correct the step's amounts. Yields are otherwise taken on trust, since rice gains weight. If you enter a step that melts 100 g of butter into 200 g, the plan believes it.

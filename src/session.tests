@@ -600,6 +600,18 @@ test "a step's outputs come from the same batch, and the surplus is discarded" {
   expect sheet.contains("Discard 1/2 x yolks\n") and sheet.contains("Discard 1 x whites\n")
 }
 
+test "a plan allows for a cooking loss that's an output of its step" {
+  session = after("""
+    INGREDIENT 400 g custard
+    STEP Strain: custard -> 300 g smooth custard, 100 g lumps
+    DONE
+    SERVE
+    DISCARD
+    SHOW smooth custard
+    """)
+  expect cooked_plan(session).starts_with("  Shopping list\n    400 g custard:")
+}
+
 test "a small part of a large unit gets a decimal that the cook can weigh by" {
   session = after("""
     INGREDIENT 1 kg sugar
