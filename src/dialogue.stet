@@ -52,10 +52,6 @@ spec fn Dialogue.provides_for(self, need: Need) -> Bool {
 proof fn provides_for_less(dialogue: Dialogue, more: Need, less: Need) {
   require dialogue.provides_for(more), more.food == less.food, at_most(less.amount, more.amount)
   claim dialogue.provides_for(less)
-
-  prove every amount: Fraction {
-    if at_most(more.amount, amount) { at_most(less.amount, amount) }
-  }
 }
 
 pub fn Dialogue.new() -> Dialogue { Dialogue {} }

@@ -117,7 +117,6 @@ pub fn Stock.take_back(edit self, is_chosen: fn(Destination) -> Bool) {
 
   var stock = Stock(@total)
   for at, portion in @portions {
-    invariant stock.total == @total and sum(stock.portions).at_most(sum(@portions[..at]))
     invariant every done in 0..at {
       if is_chosen(@portions[done].to) {
         falls_short(stock.portions, @portions[..at], @portions[done].amount)

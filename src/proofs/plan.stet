@@ -92,7 +92,6 @@ proof fn most_pieces_decide(shot: Shot, most: Int, to_cut: Int) {
 
   spec shown_whole = count * (top / bottom)
   prove on_table(shot).top == shown_whole * bottom + count * piece
-  prove (to_cut - 1) * bottom < count * piece <= to_cut * bottom
   prove on_table(shot).top.ceil_div(bottom) == shown_whole + to_cut
   prove most * piece <= bottom
   prove every per_item: Int {
