@@ -53,7 +53,7 @@ Send one command on each line, in UTF-8. A reply is any number of indented lines
 | `SCRIPT` | Lists the lines that rebuild your work. |
 | `HELP`, `QUIT` | |
 
-**An input** is `flour` (all of it), `100 g flour`, `2 eggs`, `1/2 batch of dough`, `1/3 of flour`, `half of flour` or `rest of flour`. Numbers look like `2`, `1.5`, `3/4`, `1 1/2` or `1½`. The units are g, kg, oz, lb, ml, l, tsp, tbsp, cup and pinch, and each may have a full stop, as in `1/2 tsp. salt`. Any other word begins the name of a whole item, so `1 pint cream` is one "pint cream".
+**An input** is `flour` (all of it), `100 g flour`, `2 eggs`, `1/2 batch of dough`, `1/3 of flour`, `half of flour` or `rest of flour`. Numbers look like `2`, `1.5`, `3/4`, `1 1/2` or `1½`. The units are g, kg, oz, lb, ml, l, tsp, tbsp, cup and pinch, and each may have a full stop, as in `1/2 tsp. salt`. A word that isn't a unit begins the name of a whole item, so `1 pint cream` is one "pint cream".
 
 **An output** is a mixture, such as `dough` or `500 g dough`, which can be made in any amount. Or it's a count of whole items, such as `1 tart` or `3 yolks, 3 whites`. Give a count to anything that can't be made in part, or the plan for one slice will bake an eighth of a tart.
 
@@ -95,8 +95,8 @@ These are about the amounts that the server works out, whenever it gives an answ
 - A step gets a question if, and only if, it wants more of a food than is left. `DONE` asks about food that's unused until there's none, and shot mode is closed until then.
 - `MORE` keeps every step's proportions, and adds the least that covers the shortage and keeps items whole.
 - `SPLIT` changes no earlier portion if the share is already left. Otherwise it shrinks that food's portions in one proportion, to leave exactly the share.
-- Nothing takes food away from a step with a stated yield, and no answer gives a new one less than it asked for. Telling which steps have one is only tested.
-- An answer that names a food is accepted only while the question is about that food. The rules for plurals, and the names that `SCRIPT` writes, are only tested.
+- No answer takes food away from a step with a stated yield, or gives a new one less than it asked for. Telling which steps have one is only tested.
+- An answer that names a food is accepted only while the question is about that food. Telling which food a question is about, the rules for plurals and the names that `SCRIPT` writes are only tested.
 - Every shot of a counted food, with its spares, can be cut from their total, rounded up, without joining scraps. The check for that refuses no shot that can.
 - A command that's refused leaves the session as it was.
 
@@ -107,6 +107,7 @@ These are about the amounts that the server works out, whenever it gives an answ
 ## What's only tested
 - Random dialogues are compared, after every line, with a plain model that keeps its own books. That covers which lines are accepted, the amounts that they come to, each question and its choices, and what the answers, `EDIT`, `SHOW`, `DROP` and `UNDO` do.
 - A model cook follows the printed lines of random plans, and has to end with every shot on the table and all else in the bin. She checks each "about" decimal too. A model kitchen cooks plans from their data. All three models use arithmetic that isn't the server's.
+- Random scripts are edited and sent back, and each answer has to go to its own food or be refused.
 - Names, units, limits, the wording of other replies, `SCRIPT`, connections and stylists who work at once have tests of their own. test/run.stet sends the largest recipe to the built server.
 
 ## The code
