@@ -5,14 +5,14 @@ None.
 
 ## Rules that must always hold
 1. No food goes missing or comes from nowhere. All that's bought or made is used later, set aside or explicitly discarded, to the exact fraction.
-2. No two things on the table share a portion. What's set aside for a photograph or a spare is never cooked further, or counted for another.
-3. The cook never runs short. The plan gives each step its ingredients in the recipe's proportions, and the stylist every stage and spare that she asked for.
-4. Whole items are rounded up once, after all the needs for them are added together. Nobody buys an egg or bakes a tart too many.
+2. No two things on a table share a portion. Only a `reuse` photograph ever comes back, once its table is shot. Any other photograph, and every spare, is never cooked further or counted for another.
+3. A cook who follows the plan in order never runs short, and no food is used before it's made or has come back. The plan gives each step its ingredients in the recipe's proportions, and the stylist every stage and spare that she asked for.
+4. Whole items are rounded up once for the whole shoot, after all the needs for them are added together. Nothing is bought or cooked that the shoot could do without.
 5. The server never guesses. Food that's unused or used twice stops the dialogue until the stylist says what to do.
 6. A line that's refused changes nothing, and nobody's recipe affects anyone else's.
 7. No answer leaves a step with a stated yield less food than it was entered with.
 8. An answer that names a food is never applied to another.
-9. Every photograph and spare that's accepted can be cut without joining scraps.
+9. Every photograph and spare that's accepted can be cut without joining scraps, on any table.
 
 ## Other rules
 - Names ignore case, and a regular plural matches its singular. Two foods can't have names that match, and a name that would match two foods is refused.
@@ -26,14 +26,21 @@ None.
 - `MORE` uses up leftovers before it buys anything, and can leave new ones for `DONE` to ask about.
 - `SPLIT` cuts back the earlier steps' portions of that food in proportion, and no more than it has to.
 - Whether a step has a stated yield is settled when it's entered, and `ADD` doesn't change that. `SPLIT` can't cut back even what `ADD` or `MORE` gave such a step.
-- A question doesn't offer `REST` to a step with a stated yield. It offers `SPLIT` whenever the food is used twice, even if a stated yield rules out every share.
+- A question doesn't offer `REST` to a step with a stated yield. It offers `SPLIT` unless every share would be refused. The `1/2` in that choice is only an example, and may itself be refused.
 - After an answer's `for` comes just a name. `DISCARD for half of milk` is refused, since an answer can't take an amount.
 - `SCRIPT` writes an answer in one form, so `split 0.5` becomes `SPLIT 1/2 for butter`. That's the line that counts toward the script's limit.
 - A step that makes several kinds of whole item is scaled so that all of them come out whole.
 - A step may get its part of a counted food as scraps, such as the quarters that three shots of 3/4 tart leave.
-- All the chosen stages are on the table at once, so each has its own food.
 - No batch is cooked to eat. A plan makes only what the shots need, and doesn't provide for what the recipe serves or discards. It calls whatever is beyond the recipe's one batch extra.
-- A food has one shot, so a second `SHOW` of it replaces the first.
-- Shots keep their amounts through an `EDIT`. `DROP` takes off a food's whole shot, whatever amount it names.
+- A food has one shot on each table, so a second `SHOW` of it there replaces the first, along with its `reuse`.
+- Shots keep their amounts and tables through an `EDIT`, and the chosen table stays chosen. `DROP` takes a food's whole shot off the chosen table, whatever amount it names.
+- Tables are numbered 1 to 20 and photographed in that order, skipping empty ones. A session begins at table 1.
+- A shot with part of a counted food is accepted only on table 1, without `reuse`, even if no other table has shots.
+- If just one table has shots, whichever it is, the plan doesn't mention tables and ignores `reuse`.
+- By each table, each step has been done the fewest times that serve the tables so far and keep its items whole. Each ingredient is bought once, in the least amount that gets through the whole shoot.
+- The shopping list has food that comes back only where it ends up. What's left of an ingredient is discarded there, and gets no `Hold` or `Discard` at a table.
+- After every table, all that's left of a made food is held if a later table takes or shows that food, even if it won't need it all, and is discarded if none does.
+- In each part of a plan, foods go in the order that the recipe entered them, so `Hold` and `Discard` lines can alternate. A list of shots is in the order that they were first shown.
+- The last line of a plan counts a food as a stage once for each table that it's on.
 - Blank lines and lines that begin with `#` get no reply. A line that isn't understood leaves the connection open.
 - A line counts only once its newline arrives. If that takes over five minutes, the server sends the script and hangs up.
