@@ -142,7 +142,7 @@ fn Dialogue.supply_step(edit self, needs: [Need]) -> Reply {
 
     if not @recipe.supply(need) {
       @mode = :short(copy needs[at..])
-      return questions.shortage(@recipe.steps[step], @recipe.foods[need.food], need.amount)
+      return questions.shortage(@recipe, need)
     }
   }
 

@@ -1,16 +1,16 @@
 // The questions that stop the dialogue, with the answers that each allows.
 import ./describe
 import ./food { Food }
-import ./fraction { Fraction }
-import ./recipe { Step }
+import ./recipe { Need, Recipe }
 import ./reply { Reply }
 
-// Asks about a food that has less left than a new step wants.
-pub fn shortage(step: Step, food: Food, wanted: Fraction) -> Reply {
-  is_used = not food.stock.portions.is_empty()
+// Asks about a food that has less left than the latest step wants.
+pub fn shortage(recipe: Recipe, need: Need) -> Reply {
+  step = recipe.steps[recipe.steps.size - 1]
+  food = recipe.foods[need.food]
   verb = if food.source is none { "buy" } else { "make" }
   var choices: List<Text> = ["MORE       {verb} enough for this step too"]
-  if is_used {
+  if recipe.can_split(need) {
     choices.push("SPLIT 1/2  give this step that share of it, and cut back the others")
   }
 
@@ -19,9 +19,9 @@ pub fn shortage(step: Step, food: Food, wanted: Fraction) -> Reply {
   }
 
   choices.push("UNDO       take back this step")
-  problem = if is_used { "Used twice" } else { "Not enough" }
+  problem = if food.stock.portions.is_empty() { "Not enough" } else { "Used twice" }
   reply.question(
-    "{problem}: this step wants {food.show(wanted)}, but there's {describe.balance(food)}.",
+    "{problem}: this step wants {food.show(need.amount)}, but there's {describe.balance(food)}.",
     choices,
   )
 }

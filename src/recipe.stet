@@ -186,6 +186,22 @@ pub spec fn Recipe.is_scaled_up(
     }
 }
 
+// Whether SPLIT could give the latest step any share of a food that it's short of.
+pub fn Recipe.can_split(self, need: Need) -> Bool {
+  stock = @foods[need.food].stock
+  if stock.portions.is_empty() { return false }
+
+  can_cut_back =
+    not stock.portions.any(portion => portion.to is :step(step) and @steps[step].has_stated_yield)
+
+  // A share is less than all. A step with no stated yield can settle for one that's already left.
+  if @steps[@steps.size - 1].has_stated_yield {
+    can_cut_back and stock.total.exceeds(need.amount)
+  } else {
+    can_cut_back or not stock.left.is_zero()
+  }
+}
+
 // The dish is what the last step makes, unless it makes several things.
 pub fn Recipe.dish(self) -> Size? {
   last_step = @steps.size - 1

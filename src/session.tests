@@ -327,6 +327,31 @@ test "a new step with a stated yield gets at least what it asked for" {
     .starts_with("  Now 200 g butter: 100 g to step 1, 100 g to step 2\n")
 }
 
+// Returns the first word of each choice in a question.
+fn offered(question: Str) -> Text {
+  question.lines().filter_map(line => line.strip_prefix("  ")?.cut(' ').0).join(" ")
+}
+
+test "SPLIT isn't offered if a stated yield has all of the food" {
+  melt = "INGREDIENT 200 g butter\nSTEP Melt: butter -> 200 g melted butter"
+  expect offered(after(melt).say("STEP Rub: butter -> dough")) == "MORE UNDO"
+
+  var session = after("INGREDIENT 200 g butter\nSTEP Melt: 150 g butter -> 150 g melted butter")
+  expect offered(session.say("STEP Rub: butter -> dough")) == "MORE SPLIT REST UNDO"
+  expect session.say("SPLIT 1/4").ends_with("OK Step 2. Rub: 50 g butter -> 1 batch of dough")
+}
+
+test "a new step with a stated yield is offered SPLIT only if a share could be enough" {
+  (earlier, wanted, choices) = each(
+    ("dough", 199, "MORE SPLIT UNDO"),
+    ("dough", 200, "MORE UNDO"),
+    ("150 g dough", 51, "MORE UNDO"),
+  )
+  var session = after("INGREDIENT 200 g butter\nSTEP Rub: 150 g butter -> {earlier}")
+  expect offered(session.say("STEP Melt: {wanted} g butter -> 50 g ghee")) == choices
+  expect session.say("SPLIT 999/1000").starts_with("ERR") == not choices.contains("SPLIT")
+}
+
 test "two eggs can't be separated into three yolks" {
   session = after("""
     INGREDIENT 3 eggs
@@ -872,10 +897,11 @@ fn expected_status(expected: Model) -> Text {
 }
 
 // Returns how each of a question's choices should begin. They're the answers that the model would
-// accept, except that SPLIT is offered whatever the yields are.
+// accept. A share can only be too large or too small, so it tries one at each extreme.
 fn expected_choices(expected: Model) -> List<Text> {
   is_made = expected.question() is some(:short(food, _)) and expected.foods[food].source is not none
-  without_yields = Model { ..expected, with_stated_yields: [] }
+  sliver = number(1, Int.max_value())
+  can_split = [sliver, number(1).sub(sliver)].any(share => expected.accepts(:split(share)))
   answers: List<(model.Answer, Text)> = [
     (:more, if is_made { "MORE       make" } else { "MORE       buy" }),
     (:split(number(1, 2)), "SPLIT"),
@@ -884,11 +910,7 @@ fn expected_choices(expected: Model) -> List<Text> {
     (:serve, "SERVE"),
   ]
   var choices = answers
-    .filter(pair => if pair.0 is :split(_) {
-      without_yields.accepts(pair.0)
-    } else {
-      expected.accepts(pair.0)
-    })
+    .filter(pair => if pair.0 is :split(_) { can_split } else { expected.accepts(pair.0) })
     .map(pair => pair.1)
   steps = List.filled_by(expected.steps, at => at).filter(step => expected.accepts(:add_to(step)))
   if steps.first() is some(first) and steps.last() is some(last) {
