@@ -100,7 +100,7 @@ pub fn scale(foods: [Food], step_count: Size, wanted: [Fraction], least: Fractio
     }
   }
 
-  batches = work_backward(foods, step_count, wanted, least)
+  batches = work_backward(foods, wanted, least: List.filled(step_count, least))
   var scaled = List<Food>()
   for at, food in foods {
     invariant scaled.size == at and every done in 0..at {
@@ -168,31 +168,28 @@ fn scale_food(food: Food, batches: [Fraction], wanted: Fraction, least: Fraction
   Food { ..food, stock }
 }
 
-// Only later steps use a food, so all the needs for it are known by the time its own step is
-// reached.
-fn work_backward(
-  foods: [Food],
-  step_count: Size,
-  wanted: [Fraction],
-  least: Fraction,
-) -> List<Fraction> {
-  proved require wanted.size == foods.size, least.bottom == 1
-  proved require every food in foods { food.flows_forward(step_count) and food.can_be_scaled() }
+// Returns how many times over each step is done, which is no fewer than `least` has for it. Only
+// later steps use a food, so all the needs for it are known by the time its own step is reached.
+pub fn work_backward(foods: [Food], wanted: [Fraction], least: [Fraction]) -> List<Fraction> {
+  proved require wanted.size == foods.size
+  proved require every step, count in least { makes_whole_items(foods, step, count) }
+  proved require every food in foods { food.flows_forward(least.size) and food.can_be_scaled() }
   claim if succeeds {
-    result.size == step_count and every step in 0..step_count {
-      makes_just_enough(foods, step, result[step], result, wanted, least)
+    result.size == least.size and every step in 0..least.size {
+      makes_just_enough(foods, step, result[step], result, wanted, least[step])
     }
   }
 
-  var batches = List.filled(step_count, least)
+  step_count = least.size
+  var batches = copy least
   for step in reverse 0..step_count {
     // The steps that are decided stay right, whatever is decided for the earlier ones.
     invariant batches.size == step_count and every done in step..step_count {
-      makes_just_enough(foods, done, batches[done], batches, wanted, least)
+      makes_just_enough(foods, done, batches[done], batches, wanted, least[done])
     }
 
     spec before = batches
-    batches[step] = batches_for(foods, step, batches, wanted, least)
+    batches[step] = batches_for(foods, step, batches, wanted, least[step])
     proof demand_is_settled(foods, step, before, batches, wanted)
   }
 
@@ -207,7 +204,7 @@ fn batches_for(
   wanted: [Fraction],
   least: Fraction,
 ) -> Fraction {
-  proved require wanted.size == foods.size, least.bottom == 1
+  proved require wanted.size == foods.size, makes_whole_items(foods, step, least)
   proved require every food in foods { food.can_be_scaled() }
   claim if succeeds {
     makes_just_enough(foods, step, result, batches, wanted, least)

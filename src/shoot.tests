@@ -1,0 +1,55 @@
+import ./fraction { ratio, whole }
+import ./recipe { Need, NewFood }
+import ./measure { Quantity, Unit }
+
+const flour = 0
+const egg = 1
+const dough = 2
+const tart = 3
+const slice = 4
+
+fn new_food(name: Str, amount: Int, unit: Unit) -> NewFood {
+  NewFood { name, quantity: Quantity { amount: whole(amount), unit } }
+}
+
+fn Recipe.add_whole_step(edit self, action: Str, inputs: [Size], output: NewFood) {
+  needs = inputs.map(food => Need { food, amount: @foods[food].stock.total })
+  @add_step(action, needs, [output])
+  for need in needs { expect @supply(need) }
+}
+
+fn tart_recipe() -> Recipe {
+  var recipe = Recipe()
+  recipe.add_ingredient(new_food("flour", 200, :gram))
+  recipe.add_ingredient(new_food("egg", 1, :item))
+  recipe.add_whole_step("Mix", [flour, egg], new_food("dough", 1, :batch))
+  recipe.add_whole_step("Bake", [dough], new_food("tart", 1, :item))
+  recipe.add_whole_step("Cut", [tart], new_food("slices", 8, :item))
+  recipe
+}
+
+// Plans the tart with one shot on each table.
+fn shoot_of(shots: [(Size, Shot)]) -> Shoot {
+  tables =
+    List.filled_by(shots.size, at => Table { number: at + 1, shots: Map.of_pairs([shots[at]]) })
+  make(tart_recipe(), tables)
+}
+
+fn shot(amount: Fraction, spares: Int = 0) -> Shot { Shot { amount, spares } }
+
+fn Shoot.batches_by_table(self) -> Text { @turns.map(turn => "{turn.batches}").join(" ") }
+
+test "a step runs again for a later table, and no sooner" {
+  planned = shoot_of([(dough, shot(ratio(1, 2), spares: 1)), (tart, shot(whole(2)))])
+  expect planned.batches_by_table() == "[1, 0, 0] [2, 2, 0]"
+}
+
+test "what's left over is used before more is made" {
+  planned = shoot_of([(slice, shot(whole(1))), (slice, shot(whole(7))), (slice, shot(whole(1)))])
+  expect planned.batches_by_table() == "[1, 1, 1/8] [0, 0, 7/8] [1, 1, 1/8]"
+}
+
+test "part of a tart doesn't do for a whole one" {
+  planned = shoot_of([(tart, shot(ratio(1, 2))), (tart, shot(whole(1)))])
+  expect planned.batches_by_table() == "[1, 1, 0] [1, 1, 0]"
+}
