@@ -245,7 +245,7 @@ fn batches_to_make(food: Food, batches: [Fraction], wanted: Fraction) -> Fractio
 }
 
 // Adds what's wanted of a food to what every step takes of it. Nothing is rounded yet.
-fn combined_need(food: Food, batches: [Fraction], wanted: Fraction) -> Fraction {
+pub fn combined_need(food: Food, batches: [Fraction], wanted: Fraction) -> Fraction {
   claim if succeeds { exact(result).equals(demand(food, batches, wanted)) }
 
   portions = food.stock.portions
@@ -315,7 +315,7 @@ fn to_buy(need: Fraction, is_whole_item: Bool, listed: Fraction) -> Fraction {
 }
 
 // Gives each step its portion of a new total, for the number of batches that the step makes.
-fn share_out(total: Fraction, in_recipe: Stock, batches: [Fraction]) -> Stock {
+pub fn share_out(total: Fraction, in_recipe: Stock, batches: [Fraction]) -> Stock {
   proved require taken(in_recipe.portions, batches).at_most(exact(total))
   claim if succeeds {
     exact(total).equals(exact(result.left).plus(taken(in_recipe.portions, batches)))

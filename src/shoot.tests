@@ -1,3 +1,4 @@
+import ./describe
 import ./fraction { ratio, whole }
 import ./recipe { Need, NewFood }
 import ./measure { Quantity, Unit }
@@ -52,4 +53,29 @@ test "what's left over is used before more is made" {
 test "part of a tart doesn't do for a whole one" {
   planned = shoot_of([(tart, shot(ratio(1, 2))), (tart, shot(whole(1)))])
   expect planned.batches_by_table() == "[1, 1, 0] [1, 1, 0]"
+}
+
+// Says where an ingredient goes, or what's left of a made food after each table.
+fn Shoot.ledger(self, food: Size) -> Text {
+  match @ledgers[food] {
+    :bought(stock) => describe.balance(Food { ..tart_recipe().foods[food], stock })
+    :made(left) =>
+      left.map(rest => "{if rest.is_held { "hold" } else { "discard" }} {rest.amount}").join(", ")
+  }
+}
+
+test "an ingredient's uses are added up over the tables, and then rounded" {
+  half = shot(ratio(1, 2))
+  expect shoot_of([(dough, half), (dough, half)]).ledger(egg) == "1 x egg: 1 to step 1"
+
+  planned = shoot_of([(egg, shot(whole(1), spares: 2)), (dough, half), (egg, shot(whole(2), 1))])
+  expect planned.ledger(egg) == "8 x egg: 1/2 to step 1, 3 to photograph, 4 spare, 1/2 discarded"
+  expect planned.ledger(flour) == "100 g flour: 100 g to step 1"
+}
+
+test "a leftover is held until the last table that takes or shows its food" {
+  one = shot(whole(1))
+  (third, last) = each((slice, "3/4"), (tart, "7/8"))
+  planned = shoot_of([(slice, one), (dough, one), (third, one), (dough, one)])
+  expect planned.ledger(tart) == "hold 7/8, hold 7/8, discard {last}, discard 0"
 }
