@@ -5,6 +5,7 @@ import ./mention { Mention }
 import ./plan { Spares }
 import ./recipe { NewFood }
 import ./reply { refusal }
+import ./shoot { max_tables, TableNumber }
 
 pub const max_line_size = 2_000
 const max_inputs = 30
@@ -34,6 +35,7 @@ pub type Change =
   | step(action: Text, inputs: List<Mention>, outputs: List<NewFood>)
   | done
   | reopen
+  | choose_table(TableNumber)
   | show(stage: Mention, spares: Spares)
   | drop(name: Text)
   | answer(Answer, food: Text?)
@@ -52,6 +54,7 @@ pub const help: List<Text> = [
   "In shot mode:",
   "  SHOW slice, 2 spares     put a stage on the table; it can have an amount, as in a step",
   "  DROP slice               take it off",
+  "  TABLE 2                  choose a table, from 1 to {max_tables}; they're photographed in order",
   "  PLAN                     the shopping list, and what to make and set aside at each step",
   "  EDIT                     go back to add to the recipe",
   "At any time:",
@@ -88,6 +91,7 @@ pub fn parse(line: Str) -> Command {
     ("STEP", _) => :change(parse_step(rest else ""))
     ("DONE", none) => :change(:done)
     ("EDIT", none) => :change(:reopen)
+    ("TABLE", _) => :change(:choose_table(parse_table_number(rest else "")))
     ("SHOW", _) => :change(parse_show(rest else ""))
     ("DROP", _) => :change(:drop(mention.parse(rest else "").name))
     ("PLAN", none) => :plan
@@ -173,6 +177,11 @@ fn parse_step_number(text: Str) -> Size {
   }
 
   fail refusal("Give a step's number, as in ADD 2.")
+}
+
+fn parse_table_number(text: Str) -> TableNumber {
+  if text.to_int() is some(number) and TableNumber.of(number) is some(valid) { return valid }
+  fail refusal("Give a table's number, from 1 to {max_tables}, as in TABLE 2.")
 }
 
 fn parse_show(text: Str) -> Change {

@@ -3,36 +3,120 @@ import ./describe
 import ./food { Food }
 import ./fraction { Fraction }
 import ./measure
-import ./plan { Plan }
-import ./recipe { Step }
+import ./plan { Plan, Shot }
+import ./recipe { Recipe, Step }
+import ./shoot { Ledger, Shoot, Table }
+import ./stock { Destination }
+
+// ## One table
 
 pub fn lines(plan: Plan, steps: [Step]) -> List<Text> {
-  var sheet: List<Text> = ["Shopping list"]
-  for food in plan.foods {
-    if food.source is none and not food.stock.total.is_zero() {
-      sheet.push("  {describe.balance(food)}")
-    }
-  }
-
+  var sheet = shopping_list(plan.foods)
   for step, batches in plan.batches {
-    if batches.is_zero() {
-      sheet.push("Step {step + 1}. {steps[step].action}: skip it")
-      continue
-    }
+    sheet.push(heading(steps, step, describe_batches(batches)))
+    if batches.is_zero() { continue }
 
-    sheet.push("Step {step + 1}. {steps[step].action}: {describe_batches(batches)}")
     sheet.push("  Take {describe.inputs(plan.foods, step)}")
     sheet.push("  Make {describe.outputs(plan.foods, step)}")
     for food in plan.foods {
-      if food.source == step { sheet.append(instructions(food)) }
+      if food.source != step { continue }
+      sheet.append(
+        food.stock.portions.map(portion => instruction(food, portion.to, portion.amount))
+      )
     }
   }
 
   sheet
 }
 
+// ## Several tables
+
+pub fn shoot_lines(shoot: Shoot, recipe: Recipe, tables: [Table]) -> List<Text> {
+  var bought = List<Food>()
+  for at, ledger in shoot.ledgers {
+    if ledger is :bought(stock) { bought.push(Food { ..recipe.foods[at], stock }) }
+  }
+
+  var sheet = shopping_list(bought)
+  sheet.push("Batches in all")
+  for step, batches in shoot.turns[tables.size - 1].so_far {
+    sheet.push("  {heading(recipe.steps, step, describe_batches(batches))}")
+  }
+
+  for now, table in tables {
+    sheet.push("Table {table.number}")
+    sheet.append(before_photograph(recipe, table, shoot.turns[now].batches))
+    sheet.push("  PHOTOGRAPH table {table.number}")
+    sheet.append(after_photograph(recipe.foods, shoot.ledgers, now))
+  }
+
+  sheet
+}
+
+// A shot is set aside as soon as all of its food is there, so no step gets to cut it first.
+fn before_photograph(recipe: Recipe, table: Table, batches: [Fraction]) -> List<Text> {
+  var sheet = List<Text>()
+  for at, food in recipe.foods {
+    is_made_now = food.source is some(step) and not batches[step].is_zero()
+    if not is_made_now { sheet.append(set_aside(food, table.shots.get(at))) }
+  }
+
+  for step, count in batches {
+    if count.is_zero() { continue }
+
+    sheet.push("  {heading(recipe.steps, step, describe_scale(count))}")
+    sheet.push("    Take {describe.inputs(recipe.foods, step, count)}")
+    sheet.push("    Make {describe.outputs(recipe.foods, step, count)}")
+    for at, food in recipe.foods {
+      if food.source == step { sheet.append(set_aside(food, table.shots.get(at))) }
+    }
+  }
+
+  sheet
+}
+
+fn set_aside(food: Food, shot: Shot?) -> List<Text> {
+  shown = shot else return []
+  var sheet: List<Text> = [instruction(food, :photo, shown.amount)]
+  if shown.spares > 0 { sheet.push(instruction(food, :spares, shown.for_spares())) }
+  sheet
+}
+
+fn after_photograph(foods: [Food], ledgers: [Ledger], now: Size) -> List<Text> {
+  var sheet = List<Text>()
+  for at, food in foods {
+    :made(leftovers) = ledgers[at] else continue
+    left = leftovers[now]
+    if left.amount.is_zero() { continue }
+    sheet.push("  {if left.is_held { "Hold" } else { "Discard" }} {food.show(left.amount)}")
+  }
+
+  sheet
+}
+
+// ## Lines that both have
+
+fn shopping_list(foods: [Food]) -> List<Text> {
+  var sheet: List<Text> = ["Shopping list"]
+  for food in foods {
+    if food.source is none and not food.stock.total.is_zero() {
+      sheet.push("  {describe.balance(food)}")
+    }
+  }
+
+  sheet
+}
+
+fn heading(steps: [Step], step: Size, how_much: Str) -> Text {
+  "Step {step + 1}. {steps[step].action}: {how_much}"
+}
+
+fn describe_scale(batches: Fraction) -> Text { "{batches} x the recipe{measure.estimate(batches)}" }
+
 fn describe_batches(batches: Fraction) -> Text {
-  scale = "{batches} x the recipe{measure.estimate(batches)}"
+  if batches.is_zero() { return "skip it" }
+
+  scale = describe_scale(batches)
   if batches.exceeds(fraction.one) {
     "{scale}, so {batches.minus(fraction.one)} extra"
   } else {
@@ -40,16 +124,14 @@ fn describe_batches(batches: Fraction) -> Text {
   }
 }
 
-// Says what to do with a food once it's made.
-fn instructions(food: Food) -> List<Text> {
-  food.stock.portions.map(portion => {
-    amount = food.show(portion.amount)
-    match portion.to {
-      :step(step) => "  Keep {amount} for step {step + 1}"
-      :photo => "  SET ASIDE {amount} to photograph"
-      :spares => "  SET ASIDE {amount} as spare"
-      :discarded => "  Discard {amount}"
-      :served => panic("a plan serves nothing")
-    }
-  })
+// Says what to do with a portion of a food once it's there.
+fn instruction(food: Food, to: Destination, portion: Fraction) -> Text {
+  amount = food.show(portion)
+  match to {
+    :step(step) => "  Keep {amount} for step {step + 1}"
+    :photo => "  SET ASIDE {amount} to photograph"
+    :spares => "  SET ASIDE {amount} as spare"
+    :discarded => "  Discard {amount}"
+    :served => panic("a plan serves nothing")
+  }
 }

@@ -1,5 +1,6 @@
 // Puts a recipe into words.
 import ./food { Food }
+import ./fraction { Fraction }
 import ./recipe { Recipe }
 import ./stock { Destination, Portion }
 
@@ -23,20 +24,23 @@ pub fn portions(food: Food) -> Text {
 
 pub fn balance(food: Food) -> Text { "{food.show(food.stock.total)}: {portions(food)}" }
 
-// Lists what goes into a step.
-pub fn inputs(foods: [Food], step: Size) -> Text {
+// Lists what goes into a step, if it's done this many times over.
+pub fn inputs(foods: [Food], step: Size, batches: Fraction = fraction.one) -> Text {
   var parts = List<Text>()
   for food in foods {
     amount = food.stock.given(:step(step))
-    if not amount.is_zero() { parts.push(food.show(amount)) }
+    if not amount.is_zero() { parts.push(food.show(amount.times(batches))) }
   }
 
   parts.join(", ")
 }
 
 // Lists what comes out of a step.
-pub fn outputs(foods: [Food], step: Size) -> Text {
-  foods.filter(food => food.source == step).map(food => food.show(food.stock.total)).join(", ")
+pub fn outputs(foods: [Food], step: Size, batches: Fraction = fraction.one) -> Text {
+  foods
+    .filter(food => food.source == step)
+    .map(food => food.show(food.stock.total.times(batches)))
+    .join(", ")
 }
 
 pub fn step(recipe: Recipe, at: Size) -> Text {

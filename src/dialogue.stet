@@ -8,6 +8,7 @@ import ./plan { can_be_cut, Shot, Spares }
 import ./questions
 import ./recipe { are_distinct, is_accounted_for, Need, NewFood, Recipe, too_little_for }
 import ./reply { refusal, Reply }
+import ./shoot { max_tables, Table, TableNumber }
 import ./stock { Portion }
 
 pub type Mode =
@@ -19,14 +20,17 @@ pub type Mode =
 pub type Dialogue {
   pub readonly recipe: Recipe = Recipe(),
   pub readonly mode: Mode = :entering,
-  pub readonly shots: Map<Size, Shot> = Map(),
+  pub readonly tables: List<Table> = List.filled_by(max_tables, at => Table { number: at + 1 }),
+  pub readonly chosen: TableNumber = 1,
 }
   // Shot mode is closed until all of the recipe's food has somewhere to go.
   claim if @mode is :shooting { is_accounted_for(@recipe) }
   claim if @mode is :short(needs) { can_supply_all(@recipe, needs) }
   // No photograph or spare of a counted food has to be put together from scraps.
-  claim every food, shot in @shots {
-    food < @recipe.foods.size and if @recipe.foods[food].unit is :item { can_be_cut(shot) }
+  claim every table in @tables {
+    every food, shot in table.shots {
+      food < @recipe.foods.size and if @recipe.foods[food].unit is :item { can_be_cut(shot) }
+    }
   }
 
 spec fn can_supply_all(recipe: Recipe, needs: [Need]) -> Bool {
@@ -74,6 +78,7 @@ pub fn Dialogue.apply(edit self, change: Change) -> Reply {
     (:entering, :step(action, inputs, outputs)) => @add_step(action, inputs, outputs)
     (:entering, :done) => @finish()
     (:shooting, :reopen) => @reopen()
+    (:shooting, :choose_table(number)) => @choose_table(number)
     (:shooting, :show(stage, spares)) => @show(stage, spares)
     (:shooting, :drop(name)) => @drop_shot(name)
     (:unused(food), :answer(answer, _)) => @settle_leftover(food, answer)
@@ -238,7 +243,12 @@ fn Dialogue.with_changes(self, before: Recipe, next: Reply) -> Reply {
 
 // ## Shot mode
 
-// Replaces any earlier shot of the same food.
+fn Dialogue.choose_table(edit self, number: TableNumber) -> Reply {
+  @chosen = number
+  @table_reply()
+}
+
+// Replaces any earlier shot of the same food on this table.
 fn Dialogue.show(edit self, stage: Mention, spares: Spares) -> Reply {
   at = @recipe.find(stage.name)
   food = @recipe.foods[at]
@@ -251,31 +261,43 @@ fn Dialogue.show(edit self, stage: Mention, spares: Spares) -> Reply {
   }
 
   shot = Shot { amount, spares }
+  if food.unit is :item and not amount.is_whole() and @chosen != 1 {
+    fail refusal(
+      "A cut can't be undone, so only table 1 can show part of {food.name}. Enter the cut as a step."
+    )
+  }
+
   if food.unit is :item and shot.needs_scraps() {
     fail refusal(
       "Cutting that much {food.name} would leave a spare in scraps. Show whole ones instead."
     )
   }
 
-  @shots[at] = shot
+  @tables[@chosen - 1].shots[at] = shot
   @table_reply()
 }
 
 fn Dialogue.drop_shot(edit self, name: Str) -> Reply {
   at = @recipe.find(name)
-  if not @shots.has(at) { fail refusal("There's no {name} on the table.") }
-  @shots.retain((food, _) => food != at)
+  edit shots = @tables[@chosen - 1].shots
+  if not shots.has(at) { fail refusal("There's no {name} on the table.") }
+  shots.retain((food, _) => food != at)
   @table_reply()
 }
 
 fn Dialogue.table_reply(self) -> Reply {
-  lines = @shots.map(
+  shots = @tables[@chosen - 1].shots
+  lines = shots.map(
     (
       food,
       shot,
     ) => "{@recipe.foods[food].show(shot.amount)}, {shot.spares.with_noun("spare", "spares")}"
   )
-  reply.ok("{@shots.size.with_noun("stage", "stages")} on the table.", lines)
+  reply.ok("{shots.size.with_noun("stage", "stages")} on the table.", lines)
+}
+
+pub fn Dialogue.tables_with_shots(self) -> List<Table> {
+  @tables.filter(table => not table.shots.is_empty())
 }
 
 pub fn Dialogue.plan(self) -> Reply {
@@ -283,8 +305,17 @@ pub fn Dialogue.plan(self) -> Reply {
     fail refusal("That's for shot mode. Finish the recipe with DONE first.")
   }
 
-  if @shots.is_empty() { fail refusal("SHOW a stage first.") }
-
-  sheet = cook_sheet.lines(plan.make(@recipe, @shots), @recipe.steps)
-  reply.ok("That puts {@shots.size.with_noun("stage", "stages")} on the table together.", sheet)
+  tables = @tables_with_shots()
+  stages = tables.sum(table => table.shots.size).with_noun("stage", "stages")
+  match tables {
+    [] => fail refusal("SHOW a stage first.")
+    [only] => reply.ok(
+      "That puts {stages} on the table together.",
+      cook_sheet.lines(plan.make(@recipe, only.shots), @recipe.steps),
+    )
+    else => reply.ok(
+      "That puts {stages} on {tables.size} tables.",
+      cook_sheet.shoot_lines(shoot.make(@recipe, tables), @recipe, tables),
+    )
+  }
 }

@@ -555,7 +555,7 @@ const tart = """
 // Returns the reply to PLAN, once a model cook has followed it.
 fn cooked_plan(take session: Session) -> Text {
   sheet = session.say("PLAN")
-  cook.expect_sheet_lays_table(session.dialogue.recipe, session.dialogue.shots, sheet)
+  cook.expect_sheet_lays_table(session.dialogue.recipe, session.dialogue.tables[0].shots, sheet)
   sheet
 }
 
@@ -750,6 +750,112 @@ test "a plan that can't be exact is refused, and isn't rounded" {
   )
 }
 
+// ## Tables
+
+const sliced_tart = """
+  INGREDIENT 200 g flour
+  INGREDIENT 1 egg
+  STEP Mix: flour, egg -> dough
+  STEP Bake: dough -> 1 tart
+  STEP Cut: tart -> 8 slices
+  DONE
+  """
+
+// Returns the plan for some lines, which are separated by semicolons.
+fn shoot_for(lines: Str) -> Text {
+  after("{sliced_tart}\n{lines.replace(";", "\n")}").say("PLAN")
+}
+
+// Returns a table's lines from a plan, without their indents, and separated by semicolons.
+fn at_table(sheet: Str, number: Int) -> Text {
+  lines = (sheet.cut_text("\n  Table {number}\n").1 else panic("no table {number}")).lines()
+  lines[..lines.find_where(line => not line.starts_with("    ")) else lines.size]
+    .map(line => line.trim())
+    .join("; ")
+}
+
+test "TABLE lists a table's shots, and SHOW and DROP act on that table" {
+  var session = after("{sliced_tart}\nSHOW dough")
+  expect session.say("table 20") == "OK 0 stages on the table."
+  expect_refusal(session, "DROP dough", "There's no dough on the table.")
+  expect session.say("SHOW 2 dough") == "  2 batches of dough, 0 spares\nOK 1 stage on the table."
+  expect session.say("DROP dough") == "OK 0 stages on the table."
+  expect session.say("TABLE 1") == "  1 batch of dough, 0 spares\nOK 1 stage on the table."
+}
+
+test "TABLE takes a number from 1 to 20, in shot mode" {
+  expect_refusal(
+    after(sliced_tart),
+    each("TABLE", "TABLE 0", "TABLE 21", "TABLE -1", "TABLE 1.5", "TABLE 1 2", "TABLE two"),
+    "Give a table's number, from 1 to 20, as in TABLE 2.",
+  )
+  expect_refusal(
+    after("{sliced_tart}\nTABLE 3\nEDIT"),
+    "TABLE 1",
+    "That's for shot mode. Finish the recipe with DONE first.",
+  )
+}
+
+test "tables share an egg, and skip the steps that none of them needs" {
+  expect shoot_for("SHOW 1/2 dough; TABLE 2; SHOW 1/2 dough") == """
+      Shopping list
+        200 g flour: 200 g to step 1
+        1 x egg: 1 to step 1
+      Batches in all
+        Step 1. Mix: 1 x the recipe
+        Step 2. Bake: skip it
+        Step 3. Cut: skip it
+      Table 1
+        Step 1. Mix: 1/2 x the recipe
+          Take 100 g flour, 1/2 x egg
+          Make 1/2 batch of dough
+        SET ASIDE 1/2 batch of dough to photograph
+        PHOTOGRAPH table 1
+      Table 2
+        Step 1. Mix: 1/2 x the recipe
+          Take 100 g flour, 1/2 x egg
+          Make 1/2 batch of dough
+        SET ASIDE 1/2 batch of dough to photograph
+        PHOTOGRAPH table 2
+    OK That puts 2 stages on 2 tables.
+    """
+}
+
+test "each stage has a batch of its own if nothing comes back" {
+  sheet = shoot_for("SHOW dough; TABLE 2; SHOW tart; TABLE 3; SHOW slice, 1 spare")
+  expect sheet.contains("600 g flour: 600 g to step 1\n    3 x egg: 3 to step 1\n")
+  expect sheet.contains("Batches in all\n    Step 1. Mix: 3 x the recipe, so 2 extra\n")
+}
+
+test "tables are photographed in number order, and share a tart" {
+  sheet = shoot_for("TABLE 5; SHOW 2 slices; TABLE 2; SHOW slice")
+  expect sheet.lines().filter(line => line.starts_with("  Table")) == ["  Table 2", "  Table 5"]
+  expect at_table(sheet, 2).contains("Make 1 x tart;")
+  expect at_table(sheet, 2).ends_with("PHOTOGRAPH table 2; Hold 7/8 x tart")
+  expect at_table(sheet, 5).starts_with("Step 3. Cut: 1/4 x the recipe;")
+  expect at_table(sheet, 5).ends_with("PHOTOGRAPH table 5; Discard 5/8 x tart")
+}
+
+fn cut_too_late(name: Str) -> Text {
+  "A cut can't be undone, so only table 1 can show part of {name}. Enter the cut as a step."
+}
+
+test "only table 1 can show part of a counted food" {
+  session = after("{sliced_tart}\nSHOW 1/2 tart\nTABLE 2")
+  expect_refusal(session, "DROP tart", "There's no tart on the table.")
+  expect_refusal(
+    session,
+    each("SHOW 1 1/2 tarts", "SHOW half of tart, 1 spare", "SHOW 3/4 tart, 3 spares"),
+    cut_too_late("tart"),
+  )
+
+  sheet = shoot_for("SHOW 1/2 tart; TABLE 2; SHOW tart")
+  expect at_table(sheet, 1).contains("Make 1 x tart;")
+  expect at_table(sheet, 1).ends_with("Hold 1/2 x tart")
+  expect at_table(sheet, 2).contains("Make 1 x tart;")
+  expect at_table(sheet, 2).ends_with("Discard 1/2 x tart")
+}
+
 // ## Numbers
 
 fn each_sign() -> Text { "{each("¼½¾⅐⅑⅒⅓⅔⅕⅖⅗⅘⅙⅚⅛⅜⅝⅞".char_list())}" }
@@ -856,7 +962,8 @@ test "the plan for any recipe can be cooked, and wastes nothing" (seed: u64) {
     session.muddle_through(edit rng, line)
   }
 
-  Dialogue { recipe, shots, mode } = session.dialogue
+  Dialogue { recipe, tables, mode, .. } = session.dialogue
+  shots = tables[0].shots
   expect mode is :shooting
   planned = plan.make(recipe, shots)
   kitchen.expect_it_cooks(recipe, shots, planned)
@@ -868,7 +975,8 @@ test "the plan for any recipe can be cooked, and wastes nothing" (seed: u64) {
 // ## The dialogue against a model
 
 fn expect_same_books(session: Session, expected: Model) {
-  Dialogue { recipe, shots, mode } = session.dialogue
+  Dialogue { recipe, tables, mode, .. } = session.dialogue
+  shots = tables[0].shots
   expect (recipe.steps.size, recipe.foods.size) == (expected.steps, expected.foods.size)
   for at, food in recipe.foods {
     sent = Map.of(food.stock.portions, portion => (portion.to, exact(portion.amount)))
