@@ -36,7 +36,7 @@ pub type Change =
   | done
   | reopen
   | choose_table(TableNumber)
-  | show(stage: Mention, spares: Spares)
+  | show(stage: Mention, spares: Spares, is_reused: Bool)
   | drop(name: Text)
   | answer(Answer, food: Text?)
 
@@ -53,7 +53,8 @@ pub const help: List<Text> = [
   "  An answer to a question can name its food, as in SPLIT 1/2 for butter.",
   "In shot mode:",
   "  SHOW slice, 2 spares     put a stage on the table; it can have an amount, as in a step",
-  "  DROP slice               take it off",
+  "  SHOW dough, reuse        get it back for later tables; this goes after any spares",
+  "  DROP slice               take a stage off the table",
   "  TABLE 2                  choose a table, from 1 to {max_tables}; they're photographed in order",
   "  PLAN                     the shopping list, and what to make and set aside at each step",
   "  EDIT                     go back to add to the recipe",
@@ -185,11 +186,19 @@ fn parse_table_number(text: Str) -> TableNumber {
 }
 
 fn parse_show(text: Str) -> Change {
-  (stage, after_comma) = text.cut(',')
+  (before_last, last) = text.cut_last(',')
+  is_reused = last is some(option) and is_reuse(option)
+  (stage, after_comma) = (if is_reused { before_last } else { text }).cut(',')
+  if after_comma is some(options) and options.split(',').any(option => is_reuse(option)) {
+    fail refusal("Say reuse once, at the end, as in SHOW dough, 1 spare, reuse.")
+  }
+
   spares = parse_spares(after_comma else "0 spares")
     else fail refusal("Ask for 0 to 1000 spares, as in SHOW slice, 2 spares.")
-  :show(mention.parse(stage), spares)
+  :show(mention.parse(stage), spares, is_reused)
 }
+
+fn is_reuse(option: Str) -> Bool { option.trim().equals_no_case_ascii("reuse") }
 
 fn parse_spares(text: Str) -> Spares? {
   match text.lower_ascii().words().list() {

@@ -47,7 +47,7 @@ pub fn shoot_lines(shoot: Shoot, recipe: Recipe, tables: [Table]) -> List<Text> 
     sheet.push("Table {table.number}")
     sheet.append(before_photograph(recipe, table, shoot.turns[now].batches))
     sheet.push("  PHOTOGRAPH table {table.number}")
-    sheet.append(after_photograph(recipe.foods, shoot.ledgers, now))
+    sheet.append(after_photograph(recipe.foods, table, shoot.ledgers, now))
   }
 
   sheet
@@ -82,8 +82,14 @@ fn set_aside(food: Food, shot: Shot?) -> List<Text> {
   sheet
 }
 
-fn after_photograph(foods: [Food], ledgers: [Ledger], now: Size) -> List<Text> {
+fn after_photograph(foods: [Food], table: Table, ledgers: [Ledger], now: Size) -> List<Text> {
   var sheet = List<Text>()
+  for at, food in foods {
+    if table.shots.get(at) is some(shot) and shot.is_reused {
+      sheet.push("  TAKE BACK {food.show(shot.amount)}")
+    }
+  }
+
   for at, food in foods {
     :made(leftovers) = ledgers[at] else continue
     left = leftovers[now]

@@ -1,6 +1,7 @@
 // Puts a recipe into words.
 import ./food { Food }
 import ./fraction { Fraction }
+import ./plan { Shot }
 import ./recipe { Recipe }
 import ./stock { Destination, Portion }
 
@@ -23,6 +24,11 @@ pub fn portions(food: Food) -> Text {
 }
 
 pub fn balance(food: Food) -> Text { "{food.show(food.stock.total)}: {portions(food)}" }
+
+pub fn shot(food: Food, shown: Shot) -> Text {
+  line = "{food.show(shown.amount)}, {shown.spares.with_noun("spare", "spares")}"
+  if shown.is_reused { "{line}, reuse" } else { line }
+}
 
 // Lists what goes into a step, if it's done this many times over.
 pub fn inputs(foods: [Food], step: Size, batches: Fraction = fraction.one) -> Text {

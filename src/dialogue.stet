@@ -79,7 +79,7 @@ pub fn Dialogue.apply(edit self, change: Change) -> Reply {
     (:entering, :done) => @finish()
     (:shooting, :reopen) => @reopen()
     (:shooting, :choose_table(number)) => @choose_table(number)
-    (:shooting, :show(stage, spares)) => @show(stage, spares)
+    (:shooting, :show(stage, spares, is_reused)) => @show(stage, spares, is_reused)
     (:shooting, :drop(name)) => @drop_shot(name)
     (:unused(food), :answer(answer, _)) => @settle_leftover(food, answer)
     (:short(needs), :answer(answer, _)) => @settle_shortage(needs, answer)
@@ -249,7 +249,7 @@ fn Dialogue.choose_table(edit self, number: TableNumber) -> Reply {
 }
 
 // Replaces any earlier shot of the same food on this table.
-fn Dialogue.show(edit self, stage: Mention, spares: Spares) -> Reply {
+fn Dialogue.show(edit self, stage: Mention, spares: Spares, is_reused: Bool) -> Reply {
   at = @recipe.find(stage.name)
   food = @recipe.foods[at]
 
@@ -260,10 +260,12 @@ fn Dialogue.show(edit self, stage: Mention, spares: Spares) -> Reply {
     food.measure(stage.amount)
   }
 
-  shot = Shot { amount, spares }
-  if food.unit is :item and not amount.is_whole() and @chosen != 1 {
+  shot = Shot { amount, spares, is_reused }
+
+  // A cut can't be undone, so later tables couldn't tell such pieces from whole items.
+  if food.unit is :item and not amount.is_whole() and (@chosen != 1 or is_reused) {
     fail refusal(
-      "A cut can't be undone, so only table 1 can show part of {food.name}. Enter the cut as a step."
+      "Part of {food.name} can be shown only on table 1, without reuse. Enter the cut as a step."
     )
   }
 
@@ -287,12 +289,7 @@ fn Dialogue.drop_shot(edit self, name: Str) -> Reply {
 
 fn Dialogue.table_reply(self) -> Reply {
   shots = @tables[@chosen - 1].shots
-  lines = shots.map(
-    (
-      food,
-      shot,
-    ) => "{@recipe.foods[food].show(shot.amount)}, {shot.spares.with_noun("spare", "spares")}"
-  )
+  lines = shots.map((food, shot) => describe.shot(@recipe.foods[food], shot))
   reply.ok("{shots.size.with_noun("stage", "stages")} on the table.", lines)
 }
 

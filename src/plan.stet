@@ -1,4 +1,4 @@
-// Plans a shoot: what to buy and make so that every shot is on the table at once.
+// Plans a shoot of one table: what to buy and make so that every shot is on it at once.
 part proofs/plan
 
 import ./demand {
@@ -17,8 +17,9 @@ import ./stock { Portion, Stock }
 
 pub type Spares = Int where 0 <= it <= 1_000
 
-// What's shown of one food. Each spare is the same amount again.
-pub data Shot { amount: Fraction, spares: Spares }
+// What's shown of one food. Each spare is the same amount again. If it's reused, the photograph's
+// food comes back for later tables, but its spares don't.
+pub data Shot { amount: Fraction, spares: Spares, is_reused: Bool = false }
 
 // `batches` has how many times over each step is done, and `foods` has the recipe's foods with
 // their stocks for the shoot.

@@ -837,7 +837,7 @@ test "tables are photographed in number order, and share a tart" {
 }
 
 fn cut_too_late(name: Str) -> Text {
-  "A cut can't be undone, so only table 1 can show part of {name}. Enter the cut as a step."
+  "Part of {name} can be shown only on table 1, without reuse. Enter the cut as a step."
 }
 
 test "only table 1 can show part of a counted food" {
@@ -854,6 +854,128 @@ test "only table 1 can show part of a counted food" {
   expect at_table(sheet, 1).ends_with("Hold 1/2 x tart")
   expect at_table(sheet, 2).contains("Make 1 x tart;")
   expect at_table(sheet, 2).ends_with("Discard 1/2 x tart")
+}
+
+// ## Food that comes back
+
+test "the dough is photographed, then baked, and the tart is photographed, then cut" {
+  expect shoot_for("SHOW dough, reuse; TABLE 2; SHOW tart, reuse; TABLE 3; SHOW slice, 1 spare")
+    == """
+        Shopping list
+          200 g flour: 200 g to step 1
+          1 x egg: 1 to step 1
+        Batches in all
+          Step 1. Mix: 1 x the recipe
+          Step 2. Bake: 1 x the recipe
+          Step 3. Cut: 1/4 x the recipe
+        Table 1
+          Step 1. Mix: 1 x the recipe
+            Take 200 g flour, 1 x egg
+            Make 1 batch of dough
+          SET ASIDE 1 batch of dough to photograph
+          PHOTOGRAPH table 1
+          TAKE BACK 1 batch of dough
+          Hold 1 batch of dough
+        Table 2
+          Step 2. Bake: 1 x the recipe
+            Take 1 batch of dough
+            Make 1 x tart
+          SET ASIDE 1 x tart to photograph
+          PHOTOGRAPH table 2
+          TAKE BACK 1 x tart
+          Hold 1 x tart
+        Table 3
+          Step 3. Cut: 1/4 x the recipe
+            Take 1/4 x tart
+            Make 2 x slices
+          SET ASIDE 1 x slices to photograph
+          SET ASIDE 1 x slices as spare
+          PHOTOGRAPH table 3
+          Discard 3/4 x tart
+      OK That puts 3 stages on 3 tables.
+      """
+}
+
+test "a later stage can't come back as an earlier one" {
+  sheet = shoot_for("SHOW slice, reuse; TABLE 2; SHOW tart, reuse; TABLE 3; SHOW dough, reuse")
+  expect sheet.contains("600 g flour: 600 g to step 1\n    3 x egg: 3 to step 1\n")
+  expect sheet.contains("Batches in all\n    Step 1. Mix: 3 x the recipe, so 2 extra\n")
+  expect at_table(sheet, 1).ends_with("; Hold 7/8 x tart; Discard 1 x slices")
+  expect at_table(sheet, 2).contains("Make 1 x tart;")
+  expect at_table(sheet, 2).ends_with("TAKE BACK 1 x tart; Discard 1 7/8 x tart")
+  expect at_table(sheet, 3).ends_with("TAKE BACK 1 batch of dough; Discard 1 batch of dough")
+}
+
+// Returns the headings of the steps that run for a table.
+fn steps_at(sheet: Str, number: Int) -> List<Text> {
+  at_table(sheet, number).split_text("; ").filter_map(line => line.strip_prefix("Step ")?.trim())
+}
+
+test "a spare never comes back" {
+  sheet = shoot_for("SHOW dough, 1 spare, reuse; TABLE 2; SHOW 2 tarts")
+  expect sheet.contains("600 g flour: 600 g to step 1\n")
+  expect steps_at(sheet, 1) == ["1. Mix: 2 x the recipe"]
+  expect at_table(sheet, 1).ends_with("; Hold 1 batch of dough")
+  expect steps_at(sheet, 2) == ["1. Mix: 1 x the recipe", "2. Bake: 2 x the recipe"]
+}
+
+test "stages on one table have their own food, even if it all comes back" {
+  sheet = shoot_for("SHOW dough, reuse; SHOW tart, reuse; TABLE 2; SHOW 2 tarts")
+  expect sheet.contains("400 g flour: 400 g to step 1\n")
+  expect steps_at(sheet, 1) == ["1. Mix: 2 x the recipe", "2. Bake: 1 x the recipe"]
+  expect steps_at(sheet, 2) == ["2. Bake: 1 x the recipe"]
+}
+
+test "an ingredient that comes back is listed where it ends up" {
+  sheet = shoot_for("SHOW 3 eggs, reuse; SHOW flour, REUSE; TABLE 2; SHOW 1/2 dough")
+  expect sheet.contains("200 g flour: 100 g to step 1, 100 g discarded\n")
+  expect sheet.contains("3 x egg: 1/2 to step 1, 2 1/2 discarded\n")
+  expect sheet.contains("""
+      Table 1
+        SET ASIDE 200 g flour to photograph
+        SET ASIDE 3 x egg to photograph
+        PHOTOGRAPH table 1
+        TAKE BACK 200 g flour
+        TAKE BACK 3 x egg
+      Table 2
+    """)
+}
+
+test "reuse comes last, is listed, and isn't for part of a counted food" {
+  var session = after("{sliced_tart}\nSHOW dough, reuse")
+  expect session.say("SHOW tart,2 spares,Reuse") == """
+      1 batch of dough, 0 spares, reuse
+      1 x tart, 2 spares, reuse
+    OK 2 stages on the table.
+    """
+  expect_refusal(
+    session,
+    each("SHOW dough, reuse, 1 spare", "SHOW dough, reuse, reuse", "SHOW dough, reuse,"),
+    "Say reuse once, at the end, as in SHOW dough, 1 spare, reuse.",
+  )
+  expect_refusal(session, "SHOW 1/2 tart, reuse", cut_too_late("tart"))
+  expect session.say("SHOW dough").starts_with("  1 batch of dough, 0 spares\n")
+}
+
+test "a food can be called reuse" {
+  var session = after("INGREDIENT 1 egg\nSTEP Fry: egg -> reuse\nDONE")
+  expect session.say("SHOW reuse").starts_with("  1 batch of reuse, 0 spares\n")
+  expect session.say("SHOW reuse, reuse").starts_with("  1 batch of reuse, 0 spares, reuse\n")
+}
+
+test "tables outlast an EDIT, and are undone and scripted, and a lone one ignores reuse" {
+  var session =
+    after("{sliced_tart}\nTABLE 3\nSHOW dough, reuse\nEDIT\nDONE\nTABLE 4\nUNDO\nSHOW tart")
+  expect session.dialogue.tables_with_shots().map(table => table.number) == [3]
+  expect session.say("PLAN") == shoot_for("SHOW dough; SHOW tart")
+  expect session.say("PLAN").starts_with("  Shopping list\n    400 g flour:")
+
+  for line in ["TABLE 4", "SHOW 2 tarts"] { _ = session.say(line) }
+  expect session.say("PLAN").starts_with("  Shopping list\n    600 g flour:")
+
+  var resumed = after(session.say("SCRIPT").cut_text("\nOK ").0)
+  expect resumed.say("PLAN") == session.say("PLAN")
+  expect resumed.dialogue.chosen == 4
 }
 
 // ## Numbers

@@ -74,7 +74,7 @@ fn used_up(tables: [Table], food: Size) -> UsedUp {
   var photos = fraction.zero, spares = fraction.zero
   for table in tables {
     shot = table.shots.get(food) else continue
-    photos = photos.plus(shot.amount)
+    if not shot.is_reused { photos = photos.plus(shot.amount) }
     spares = spares.plus(shot.for_spares())
   }
 
