@@ -7,7 +7,7 @@ import ./rational { exact, number, Rational }
 import ./recipe { Recipe }
 
 // Food is on the counter from when it's bought or made until a line says where it goes.
-type Place = counter | for_step(Int) | photograph | spare | bin
+pub type Place = counter | for_step(Int) | photograph | spare | bin
 
 type Cook {
   recipe: Recipe,
@@ -38,13 +38,13 @@ pub fn expect_sheet_lays_table(recipe: Recipe, shots: Map<Size, Shot>, reply: St
 // Follows a line such as "6 x eggs: 2 1/2 to step 1, 3 to step 3, 1/2 discarded".
 fn Cook.buy(edit self, line: Str) {
   (bought, portions) = cut_at(line, ": ")
-  (food, amount) = @read_food(bought)
+  (food, amount) = read_food(@recipe, bought)
   expect @recipe.foods[food].source is none
   @fill(food, :counter, amount)
 
   for portion in portions.split_text(", ") {
     (part, words) = read_number(portion)
-    place = match @skip_unit(food, words).words().list() {
+    place = match skip_unit(@recipe.foods[food].unit, words).words().list() {
       ["to", "step", step] => Place.for_step(read_int(step))
       ["to", "photograph"] => :photograph
       ["spare"] => :spare
@@ -59,22 +59,14 @@ fn Cook.buy(edit self, line: Str) {
 // Follows a heading such as "1. Rub in: 2 x the recipe, so 1 extra", and the lines below it.
 fn Cook.do_step(edit self, lines: [Str]) {
   @step += 1
-  scale = skip(lines[0], "{@step}. {@recipe.steps[@step - 1].action}: ")
-  if scale == "skip it" {
+  @batches = read_batches(skip(lines[0], "{@step}. {@recipe.steps[@step - 1].action}: "))
+  if @batches.is_zero() {
     expect lines.size == 1
     return
   }
 
-  (batches, words) = read_number(scale)
-  @batches = batches
-  if number(1).is_below(@batches) {
-    expect read_number(skip(words, "x the recipe, so ")) == (@batches.sub(number(1)), "extra")
-  } else {
-    expect words == "x the recipe"
-  }
-
-  @use_inputs(@read_foods(skip(lines[1], "Take ")))
-  @make_outputs(@read_foods(skip(lines[2], "Make ")))
+  @use_inputs(read_foods(@recipe, skip(lines[1], "Take ")))
+  @make_outputs(read_foods(@recipe, skip(lines[2], "Make ")))
   for line in lines[3..] { @put_away(line) }
 }
 
@@ -110,7 +102,7 @@ fn Cook.put_away(edit self, line: Str) {
     (skip(line, "Discard "), Place.bin)
   }
 
-  (food, amount) = @read_food(what)
+  (food, amount) = read_food(@recipe, what)
   expect @recipe.foods[food].source == @step - 1
   @move(food, amount, place)
 }
@@ -137,11 +129,35 @@ fn Cook.move(edit self, food: Size, amount: Rational, to: Place) {
 
 // ## Reading
 
+// Returns where a shopping list sends each part of each food. Its lines have to balance.
+pub fn read_shopping_list(recipe: Recipe, lines: Str) -> Map<(Size, Place), Rational> {
+  var cook = Cook { recipe }
+  for line in lines.lines() { cook.buy(line.trim()) }
+
+  expect cook.bowls.all(((_, place), amount) => place is not :counter or amount.is_zero())
+  cook.bowls.retain(((_, place), _) => place is not :counter)
+  cook.bowls
+}
+
+// Reads "2 x the recipe, so 1 extra" or "skip it".
+pub fn read_batches(text: Str) -> Rational {
+  if text == "skip it" { return number(0) }
+
+  (batches, words) = read_number(text)
+  if number(1).is_below(batches) {
+    expect read_number(skip(words, "x the recipe, so ")) == (batches.sub(number(1)), "extra")
+  } else {
+    expect words == "x the recipe" and not batches.is_zero()
+  }
+
+  batches
+}
+
 // Reads a list of foods, and returns its amount of each of the recipe's.
-fn Cook.read_foods(self, text: Str) -> List<Rational> {
-  var amounts = List.filled(@recipe.foods.size, number(0))
+pub fn read_foods(recipe: Recipe, text: Str) -> List<Rational> {
+  var amounts = List.filled(recipe.foods.size, number(0))
   for part in text.split_text(", ") {
-    (food, amount) = @read_food(part)
+    (food, amount) = read_food(recipe, part)
     amounts[food] = amounts[food].add(amount)
   }
 
@@ -149,17 +165,16 @@ fn Cook.read_foods(self, text: Str) -> List<Rational> {
 }
 
 // Reads "250 g flour", "3 x eggs" or "1/2 batch of dough".
-fn Cook.read_food(self, text: Str) -> (Size, Rational) {
+pub fn read_food(recipe: Recipe, text: Str) -> (Size, Rational) {
   (amount, words) = read_number(text)
   name = cut_at(words, " ").1.trim_prefix("of ")
-  food = @recipe.foods.find_where(each => each.name == name) else panic("no food in {text}")
-  expect [name, "of {name}", "x {name}"].has(@skip_unit(food, words))
+  food = recipe.foods.find_where(each => each.name == name) else panic("no food in {text}")
+  expect [name, "of {name}", "x {name}"].has(skip_unit(recipe.foods[food].unit, words))
   (food, amount)
 }
 
 // Returns what follows a food's unit, which the text has to begin with.
-fn Cook.skip_unit(self, food: Size, text: Str) -> Text {
-  unit = @recipe.foods[food].unit
+fn skip_unit(unit: Unit, text: Str) -> Text {
   if unit is :item { return text }
   (word, rest) = cut_at(text, " ")
   expect word == unit.singular or word == unit.plural
@@ -168,7 +183,7 @@ fn Cook.skip_unit(self, food: Size, text: Str) -> Text {
 
 // Returns the number that a text begins with, such as "2 1/2", and the words after it. A decimal
 // among those words has to agree with the number, and is left out.
-fn read_number(text: Str) -> (Rational, Text) {
+pub fn read_number(text: Str) -> (Rational, Text) {
   size = text.bytes.skip(0, ascii_set("0123456789/ "))
   var amount = number(0)
   for part in text[..size].words() {
@@ -204,13 +219,13 @@ test "an amount reads back, with a good decimal" (top: u32, bottom: Positive) {
   expect read_number(Unit.item.show(amount)) == (exact(amount), "")
 }
 
-fn read_int(text: Str) -> Int { text.to_int() else panic("{text} isn't a number") }
+pub fn read_int(text: Str) -> Int { text.to_int() else panic("{text} isn't a number") }
 
-fn skip(text: Str, prefix: Str) -> Text {
+pub fn skip(text: Str, prefix: Str) -> Text {
   text.strip_prefix(prefix) else panic("{text} doesn't begin with {prefix}")
 }
 
-fn cut_at(text: Str, separator: Str) -> (Text, Text) {
+pub fn cut_at(text: Str, separator: Str) -> (Text, Text) {
   (before, some(after)) = text.cut_text(separator) else panic("{text} has no {separator}")
   (before, after)
 }

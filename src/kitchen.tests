@@ -58,24 +58,21 @@ pub fn expect_no_waste(recipe: Recipe, plan: Plan) {
     expect if food.unit is :item { surplus.is_below(number(1)) } else { surplus.is_zero() }
   }
 
-  for step in 0..recipe.steps.size {
-    outputs =
-      List.filled_by(recipe.foods.size, at => at).filter(at => recipe.foods[at].source == step)
-    counts = outputs
-      .filter(at => recipe.foods[at].unit is :item)
-      .map(at => recipe.foods[at].stock.total.top)
-    if counts.is_empty() {
-      expect outputs.any(at => sent(plan.foods[at].stock, :discarded).is_zero())
-      continue
-    }
+  binned = plan.foods.map(food => sent(food.stock, :discarded))
+  for step in 0..recipe.steps.size { expect could_not_do_less(recipe, step, binned) }
+}
 
-    // Doing the step less, by the smallest part that keeps its items whole, would leave one short.
-    var parts = counts[0]
-    while not counts.all(count => count % parts == 0) { parts -= 1 }
+// `surplus` has how much of each food there is to spare.
+pub fn could_not_do_less(recipe: Recipe, step: Size, surplus: [Rational]) -> Bool {
+  outputs =
+    List.filled_by(recipe.foods.size, at => at).filter(at => recipe.foods[at].source == step)
+  counts =
+    outputs.filter(at => recipe.foods[at].unit is :item).map(at => recipe.foods[at].stock.total.top)
+  if counts.is_empty() { return outputs.any(at => surplus[at].is_zero()) }
 
-    expect outputs.any(at => {
-      saved = exact(recipe.foods[at].stock.total).mul(number(1, parts))
-      sent(plan.foods[at].stock, :discarded).is_below(saved)
-    })
-  }
+  // Doing the step less, by the smallest part that keeps its items whole, would leave one short.
+  var parts = counts[0]
+  while not counts.all(count => count % parts == 0) { parts -= 1 }
+
+  outputs.any(at => surplus[at].is_below(exact(recipe.foods[at].stock.total).mul(number(1, parts))))
 }

@@ -8,6 +8,7 @@ import ./measure { Unit }
 import ./model { Model }
 import ./plan
 import ./rational { exact, number }
+import ./shoot_cook
 import ./stylist
 
 fn Session.say(edit self, line: Str) -> Text { (@respond(line)?.lines() else "").trim_end() }
@@ -555,7 +556,12 @@ const tart = """
 // Returns the reply to PLAN, once a model cook has followed it.
 fn cooked_plan(take session: Session) -> Text {
   sheet = session.say("PLAN")
-  cook.expect_sheet_lays_table(session.dialogue.recipe, session.dialogue.tables[0].shots, sheet)
+  recipe = session.dialogue.recipe
+  match session.dialogue.tables_with_shots() {
+    [only] => cook.expect_sheet_lays_table(recipe, only.shots, sheet)
+    tables => shoot_cook.expect_sheet_lays_tables(recipe, tables, sheet)
+  }
+
   sheet
 }
 
@@ -763,7 +769,7 @@ const sliced_tart = """
 
 // Returns the plan for some lines, which are separated by semicolons.
 fn shoot_for(lines: Str) -> Text {
-  after("{sliced_tart}\n{lines.replace(";", "\n")}").say("PLAN")
+  cooked_plan(after("{sliced_tart}\n{lines.replace(";", "\n")}"))
 }
 
 // Returns a table's lines from a plan, without their indents, and separated by semicolons.
@@ -854,6 +860,20 @@ test "only table 1 can show part of a counted food" {
   expect at_table(sheet, 1).ends_with("Hold 1/2 x tart")
   expect at_table(sheet, 2).contains("Make 1 x tart;")
   expect at_table(sheet, 2).ends_with("Discard 1/2 x tart")
+}
+
+test "scraps from table 1 go to a later step, and never to a later shot" {
+  sheet = shoot_for("SHOW 3/4 tart, 2 spares; TABLE 2; SHOW tart; SHOW 6 slices")
+  expect at_table(sheet, 1).ends_with("Hold 3/4 x tart")
+  expect at_table(sheet, 2).contains("Make 1 x tart; SET ASIDE 1 x tart to photograph; Step 3.")
+  expect at_table(sheet, 2).ends_with("PHOTOGRAPH table 2")
+}
+
+test "a by-product is discarded each time that it's made" {
+  sheet =
+    cooked_plan(after("{custard}\nDONE\nDISCARD\nDISCARD\nSHOW 2 yolks\nTABLE 2\nSHOW 1/2 custard"))
+  expect at_table(sheet, 1).ends_with("PHOTOGRAPH table 1; Discard 2 x whites")
+  expect at_table(sheet, 2).ends_with("Discard 1/2 x yolks; Discard 2 x whites")
 }
 
 // ## Food that comes back
@@ -1067,8 +1087,9 @@ fn Session.muddle_through(edit self, edit rng: Rng, first_line: Str) {
   }
 }
 
-test "the plan for any recipe can be cooked, and wastes nothing" (seed: u64) {
-  var rng = random.new(seed), session = after("{pantry}\nSTEP Chop: 1/2 of butter -> cubes")
+// Returns a session that's in shot mode.
+fn any_recipe(edit rng: Rng) -> Session {
+  var session = after("{pantry}\nSTEP Chop: 1/2 of butter -> cubes")
   for step in 0..10 {
     inputs = List.filled_by(1 + rng.below(3), _ => any_food(edit rng, session))
     outputs = List.filled_by(
@@ -1079,6 +1100,11 @@ test "the plan for any recipe can be cooked, and wastes nothing" (seed: u64) {
   }
 
   session.muddle_through(edit rng, "DONE")
+  session
+}
+
+test "the plan for any recipe can be cooked, and wastes nothing" (seed: u64) {
+  var rng = random.new(seed), session = any_recipe(edit rng)
   for _ in 0..5 {
     line = "SHOW {any_food(edit rng, session)}, {rng.below(4)} spares"
     session.muddle_through(edit rng, line)
@@ -1091,6 +1117,18 @@ test "the plan for any recipe can be cooked, and wastes nothing" (seed: u64) {
   kitchen.expect_it_cooks(recipe, shots, planned)
   kitchen.expect_no_waste(recipe, planned)
   if not shots.is_empty() { _ = cooked_plan(session) }
+  expect after(session.script).dialogue == session.dialogue
+}
+
+test "any shoot can be cooked table by table, and wastes nothing" (seed: u64) {
+  var rng = random.new(seed), session = any_recipe(edit rng)
+  for _ in 0..16 {
+    _ = session.say("TABLE {pick(edit rng, ["1", "1", "2", "3", "7", "20"])}")
+    ending = pick(edit rng, ["", ", reuse", ", reuse", ", 2 spares", ", 1 spare, reuse"])
+    session.muddle_through(edit rng, "SHOW {any_food(edit rng, session)}{ending}")
+  }
+
+  if not session.dialogue.tables_with_shots().is_empty() { _ = cooked_plan(session) }
   expect after(session.script).dialogue == session.dialogue
 }
 
