@@ -23,11 +23,14 @@ pub type Line =
   | step(inputs: List<Mention>, outputs: List<Food>)
   | done
   | reopen
-  | show(Mention, spares: Int)
+  | choose_table(Int)
+  | show(Mention, spares: Int, is_reused: Bool)
   | drop(food: Size)
   | answer(Answer, food: Size?)
 
 pub type Question = short(food: Size, wanted: Rational) | unused(food: Size, left: Rational)
+
+pub data Shot { amount: Rational, spares: Int, is_reused: Bool }
 
 pub data Model {
   foods: List<Food> = [],
@@ -36,7 +39,8 @@ pub data Model {
   with_stated_yields: List<Size> = [],
   lacking: List<(Size, Rational)> = [],  // The inputs that the latest step still has to get.
   is_done: Bool = false,
-  shots: Map<Size, (Rational, Int)> = Map(),
+  chosen: Int = 1,
+  shots: Map<(Int, Size), Shot> = Map(),  // By table and food.
 }
 
 data Refused {}
@@ -159,14 +163,16 @@ fn Model.enter(edit self, line: Line) {
 
 fn Model.shoot(edit self, line: Line) {
   match line {
-    :show(stage, spares) => {
+    :choose_table(table) if 1 <= table <= 20 => @chosen = table
+    :show(stage, spares, is_reused) => {
       is_counted = @foods[stage.food].unit is :item
       amount = if is_counted and stage.amount is :unstated { number(1) } else { @measure(stage) }
       items = amount.mul(number(1 + spares)).ceiling()
       refuse_unless(not is_counted or not items.is_below(knife.items_used(amount, 1 + spares)))
-      @shots[stage.food] = (amount, spares)
+      if is_counted and not amount.is_whole() { refuse_unless(@chosen == 1 and not is_reused) }
+      @shots[(@chosen, stage.food)] = Shot { amount, spares, is_reused }
     }
-    :drop(food) => refuse_unless(@shots.swap_remove(food) is not none)
+    :drop(food) => refuse_unless(@shots.swap_remove((@chosen, food)) is not none)
     :reopen => {
       @is_done = false
       for edit food in @foods { food.sent.retain((to, _) => to is not :served | :discarded) }

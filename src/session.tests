@@ -1059,9 +1059,9 @@ test "a full stop after a unit changes nothing, wherever a unit can go" {
 // ## Random dialogues
 
 test "no line panics, in any mode" (verb: u8, text: Text) {
-  verbs = ["", "INGREDIENT", "STEP Mix:", "SHOW", "DROP", "SPLIT", "ADD"]
+  verbs = ["", "INGREDIENT", "STEP Mix:", "SHOW", "DROP", "SPLIT", "ADD", "TABLE", "SHOW tart,"]
   var session = after(each(pantry, butter_twice, "{custard}\nDONE", tart))
-  _ = session.say("{verbs[verb % 7]} {text}")
+  _ = session.say("{verbs[verb % 9]} {text}")
 }
 
 fn pick(edit rng: Rng, options: [Str]) -> Text { options[rng.below(options.size)] }
@@ -1135,8 +1135,7 @@ test "any shoot can be cooked table by table, and wastes nothing" (seed: u64) {
 // ## The dialogue against a model
 
 fn expect_same_books(session: Session, expected: Model) {
-  Dialogue { recipe, tables, mode, .. } = session.dialogue
-  shots = tables[0].shots
+  Dialogue { recipe, tables, chosen, mode } = session.dialogue
   expect (recipe.steps.size, recipe.foods.size) == (expected.steps, expected.foods.size)
   for at, food in recipe.foods {
     sent = Map.of(food.stock.portions, portion => (portion.to, exact(portion.amount)))
@@ -1145,8 +1144,18 @@ fn expect_same_books(session: Session, expected: Model) {
       == model.Food { unit: food.unit, total: exact(food.stock.total), source: food.source, sent }
   }
 
-  expect expected.shots
-    == Map.of_pairs(shots.map((food, shot) => (food, (exact(shot.amount), Int(shot.spares)))))
+  var shots = Map<(Int, Size), model.Shot>()
+  for table in tables {
+    for food, shot in table.shots {
+      shots[(table.number, food)] = model.Shot {
+        amount: exact(shot.amount),
+        spares: shot.spares,
+        is_reused: shot.is_reused,
+      }
+    }
+  }
+
+  expect expected.shots == shots and expected.chosen == chosen
   expect (mode is :shooting) == (expected.is_done and expected.question() is none)
 }
 
@@ -1214,7 +1223,7 @@ test "every line, question and answer does what a plain model does" (seed: u64) 
       expect_reply(answer, next)
       if line is not :answer(_, _) { past.push(expected) }
       expected = next
-      if line is :show(_, _) { _ = cooked_plan(session) }
+      if line is :show(_, _, _) { _ = cooked_plan(session) }
     } else {
       expect answer.starts_with("ERR ")
     }

@@ -33,10 +33,11 @@ fn recipe_line(edit rng: Rng, model: Model) -> Line {
 }
 
 fn shot_line(edit rng: Rng, model: Model) -> Line {
-  match rng.below(6) {
+  match rng.below(8) {
     0 => :reopen
     1 => :drop(rng.below(model.foods.size))
-    else => :show(mention(edit rng, model), rng.below(4))
+    2 => :choose_table([0, 1, 1, 2, 2, 3, 20, 21][rng.below(8)])
+    else => :show(mention(edit rng, model), rng.below(4), is_reused: rng.below(3) == 0)
   }
 }
 
@@ -103,7 +104,11 @@ pub fn typed(line: Line, model: Model) -> Text {
     }
     :done => "DONE"
     :reopen => "EDIT"
-    :show(stage, spares) => "SHOW {typed_mention(stage, model)}, {spares} spares"
+    :choose_table(table) => "TABLE {table}"
+    :show(stage, spares, is_reused) => {
+      ending = if is_reused { ", reuse" } else { "" }
+      "SHOW {typed_mention(stage, model)}, {spares} spares{ending}"
+    }
     :drop(food) => "DROP food {food}"
     :answer(answer, none) => typed_answer(answer)
     :answer(answer, some(food)) => "{typed_answer(answer)} for food {food}"
