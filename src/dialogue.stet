@@ -20,7 +20,8 @@ pub type Mode =
 pub type Dialogue {
   pub readonly recipe: Recipe = Recipe(),
   pub readonly mode: Mode = :entering,
-  pub readonly tables: List<Table> = List.filled_by(max_tables, at => Table { number: at + 1 }),
+  // They're frozen so that the copies which UNDO keeps can share them.
+  pub readonly tables: List<Frozen<Table>> = empty_tables(),
   pub readonly chosen: TableNumber = 1,
 }
   // Shot mode is closed until all of the recipe's food has somewhere to go.
@@ -56,6 +57,10 @@ spec fn Dialogue.provides_for(self, need: Need) -> Bool {
 proof fn provides_for_less(dialogue: Dialogue, more: Need, less: Need) {
   require dialogue.provides_for(more), more.food == less.food, at_most(less.amount, more.amount)
   claim dialogue.provides_for(less)
+}
+
+fn empty_tables() -> List<Frozen<Table>> {
+  List.filled_by(max_tables, at => Frozen.of(Table { number: at + 1 }))
 }
 
 pub fn Dialogue.new() -> Dialogue { Dialogue {} }
@@ -275,15 +280,14 @@ fn Dialogue.show(edit self, stage: Mention, spares: Spares, is_reused: Bool) -> 
     )
   }
 
-  @tables[@chosen - 1].shots[at] = shot
+  @tables[@chosen - 1].edit_value(table => { table.shots[at] = shot })
   @table_reply()
 }
 
 fn Dialogue.drop_shot(edit self, name: Str) -> Reply {
   at = @recipe.find(name)
-  edit shots = @tables[@chosen - 1].shots
-  if not shots.has(at) { fail refusal("There's no {name} on the table.") }
-  shots.retain((food, _) => food != at)
+  if not @tables[@chosen - 1].shots.has(at) { fail refusal("There's no {name} on the table.") }
+  @tables[@chosen - 1].edit_value(table => table.shots.retain((food, _) => food != at))
   @table_reply()
 }
 
@@ -294,7 +298,7 @@ fn Dialogue.table_reply(self) -> Reply {
 }
 
 pub fn Dialogue.tables_with_shots(self) -> List<Table> {
-  @tables.filter(table => not table.shots.is_empty())
+  @tables.filter(table => not table.shots.is_empty()).map(table => table.value)
 }
 
 pub fn Dialogue.plan(self) -> Reply {

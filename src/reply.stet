@@ -28,6 +28,9 @@ pub fn goodbye(take summary: Text) -> Reply { Reply { status: :goodbye, summary 
 
 pub fn indent(details: [Text]) -> Text { details.map(line => "  {line}\n").join("") }
 
-pub fn Reply.lines(self) -> Text { indent(@details) + "{@status.word} {@summary}\n" }
+// Leaves out this many of the first details.
+pub fn Reply.lines(self, after: Size = 0) -> Text {
+  indent(@details[after..]) + "{@status.word} {@summary}\n"
+}
 
 expect ok("Two things.", ["one", "two"]).lines() == "  one\n  two\nOK Two things.\n"

@@ -3,12 +3,13 @@ import net
 import tasks
 import server/listener
 import ./command
-import ./reply
+import ./reply { Reply }
 import ./session { Session }
 
 // A line's limit leaves out spare spaces, so that SCRIPT's indented lines can be sent back.
 const max_read_size = 2 * command.max_line_size
-const max_memory = 32 << 20  // Enough for the largest recipe, and the copies that UNDO keeps.
+const max_memory = 32 << 20  // Enough for the largest shoot, its plan and the copies for UNDO.
+const lines_per_send = 500
 
 pub const options: listener.Options = listener.Options {
   idle_timeout: 2h,  // A person is typing, and may be called away to the kitchen.
@@ -45,9 +46,20 @@ fn converse(edit connection: listener.Connection, edit session: Session) {
     // A bad line leaves the connection open, since a typo shouldn't cost the stylist her recipe.
     // A client that speaks another protocol can reach only its own session.
     answer = session.respond(line) else continue
-    connection.send(answer.lines())
+    send_reply(edit connection, answer)
     if answer.status is :goodbye { return }
   }
+}
+
+// A plan of many tables can run to megabytes, so it's sent in parts and isn't copied whole.
+fn send_reply(edit connection: listener.Connection, answer: Reply) {
+  var sent = 0
+  while answer.details.size - sent > lines_per_send {
+    connection.send(reply.indent(answer.details[sent..sent + lines_per_send]))
+    sent += lines_per_send
+  }
+
+  connection.send(answer.lines(after: sent))
 }
 
 // Returns none for a line that's too long, once it has ended. This avoids `skip_line`, because

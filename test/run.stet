@@ -72,6 +72,42 @@ fn check_largest_recipe(port: net.Port) {
   expect_to_hear(heard, "OK That puts 300 stages on the table together.\nBYE")
 }
 
+fn short_name(letter: Str, number: Int) -> Text { "{letter}{number.zero_pad(3)}".pad_end(25, 'x') }
+
+// Every food is on all 20 tables, and every step runs for each of them with 30 inputs, a full line
+// and long fractions. The script is nearly full, and the plan comes to over 9 MB.
+fn check_largest_shoot(port: net.Port) {
+  spices = List.filled_by(199, i => short_name("s", i))
+  stages = List.filled_by(101, i => short_name("t", i))
+  var lines = spices.map(name => "INGREDIENT 99 pinch {name}")
+  lines.push("INGREDIENT 1 pinch {stages[0]}")
+  for step in 0..100 {
+    inputs = List.filled_by(29, i => "2pinch {spices[(step * 29 + i) % 199]}").join(",")
+    foods = ":{inputs},{stages[step]}->{stages[step + 1]}"
+    lines.push("STEP Stir".pad_end(2_000 - foods.size, 'r') + foods)
+  }
+
+  lines.push("DONE")
+  lines.append(spices.map(_ => "DISCARD"))
+  for table in 1..=20 {
+    lines.push("TABLE {table}")
+    for name in spices + stages[..100] { lines.push("SHOW {name},9 spare,reuse") }
+    lines.push("SHOW 3333333333345/10000000000037 {stages[100]},9 spare,reuse")
+  }
+
+  heard = converse(port, lines.join("\n") + "\nPLAN")
+  if heard.cut_text("\nERR ").1 is some(reason) { panic("refused: {reason.first_bytes(100)}") }
+  expect_to_hear(heard, "\n    PHOTOGRAPH table 20\n")
+  expect_to_hear(heard, "OK That puts 6,000 stages on 20 tables.\nBYE")
+
+  // It's sent in parts, which must neither drop a line nor repeat one.
+  sheet = heard.cut_text("  Shopping list\n").1 else ""
+  per_table = 2 + 3 * 100 + 3 * 300 + 100  // Its own lines, steps, shots and made foods.
+  if sheet.lines().size != 200 + 1 + 100 + 20 * per_table + 2 or sheet.size < 9_000_000 {
+    panic("the plan has {sheet.lines().size} lines, and {sheet.size} bytes")
+  }
+}
+
 fn check_longest_session(port: net.Port) {
   shots = "SHOW egg\n".repeat(56_000)
   heard = converse(port, "INGREDIENT 1 egg\nSTEP Fry: egg -> 1 omelet\nDONE\n{shots}SCRIPT\nPLAN")
@@ -89,6 +125,7 @@ fn main() {
 
   check_many_stylists(port)
   check_largest_recipe(port)
+  check_largest_shoot(port)
   check_longest_session(port)
 
   if exec.stop(server, :term, 10s) is not :exited(0) { panic("the server didn't stop cleanly") }
