@@ -1,9 +1,16 @@
 // Plans a shoot of several tables, which are photographed one after another.
+part proofs/shoot
+
+import ./demand { demand, is_just_enough, makes_just_enough, makes_whole_items, taken }
+import ./exact {
+  adding_keeps_order, can_take, equal_sums, exact, Exact, in_order, product_is_exact, sum_is_exact,
+  sums_regroup,
+}
 import ./food { Food }
-import ./fraction { Fraction }
-import ./plan { Shot }
+import ./fraction { at_most, Fraction, is_sum }
+import ./plan { on_table, Shot }
 import ./recipe { Recipe }
-import ./scaling
+import ./scaling { feeds_steps, is_for_step }
 import ./stock { Stock }
 
 pub const max_tables = 20
@@ -29,12 +36,42 @@ pub type Ledger = bought(Stock) | made(List<Leftover>)
 // There's a turn for each table, and a ledger for each food.
 pub data Shoot { turns: List<Turn>, ledgers: List<Ledger> }
 
+pub spec fn is_ledger(
+  ledger: Ledger,
+  food: Food,
+  at: Size,
+  tables: [Table],
+  turns: [Turn],
+) -> Bool {
+  match ledger {
+    :bought(stock) => food.source is none
+      and is_least_purchase(stock.total, food, at, turns)
+      and lists_every_use(stock, food, at, tables, turns)
+    :made(_) => food.source is not none
+  }
+}
+
 pub fn make(recipe: Recipe, tables: [Table]) -> Shoot {
   require not tables.is_empty()
+
+  // By each table, each step has been done the fewest times that serve the tables so far.
+  claim if succeeds { is_schedule(result.turns, recipe, tables) }
+
+  // Each ingredient is bought once, in the least amount that will do, and all food is accounted
+  // for.
+  claim if succeeds {
+    result.ledgers.size == recipe.foods.size and every at, food in recipe.foods {
+      is_ledger(result.ledgers[at], food, at, tables, result.turns)
+    }
+  }
 
   turns = schedule(recipe, tables)
   var ledgers = List<Ledger>()
   for at, food in recipe.foods {
+    invariant ledgers.size == at and every done in 0..at {
+      is_ledger(ledgers[done], recipe.foods[done], done, tables, turns)
+    }
+
     ledgers.push(match food.source {
       none => :bought(buy(food, at, tables, turns))
       some(step) => :made(leftovers(food, at, step, tables, turns))
@@ -48,56 +85,254 @@ pub fn make(recipe: Recipe, tables: [Table]) -> Shoot {
 // Each table is planned as if it and all the earlier ones were a single order, which has been
 // partly cooked already. So leftovers count toward it, and whole items are never rounded up twice.
 
+// The photographs of a food, on some tables, that don't come back.
+pub spec fn spent_on_photos(tables: [Table], food: Size) -> Exact {
+  last = tables.last() else return Exact { top: 0, bottom: 1 }
+  earlier = spent_on_photos(tables[..tables.size - 1], food)
+  if last.shots.get(food) is some(shot) and not shot.is_reused {
+    earlier.plus(exact(shot.amount))
+  } else {
+    earlier
+  }
+}
+
+pub spec fn spent_on_spares(tables: [Table], food: Size) -> Exact {
+  last = tables.last() else return Exact { top: 0, bottom: 1 }
+  earlier = spent_on_spares(tables[..tables.size - 1], food)
+  shot = last.shots.get(food) else return earlier
+  earlier.plus(as_spares(shot))
+}
+
+pub spec fn as_spares(shot: Shot) -> Exact {
+  Exact { top: shot.amount.top * shot.spares, bottom: shot.amount.bottom }
+}
+
+pub spec fn spent(tables: [Table], food: Size) -> Exact {
+  spent_on_photos(tables, food).plus(spent_on_spares(tables, food))
+}
+
+// Whether a turn wants all that's on its table, on top of all that the earlier ones have spent.
+pub spec fn Turn.wants_enough(self, food_count: Int, earlier: [Table], table: Table) -> Bool {
+  @wanted.size == food_count and every food, amount in @wanted {
+    exact(amount).equals(spent(earlier, food).plus(on_table(table.shots.get(food))))
+  }
+}
+
+// Whether a turn adds to what's `done` just enough to serve the tables so far, in whole items.
+pub spec fn Turn.cooks_just_enough(self, recipe: Recipe, done: [Fraction]) -> Bool {
+  done.size == recipe.steps.size
+    and @so_far.size == done.size
+    and @batches.size == done.size
+    and every step, count in @so_far {
+      makes_just_enough(recipe.foods, step, count, @so_far, @wanted, done[step])
+        and is_sum(count, @batches[step], done[step])
+    }
+}
+
+pub spec fn done_before(turns: [Turn], now: Int, recipe: Recipe) -> [Fraction] {
+  if 0 < now <= turns.size { turns[now - 1].so_far } else { recipe.steps.map(_ => fraction.zero) }
+}
+
+pub spec fn is_schedule(turns: [Turn], recipe: Recipe, tables: [Table]) -> Bool {
+  turns.size == tables.size and every now, turn in turns {
+    turn.wants_enough(recipe.foods.size, tables[..now], tables[now])
+      and turn.cooks_just_enough(recipe, done_before(turns, now, recipe))
+  }
+}
+
 fn schedule(recipe: Recipe, tables: [Table]) -> List<Turn> {
-  var turns = List<Turn>(), done = List.filled(recipe.steps.size, fraction.zero)
-  for at, table in tables {
-    wanted = List.filled_by(recipe.foods.size, food => wanted_by(tables[..at], table, food))
-    so_far = scaling.work_backward(recipe.foods, wanted, least: done)
-    batches = List.filled_by(so_far.size, step => so_far[step].minus(done[step]))
-    turns.push(Turn { wanted, so_far, batches })
-    done = so_far
+  claim if succeeds { is_schedule(result, recipe, tables) }
+
+  var turns = List<Turn>(), done = recipe.steps.map(_ => fraction.zero)
+  for now, table in tables {
+    invariant is_schedule(turns, recipe, tables[..now])
+    invariant done == done_before(turns, now, recipe) and done.size == recipe.steps.size
+    invariant every step, count in done { makes_whole_items(recipe.foods, step, count) }
+
+    turn = next_turn(recipe, tables[..now], table, done)
+    done = turn.so_far
+    turns.push(turn)
   }
 
   turns
 }
 
-fn wanted_by(earlier: [Table], table: Table, food: Size) -> Fraction {
-  used_up(earlier, food).total().plus(table.shots.get(food)?.with_spares() else fraction.zero)
-}
-
-// What some tables have taken of a food for good.
-data UsedUp { photos: Fraction, spares: Fraction }
-
-fn UsedUp.total(self) -> Fraction { @photos.plus(@spares) }
-
-fn used_up(tables: [Table], food: Size) -> UsedUp {
-  var photos = fraction.zero, spares = fraction.zero
-  for table in tables {
-    shot = table.shots.get(food) else continue
-    if not shot.is_reused { photos = photos.plus(shot.amount) }
-    spares = spares.plus(shot.for_spares())
+fn next_turn(recipe: Recipe, earlier: [Table], table: Table, done: [Fraction]) -> Turn {
+  proved require done.size == recipe.steps.size
+  proved require every step, count in done { makes_whole_items(recipe.foods, step, count) }
+  claim if succeeds {
+    result.wants_enough(recipe.foods.size, earlier, table)
+      and result.cooks_just_enough(recipe, done)
   }
 
-  UsedUp { photos, spares }
+  wanted = List.filled_by(recipe.foods.size, food => wanted_by(earlier, table, food))
+  so_far = scaling.work_backward(recipe.foods, wanted, least: done)
+  batches = List.filled_by(so_far.size, step => so_far[step].minus(done[step]))
+  Turn { wanted, so_far, batches }
+}
+
+fn wanted_by(earlier: [Table], table: Table, food: Size) -> Fraction {
+  claim if succeeds {
+    exact(result).equals(spent(earlier, food).plus(on_table(table.shots.get(food))))
+  }
+
+  gone = used_up(earlier, food)
+  shown = table.shots.get(food)?.with_spares() else fraction.zero
+  wanted = gone.plus(shown)
+  proof adds_exactly(wanted, gone, shown, spent(earlier, food), on_table(table.shots.get(food)))
+  wanted
+}
+
+// Returns what some tables have taken of a food for good.
+fn used_up(tables: [Table], food: Size) -> Fraction {
+  claim if succeeds { exact(result).equals(spent(tables, food)) }
+
+  (photos, spares) = photos_and_spares(tables, food)
+  both = photos.plus(spares)
+  proof adds_exactly(
+    both,
+    photos,
+    spares,
+    spent_on_photos(tables, food),
+    spent_on_spares(tables, food),
+  )
+  both
+}
+
+// Adds up a food's photographs that don't come back, and its spares.
+fn photos_and_spares(tables: [Table], food: Size) -> (Fraction, Fraction) {
+  claim if succeeds {
+    exact(result.0).equals(spent_on_photos(tables, food))
+      and exact(result.1).equals(spent_on_spares(tables, food))
+  }
+
+  var photos = fraction.zero, spares = fraction.zero
+  for at, table in tables {
+    invariant exact(photos).equals(spent_on_photos(tables[..at], food))
+    invariant exact(spares).equals(spent_on_spares(tables[..at], food))
+
+    shot = table.shots.get(food) else continue
+    spec before = (photos, spares)
+    for_spares = shot.for_spares()
+    if not shot.is_reused { photos = photos.plus(shot.amount) }
+    spares = spares.plus(for_spares)
+    proof {
+      adds_exactly(
+        spares,
+        before.1,
+        for_spares,
+        spent_on_spares(tables[..at], food),
+        as_spares(shot),
+      )
+      if not shot.is_reused {
+        adds_exactly(
+          photos,
+          before.0,
+          shot.amount,
+          spent_on_photos(tables[..at], food),
+          exact(shot.amount),
+        )
+      }
+    }
+  }
+
+  (photos, spares)
 }
 
 // ## Shopping
 
-// Buys the most that the shoot has needed by any table, and says where it all ends up.
+// All that the shoot has needed of a food, by the time that a turn's table is laid.
+pub spec fn Turn.need(self, food: Food, at: Size) -> Exact {
+  demand(food, @so_far, @wanted.get(at) else fraction.zero)
+}
+
+// Whether an amount is enough by every table, and is just enough by one of them.
+pub spec fn is_least_purchase(amount: Fraction, food: Food, at: Size, turns: [Turn]) -> Bool {
+  (every turn in turns { turn.need(food, at).at_most(exact(amount)) })
+    and any turn in turns { is_just_enough(amount, food.unit, turn.need(food, at)) }
+}
+
+// Whether a stock has each use of an ingredient, added up over the tables, and discards the rest.
+pub spec fn lists_every_use(
+  stock: Stock,
+  food: Food,
+  at: Size,
+  tables: [Table],
+  turns: [Turn],
+) -> Bool {
+  last = turns.last() else return false
+  feeds_steps(stock, food.stock.portions, last.so_far)
+    and exact(stock.given(:photo)).equals(spent_on_photos(tables, at))
+    and exact(stock.given(:spares)).equals(spent_on_spares(tables, at))
+    and stock.left.top == 0
+    and every portion in stock.portions {
+      portion.to is :photo | :spares | :discarded
+        or is_for_step(portion, food.stock.portions, last.so_far)
+    }
+}
+
+// Says how much of an ingredient to buy, and where it all ends up.
 fn buy(food: Food, at: Size, tables: [Table], turns: [Turn]) -> Stock {
+  proved require turns.size == tables.size and tables.size > 0
+  spec earlier = tables[..tables.size - 1]
+  spec shown = on_table(tables[tables.size - 1].shots.get(at))
+  proved require every turn in turns { at < turn.wanted.size }
+  proved require exact(turns[turns.size - 1].wanted[at]).equals(spent(earlier, at).plus(shown))
+  claim if succeeds {
+    is_least_purchase(result.total, food, at, turns)
+      and lists_every_use(result, food, at, tables, turns)
+  }
+
+  total = least_purchase(food, at, turns)
+  last = turns[turns.size - 1]
+  (photos, spares) = photos_and_spares(tables, at)
+  spec for_steps = taken(food.stock.portions, last.so_far)
+  proof all_uses_fit(exact(total), for_steps, exact(last.wanted[at]), tables, at)
+  var stock = scaling.share_out(total, food.stock, last.so_far)
+  proof both_fit(
+    exact(total),
+    stock.left,
+    for_steps,
+    photos,
+    spent_on_photos(tables, at),
+    spares,
+    spent_on_spares(tables, at),
+  )
+  stock.give(:photo, photos)
+  stock.give(:spares, spares)
+  stock.give_rest(:discarded)
+  stock
+}
+
+// Food comes back, so it isn't always the last table that needs the most.
+fn least_purchase(food: Food, at: Size, turns: [Turn]) -> Fraction {
+  proved require turns.size > 0 and every turn in turns { at < turn.wanted.size }
+  claim if succeeds { is_least_purchase(result, food, at, turns) }
+
   var most = fraction.zero
-  for turn in turns {
+  spec var peak = 0
+  for now, turn in turns {
+    invariant every done in 0..now { turns[done].need(food, at).at_most(exact(most)) }
+    invariant 0 <= peak < turns.size
+      and if now > 0 { exact(most).equals(turns[peak].need(food, at)) }
+
     need = scaling.combined_need(food, turn.so_far, turn.wanted[at])
-    if need.exceeds(most) { most = need }
+    prove exact(need).equals(turn.need(food, at))
+    if now == 0 or need.exceeds(most) {
+      prove every done in 0..now { turns[done].need(food, at).at_most(exact(need)) } by {
+        in_order(turns[done].need(food, at), exact(most), exact(need))
+      }
+
+      most = need
+      spec peak = now
+    }
+
+    proof in_order(turn.need(food, at), exact(need), exact(most))
   }
 
   total = if food.unit is :item { most.rounded_up() } else { most }
-  gone = used_up(tables, at)
-  var stock = scaling.share_out(total, food.stock, turns[turns.size - 1].so_far)
-  stock.give(:photo, gone.photos)
-  stock.give(:spares, gone.spares)
-  stock.give_rest(:discarded)
-  stock
+  proof rounding_is_least(total, most, food, at, turns, peak)
+  total
 }
 
 // ## Leftovers
@@ -107,7 +342,7 @@ fn leftovers(food: Food, at: Size, step: Size, tables: [Table], turns: [Turn]) -
   var left = List<Leftover>(), discarded = fraction.zero
   for now, turn in turns {
     made = food.stock.total.times(turn.so_far[step])
-    used = scaling.combined_need(food, turn.so_far, used_up(tables[..now + 1], at).total())
+    used = scaling.combined_need(food, turn.so_far, used_up(tables[..now + 1], at))
     amount = made.minus(used.plus(discarded))
     is_held = tables[now + 1..].any(later => later.shots.has(at))
       or turns[now + 1..].any(later => later.takes(food))

@@ -89,9 +89,10 @@ fn check_largest_shoot(port: net.Port) {
 
   lines.push("DONE")
   lines.append(spices.map(_ => "DISCARD"))
+  shown = spices + stages[..100]
   for table in 1..=20 {
     lines.push("TABLE {table}")
-    for name in spices + stages[..100] { lines.push("SHOW {name},9 spare,reuse") }
+    for name in shown { lines.push("SHOW {name},9 spare,reuse") }
     lines.push("SHOW 3333333333345/10000000000037 {stages[100]},9 spare,reuse")
   }
 

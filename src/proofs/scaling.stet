@@ -31,7 +31,7 @@ proof fn adds_portion(
 }
 
 // If a/b and c/d are equal, they round up to the same number.
-proof fn same_ceiling(ceiling: Int, a: Int, b: Int, c: Int, d: Int) {
+pub proof fn same_ceiling(ceiling: Int, a: Int, b: Int, c: Int, d: Int) {
   require b >= 1, d >= 1, a * d == c * b, (ceiling - 1) * b < a <= ceiling * b
   claim (ceiling - 1) * d < c <= ceiling * d
 }
