@@ -47,7 +47,7 @@ pub spec fn is_ledger(
     :bought(stock) => food.source is none
       and is_least_purchase(stock.total, food, at, turns)
       and lists_every_use(stock, food, at, tables, turns)
-    :made(_) => food.source is not none
+    :made(left) => left.size == tables.size and are_left(left, food, at, tables, turns)
   }
 }
 
@@ -337,17 +337,90 @@ fn least_purchase(food: Food, at: Size, turns: [Turn]) -> Fraction {
 
 // ## Leftovers
 
+pub spec fn discarded(left: [Leftover]) -> Exact {
+  last = left.last() else return Exact { top: 0, bottom: 1 }
+  earlier = discarded(left[..left.size - 1])
+  if last.is_held { earlier } else { earlier.plus(exact(last.amount)) }
+}
+
+// Whether the last leftover is exactly all that's been made by a turn, less what's been spent on
+// these tables, taken by steps or discarded before.
+pub spec fn balances(left: [Leftover], food: Food, at: Size, tables: [Table], turn: Turn) -> Bool {
+  last = left.last() else return false
+  used = spent(tables, at).plus(taken(food.stock.portions, turn.so_far))
+  gone = used.plus(discarded(left[..left.size - 1]))
+  food.source is some(step)
+    and step < turn.so_far.size
+    and exact(food.stock.total)
+      .times(exact(turn.so_far[step]))
+      .equals(exact(last.amount).plus(gone))
+}
+
+// Whether one of these tables shows a food, or one of these turns runs a step that takes it.
+pub spec fn is_called_for(food: Food, at: Size, tables: [Table], turns: [Turn]) -> Bool {
+  (any table in tables { table.shots.has(at) }) or any turn in turns {
+    any portion in food.stock.portions {
+      portion.to is :step(step) and step < turn.batches.size and turn.batches[step].top > 0
+    }
+  }
+}
+
+pub spec fn are_left(
+  left: [Leftover],
+  food: Food,
+  at: Size,
+  tables: [Table],
+  turns: [Turn],
+) -> Bool {
+  left.size <= tables.size and left.size <= turns.size and every now, rest in left {
+    balances(left[..now + 1], food, at, tables[..now + 1], turns[now])
+      and rest.is_held == is_called_for(food, at, tables[now + 1..], turns[now + 1..])
+  }
+}
+
 // A food can be discarded more than once, if its step runs again for the sake of another output.
 fn leftovers(food: Food, at: Size, step: Size, tables: [Table], turns: [Turn]) -> List<Leftover> {
-  var left = List<Leftover>(), discarded = fraction.zero
+  proved require food.source == step, tables.size == turns.size
+  claim if succeeds {
+    result.size == turns.size and are_left(result, food, at, tables, turns)
+  }
+
+  var left = List<Leftover>(), binned = fraction.zero
   for now, turn in turns {
+    invariant left.size == now and are_left(left, food, at, tables, turns)
+    invariant exact(binned).equals(discarded(left))
+
     made = food.stock.total.times(turn.so_far[step])
-    used = scaling.combined_need(food, turn.so_far, used_up(tables[..now + 1], at))
-    amount = made.minus(used.plus(discarded))
+    on_tables = used_up(tables[..now + 1], at)
+    used = scaling.combined_need(food, turn.so_far, on_tables)
+    gone = used.plus(binned)
+    amount = made.minus(gone)
     is_held = tables[now + 1..].any(later => later.shots.has(at))
       or turns[now + 1..].any(later => later.takes(food))
+    spec before = left
+    spec binned_before = binned
     left.push(Leftover { amount, is_held })
-    if not is_held { discarded = discarded.plus(amount) }
+    if not is_held { binned = binned.plus(amount) }
+    proof {
+      spec for_steps = taken(food.stock.portions, turn.so_far)
+      spec all_used = spent(tables[..now + 1], at).plus(for_steps)
+      spec all_gone = all_used.plus(discarded(before))
+      equal_sums(exact(on_tables), for_steps, spent(tables[..now + 1], at), for_steps)
+      in_order(exact(used), exact(on_tables).plus(for_steps), all_used)
+      adds_exactly(gone, used, binned_before, all_used, discarded(before))
+      adds_exactly(made, amount, gone, exact(amount), all_gone)
+      product_is_exact(made, food.stock.total, turn.so_far[step])
+      in_order(
+        exact(food.stock.total).times(exact(turn.so_far[step])),
+        exact(made),
+        exact(amount).plus(all_gone),
+      )
+      prove balances(left, food, at, tables[..now + 1], turn)
+      prove is_held == is_called_for(food, at, tables[now + 1..], turns[now + 1..])
+      if not is_held {
+        adds_exactly(binned, binned_before, amount, discarded(before), exact(amount))
+      }
+    }
   }
 
   left
