@@ -1,17 +1,19 @@
 // Plans a shoot of several tables, which are photographed one after another.
 part proofs/shoot
 
-import ./demand { demand, is_just_enough, makes_just_enough, makes_whole_items, taken }
+import ./demand {
+  demand, is_just_enough, makes_enough, makes_just_enough, makes_whole_items, meets_demand, taken,
+}
 import ./exact {
-  adding_keeps_order, can_take, equal_sums, exact, Exact, in_order, product_is_exact, sum_is_exact,
-  sums_regroup,
+  adding_keeps_order, can_take, equal_sums, exact, Exact, in_order, product_is_exact,
+  scaling_keeps_order, sum_is_exact, sums_regroup,
 }
 import ./food { Food }
 import ./fraction { at_most, Fraction, is_sum }
 import ./plan { on_table, Shot }
 import ./recipe { Recipe }
 import ./scaling { feeds_steps, is_for_step }
-import ./stock { Stock }
+import ./stock { Portion, Stock }
 
 pub const max_tables = 20
 
@@ -138,6 +140,51 @@ pub spec fn is_schedule(turns: [Turn], recipe: Recipe, tables: [Table]) -> Bool 
     turn.wants_enough(recipe.foods.size, tables[..now], tables[now])
       and turn.cooks_just_enough(recipe, done_before(turns, now, recipe))
   }
+}
+
+// Whether another cook would serve the same tables, in whole items. `other` has how many times over
+// she's done each step, by each table.
+pub spec fn also_serves(other: [List<Fraction>], recipe: Recipe, turns: [Turn]) -> Bool {
+  other.size == turns.size
+    and (every so_far in other { so_far.size == recipe.steps.size })
+    and every now, so_far in other {
+      every step, count in so_far {
+        meets_demand(recipe.foods, step, count, so_far, turns[now].wanted)
+          and makes_whole_items(recipe.foods, step, count)
+          and if now > 0 { at_most(other[now - 1][step], count) }
+      }
+    }
+}
+
+// Nothing is cooked or bought that the shoot could do without. By any table, a cook who works ahead
+// or in any other way has done each step at least as often, and has needed as much of each food.
+pub proof fn nobody_does_less(
+  recipe: Recipe,
+  tables: [Table],
+  turns: [Turn],
+  other: [List<Fraction>],
+  now: Int,
+) {
+  require is_schedule(turns, recipe, tables),
+    also_serves(other, recipe, turns),
+    0 <= now < turns.size
+  decreases now
+  claim every step, count in turns[now].so_far { at_most(count, other[now][step]) }
+  claim every at, food in recipe.foods {
+    turns[now].need(food, at).at_most(demand(food, other[now], turns[now].wanted[at]))
+  } by {
+    demand_keeps_order(food, turns[now].so_far, other[now], turns[now].wanted[at])
+  }
+
+  spec done = done_before(turns, now, recipe)
+  if now > 0 { nobody_does_less(recipe, tables, turns, other, now - 1) }
+  prove every step, count in other[now] { at_most(done[step], count) } by {
+    if now > 0 {
+      in_order(exact(done[step]), exact(other[now - 1][step]), exact(count))
+    }
+  }
+
+  later_steps_do_less(recipe, turns[now], done, other[now], 0)
 }
 
 fn schedule(recipe: Recipe, tables: [Table]) -> List<Turn> {

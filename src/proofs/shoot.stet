@@ -107,3 +107,83 @@ proof fn rounding_is_least(
 
   prove is_just_enough(total, food.unit, need)
 }
+
+// If no step that takes a food is done more often, no more of it is taken.
+proof fn taken_keeps_order(portions: [Portion], fewer: [Fraction], more: [Fraction]) {
+  require fewer.size == more.size
+  require every portion in portions {
+    if portion.to is :step(step) and step < fewer.size { at_most(fewer[step], more[step]) }
+  }
+
+  claim taken(portions, fewer).at_most(taken(portions, more))
+
+  last = portions.last() else return
+  spec earlier = portions[..portions.size - 1]
+  taken_keeps_order(earlier, fewer, more)
+  if last.to is :step(step) and step < fewer.size {
+    spec small = exact(last.amount).times(exact(fewer[step]))
+    spec large = exact(last.amount).times(exact(more[step]))
+    if last.amount.top > 0 {
+      scaling_keeps_order(exact(fewer[step]), exact(more[step]), exact(last.amount))
+    }
+
+    prove small.at_most(large)
+    adding_keeps_order(taken(earlier, fewer), taken(earlier, more), small)
+    adding_keeps_order(small, large, taken(earlier, more))
+    in_order(taken(portions, fewer), taken(earlier, more).plus(small), taken(portions, more))
+  }
+}
+
+proof fn demand_keeps_order(food: Food, fewer: [Fraction], more: [Fraction], wanted: Fraction) {
+  require fewer.size == more.size
+  require every portion in food.stock.portions {
+    if portion.to is :step(step) and step < fewer.size { at_most(fewer[step], more[step]) }
+  }
+
+  claim demand(food, fewer, wanted).at_most(demand(food, more, wanted))
+
+  taken_keeps_order(food.stock.portions, fewer, more)
+  adding_keeps_order(
+    taken(food.stock.portions, fewer),
+    taken(food.stock.portions, more),
+    exact(wanted),
+  )
+}
+
+// Only later steps take what a step makes. If they're done no more often than in `other`, its count
+// for this step would be enough for them, so this step is done no more often either.
+proof fn later_steps_do_less(
+  recipe: Recipe,
+  turn: Turn,
+  done: [Fraction],
+  other: [Fraction],
+  first: Int,
+) {
+  require turn.cooks_just_enough(recipe, done), other.size == done.size, 0 <= first <= done.size
+  require every step, count in other {
+    at_most(done[step], count)
+      and meets_demand(recipe.foods, step, count, other, turn.wanted)
+      and makes_whole_items(recipe.foods, step, count)
+  }
+
+  decreases done.size - first
+  claim every step in first..done.size { at_most(turn.so_far[step], other[step]) }
+
+  if first == done.size { return }
+  later_steps_do_less(recipe, turn, done, other, first + 1)
+  prove every at, food in recipe.foods {
+    if food.source == first {
+      at < turn.wanted.size
+        and makes_enough(food, other[first], demand(food, turn.so_far, turn.wanted[at]))
+    }
+  } by {
+    demand_keeps_order(food, turn.so_far, other, turn.wanted[at])
+    in_order(
+      demand(food, turn.so_far, turn.wanted[at]),
+      demand(food, other, turn.wanted[at]),
+      exact(food.stock.total).times(exact(other[first])),
+    )
+  }
+
+  prove meets_demand(recipe.foods, first, other[first], turn.so_far, turn.wanted)
+}
