@@ -33,6 +33,14 @@ pub type Dialogue {
       food < @recipe.foods.size and if @recipe.foods[food].unit is :item { can_be_cut(shot) }
     }
   }
+  claim @tables.size == max_tables and every at, table in @tables { table.number == at + 1 }
+  // A counted food is cut for a shot only on the first table, and such pieces never come back.
+  claim every at, table in @tables {
+    every food, shot in table.shots {
+      is_counted = food < @recipe.foods.size and @recipe.foods[food].unit is :item
+      if is_counted and shot.amount.bottom > 1 { at == 0 and not shot.is_reused }
+    }
+  }
 
 spec fn can_supply_all(recipe: Recipe, needs: [Need]) -> Bool {
   are_distinct(needs) and every need in needs { recipe.can_supply(need.food) }
