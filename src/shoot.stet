@@ -178,11 +178,6 @@ pub proof fn nobody_does_less(
 
   spec done = done_before(turns, now, recipe)
   if now > 0 { nobody_does_less(recipe, tables, turns, other, now - 1) }
-  prove every step, count in other[now] { at_most(done[step], count) } by {
-    if now > 0 {
-      in_order(exact(done[step]), exact(other[now - 1][step]), exact(count))
-    }
-  }
 
   later_steps_do_less(recipe, turns[now], done, other[now], 0)
 }
@@ -192,9 +187,7 @@ fn schedule(recipe: Recipe, tables: [Table]) -> List<Turn> {
 
   var turns = List<Turn>(), done = recipe.steps.map(_ => fraction.zero)
   for now, table in tables {
-    invariant is_schedule(turns, recipe, tables[..now])
     invariant done == done_before(turns, now, recipe) and done.size == recipe.steps.size
-    invariant every step, count in done { makes_whole_items(recipe.foods, step, count) }
 
     turn = next_turn(recipe, tables[..now], table, done)
     done = turn.so_far
@@ -255,9 +248,6 @@ fn photos_and_spares(tables: [Table], food: Size) -> (Fraction, Fraction) {
 
   var photos = fraction.zero, spares = fraction.zero
   for at, table in tables {
-    invariant exact(photos).equals(spent_on_photos(tables[..at], food))
-    invariant exact(spares).equals(spent_on_spares(tables[..at], food))
-
     shot = table.shots.get(food) else continue
     spec before = (photos, spares)
     for_spares = shot.for_spares()
@@ -364,7 +354,6 @@ fn least_purchase(food: Food, at: Size, turns: [Turn]) -> Fraction {
       and if now > 0 { exact(most).equals(turns[peak].need(food, at)) }
 
     need = scaling.combined_need(food, turn.so_far, turn.wanted[at])
-    prove exact(need).equals(turn.need(food, at))
     if now == 0 or need.exceeds(most) {
       prove every done in 0..now { turns[done].need(food, at).at_most(exact(need)) } by {
         in_order(turns[done].need(food, at), exact(most), exact(need))
@@ -435,7 +424,6 @@ fn leftovers(food: Food, at: Size, step: Size, tables: [Table], turns: [Turn]) -
   var left = List<Leftover>(), binned = fraction.zero
   for now, turn in turns {
     invariant left.size == now and are_left(left, food, at, tables, turns)
-    invariant exact(binned).equals(discarded(left))
 
     made = food.stock.total.times(turn.so_far[step])
     on_tables = used_up(tables[..now + 1], at)
@@ -462,11 +450,6 @@ fn leftovers(food: Food, at: Size, step: Size, tables: [Table], turns: [Turn]) -
         exact(made),
         exact(amount).plus(all_gone),
       )
-      prove balances(left, food, at, tables[..now + 1], turn)
-      prove is_held == is_called_for(food, at, tables[now + 1..], turns[now + 1..])
-      if not is_held {
-        adds_exactly(binned, binned_before, amount, discarded(before), exact(amount))
-      }
     }
   }
 

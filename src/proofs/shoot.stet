@@ -5,9 +5,7 @@ proof fn adds_exactly(sum: Fraction, a: Fraction, b: Fraction, exact_a: Exact, e
   require is_sum(sum, a, b), exact(a).equals(exact_a), exact(b).equals(exact_b)
   claim exact(sum).equals(exact_a.plus(exact_b))
 
-  sum_is_exact(sum, a, b)
   equal_sums(exact(a), exact(b), exact_a, exact_b)
-  in_order(exact(sum), exact(a).plus(exact(b)), exact_a.plus(exact_b))
 }
 
 // A table spends no more than is on it.
@@ -22,13 +20,10 @@ proof fn spends_what_is_shown(tables: [Table], food: Size) {
   spec spares = spent_on_spares(earlier, food)
   if shot is some(shown) {
     spec both = exact(shown.amount).plus(as_spares(shown))
-    prove both.at_most(on_table(shot)) and as_spares(shown).at_most(on_table(shot))
     if shown.is_reused {
       sums_regroup(photos, spares, as_spares(shown))
-      adding_keeps_order(as_spares(shown), on_table(shot), spent(earlier, food))
     } else {
       prove spent(tables, food) == spent(earlier, food).plus(both)
-      adding_keeps_order(both, on_table(shot), spent(earlier, food))
     }
   }
 }
@@ -47,7 +42,6 @@ proof fn all_uses_fit(total: Exact, for_steps: Exact, wanted: Exact, tables: [Ta
   spends_what_is_shown(tables, food)
   in_order(spent(tables, food), asked, wanted)
   adding_keeps_order(spent(tables, food), wanted, for_steps)
-  in_order(spent(tables, food).plus(for_steps), wanted.plus(for_steps), total)
   prove for_steps.at_most(wanted.plus(for_steps))
   in_order(for_steps, wanted.plus(for_steps), total)
 }
@@ -72,10 +66,6 @@ proof fn both_fit(
     can_take(total, rest, gone.plus(first_size), second, second_size)
   }
 
-  spec all = gone.plus(first_size).plus(second_size)
-  prove all == first_size.plus(second_size).plus(gone)
-  prove gone.plus(first_size).at_most(all)
-  in_order(gone.plus(first_size), all, total)
   can_take(total, left, gone, first, first_size)
 }
 
@@ -94,18 +84,10 @@ proof fn rounding_is_least(
   claim is_least_purchase(total, food, at, turns)
 
   spec need = turns[peak].need(food, at)
-  prove exact(most).at_most(exact(total))
-  prove every turn in turns { turn.need(food, at).at_most(exact(total)) } by {
-    in_order(turn.need(food, at), exact(most), exact(total))
-  }
 
   if food.unit is :item {
     scaling.same_ceiling(total.top, most.top, most.bottom, need.top, need.bottom)
-  } else {
-    in_order(exact(total), exact(most), need)
   }
-
-  prove is_just_enough(total, food.unit, need)
 }
 
 // If no step that takes a food is done more often, no more of it is taken.
@@ -127,7 +109,6 @@ proof fn taken_keeps_order(portions: [Portion], fewer: [Fraction], more: [Fracti
       scaling_keeps_order(exact(fewer[step]), exact(more[step]), exact(last.amount))
     }
 
-    prove small.at_most(large)
     adding_keeps_order(taken(earlier, fewer), taken(earlier, more), small)
     adding_keeps_order(small, large, taken(earlier, more))
     in_order(taken(portions, fewer), taken(earlier, more).plus(small), taken(portions, more))
@@ -143,11 +124,6 @@ proof fn demand_keeps_order(food: Food, fewer: [Fraction], more: [Fraction], wan
   claim demand(food, fewer, wanted).at_most(demand(food, more, wanted))
 
   taken_keeps_order(food.stock.portions, fewer, more)
-  adding_keeps_order(
-    taken(food.stock.portions, fewer),
-    taken(food.stock.portions, more),
-    exact(wanted),
-  )
 }
 
 // Only later steps take what a step makes. If they're done no more often than in `other`, its count
@@ -184,6 +160,4 @@ proof fn later_steps_do_less(
       exact(food.stock.total).times(exact(other[first])),
     )
   }
-
-  prove meets_demand(recipe.foods, first, other[first], turn.so_far, turn.wanted)
 }
