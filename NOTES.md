@@ -34,12 +34,10 @@ None.
 - No batch is cooked to eat. A plan makes only what the shots need, and doesn't provide for what the recipe serves or discards. It calls whatever is beyond the recipe's one batch extra.
 - A food has one shot on each table, so a second `SHOW` of it there replaces the first, along with its `reuse`.
 - Shots keep their amounts and tables through an `EDIT`, and the chosen table stays chosen. `DROP` takes a food's whole shot off the chosen table, whatever amount it names.
-- Tables are numbered 1 to 20 and photographed in that order, skipping empty ones. A session begins at table 1.
-- A shot with part of a counted food is accepted only on table 1, without `reuse`, even if no other table has shots.
-- If just one table has shots, whichever it is, the plan doesn't mention tables and ignores `reuse`.
-- By each table, each step has been done the fewest times that serve the tables so far and keep its items whole. Each ingredient is bought once, in the least amount that gets through the whole shoot.
-- The shopping list has food that comes back only where it ends up. What's left of an ingredient is discarded there, and gets no `Hold` or `Discard` at a table.
-- After every table, all that's left of a made food is held if a later table takes or shows that food, even if it won't need it all, and is discarded if none does.
+- Part of a counted food is refused on a later table even if the earlier ones are empty, and with `reuse` even if no other table has shots.
+- What's left of an ingredient is discarded on the shopping list, and gets no `Hold` or `Discard` at a table.
+- A `Hold` is for all that's left of a food, even if later tables won't need it all. It's repeated after each table until the last that takes or shows the food.
+- On a table, a shot's `SET ASIDE` lines follow the step that makes its food. They come before the steps if it's an ingredient, or its step doesn't run for that table.
 - In each part of a plan, foods go in the order that the recipe entered them, so `Hold` and `Discard` lines can alternate. A list of shots is in the order that they were first shown.
 - The last line of a plan counts a food as a stage once for each table that it's on.
 - Blank lines and lines that begin with `#` get no reply. A line that isn't understood leaves the connection open.

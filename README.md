@@ -1,6 +1,6 @@
 # Recipe to Photo Prep
 
-A TCP dialogue for food stylists. Enter a recipe, and the server follows each mixture through it, asking about anything unused or used twice. Then choose the stages to photograph together. It works backward to one shopping list, the extra batches, and what to set aside at each step.
+A TCP dialogue for food stylists. Enter a recipe, and the server follows each mixture through it, asking about anything unused or used twice. Then choose the stages to photograph, together or table by table. It works backward to one shopping list, the extra batches, and what to set aside at each step.
 
     stet build
     tmp/main --listen 127.0.0.1:7070
@@ -44,8 +44,9 @@ Send one command on each line, in UTF-8. A reply is any number of indented lines
 | `INGREDIENT 250 g flour` | Lists something to buy. With no unit, as in `3 eggs`, it's bought whole. |
 | `STEP action: inputs -> outputs` | Adds a step. Commas separate the foods. |
 | `DONE` | Asks about whatever is unused, and goes to shot mode. |
-| `SHOW slice, 2 spares` | Puts a stage or an ingredient on the table. Spares are optional. With no amount, it shows one whole item, or all of anything else. |
-| `DROP slice` | Takes it off the table. |
+| `SHOW slice, 2 spares` | Puts a stage or an ingredient on the chosen table. Spares are optional. With no amount, it shows one whole item, or all of anything else. It can end with `, reuse`. |
+| `DROP slice` | Takes it off that table. |
+| `TABLE 2` | Chooses a table, from 1 to 20, and lists its shots. A session begins at table 1. |
 | `PLAN` | Gives the shopping list and the cook's instructions. |
 | `EDIT` | Leaves shot mode, to add to the recipe. |
 | `TRACE` | Shows where each food goes in the recipe. |
@@ -72,6 +73,20 @@ Any answer can end with `for` and a food, as in `ADD 2 for milk`. It's then refu
 
 **A shot of a counted food** is whole items and at most one piece, cut from a single item, and so is each spare. Pieces share an item where they fit. `SHOW` is refused if they can't all be cut that way from their own total, rounded up. So `3/4 tart` can have two spares but not three, since three tarts would leave the last as loose quarters.
 
+**Tables** are photographed in number order, skipping empty ones. If a `SHOW` ends with `, reuse`, after any spares, that photograph's food comes back once its table is shot, to be cooked on or shown later. Spares never come back. So for the tart above, this needs just one batch of dough:
+
+    SHOW dough, reuse
+    TABLE 2
+    SHOW tart, reuse
+    TABLE 3
+    SHOW slice, 1 spare
+
+The plan then has one shopping list, the `Batches in all`, and each table with just the steps that run for it. It cooks as little and as late as it can, so a step may run again for a later table. After each `PHOTOGRAPH`, it says what to `TAKE BACK`. Then it says to `Hold` what's left of each made food that a later table takes or shows, and to `Discard` the others. The shopping list has food that comes back only where it ends up. If just one table has shots, the plan doesn't mention tables, and ignores `reuse`.
+
+**The server doesn't know how long food keeps.** It will hold whipped cream from table 1 to table 20, so check each `Hold` yourself.
+
+A cut can't be undone, so part of a counted food can be shown only on table 1, without `reuse`. To show it anywhere else, enter the cut as a step, as in `STEP Halve: tart -> 2 tart halves`.
+
 **Nothing is saved.** Each connection has its own recipe, and there's no sign-in. Keep the lines from `SCRIPT`, and send them again to resume, or edit them to correct an early step. The server also sends them before it hangs up, at a shutdown or after two idle hours.
 
 **Limits.** A recipe has up to 300 foods and 100 steps, a step 30 inputs, and a shot 1,000 spares. A name has up to 80 bytes, a line 2,000 and a script 500,000. `UNDO` goes back 20 commands. An amount whose fraction won't fit in 64-bit numbers is refused, and never rounded.
@@ -81,15 +96,23 @@ These are about the amounts that the server works out, whenever it gives an answ
 
 **In any recipe or plan**
 - Adding, subtracting, multiplying and dividing amounts is exact.
-- A food's portions and what's left of it add up to exactly its total, so no two portions overlap. There's always enough for a portion when it's taken.
-- No step, photograph or other place gets two portions of one food.
 - A food goes only to steps after the one that makes it.
 
-**In a plan**
+**In a recipe, a shopping list or a plan of one table**
+- A food's portions and what's left of it add up to exactly its total, so no two portions overlap. There's always enough for a portion when it's taken.
+- No step, photograph or other place gets two portions of one food.
+
+**In a plan of one table**
 - Each photograph has a portion, and so do its spares, of the size that was asked for. Each step takes and makes the recipe's amounts, times that step's batches. All the rest is discarded, and there are no other portions.
 - An ingredient is bought in just the amount that all the steps, photographs and spares need together. For a whole item, that sum is rounded up, once.
 - Each step is scaled to the least that covers those combined needs and keeps its items whole.
 - Nobody buys or makes part of a whole item. Less than one is discarded, unless it comes from a step that makes something else too, as whites come with yolks. No other ingredient is discarded at all.
+
+**In a plan of several tables**
+- By each table, enough of every food has been bought or made for all the steps so far, for each shot and spare on that table, and for all that earlier tables didn't give back. Only a `reuse` photograph counts as given back.
+- By each table, each step has been done the fewest times that do that and keep its items whole. A table's own batches are what it adds to those before it. No other way of serving the tables does any step less often, or needs less of any food.
+- An ingredient is bought in the most that has been needed by any table. For a whole item, that's rounded up, once. Its line has each use added up over the tables, and the rest is discarded.
+- What's held or discarded after a table is exactly what's been made of that food, less all that's been taken, set aside for good or discarded before. It's held if, and only if, a later table takes or shows that food.
 
 **In the dialogue**
 - A step gets a question if, and only if, it wants more of a food than is left. `DONE` asks about food that's unused until there's none, and shot mode is closed until then.
@@ -98,17 +121,18 @@ These are about the amounts that the server works out, whenever it gives an answ
 - No answer takes food away from a step with a stated yield, or gives a new one less than it asked for. Telling which steps have one is only tested.
 - An answer that names a food is accepted only while the question is about that food. Telling which food a question is about, the rules for plurals and the names that `SCRIPT` writes are only tested.
 - Every shot of a counted food, with its spares, can be cut from their total, rounded up, without joining scraps. The check for that refuses no shot that can.
+- Part of a counted food is never shown on any table but the first, or with `reuse`. That later shots then find whole items, and not scraps, is only tested.
 - A command that's refused leaves the session as it was.
 
-**Where the proofs stop.** They begin after a line has been turned into a command, its foods and their amounts, and end before a reply is put into words. Those about the dialogue cover the function that does each job. That a command calls the right one, with the right amount, is only tested. They don't say that a good line is accepted, or that a plan is found. Each food balances by itself, so nothing says that a step's inputs can really make its yield, or that a step's portion of a whole item is in one piece.
+**Where the proofs stop.** They begin after a line has been turned into a command, its foods and their amounts, and end before a reply is put into words. So the order of a plan's lines is only tested, and so are a table's own `Take`, `Make`, `SET ASIDE` and `TAKE BACK` lines, which are worked out as they're printed. Those about the dialogue cover the function that does each job. That a command calls the right one, with the right amount, is only tested. They don't say that a good line is accepted, or that a plan is found. Each food balances by itself, so nothing says that a step's inputs can really make its yield, or that a step's portion of a whole item is in one piece.
 
-**Checked as the server runs.** The proofs rely on a new food's amount being more than 0, a step's count of items being whole, and a `SPLIT` share being less than 1. The parser refuses anything else, and each is checked again where it's used.
+**Checked as the server runs.** The proofs rely on a new food's amount being more than 0, a step's count of items being whole, and a `SPLIT` share being less than 1. The parser refuses anything else, and each is checked again where it's used. That a table's leftover is never less than nothing is also checked each time it's worked out.
 
 ## What's only tested
-- Random dialogues are compared, after every line, with a plain model that keeps its own books. That covers which lines are accepted, the amounts that they come to, each question and its choices, and what the answers, `EDIT`, `SHOW`, `DROP` and `UNDO` do.
-- A model cook follows the printed lines of random plans, and has to end with every shot on the table and all else in the bin. She checks each "about" decimal too. A model kitchen cooks plans from their data. All three models use arithmetic that isn't the server's.
+- Random dialogues are compared, after every line, with a plain model that keeps its own books. That covers which lines are accepted, the amounts that they come to, each question and its choices, and what the answers, `EDIT`, `TABLE`, `SHOW`, `DROP` and `UNDO` do.
+- A model cook follows the printed lines of random plans, and has to end with every shot on the table and all else in the bin. She checks each "about" decimal too. Another follows plans of several tables, and keeps count of what's in hand and which items are uncut. A model kitchen cooks one-table plans from their data. All the models use arithmetic that isn't the server's.
 - Random scripts are edited and sent back, and each answer has to go to its own food or be refused.
-- Names, units, limits, the wording of other replies, `SCRIPT`, connections and stylists who work at once have tests of their own. test/run.stet sends the largest recipe to the built server.
+- Names, units, limits, the wording of other replies, `SCRIPT`, connections and stylists who work at once have tests of their own. test/run.stet sends the largest recipe and the largest shoot to the built server.
 
 ## The code
-In src/, `fraction` and `stock` keep exact books, `recipe` traces food forward, and `scaling` and `plan` work backward. `command` and `mention` parse lines, `dialogue` carries them out, `session` keeps their history, and `talk` handles the connection. `exact` and `demand` define the words that the claims use, and src/proofs/ has the lemmas.
+In src/, `fraction` and `stock` keep exact books, `recipe` traces food forward, `scaling` works backward, `plan` plans one table, and `shoot` plans several. `command` and `mention` parse lines, `dialogue` carries them out, `session` keeps their history, and `talk` handles the connection. `exact`, `demand` and `shoot_rules` define the words that the claims use, and src/proofs/ has the lemmas.

@@ -977,6 +977,12 @@ test "reuse comes last, is listed, and isn't for part of a counted food" {
   expect session.say("SHOW dough").starts_with("  1 batch of dough, 0 spares\n")
 }
 
+test "HELP covers tables and reuse" {
+  help = Session().say("HELP")
+  expect help.contains("  TABLE 2  ") and help.contains("from 1 to 20")
+  expect help.contains("  SHOW dough, reuse  ")
+}
+
 test "a food can be called reuse" {
   var session = after("INGREDIENT 1 egg\nSTEP Fry: egg -> reuse\nDONE")
   expect session.say("SHOW reuse").starts_with("  1 batch of reuse, 0 spares\n")
