@@ -7,12 +7,14 @@ None.
 1. No food goes missing or comes from nowhere. All that's bought or made is used later, set aside or explicitly discarded, to the exact fraction.
 2. No two things on a table share a portion. Only a `reuse` photograph ever comes back, once its table is shot. Any other photograph, and every spare, is never cooked further or counted for another.
 3. A cook who follows the plan in order never runs short, and no food is used before it's made or has come back. The plan gives each step its ingredients in the recipe's proportions, and the stylist every stage and spare that she asked for.
-4. Whole items are rounded up once for the whole shoot, after all the needs for them are added together. Nothing is bought or cooked that the shoot could do without.
+4. Whole items are rounded up once for the whole shoot, after all the needs for them are added together. Nothing is bought or cooked that the shoot could do without, given the sizes of its steps.
 5. The server never guesses. Food that's unused or used twice stops the dialogue until the stylist says what to do.
 6. A line that's refused changes nothing, and nobody's recipe affects anyone else's.
 7. No answer leaves a step with a stated yield less food than it was entered with.
 8. An answer that names a food is never applied to another.
 9. Every photograph and spare that's accepted can be cut without joining scraps, on any table.
+10. A step with a size is only ever done in a multiple of that size, on every table.
+11. Only `PLAN` uses a size, and where no step has one, the plan is as if there were no `ROUND`.
 
 ## Other rules
 - Names ignore case, and a regular plural matches its singular. Two foods can't have names that match, and a name that would match two foods is refused.
@@ -30,8 +32,10 @@ None.
 - After an answer's `for` comes just a name. `DISCARD for half of milk` is refused, since an answer can't take an amount.
 - `SCRIPT` writes an answer in one form, so `split 0.5` becomes `SPLIT 1/2 for butter`. That's the line that counts toward the script's limit.
 - A step that makes several kinds of whole item is scaled so that all of them come out whole.
+- A step with a size still makes only whole items, so some multiples of its size may be passed over. In quarters, a step that makes 6 buns is done 1/2 or 1 times, and never 3/4.
+- A size is a part of the step as the recipe has it now. If `MORE` later doubles the step, its 1/2 is twice as much food.
 - A step may get its part of a counted food as scraps, such as the quarters that three shots of 3/4 tart leave.
-- No batch is cooked to eat. A plan makes only what the shots need, and doesn't provide for what the recipe serves or discards. It calls whatever is beyond the recipe's one batch extra.
+- No batch is cooked to eat. A plan makes only what the shots and the steps' sizes call for, and doesn't provide for what the recipe serves or discards. It calls whatever is beyond the recipe's one batch extra.
 - A food has one shot on each table, so a second `SHOW` of it there replaces the first, along with its `reuse`.
 - Shots keep their amounts and tables through an `EDIT`, and the chosen table stays chosen. `DROP` takes a food's whole shot off the chosen table, whatever amount it names.
 - Part of a counted food is refused on a later table even if the earlier ones are empty, and with `reuse` even if no other table has shots.
