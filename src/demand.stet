@@ -3,6 +3,7 @@ import ./exact { exact, Exact }
 import ./food { Food }
 import ./fraction { at_most, Fraction }
 import ./measure { Unit }
+import ./step_size { fits_size, StepSize }
 import ./stock { Portion }
 
 // All that the steps take of a food, if each is done this many times over.
@@ -50,7 +51,8 @@ pub spec fn makes_whole_items(foods: [Food], step: Int, count: Fraction) -> Bool
   }
 }
 
-// Whether a step is done the fewest times, from `least` up, that make enough and keep items whole.
+// Whether a step is done the fewest times, from `least` up, that make enough, keep items whole and
+// fit its size.
 pub spec fn makes_just_enough(
   foods: [Food],
   step: Int,
@@ -58,14 +60,17 @@ pub spec fn makes_just_enough(
   batches: [Fraction],
   wanted: [Fraction],
   least: Fraction,
+  size: StepSize?,
 ) -> Bool {
   at_most(least, count)
     and meets_demand(foods, step, count, batches, wanted)
     and makes_whole_items(foods, step, count)
+    and fits_size(count, size)
     and every other: Fraction {
       if at_most(least, other)
           and meets_demand(foods, step, other, batches, wanted)
-          and makes_whole_items(foods, step, other) {
+          and makes_whole_items(foods, step, other)
+          and fits_size(other, size) {
         at_most(count, other)
       }
     }

@@ -320,11 +320,11 @@ pub fn Dialogue.plan(self) -> Reply {
     [] => fail refusal("SHOW a stage first.")
     [only] => reply.ok(
       "That puts {stages} on the table together.",
-      cook_sheet.lines(plan.make(@recipe, only.shots), @recipe.steps),
+      cook_sheet.lines(plan.make(@recipe, only.shots, sizes: Map()), @recipe.steps),
     )
     else => reply.ok(
       "That puts {stages} on {tables.size} tables.",
-      cook_sheet.shoot_lines(shoot.make(@recipe, tables), @recipe, tables),
+      cook_sheet.shoot_lines(shoot.make(@recipe, tables, sizes: Map()), @recipe, tables),
     )
   }
 }

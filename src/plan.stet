@@ -13,6 +13,7 @@ import ./fraction { at_most, Fraction, is_product, is_sum }
 import ./measure { Unit }
 import ./recipe { Recipe }
 import ./scaling { feeds_steps, is_for_step, is_made_by, provides }
+import ./step_size { StepSizes }
 import ./stock { Portion, Stock }
 
 pub type Spares = Int where 0 <= it <= 1_000
@@ -96,13 +97,22 @@ pub spec fn is_planned(food: Food, in_recipe: Food, shot: Shot?, batches: [Fract
     }
 }
 
-// Whether a plan buys and makes the least that covers each food's combined need, in whole items.
-pub spec fn rounds_once(plan: Plan, recipe: Recipe, wanted: [Fraction]) -> Bool {
+// Whether a plan buys and makes the least that covers each food's combined need, in whole items and
+// in the steps' sizes.
+pub spec fn rounds_once(plan: Plan, recipe: Recipe, wanted: [Fraction], sizes: StepSizes) -> Bool {
   plan.foods.size == recipe.foods.size
     and wanted.size == recipe.foods.size
     and plan.batches.size == recipe.steps.size
     and (every step, count in plan.batches {
-      makes_just_enough(recipe.foods, step, count, plan.batches, wanted, fraction.zero)
+      makes_just_enough(
+        recipe.foods,
+        step,
+        count,
+        plan.batches,
+        wanted,
+        fraction.zero,
+        sizes.get(step),
+      )
     })
     and every at, food in recipe.foods {
       if food.source is none {
@@ -120,20 +130,26 @@ pub spec fn is_made_alone(foods: [Food], at: Int) -> Bool {
     and every other, food in foods { other == at or food.source != foods[at].source }
 }
 
+// Whether a food's step can make any number of it, since it makes nothing else and has no size.
+pub spec fn is_made_to_order(foods: [Food], at: Int, sizes: StepSizes) -> Bool {
+  is_made_alone(foods, at) and if foods[at].source is some(step) { not sizes.has(step) }
+}
+
 // Nobody is sent for half an egg, or bins a whole one, or bins any other ingredient. A whole item
-// that a step makes is binned only if the step makes something else too, as with whites and yolks.
-pub spec fn is_thrifty(food: Food, is_alone: Bool) -> Bool {
+// that a step makes is binned only if the step has a size, or makes something else too, as with
+// whites and yolks.
+pub spec fn is_thrifty(food: Food, is_to_order: Bool) -> Bool {
   binned = food.stock.given(:discarded)
   if food.unit is :item {
     food.stock.total.bottom == 1
-      and if food.source is none or is_alone { binned.top < binned.bottom }
+      and if food.source is none or is_to_order { binned.top < binned.bottom }
   } else {
     food.source is not none or binned.top == 0
   }
 }
 
 // Shots are found by their foods' positions in the recipe.
-pub fn make(recipe: Recipe, shots: Map<Size, Shot>) -> Plan {
+pub fn make(recipe: Recipe, shots: Map<Size, Shot>, sizes: StepSizes) -> Plan {
   // The steps and the shots all get their amounts of each food, and all the rest is discarded.
   // A Stock's own claim adds that these portions don't overlap, and make up exactly its total.
   claim if succeeds {
@@ -144,27 +160,27 @@ pub fn make(recipe: Recipe, shots: Map<Size, Shot>) -> Plan {
 
   // Rounding comes after the needs of all the steps, the shots and the spares are added together.
   claim if succeeds {
-    rounds_once(result, recipe, wanted_on_table(recipe.foods.size, shots))
+    rounds_once(result, recipe, wanted_on_table(recipe.foods.size, shots), sizes)
   }
 
   claim if succeeds {
-    every at, food in result.foods { is_thrifty(food, is_made_alone(recipe.foods, at)) }
+    every at, food in result.foods { is_thrifty(food, is_made_to_order(recipe.foods, at, sizes)) }
   }
 
   wanted = wanted_on_table(recipe.foods.size, shots)
-  scaled = scaling.scale(recipe.foods, recipe.steps.size, wanted, least: fraction.zero)
+  scaled = scaling.scale(recipe.foods, recipe.steps.size, wanted, least: fraction.zero, sizes)
   var foods = List<Food>()
   for at, food in scaled.foods {
     invariant foods.size == at and every done in 0..at {
       is_planned(foods[done], recipe.foods[done], shots.get(done), scaled.batches)
         and foods[done].stock.total == scaled.foods[done].stock.total
-        and is_thrifty(foods[done], is_made_alone(recipe.foods, done))
+        and is_thrifty(foods[done], is_made_to_order(recipe.foods, done, sizes))
     }
 
     proof in_order(on_table(shots.get(at)), exact(wanted[at]), exact(food.stock.left))
     foods.push(set_aside(food, shots.get(at)))
     proof {
-      spec is_lone_item = food.unit is :item and is_made_alone(recipe.foods, at)
+      spec is_lone_item = food.unit is :item and is_made_to_order(recipe.foods, at, sizes)
       if is_lone_item and food.source is some(step) {
         lone_item_is_just_enough(recipe.foods, at, step, scaled.batches, wanted, food.stock.total)
       }

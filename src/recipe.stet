@@ -177,7 +177,7 @@ pub spec fn Recipe.is_scaled_up(
     and @foods.size == before.foods.size
     and wanted.size == @foods.size
     and (every step, count in batches {
-      makes_just_enough(before.foods, step, count, batches, wanted, fraction.one)
+      makes_just_enough(before.foods, step, count, batches, wanted, fraction.one, size: none)
     })
     and every at, food in @foods {
       is_scaled(food, before.foods[at], batches)
@@ -261,7 +261,7 @@ pub fn Recipe.make_more(edit self, need: Need) {
 
   spec before = self
   wanted = need.as_list(@foods.size)
-  scaled = scaling.scale(@foods, @steps.size, wanted, least: fraction.one)
+  scaled = scaling.scale(@foods, @steps.size, wanted, least: fraction.one, sizes: Map())
   spec batches = scaled.batches
   prove every count in batches { at_most(fraction.one, count) }
   prove every at, food in before.foods {

@@ -10,6 +10,7 @@ import ./exact {
 }
 import ./food { Food }
 import ./fraction { at_most, Fraction, is_product, is_sum }
+import ./step_size { fits_size, StepSize, StepSizes }
 import ./stock { Destination, Portion, Stock }
 
 // `batches` has how many times over each step is done. In `foods`, the steps have had their
@@ -82,7 +83,13 @@ pub spec fn is_stocked(
 
 // `wanted` has an amount for each food, beyond what the steps take. No step or ingredient is scaled
 // to less than `least` batches.
-pub fn scale(foods: [Food], step_count: Size, wanted: [Fraction], least: Fraction) -> Scaled {
+pub fn scale(
+  foods: [Food],
+  step_count: Size,
+  wanted: [Fraction],
+  least: Fraction,
+  sizes: StepSizes,
+) -> Scaled {
   require wanted.size == foods.size
   proved require least.bottom == 1
   proved require every food in foods { food.flows_forward(step_count) and food.can_be_scaled() }
@@ -96,11 +103,11 @@ pub fn scale(foods: [Food], step_count: Size, wanted: [Fraction], least: Fractio
 
   claim if succeeds {
     result.batches.size == step_count and every step, count in result.batches {
-      makes_just_enough(foods, step, count, result.batches, wanted, least)
+      makes_just_enough(foods, step, count, result.batches, wanted, least, sizes.get(step))
     }
   }
 
-  batches = work_backward(foods, wanted, least: List.filled(step_count, least))
+  batches = work_backward(foods, wanted, least: List.filled(step_count, least), sizes)
   var scaled = List<Food>()
   for at, food in foods {
     invariant scaled.size == at and every done in 0..at {
@@ -170,13 +177,21 @@ fn scale_food(food: Food, batches: [Fraction], wanted: Fraction, least: Fraction
 
 // Returns how many times over each step is done, which is no fewer than `least` has for it. Only
 // later steps use a food, so all the needs for it are known by the time its own step is reached.
-pub fn work_backward(foods: [Food], wanted: [Fraction], least: [Fraction]) -> List<Fraction> {
+pub fn work_backward(
+  foods: [Food],
+  wanted: [Fraction],
+  least: [Fraction],
+  sizes: StepSizes,
+) -> List<Fraction> {
   proved require wanted.size == foods.size
-  proved require every step, count in least { makes_whole_items(foods, step, count) }
+  proved require every step, count in least {
+    makes_whole_items(foods, step, count) and fits_size(count, sizes.get(step))
+  }
+
   proved require every food in foods { food.flows_forward(least.size) and food.can_be_scaled() }
   claim if succeeds {
     result.size == least.size and every step in 0..least.size {
-      makes_just_enough(foods, step, result[step], result, wanted, least[step])
+      makes_just_enough(foods, step, result[step], result, wanted, least[step], sizes.get(step))
     }
   }
 
@@ -185,11 +200,11 @@ pub fn work_backward(foods: [Food], wanted: [Fraction], least: [Fraction]) -> Li
   for step in reverse 0..step_count {
     // The steps that are decided stay right, whatever is decided for the earlier ones.
     invariant batches.size == step_count and every done in step..step_count {
-      makes_just_enough(foods, done, batches[done], batches, wanted, least[done])
+      makes_just_enough(foods, done, batches[done], batches, wanted, least[done], sizes.get(done))
     }
 
     spec before = batches
-    batches[step] = batches_for(foods, step, batches, wanted, least[step])
+    batches[step] = batches_for(foods, step, batches, wanted, least[step], sizes.get(step))
     proof demand_is_settled(foods, step, before, batches, wanted)
   }
 
@@ -203,21 +218,26 @@ fn batches_for(
   batches: [Fraction],
   wanted: [Fraction],
   least: Fraction,
+  size: StepSize?,
 ) -> Fraction {
-  proved require wanted.size == foods.size, makes_whole_items(foods, step, least)
+  proved require wanted.size == foods.size,
+    makes_whole_items(foods, step, least),
+    fits_size(least, size)
   proved require every food in foods { food.can_be_scaled() }
   claim if succeeds {
-    makes_just_enough(foods, step, result, batches, wanted, least)
+    makes_just_enough(foods, step, result, batches, wanted, least, size)
   }
 
-  var needed = fraction.zero, pieces = 0
+  // A size divides a batch into pieces, just as a count of items does. Both have to come out whole.
+  var needed = fraction.zero, pieces: Int = size?.bottom else 0
   for at, food in foods {
     invariant every count: Fraction {
       at_most(needed, count) == meets_demand(foods[..at], step, count, batches, wanted)
     }
 
     invariant pieces >= 0 and every count: Fraction {
-      comes_out_whole(pieces, count) == makes_whole_items(foods[..at], step, count)
+      comes_out_whole(pieces, count)
+        == (makes_whole_items(foods[..at], step, count) and fits_size(count, size))
     }
 
     if food.source != step { continue }

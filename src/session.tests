@@ -1119,7 +1119,7 @@ test "the plan for any recipe can be cooked, and wastes nothing" (seed: u64) {
   Dialogue { recipe, tables, mode, .. } = session.dialogue
   shots = tables[0].shots
   expect mode is :shooting
-  planned = plan.make(recipe, shots)
+  planned = plan.make(recipe, shots, sizes: Map())
   kitchen.expect_it_cooks(recipe, shots, planned)
   kitchen.expect_no_waste(recipe, planned)
   if not shots.is_empty() { _ = cooked_plan(session) }

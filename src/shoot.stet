@@ -13,6 +13,7 @@ import ./fraction { at_most, Fraction, is_sum }
 import ./plan { on_table, Shot }
 import ./recipe { Recipe }
 import ./scaling { feeds_steps, is_for_step }
+import ./step_size { fits_size, StepSizes }
 import ./stock { Portion, Stock }
 
 pub const max_tables = 20
@@ -38,11 +39,11 @@ pub type Ledger = bought(Stock) | made(List<Leftover>)
 // There's a turn for each table, and a ledger for each food.
 pub data Shoot { turns: List<Turn>, ledgers: List<Ledger> }
 
-pub fn make(recipe: Recipe, tables: [Table]) -> Shoot {
+pub fn make(recipe: Recipe, tables: [Table], sizes: StepSizes) -> Shoot {
   require not tables.is_empty()
 
   // By each table, each step has been done the fewest times that serve the tables so far.
-  claim if succeeds { is_schedule(result.turns, recipe, tables) }
+  claim if succeeds { is_schedule(result.turns, recipe, tables, sizes) }
 
   // Each ingredient is bought once, in the least amount that will do, and all food is accounted
   // for.
@@ -52,7 +53,7 @@ pub fn make(recipe: Recipe, tables: [Table]) -> Shoot {
     }
   }
 
-  turns = schedule(recipe, tables)
+  turns = schedule(recipe, tables, sizes)
   var ledgers = List<Ledger>()
   for at, food in recipe.foods {
     invariant ledgers.size == at and every done in 0..at {
@@ -72,14 +73,14 @@ pub fn make(recipe: Recipe, tables: [Table]) -> Shoot {
 // Each table is planned as if it and all the earlier ones were a single order, which has been
 // partly cooked already. So leftovers count toward it, and whole items are never rounded up twice.
 
-fn schedule(recipe: Recipe, tables: [Table]) -> List<Turn> {
-  claim if succeeds { is_schedule(result, recipe, tables) }
+fn schedule(recipe: Recipe, tables: [Table], sizes: StepSizes) -> List<Turn> {
+  claim if succeeds { is_schedule(result, recipe, tables, sizes) }
 
   var turns = List<Turn>(), done = recipe.steps.map(_ => fraction.zero)
   for now, table in tables {
     invariant done == done_before(turns, now, recipe) and done.size == recipe.steps.size
 
-    turn = next_turn(recipe, tables[..now], table, done)
+    turn = next_turn(recipe, tables[..now], table, done, sizes)
     done = turn.so_far
     turns.push(turn)
   }
@@ -87,16 +88,25 @@ fn schedule(recipe: Recipe, tables: [Table]) -> List<Turn> {
   turns
 }
 
-fn next_turn(recipe: Recipe, earlier: [Table], table: Table, done: [Fraction]) -> Turn {
+fn next_turn(
+  recipe: Recipe,
+  earlier: [Table],
+  table: Table,
+  done: [Fraction],
+  sizes: StepSizes,
+) -> Turn {
   proved require done.size == recipe.steps.size
-  proved require every step, count in done { makes_whole_items(recipe.foods, step, count) }
+  proved require every step, count in done {
+    makes_whole_items(recipe.foods, step, count) and fits_size(count, sizes.get(step))
+  }
+
   claim if succeeds {
     result.wants_enough(recipe.foods.size, earlier, table)
-      and result.cooks_just_enough(recipe, done)
+      and result.cooks_just_enough(recipe, done, sizes)
   }
 
   wanted = List.filled_by(recipe.foods.size, food => wanted_by(earlier, table, food))
-  so_far = scaling.work_backward(recipe.foods, wanted, least: done)
+  so_far = scaling.work_backward(recipe.foods, wanted, least: done, sizes)
   batches = List.filled_by(so_far.size, step => so_far[step].minus(done[step]))
   Turn { wanted, so_far, batches }
 }

@@ -2,6 +2,7 @@ import ./describe
 import ./fraction { ratio, whole }
 import ./recipe { Need, NewFood }
 import ./measure { Quantity, Unit }
+import ./step_size { StepSize }
 
 const flour = 0
 const egg = 1
@@ -30,10 +31,10 @@ fn tart_recipe() -> Recipe {
 }
 
 // Plans the tart with one shot on each table.
-fn shoot_of(shots: [(Size, Shot)]) -> Shoot {
+fn shoot_of(shots: [(Size, Shot)], sizes: StepSizes = Map()) -> Shoot {
   tables =
     List.filled_by(shots.size, at => Table { number: at + 1, shots: Map.of_pairs([shots[at]]) })
-  make(tart_recipe(), tables)
+  make(tart_recipe(), tables, sizes)
 }
 
 fn shot(amount: Fraction, spares: Int = 0) -> Shot { Shot { amount, spares } }
@@ -53,6 +54,19 @@ test "what's left over is used before more is made" {
 test "part of a tart doesn't do for a whole one" {
   planned = shoot_of([(tart, shot(ratio(1, 2))), (tart, shot(whole(1)))])
   expect planned.batches_by_table() == "[1, 1, 0] [1, 1, 0]"
+}
+
+test "a step with a size is rounded up, and a later table uses the surplus first" {
+  sixth = (dough, shot(ratio(1, 6)))
+  planned = shoot_of([sixth, sixth, sixth, sixth], Map.of_pairs([(0, ratio(1, 2))]))
+  expect planned.batches_by_table() == "[1/2, 0, 0] [0, 0, 0] [0, 0, 0] [1/2, 0, 0]"
+}
+
+test "a step with a size still makes whole items" {
+  (parts, cut) = each((1, "1"), (2, "1/2"), (3, "1"), (4, "1/4"))
+  size: StepSize = ratio(1, parts)
+  planned = shoot_of([(slice, shot(whole(1)))], Map.of_pairs([(1, size), (2, size)]))
+  expect planned.batches_by_table() == "[1, 1, {cut}]"
 }
 
 // Says where an ingredient goes, or what's left of a made food after each table.

@@ -51,13 +51,19 @@ pub spec fn Turn.wants_enough(self, food_count: Int, earlier: [Table], table: Ta
   }
 }
 
-// Whether a turn adds to what's `done` just enough to serve the tables so far, in whole items.
-pub spec fn Turn.cooks_just_enough(self, recipe: Recipe, done: [Fraction]) -> Bool {
+// Whether a turn adds to what's `done` just enough to serve the tables so far, in whole items and
+// in the steps' sizes.
+pub spec fn Turn.cooks_just_enough(
+  self,
+  recipe: Recipe,
+  done: [Fraction],
+  sizes: StepSizes,
+) -> Bool {
   done.size == recipe.steps.size
     and @so_far.size == done.size
     and @batches.size == done.size
     and every step, count in @so_far {
-      makes_just_enough(recipe.foods, step, count, @so_far, @wanted, done[step])
+      makes_just_enough(recipe.foods, step, count, @so_far, @wanted, done[step], sizes.get(step))
         and is_sum(count, @batches[step], done[step])
     }
 }
@@ -66,22 +72,28 @@ pub spec fn done_before(turns: [Turn], now: Int, recipe: Recipe) -> [Fraction] {
   if 0 < now <= turns.size { turns[now - 1].so_far } else { recipe.steps.map(_ => fraction.zero) }
 }
 
-pub spec fn is_schedule(turns: [Turn], recipe: Recipe, tables: [Table]) -> Bool {
+pub spec fn is_schedule(turns: [Turn], recipe: Recipe, tables: [Table], sizes: StepSizes) -> Bool {
   turns.size == tables.size and every now, turn in turns {
     turn.wants_enough(recipe.foods.size, tables[..now], tables[now])
-      and turn.cooks_just_enough(recipe, done_before(turns, now, recipe))
+      and turn.cooks_just_enough(recipe, done_before(turns, now, recipe), sizes)
   }
 }
 
-// Whether another cook would serve the same tables, in whole items. `other` has how many times over
-// she's done each step, by each table.
-pub spec fn also_serves(other: [List<Fraction>], recipe: Recipe, turns: [Turn]) -> Bool {
+// Whether another cook would serve the same tables, in whole items and in the steps' sizes. `other`
+// has how many times over she's done each step, by each table.
+pub spec fn also_serves(
+  other: [List<Fraction>],
+  recipe: Recipe,
+  sizes: StepSizes,
+  turns: [Turn],
+) -> Bool {
   other.size == turns.size
     and (every so_far in other { so_far.size == recipe.steps.size })
     and every now, so_far in other {
       every step, count in so_far {
         meets_demand(recipe.foods, step, count, so_far, turns[now].wanted)
           and makes_whole_items(recipe.foods, step, count)
+          and fits_size(count, sizes.get(step))
           and if now > 0 { at_most(other[now - 1][step], count) }
       }
     }
@@ -92,12 +104,13 @@ pub spec fn also_serves(other: [List<Fraction>], recipe: Recipe, turns: [Turn]) 
 pub proof fn nobody_does_less(
   recipe: Recipe,
   tables: [Table],
+  sizes: StepSizes,
   turns: [Turn],
   other: [List<Fraction>],
   now: Int,
 ) {
-  require is_schedule(turns, recipe, tables),
-    also_serves(other, recipe, turns),
+  require is_schedule(turns, recipe, tables, sizes),
+    also_serves(other, recipe, sizes, turns),
     0 <= now < turns.size
   decreases now
   claim every step, count in turns[now].so_far { at_most(count, other[now][step]) }
@@ -108,9 +121,11 @@ pub proof fn nobody_does_less(
   }
 
   spec done = done_before(turns, now, recipe)
-  if now > 0 { nobody_does_less(recipe, tables, turns, other, now - 1) }
+  if now > 0 {
+    nobody_does_less(recipe, tables, sizes, turns, other, now - 1)
+  }
 
-  later_steps_do_less(recipe, turns[now], done, other[now], 0)
+  later_steps_do_less(recipe, sizes, turns[now], done, other[now], 0)
 }
 
 // ## Shopping

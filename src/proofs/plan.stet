@@ -61,7 +61,7 @@ proof fn lone_item_is_just_enough(
   require 0 <= at < foods.size, 0 <= step < batches.size, wanted.size == foods.size
   require foods[at].source is some(source) and source == step
   require foods[at].unit is :item, foods[at].can_be_scaled(), is_made_alone(foods, at)
-  require makes_just_enough(foods, step, batches[step], batches, wanted, fraction.zero)
+  require makes_just_enough(foods, step, batches[step], batches, wanted, fraction.zero, size: none)
   require is_product(made, foods[at].stock.total, batches[step]), made.bottom == 1
   claim is_just_enough(made, :item, demand(foods[at], batches, wanted[at]))
 

@@ -130,23 +130,27 @@ proof fn demand_keeps_order(food: Food, fewer: [Fraction], more: [Fraction], wan
 // for this step would be enough for them, so this step is done no more often either.
 proof fn later_steps_do_less(
   recipe: Recipe,
+  sizes: StepSizes,
   turn: Turn,
   done: [Fraction],
   other: [Fraction],
   first: Int,
 ) {
-  require turn.cooks_just_enough(recipe, done), other.size == done.size, 0 <= first <= done.size
+  require turn.cooks_just_enough(recipe, done, sizes),
+    other.size == done.size,
+    0 <= first <= done.size
   require every step, count in other {
     at_most(done[step], count)
       and meets_demand(recipe.foods, step, count, other, turn.wanted)
       and makes_whole_items(recipe.foods, step, count)
+      and fits_size(count, sizes.get(step))
   }
 
   decreases done.size - first
   claim every step in first..done.size { at_most(turn.so_far[step], other[step]) }
 
   if first == done.size { return }
-  later_steps_do_less(recipe, turn, done, other, first + 1)
+  later_steps_do_less(recipe, sizes, turn, done, other, first + 1)
   prove every at, food in recipe.foods {
     if food.source == first {
       at < turn.wanted.size
