@@ -47,6 +47,7 @@ Send one command on each line, in UTF-8. A reply is any number of indented lines
 | `SHOW slice, 2 spares` | Puts a stage or an ingredient on the chosen table. Spares are optional. With no amount, it shows one whole item, or all of anything else. It can end with `, reuse`. |
 | `DROP slice` | Takes it off that table. |
 | `TABLE 2` | Chooses a table, from 1 to 20, and lists its shots. A session begins at table 1. |
+| `ROUND step 1 to 1/2` | Has the plan do that step only in multiples of 1, 1/2, 1/3 or 1/4 x the recipe. `ROUND step 1 to any` removes the size. |
 | `PLAN` | Gives the shopping list and the cook's instructions. |
 | `EDIT` | Leaves shot mode, to add to the recipe. |
 | `TRACE` | Shows where each food goes in the recipe. |
@@ -86,6 +87,8 @@ The plan then has one shopping list, the `Batches in all`, and each table with j
 **The server doesn't know how long food keeps.** It will hold whipped cream from table 1 to table 20, so check each `Hold` yourself.
 
 A cut can't be undone, so part of a counted food can be shown only on table 1, without `reuse`. To show it anywhere else, enter the cut as a step, as in `STEP Halve: tart -> 2 tart halves`.
+
+**A step's size** is for a step that can't be done in just any amount, as when a mixer can't knead a sixth of a dough. Give it in shot mode, with `ROUND`. The plan then does that step in the fewest multiples of its size that make enough and keep its items whole, or skips it if nothing needs it. Earlier steps and the shopping list grow to feed it. Later steps take only what they need, and the surplus is held or discarded like any other. A size applies on every table, and lasts through an `EDIT`, until another `ROUND` of that step replaces it. `TRACE` and `MORE` ignore it.
 
 **Nothing is saved.** Each connection has its own recipe, and there's no sign-in. Keep the lines from `SCRIPT`, and send them again to resume, or edit them to correct an early step. The server also sends them before it hangs up, at a shutdown or after two idle hours.
 

@@ -6,6 +6,7 @@ import ./plan { Spares }
 import ./recipe { NewFood }
 import ./reply { refusal }
 import ./shoot { max_tables, TableNumber }
+import ./step_size { StepSize }
 
 pub const max_line_size = 2_000
 const max_inputs = 30
@@ -29,7 +30,7 @@ pub Answer is Shown {
   }
 }
 
-// A command that changes the recipe or the shots.
+// A command that changes the recipe, the shots or a step's size.
 pub type Change =
   | ingredient(NewFood)
   | step(action: Text, inputs: List<Mention>, outputs: List<NewFood>)
@@ -38,6 +39,7 @@ pub type Change =
   | choose_table(TableNumber)
   | show(stage: Mention, spares: Spares, is_reused: Bool)
   | drop(name: Text)
+  | round(step: Size, size: StepSize?)
   | answer(Answer, food: Text?)
 
 pub type Command = change(Change) | undo | plan | trace | script | help | quit
@@ -56,6 +58,8 @@ pub const help: List<Text> = [
   "  SHOW dough, reuse        get it back for later tables; this goes after any spares",
   "  DROP slice               take a stage off the table",
   "  TABLE 2                  choose a table, from 1 to {max_tables}; they're photographed in order",
+  "  ROUND step 1 to 1/2      plan that step in multiples of 1, 1/2, 1/3 or 1/4 x the recipe",
+  "  ROUND step 1 to any      plan it in any amount again",
   "  PLAN                     the shopping list, and what to make and set aside at each step",
   "  EDIT                     go back to add to the recipe",
   "At any time:",
@@ -95,6 +99,7 @@ pub fn parse(line: Str) -> Command {
     ("TABLE", _) => :change(:choose_table(parse_table_number(rest else "")))
     ("SHOW", _) => :change(parse_show(rest else ""))
     ("DROP", _) => :change(:drop(mention.parse(rest else "").name))
+    ("ROUND", _) => :change(parse_round(rest else ""))
     ("PLAN", none) => :plan
     ("UNDO", none) => :undo
     ("SCRIPT", none) => :script
@@ -115,7 +120,7 @@ fn parse_answer(line: Str) -> Change? {
   answer: Answer = match choice.trim_end().cut(' ') {
     ("discard", none) => :discard
     ("serve", none) => :serve
-    ("add", number) => :add_to(parse_step_number(number else ""))
+    ("add", number) => :add_to(parse_step_number(number else "", example: "ADD 2"))
     ("more", none) => :more
     ("rest", none) => :use_rest
     ("split", share) => :split(parse_share(share else ""))
@@ -172,17 +177,38 @@ fn parse_share(text: Str) -> Fraction {
 }
 
 // People count steps from 1, and the code counts from 0.
-fn parse_step_number(text: Str) -> Size {
+fn parse_step_number(text: Str, example: Str) -> Size {
   if text.to_int() is some(number) and number >= 1 and Size.of(number - 1) is some(step) {
     return step
   }
 
-  fail refusal("Give a step's number, as in ADD 2.")
+  fail refusal("Give a step's number, as in {example}.")
 }
 
 fn parse_table_number(text: Str) -> TableNumber {
   if text.to_int() is some(number) and TableNumber.of(number) is some(valid) { return valid }
   fail refusal("Give a table's number, from 1 to {max_tables}, as in TABLE 2.")
+}
+
+fn parse_round(text: Str) -> Change {
+  example = "ROUND step 1 to 1/2"
+  lowered = text.lower_ascii()
+  if lowered.strip_prefix("step ") is some(rest) and rest.cut_text(" to ") is (step, some(size)) {
+    return :round(parse_step_number(step, example), parse_step_size(size))
+  }
+
+  fail refusal("Give a step and its size, as in {example}.")
+}
+
+// Returns none for "any".
+fn parse_step_size(text: Str) -> StepSize? {
+  if text == "any" { return none }
+  if fraction.parse(fraction.spell_out_signs(text)) is some(number)
+      and StepSize.of(number) is some(size) {
+    return size
+  }
+
+  fail refusal("A step's size is 1, 1/2, 1/3 or 1/4, or else any.")
 }
 
 fn parse_show(text: Str) -> Change {

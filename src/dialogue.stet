@@ -9,6 +9,7 @@ import ./questions
 import ./recipe { are_distinct, is_accounted_for, Need, NewFood, Recipe, too_little_for }
 import ./reply { refusal, Reply }
 import ./shoot { max_tables, Table, TableNumber }
+import ./step_size { StepSize, StepSizes }
 import ./stock { Portion }
 
 pub type Mode =
@@ -23,6 +24,7 @@ pub type Dialogue {
   // They're frozen so that the copies which UNDO keeps can share them.
   pub readonly tables: List<Frozen<Table>> = empty_tables(),
   pub readonly chosen: TableNumber = 1,
+  pub readonly sizes: StepSizes = Map(),
 }
   // Shot mode is closed until all of the recipe's food has somewhere to go.
   claim if @mode is :shooting { is_accounted_for(@recipe) }
@@ -94,6 +96,7 @@ pub fn Dialogue.apply(edit self, change: Change) -> Reply {
     (:shooting, :choose_table(number)) => @choose_table(number)
     (:shooting, :show(stage, spares, is_reused)) => @show(stage, spares, is_reused)
     (:shooting, :drop(name)) => @drop_shot(name)
+    (:shooting, :round(step, size)) => @round(step, size)
     (:unused(food), :answer(answer, _)) => @settle_leftover(food, answer)
     (:short(needs), :answer(answer, _)) => @settle_shortage(needs, answer)
     (:short(_) | :unused(_), _) => fail refusal("Answer the question first, or UNDO.")
@@ -299,6 +302,18 @@ fn Dialogue.drop_shot(edit self, name: Str) -> Reply {
   @table_reply()
 }
 
+fn Dialogue.round(edit self, step: Size, size: StepSize?) -> Reply {
+  if step >= @recipe.steps.size { fail refusal("There's no step {step + 1}.") }
+
+  if size is some(part) {
+    @sizes[step] = part
+    reply.ok("Step {step + 1} is done in multiples of {part} x the recipe.")
+  } else {
+    _ = @sizes.swap_remove(step)
+    reply.ok("Step {step + 1} is done in any amount.")
+  }
+}
+
 fn Dialogue.table_reply(self) -> Reply {
   shots = @tables[@chosen - 1].shots
   lines = shots.map((food, shot) => describe.shot(@recipe.foods[food], shot))
@@ -320,11 +335,11 @@ pub fn Dialogue.plan(self) -> Reply {
     [] => fail refusal("SHOW a stage first.")
     [only] => reply.ok(
       "That puts {stages} on the table together.",
-      cook_sheet.lines(plan.make(@recipe, only.shots, sizes: Map()), @recipe.steps),
+      cook_sheet.lines(plan.make(@recipe, only.shots, @sizes), @recipe.steps),
     )
     else => reply.ok(
       "That puts {stages} on {tables.size} tables.",
-      cook_sheet.shoot_lines(shoot.make(@recipe, tables, sizes: Map()), @recipe, tables),
+      cook_sheet.shoot_lines(shoot.make(@recipe, tables, @sizes), @recipe, tables),
     )
   }
 }

@@ -1004,6 +1004,179 @@ test "tables outlast an EDIT, and are undone and scripted, and a lone one ignore
   expect resumed.dialogue.chosen == 4
 }
 
+// ## Steps with a size
+
+const buns = """
+  INGREDIENT 480 g flour
+  INGREDIENT 6 g yeast
+  INGREDIENT 2 eggs
+  STEP Knead: flour, yeast, eggs -> dough
+  STEP Prove: dough -> risen dough
+  STEP Bake: risen dough -> 12 buns
+  DONE
+  """
+
+const bun_from_half_a_dough = "SHOW bun, 1 spare; ROUND step 1 to 1/2"
+
+// The lines are separated by semicolons.
+fn buns_after(lines: Str) -> Session { after("{buns}\n{lines.replace(";", "\n")}") }
+
+fn buns_plan(lines: Str) -> Text { buns_after(lines).say("PLAN") }
+
+// Returns what a plan of one table buys first, how much it does of each step and what it discards.
+fn outline(sheet: Str) -> Text {
+  var parts: List<Text> = [sheet.lines()[1].cut(':').0.trim()]
+  for line in sheet.lines() {
+    if line.starts_with("  Step ") { parts.push(cook.cut_at(line, ": ").1) }
+    if line.starts_with("    Discard ") { parts.push(line.trim()) }
+  }
+
+  parts.join("; ").replace(" x the recipe", "")
+}
+
+test "one bun and a spare come from half a dough" {
+  expect buns_plan(bun_from_half_a_dough) == """
+      Shopping list
+        240 g flour: 240 g to step 1
+        3 g yeast: 3 g to step 1
+        1 x eggs: 1 to step 1
+      Step 1. Knead: 1/2 x the recipe
+        Take 240 g flour, 3 g yeast, 1 x eggs
+        Make 1/2 batch of dough
+        Keep 1/6 batch of dough for step 2
+        Discard 1/3 batch of dough
+      Step 2. Prove: 1/6 x the recipe
+        Take 1/6 batch of dough
+        Make 1/6 batch of risen dough
+        Keep 1/6 batch of risen dough for step 3
+      Step 3. Bake: 1/6 x the recipe
+        Take 1/6 batch of risen dough
+        Make 2 x buns
+        SET ASIDE 1 x buns to photograph
+        SET ASIDE 1 x buns as spare
+    OK That puts 1 stage on the table together.
+    """
+}
+
+test "earlier steps grow to feed a step with a size, which is skipped if nothing needs it" {
+  lines = "SHOW bun, 1 spare; ROUND step 2 to 1"
+  expect outline(buns_plan(lines)) == "480 g flour; 1; 1; Discard 5/6 batch of risen dough; 1/6"
+  expect outline(buns_plan("{lines}; SHOW 1/4 dough; DROP bun"))
+    == "120 g flour; 1/4; skip it; skip it"
+}
+
+test "each step is rounded to its own size, after the steps that it feeds" {
+  sizes = "ROUND step 1 to 0.5; round STEP 2 TO 1/3"
+  expect outline(buns_plan("{sizes}; SHOW 4 buns"))
+    == "240 g flour; 1/2; Discard 1/6 batch of dough; 1/3; 1/3"
+  expect outline(buns_plan("{sizes}; SHOW 5 buns"))
+    == "480 g flour; 1; Discard 1/3 batch of dough; 2/3; Discard 1/4 batch of risen dough; 5/12"
+}
+
+test "a step with a size can be done more than once over" {
+  sheet = buns_plan("ROUND step 1 to 1/2; SHOW 13 buns")
+  expect sheet.contains("720 g flour: 720 g to step 1\n")
+    and sheet.contains("3 x eggs: 3 to step 1\n")
+  expect sheet.contains("Step 1. Knead: 1 1/2 x the recipe, so 1/2 extra\n")
+  expect sheet.contains("Discard 5/12 batch of dough\n")
+}
+
+test "a size can be replaced, removed and brought back by UNDO" {
+  var session = buns_after("{bun_from_half_a_dough}; ROUND step 1 to 1/4")
+  in_quarters = session.say("PLAN")
+  expect outline(in_quarters).starts_with("120 g flour;")
+
+  expect session.say("ROUND step 1 to {each("any", "ANY")}") == "OK Step 1 is done in any amount."
+  expect outline(session.say("PLAN")).starts_with("80 g flour;")
+  expect session.say("PLAN") == buns_plan("SHOW bun, 1 spare")
+
+  _ = session.say("UNDO")
+  expect session.say("PLAN") == in_quarters
+  expect session.say("ROUND step 3 to any") == "OK Step 3 is done in any amount."
+  expect session.say("PLAN") == in_quarters
+}
+
+test "a size is written like any other number" {
+  (typed, size) =
+    each(("1", "1"), ("1.0", "1"), ("0.5", "1/2"), ("½", "1/2"), ("2/6", "1/3"), ("0.25", "1/4"))
+  expect after(buns).say("ROUND step 2 to {typed}")
+    == "OK Step 2 is done in multiples of {size} x the recipe."
+}
+
+test "ROUND takes one of the recipe's steps and one of four sizes, in shot mode" {
+  session = buns_after(bun_from_half_a_dough)
+  for line in ["ROUND", "ROUND step 1", "ROUND step 1 to", "ROUND 1 to 1", "ROUND step 1 1/2"] {
+    expect_refusal(session, line, "Give a step and its size, as in ROUND step 1 to 1/2.")
+  }
+
+  for step in ["0", "-1", "1.5", "1 2", "knead"] {
+    expect_refusal(
+      session,
+      "ROUND step {step} to 1",
+      "Give a step's number, as in ROUND step 1 to 1/2.",
+    )
+  }
+
+  for size in ["0", "2", "2/3", "1/5", "0.33", "1 1/2", "-1", "1/0", "1/2 batch", "any amount"] {
+    expect_refusal(
+      session,
+      "ROUND step 1 to {size}",
+      "A step's size is 1, 1/2, 1/3 or 1/4, or else any.",
+    )
+  }
+
+  for size in ["1", "any"] {
+    expect_refusal(session, "ROUND step 4 to {size}", "There's no step 4.")
+    expect_refusal(
+      buns_after("EDIT"),
+      "ROUND step 1 to {size}",
+      "That's for shot mode. Finish the recipe with DONE first.",
+    )
+  }
+}
+
+test "a size leaves TRACE alone, outlasts an EDIT and is scripted" {
+  var session = buns_after(bun_from_half_a_dough)
+  sheet = session.say("PLAN")
+  expect session.say("TRACE") == after(buns).say("TRACE")
+
+  for line in ["EDIT", "DONE"] { _ = session.say(line) }
+  expect session.say("PLAN") == sheet
+  expect after(session.say("SCRIPT").cut_text("\nOK ").0).say("PLAN") == sheet
+}
+
+test "MORE ignores a size, which is then a part of the larger step" {
+  lines = "EDIT; STEP Shape: 1/4 dough -> 1 roll"
+  var session = buns_after("ROUND step 1 to 1/2; {lines}")
+  expect session.say("MORE") == buns_after(lines).say("MORE")
+  expect session.say("TRACE").starts_with("  600 g flour:")
+
+  for line in ["DONE", "DISCARD", "DISCARD", "SHOW roll"] { _ = session.say(line) }
+  expect outline(session.say("PLAN"))
+    == "300 g flour; 1/2; Discard 3/8 batch of dough; skip it; skip it; 1"
+}
+
+test "each table does a step in multiples of its size, and holds the surplus for the next" {
+  sheet = buns_plan("SHOW 1/4 dough; TABLE 2; ROUND step 1 to 1/2; SHOW 6 buns")
+  expect sheet.starts_with("  Shopping list\n    480 g flour:")
+  expect steps_at(sheet, 1) == ["1. Knead: 1/2 x the recipe"]
+  expect at_table(sheet, 1).ends_with("PHOTOGRAPH table 1; Hold 1/4 batch of dough")
+  expect steps_at(sheet, 2)
+    == ["1. Knead: 1/2 x the recipe", "2. Prove: 1/2 x the recipe", "3. Bake: 1/2 x the recipe"]
+  expect at_table(sheet, 2).ends_with("PHOTOGRAPH table 2; Discard 1/4 batch of dough")
+}
+
+test "a size never has the cook bake part of a bun" {
+  lines = "INGREDIENT 600 g dough\nSTEP Bake: dough -> 6 buns\nDONE\nROUND step 1 to 1/4"
+  expect outline(after("{lines}\nSHOW bun").say("PLAN")) == "300 g dough; 1/2; Discard 2 x buns"
+  expect outline(after("{lines}\nSHOW 4 buns").say("PLAN")) == "600 g dough; 1; Discard 2 x buns"
+}
+
+test "HELP covers ROUND" {
+  help = Session().say("HELP")
+  expect help.contains("  ROUND step 1 to 1/2  ") and help.contains("  ROUND step 1 to any  ")
+}
+
 // ## Numbers
 
 fn each_sign() -> Text { "{each("¼½¾⅐⅑⅒⅓⅔⅕⅖⅗⅘⅙⅚⅛⅜⅝⅞".char_list())}" }
@@ -1065,9 +1238,12 @@ test "a full stop after a unit changes nothing, wherever a unit can go" {
 // ## Random dialogues
 
 test "no line panics, in any mode" (verb: u8, text: Text) {
-  verbs = ["", "INGREDIENT", "STEP Mix:", "SHOW", "DROP", "SPLIT", "ADD", "TABLE", "SHOW tart,"]
+  verbs = [
+    "", "INGREDIENT", "STEP Mix:", "SHOW", "DROP", "SPLIT", "ADD", "TABLE", "SHOW tart,", "ROUND",
+    "ROUND step", "ROUND step 1 to",
+  ]
   var session = after(each(pantry, butter_twice, "{custard}\nDONE", tart))
-  _ = session.say("{verbs[verb % 9]} {text}")
+  _ = session.say("{verbs[verb % 12]} {text}")
 }
 
 fn pick(edit rng: Rng, options: [Str]) -> Text { options[rng.below(options.size)] }
@@ -1141,7 +1317,7 @@ test "any shoot can be cooked table by table, and wastes nothing" (seed: u64) {
 // ## The dialogue against a model
 
 fn expect_same_books(session: Session, expected: Model) {
-  Dialogue { recipe, tables, chosen, mode } = session.dialogue
+  Dialogue { recipe, tables, chosen, mode, .. } = session.dialogue
   expect (recipe.steps.size, recipe.foods.size) == (expected.steps, expected.foods.size)
   for at, food in recipe.foods {
     sent = Map.of(food.stock.portions, portion => (portion.to, exact(portion.amount)))
