@@ -1,10 +1,12 @@
 // A model cook, who has the recipe but knows a plan only from its printed lines. She does just what
 // they say, in order, and has to understand every one.
 import ./fraction
+import ./kitchen
 import ./measure { Unit }
 import ./plan { Shot }
 import ./rational { exact, number, Rational }
 import ./recipe { Recipe }
+import ./step_size { StepSizes }
 
 // Food is on the counter from when it's bought or made until a line says where it goes.
 pub type Place = counter | for_step(Int) | photograph | spare | bin
@@ -17,12 +19,20 @@ type Cook {
 }
 
 // Follows the reply to PLAN. Every shot has to end up on the table, and all else in the bin.
-pub fn expect_sheet_lays_table(recipe: Recipe, shots: Map<Size, Shot>, reply: Str) {
+pub fn expect_sheet_lays_table(
+  recipe: Recipe,
+  shots: Map<Size, Shot>,
+  sizes: StepSizes,
+  reply: Str,
+) {
   var cook = Cook { recipe }
   sheet = reply.strip_prefix("  Shopping list\n") else panic("no shopping list in {reply}")
   sections = sheet.cut_text("\nOK ").0.split_text("\n  Step ").list()
   for line in sections[0].lines() { cook.buy(line.trim()) }
-  for section in sections[1..] { cook.do_step(section.lines().map(line => line.trim())) }
+  for step, section in sections[1..] {
+    cook.do_step(section.lines().map(line => line.trim()))
+    kitchen.expect_size_is_kept(sizes, step, cook.batches)
+  }
 
   expect cook.step == recipe.steps.size
   for food, shot in shots {

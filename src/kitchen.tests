@@ -4,6 +4,7 @@ import ./knife
 import ./plan { Plan, Shot }
 import ./rational { exact, number, Rational }
 import ./recipe { Recipe }
+import ./step_size { StepSizes }
 import ./stock { Destination, Stock }
 
 fn sent(stock: Stock, to: Destination) -> Rational {
@@ -51,7 +52,7 @@ pub fn expect_it_cooks(recipe: Recipe, shots: Map<Size, Shot>, plan: Plan) {
 }
 
 // Nothing could be bought or made in a smaller amount.
-pub fn expect_no_waste(recipe: Recipe, plan: Plan) {
+pub fn expect_no_waste(recipe: Recipe, sizes: StepSizes, plan: Plan) {
   for food in plan.foods {
     if food.source is not none { continue }
     surplus = sent(food.stock, :discarded)
@@ -59,20 +60,43 @@ pub fn expect_no_waste(recipe: Recipe, plan: Plan) {
   }
 
   binned = plan.foods.map(food => sent(food.stock, :discarded))
-  for step in 0..recipe.steps.size { expect could_not_do_less(recipe, step, binned) }
+  for step in 0..recipe.steps.size { expect could_not_do_less(recipe, sizes, step, binned) }
+}
+
+pub fn expect_size_is_kept(sizes: StepSizes, step: Size, batches: Rational) {
+  if sizes.get(step) is some(size) { expect batches.div(exact(size)).is_whole() }
 }
 
 // `surplus` has how much of each food there is to spare.
-pub fn could_not_do_less(recipe: Recipe, step: Size, surplus: [Rational]) -> Bool {
+pub fn could_not_do_less(
+  recipe: Recipe,
+  sizes: StepSizes,
+  step: Size,
+  surplus: [Rational],
+) -> Bool {
   outputs =
     List.filled_by(recipe.foods.size, at => at).filter(at => recipe.foods[at].source == step)
   counts =
     outputs.filter(at => recipe.foods[at].unit is :item).map(at => recipe.foods[at].stock.total.top)
-  if counts.is_empty() { return outputs.any(at => surplus[at].is_zero()) }
 
-  // Doing the step less, by the smallest part that keeps its items whole, would leave one short.
-  var parts = counts[0]
+  // Doing the step less, by the smallest part that its size and its items allow, would leave one
+  // short.
+  part = smallest_part(counts, sizes.get(step).map(size => exact(size)))
+    else return outputs.any(at => surplus[at].is_zero())
+  outputs.any(at => surplus[at].is_below(exact(recipe.foods[at].stock.total).mul(part)))
+}
+
+// Returns none if a step with this size and these counts of items can be done in any amount.
+fn smallest_part(counts: [Int], size: Rational?) -> Rational? {
+  if size is some(one_size) {
+    var part = copy one_size
+    while not counts.all(count => part.mul(number(count)).is_whole()) { part = part.add(one_size) }
+
+    return part
+  }
+
+  var parts = try counts.first()
   while not counts.all(count => count % parts == 0) { parts -= 1 }
 
-  outputs.any(at => surplus[at].is_below(exact(recipe.foods[at].stock.total).mul(number(1, parts))))
+  number(1, parts)
 }

@@ -556,10 +556,10 @@ const tart = """
 // Returns the reply to PLAN, once a model cook has followed it.
 fn cooked_plan(take session: Session) -> Text {
   sheet = session.say("PLAN")
-  recipe = session.dialogue.recipe
+  Dialogue { recipe, sizes, .. } = session.dialogue
   match session.dialogue.tables_with_shots() {
-    [only] => cook.expect_sheet_lays_table(recipe, only.shots, sheet)
-    tables => shoot_cook.expect_sheet_lays_tables(recipe, tables, sheet)
+    [only] => cook.expect_sheet_lays_table(recipe, only.shots, sizes, sheet)
+    tables => shoot_cook.expect_sheet_lays_tables(recipe, tables, sizes, sheet)
   }
 
   sheet
@@ -1021,7 +1021,7 @@ const bun_from_half_a_dough = "SHOW bun, 1 spare; ROUND step 1 to 1/2"
 // The lines are separated by semicolons.
 fn buns_after(lines: Str) -> Session { after("{buns}\n{lines.replace(";", "\n")}") }
 
-fn buns_plan(lines: Str) -> Text { buns_after(lines).say("PLAN") }
+fn buns_plan(lines: Str) -> Text { cooked_plan(buns_after(lines)) }
 
 // Returns what a plan of one table buys first, how much it does of each step and what it discards.
 fn outline(sheet: Str) -> Text {
@@ -1168,8 +1168,8 @@ test "each table does a step in multiples of its size, and holds the surplus for
 
 test "a size never has the cook bake part of a bun" {
   lines = "INGREDIENT 600 g dough\nSTEP Bake: dough -> 6 buns\nDONE\nROUND step 1 to 1/4"
-  expect outline(after("{lines}\nSHOW bun").say("PLAN")) == "300 g dough; 1/2; Discard 2 x buns"
-  expect outline(after("{lines}\nSHOW 4 buns").say("PLAN")) == "600 g dough; 1; Discard 2 x buns"
+  expect outline(cooked_plan(after("{lines}\nSHOW bun"))) == "300 g dough; 1/2; Discard 2 x buns"
+  expect outline(cooked_plan(after("{lines}\nSHOW 4 buns"))) == "600 g dough; 1; Discard 2 x buns"
 }
 
 test "HELP covers ROUND" {
@@ -1285,6 +1285,13 @@ fn any_recipe(edit rng: Rng) -> Session {
   session
 }
 
+fn Session.round_at_random(edit self, edit rng: Rng) {
+  for step in 1..=@dialogue.recipe.steps.size {
+    size = pick(edit rng, ["1", "1/2", "1/3", "1/4", "any", "any"])
+    expect @say("ROUND step {step} to {size}").starts_with("OK")
+  }
+}
+
 test "the plan for any recipe can be cooked, and wastes nothing" (seed: u64) {
   var rng = random.new(seed), session = any_recipe(edit rng)
   for _ in 0..5 {
@@ -1292,12 +1299,18 @@ test "the plan for any recipe can be cooked, and wastes nothing" (seed: u64) {
     session.muddle_through(edit rng, line)
   }
 
-  Dialogue { recipe, tables, mode, .. } = session.dialogue
+  expect_table_cooks(session)
+  session.round_at_random(edit rng)
+  expect_table_cooks(session)
+}
+
+fn expect_table_cooks(session: Session) {
+  Dialogue { recipe, tables, sizes, mode, .. } = session.dialogue
   shots = tables[0].shots
   expect mode is :shooting
-  planned = plan.make(recipe, shots, sizes: Map())
+  planned = plan.make(recipe, shots, sizes)
   kitchen.expect_it_cooks(recipe, shots, planned)
-  kitchen.expect_no_waste(recipe, planned)
+  kitchen.expect_no_waste(recipe, sizes, planned)
   if not shots.is_empty() { _ = cooked_plan(session) }
   expect after(session.script).dialogue == session.dialogue
 }
@@ -1310,6 +1323,16 @@ test "any shoot can be cooked table by table, and wastes nothing" (seed: u64) {
     session.muddle_through(edit rng, "SHOW {any_food(edit rng, session)}{ending}")
   }
 
+  expect_shoot_cooks(session)
+  without_sizes = session.say("PLAN")
+  session.round_at_random(edit rng)
+  expect_shoot_cooks(session)
+
+  for step in 1..=session.dialogue.recipe.steps.size { _ = session.say("ROUND step {step} to any") }
+  expect session.say("PLAN") == without_sizes
+}
+
+fn expect_shoot_cooks(session: Session) {
   if not session.dialogue.tables_with_shots().is_empty() { _ = cooked_plan(session) }
   expect after(session.script).dialogue == session.dialogue
 }

@@ -9,6 +9,7 @@ import ./knife
 import ./rational { exact, number, Rational }
 import ./recipe { Recipe }
 import ./shoot { Table }
+import ./step_size { StepSizes }
 
 // What she knows of one food.
 type Shelf {
@@ -21,13 +22,14 @@ type Shelf {
 
 type Cook {
   recipe: Recipe,
+  sizes: StepSizes,
   shelves: List<Shelf>,
   spent: Map<(Size, Place), Rational> = Map(),  // Where the ingredients have ended up.
   batches: List<Rational>,                      // How many times she's done each step.
 }
 
 // Follows the reply to PLAN. Each table has to be laid as asked, with nothing wasted or left over.
-pub fn expect_sheet_lays_tables(recipe: Recipe, tables: [Table], reply: Str) {
+pub fn expect_sheet_lays_tables(recipe: Recipe, tables: [Table], sizes: StepSizes, reply: Str) {
   (sheet, summary) = cut_at(skip(reply, "  Shopping list\n"), "\nOK ")
   (shopping, cooking) = cut_at(sheet, "\n  Batches in all\n")
   sections = cooking.split_text("\n  Table ").list()
@@ -37,6 +39,7 @@ pub fn expect_sheet_lays_tables(recipe: Recipe, tables: [Table], reply: Str) {
 
   var chef = Cook {
     recipe,
+    sizes,
     shelves: List.filled(recipe.foods.size, Shelf {}),
     batches: List.filled(recipe.steps.size, number(0)),
   }
@@ -95,7 +98,9 @@ fn Cook.lay(edit self, table: Table, lines: [Str]) {
   }
 
   surplus = @shelves.map(shelf => shelf.in_hand)
-  for step in steps { expect kitchen.could_not_do_less(@recipe, step, surplus) }
+  for step in steps {
+    expect kitchen.could_not_do_less(@recipe, @sizes, step, surplus)
+  }
 
   @clear(table, lines[shutter + 1..])
 }
@@ -105,6 +110,7 @@ fn Cook.do_step(edit self, lines: [Str]) -> Size {
   step = read_int(cut_at(lines[0], ". ").0) - 1
   (batches, words) = read_number(skip(lines[0], "{step + 1}. {@recipe.steps[step].action}: "))
   expect words == "x the recipe" and not batches.is_zero()
+  kitchen.expect_size_is_kept(@sizes, step, batches)
   @batches[step] = @batches[step].add(batches)
 
   for at, amount in read_foods(@recipe, skip(lines[1], "      Take ")) {
