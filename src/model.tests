@@ -26,6 +26,7 @@ pub type Line =
   | choose_table(Int)
   | show(Mention, spares: Int, is_reused: Bool)
   | drop(food: Size)
+  | round(step: Int, size: Rational?)
   | answer(Answer, food: Size?)
 
 pub type Question = short(food: Size, wanted: Rational) | unused(food: Size, left: Rational)
@@ -41,6 +42,7 @@ pub data Model {
   is_done: Bool = false,
   chosen: Int = 1,
   shots: Map<(Int, Size), Shot> = Map(),  // By table and food.
+  sizes: Map<Int, Rational> = Map(),      // By step.
 }
 
 data Refused {}
@@ -173,6 +175,11 @@ fn Model.shoot(edit self, line: Line) {
       @shots[(@chosen, stage.food)] = Shot { amount, spares, is_reused }
     }
     :drop(food) => refuse_unless(@shots.swap_remove((@chosen, food)) is not none)
+    :round(step, none) if 0 <= step < @steps => @sizes.retain((other, _) => other != step)
+    :round(step, some(size)) if 0 <= step < @steps => {
+      refuse_unless([number(1), number(1, 2), number(1, 3), number(1, 4)].has(size))
+      @sizes[step] = size
+    }
     :reopen => {
       @is_done = false
       for edit food in @foods { food.sent.retain((to, _) => to is not :served | :discarded) }

@@ -1340,7 +1340,7 @@ fn expect_shoot_cooks(session: Session) {
 // ## The dialogue against a model
 
 fn expect_same_books(session: Session, expected: Model) {
-  Dialogue { recipe, tables, chosen, mode, .. } = session.dialogue
+  Dialogue { recipe, tables, chosen, sizes, mode } = session.dialogue
   expect (recipe.steps.size, recipe.foods.size) == (expected.steps, expected.foods.size)
   for at, food in recipe.foods {
     sent = Map.of(food.stock.portions, portion => (portion.to, exact(portion.amount)))
@@ -1361,6 +1361,7 @@ fn expect_same_books(session: Session, expected: Model) {
   }
 
   expect expected.shots == shots and expected.chosen == chosen
+  expect expected.sizes == Map.of_pairs(sizes.map((step, size) => (Int(step), exact(size))))
   expect (mode is :shooting) == (expected.is_done and expected.question() is none)
 }
 

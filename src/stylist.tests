@@ -33,11 +33,20 @@ fn recipe_line(edit rng: Rng, model: Model) -> Line {
 }
 
 fn shot_line(edit rng: Rng, model: Model) -> Line {
-  match rng.below(8) {
+  match rng.below(10) {
     0 => :reopen
     1 => :drop(rng.below(model.foods.size))
     2 => :choose_table([0, 1, 1, 2, 2, 3, 20, 21][rng.below(8)])
+    3 | 4 => :round(rng.below(model.steps + 2) - 1, step_size(edit rng))
     else => :show(mention(edit rng, model), rng.below(4), is_reused: rng.below(3) == 0)
+  }
+}
+
+fn step_size(edit rng: Rng) -> Rational? {
+  match rng.below(6) {
+    0 => none
+    1 => number(rng.below(4), 1 + rng.below(6))
+    else => number(1, 1 + rng.below(4))
   }
 }
 
@@ -110,6 +119,8 @@ pub fn typed(line: Line, model: Model) -> Text {
       "SHOW {typed_mention(stage, model)}, {spares} spares{ending}"
     }
     :drop(food) => "DROP food {food}"
+    :round(step, none) => "ROUND step {step + 1} to any"
+    :round(step, some(size)) => "ROUND step {step + 1} to {size}"
     :answer(answer, none) => typed_answer(answer)
     :answer(answer, some(food)) => "{typed_answer(answer)} for food {food}"
   }
