@@ -37,9 +37,14 @@ fn spice(number: Int) -> Text { "spice {number.zero_pad(3)} ".pad_end(40, 'x') }
 
 fn stage(number: Int) -> Text { "stage {number.zero_pad(3)} ".pad_end(80, 'x') }
 
+// Gives each of 100 steps a size, which is seldom the next step's.
+fn every_step_rounded() -> List<Text> {
+  List.filled_by(100, step => "ROUND step {step + 1} to 1/{1 + step % 4}")
+}
+
 // 300 foods, and 100 steps with 30 inputs and a full line each. Every spice after its first use is
 // used twice, and every food is shown with the most spares.
-fn check_largest_recipe(port: net.Port) {
+fn check_largest_recipe(port: net.Port, rounds: [Text]) {
   var lines = List.filled_by(199, i => "INGREDIENT 1 g {spice(i)}")
   lines.push("INGREDIENT 1 {stage(0)}")
   for step in 0..100 {
@@ -56,6 +61,7 @@ fn check_largest_recipe(port: net.Port) {
   lines.append(["STEP Again: {stage(100)} -> extra", "INGREDIENT 1 extra", "DONE"])
   for i in 0..199 { lines.push("SHOW 1 g {spice(i)}, 1000 spares") }
   for i in 0..=100 { lines.push("SHOW {stage(i)}, 1000 spares") }
+  lines.extend(rounds)
   lines.append(["TRACE", "SCRIPT", "PLAN"])
 
   heard = converse(port, lines.join("\n"))
@@ -75,8 +81,9 @@ fn check_largest_recipe(port: net.Port) {
 fn short_name(letter: Str, number: Int) -> Text { "{letter}{number.zero_pad(3)}".pad_end(25, 'x') }
 
 // Every food is on all 20 tables, and every step runs for each of them with 30 inputs, a full line
-// and long fractions. The script is nearly full, and the plan comes to over 9 MB.
-fn check_largest_shoot(port: net.Port) {
+// and long fractions. The script is nearly full, and the plan comes to over 9 MB, unless
+// sizes shorten those fractions.
+fn check_largest_shoot(port: net.Port, rounds: [Text], min_bytes: Int) {
   spices = List.filled_by(199, i => short_name("s", i))
   stages = List.filled_by(101, i => short_name("t", i))
   var lines = spices.map(name => "INGREDIENT 99 pinch {name}")
@@ -96,6 +103,7 @@ fn check_largest_shoot(port: net.Port) {
     lines.push("SHOW 3333333333345/10000000000037 {stages[100]},9 spare,reuse")
   }
 
+  lines.extend(rounds)
   heard = converse(port, lines.join("\n") + "\nPLAN")
   if heard.cut_text("\nERR ").1 is some(reason) { panic("refused: {reason.first_bytes(100)}") }
   expect_to_hear(heard, "\n    PHOTOGRAPH table 20\n")
@@ -104,7 +112,7 @@ fn check_largest_shoot(port: net.Port) {
   // It's sent in parts, which must neither drop a line nor repeat one.
   sheet = heard.cut_text("  Shopping list\n").1 else ""
   per_table = 2 + 3 * 100 + 3 * 300 + 100  // Its own lines, steps, shots and made foods.
-  if sheet.lines().size != 200 + 1 + 100 + 20 * per_table + 2 or sheet.size < 9_000_000 {
+  if sheet.lines().size != 200 + 1 + 100 + 20 * per_table + 2 or sheet.size < min_bytes {
     panic("the plan has {sheet.lines().size} lines, and {sheet.size} bytes")
   }
 }
@@ -125,8 +133,11 @@ fn main() {
   if Exec.stream(server, :output)?.next() is none { panic("the server didn't start") }
 
   check_many_stylists(port)
-  check_largest_recipe(port)
-  check_largest_shoot(port)
+  check_largest_recipe(port, rounds: [])
+  check_largest_recipe(port, every_step_rounded())
+  check_largest_shoot(port, rounds: [], min_bytes: 9_000_000)
+  check_largest_shoot(port, ["ROUND step 1 to 1/4"], min_bytes: 9_000_000)
+  check_largest_shoot(port, every_step_rounded(), min_bytes: 6_000_000)
   check_longest_session(port)
 
   if exec.stop(server, :term, 10s) is not :exited(0) { panic("the server didn't stop cleanly") }
