@@ -82,6 +82,13 @@ pub fn Dialogue.apply(edit self, change: Change) -> Reply {
     (old self).food_in_question() is some(food) and (old @recipe).can_mean(name, food)
   }
 
+  // ROUND changes nothing but the sizes, and no other command changes them.
+  claim if change is :round(_, _) {
+    identical(self, Dialogue { ..old self, sizes: @sizes })
+  } else {
+    identical(@sizes, old @sizes)
+  }
+
   if change is :answer(_, some(name))
       and @food_in_question() is some(food)
       and not @recipe.is_called(food, name) {

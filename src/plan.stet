@@ -13,7 +13,7 @@ import ./fraction { at_most, Fraction, is_product, is_sum }
 import ./measure { Unit }
 import ./recipe { Recipe }
 import ./scaling { feeds_steps, is_for_step, is_made_by, provides }
-import ./step_size { StepSizes }
+import ./step_size { keeps_sizes, StepSizes }
 import ./stock { Portion, Stock }
 
 pub type Spares = Int where 0 <= it <= 1_000
@@ -163,6 +163,7 @@ pub fn make(recipe: Recipe, shots: Map<Size, Shot>, sizes: StepSizes) -> Plan {
     rounds_once(result, recipe, wanted_on_table(recipe.foods.size, shots), sizes)
   }
 
+  claim if succeeds { keeps_sizes(result.batches, sizes) }
   claim if succeeds {
     every at, food in result.foods { is_thrifty(food, is_made_to_order(recipe.foods, at, sizes)) }
   }

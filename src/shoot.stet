@@ -13,7 +13,7 @@ import ./fraction { at_most, Fraction, is_sum }
 import ./plan { on_table, Shot }
 import ./recipe { Recipe }
 import ./scaling { feeds_steps, is_for_step }
-import ./step_size { fits_size, StepSizes }
+import ./step_size { difference_fits, fits_size, keeps_sizes, StepSizes }
 import ./stock { Portion, Stock }
 
 pub const max_tables = 20
@@ -45,6 +45,11 @@ pub fn make(recipe: Recipe, tables: [Table], sizes: StepSizes) -> Shoot {
   // By each table, each step has been done the fewest times that serve the tables so far.
   claim if succeeds { is_schedule(result.turns, recipe, tables, sizes) }
 
+  // No table does a step in anything but a multiple of its size.
+  claim if succeeds {
+    every turn in result.turns { keeps_sizes(turn.batches, sizes) }
+  }
+
   // Each ingredient is bought once, in the least amount that will do, and all food is accounted
   // for.
   claim if succeeds {
@@ -75,10 +80,14 @@ pub fn make(recipe: Recipe, tables: [Table], sizes: StepSizes) -> Shoot {
 
 fn schedule(recipe: Recipe, tables: [Table], sizes: StepSizes) -> List<Turn> {
   claim if succeeds { is_schedule(result, recipe, tables, sizes) }
+  claim if succeeds {
+    every turn in result { keeps_sizes(turn.batches, sizes) }
+  }
 
   var turns = List<Turn>(), done = recipe.steps.map(_ => fraction.zero)
   for now, table in tables {
     invariant done == done_before(turns, now, recipe) and done.size == recipe.steps.size
+    invariant every turn in turns { keeps_sizes(turn.batches, sizes) }
 
     turn = next_turn(recipe, tables[..now], table, done, sizes)
     done = turn.so_far
@@ -105,9 +114,16 @@ fn next_turn(
       and result.cooks_just_enough(recipe, done, sizes)
   }
 
+  claim if succeeds { keeps_sizes(result.batches, sizes) }
+
   wanted = List.filled_by(recipe.foods.size, food => wanted_by(earlier, table, food))
   so_far = scaling.work_backward(recipe.foods, wanted, least: done, sizes)
   batches = List.filled_by(so_far.size, step => so_far[step].minus(done[step]))
+  prove every step, count in batches { is_sum(so_far[step], count, done[step]) }
+  prove every step, count in batches { fits_size(count, sizes.get(step)) } by {
+    difference_fits(so_far[step], count, done[step], sizes.get(step))
+  }
+
   Turn { wanted, so_far, batches }
 }
 
