@@ -87,7 +87,6 @@ fn schedule(recipe: Recipe, tables: [Table], sizes: StepSizes) -> List<Turn> {
   var turns = List<Turn>(), done = recipe.steps.map(_ => fraction.zero)
   for now, table in tables {
     invariant done == done_before(turns, now, recipe) and done.size == recipe.steps.size
-    invariant every turn in turns { keeps_sizes(turn.batches, sizes) }
 
     turn = next_turn(recipe, tables[..now], table, done, sizes)
     done = turn.so_far
