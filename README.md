@@ -108,23 +108,24 @@ These are about the amounts that the server works out, whenever it gives an answ
 **In a plan of one table**
 - Each photograph has a portion, and so do its spares, of the size that was asked for. Each step takes and makes the recipe's amounts, times that step's batches. All the rest is discarded, and there are no other portions.
 - An ingredient is bought in just the amount that all the steps, photographs and spares need together. For a whole item, that sum is rounded up, once.
-- Each step is scaled to the least that covers those combined needs and keeps its items whole.
-- Nobody buys or makes part of a whole item. Less than one is discarded, unless it comes from a step that makes something else too, as whites come with yolks. No other ingredient is discarded at all.
+- Each step is scaled to the least that covers those combined needs, keeps its items whole, and is a multiple of its size if it has one.
+- Nobody buys or makes part of a whole item. Less than one is discarded, unless it comes from a step that has a size or makes something else too, as whites come with yolks. No other ingredient is discarded at all.
 
 **In a plan of several tables**
 - By each table, enough of every food has been bought or made for all the steps so far, for each shot and spare on that table, and for all that earlier tables didn't give back. Only a `reuse` photograph counts as given back.
-- By each table, each step has been done the fewest times that do that and keep its items whole. A table's own batches are what it adds to those before it. No other way of serving the tables does any step less often, or needs less of any food.
+- By each table, each step has been done the fewest times that do that, keep its items whole, and are a multiple of its size if it has one. A table's own batches are what it adds to those before it, and are a multiple of that size too. No other way of serving the tables in those sizes does any step less often, or needs less of any food.
 - An ingredient is bought in the most that has been needed by any table. For a whole item, that's rounded up, once. Its line has each use added up over the tables, and the rest is discarded.
 - What's held or discarded after a table is exactly what's been made of that food, less all that's been taken, set aside for good or discarded before. It's held if, and only if, a later table takes or shows that food.
 
 **In the dialogue**
 - A step gets a question if, and only if, it wants more of a food than is left. `DONE` asks about food that's unused until there's none, and shot mode is closed until then.
-- `MORE` keeps every step's proportions, and adds the least that covers the shortage and keeps items whole.
+- `MORE` keeps every step's proportions, and adds the least that covers the shortage and keeps items whole, whatever sizes the steps have.
 - `SPLIT` changes no earlier portion if the share is already left. Otherwise it shrinks that food's portions in one proportion, to leave exactly the share.
 - No answer takes food away from a step with a stated yield, or gives a new one less than it asked for. Telling which steps have one is only tested.
 - An answer that names a food is accepted only while the question is about that food. Telling which food a question is about, the rules for plurals and the names that `SCRIPT` writes are only tested.
 - Every shot of a counted food, with its spares, can be cut from their total, rounded up, without joining scraps. The check for that refuses no shot that can.
 - Part of a counted food is never shown on any table but the first, or with `reuse`. That later shots then find whole items, and not scraps, is only tested.
+- `ROUND` changes nothing in the recipe or on the tables, and no other command but `UNDO` changes a size. That it records the size that was typed, and that `PLAN` is given it, is only tested.
 - A command that's refused leaves the session as it was.
 
 **Where the proofs stop.** They begin after a line has been turned into a command, its foods and their amounts, and end before a reply is put into words. So the order of a plan's lines is only tested, and so are a table's own `Take`, `Make`, `SET ASIDE` and `TAKE BACK` lines, which are worked out as they're printed. Those about the dialogue cover the function that does each job. That a command calls the right one, with the right amount, is only tested. They don't say that a good line is accepted, or that a plan is found. Each food balances by itself, so nothing says that a step's inputs can really make its yield, or that a step's portion of a whole item is in one piece.
@@ -132,10 +133,10 @@ These are about the amounts that the server works out, whenever it gives an answ
 **Checked as the server runs.** The proofs rely on a new food's amount being more than 0, a step's count of items being whole, and a `SPLIT` share being less than 1. The parser refuses anything else, and each is checked again where it's used. That a table's leftover is never less than nothing is also checked each time it's worked out.
 
 ## What's only tested
-- Random dialogues are compared, after every line, with a plain model that keeps its own books. That covers which lines are accepted, the amounts that they come to, each question and its choices, and what the answers, `EDIT`, `TABLE`, `SHOW`, `DROP` and `UNDO` do.
-- A model cook follows the printed lines of random plans, and has to end with every shot on the table and all else in the bin. She checks each "about" decimal too. Another follows plans of several tables, and keeps count of what's in hand and which items are uncut. A model kitchen cooks one-table plans from their data. All the models use arithmetic that isn't the server's.
+- Random dialogues are compared, after every line, with a plain model that keeps its own books. That covers which lines are accepted, the amounts that they come to, each question and its choices, and what the answers, `EDIT`, `TABLE`, `SHOW`, `DROP`, `ROUND` and `UNDO` do.
+- A model cook follows the printed lines of random plans, and has to end with every shot on the table and all else in the bin. She checks each "about" decimal too. Another follows plans of several tables, and keeps count of what's in hand and which items are uncut. A model kitchen cooks one-table plans from their data. They try each random plan without sizes and with them, and removing a shoot's sizes has to bring its first plan back. All the models use arithmetic that isn't the server's.
 - Random scripts are edited and sent back, and each answer has to go to its own food or be refused.
 - Names, units, limits, the wording of other replies, `SCRIPT`, connections and stylists who work at once have tests of their own. test/run.stet sends the largest recipe and the largest shoot to the built server.
 
 ## The code
-In src/, `fraction` and `stock` keep exact books, `recipe` traces food forward, `scaling` works backward, `plan` plans one table, and `shoot` plans several. `command` and `mention` parse lines, `dialogue` carries them out, `session` keeps their history, and `talk` handles the connection. `exact`, `demand` and `shoot_rules` define the words that the claims use, and src/proofs/ has the lemmas.
+In src/, `fraction` and `stock` keep exact books, `recipe` traces food forward, `scaling` works backward, `step_size` says what a size is, `plan` plans one table, and `shoot` plans several. `command` and `mention` parse lines, `dialogue` carries them out, `session` keeps their history, and `talk` handles the connection. `exact`, `demand` and `shoot_rules` define the words that the claims use, and src/proofs/ has the lemmas.
