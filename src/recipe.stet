@@ -268,6 +268,8 @@ pub fn Recipe.make_more(edit self, need: Need) {
     every portion in food.stock.portions {
       if portion.to is :step(_) { scaled.foods[at].stock.covers(portion) }
     }
+  } by {
+    scaling.no_step_gets_less(scaled.foods[at].stock, food.stock.portions, batches)
   }
 
   @foods = scaled.foods

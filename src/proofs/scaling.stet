@@ -75,6 +75,24 @@ proof fn demand_is_settled(
   }
 }
 
+// If every step is done at least once, each gets at least what it has in the recipe.
+pub proof fn no_step_gets_less(stock: Stock, in_recipe: [Portion], batches: [Fraction]) {
+  require feeds_steps(stock, in_recipe, batches)
+  require every count in batches { at_most(fraction.one, count) }
+  require every portion in in_recipe { portion.amount.top > 0 }
+  claim every portion in in_recipe {
+    if portion.to is :step(_) { stock.covers(portion) }
+  } by {
+    if portion.to is :step(step) {
+      prove every given in stock.portions {
+        if is_product(given.amount, portion.amount, batches[step]) {
+          at_most(portion.amount, given.amount)
+        }
+      }
+    }
+  }
+}
+
 // Whether `count` batches of this many items are a whole number of them.
 spec fn comes_out_whole(items: Int, count: Fraction) -> Bool {
   (items * count.top) % count.bottom == 0
