@@ -82,14 +82,6 @@ pub proof fn no_step_gets_less(stock: Stock, in_recipe: [Portion], batches: [Fra
   require every portion in in_recipe { portion.amount.top > 0 }
   claim every portion in in_recipe {
     if portion.to is :step(_) { stock.covers(portion) }
-  } by {
-    if portion.to is :step(step) {
-      prove every given in stock.portions {
-        if is_product(given.amount, portion.amount, batches[step]) {
-          at_most(portion.amount, given.amount)
-        }
-      }
-    }
   }
 }
 
