@@ -106,29 +106,36 @@ These are about the amounts that the server works out, whenever it gives an answ
 - No step, photograph or other place gets two portions of one food.
 
 **In a plan of one table**
-- Each photograph has a portion, and so do its spares, of the size that was asked for. Each step takes and makes the recipe's amounts, times that step's batches. All the rest is discarded, and there are no other portions.
+- Each photograph has a portion, and so do its spares, in the amount that was asked for. Each step takes and makes the recipe's amounts, times that step's batches. All the rest is discarded, and there are no other portions.
 - An ingredient is bought in just the amount that all the steps, photographs and spares need together. For a whole item, that sum is rounded up, once.
 - Each step is scaled to the least that covers those combined needs, keeps its items whole, and is a multiple of its size if it has one.
-- Nobody buys or makes part of a whole item. Less than one is discarded, unless it comes from a step that has a size or makes something else too, as whites come with yolks. No other ingredient is discarded at all.
+- Nobody buys or makes part of a whole item. Less than one item of a counted food is discarded, unless its step has a size or makes something else too, as whites come with yolks. An ingredient that's weighed or measured is never discarded.
 
 **In a plan of several tables**
-- By each table, enough of every food has been bought or made for all the steps so far, for each shot and spare on that table, and for all that earlier tables didn't give back. Only a `reuse` photograph counts as given back.
-- By each table, each step has been done the fewest times that do that, keep its items whole, and are a multiple of its size if it has one. A table's own batches are what it adds to those before it, and are a multiple of that size too. No other way of serving the tables in those sizes does any step less often, or needs less of any food.
-- An ingredient is bought in the most that has been needed by any table. For a whole item, that's rounded up, once. Its line has each use added up over the tables, and the rest is discarded.
-- What's held or discarded after a table is exactly what's been made of that food, less all that's been taken, set aside for good or discarded before. It's held if, and only if, a later table takes or shows that food.
+- When a table is laid, enough of every food has been bought or made for its shots and spares, all the steps so far, and all that earlier tables didn't give back. Only a `reuse` photograph is given back.
+- By then, each step has been done the fewest times that make enough, keep its items whole and fit its size. No other plan that keeps those rules does any step less often, or needs less of any food.
+- On every table, a step with a size is done only in a multiple of it.
+- An ingredient is bought in the least amount that gets through the whole shoot. For a whole item, that's rounded up, once. The shopping list adds up each use over the tables, and discards the rest.
+- After each table, exactly what's left of each made food is held or discarded. It's held if, and only if, a later table takes or shows that food.
 
 **In the dialogue**
-- A step gets a question if, and only if, it wants more of a food than is left. `DONE` asks about food that's unused until there's none, and shot mode is closed until then.
-- `MORE` keeps every step's proportions, and adds the least that covers the shortage and keeps items whole, whatever sizes the steps have.
+- A step gets a question if, and only if, it wants more of a food than is left.
+- `DONE` asks about unused food until there's none, and shot mode is closed until then. That it serves just the finished dish without asking is only tested.
+- `MORE` keeps every step's proportions, and adds the least that covers the shortage and keeps items whole. It ignores the steps' sizes.
 - `SPLIT` changes no earlier portion if the share is already left. Otherwise it shrinks that food's portions in one proportion, to leave exactly the share.
-- No answer takes food away from a step with a stated yield, or gives a new one less than it asked for. Telling which steps have one is only tested.
+- No answer takes food away from a step with a stated yield, or gives a new one less than it asked for. A `SPLIT` can still cut back an earlier step that feeds it. Telling which steps have a stated yield is only tested.
 - An answer that names a food is accepted only while the question is about that food. Telling which food a question is about, the rules for plurals and the names that `SCRIPT` writes are only tested.
-- Every shot of a counted food, with its spares, can be cut from their total, rounded up, without joining scraps. The check for that refuses no shot that can.
-- Part of a counted food is never shown on any table but the first, or with `reuse`. That later shots then find whole items, and not scraps, is only tested.
-- `ROUND` changes nothing in the recipe or on the tables, and no other command but `UNDO` changes a size. That it records the size that was typed, and that `PLAN` is given it, is only tested.
+- Every shot of a counted food, with its spares, can be cut from their total, rounded up, without joining scraps. The check for that refuses no shot that can. This doesn't cover a cut that's entered as a step, which may be given scraps, such as two quarters to make a tart half.
+- Part of a counted food is never shown on any table but table 1, nor with `reuse`. That later shots then find whole items, and not scraps, is only tested.
+- `ROUND` changes nothing in the recipe or on the tables, and no other command but `UNDO` changes a size.
 - A command that's refused leaves the session as it was.
 
-**Where the proofs stop.** They begin after a line has been turned into a command, its foods and their amounts, and end before a reply is put into words. So the order of a plan's lines is only tested, and so are a table's own `Take`, `Make`, `SET ASIDE` and `TAKE BACK` lines, which are worked out as they're printed. Those about the dialogue cover the function that does each job. That a command calls the right one, with the right amount, is only tested. They don't say that a good line is accepted, or that a plan is found. Each food balances by itself, so nothing says that a step's inputs can really make its yield, or that a step's portion of a whole item is in one piece.
+**Where the proofs stop**
+- Reading a line is only tested. That includes finding its foods, converting its units and working out its amounts.
+- Passing a command to the proved code is only tested. So is that `SHOW`, `DROP`, `TABLE` and `ROUND` record what was typed, and that `PLAN` is given those shots and sizes.
+- Putting a reply into words is only tested. That includes the order of a plan's lines and, with several tables, the amounts in its `Take`, `Make`, `SET ASIDE` and `TAKE BACK` lines.
+- The proofs don't say that a good line is accepted, or that a plan is found.
+- Each food balances by itself. Nothing proves that a step's inputs can really make its yield.
 
 **Checked as the server runs.** The proofs rely on a new food's amount being more than 0, a step's count of items being whole, and a `SPLIT` share being less than 1. The parser refuses anything else, and each is checked again where it's used. That a table's leftover is never less than nothing is also checked each time it's worked out.
 
