@@ -1235,6 +1235,50 @@ test "a full stop after a unit changes nothing, wherever a unit can go" {
   }
 }
 
+// ## Shares
+
+const apples = "INGREDIENT 6 apples\nINGREDIENT 100 g sugar"
+
+const apple_tart = """
+  INGREDIENT 6 apples
+  INGREDIENT 100 g sugar
+  STEP Stew: 1/2 the apples, half the sugar -> puree
+  STEP Slice: rest of the apples, ½ the sugar -> fans
+  STEP Layer: puree, fans -> 1 tart
+  DONE
+  SHOW puree
+  """
+
+test "half the apples is three of six" {
+  expect after(apples).say("STEP Stew: 1/2 the apples, sugar -> puree")
+    == "OK Step 1. Stew: 3 x apples, 100 g sugar -> 1 batch of puree"
+
+  var session = after(apple_tart)
+  traced = session.say("TRACE")
+  expect traced.contains("Stew: 3 x apples, 50 g sugar ->")
+  expect traced.contains("Slice: 3 x apples, 50 g sugar ->")
+  expect cooked_plan(session)
+    .starts_with("  Shopping list\n    3 x apples: 3 to step 1\n    50 g sugar: 50 g to step 1\n")
+}
+
+test "SHOW tells a share from a count" {
+  var session = after(apple_tart)
+  expect_refusal(
+    session,
+    "SHOW 2 the apples",
+    "A share is less than 1, as in \"1/3 of eggs\". For a count, write \"2 eggs\".",
+  )
+  for (typed, shown) in [
+    ("1/3 the apples", "2 x apples"),
+    ("1/2 apple", "1/2 x apples"),
+    ("apple", "1 x apples"),
+    ("1/2 the tart", "1/2 x tart"),
+    ("50 g of the sugar", "50 g sugar"),
+  ] {
+    expect session.say("SHOW {typed}").contains("\n  {shown}, 0 spares\n")
+  }
+}
+
 // ## Random dialogues
 
 test "no line panics, in any mode" (verb: u8, text: Text) {
