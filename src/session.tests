@@ -1468,7 +1468,7 @@ test "every line, question and answer does what a plain model does" (seed: u64) 
     }
 
     line = stylist.next_line(edit rng, expected)
-    answer = session.say(stylist.typed(line, expected))
+    answer = session.say(stylist.typed(edit rng, line, expected))
     if expected.after(line) is some(next) {
       expect_reply(answer, next)
       if line is not :answer(_, _) { past.push(expected) }
@@ -1498,7 +1498,7 @@ test "however a script is edited, each answer goes to its own food or is refused
     if line is :answer(_, some(_)) { continue }  // It's left to SCRIPT to name the foods.
     next = books.after(line) else continue
     meant_for.push(session.asks_about())
-    _ = session.say(stylist.typed(line, books))
+    _ = session.say(stylist.typed(edit rng, line, books))
     books = next
   }
 

@@ -103,11 +103,11 @@ fn share(edit rng: Rng) -> Rational { number(1 + rng.below(5), 6) }
 // ## Typing
 
 // A food is named for its position, so new ones are numbered on from the model's.
-pub fn typed(line: Line, model: Model) -> Text {
+pub fn typed(edit rng: Rng, line: Line, model: Model) -> Text {
   match line {
     :ingredient(food) => "INGREDIENT {typed_food(food, model.foods.size)}"
     :step(inputs, outputs) => {
-      taken = inputs.map(input => typed_mention(input, model))
+      taken = inputs.map(input => typed_mention(edit rng, input, model))
       made = List.filled_by(outputs.size, at => typed_food(outputs[at], model.foods.size + at))
       "STEP Cook: {taken.join(", ")} -> {made.join(", ")}"
     }
@@ -116,7 +116,7 @@ pub fn typed(line: Line, model: Model) -> Text {
     :choose_table(table) => "TABLE {table}"
     :show(stage, spares, is_reused) => {
       ending = if is_reused { ", reuse" } else { "" }
-      "SHOW {typed_mention(stage, model)}, {spares} spares{ending}"
+      "SHOW {typed_mention(edit rng, stage, model)}, {spares} spares{ending}"
     }
     :drop(food) => "DROP food {food}"
     :round(step, none) => "ROUND step {step + 1} to any"
@@ -141,14 +141,21 @@ fn typed_food(food: Food, at: Size) -> Text {
   if food.unit is :batch { "food {at}" } else { "{food.total} {food.unit.singular} food {at}" }
 }
 
-fn typed_mention(mentioned: Mention, model: Model) -> Text {
+fn typed_mention(edit rng: Rng, mentioned: Mention, model: Model) -> Text {
   amount = match mentioned.amount {
     :unstated => ""
     :rest => "rest of"
-    :share(part) => "{part} of"
+    :share(part) => typed_share(edit rng, part)
     :batches(count) => "{count} batch of"
     :exactly(stated) => "{stated} {model.foods[mentioned.food].unit.singular}"
   }
 
   "{amount} food {mentioned.food}"
+}
+
+// She words a share in any of the ways that a cookbook does.
+fn typed_share(edit rng: Rng, part: Rational) -> Text {
+  halves = ["half", "Half", "½", "0.5", "1/2"]
+  amount: Text = if part == number(1, 2) { halves[rng.below(halves.size)] } else { "{part}" }
+  "{amount} {["of", "of the", "the", "THE"][rng.below(4)]}"
 }
