@@ -15,10 +15,11 @@ None.
 9. Every photograph and spare that's accepted can be cut without joining scraps, on any table.
 10. A step with a size is only ever done in a multiple of that size, on every table.
 11. Only `PLAN` uses a size, and where no step has one, the plan is as if there were no `ROUND`.
+12. A share is never read as a count.
 
 ## Other rules
 - Names ignore case, and a regular plural matches its singular. Two foods can't have names that match, and a name that would match two foods is refused.
-- A name begins with a letter. If it begins like a unit, count it with an x, as in `12 x cup cakes`.
+- A name begins with a letter, and not with `half of`, `half the` or `rest of`. If it begins like a unit, count it with an x, as in `12 x cup cakes`.
 - Units convert only between g and kg, oz and lb, ml and l, or tsp, tbsp and cup (1 cup = 16 tbsp = 48 tsp).
 - A doubtful amount is read one way, and the reply shows how. `1 pound cake` is a pound of cake, and `3 cookies` is three batches if their step gave no count.
 - A food keeps the unit that it was entered in, so 1/4 tsp out of a cup is printed as 1/192 cup.

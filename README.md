@@ -55,7 +55,7 @@ Send one command on each line, in UTF-8. A reply is any number of indented lines
 | `SCRIPT` | Lists the lines that rebuild your work. |
 | `HELP`, `QUIT` | |
 
-**An input** is `flour` (all of it), `100 g flour`, `2 eggs`, `1/2 batch of dough`, `1/3 of flour`, `half of flour` or `rest of flour`. Numbers look like `2`, `1.5`, `3/4`, `1 1/2` or `1½`. The units are g, kg, oz, lb, ml, l, tsp, tbsp, cup and pinch, and each may have a full stop, as in `1/2 tsp. salt`. A word that isn't a unit begins the name of a whole item, so `1 pint cream` is one "pint cream".
+**An input** is `flour` (all of it), `100 g flour`, `2 eggs`, `1/2 batch of dough`, `1/3 of flour`, `half of flour` or `rest of flour`. After a number or `half`, `the` means `of the`. So `1/2 the apples` is half of them, `2 the apples` is refused, and `1/2 apple` is half an apple. Numbers look like `2`, `1.5`, `3/4`, `1 1/2` or `1½`. The units are g, kg, oz, lb, ml, l, tsp, tbsp, cup and pinch, and each may have a full stop, as in `1/2 tsp. salt`. A word that isn't a unit begins the name of a whole item, so `1 pint cream` is one "pint cream".
 
 **An output** is a mixture, such as `dough` or `500 g dough`, which can be made in any amount. Or it's a count of whole items, such as `1 tart` or `3 yolks, 3 whites`. Give a count to anything that can't be made in part, or the plan for one slice will bake an eighth of a tart.
 

@@ -25,22 +25,24 @@ fn normalize(text: Str) -> Text { fraction.spell_out_signs(unicode.name_key(text
 fn split_amount(text: Str) -> (Amount, Text) {
   if text.strip_prefix("rest of ") is some(name) { return (:rest, name) }
   if text.strip_prefix("the rest of ") is some(name) { return (:rest, name) }
-  if text.strip_prefix("half of ") is some(name) { return (:share(fraction.ratio(1, 2)), name) }
+  if text.strip_prefix("half ") is some(words) and food_of_share(words) is some(name) {
+    return (:share(fraction.ratio(1, 2)), name)
+  }
 
   number_size = text.bytes.skip(0, ascii_set("0123456789./ "))
   if number_size == 0 { return (:unstated, text) }
 
   number = parse_number(text[..number_size].trim())
-  (word, rest) = text[number_size..].cut(' ')
-  if word == "of" {
+  if food_of_share(text[number_size..]) is some(name) {
     // "1 of the eggs" could mean one egg or all of them.
     if not fraction.one.exceeds(number) {
       fail refusal("A share is less than 1, as in \"1/3 of eggs\". For a count, write \"2 eggs\".")
     }
 
-    return (:share(number), rest else "")
+    return (:share(number), name)
   }
 
+  (word, rest) = text[number_size..].cut(' ')
   if measure.unit_named(word) is some(unit) {
     return (:exactly(Quantity { amount: number, unit }), (rest else "").trim_prefix("of "))
   }
@@ -50,6 +52,16 @@ fn split_amount(text: Str) -> (Amount, Text) {
   }
 
   (:exactly(Quantity { amount: number, unit: :item }), text[number_size..].trim_prefix("x "))
+}
+
+// A number or "half" is a share if "of" or "the" comes next. Returns none if these words don't
+// begin that way.
+fn food_of_share(words: Str) -> Str? {
+  match words.cut(' ') {
+    ("of", name) => name else ""
+    ("the", _) => words
+    else => none
+  }
 }
 
 // Reads a number that's more than 0.
@@ -70,8 +82,11 @@ fn check_name(name: Str) -> Text {
     fail refusal("A name can't have a comma, a colon or an arrow in it.")
   }
 
+  is_share = name.strip_prefix("half ") is some(words) and food_of_share(words) is not none
   if not unicode.is_letter(first)
-      or ["the ", "rest of ", "half of "].any(start => name.starts_with(start)) {
+      or is_share
+      or name.starts_with("the ")
+      or name.starts_with("rest of ") {
     fail refusal("\"{name}\" can't be a name. Begin it with a letter, and not with an amount.")
   }
 

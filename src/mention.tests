@@ -23,6 +23,23 @@ test "an amount can be a share, the rest, or left out" {
   expect parse("CRÈME fraîche").name == "crème fraîche"
 }
 
+test "after a number or half, \"the\" means what \"of the\" does" {
+  amount = each("half ", "1/3 ", "½", "0.25 ", "1 ", "1 1/2 ", "2 ", "0 ")
+  name = each("", " eggs", " cup cakes", " the eggs", " half of it")
+  read = (parse("{amount}the{name}") catch refused {
+    expect parse("{amount}of the{name}") fails Refusal { reason: refused.reason }
+    return
+  })
+
+  expect read == parse("{amount}of the{name}")
+}
+
+test "a name can begin with half or the letters of \"the\", if it isn't a share" {
+  name = each("half tart", "half and half", "half theft", "thermidor")
+  expect parse(name) == Mention { amount: :unstated, name }
+  expect parse("2 {name}") == exactly(whole(2), :item, name)
+}
+
 test "what's unclear is refused" {
   text = each(
     "",
@@ -36,6 +53,7 @@ test "what's unclear is refused" {
     "2-3 eggs",
     "1 a, b",
     "1 g rest of it",
+    "1 g half the sugar",
   )
   expect parse(text) fails Refusal { .. }
 }
