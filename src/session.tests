@@ -1177,6 +1177,27 @@ test "HELP covers ROUND" {
   expect help.contains("  ROUND step 1 to 1/2  ") and help.contains("  ROUND step 1 to any  ")
 }
 
+// ## Lines that name what their step makes
+
+const kneading = "STEP Knead: flour -> dough"
+const melting = "STEP Melt: jam -> glaze"
+
+// Returns the recipe with these first two steps, as far as the question about its salt.
+fn glazed_buns(first: Str, second: Str) -> Text {
+  ingredients = "INGREDIENT 480 g flour\nINGREDIENT 6 g salt\nINGREDIENT 50 g jam"
+  "{ingredients}\n{first}\n{second}\nSTEP Bake: dough, glaze -> 12 buns\nDONE"
+}
+
+test "moving a step in a script doesn't put the salt in the glaze" {
+  original = after("{glazed_buns(kneading, melting)}\nADD 1\nROUND step 1 to 1/2")
+  [.., add, round] = original.script_lines() else panic("no script")
+
+  var edited = after(glazed_buns(melting, kneading))
+  expect_refusal(edited, add, "It's step 2 that makes dough.")
+  _ = edited.say("ADD 2")
+  expect_refusal(edited, round, "It's step 2 that makes dough.")
+}
+
 // ## Numbers
 
 fn each_sign() -> Text { "{each("¼½¾⅐⅑⅒⅓⅔⅕⅖⅗⅘⅙⅚⅛⅜⅝⅞".char_list())}" }
