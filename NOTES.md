@@ -16,6 +16,7 @@ None.
 10. A step with a size is only ever done in a multiple of that size, on every table.
 11. Only `PLAN` uses a size, and where no step has one, the plan is as if there were no `ROUND`.
 12. A share is never read as a count.
+13. An `ADD` or `ROUND` that names what its step makes is never applied to another step.
 
 ## Other rules
 - Names ignore case, and a regular plural matches its singular. Two foods can't have names that match, and a name that would match two foods is refused.
@@ -30,8 +31,8 @@ None.
 - `SPLIT` cuts back the earlier steps' portions of that food in proportion, and no more than it has to.
 - Whether a step has a stated yield is settled when it's entered, and `ADD` doesn't change that. `SPLIT` can't cut back even what `ADD` or `MORE` gave such a step.
 - A question doesn't offer `REST` to a step with a stated yield. It offers `SPLIT` unless every share would be refused. The `1/2` in that choice is only an example, and may itself be refused.
-- After an answer's `for` comes just a name. `DISCARD for half of milk` is refused, since an answer can't take an amount.
-- `SCRIPT` writes an answer in one form, so `split 0.5` becomes `SPLIT 1/2 for butter`. That's the line that counts toward the script's limit.
+- After `for` or `making` comes just a name. `DISCARD for half of milk` is refused, since an answer can't take an amount.
+- `SCRIPT` writes an answer or a `ROUND` in one form, so `split 0.5` becomes `SPLIT 1/2 for butter`. That's the line that counts toward the script's limit, and that `UNDO` quotes.
 - A step that makes several kinds of whole item is scaled so that all of them come out whole.
 - A step with a size still makes only whole items, so some multiples of its size may be passed over. In quarters, a step that makes 6 buns is done 1/2 or 1 times, and never 3/4.
 - A size is a part of the step as the recipe has it now. If `MORE` later doubles the step, its 1/2 is twice as much food.

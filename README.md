@@ -70,6 +70,8 @@ Send one command on each line, in UTF-8. A reply is any number of indented lines
 
 Any answer can end with `for` and a food, as in `ADD 2 for milk`. It's then refused unless the question is about that food. `SCRIPT` writes every answer this way, so an edit can't move one to another food.
 
+`ADD` and `ROUND` can end with `, making` and a food, as in `ADD 1 for salt, making dough`. The line is then refused unless that step makes that food, and the `ERR` names the step that does. `SCRIPT` writes them all this way, with the step's first output, so moving a step can't send them to another.
+
 **A stated yield** is a unit on anything that a step makes, as in `butter -> 200 g melted butter`, or a count where the step's only input is a counted food, as in `eggs -> 3 yolks`. A `SPLIT` or `REST` that would give such a step less food is refused, so answer `MORE` or correct the step's amounts. Yields are otherwise taken on trust, since rice gains weight. If you enter a step that melts 100 g of butter into 200 g, the plan believes it.
 
 **A shot of a counted food** is whole items and at most one piece, cut from a single item, and so is each spare. Pieces share an item where they fit. `SHOW` is refused if they can't all be cut that way from their own total, rounded up. So `3/4 tart` can have two spares but not three, since three tarts would leave the last as loose quarters.
@@ -125,6 +127,7 @@ These are about the amounts that the server works out, whenever it gives an answ
 - `SPLIT` changes no earlier portion if the share is already left. Otherwise it shrinks that food's portions in one proportion, to leave exactly the share.
 - No answer takes food away from a step with a stated yield, or gives a new one less than it asked for. A `SPLIT` can still cut back an earlier step that feeds it. Telling which steps have a stated yield is only tested.
 - An answer that names a food is accepted only while the question is about that food. Telling which food a question is about, the rules for plurals and the names that `SCRIPT` writes are only tested.
+- An `ADD` or `ROUND` that names a food after `making` is accepted only if the step that it numbers makes that food. That it then acts on just that step, and the names that `SCRIPT` writes, are only tested.
 - Every shot of a counted food, with its spares, can be cut from their total, rounded up, without joining scraps. The check for that refuses no shot that can. This doesn't cover a cut that's entered as a step, which may be given scraps, such as two quarters to make a tart half.
 - Part of a counted food is never shown on any table but table 1, nor with `reuse`. That later shots then find whole items, and not scraps, is only tested.
 - `ROUND` changes nothing in the recipe or on the tables, and no other command but `UNDO` changes a size.
@@ -142,7 +145,7 @@ These are about the amounts that the server works out, whenever it gives an answ
 ## What's only tested
 - Random dialogues are compared, after every line, with a plain model that keeps its own books. That covers which lines are accepted, the amounts that they come to, each question and its choices, and what the answers, `EDIT`, `TABLE`, `SHOW`, `DROP`, `ROUND` and `UNDO` do.
 - A model cook follows the printed lines of random plans, and has to end with every shot on the table and all else in the bin. She checks each "about" decimal too. Another follows plans of several tables, and keeps count of what's in hand and which items are uncut. A model kitchen cooks one-table plans from their data. They try each random plan without sizes and with them, and removing a shoot's sizes has to bring its first plan back. All the models use arithmetic that isn't the server's.
-- Random scripts are edited and sent back, and each answer has to go to its own food or be refused.
+- Random scripts are edited and sent back, and each answer has to go to its own food or be refused. Others have their steps shuffled, and each `ADD` and `ROUND` has to go to its own step or be refused.
 - Names, units, limits, the wording of other replies, `SCRIPT`, connections and stylists who work at once have tests of their own. test/run.stet sends the largest recipe and the largest shoot to the built server.
 
 ## The code

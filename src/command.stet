@@ -13,8 +13,11 @@ const max_inputs = 30
 
 pub const too_long: Text = "A line can have at most {max_line_size} bytes."
 
+// A step's position, and perhaps a food that it has to make, in case the steps have been moved.
+pub data NamedStep { at: Size, making: Text? }
+
 // An answer to one of the server's questions.
-pub type Answer = more | use_rest | split(share: Fraction) | discard | serve | add_to(step: Size)
+pub type Answer = more | use_rest | split(share: Fraction) | discard | serve | add_to(NamedStep)
 
 // Writes it as it's typed.
 pub Answer is Shown {
@@ -25,7 +28,7 @@ pub Answer is Shown {
       :split(share) => "SPLIT {share}"
       :discard => "DISCARD"
       :serve => "SERVE"
-      :add_to(step) => "ADD {step + 1}"
+      :add_to(step) => "ADD {step.at + 1}"
     }
   }
 }
@@ -39,8 +42,15 @@ pub type Change =
   | choose_table(TableNumber)
   | show(stage: Mention, spares: Spares, is_reused: Bool)
   | drop(name: Text)
-  | round(step: Size, size: StepSize?)
+  | round(NamedStep, size: StepSize?)
   | answer(Answer, food: Text?)
+
+pub fn Change.named_step(self) -> NamedStep? {
+  match self {
+    :round(step, _) | :answer(:add_to(step), _) => step
+    else => none
+  }
+}
 
 pub type Command = change(Change) | undo | plan | trace | script | help | quit
 
@@ -53,6 +63,7 @@ pub const help: List<Text> = [
   "    a mixture (filling, or 600 g filling), or whole items (1 tart, or 3 yolks, 3 whites).",
   "  DONE                     account for what's unused, and go to shot mode",
   "  An answer to a question can name its food, as in SPLIT 1/2 for butter.",
+  "  ADD and ROUND can name what their step makes, as in ADD 1 for salt, making dough.",
   "In shot mode:",
   "  SHOW slice, 2 spares     put a stage on the table; it can have an amount, as in a step",
   "  SHOW dough, reuse        get it back for later tables; this goes after any spares",
@@ -114,13 +125,17 @@ pub fn parse(line: Str) -> Command {
 
 // Returns none if the line isn't an answer.
 fn parse_answer(line: Str) -> Change? {
+  (lowered, making) = cut_making(line.lower_ascii())
+
   // Any "for" after the first is part of the name, as in "MORE for butter for greasing".
-  lowered = "{line.lower_ascii()} "
-  (choice, food) = lowered.cut_text(" for ")
+  padded = "{lowered} "
+  (choice, food) = padded.cut_text(" for ")
   answer: Answer = match choice.trim_end().cut(' ') {
+    ("add", number) =>
+      :add_to(NamedStep { at: parse_step_number(number else "", example: "ADD 2"), making })
+    _ if making is not none => return none
     ("discard", none) => :discard
     ("serve", none) => :serve
-    ("add", number) => :add_to(parse_step_number(number else "", example: "ADD 2"))
     ("more", none) => :more
     ("rest", none) => :use_rest
     ("split", share) => :split(parse_share(share else ""))
@@ -128,6 +143,17 @@ fn parse_answer(line: Str) -> Change? {
   }
 
   :answer(answer, food.map(name => mention.read_name(name)))
+}
+
+// Takes an ending such as ", making dough" off some text in lower case. Returns the rest, and the
+// name.
+fn cut_making(text: Str) -> (Text, Text?) {
+  if text.cut_last(',') is (rest, some(ending))
+      and ending.trim().strip_prefix("making ") is some(name) {
+    return (rest.trim(), mention.read_name(name))
+  }
+
+  (text, none)
 }
 
 fn parse_ingredient(text: Str) -> Change {
@@ -192,9 +218,9 @@ fn parse_table_number(text: Str) -> TableNumber {
 
 fn parse_round(text: Str) -> Change {
   example = "ROUND step 1 to 1/2"
-  lowered = text.lower_ascii()
+  (lowered, making) = cut_making(text.lower_ascii())
   if lowered.strip_prefix("step ") is some(rest) and rest.cut_text(" to ") is (step, some(size)) {
-    return :round(parse_step_number(step, example), parse_step_size(size))
+    return :round(NamedStep { at: parse_step_number(step, example), making }, parse_step_size(size))
   }
 
   fail refusal("Give a step and its size, as in {example}.")

@@ -82,11 +82,22 @@ pub fn Dialogue.apply(edit self, change: Change) -> Reply {
     (old self).food_in_question() is some(food) and (old @recipe).can_mean(name, food)
   }
 
+  // An ADD or ROUND that names a food is accepted only for the step that makes it.
+  claim if succeeds and change.named_step() is some(step) and step.making is some(name) {
+    any at, food in (old @recipe).foods {
+      (old @recipe).can_mean(name, at) and food.source == step.at
+    }
+  }
+
   // ROUND changes nothing but the sizes, and no other command changes them.
   claim if change is :round(_, _) {
     identical(self, Dialogue { ..old self, sizes: @sizes })
   } else {
     identical(@sizes, old @sizes)
+  }
+
+  if change.named_step() is some(step) and step.making is some(name) {
+    @recipe.check_makes(step.at, name)
   }
 
   if change is :answer(_, some(name))
@@ -103,7 +114,7 @@ pub fn Dialogue.apply(edit self, change: Change) -> Reply {
     (:shooting, :choose_table(number)) => @choose_table(number)
     (:shooting, :show(stage, spares, is_reused)) => @show(stage, spares, is_reused)
     (:shooting, :drop(name)) => @drop_shot(name)
-    (:shooting, :round(step, size)) => @round(step, size)
+    (:shooting, :round(step, size)) => @round(step.at, size)
     (:unused(food), :answer(answer, _)) => @settle_leftover(food, answer)
     (:short(needs), :answer(answer, _)) => @settle_shortage(needs, answer)
     (:short(_) | :unused(_), _) => fail refusal("Answer the question first, or UNDO.")
@@ -245,7 +256,7 @@ fn Dialogue.settle_leftover(edit self, food: Size, answer: Answer) -> Reply {
   match answer {
     :discard => @recipe.place_rest(food, :discarded)
     :serve => @recipe.place_rest(food, :served)
-    :add_to(step) => @recipe.place_rest(food, :step(step))
+    :add_to(step) => @recipe.place_rest(food, :step(step.at))
     else => fail refusal("That isn't one of the choices.")
   }
 

@@ -16,7 +16,13 @@ pub type Amount = unstated | rest | share(Rational) | batches(Rational) | exactl
 
 pub data Mention { food: Size, amount: Amount }
 
-pub type Answer = more | use_rest | split(Rational) | discard | serve | add_to(step: Size)
+pub type Answer =
+  | more
+  | use_rest
+  | split(Rational)
+  | discard
+  | serve
+  | add_to(step: Size, making: Size?)
 
 pub type Line =
   | ingredient(Food)
@@ -26,7 +32,7 @@ pub type Line =
   | choose_table(Int)
   | show(Mention, spares: Int, is_reused: Bool)
   | drop(food: Size)
-  | round(step: Int, size: Rational?)
+  | round(step: Int, size: Rational?, making: Size?)
   | answer(Answer, food: Size?)
 
 pub type Question = short(food: Size, wanted: Rational) | unused(food: Size, left: Rational)
@@ -98,7 +104,17 @@ fn Model.due(self, step: Size, food: Size) -> Rational {
 
 pub fn Model.accepts(self, answer: Answer) -> Bool { @after(:answer(answer, none)) is not none }
 
+pub fn Model.is_made_by(self, step: Int, food: Size) -> Bool {
+  food < @foods.size and @foods[food].source is some(source) and source == step
+}
+
 fn Model.apply(edit self, line: Line) {
+  match line {
+    :round(step, _, some(food)) => refuse_unless(@is_made_by(step, food))
+    :answer(:add_to(step, some(food)), _) => refuse_unless(@is_made_by(step, food))
+    else => {}
+  }
+
   match (@question(), line) {
     (some(:short(food, _) | :unused(food, _)), :answer(_, some(named)))
       if named != food => fail Refused {}
@@ -175,8 +191,8 @@ fn Model.shoot(edit self, line: Line) {
       @shots[(@chosen, stage.food)] = Shot { amount, spares, is_reused }
     }
     :drop(food) => refuse_unless(@shots.swap_remove((@chosen, food)) is not none)
-    :round(step, none) if 0 <= step < @steps => @sizes.retain((other, _) => other != step)
-    :round(step, some(size)) if 0 <= step < @steps => {
+    :round(step, none, _) if 0 <= step < @steps => @sizes.retain((other, _) => other != step)
+    :round(step, some(size), _) if 0 <= step < @steps => {
       refuse_unless([number(1), number(1, 2), number(1, 3), number(1, 4)].has(size))
       @sizes[step] = size
     }
@@ -193,7 +209,7 @@ fn Model.settle_leftover(edit self, at: Size, left: Rational, answer: Answer) {
   match answer {
     :discard => food.send(:discarded, left)
     :serve => food.send(:served, left)
-    :add_to(step) if (food.source else -1) < step < @steps => food.send(:step(step), left)
+    :add_to(step, _) if (food.source else -1) < step < @steps => food.send(:step(step), left)
     else => fail Refused {}
   }
 }

@@ -91,6 +91,20 @@ pub fn Recipe.find(self, name: Str) -> Size {
 // Whether a name means this food, and no other.
 pub fn Recipe.is_called(self, food: Size, name: Str) -> Bool { @lookup(name) == [food] }
 
+// Fails unless a name means a food that this step makes.
+pub fn Recipe.check_makes(self, step: Size, name: Str) {
+  food = @foods[@find(name)]
+  source = food.source else fail refusal("No step makes {food.name}. It's an ingredient.")
+  if source != step {
+    fail refusal("It's step {source + 1} that makes {food.name}.")
+  }
+}
+
+// Returns none if there's no such step.
+pub fn Recipe.first_output(self, step: Size) -> read Food? {
+  @foods.first_where(food => food.source == step)
+}
+
 // Works out what a step's inputs come to.
 pub fn Recipe.needs(self, inputs: [Mention]) -> List<Need> {
   claim if succeeds {

@@ -41,14 +41,24 @@ fn Session.run(edit self, line: Str) -> Reply {
   }
 }
 
-// An answer is written with its food, so that editing the script can't move it to another. It's
-// written afresh, since the line that was typed may have no room for a name.
+// An answer is written with its food, and a step's number with what the step makes, so that editing
+// the script can't move them to another. Such a line is written afresh, since the one that was
+// typed may have no room for a name.
 fn Session.script_line(self, change: Change, typed: Str) -> Text {
-  if change is :answer(answer, _) and @dialogue.food_in_question() is some(food) {
-    return "{answer} for {@dialogue.recipe.foods[food].name}"
+  recipe = @dialogue.recipe
+  line = match change {
+    :answer(answer, _) if @dialogue.food_in_question() is some(food) =>
+      "{answer} for {recipe.foods[food].name}"
+    :round(step, some(size)) => "ROUND step {step.at + 1} to {size}"
+    :round(step, none) => "ROUND step {step.at + 1} to any"
+    else => return typed
   }
 
-  typed
+  if change.named_step() is some(step) and recipe.first_output(step.at) is some(output) {
+    return "{line}, making {output.name}"
+  }
+
+  line
 }
 
 fn Session.change(edit self, change: Change, line: Str) -> Reply {

@@ -468,7 +468,7 @@ test "an answer in an edited script doesn't land on another food" {
   replies = script.lines().map(line => edited.say(line))
 
   expect edited.say("TRACE").contains("2 x whites: 2 discarded\n")
-  expect script.ends_with("  ADD 2 for milk\n  DISCARD for whites")
+  expect script.ends_with("  ADD 2 for milk, making custard\n  DISCARD for whites")
   expect replies[5] == "ERR This question is about whites."
   expect replies[6].contains("OK Everything is accounted for. Shot mode")
 }
@@ -487,7 +487,7 @@ test "SCRIPT writes each answer with its food, however it was typed" {
     (butter_twice, "split ½ for butter", "SPLIT 1/2 for butter"),
     (butter_twice, "SPLIT {"0".repeat(1_992)}.5", "SPLIT 1/2 for butter"),
     ("{custard}\nDONE", "serve", "SERVE for milk"),
-    ("{custard}\nDONE", "add 2 for MILK", "ADD 2 for milk"),
+    ("{custard}\nDONE", "add 2 for MILK", "ADD 2 for milk, making custard"),
     ("{custard}\nDONE\nSERVE", "discard for white", "DISCARD for whites"),
   )
   session = after("{so_far}\n{typed}")
@@ -1198,6 +1198,99 @@ test "moving a step in a script doesn't put the salt in the glaze" {
   expect_refusal(edited, round, "It's step 2 that makes dough.")
 }
 
+const one_glazed_bun = """
+    Shopping list
+      240 g flour: 240 g to step _
+      3 g salt: 3 g to step _
+      4 1/6 g jam:
+  """
+
+test "SCRIPT writes ADD and ROUND with what their step makes" {
+  session = after("{glazed_buns(kneading, melting)}\nADD 1\nround STEP 1 TO 0.5\nSHOW bun")
+  expect session.script.ends_with(
+    "\nADD 1 for salt, making dough\nROUND step 1 to 1/2, making dough\nSHOW bun\n"
+  )
+  expect cooked_plan(session).starts_with(one_glazed_bun.replace("_", "1"))
+  expect cooked_plan(after(session.script)) == cooked_plan(session)
+}
+
+test "a line that says what its step makes is accepted only for that step" {
+  var session = after(glazed_buns(melting, kneading))
+  for (line, reason) in [
+    ("ADD 1 for salt, making dough", "It's step 2 that makes dough."),
+    ("ADD 4, making bun", "It's step 3 that makes buns."),
+    ("ADD 2, making figs", "There's no food called figs. TRACE lists them."),
+    ("ADD 2, making 1 dough", "There's no food called 1 dough. TRACE lists them."),
+    ("ADD 2, making flour", "No step makes flour. It's an ingredient."),
+    ("ADD 2 for jam, making dough", "This question is about salt."),
+    ("ADD 2, making", "Give a step's number, as in ADD 2."),
+    ("ADD 2, making glaze, making dough", "Give a step's number, as in ADD 2."),
+  ] {
+    expect_refusal(session, line, reason)
+  }
+
+  expect session.say(each("add 2, MAKING Dough", "ADD 2 for salt ,making the doughs"))
+    .contains("\nOK ")
+  for size in ["1/2", "any"] {
+    expect_refusal(session, "ROUND step 1 to {size}, making dough", "It's step 2 that makes dough.")
+  }
+
+  for line in ["ROUND step 2 to 1/2, making dough", "ROUND step 3 to any, making bun"] {
+    expect session.say(line).starts_with("OK")
+  }
+
+  expect session.script.ends_with("\nROUND step 3 to any, making buns\n")
+  _ = session.say("SHOW bun")
+  expect cooked_plan(session).starts_with(one_glazed_bun.replace("_", "2"))
+}
+
+test "ADD can name any of its step's outputs, and no other answer can name one" {
+  var session = after("""
+    INGREDIENT 3 eggs
+    INGREDIENT 10 g butter for greasing
+    STEP Separate: eggs -> 3 yolks, 3 whites
+    STEP Cook: yolks, whites -> 1 omelette
+    DONE
+    """)
+  expect_refusal(
+    session,
+    "{each("DISCARD", "SERVE for butter for greasing", "MORE", "SPLIT 1/2")}, making yolks",
+    "I don't understand that. HELP lists the commands.",
+  )
+  expect session.say("ADD 1 for butter for greasing, making whites").contains("\nOK ")
+  expect session.script.ends_with("\nADD 1 for butter for greasing, making yolks\n")
+}
+
+test "what a step makes can't be named by a word that could be either of two foods" {
+  session = after("INGREDIENT 1 g lard\nSTEP Shape: lard -> 2 pats, 3 pates\nDONE\nSERVE\nSERVE")
+  expect_refusal(
+    session,
+    "ROUND step 1 to 1, making pat",
+    "That could be pats or pates. Say which.",
+  )
+}
+
+// Expects a script to come back whole if it has an ADD and a ROUND for a step that makes this.
+fn expect_output_survives_script(name: Str) {
+  var session = after("INGREDIENT 1 egg\nINGREDIENT 1 g salt")
+  if session.say("STEP Fry: egg -> 1 g {name}").starts_with("ERR") { return }
+
+  for line in ["DONE", "ADD 1", "ROUND step 1 to 1"] { _ = session.say(line) }
+  expect after(session.script) == session
+}
+
+test "a script can name a step by an awkward food" {
+  expect_output_survives_script(
+    each("oil for greasing", "making", "soup to go", "cup cakes", "CRÈME №½", "İzmir figs")
+  )
+}
+
+test "a script can name a step by any food" (name: Text) {
+  expect_output_survives_script("x{name}")
+}
+
+expect Session().say("HELP").contains("ADD 1 for salt, making dough")
+
 // ## Numbers
 
 fn each_sign() -> Text { "{each("¼½¾⅐⅑⅒⅓⅔⅕⅖⅗⅘⅙⅚⅛⅜⅝⅞".char_list())}" }
@@ -1304,11 +1397,23 @@ test "SHOW tells a share from a count" {
 
 test "no line panics, in any mode" (verb: u8, text: Text) {
   verbs = [
-    "", "INGREDIENT", "STEP Mix:", "SHOW", "DROP", "SPLIT", "ADD", "TABLE", "SHOW tart,", "ROUND",
-    "ROUND step", "ROUND step 1 to",
+    "",
+    "INGREDIENT",
+    "STEP Mix:",
+    "SHOW",
+    "DROP",
+    "SPLIT",
+    "ADD",
+    "TABLE",
+    "SHOW tart,",
+    "ROUND",
+    "ROUND step",
+    "ROUND step 1 to",
+    "ROUND step 1 to 1, making",
+    "ADD 2, making",
   ]
   var session = after(each(pantry, butter_twice, "{custard}\nDONE", tart))
-  _ = session.say("{verbs[verb % 12]} {text}")
+  _ = session.say("{verbs[verb % 14]} {text}")
 }
 
 fn pick(edit rng: Rng, options: [Str]) -> Text { options[rng.below(options.size)] }
@@ -1460,7 +1565,9 @@ fn expected_choices(expected: Model) -> List<Text> {
   var choices = answers
     .filter(pair => if pair.0 is :split(_) { can_split } else { expected.accepts(pair.0) })
     .map(pair => pair.1)
-  steps = List.filled_by(expected.steps, at => at).filter(step => expected.accepts(:add_to(step)))
+  steps = List
+    .filled_by(expected.steps, at => at)
+    .filter(step => expected.accepts(:add_to(step, making: none)))
   if steps.first() is some(first) and steps.last() is some(last) {
     choices.push("ADD n      put it into step n, from {first + 1} to {last + 1}")
   }

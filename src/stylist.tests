@@ -37,7 +37,10 @@ fn shot_line(edit rng: Rng, model: Model) -> Line {
     0 => :reopen
     1 => :drop(rng.below(model.foods.size))
     2 => :choose_table([0, 1, 1, 2, 2, 3, 20, 21][rng.below(8)])
-    3 | 4 => :round(rng.below(model.steps + 2) - 1, step_size(edit rng))
+    3 | 4 => {
+      step = rng.below(model.steps + 2) - 1
+      :round(step, step_size(edit rng), named_output(edit rng, model, step))
+    }
     else => :show(mention(edit rng, model), rng.below(4), is_reused: rng.below(3) == 0)
   }
 }
@@ -62,7 +65,10 @@ fn leftover_answer(edit rng: Rng, model: Model) -> Answer {
   match rng.below(3) {
     0 => :discard
     1 => :serve
-    else => :add_to(rng.below(model.steps + 1))
+    else => {
+      step = rng.below(model.steps + 1)
+      :add_to(step, named_output(edit rng, model, step))
+    }
   }
 }
 
@@ -71,6 +77,16 @@ fn named_food(edit rng: Rng, model: Model) -> Size? {
   match (rng.below(8), model.question()) {
     (0, _) => rng.below(model.foods.size + 1)
     (1..=3, some(:short(food, _) | :unused(food, _))) => food
+    else => none
+  }
+}
+
+// ADD and ROUND name one of their step's outputs, or no food, or now and then any at all.
+fn named_output(edit rng: Rng, model: Model, step: Int) -> Size? {
+  outputs = List.filled_by(model.foods.size, at => at).filter(food => model.is_made_by(step, food))
+  match rng.below(6) {
+    0 => rng.below(model.foods.size + 1)
+    1 | 2 if not outputs.is_empty() => outputs[rng.below(outputs.size)]
     else => none
   }
 }
@@ -119,22 +135,26 @@ pub fn typed(edit rng: Rng, line: Line, model: Model) -> Text {
       "SHOW {typed_mention(edit rng, stage, model)}, {spares} spares{ending}"
     }
     :drop(food) => "DROP food {food}"
-    :round(step, none) => "ROUND step {step + 1} to any"
-    :round(step, some(size)) => "ROUND step {step + 1} to {size}"
-    :answer(answer, none) => typed_answer(answer)
-    :answer(answer, some(food)) => "{typed_answer(answer)} for food {food}"
+    :round(step, none, making) => "ROUND step {step + 1} to any{typed_making(making)}"
+    :round(step, some(size), making) => "ROUND step {step + 1} to {size}{typed_making(making)}"
+    :answer(answer, none) => typed_answer(answer, "")
+    :answer(answer, some(food)) => typed_answer(answer, " for food {food}")
   }
 }
 
-fn typed_answer(answer: Answer) -> Text {
+fn typed_answer(answer: Answer, for_food: Str) -> Text {
   match answer {
-    :more => "MORE"
-    :use_rest => "REST"
-    :split(part) => "SPLIT {part}"
-    :discard => "DISCARD"
-    :serve => "SERVE"
-    :add_to(step) => "ADD {step + 1}"
+    :more => "MORE{for_food}"
+    :use_rest => "REST{for_food}"
+    :split(part) => "SPLIT {part}{for_food}"
+    :discard => "DISCARD{for_food}"
+    :serve => "SERVE{for_food}"
+    :add_to(step, making) => "ADD {step + 1}{for_food}{typed_making(making)}"
   }
+}
+
+fn typed_making(output: Size?) -> Text {
+  if output is some(food) { ", making food {food}" } else { "" }
 }
 
 fn typed_food(food: Food, at: Size) -> Text {
