@@ -1393,6 +1393,38 @@ test "SHOW tells a share from a count" {
   }
 }
 
+// ## Doubtful singulars
+
+const eight_slices = """
+  INGREDIENT 200 g flour
+  INGREDIENT 30 ml cream
+  STEP Bake: flour -> 1 tart
+  STEP Cut: tart -> 8 slices
+  """
+
+test "a plate doesn't take all eight slices" {
+  var session = after(eight_slices)
+  expect_refusal(
+    session,
+    "STEP Plate: {each("slice", "half of slice")}, cream -> 1 plated slice",
+    "The recipe has 8 x slices. Give a count, such as 1 slice, or write slices.",
+  )
+  expect session.say("STEP Plate: 1 slice, cream -> 1 plated slice").starts_with("OK")
+  expect session.say("DONE").ends_with("ASK Unused: what happens to 7 x slices?")
+
+  for line in ["DISCARD", "SHOW plated slice, 2 spares"] { _ = session.say(line) }
+  expect cooked_plan(session)
+    .starts_with("  Shopping list\n    200 g flour: 200 g to step 1\n    90 ml cream:")
+}
+
+test "half of an apple isn't shown as three" {
+  expect_refusal(
+    after(apple_tart),
+    each("SHOW 1/2 of apple", "SHOW 1/2 the apple"),
+    "The recipe has 6 x apples. Give a count, such as 1 apple, or write apples.",
+  )
+}
+
 // ## Random dialogues
 
 test "no line panics, in any mode" (verb: u8, text: Text) {
