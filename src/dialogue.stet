@@ -284,6 +284,14 @@ fn Dialogue.choose_table(edit self, number: TableNumber) -> Reply {
 
 // Replaces any earlier shot of the same food on this table.
 fn Dialogue.show(edit self, stage: Mention, spares: Spares, is_reused: Bool) -> Reply {
+  // A singular never shows several items.
+  claim if succeeds {
+    any shown, taken in @tables[@chosen - 1].shots {
+      @recipe.can_mean(stage.name, shown)
+        and @recipe.foods[shown].fits_singular(stage, taken.amount)
+    }
+  }
+
   at = @recipe.find(stage.name)
   food = @recipe.foods[at]
 

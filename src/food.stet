@@ -1,7 +1,7 @@
 // An ingredient, or something that a step makes.
-import ./fraction { Fraction }
+import ./fraction { at_most, Fraction }
 import ./measure { Unit }
-import ./mention { Amount }
+import ./mention { Amount, Mention }
 import ./reply { refusal }
 import ./stock { Stock }
 
@@ -32,6 +32,18 @@ pub fn Food.measure(self, amount: Amount) -> Fraction {
       quantity.amount_in(@unit) else fail refusal(
         "The recipe has {@show(@stock.total)}. Measure it that way, or as a share such as 1/2 of {@name}."
       )
+    }
+  }
+}
+
+// Whether an amount is no more than a singular could mean. "slice" is at most one slice, and "half
+// of slice" is at most half of one. Any other words say how many.
+pub spec fn Food.fits_singular(self, words: Mention, amount: Fraction) -> Bool {
+  if @unit is :item and mention.is_plural_of(@name, words.name) {
+    match words.amount {
+      :unstated => at_most(amount, fraction.one)
+      :share(share) => at_most(amount, share)
+      :rest | :exactly(_) => true
     }
   }
 }

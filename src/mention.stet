@@ -96,7 +96,7 @@ fn check_name(name: Str) -> Text {
 // Returns true if one name is a regular plural of the other, as with "egg" and "eggs".
 pub fn differ_by_plural(a: Str, b: Str) -> Bool { is_plural_of(a, b) or is_plural_of(b, a) }
 
-fn is_plural_of(plural: Str, singular: Str) -> Bool {
+pub fn is_plural_of(plural: Str, singular: Str) -> Bool {
   if plural.strip_prefix(singular) is some(ending) { return ending == "s" or ending == "es" }
   plural.strip_suffix("ies") is some(stem) and singular.strip_suffix("y") == stem
 }

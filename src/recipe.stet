@@ -113,6 +113,14 @@ pub fn Recipe.needs(self, inputs: [Mention]) -> List<Need> {
       and every need in result { need.food < @foods.size }
   }
 
+  // A singular never takes several items.
+  claim if succeeds {
+    every at, need in result {
+      @can_mean(inputs[at].name, need.food)
+        and @foods[need.food].fits_singular(inputs[at], need.amount)
+    }
+  }
+
   var needs = List<Need>()
   for input in inputs {
     food = @find(input.name)
