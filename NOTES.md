@@ -15,7 +15,7 @@ None.
 9. Every photograph and spare that's accepted can be cut without joining scraps, on any table.
 10. A step with a size is only ever done in a multiple of that size, on every table.
 11. Only `PLAN` uses a size, and where no step has one, the plan is as if there were no `ROUND`.
-12. A share is never read as a count.
+12. A share is never read as a count, and a doubtful singular never takes several items unless its amount asks for them.
 13. An `ADD` or `ROUND` that names what its step makes is never applied to another step.
 
 ## Other rules
@@ -23,6 +23,7 @@ None.
 - A name begins with a letter, and not with `half of`, `half the` or `rest of`. If it begins like a unit, count it with an x, as in `12 x cup cakes`.
 - Units convert only between g and kg, oz and lb, ml and l, or tsp, tbsp and cup (1 cup = 16 tbsp = 48 tsp).
 - A doubtful amount is read one way, and the reply shows how. `1 pound cake` is a pound of cake, and `3 cookies` is three batches if their step gave no count.
+- A singular is doubtful once the recipe has more than one item, counting what's used and what `MORE` added. It can still have a count or a batch, so `1 batch of slice` is all eight.
 - A food keeps the unit that it was entered in, so 1/4 tsp out of a cup is printed as 1/192 cup.
 - A fraction with a denominator over 16 is followed by a decimal, which is within half a percent of it.
 - A batch is the amount that a food was entered with, even after `MORE`. A share, or a name by itself, is measured against all that the recipe has, including what `MORE` added.

@@ -57,6 +57,8 @@ Send one command on each line, in UTF-8. A reply is any number of indented lines
 
 **An input** is `flour` (all of it), `100 g flour`, `2 eggs`, `1/2 batch of dough`, `1/3 of flour`, `half of flour` or `rest of flour`. After a number or `half`, `the` means `of the`. So `1/2 the apples` is half of them, `2 the apples` is refused, and `1/2 apple` is half an apple. Numbers look like `2`, `1.5`, `3/4`, `1 1/2` or `1½`. The units are g, kg, oz, lb, ml, l, tsp, tbsp, cup and pinch, and each may have a full stop, as in `1/2 tsp. salt`. A word that isn't a unit begins the name of a whole item, so `1 pint cream` is one "pint cream".
 
+**A singular is doubtful** if a counted food was entered in the plural, and the recipe has more than one. After `-> 8 slices`, a step can't take just `slice`, and neither a step nor `SHOW` can take a share such as `half of slice`. Write a count, as in `1 slice`, or the plural. `SHOW slice` is one slice, and `rest of slice` is all that's left. A name that's typed as it was entered is never doubtful, so after `INGREDIENT 3 egg`, `egg` in a step takes all three.
+
 **An output** is a mixture, such as `dough` or `500 g dough`, which can be made in any amount. Or it's a count of whole items, such as `1 tart` or `3 yolks, 3 whites`. Give a count to anything that can't be made in part, or the plan for one slice will bake an eighth of a tart.
 
 **A question** has to be answered, or undone, before the recipe can go on:
@@ -121,6 +123,7 @@ These are about the amounts that the server works out, whenever it gives an answ
 - After each table, exactly what's left of each made food is held or discarded. It's held if, and only if, a later table takes or shows that food.
 
 **In the dialogue**
+- The singular of a counted food that was entered in the plural comes to at most one item when it has no amount, and a share of it to at most that share of one item, in a step or in `SHOW`. Telling a singular from a plural is only tested.
 - A step gets a question if, and only if, it wants more of a food than is left.
 - `DONE` asks about unused food until there's none, and shot mode is closed until then. That it serves just the finished dish without asking is only tested.
 - `MORE` keeps every step's proportions, and adds the least that covers the shortage and keeps items whole. It ignores the steps' sizes.
@@ -134,7 +137,7 @@ These are about the amounts that the server works out, whenever it gives an answ
 - A command that's refused leaves the session as it was.
 
 **Where the proofs stop**
-- Reading a line is only tested. That includes finding its foods, converting its units and working out its amounts.
+- Reading a line is only tested. That includes telling a share from a count, finding its foods, converting its units and, but for a singular, working out its amounts.
 - Passing a command to the proved code is only tested. So is that `SHOW`, `DROP`, `TABLE` and `ROUND` record what was typed, and that `PLAN` is given those shots and sizes.
 - Putting a reply into words is only tested. That includes the order of a plan's lines and, with several tables, the amounts in its `Take`, `Make`, `SET ASIDE` and `TAKE BACK` lines.
 - The proofs don't say that a good line is accepted, or that a plan is found.

@@ -299,7 +299,7 @@ fn Dialogue.show(edit self, stage: Mention, spares: Spares, is_reused: Bool) -> 
   amount = if stage.amount is :unstated and food.unit is :item {
     fraction.one
   } else {
-    food.measure(stage.amount)
+    food.measure(stage)
   }
 
   shot = Shot { amount, spares, is_reused }

@@ -1,7 +1,7 @@
 // An ingredient, or something that a step makes.
 import ./fraction { at_most, Fraction }
 import ./measure { Unit }
-import ./mention { Amount, Mention }
+import ./mention { Mention }
 import ./reply { refusal }
 import ./stock { Stock }
 
@@ -11,9 +11,15 @@ pub data Food { name: Text, unit: Unit, batch_size: Fraction, source: Size?, sto
 
 pub fn Food.show(self, amount: Fraction) -> Text { @unit.show_of(amount, @name) }
 
-// Works out what an amount comes to in this food's unit. An unstated amount is all of it.
-pub fn Food.measure(self, amount: Amount) -> Fraction {
-  match amount {
+// Works out what a mention of this food comes to in its unit. An unstated amount is all of it.
+pub fn Food.measure(self, words: Mention) -> Fraction {
+  if words.amount is :unstated | :share(_) and @is_doubtful(words.name) {
+    fail refusal(
+      "The recipe has {@show(@stock.total)}. Give a count, such as {mention.one_of(words.name)}, or write {@name}."
+    )
+  }
+
+  match words.amount {
     :unstated => @stock.total
     :rest => {
       if @stock.left.is_zero() {
@@ -34,6 +40,11 @@ pub fn Food.measure(self, amount: Amount) -> Fraction {
       )
     }
   }
+}
+
+// Whether a name could mean one of this food or all of it, as "slice" could with eight slices.
+fn Food.is_doubtful(self, name: Str) -> Bool {
+  @unit is :item and mention.is_plural_of(@name, name) and @stock.total.exceeds(fraction.one)
 }
 
 // Whether an amount is no more than a singular could mean. "slice" is at most one slice, and "half

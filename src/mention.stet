@@ -19,6 +19,13 @@ pub fn parse(text: Str) -> Mention {
 // Reads a name that has no amount, to look it up. It needn't be one that a food could have.
 pub fn read_name(text: Str) -> Text { normalize(text).trim_prefix("the ") }
 
+// Writes a count of one. It needs an x if the name would be read as part of the amount, as in "1 x
+// cup cake".
+pub fn one_of(name: Str) -> Text {
+  plain = "1 {name}"
+  if (parse(plain).name == name) catch _ { false } { plain } else { "1 x {name}" }
+}
+
 fn normalize(text: Str) -> Text { fraction.spell_out_signs(unicode.name_key(text)) }
 
 // Returns the amount, and the text after it.

@@ -128,7 +128,7 @@ pub fn Recipe.needs(self, inputs: [Mention]) -> List<Need> {
       fail refusal("This step lists {@foods[food].name} twice. Give one amount for it.")
     }
 
-    needs.push(Need { food, amount: @foods[food].measure(input.amount) })
+    needs.push(Need { food, amount: @foods[food].measure(input) })
   }
 
   needs

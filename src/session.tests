@@ -130,7 +130,8 @@ test "a step that can't be followed is refused whole" {
 test "a name that could be either of two foods is refused" {
   var session = after("INGREDIENT 2 pats\nINGREDIENT 3 pates")
   expect_refusal(session, "STEP Melt: pat -> sauce", "That could be pats or pates. Say which.")
-  expect session.say("STEP Melt: pate -> sauce") == "OK Step 1. Melt: 3 x pates -> 1 batch of sauce"
+  expect session.say("STEP Melt: 3 pate -> sauce")
+    == "OK Step 1. Melt: 3 x pates -> 1 batch of sauce"
 }
 
 test "a step takes up to thirty foods" {
@@ -1423,6 +1424,35 @@ test "half of an apple isn't shown as three" {
     each("SHOW 1/2 of apple", "SHOW 1/2 the apple"),
     "The recipe has 6 x apples. Give a count, such as 1 apple, or write apples.",
   )
+}
+
+test "a singular that isn't doubtful takes all of its food" {
+  var session =
+    after("INGREDIENT 3 egg\nINGREDIENT 1 onions\nINGREDIENT 100 g oats\nINGREDIENT 2 lemons")
+  expect session.say("STEP Mix: egg, onion, oat, lemons -> batter")
+    == "OK Step 1. Mix: 3 x egg, 1 x onions, 100 g oats, 2 x lemons -> 1 batch of batter"
+}
+
+test "a doubtful singular can have any amount but a share" {
+  (amount, taken) = each(("rest of", "8"), ("3", "3"), ("1/2", "1/2"), ("1/4 batch of", "2"))
+  expect after(eight_slices).say("STEP Crumble: {amount} slice -> crumbs")
+    == "OK Step 3. Crumble: {taken} x slices -> 1 batch of crumbs"
+}
+
+test "a singular becomes doubtful once MORE has bought a second item" {
+  expect_refusal(
+    after("INGREDIENT 1 cherries\nSTEP Stone: cherry -> pulp\nSTEP Dip: cherry -> garnish\nMORE"),
+    "STEP Chop: cherry -> bits",
+    "The recipe has 2 x cherries. Give a count, such as 1 cherry, or write cherries.",
+  )
+}
+
+test "the count that's suggested for a doubtful singular takes one item" {
+  name = each("bun", "cup cake", "cup", "x bun", "of bun")
+  var session = after("INGREDIENT 3 x {name}s")
+  (count, _) = cook.cut_at(cook.cut_at(session.say("STEP Ice: {name} -> treat"), "such as ").1, ",")
+  expect session.say("STEP Ice: {count} -> treat")
+    == "OK Step 1. Ice: 1 x {name}s -> 1 batch of treat"
 }
 
 // ## Random dialogues
