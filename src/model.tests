@@ -8,13 +8,14 @@ import ./stock { Destination }
 pub data Food {
   unit: Unit,
   total: Rational,
+  is_plural: Bool = false,  // Whether its name was entered in the plural.
   source: Size? = none,
   sent: Map<Destination, Rational> = Map(),
 }
 
 pub type Amount = unstated | rest | share(Rational) | batches(Rational) | exactly(Rational)
 
-pub data Mention { food: Size, amount: Amount }
+pub data Mention { food: Size, amount: Amount, is_plural: Bool }
 
 pub type Answer =
   | more
@@ -132,6 +133,10 @@ fn Model.apply(edit self, line: Line) {
 
 fn Model.measure(self, mention: Mention) -> Rational {
   food = @foods[mention.food]
+  if food.unit is :item and food.is_plural and number(1).is_below(food.total) {
+    refuse_unless(mention.is_plural or mention.amount is :rest | :batches(_) | :exactly(_))
+  }
+
   amount: Rational = match mention.amount {
     :unstated => food.total
     :rest => food.left()
@@ -217,7 +222,7 @@ fn Model.settle_leftover(edit self, at: Size, left: Rational, answer: Answer) {
 fn Model.settle_shortage(edit self, at: Size, wanted: Rational, answer: Answer) {
   match answer {
     :more => @make_more(at, wanted)
-    :use_rest => @lacking[0].1 = @measure(Mention { food: at, amount: :rest })
+    :use_rest => @lacking[0].1 = @measure(Mention { food: at, amount: :rest, is_plural: false })
     :split(share) => {
       edit food = @foods[at]
       refuse_unless(not food.sent.is_empty())

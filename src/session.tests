@@ -1577,8 +1577,13 @@ fn expect_same_books(session: Session, expected: Model) {
   for at, food in recipe.foods {
     sent = Map.of(food.stock.portions, portion => (portion.to, exact(portion.amount)))
     expect sent.size == food.stock.portions.size
-    expect expected.foods[at]
-      == model.Food { unit: food.unit, total: exact(food.stock.total), source: food.source, sent }
+    expect expected.foods[at] == model.Food {
+      unit: food.unit,
+      total: exact(food.stock.total),
+      is_plural: food.name.ends_with("s"),
+      source: food.source,
+      sent,
+    }
   }
 
   var shots = Map<(Int, Size), model.Shot>()
@@ -1608,7 +1613,8 @@ fn expected_status(expected: Model) -> Text {
   }
 
   shown = fraction.parse("{amount}") else panic("{amount} doesn't fit")
-  "ASK {opening} {expected.foods[at].unit.show_of(shown, "food {at}")}"
+  asked = expected.foods[at]
+  "ASK {opening} {asked.unit.show_of(shown, stylist.name_of(at, asked.is_plural))}"
 }
 
 // Returns how each of a question's choices should begin. They're the answers that the model would

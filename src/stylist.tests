@@ -92,12 +92,14 @@ fn named_output(edit rng: Rng, model: Model, step: Int) -> Size? {
 }
 
 fn new_food(edit rng: Rng) -> Food {
-  match rng.below(12) {
+  food = match rng.below(12) {
     0..=2 => Food { unit: :batch, total: number(1) }
     3..=5 => Food { unit: :gram, total: number(1 + rng.below(8), 2) }
     6 => Food { unit: :item, total: number(3, 2) }
     else => Food { unit: :item, total: number(1 + rng.below(6)) }
   }
+
+  Food { ..food, is_plural: rng.below(2) == 0 }
 }
 
 // Amounts are small and few, so that a step often wants exactly what's left.
@@ -111,6 +113,7 @@ fn mention(edit rng: Rng, model: Model) -> Mention {
       3 => :batches(number(1 + rng.below(4), 2))
       else => :exactly(number(1 + rng.below(4), 2))
     },
+    is_plural: rng.below(2) == 0,
   }
 }
 
@@ -158,7 +161,12 @@ fn typed_making(output: Size?) -> Text {
 }
 
 fn typed_food(food: Food, at: Size) -> Text {
-  if food.unit is :batch { "food {at}" } else { "{food.total} {food.unit.singular} food {at}" }
+  name = name_of(at, food.is_plural)
+  if food.unit is :batch { name } else { "{food.total} {food.unit.singular} {name}" }
+}
+
+pub fn name_of(food: Size, is_plural: Bool) -> Text {
+  if is_plural { "food {food}s" } else { "food {food}" }
 }
 
 fn typed_mention(edit rng: Rng, mentioned: Mention, model: Model) -> Text {
@@ -170,7 +178,7 @@ fn typed_mention(edit rng: Rng, mentioned: Mention, model: Model) -> Text {
     :exactly(stated) => "{stated} {model.foods[mentioned.food].unit.singular}"
   }
 
-  "{amount} food {mentioned.food}"
+  "{amount} {name_of(mentioned.food, mentioned.is_plural)}"
 }
 
 // She words a share in any of the ways that a cookbook does.
