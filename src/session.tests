@@ -145,6 +145,15 @@ test "a step takes up to thirty foods" {
   expect session.say("STEP Mix: {spices[..30].join(",")} -> rub").starts_with("OK")
 }
 
+test "ADD can't give a step a thirty-first food, but can give it more of one that it has" {
+  spices = List.filled_by(31, i => "spice {i + 1}")
+  listed = spices.map(spice => "INGREDIENT 2 g {spice}").join("\n")
+  var session = after("{listed}\nSTEP Mix: 1 g {spices[..30].join(",")} -> blend\nDONE")
+  expect session.say("ADD 1 for spice 1").ends_with("ASK Unused: what happens to 2 g spice 31?")
+  expect_refusal(session, "ADD 1 for spice 31", "A step can take at most 30 foods.")
+  expect session.say("DISCARD").contains("\nOK Everything is accounted for. Shot mode")
+}
+
 // ## History
 
 test "UNDO takes back the latest commands, one at a time" {

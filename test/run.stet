@@ -117,6 +117,30 @@ fn check_largest_shoot(port: net.Port, rounds: [Text], min_bytes: Int) {
   }
 }
 
+// Step 1 makes 190 foods, and every later step is offered all of them by ADD. The DISCARD after
+// each ADD is accepted only if the ADD was refused.
+fn check_shoot_of_leftovers(port: net.Port) {
+  mixtures = List.filled_by(190, i => "a{i}")
+  var lines: List<Text> = ["INGREDIENT 100 g flour", "STEP Mix: flour -> {mixtures.join(", ")}"]
+  for step in 2..=98 {
+    if step == 2 {
+      lines.push("STEP Stir: 1 batch of a0 -> m2")
+    } else {
+      lines.append(["EDIT", "STEP Stir: 1 batch of a0, m{step - 1} -> m{step}", "MORE"])
+    }
+
+    lines.push("DONE")
+    for name in mixtures[1..] { lines.append(["ADD {step}", "DISCARD for {name}"]) }
+  }
+
+  for table in 1..=20 {
+    lines.append(["TABLE {table}", "SHOW 3333333345/10000000037 of m98"])
+  }
+
+  heard = converse(port, lines.join("\n") + "\nPLAN")
+  expect_to_hear(heard, "OK That puts 20 stages on 20 tables.\nBYE")
+}
+
 fn check_longest_session(port: net.Port) {
   shots = "SHOW egg\n".repeat(56_000)
   heard = converse(port, "INGREDIENT 1 egg\nSTEP Fry: egg -> 1 omelet\nDONE\n{shots}SCRIPT\nPLAN")
@@ -138,6 +162,7 @@ fn main() {
   check_largest_shoot(port, rounds: [], min_bytes: 9_000_000)
   check_largest_shoot(port, ["ROUND step 1 to 1/4"], min_bytes: 9_000_000)
   check_largest_shoot(port, every_step_rounded(), min_bytes: 6_000_000)
+  check_shoot_of_leftovers(port)
   check_longest_session(port)
 
   if exec.stop(server, :term, 10s) is not :exited(0) { panic("the server didn't stop cleanly") }
