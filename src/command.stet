@@ -3,13 +3,12 @@ import ./fraction { Fraction }
 import ./measure { Quantity }
 import ./mention { Mention }
 import ./plan { Spares }
-import ./recipe { NewFood }
+import ./recipe { max_inputs, NewFood }
 import ./reply { refusal }
 import ./shoot { max_tables, TableNumber }
 import ./step_size { StepSize }
 
 pub const max_line_size = 2_000
-const max_inputs = 30
 
 pub const too_long: Text = "A line can have at most {max_line_size} bytes."
 

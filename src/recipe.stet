@@ -10,6 +10,7 @@ import ./stock { Destination, Portion, Stock }
 
 const max_foods = 300
 const max_steps = 100
+pub const max_inputs = 30  // This is also what keeps a plan within its connection's memory.
 
 pub data NewFood { name: Text, quantity: Quantity }
 
@@ -33,6 +34,11 @@ pub spec fn are_distinct(needs: [Need]) -> Bool {
   }
 }
 
+// Returns how many foods go to a step.
+pub fn input_count(foods: [Food], step: Size) -> Size {
+  foods.count(food => food.stock.goes_to(:step(step)))
+}
+
 // A stated yield is one that the step couldn't make from less food. It's settled as the step is
 // entered, so a leftover that's added later doesn't change it.
 pub data Step { action: Text, has_stated_yield: Bool }
@@ -48,6 +54,8 @@ pub type Recipe { pub readonly foods: List<Food> = [], pub readonly steps: List<
   // No step takes food that isn't made yet. Working backward relies on that.
   claim every food in @foods { food.flows_forward(@steps.size) }
   claim every food in @foods { food.can_be_scaled() }
+  // No step takes too many foods, however it came by them.
+  claim every step: Size { input_count(@foods, step) <= max_inputs }
   // Nothing ever takes food away from a step with a stated yield.
   claim every method { @keeps_stated_yields(old self) }
   claim every method { @keeps_units(old self) }

@@ -47,9 +47,7 @@ pub spec fn adds_up(total: Fraction, portions: [Portion], left: Fraction) -> Boo
     == (sum_top(portions) * left.bottom + left.top * sum_bottom(portions)) * total.bottom
 }
 
-pub spec fn Stock.goes_to(self, to: Destination) -> Bool {
-  any portion in @portions { portion.to == to }
-}
+pub fn Stock.goes_to(self, to: Destination) -> Bool { @portions.any(portion => portion.to == to) }
 
 // Whether at least this portion goes to its place.
 pub spec fn Stock.covers(self, wanted: Portion) -> Bool {
