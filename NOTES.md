@@ -17,6 +17,7 @@ None.
 11. Only `PLAN` uses a size, and where no step has one, the plan is as if there were no `ROUND`.
 12. A share is never read as a count, and a doubtful singular never takes several items unless its amount asks for them.
 13. An `ADD` or `ROUND` that names what its step makes is never applied to another step.
+14. No step takes more than 30 foods, and `PLAN` replies to any shoot that was accepted.
 
 ## Other rules
 - Names ignore case, and a regular plural matches its singular. Two foods can't have names that match, and a name that would match two foods is refused.
@@ -32,6 +33,7 @@ None.
 - `SPLIT` cuts back the earlier steps' portions of that food in proportion, and no more than it has to.
 - Whether a step has a stated yield is settled when it's entered, and `ADD` doesn't change that. `SPLIT` can't cut back even what `ADD` or `MORE` gave such a step.
 - A question doesn't offer `REST` to a step with a stated yield. It offers `SPLIT` unless every share would be refused. The `1/2` in that choice is only an example, and may itself be refused.
+- The steps that a question offers for `ADD` include any that already take 30 foods.
 - After `for` or `making` comes just a name. `DISCARD for half of milk` is refused, since an answer can't take an amount.
 - `SCRIPT` writes an answer or a `ROUND` in one form, so `split 0.5` becomes `SPLIT 1/2 for butter`. That's the line that counts toward the script's limit, and that `UNDO` quotes.
 - A step that makes several kinds of whole item is scaled so that all of them come out whole.

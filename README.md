@@ -96,7 +96,7 @@ A cut can't be undone, so part of a counted food can be shown only on table 1, w
 
 **Nothing is saved.** Each connection has its own recipe, and there's no sign-in. Keep the lines from `SCRIPT`, and send them again to resume, or edit them to correct an early step. The server also sends them before it hangs up, at a shutdown or after two idle hours.
 
-**Limits.** A recipe has up to 300 foods and 100 steps, a step 30 inputs, and a shot 1,000 spares. A name has up to 80 bytes, a line 2,000 and a script 500,000. `UNDO` goes back 20 commands. An amount whose fraction won't fit in 64-bit numbers is refused, and never rounded.
+**Limits.** A recipe has up to 300 foods and 100 steps, and a shot 1,000 spares. A step takes up to 30 foods, so an `ADD` that would give it another is refused, and the question stays open. A name has up to 80 bytes, a line 2,000 and a script 500,000. `UNDO` goes back 20 commands. An amount whose fraction won't fit in 64-bit numbers is refused, and never rounded.
 
 ## What's proved
 These are about the amounts that the server works out, whenever it gives an answer.
@@ -125,6 +125,7 @@ These are about the amounts that the server works out, whenever it gives an answ
 **In the dialogue**
 - The singular of a counted food that was entered in the plural comes to at most one item when it has no amount, and a share of it to at most that share of one item, in a step or in `SHOW`. Telling a singular from a plural is only tested.
 - A step gets a question if, and only if, it wants more of a food than is left.
+- No step takes more than 30 foods, whether it got them from `STEP` or from `ADD`.
 - `DONE` asks about unused food until there's none, and shot mode is closed until then. That it serves just the finished dish without asking is only tested.
 - `MORE` keeps every step's proportions, and adds the least that covers the shortage and keeps items whole. It ignores the steps' sizes.
 - `SPLIT` changes no earlier portion if the share is already left. Otherwise it shrinks that food's portions in one proportion, to leave exactly the share.

@@ -3,7 +3,7 @@ import ./fraction { Fraction }
 import ./measure { Quantity }
 import ./mention { Mention }
 import ./plan { Spares }
-import ./recipe { max_inputs, NewFood }
+import ./recipe { max_inputs, NewFood, too_many_inputs }
 import ./reply { refusal }
 import ./shoot { max_tables, TableNumber }
 import ./step_size { StepSize }
@@ -32,10 +32,12 @@ pub Answer is Shown {
   }
 }
 
+pub type Inputs = List<Mention> where it.size <= max_inputs
+
 // A command that changes the recipe, the shots or a step's size.
 pub type Change =
   | ingredient(NewFood)
-  | step(action: Text, inputs: List<Mention>, outputs: List<NewFood>)
+  | step(action: Text, inputs: Inputs, outputs: List<NewFood>)
   | done
   | reopen
   | choose_table(TableNumber)
@@ -169,7 +171,7 @@ fn parse_step(text: Str) -> Change {
   (action, after_colon) = before_arrow.cut_last(':')
   if after_colon is some(taken) and after_arrow is some(made) and not action.is_blank() {
     inputs = taken.split(',').map(part => mention.parse(part))
-    if inputs.size > max_inputs { fail refusal("A step can take at most {max_inputs} foods.") }
+    if inputs.size > max_inputs { fail too_many_inputs() }
     return :step(action.trim(), inputs, made.split(',').map(part => parse_output(part)))
   }
 

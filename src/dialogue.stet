@@ -1,5 +1,5 @@
 // Where the dialogue stands, and how each command moves it on.
-import ./command { Answer, Change }
+import ./command { Answer, Change, Inputs }
 import ./cook_sheet
 import ./describe
 import ./fraction { at_most, Fraction }
@@ -45,7 +45,9 @@ pub type Dialogue {
   }
 
 spec fn can_supply_all(recipe: Recipe, needs: [Need]) -> Bool {
-  are_distinct(needs) and every need in needs { recipe.can_supply(need.food) }
+  are_distinct(needs)
+    and recipe.has_room_for(needs.size)
+    and every need in needs { recipe.can_supply(need.food) }
 }
 
 // Whether the latest step has at least this much of a food, or is still waiting for it.
@@ -148,7 +150,7 @@ fn Dialogue.add_ingredient(edit self, food: NewFood) -> Reply {
   reply.ok("Listed {food.quantity.unit.show_of(food.quantity.amount, food.name)}.")
 }
 
-fn Dialogue.add_step(edit self, action: Str, inputs: [Mention], outputs: [NewFood]) -> Reply {
+fn Dialogue.add_step(edit self, action: Str, inputs: Inputs, outputs: [NewFood]) -> Reply {
   proved require @mode is :entering
 
   needs = @recipe.needs(inputs)
@@ -174,6 +176,7 @@ fn Dialogue.supply_step(edit self, needs: [Need]) -> Reply {
   step = @recipe.steps.size - 1
   @mode = :entering
   for at, need in needs {
+    invariant @recipe.has_room_for(needs.size - at)
     invariant every later in at..needs.size {
       food = needs[later].food
       @recipe.can_supply(food) and @recipe.foods[food] == (old @recipe).foods[food]

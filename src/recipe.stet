@@ -39,6 +39,21 @@ pub fn input_count(foods: [Food], step: Size) -> Size {
   foods.count(food => food.stock.goes_to(:step(step)))
 }
 
+pub fn too_many_inputs() -> Refusal { refusal("A step can take at most {max_inputs} foods.") }
+
+proof fn no_new_inputs(foods: [Food], before: [Food], step: Size) {
+  require foods.size == before.size
+  require every at, food in foods {
+    if food.stock.goes_to(:step(step)) { before[at].stock.goes_to(:step(step)) }
+  }
+
+  claim input_count(foods, step) <= input_count(before, step)
+
+  if foods.size > 0 {
+    no_new_inputs(foods[..foods.size - 1], before[..foods.size - 1], step)
+  }
+}
+
 // A stated yield is one that the step couldn't make from less food. It's settled as the step is
 // entered, so a leftover that's added later doesn't change it.
 pub data Step { action: Text, has_stated_yield: Bool }
@@ -161,10 +176,15 @@ pub spec fn Recipe.can_supply(self, food: Size) -> Bool {
     and not @foods[food].stock.goes_to(:step(@steps.size - 1))
 }
 
+// Whether the latest step can take this many more foods.
+pub spec fn Recipe.has_room_for(self, count: Int) -> Bool {
+  @steps.size > 0 and input_count(@foods, @steps.size - 1) + count <= max_inputs
+}
+
 pub spec fn Recipe.can_still_supply(self, before: Recipe) -> Bool {
-  every food in 0..before.foods.size {
+  (every food in 0..before.foods.size {
     if before.can_supply(food) { @can_supply(food) }
-  }
+  }) and every step: Size { input_count(@foods, step) <= input_count(before.foods, step) }
 }
 
 // Whether each step with a stated yield still has it, and has at least as much of every food.
@@ -245,6 +265,8 @@ pub fn Recipe.add_ingredient(edit self, food: NewFood) { @add_food(food, none) }
 
 // Adds a step that hasn't been given its inputs yet.
 pub fn Recipe.add_step(edit self, action: Str, inputs: [Need], outputs: [NewFood]) {
+  claim if succeeds { @has_room_for(max_inputs) }
+
   if @steps.size >= max_steps { fail refusal("A recipe can have at most {max_steps} steps.") }
 
   // Three yolks take three eggs, but one shell can be made from more dough or less.
@@ -261,7 +283,7 @@ pub fn Recipe.add_step(edit self, action: Str, inputs: [Need], outputs: [NewFood
 
 // Gives the latest step an input, or returns false if there isn't that much left.
 pub fn Recipe.supply(edit self, need: Need) -> Bool {
-  proved require @can_supply(need.food)
+  proved require @can_supply(need.food), @has_room_for(1)
   claim @differs_only_in(need.food, old self)
   claim if succeeds {
     before = (old @foods)[need.food].stock
@@ -302,6 +324,12 @@ pub fn Recipe.make_more(edit self, need: Need) {
     scaling.no_step_gets_less(scaled.foods[at].stock, food.stock.portions, batches)
   }
 
+  prove every step: Size {
+    input_count(scaled.foods, step) <= input_count(before.foods, step)
+  } by {
+    no_new_inputs(scaled.foods, before.foods, step)
+  }
+
   @foods = scaled.foods
   prove @is_scaled_up(before, batches, wanted)
 }
@@ -334,6 +362,10 @@ pub fn Recipe.place_rest(edit self, food: Size, to: Destination) {
     if step >= @steps.size { fail refusal("There's no step {step + 1}.") }
     if step < @foods[food].first_step() {
       fail refusal("There's no {@foods[food].name} yet at step {step + 1}.")
+    }
+
+    if not @foods[food].stock.goes_to(to) and input_count(@foods, step) >= max_inputs {
+      fail too_many_inputs()
     }
   }
 
