@@ -141,6 +141,40 @@ fn check_shoot_of_leftovers(port: net.Port) {
   expect_to_hear(heard, "OK That puts 20 stages on 20 tables.\nBYE")
 }
 
+// ADD gets more into a step than one line can hold. Here each has a full line, long fractions and
+// 30 foods, nearly all with the longest names. The script is nearly full, and the plan is over 12
+// MB.
+fn check_longest_plan(port: net.Port) {
+  first = List.filled_by(15, i => stage(i))
+  second = List.filled_by(14, i => stage(15 + i))
+  var lines: List<Text> = [
+    "INGREDIENT 1 g flour",
+    "INGREDIENT 1 g sugar",
+    "STEP Mix: flour -> {first.join(",")}",
+    "STEP Mix: sugar -> {second.join(",")}",
+  ]
+  for step in 3..=100 {
+    earlier = if step == 3 { "" } else { ",t{step - 1}" }
+    foods = ":1 {first[0]},1 {second[0]}{earlier}->t{step}"
+    if step > 3 { lines.push("EDIT") }
+    lines.push("STEP Stir".pad_end(2_000 - foods.size, 'r') + foods)
+    if step > 3 { lines.append(["MORE", "MORE"]) }
+    lines.push("DONE")
+    for _ in 0..27 { lines.push("ADD {step}") }
+  }
+
+  for table in 1..=20 {
+    lines.append(["TABLE {table}", "SHOW 7/100000000000000003 t100"])
+  }
+
+  heard = converse(port, lines.join("\n") + "\nSCRIPT\nPLAN")
+  if heard.cut_text("\nERR ").1 is some(reason) { panic("refused: {reason.first_bytes(100)}") }
+  expect_to_hear(heard, "OK That puts 20 stages on 20 tables.\nBYE")
+
+  sheet = heard.cut_text("  Shopping list\n").1 else ""
+  if sheet.size < 12_000_000 { panic("the plan has only {sheet.size} bytes") }
+}
+
 fn check_longest_session(port: net.Port) {
   shots = "SHOW egg\n".repeat(56_000)
   heard = converse(port, "INGREDIENT 1 egg\nSTEP Fry: egg -> 1 omelet\nDONE\n{shots}SCRIPT\nPLAN")
@@ -163,6 +197,7 @@ fn main() {
   check_largest_shoot(port, ["ROUND step 1 to 1/4"], min_bytes: 9_000_000)
   check_largest_shoot(port, every_step_rounded(), min_bytes: 6_000_000)
   check_shoot_of_leftovers(port)
+  check_longest_plan(port)
   check_longest_session(port)
 
   if exec.stop(server, :term, 10s) is not :exited(0) { panic("the server didn't stop cleanly") }
