@@ -1316,6 +1316,19 @@ fn each_blank() -> (Str, Str) {
   )
 }
 
+test "a heading's extra has a decimal if its fraction is hard to measure" {
+  lines = "INGREDIENT 480 g flour\nSTEP Bake: flour -> 24 buns\nDONE\nSHOW 25 buns"
+  expect cooked_plan(after(lines))
+    .contains("\n  Step 1. Bake: 1 1/24 x the recipe (about 1.04), so 1/24 extra (about 0.0417)\n")
+
+  (later, in_all) = each(
+    (24, "2 1/24 x the recipe (about 2.04), so 1 1/24 extra (about 1.04)"),
+    (2, "1 1/8 x the recipe, so 1/8 extra"),
+  )
+  expect cooked_plan(after("{lines}\nTABLE 2\nSHOW {later} buns"))
+    .contains("Batches in all\n    Step 1. Bake: {in_all}\n")
+}
+
 test "a fraction sign means the same as its digits, wherever an amount can go" {
   sign = each_sign()
   digits = unicode.nfkc(sign).replace("\u{2044}", "/")
