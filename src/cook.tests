@@ -191,8 +191,8 @@ fn skip_unit(unit: Unit, text: Str) -> Text {
   rest
 }
 
-// Returns the number that a text begins with, such as "2 1/2", and the words after it. A decimal
-// among those words has to agree with the number, and is left out.
+// Returns the number that a text begins with, such as "2 1/2", and the words after it. If its
+// denominator is over 16, those words need a decimal that agrees with it, which is left out.
 pub fn read_number(text: Str) -> (Rational, Text) {
   size = text.bytes.skip(0, ascii_set("0123456789/ "))
   var amount = number(0)
@@ -201,10 +201,27 @@ pub fn read_number(text: Str) -> (Rational, Text) {
     amount = amount.add(number(read_int(over), read_int(under else "1")))
   }
 
-  (before, some(rest)) = text[size..].cut_text("(about ") else return (amount, text[size..])
+  if not needs_decimal(text[..size].trim()) {
+    expect not text.contains("(about ")
+    return (amount, text[size..])
+  }
+
+  (before, rest) = cut_at(text[size..], "(about ")
   (decimal, after) = cut_at(rest, ")")
   expect_good_decimal(decimal, amount)
   (amount, (before.trim() + after).trim())
+}
+
+fn needs_decimal(written: Str) -> Bool {
+  written.cut('/').1 is some(under) and read_int(under) > 16
+}
+
+// Each line of a reply needs as many decimals as it has fractions that are hard to measure.
+pub fn expect_decimals(reply: Str) {
+  for line in reply.lines() {
+    hard = line.words().filter(word => needs_decimal(word.trim_end_chars(ascii_set(",:.?"))))
+    expect (line, line.count("(about ")) == (line, hard.size)
+  }
 }
 
 // The cook weighs by the decimal, so it's right to its last place, of two or more, and is never

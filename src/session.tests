@@ -1514,7 +1514,9 @@ fn Session.muddle_through(edit self, edit rng: Rng, first_line: Str) {
   var line: Text = first_line
   loop {
     before = copy self
-    if @say(line).starts_with("ERR") { expect self == before }
+    answer = @say(line)
+    cook.expect_decimals(answer)
+    if answer.starts_with("ERR") { expect self == before }
     line = match @dialogue.mode {
       :short(_) => pick(edit rng, ["MORE", "MORE", "REST", "SPLIT 1/2", "SPLIT 1/3", "UNDO"])
       :unused(_) => pick(edit rng, ["DISCARD", "SERVE", "ADD 1", "ADD 3", "ADD 5"])
@@ -1536,6 +1538,7 @@ fn any_recipe(edit rng: Rng) -> Session {
   }
 
   session.muddle_through(edit rng, "DONE")
+  cook.expect_decimals(session.say("TRACE"))
   session
 }
 
