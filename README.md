@@ -148,7 +148,7 @@ These are about the amounts that the server works out, whenever it gives an answ
 
 ## What's only tested
 - Random dialogues are compared, after every line, with a plain model that keeps its own books. That covers which lines are accepted, the amounts that they come to, however a share is worded and whether a name is singular or plural, each question and its choices, and what the answers, `EDIT`, `TABLE`, `SHOW`, `DROP`, `ROUND` and `UNDO` do.
-- A model cook follows the printed lines of random plans, and has to end with every shot on the table and all else in the bin. She checks each "about" decimal too. Another follows plans of several tables, and keeps count of what's in hand and which items are uncut. A model kitchen cooks one-table plans from their data. They try each random plan without sizes and with them, and removing a shoot's sizes has to bring its first plan back. All the models use arithmetic that isn't the server's.
+- A model cook follows the printed lines of random plans, and has to end with every shot on the table and all else in the bin. She checks each "about" decimal too, and that none is missing. Another follows plans of several tables, and keeps count of what's in hand and which items are uncut. A model kitchen cooks one-table plans from their data. They try each random plan without sizes and with them, and removing a shoot's sizes has to bring its first plan back. All the models use arithmetic that isn't the server's.
 - Random scripts are edited and sent back, and each answer has to go to its own food or be refused. Others have their steps shuffled, and each `ADD` and `ROUND` has to go to its own step or be refused.
 - Names, units, limits, the wording of other replies, `SCRIPT`, connections and stylists who work at once have tests of their own. test/run.stet sends the largest recipe and the largest shoots to the built server, which is the only check that `PLAN` fits in a connection's memory.
 

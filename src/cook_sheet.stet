@@ -123,11 +123,10 @@ fn describe_batches(batches: Fraction) -> Text {
   if batches.is_zero() { return "skip it" }
 
   scale = describe_scale(batches)
-  if batches.exceeds(fraction.one) {
-    "{scale}, so {batches.minus(fraction.one)} extra"
-  } else {
-    scale
-  }
+  if not batches.exceeds(fraction.one) { return scale }
+
+  extra = batches.minus(fraction.one)
+  "{scale}, so {extra} extra{measure.estimate(extra)}"
 }
 
 // Says what to do with a portion of a food once it's there.
