@@ -27,7 +27,7 @@ None.
 - A singular is doubtful once the recipe has more than one item, counting what's used and what `MORE` added. It can still have a count or a batch, so `1 batch of slice` is all eight.
 - A food keeps the unit that it was entered in, so 1/4 tsp out of a cup is printed as 1/192 cup.
 - A fraction with a denominator over 16 is followed by a decimal, which is within half a percent of it.
-- A batch is the amount that a food was entered with, even after `MORE`. A share, or a name by itself, is measured against all that the recipe has, including what `MORE` added.
+- A batch is the amount that a food was entered with, even after `MORE`.
 - `DONE` serves what the last step makes without asking, unless that step makes several things.
 - `MORE` uses up leftovers before it buys anything, and can leave new ones for `DONE` to ask about.
 - `SPLIT` cuts back the earlier steps' portions of that food in proportion, and no more than it has to.
@@ -38,7 +38,7 @@ None.
 - `SCRIPT` writes an answer or a `ROUND` in one form, so `split 0.5` becomes `SPLIT 1/2 for butter`. That's the line that counts toward the script's limit, and that `UNDO` quotes.
 - A step that makes several kinds of whole item is scaled so that all of them come out whole.
 - A step with a size still makes only whole items, so some multiples of its size may be passed over. In quarters, a step that makes 6 buns is done 1/2 or 1 times, and never 3/4.
-- A size is a part of the step as the recipe has it now. If `MORE` later doubles the step, its 1/2 is twice as much food.
+- A size is a part of the step as the recipe has it now, even if `MORE` came after the `ROUND`.
 - A step may get its part of a counted food as scraps, such as the quarters that three shots of 3/4 tart leave.
 - No batch is cooked to eat. A plan makes only what the shots and the steps' sizes call for, and doesn't provide for what the recipe serves or discards. It calls whatever is beyond the recipe's one batch extra.
 - A food has one shot on each table, so a second `SHOW` of it there replaces the first, along with its `reuse`.

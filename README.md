@@ -68,13 +68,15 @@ Send one command on each line, in UTF-8. A reply is any number of indented lines
 | A step wants more of a food than is left | `MORE` buys or makes enough. `SPLIT 1/2` gives this step that share, and cuts back the earlier ones. `REST` uses what's left. |
 | A food is unused at `DONE` | `DISCARD`, `SERVE`, or `ADD 2` to put it into step 2. |
 
-`DISCARD` means surplus, which a plan doesn't make. So enter a cooking loss as an output of its step, as in `STEP Strain: custard -> 300 g smooth custard, 100 g lumps`, and discard that.
+After `MORE`, shares, bare names and sizes are measured against the larger amount, so once it has made a second tart, `half of tart` is a whole one.
+
+Served food is bought only if it's shown, so `SHOW` the cream that goes with the tart. `DISCARD` means surplus, which a plan doesn't make. So enter a cooking loss as an output of its step, as in `STEP Strain: custard -> 300 g smooth custard, 100 g lumps`, and discard that.
 
 Any answer can end with `for` and a food, as in `ADD 2 for milk`. It's then refused unless the question is about that food. `SCRIPT` writes every answer this way, so an edit can't move one to another food.
 
 `ADD` and `ROUND` can end with `, making` and a food, as in `ADD 1 for salt, making dough`. The line is then refused unless that step makes that food, and the `ERR` names the step that does. `SCRIPT` writes them all this way, with the step's first output, so moving a step can't send them to another.
 
-**A stated yield** is a unit on anything that a step makes, as in `butter -> 200 g melted butter`, or a count where the step's only input is a counted food, as in `eggs -> 3 yolks`. A `SPLIT` or `REST` that would give such a step less food is refused, so answer `MORE` or correct the step's amounts. Yields are otherwise taken on trust, since rice gains weight. If you enter a step that melts 100 g of butter into 200 g, the plan believes it.
+**A stated yield** is a unit on anything that a step makes, as in `butter -> 200 g melted butter`, or a count where the step's only input is a counted food, as in `eggs -> 3 yolks`. A `SPLIT` or `REST` that would give such a step less food is refused, so answer `MORE` or correct the step's amounts. But `SPLIT` can cut back an earlier step that feeds a stated yield. And `SPLIT` and `REST` can short a step that makes counted items from several foods, as in `apples, sugar -> 4 baked apples`. Yields are otherwise taken on trust, since rice gains weight. If you enter a step that melts 100 g of butter into 200 g, the plan believes it.
 
 **A shot of a counted food** is whole items and at most one piece, cut from a single item, and so is each spare. Pieces share an item where they fit. `SHOW` is refused if they can't all be cut that way from their own total, rounded up. So `3/4 tart` can have two spares but not three, since three tarts would leave the last as loose quarters.
 
@@ -86,17 +88,17 @@ Any answer can end with `for` and a food, as in `ADD 2 for milk`. It's then refu
     TABLE 3
     SHOW slice, 1 spare
 
-The plan then has one shopping list, the `Batches in all`, and each table with just the steps that run for it. It cooks as little and as late as it can, so a step may run again for a later table. After each `PHOTOGRAPH`, it says what to `TAKE BACK`. Then it says to `Hold` what's left of each made food that a later table takes or shows, and to `Discard` the others. The shopping list has food that comes back only where it ends up. If just one table has shots, the plan doesn't mention tables, and ignores `reuse`.
+The plan then has one shopping list, the `Batches in all`, and each table with just the steps that run for it. It cooks as little and as late as it can, so a step may run again for a later table. After each `PHOTOGRAPH`, it says what to `TAKE BACK`. Then it says to `Hold` what's left of each made food that a later table takes or shows, and to `Discard` the others. The shopping list has food that comes back only where it ends up. If just one table has shots, the plan doesn't mention tables, and ignores `reuse`. With one table, an ingredient's photograph is only on the shopping list, and gets no `SET ASIDE` line.
 
 **The server doesn't know how long food keeps.** It will hold whipped cream from table 1 to table 20, so check each `Hold` yourself.
 
-A cut can't be undone, so part of a counted food can be shown only on table 1, without `reuse`. To show it anywhere else, enter the cut as a step, as in `STEP Halve: tart -> 2 tart halves`.
+A cut can't be undone, so part of a counted food can be shown only on table 1, without `reuse`. To show it anywhere else, enter the cut as a step, as in `STEP Halve: tart -> 2 tart halves`. A cut that's entered as a step may be given scraps, such as two quarters to make a half.
 
 **A step's size** is for a step that can't be done in just any amount, as when a mixer can't knead a sixth of a dough. Give it in shot mode, with `ROUND`. The plan then does that step in the fewest multiples of its size that make enough and keep its items whole, or skips it if nothing needs it. Earlier steps and the shopping list grow to feed it. Later steps take only what they need, and the surplus is held or discarded like any other. A size applies on every table, and lasts through an `EDIT`, until another `ROUND` of that step replaces it. `TRACE` and `MORE` ignore it.
 
-**Nothing is saved.** Each connection has its own recipe, and there's no sign-in. Keep the lines from `SCRIPT`, and send them again to resume, or edit them to correct an early step. The server also sends them before it hangs up, at a shutdown or after two idle hours.
+**Nothing is saved.** Each connection has its own recipe, and there's no sign-in. Keep the lines from `SCRIPT`, and send them again to resume, or edit them to correct an early step. A script goes on a new connection, since on the old one its shots would be added to whichever table is chosen. The server also sends them before it hangs up, at a shutdown or after two idle hours.
 
-**Limits.** A recipe has up to 300 foods and 100 steps, and a shot 1,000 spares. A step takes up to 30 foods, so an `ADD` that would give it another is refused, and the question stays open. A name has up to 80 bytes, a line 2,000 and a script 500,000. `UNDO` goes back 20 commands. An amount whose fraction won't fit in 64-bit numbers is refused, and never rounded.
+**Limits.** A recipe has up to 300 foods and 100 steps, and a shot 1,000 spares. A step takes up to 30 foods, so an `ADD` that would give it another is refused, and the question stays open. A name has up to 80 bytes, a line 2,000 and a script 500,000. `UNDO` goes back 20 commands. An amount whose fraction won't fit in 64-bit numbers is refused, and never rounded. Many weighed mixtures can make a plan's fractions too long, and `ROUND` on their steps may help.
 
 ## What's proved
 These are about the amounts that the server works out, whenever it gives an answer.
@@ -132,7 +134,7 @@ These are about the amounts that the server works out, whenever it gives an answ
 - No answer takes food away from a step with a stated yield, or gives a new one less than it asked for. A `SPLIT` can still cut back an earlier step that feeds it. Telling which steps have a stated yield is only tested.
 - An answer that names a food is accepted only while the question is about that food. Telling which food a question is about, the rules for plurals and the names that `SCRIPT` writes are only tested.
 - An `ADD` or `ROUND` that names a food after `making` is accepted only if the step that it numbers makes that food. That it then acts on just that step, and the names that `SCRIPT` writes, are only tested.
-- Every shot of a counted food, with its spares, can be cut from their total, rounded up, without joining scraps. The check for that refuses no shot that can. This doesn't cover a cut that's entered as a step, which may be given scraps, such as two quarters to make a tart half.
+- Every shot of a counted food, with its spares, can be cut from their total, rounded up, without joining scraps. The check for that refuses no shot that can. This doesn't cover a cut that's entered as a step.
 - Part of a counted food is never shown on any table but table 1, nor with `reuse`. That later shots then find whole items, and not scraps, is only tested.
 - `ROUND` changes nothing in the recipe or on the tables, and no other command but `UNDO` changes a size.
 - A command that's refused leaves the session as it was.
