@@ -141,7 +141,6 @@ fn scale_food(food: Food, batches: [Fraction], wanted: Fraction, least: Fraction
   total = if food.source is some(step) {
     made = food.stock.total.times(batches[step])
     proof product_is_exact(made, food.stock.total, batches[step])
-    proof in_order(need, exact(food.stock.total).times(exact(batches[step])), exact(made))
     proof if food.unit is :item { product_is_whole(made, food.stock.total, batches[step]) }
     made
   } else {

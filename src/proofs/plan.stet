@@ -91,9 +91,7 @@ proof fn most_pieces_decide(shot: Shot, most: Int, to_cut: Int) {
   claim can_be_cut(shot) == (count <= most * to_cut)
 
   spec shown_whole = count * (top / bottom)
-  prove on_table(shot).top == shown_whole * bottom + count * piece
   prove on_table(shot).top.ceil_div(bottom) == shown_whole + to_cut
-  prove most * piece <= bottom
   prove every per_item: Int {
     if per_item * piece <= bottom { per_item * to_cut <= most * to_cut }
   }

@@ -7,7 +7,6 @@ proof fn taken_grows(portions: [Portion], batches: [Fraction], count: Int) {
   if count < portions.size {
     spec earlier = portions[..portions.size - 1]
     taken_grows(earlier, batches, count)
-    prove taken(earlier, batches).at_most(taken(portions, batches))
   }
 }
 
@@ -102,7 +101,9 @@ proof fn gcd_comes_out_whole(a: Int, b: Int) {
     prove a.gcd(b) == a
   } else {
     gcd_comes_out_whole(b, a % b)
-    remainder_divides(a, b, 1, a.gcd(b))
+    remainder_divides(a, b, 1, a.gcd(b))  // What divides both numbers divides the remainder.
+
+    // So each of the two gcds divides the other.
     prove b.gcd(a % b) % a.gcd(b) == 0 and a.gcd(b) % b.gcd(a % b) == 0
     prove a.gcd(b) == b.gcd(a % b)
     prove every count: Fraction {
