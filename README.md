@@ -74,7 +74,7 @@ Served food is bought only if it's shown, so `SHOW` the cream that goes with the
 
 Any answer can end with `for` and a food, as in `ADD 2 for milk`. It's then refused unless the question is about that food. `SCRIPT` writes every answer this way, so an edit can't move one to another food.
 
-`ADD` and `ROUND` can end with `, making` and a food, as in `ADD 1 for salt, making dough`. The line is then refused unless that step makes that food, and the `ERR` names the step that does. `SCRIPT` writes them all this way, with the step's first output, so moving a step can't send them to another.
+`ADD` and `ROUND` can end with `, making` and a food, as in `ADD 1 for salt, making dough`. The line is then refused unless that step makes that food, and the `ERR` names the step that does, if any. `SCRIPT` writes them all this way, with the step's first output, so moving a step can't send them to another.
 
 **A stated yield** is a unit on anything that a step makes, as in `butter -> 200 g melted butter`, or a count where the step's only input is a counted food, as in `eggs -> 3 yolks`. A `SPLIT` or `REST` that would give such a step less food is refused, so answer `MORE` or correct the step's amounts. But `SPLIT` can cut back an earlier step that feeds a stated yield. And `SPLIT` and `REST` can short a step that makes counted items from several foods, as in `apples, sugar -> 4 baked apples`. Yields are otherwise taken on trust, since rice gains weight. If you enter a step that melts 100 g of butter into 200 g, the plan believes it.
 
@@ -96,7 +96,7 @@ A cut can't be undone, so part of a counted food can be shown only on table 1, w
 
 **A step's size** is for a step that can't be done in just any amount, as when a mixer can't knead a sixth of a dough. Give it in shot mode, with `ROUND`. The plan then does that step in the fewest multiples of its size that make enough and keep its items whole, or skips it if nothing needs it. Earlier steps and the shopping list grow to feed it. Later steps take only what they need, and the surplus is held or discarded like any other. A size applies on every table, and lasts through an `EDIT`, until another `ROUND` of that step replaces it. `TRACE` and `MORE` ignore it.
 
-**Nothing is saved.** Each connection has its own recipe, and there's no sign-in. Keep the lines from `SCRIPT`, and send them again to resume, or edit them to correct an early step. A script goes on a new connection, since on the old one its shots would be added to whichever table is chosen. The server also sends them before it hangs up, at a shutdown or after two idle hours.
+**Nothing is saved.** Each connection has its own recipe, and there's no sign-in. Keep the lines from `SCRIPT`, and send them again to resume, or edit them to correct an early step. A script goes on a new connection, since on the old one its shots would be added to whichever table is chosen. The server also sends the script before it hangs up, at a shutdown or after two idle hours.
 
 **Limits.** A recipe has up to 300 foods and 100 steps, and a shot 1,000 spares. A step takes up to 30 foods, so an `ADD` that would give it another is refused, and the question stays open. A name has up to 80 bytes, a line 2,000 and a script 500,000. `UNDO` goes back 20 commands. An amount whose fraction won't fit in 64-bit numbers is refused, and never rounded. Many weighed mixtures can make a plan's fractions too long, and `ROUND` on their steps may help.
 
@@ -150,7 +150,7 @@ These are about the amounts that the server works out, whenever it gives an answ
 
 ## What's only tested
 - Random dialogues are compared, after every line, with a plain model that keeps its own books. That covers which lines are accepted, the amounts that they come to, however a share is worded and whether a name is singular or plural, each question and its choices, and what the answers, `EDIT`, `TABLE`, `SHOW`, `DROP`, `ROUND` and `UNDO` do.
-- A model cook follows the printed lines of random plans, and has to end with every shot on the table and all else in the bin. She checks each "about" decimal too, and that none is missing. Another follows plans of several tables, and keeps count of what's in hand and which items are uncut. A model kitchen cooks one-table plans from their data. They try each random plan without sizes and with them, and removing a shoot's sizes has to bring its first plan back. All the models use arithmetic that isn't the server's.
+- A model cook follows the printed lines of random plans, and has to end with every shot on the table and all else in the bin. She also checks that each "about" decimal is there, and is right. Another follows plans of several tables, and keeps count of what's in hand and which items are uncut. A model kitchen cooks one-table plans from their data. They try each random plan without sizes and with them, and removing a shoot's sizes has to bring its first plan back. All the models use arithmetic that isn't the server's.
 - Random scripts are edited and sent back, and each answer has to go to its own food or be refused. Others have their steps shuffled, and each `ADD` and `ROUND` has to go to its own step or be refused.
 - Names, units, limits, the wording of other replies, `SCRIPT`, connections and stylists who work at once have tests of their own. test/run.stet sends the largest recipe and the largest shoots to the built server, which is the only check that `PLAN` fits in a connection's memory.
 
