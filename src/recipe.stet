@@ -181,6 +181,7 @@ pub spec fn Recipe.has_room_for(self, count: Int) -> Bool {
   @steps.size > 0 and input_count(@foods, @steps.size - 1) + count <= max_inputs
 }
 
+// Whether the latest step can still be given what it could before, and no step has gained a food.
 pub spec fn Recipe.can_still_supply(self, before: Recipe) -> Bool {
   (every food in 0..before.foods.size {
     if before.can_supply(food) { @can_supply(food) }
