@@ -11,8 +11,8 @@ const max_script_size = 500_000
 data Checkpoint { dialogue: Dialogue, script_size: Size }
 
 pub type Session {
-  dialogue: Dialogue = Dialogue(),
-  script: Text = "",  // The lines that led to this dialogue.
+  pub readonly dialogue: Dialogue = Dialogue(),
+  pub readonly script: Text = "",  // The lines that led to this dialogue.
   checkpoints: List<Checkpoint> = [],
 }
 

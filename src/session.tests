@@ -2,42 +2,22 @@ import random { Rng }
 import unicode
 import ./cook
 import ./fraction
+import ./helpers { after, cooked_plan, expect_refusal, plan_for, reply_to, say }
 import ./kitchen
 import ./knife
 import ./measure { Unit }
 import ./model { Model }
 import ./plan
 import ./rational { exact, number }
-import ./shoot_cook
 import ./stylist
-
-fn Session.say(edit self, line: Str) -> Text { (@respond(line)?.lines() else "").trim_end() }
-
-// Returns a session that has accepted these lines.
-fn after(lines: Str) -> Session {
-  var session = Session()
-  for line in lines.lines() {
-    answer = session.say(line)
-    if answer.starts_with("ERR") { panic("{line}: {answer}") }
-  }
-
-  session
-}
-
-// Expects a line to be refused, and to change nothing.
-fn expect_refusal(session: Session, line: Str, reason: Str) {
-  var tried = copy session
-  expect tried.say(line) == "ERR {reason}"
-  expect tried == session
-}
 
 // ## Ingredients
 
 test "ingredients are listed and traced" {
   var session = Session()
-  expect session.say("INGREDIENT 250g Flour") == "OK Listed 250 g flour."
-  expect session.say("ingredient 3 eggs") == "OK Listed 3 x eggs."
-  expect session.say("TRACE") == """
+  expect say(edit session, "INGREDIENT 250g Flour") == "OK Listed 250 g flour."
+  expect say(edit session, "ingredient 3 eggs") == "OK Listed 3 x eggs."
+  expect say(edit session, "TRACE") == """
       250 g flour: 250 g unused
       3 x eggs: 3 unused
     OK 2 foods in 0 steps.
@@ -60,16 +40,16 @@ test "an ingredient needs an amount and a name of its own" {
 
 test "a unit can have a full stop, as cookbooks print it" {
   var session = Session()
-  expect session.say("INGREDIENT 1/2 tsp. salt") == "OK Listed 1/2 tsp salt."
-  expect session.say("INGREDIENT 2 Tbsp. oil") == "OK Listed 2 tbsp oil."
-  expect session.say("INGREDIENT 8oz. cheese") == "OK Listed 8 oz cheese."
-  expect session.say("STEP Mix: 1/4 tsp salt, 3 tsp. oil, 1/2 lb. cheese -> 9 oz. spread")
+  expect say(edit session, "INGREDIENT 1/2 tsp. salt") == "OK Listed 1/2 tsp salt."
+  expect say(edit session, "INGREDIENT 2 Tbsp. oil") == "OK Listed 2 tbsp oil."
+  expect say(edit session, "INGREDIENT 8oz. cheese") == "OK Listed 8 oz cheese."
+  expect say(edit session, "STEP Mix: 1/4 tsp salt, 3 tsp. oil, 1/2 lb. cheese -> 9 oz. spread")
     == "OK Step 1. Mix: 1/4 tsp salt, 1 tbsp oil, 8 oz cheese -> 9 oz spread"
 }
 
 test "a word that isn't a unit begins the name of a whole item" {
   name = each("St. Clement cakes", "pint cream", "tsp.. salt", "s. truffles")
-  expect Session().say("INGREDIENT 2 {name}") == "OK Listed 2 x {name.lower_ascii()}."
+  expect reply_to(Session(), "INGREDIENT 2 {name}") == "OK Listed 2 x {name.lower_ascii()}."
 }
 
 // ## Steps
@@ -82,12 +62,12 @@ const pantry = """
 
 test "each mixture is followed through the steps" {
   var session = after(pantry)
-  expect session.say("STEP Separate: eggs -> 3 yolks, 3 whites")
+  expect say(edit session, "STEP Separate: eggs -> 3 yolks, 3 whites")
     == "OK Step 1. Separate: 3 x eggs -> 3 x yolks, 3 x whites"
-  expect session.say("STEP Rub in: 250 g flour, 3/4 of butter, 1 yolk -> dough")
+  expect say(edit session, "STEP Rub in: 250 g flour, 3/4 of butter, 1 yolk -> dough")
     == "OK Step 2. Rub in: 1/4 kg flour, 150 g butter, 1 x yolks -> 1 batch of dough"
-  _ = session.say("STEP Line: trim the edge: 2/3 dough, rest of butter -> 1 shell")
-  expect session.say("TRACE") == """
+  _ = say(edit session, "STEP Line: trim the edge: 2/3 dough, rest of butter -> 1 shell")
+  expect say(edit session, "TRACE") == """
       1 kg flour: 1/4 kg to step 2, 3/4 kg unused
       200 g butter: 150 g to step 2, 50 g to step 3
       3 x eggs: 3 to step 1
@@ -103,7 +83,7 @@ test "each mixture is followed through the steps" {
 }
 
 test "a step that can't be followed is refused whole" {
-  session = after("{pantry}\nSTEP Melt: butter -> ghee")
+  session = after(pantry, "STEP Melt: butter -> ghee")
   (line, reason) = each(
     ("Mix flour -> dough", "Write a step like this: STEP Rub in: flour, 125 g butter -> dough"),
     ("Mix: flour, sugar -> dough", "There's no food called sugar. TRACE lists them."),
@@ -130,7 +110,7 @@ test "a step that can't be followed is refused whole" {
 test "a name that could be either of two foods is refused" {
   var session = after("INGREDIENT 2 pats\nINGREDIENT 3 pates")
   expect_refusal(session, "STEP Melt: pat -> sauce", "That could be pats or pates. Say which.")
-  expect session.say("STEP Melt: 3 pate -> sauce")
+  expect say(edit session, "STEP Melt: 3 pate -> sauce")
     == "OK Step 1. Melt: 3 x pates -> 1 batch of sauce"
 }
 
@@ -142,26 +122,27 @@ test "a step takes up to thirty foods" {
     "STEP Mix: {spices.join(",")} -> rub",
     "A step can take at most 30 foods.",
   )
-  expect session.say("STEP Mix: {spices[..30].join(",")} -> rub").starts_with("OK")
+  expect say(edit session, "STEP Mix: {spices[..30].join(",")} -> rub").starts_with("OK")
 }
 
 test "ADD can't give a step a thirty-first food, but can give it more of one that it has" {
   spices = List.filled_by(31, i => "spice {i + 1}")
   listed = spices.map(spice => "INGREDIENT 2 g {spice}").join("\n")
   var session = after("{listed}\nSTEP Mix: 1 g {spices[..30].join(",")} -> blend\nDONE")
-  expect session.say("ADD 1 for spice 1").ends_with("ASK Unused: what happens to 2 g spice 31?")
+  expect say(edit session, "ADD 1 for spice 1")
+    .ends_with("ASK Unused: what happens to 2 g spice 31?")
   expect_refusal(session, "ADD 1 for spice 31", "A step can take at most 30 foods.")
-  expect session.say("DISCARD").contains("\nOK Everything is accounted for. Shot mode")
+  expect say(edit session, "DISCARD").contains("\nOK Everything is accounted for. Shot mode")
 }
 
 // ## History
 
 test "UNDO takes back the latest commands, one at a time" {
-  var session = after("{pantry}\nSTEP Melt: butter -> ghee\nTRACE")
-  expect session.say("UNDO") == "OK Took back: STEP Melt: butter -> ghee"
+  var session = after(pantry, "STEP Melt: butter -> ghee; TRACE")
+  expect say(edit session, "UNDO") == "OK Took back: STEP Melt: butter -> ghee"
   expect session == after(pantry)
 
-  for _ in 0..3 { _ = session.say("UNDO") }
+  for _ in 0..3 { _ = say(edit session, "UNDO") }
 
   expect session == Session()
   expect_refusal(session, "UNDO", "There's nothing more to undo.")
@@ -169,7 +150,7 @@ test "UNDO takes back the latest commands, one at a time" {
 
 test "UNDO goes back twenty commands" {
   var session = after(List.filled_by(25, i => "INGREDIENT 1 g spice {i}").join("\n"))
-  for _ in 0..20 { expect session.say("UNDO").starts_with("OK") }
+  for _ in 0..20 { expect say(edit session, "UNDO").starts_with("OK") }
 
   expect_refusal(session, "UNDO", "There's nothing more to undo.")
   expect session.dialogue.recipe.foods.size == 5
@@ -177,8 +158,8 @@ test "UNDO goes back twenty commands" {
 
 test "SCRIPT has just the lines that still count" {
   var session = after("INGREDIENT  3 eggs\nINGREDIENT 1 lemon\nUNDO\nTRACE")
-  _ = session.say("INGREDIENT salt")
-  expect session.say("SCRIPT") == """
+  _ = say(edit session, "INGREDIENT salt")
+  expect say(edit session, "SCRIPT") == """
       INGREDIENT 3 eggs
     OK Send these lines on a new connection to pick up from here.
     """
@@ -194,8 +175,8 @@ const butter_twice = """
   """
 
 test "the dialogue stops at food that's used twice" {
-  var session = after("{butter_twice}\nUNDO")
-  expect session.say("STEP Melt: 100 g butter -> glaze") == """
+  var session = after(butter_twice, "UNDO")
+  expect say(edit session, "STEP Melt: 100 g butter -> glaze") == """
       MORE       buy enough for this step too
       SPLIT 1/2  give this step that share of it, and cut back the others
       REST       use just the 50 g butter
@@ -216,7 +197,7 @@ test "the dialogue stops at food that's used twice" {
 
 test "REST takes what's left" {
   var session = after(butter_twice)
-  expect session.say("REST") == """
+  expect say(edit session, "REST") == """
       Now 200 g butter: 150 g to step 1, 50 g to step 2
     OK Step 2. Melt: 50 g butter -> 1 batch of glaze
     """
@@ -224,26 +205,25 @@ test "REST takes what's left" {
 }
 
 test "SPLIT cuts back the earlier steps in proportion, and only if it has to" {
-  var session = after("{butter_twice}\nREST\nSTEP Fry: butter -> sauce")
+  var session = after(butter_twice, "REST; STEP Fry: butter -> sauce")
   expect_refusal(session, "REST", "That isn't one of the choices.")
-  expect session.say("SPLIT 1/3")
+  expect say(edit session, "SPLIT 1/3")
     .starts_with("  Now 200 g butter: 100 g to step 1, 33 1/3 g to step 2, 66 2/3 g to step 3\n")
 
   session = after(butter_twice)
-  expect session.say("SPLIT 1/10")
+  expect say(edit session, "SPLIT 1/10")
     .starts_with("  Now 200 g butter: 150 g to step 1, 20 g to step 2, 30 g unused\n")
 }
 
 test "SPLIT takes a fraction sign, and so does an amount in eighths" {
-  expect after(butter_twice)
-    .say("SPLIT ½")
+  expect reply_to(after(butter_twice), "SPLIT ½")
     .starts_with("  Now 200 g butter: 100 g to step 1, 100 g to step 2\n")
-  expect Session().say("INGREDIENT 1⅜ cups milk") == "OK Listed 1 3/8 cups of milk."
+  expect reply_to(Session(), "INGREDIENT 1⅜ cups milk") == "OK Listed 1 3/8 cups of milk."
 }
 
 test "MORE of an ingredient buys the difference" {
   var session = after(butter_twice)
-  expect session.say("MORE") == """
+  expect say(edit session, "MORE") == """
       Now 250 g butter: 150 g to step 1, 100 g to step 2
     OK Step 2. Melt: 100 g butter -> 1 batch of glaze
     """
@@ -258,7 +238,7 @@ test "MORE of a mixture scales up its step, uses leftovers first and buys whole 
     STEP Line: dough, lemon -> 1 shell
     STEP Weave: 1/2 dough -> 1 lattice
     """)
-  expect session.say("MORE") == """
+  expect say(edit session, "MORE") == """
       Now 200 g butter: 150 g to step 1, 50 g unused
       Now 5 x eggs: 4 1/2 to step 1, 1/2 unused
       Now 1 1/2 batches of dough: 1 batch to step 2, 1/2 batch to step 3
@@ -266,7 +246,7 @@ test "MORE of a mixture scales up its step, uses leftovers first and buys whole 
     """
 
   // A batch is the same size as before.
-  expect session.say("STEP Roll: 1/2 dough -> 4 cookies").contains("wants 1/2 batch of dough")
+  expect say(edit session, "STEP Roll: 1/2 dough -> 4 cookies").contains("wants 1/2 batch of dough")
 }
 
 test "a batch keeps its size after MORE, whether or not it's weighed" {
@@ -286,24 +266,24 @@ test "a batch keeps its size after MORE, whether or not it's weighed" {
 }
 
 test "an answer that can't be exact is refused, and the question stays open" {
-  var session = after("{butter_twice}\nREST\nSTEP Line: {Int.max_value()} dough -> 1 shell")
+  var session = after(butter_twice, "REST; STEP Line: {Int.max_value()} dough -> 1 shell")
   expect_refusal(
     session,
     "MORE",
     "Keeping that exact would take a number of over 18 digits. Try rounder amounts.",
   )
-  expect session.say("REST").ends_with("OK Step 3. Line: 1 batch of dough -> 1 x shell")
+  expect say(edit session, "REST").ends_with("OK Step 3. Line: 1 batch of dough -> 1 x shell")
 }
 
 test "each shortage in a step gets its own question, and UNDO takes back the answers too" {
-  before = after("{butter_twice}\nREST\nINGREDIENT 1 lemon")
+  before = after(butter_twice, "REST; INGREDIENT 1 lemon")
   var session = copy before
-  expect session.say("STEP Mix: 2 lemons, eggs -> curd")
+  expect say(edit session, "STEP Mix: 2 lemons, eggs -> curd")
     .ends_with("ASK Not enough: this step wants 2 x lemon, but there's 1 x lemon: 1 unused.")
   expect_refusal(session, "SPLIT 1/2", "That isn't one of the choices.")
-  expect session.say("REST").contains("ASK Used twice: this step wants 3 x eggs")
-  expect session.say("SPLIT 2/3").ends_with("Mix: 2 x eggs, 1 x lemon -> 1 batch of curd")
-  expect session.say("UNDO") == "OK Took back: STEP Mix: 2 lemons, eggs -> curd"
+  expect say(edit session, "REST").contains("ASK Used twice: this step wants 3 x eggs")
+  expect say(edit session, "SPLIT 2/3").ends_with("Mix: 2 x eggs, 1 x lemon -> 1 batch of curd")
+  expect say(edit session, "UNDO") == "OK Took back: STEP Mix: 2 lemons, eggs -> curd"
   expect session == before
 }
 
@@ -321,20 +301,20 @@ test "SPLIT can't cut back a step that gives a weight for what it makes" {
     STEP Rub: butter, flour -> dough
     """)
   expect_refusal(session, "SPLIT 1/2", too_little_for(step: 1))
-  expect session.say("MORE").contains("\nOK Step 2.")
-  expect session.say("TRACE").contains("400 g butter: 200 g to step 1, 200 g to step 2\n")
+  expect say(edit session, "MORE").contains("\nOK Step 2.")
+  expect say(edit session, "TRACE").contains("400 g butter: 200 g to step 1, 200 g to step 2\n")
 }
 
 test "a new step with a stated yield gets at least what it asked for" {
   var session = after("INGREDIENT 200 g butter\nSTEP Rub: 150 g butter -> dough")
-  expect session.say("STEP Melt: 100 g butter -> 100 g melted butter") == """
+  expect say(edit session, "STEP Melt: 100 g butter -> 100 g melted butter") == """
       MORE       buy enough for this step too
       SPLIT 1/2  give this step that share of it, and cut back the others
       UNDO       take back this step
     ASK Used twice: this step wants 100 g butter, but there's 200 g butter: 150 g to step 1, 50 g unused.
     """
   expect_refusal(session, each("REST", "SPLIT 1/4"), too_little_for(step: 2))
-  expect session.say("SPLIT 1/2")
+  expect say(edit session, "SPLIT 1/2")
     .starts_with("  Now 200 g butter: 100 g to step 1, 100 g to step 2\n")
 }
 
@@ -345,11 +325,11 @@ fn offered(question: Str) -> Text {
 
 test "SPLIT isn't offered if a stated yield has all of the food" {
   melt = "INGREDIENT 200 g butter\nSTEP Melt: butter -> 200 g melted butter"
-  expect offered(after(melt).say("STEP Rub: butter -> dough")) == "MORE UNDO"
+  expect offered(reply_to(after(melt), "STEP Rub: butter -> dough")) == "MORE UNDO"
 
   var session = after("INGREDIENT 200 g butter\nSTEP Melt: 150 g butter -> 150 g melted butter")
-  expect offered(session.say("STEP Rub: butter -> dough")) == "MORE SPLIT REST UNDO"
-  expect session.say("SPLIT 1/4").ends_with("OK Step 2. Rub: 50 g butter -> 1 batch of dough")
+  expect offered(say(edit session, "STEP Rub: butter -> dough")) == "MORE SPLIT REST UNDO"
+  expect say(edit session, "SPLIT 1/4").ends_with("OK Step 2. Rub: 50 g butter -> 1 batch of dough")
 }
 
 test "a new step with a stated yield is offered SPLIT only if a share could be enough" {
@@ -359,8 +339,8 @@ test "a new step with a stated yield is offered SPLIT only if a share could be e
     ("150 g dough", 51, "MORE UNDO"),
   )
   var session = after("INGREDIENT 200 g butter\nSTEP Rub: 150 g butter -> {earlier}")
-  expect offered(session.say("STEP Melt: {wanted} g butter -> 50 g ghee")) == choices
-  expect session.say("SPLIT 999/1000").starts_with("ERR") == not choices.contains("SPLIT")
+  expect offered(say(edit session, "STEP Melt: {wanted} g butter -> 50 g ghee")) == choices
+  expect say(edit session, "SPLIT 999/1000").starts_with("ERR") == not choices.contains("SPLIT")
 }
 
 test "two eggs can't be separated into three yolks" {
@@ -379,7 +359,8 @@ test "a count isn't a stated yield if it's made from a mixture, or from several 
     STEP Line: dough -> 1 shell
     STEP Weave: shell, dough -> 1 pie
     """)
-  expect session.say("SPLIT 1/3").contains("dough: 2/3 batch to step 2, 1/3 batch to step 3\n")
+  expect say(edit session, "SPLIT 1/3")
+    .contains("dough: 2/3 batch to step 2, 1/3 batch to step 3\n")
 }
 
 test "a step keeps its stated yield when ADD gives it another food" {
@@ -414,28 +395,28 @@ const custard = """
 
 test "DONE asks about each food that's unused, and serves the dish" {
   var session = after(custard)
-  expect session.say("DONE") == """
+  expect say(edit session, "DONE") == """
       DISCARD    throw it away
       SERVE      serve it with the dish
       ADD n      put it into step n, from 1 to 2
       UNDO       go back to enter more steps
     ASK Unused: what happens to 100 ml milk?
     """
-  expect session.say("ADD 2").ends_with("ASK Unused: what happens to 3 x whites?")
-  expect session.say("DISCARD") == """
+  expect say(edit session, "ADD 2").ends_with("ASK Unused: what happens to 3 x whites?")
+  expect say(edit session, "DISCARD") == """
       Now 3 x whites: 3 discarded
       Stages: yolks, whites, custard
     OK Everything is accounted for. Shot mode: SHOW the stages that you want, then PLAN.
     """
 
-  traced = session.say("TRACE")
+  traced = say(edit session, "TRACE")
   expect traced.contains("Cook: 500 ml milk, 3 x yolks -> 1 batch of custard")
   expect traced.contains("500 ml milk: 500 ml to step 2\n")
   expect traced.contains("1 batch of custard: 1 batch served")
 }
 
 test "a leftover can go only into a step that comes after it's made" {
-  session = after("{custard}\nDONE\nSERVE")
+  session = after(custard, "DONE; SERVE")
   expect_refusal(session, "ADD 1", "There's no whites yet at step 1.")
   expect_refusal(session, "ADD 3", "There's no step 3.")
   expect_refusal(session, each("ADD 0", "ADD -1", "ADD"), "Give a step's number, as in ADD 2.")
@@ -444,17 +425,17 @@ test "a leftover can go only into a step that comes after it's made" {
 
 test "if the last step makes several things, none is taken for the dish" {
   var session = after("INGREDIENT 1 egg\nSTEP Separate: egg -> 1 yolk, 1 white")
-  expect session.say("DONE").ends_with("ASK Unused: what happens to 1 x yolk?")
+  expect say(edit session, "DONE").ends_with("ASK Unused: what happens to 1 x yolk?")
 }
 
 test "EDIT frees what was served or discarded" {
-  var session = after("{custard}\nDONE\nSERVE\nDISCARD")
+  var session = after(custard, "DONE; SERVE; DISCARD")
   expect_refusal(
     session,
     "STEP Whip: whites -> foam",
     "This is shot mode. EDIT goes back to the recipe.",
   )
-  _ = session.say("EDIT")
+  _ = say(edit session, "EDIT")
   expect session.dialogue == after(custard).dialogue
   expect_refusal(session, "EDIT", "That's for shot mode. Finish the recipe with DONE first.")
 }
@@ -473,11 +454,11 @@ test "an answer in an edited script doesn't land on another food" {
     ADD 2
     DISCARD
     """)
-  script = original.say("SCRIPT").cut_text("\nOK ").0.replace("300", "200")
+  script = say(edit original, "SCRIPT").cut_text("\nOK ").0.replace("300", "200")
   var edited = Session()
-  replies = script.lines().map(line => edited.say(line))
+  replies = script.lines().map(line => say(edit edited, line))
 
-  expect edited.say("TRACE").contains("2 x whites: 2 discarded\n")
+  expect say(edit edited, "TRACE").contains("2 x whites: 2 discarded\n")
   expect script.ends_with("  ADD 2 for milk, making custard\n  DISCARD for whites")
   expect replies[5] == "ERR This question is about whites."
   expect replies[6].contains("OK Everything is accounted for. Shot mode")
@@ -486,8 +467,8 @@ test "an answer in an edited script doesn't land on another food" {
 test "an answer can name its food, in any case and number" {
   var session = after("INGREDIENT 2 eggs\nSTEP Beat: eggs -> glaze\nSTEP Boil: 1 egg -> garnish")
   expect_refusal(session, each("MORE for glaze", "MORE for figs"), "This question is about eggs.")
-  expect session.say("more FOR Egg").contains("OK Step 2.")
-  expect session.say("TRACE").starts_with("  3 x eggs:")
+  expect say(edit session, "more FOR Egg").contains("OK Step 2.")
+  expect say(edit session, "TRACE").starts_with("  3 x eggs:")
 }
 
 test "SCRIPT writes each answer with its food, however it was typed" {
@@ -500,7 +481,7 @@ test "SCRIPT writes each answer with its food, however it was typed" {
     ("{custard}\nDONE", "add 2 for MILK", "ADD 2 for milk, making custard"),
     ("{custard}\nDONE\nSERVE", "discard for white", "DISCARD for whites"),
   )
-  session = after("{so_far}\n{typed}")
+  session = after(so_far, typed)
   expect session.script.ends_with("\n{written}\n")
   expect after(session.script) == session
 }
@@ -520,22 +501,30 @@ test "an answer is refused unless its name means just the food in question" {
   expect_refusal(after(pantry), "MORE for eggs", "There's no question to answer.")
 }
 
-// Expects a script to come back whole if it has an answer for a food with this name.
+// Expects a script to come back whole if an answer, an ADD or a ROUND in it has to give this name.
+// The name is tried on an ingredient, and on what a step makes.
 fn expect_name_survives_script(name: Str) {
-  var session = after("INGREDIENT 1 egg")
-  if session.say("INGREDIENT 1 g {name}").starts_with("ERR") { return }
+  for (naming, rest) in [
+    ("INGREDIENT 1 g {name}", "STEP Fry: egg -> 1 omelet; DONE; SERVE"),
+    ("STEP Fry: egg -> 1 g {name}", "INGREDIENT 1 g salt; DONE; ADD 1; ROUND step 1 to 1"),
+  ] {
+    var session = after("INGREDIENT 1 egg")
+    if say(edit session, naming).starts_with("ERR") { continue }
 
-  for line in ["STEP Fry: egg -> 1 omelet", "DONE", "SERVE"] { _ = session.say(line) }
-  expect after(session.script) == session
+    for line in rest.split(';') { _ = say(edit session, line) }
+    expect after(session.script) == session
+  }
 }
 
-test "a script can answer for a food with an awkward name" {
+test "a script can name a food or a step by an awkward name" {
   expect_name_survives_script(
-    each("oil for greasing", "for", "cup cakes", "CRÈME №½", "İzmir figs")
+    each("oil for greasing", "for", "making", "soup to go", "cup cakes", "CRÈME №½", "İzmir figs")
   )
 }
 
-test "a script can answer for any food" (name: Text) { expect_name_survives_script("x{name}") }
+test "a script can name a food or a step by any name" (name: Text) {
+  expect_name_survives_script("x{name}")
+}
 
 test "the name that SCRIPT adds to an answer counts toward its limit" {
   var session = after(butter_twice)
@@ -563,22 +552,8 @@ const tart = """
   DONE
   """
 
-// Returns the reply to PLAN, once a model cook has followed it.
-fn cooked_plan(take session: Session) -> Text {
-  sheet = session.say("PLAN")
-  Dialogue { recipe, sizes, .. } = session.dialogue
-  match session.dialogue.tables_with_shots() {
-    [only] => cook.expect_sheet_lays_table(recipe, only.shots, sizes, sheet)
-    tables => shoot_cook.expect_sheet_lays_tables(recipe, tables, sizes, sheet)
-  }
-
-  sheet
-}
-
-fn plan_for(shots: Str) -> Text { cooked_plan(after("{tart}\n{shots}")) }
-
 test "raw dough, a half-filled tart and a slice are on the table together" {
-  expect plan_for("SHOW 1/2 dough\nSHOW half-filled tart\nSHOW slice, 2 spares") == """
+  expect plan_for(tart, "SHOW 1/2 dough; SHOW half-filled tart; SHOW slice, 2 spares") == """
       Shopping list
         625 g flour: 625 g to step 1
         312 1/2 g butter: 312 1/2 g to step 1
@@ -618,24 +593,24 @@ test "raw dough, a half-filled tart and a slice are on the table together" {
 }
 
 test "whole items round up only after their needs are combined" {
-  expect plan_for("SHOW 1/2 dough\nSHOW 1/4 filling")
+  expect plan_for(tart, "SHOW 1/2 dough; SHOW 1/4 filling")
     .contains("1 x eggs: 1/2 to step 1, 1/2 to step 3\n")
-  expect plan_for("SHOW 7/8 tart\nSHOW slice").contains("Make 1 x tart\n")
-  expect plan_for("SHOW slice, 7 spares").contains("Make 1 x tart\n")
-  expect plan_for("SHOW slice, 8 spares").contains("Make 2 x tart\n")
+  expect plan_for(tart, "SHOW 7/8 tart; SHOW slice").contains("Make 1 x tart\n")
+  expect plan_for(tart, "SHOW slice, 7 spares").contains("Make 1 x tart\n")
+  expect plan_for(tart, "SHOW slice, 8 spares").contains("Make 2 x tart\n")
 }
 
-expect plan_for("SHOW tart\nSHOW slice").contains("Make 2 x tart\n")
+expect plan_for(tart, "SHOW tart; SHOW slice").contains("Make 2 x tart\n")
 
 test "an ingredient can be shown, and steps that no shot needs are skipped" {
-  sheet = plan_for("SHOW egg, 1 spare\nSHOW dough")
+  sheet = plan_for(tart, "SHOW egg, 1 spare; SHOW dough")
   expect sheet.contains("3 x eggs: 1 to step 1, 1 to photograph, 1 spare\n")
   expect sheet.contains("Step 3. Whisk: skip it\n")
   expect not sheet.contains("cream")
 }
 
 test "a step's outputs come from the same batch, and the surplus is discarded" {
-  sheet = after("{custard}\nDONE\nDISCARD\nDISCARD\nSHOW 1/2 custard\nSHOW white").say("PLAN")
+  sheet = reply_to(after(custard, "DONE; DISCARD; DISCARD; SHOW 1/2 custard; SHOW white"), "PLAN")
   expect sheet.contains("2 x eggs: 2 to step 1\n")
     and sheet.contains("200 ml milk: 200 ml to step 2\n")
   expect sheet.contains("Discard 1/2 x yolks\n") and sheet.contains("Discard 1 x whites\n")
@@ -668,8 +643,8 @@ test "a small part of a large unit gets a decimal that the cook can weigh by" {
 }
 
 test "shots can be replaced and dropped, and outlast an EDIT" {
-  var session = after("{tart}\nSHOW dough\nSHOW tart\nSHOW slice\nDROP dough\nEDIT\nDONE")
-  expect session.say("SHOW 2 tarts, 1 spare") == """
+  var session = after(tart, "SHOW dough; SHOW tart; SHOW slice; DROP dough; EDIT; DONE")
+  expect say(edit session, "SHOW 2 tarts, 1 spare") == """
       2 x tart, 1 spare
       1 x slices, 0 spares
     OK 2 stages on the table.
@@ -708,7 +683,7 @@ test "pieces share an item where they fit, and a mixture can be divided in any w
     in_scraps("lemon"),
   )
   for shot in ["2/5 lemon, 3 spares", "1/2 lemon, 3 spares", "2/3 batch of juice, 2 spares"] {
-    expect session.say("SHOW {shot}").contains("\nOK ")
+    expect say(edit session, "SHOW {shot}").contains("\nOK ")
   }
 
   expect cooked_plan(session).starts_with("  Shopping list\n    4 x lemon:")
@@ -724,7 +699,7 @@ test "a shot is accepted just when a cook could cut it from its total, rounded u
       if items.is_below(knife.items_used(number(taken, parts), 1 + spares)) {
         expect_refusal(session, line, in_scraps("tart"))
       } else {
-        expect cooked_plan(after("{tart}\n{line}")).contains("Make {items.over} x tart\n")
+        expect plan_for(tart, line).contains("Make {items.over} x tart\n")
       }
     }
   }
@@ -738,7 +713,7 @@ test "a shot is checked for scraps however its amount is given, and however long
     "SHOW {each("3/4 of tart", "3/4 batch of tart", "{most / 3 * 2}/{most} tart")}, 1000 spares",
     in_scraps("tart"),
   )
-  expect session.say("SHOW {each(1, most - 1)}/{most} tart, 1000 spares").contains("\nOK ")
+  expect say(edit session, "SHOW {each(1, most - 1)}/{most} tart, 1000 spares").contains("\nOK ")
 }
 
 test "a plan needs a finished recipe and a shot" {
@@ -777,11 +752,6 @@ const sliced_tart = """
   DONE
   """
 
-// Returns the plan for some lines, which are separated by semicolons.
-fn shoot_for(lines: Str) -> Text {
-  cooked_plan(after("{sliced_tart}\n{lines.replace(";", "\n")}"))
-}
-
 // Returns a table's lines from a plan, without their indents, and separated by semicolons.
 fn at_table(sheet: Str, number: Int) -> Text {
   lines = (sheet.cut_text("\n  Table {number}\n").1 else panic("no table {number}")).lines()
@@ -791,12 +761,13 @@ fn at_table(sheet: Str, number: Int) -> Text {
 }
 
 test "TABLE lists a table's shots, and SHOW and DROP act on that table" {
-  var session = after("{sliced_tart}\nSHOW dough")
-  expect session.say("table 20") == "OK 0 stages on the table."
+  var session = after(sliced_tart, "SHOW dough")
+  expect say(edit session, "table 20") == "OK 0 stages on the table."
   expect_refusal(session, "DROP dough", "There's no dough on the table.")
-  expect session.say("SHOW 2 dough") == "  2 batches of dough, 0 spares\nOK 1 stage on the table."
-  expect session.say("DROP dough") == "OK 0 stages on the table."
-  expect session.say("TABLE 1") == "  1 batch of dough, 0 spares\nOK 1 stage on the table."
+  expect say(edit session, "SHOW 2 dough")
+    == "  2 batches of dough, 0 spares\nOK 1 stage on the table."
+  expect say(edit session, "DROP dough") == "OK 0 stages on the table."
+  expect say(edit session, "TABLE 1") == "  1 batch of dough, 0 spares\nOK 1 stage on the table."
 }
 
 test "TABLE takes a number from 1 to 20, in shot mode" {
@@ -806,14 +777,14 @@ test "TABLE takes a number from 1 to 20, in shot mode" {
     "Give a table's number, from 1 to 20, as in TABLE 2.",
   )
   expect_refusal(
-    after("{sliced_tart}\nTABLE 3\nEDIT"),
+    after(sliced_tart, "TABLE 3; EDIT"),
     "TABLE 1",
     "That's for shot mode. Finish the recipe with DONE first.",
   )
 }
 
 test "tables share an egg, and skip the steps that none of them needs" {
-  expect shoot_for("SHOW 1/2 dough; TABLE 2; SHOW 1/2 dough") == """
+  expect plan_for(sliced_tart, "SHOW 1/2 dough; TABLE 2; SHOW 1/2 dough") == """
       Shopping list
         200 g flour: 200 g to step 1
         1 x egg: 1 to step 1
@@ -838,13 +809,13 @@ test "tables share an egg, and skip the steps that none of them needs" {
 }
 
 test "each stage has a batch of its own if nothing comes back" {
-  sheet = shoot_for("SHOW dough; TABLE 2; SHOW tart; TABLE 3; SHOW slice, 1 spare")
+  sheet = plan_for(sliced_tart, "SHOW dough; TABLE 2; SHOW tart; TABLE 3; SHOW slice, 1 spare")
   expect sheet.contains("600 g flour: 600 g to step 1\n    3 x egg: 3 to step 1\n")
   expect sheet.contains("Batches in all\n    Step 1. Mix: 3 x the recipe, so 2 extra\n")
 }
 
 test "tables are photographed in number order, and share a tart" {
-  sheet = shoot_for("TABLE 5; SHOW 2 slices; TABLE 2; SHOW slice")
+  sheet = plan_for(sliced_tart, "TABLE 5; SHOW 2 slices; TABLE 2; SHOW slice")
   expect sheet.lines().filter(line => line.starts_with("  Table")) == ["  Table 2", "  Table 5"]
   expect at_table(sheet, 2).contains("Make 1 x tart;")
   expect at_table(sheet, 2).ends_with("PHOTOGRAPH table 2; Hold 7/8 x tart")
@@ -857,7 +828,7 @@ fn cut_too_late(name: Str) -> Text {
 }
 
 test "only table 1 can show part of a counted food" {
-  session = after("{sliced_tart}\nSHOW 1/2 tart\nTABLE 2")
+  session = after(sliced_tart, "SHOW 1/2 tart; TABLE 2")
   expect_refusal(session, "DROP tart", "There's no tart on the table.")
   expect_refusal(
     session,
@@ -865,7 +836,7 @@ test "only table 1 can show part of a counted food" {
     cut_too_late("tart"),
   )
 
-  sheet = shoot_for("SHOW 1/2 tart; TABLE 2; SHOW tart")
+  sheet = plan_for(sliced_tart, "SHOW 1/2 tart; TABLE 2; SHOW tart")
   expect at_table(sheet, 1).contains("Make 1 x tart;")
   expect at_table(sheet, 1).ends_with("Hold 1/2 x tart")
   expect at_table(sheet, 2).contains("Make 1 x tart;")
@@ -873,15 +844,14 @@ test "only table 1 can show part of a counted food" {
 }
 
 test "scraps from table 1 go to a later step, and never to a later shot" {
-  sheet = shoot_for("SHOW 3/4 tart, 2 spares; TABLE 2; SHOW tart; SHOW 6 slices")
+  sheet = plan_for(sliced_tart, "SHOW 3/4 tart, 2 spares; TABLE 2; SHOW tart; SHOW 6 slices")
   expect at_table(sheet, 1).ends_with("Hold 3/4 x tart")
   expect at_table(sheet, 2).contains("Make 1 x tart; SET ASIDE 1 x tart to photograph; Step 3.")
   expect at_table(sheet, 2).ends_with("PHOTOGRAPH table 2")
 }
 
 test "a by-product is discarded each time that it's made" {
-  sheet =
-    cooked_plan(after("{custard}\nDONE\nDISCARD\nDISCARD\nSHOW 2 yolks\nTABLE 2\nSHOW 1/2 custard"))
+  sheet = plan_for(custard, "DONE; DISCARD; DISCARD; SHOW 2 yolks; TABLE 2; SHOW 1/2 custard")
   expect at_table(sheet, 1).ends_with("PHOTOGRAPH table 1; Discard 2 x whites")
   expect at_table(sheet, 2).ends_with("Discard 1/2 x yolks; Discard 2 x whites")
 }
@@ -889,45 +859,50 @@ test "a by-product is discarded each time that it's made" {
 // ## Food that comes back
 
 test "the dough is photographed, then baked, and the tart is photographed, then cut" {
-  expect shoot_for("SHOW dough, reuse; TABLE 2; SHOW tart, reuse; TABLE 3; SHOW slice, 1 spare")
-    == """
-        Shopping list
-          200 g flour: 200 g to step 1
-          1 x egg: 1 to step 1
-        Batches in all
-          Step 1. Mix: 1 x the recipe
-          Step 2. Bake: 1 x the recipe
-          Step 3. Cut: 1/4 x the recipe
-        Table 1
-          Step 1. Mix: 1 x the recipe
-            Take 200 g flour, 1 x egg
-            Make 1 batch of dough
-          SET ASIDE 1 batch of dough to photograph
-          PHOTOGRAPH table 1
-          TAKE BACK 1 batch of dough
-          Hold 1 batch of dough
-        Table 2
-          Step 2. Bake: 1 x the recipe
-            Take 1 batch of dough
-            Make 1 x tart
-          SET ASIDE 1 x tart to photograph
-          PHOTOGRAPH table 2
-          TAKE BACK 1 x tart
-          Hold 1 x tart
-        Table 3
-          Step 3. Cut: 1/4 x the recipe
-            Take 1/4 x tart
-            Make 2 x slices
-          SET ASIDE 1 x slices to photograph
-          SET ASIDE 1 x slices as spare
-          PHOTOGRAPH table 3
-          Discard 3/4 x tart
-      OK That puts 3 stages on 3 tables.
-      """
+  expect plan_for(
+    sliced_tart,
+    "SHOW dough, reuse; TABLE 2; SHOW tart, reuse; TABLE 3; SHOW slice, 1 spare",
+  ) == """
+      Shopping list
+        200 g flour: 200 g to step 1
+        1 x egg: 1 to step 1
+      Batches in all
+        Step 1. Mix: 1 x the recipe
+        Step 2. Bake: 1 x the recipe
+        Step 3. Cut: 1/4 x the recipe
+      Table 1
+        Step 1. Mix: 1 x the recipe
+          Take 200 g flour, 1 x egg
+          Make 1 batch of dough
+        SET ASIDE 1 batch of dough to photograph
+        PHOTOGRAPH table 1
+        TAKE BACK 1 batch of dough
+        Hold 1 batch of dough
+      Table 2
+        Step 2. Bake: 1 x the recipe
+          Take 1 batch of dough
+          Make 1 x tart
+        SET ASIDE 1 x tart to photograph
+        PHOTOGRAPH table 2
+        TAKE BACK 1 x tart
+        Hold 1 x tart
+      Table 3
+        Step 3. Cut: 1/4 x the recipe
+          Take 1/4 x tart
+          Make 2 x slices
+        SET ASIDE 1 x slices to photograph
+        SET ASIDE 1 x slices as spare
+        PHOTOGRAPH table 3
+        Discard 3/4 x tart
+    OK That puts 3 stages on 3 tables.
+    """
 }
 
 test "a later stage can't come back as an earlier one" {
-  sheet = shoot_for("SHOW slice, reuse; TABLE 2; SHOW tart, reuse; TABLE 3; SHOW dough, reuse")
+  sheet = plan_for(
+    sliced_tart,
+    "SHOW slice, reuse; TABLE 2; SHOW tart, reuse; TABLE 3; SHOW dough, reuse",
+  )
   expect sheet.contains("600 g flour: 600 g to step 1\n    3 x egg: 3 to step 1\n")
   expect sheet.contains("Batches in all\n    Step 1. Mix: 3 x the recipe, so 2 extra\n")
   expect at_table(sheet, 1).ends_with("; Hold 7/8 x tart; Discard 1 x slices")
@@ -942,7 +917,7 @@ fn steps_at(sheet: Str, number: Int) -> List<Text> {
 }
 
 test "a spare never comes back" {
-  sheet = shoot_for("SHOW dough, 1 spare, reuse; TABLE 2; SHOW 2 tarts")
+  sheet = plan_for(sliced_tart, "SHOW dough, 1 spare, reuse; TABLE 2; SHOW 2 tarts")
   expect sheet.contains("600 g flour: 600 g to step 1\n")
   expect steps_at(sheet, 1) == ["1. Mix: 2 x the recipe"]
   expect at_table(sheet, 1).ends_with("; Hold 1 batch of dough")
@@ -950,14 +925,14 @@ test "a spare never comes back" {
 }
 
 test "stages on one table have their own food, even if it all comes back" {
-  sheet = shoot_for("SHOW dough, reuse; SHOW tart, reuse; TABLE 2; SHOW 2 tarts")
+  sheet = plan_for(sliced_tart, "SHOW dough, reuse; SHOW tart, reuse; TABLE 2; SHOW 2 tarts")
   expect sheet.contains("400 g flour: 400 g to step 1\n")
   expect steps_at(sheet, 1) == ["1. Mix: 2 x the recipe", "2. Bake: 1 x the recipe"]
   expect steps_at(sheet, 2) == ["2. Bake: 1 x the recipe"]
 }
 
 test "an ingredient that comes back is listed where it ends up" {
-  sheet = shoot_for("SHOW 3 eggs, reuse; SHOW flour, REUSE; TABLE 2; SHOW 1/2 dough")
+  sheet = plan_for(sliced_tart, "SHOW 3 eggs, reuse; SHOW flour, REUSE; TABLE 2; SHOW 1/2 dough")
   expect sheet.contains("200 g flour: 100 g to step 1, 100 g discarded\n")
   expect sheet.contains("3 x egg: 1/2 to step 1, 2 1/2 discarded\n")
   expect sheet.contains("""
@@ -972,8 +947,8 @@ test "an ingredient that comes back is listed where it ends up" {
 }
 
 test "reuse comes last, is listed, and isn't for part of a counted food" {
-  var session = after("{sliced_tart}\nSHOW dough, reuse")
-  expect session.say("SHOW tart,2 spares,Reuse") == """
+  var session = after(sliced_tart, "SHOW dough, reuse")
+  expect say(edit session, "SHOW tart,2 spares,Reuse") == """
       1 batch of dough, 0 spares, reuse
       1 x tart, 2 spares, reuse
     OK 2 stages on the table.
@@ -984,33 +959,33 @@ test "reuse comes last, is listed, and isn't for part of a counted food" {
     "Say reuse once, at the end, as in SHOW dough, 1 spare, reuse.",
   )
   expect_refusal(session, "SHOW 1/2 tart, reuse", cut_too_late("tart"))
-  expect session.say("SHOW dough").starts_with("  1 batch of dough, 0 spares\n")
+  expect say(edit session, "SHOW dough").starts_with("  1 batch of dough, 0 spares\n")
 }
 
 test "HELP covers tables and reuse" {
-  help = Session().say("HELP")
+  help = reply_to(Session(), "HELP")
   expect help.contains("  TABLE 2  ") and help.contains("from 1 to 20")
   expect help.contains("  SHOW dough, reuse  ")
 }
 
 test "a food can be called reuse" {
   var session = after("INGREDIENT 1 egg\nSTEP Fry: egg -> reuse\nDONE")
-  expect session.say("SHOW reuse").starts_with("  1 batch of reuse, 0 spares\n")
-  expect session.say("SHOW reuse, reuse").starts_with("  1 batch of reuse, 0 spares, reuse\n")
+  expect say(edit session, "SHOW reuse").starts_with("  1 batch of reuse, 0 spares\n")
+  expect say(edit session, "SHOW reuse, reuse").starts_with("  1 batch of reuse, 0 spares, reuse\n")
 }
 
 test "tables outlast an EDIT, and are undone and scripted, and a lone one ignores reuse" {
   var session =
-    after("{sliced_tart}\nTABLE 3\nSHOW dough, reuse\nEDIT\nDONE\nTABLE 4\nUNDO\nSHOW tart")
+    after(sliced_tart, "TABLE 3; SHOW dough, reuse; EDIT; DONE; TABLE 4; UNDO; SHOW tart")
   expect session.dialogue.tables_with_shots().map(table => table.number) == [3]
-  expect session.say("PLAN") == shoot_for("SHOW dough; SHOW tart")
-  expect session.say("PLAN").starts_with("  Shopping list\n    400 g flour:")
+  expect say(edit session, "PLAN") == plan_for(sliced_tart, "SHOW dough; SHOW tart")
+  expect say(edit session, "PLAN").starts_with("  Shopping list\n    400 g flour:")
 
-  for line in ["TABLE 4", "SHOW 2 tarts"] { _ = session.say(line) }
-  expect session.say("PLAN").starts_with("  Shopping list\n    600 g flour:")
+  for line in ["TABLE 4", "SHOW 2 tarts"] { _ = say(edit session, line) }
+  expect say(edit session, "PLAN").starts_with("  Shopping list\n    600 g flour:")
 
-  var resumed = after(session.say("SCRIPT").cut_text("\nOK ").0)
-  expect resumed.say("PLAN") == session.say("PLAN")
+  var resumed = after(say(edit session, "SCRIPT").cut_text("\nOK ").0)
+  expect say(edit resumed, "PLAN") == say(edit session, "PLAN")
   expect resumed.dialogue.chosen == 4
 }
 
@@ -1028,11 +1003,6 @@ const buns = """
 
 const bun_from_half_a_dough = "SHOW bun, 1 spare; ROUND step 1 to 1/2"
 
-// The lines are separated by semicolons.
-fn buns_after(lines: Str) -> Session { after("{buns}\n{lines.replace(";", "\n")}") }
-
-fn buns_plan(lines: Str) -> Text { cooked_plan(buns_after(lines)) }
-
 // Returns what a plan of one table buys first, how much it does of each step and what it discards.
 fn outline(sheet: Str) -> Text {
   var parts: List<Text> = [sheet.lines()[1].cut(':').0.trim()]
@@ -1045,7 +1015,7 @@ fn outline(sheet: Str) -> Text {
 }
 
 test "one bun and a spare come from half a dough" {
-  expect buns_plan(bun_from_half_a_dough) == """
+  expect plan_for(buns, bun_from_half_a_dough) == """
       Shopping list
         240 g flour: 240 g to step 1
         3 g yeast: 3 g to step 1
@@ -1070,21 +1040,22 @@ test "one bun and a spare come from half a dough" {
 
 test "earlier steps grow to feed a step with a size, which is skipped if nothing needs it" {
   lines = "SHOW bun, 1 spare; ROUND step 2 to 1"
-  expect outline(buns_plan(lines)) == "480 g flour; 1; 1; Discard 5/6 batch of risen dough; 1/6"
-  expect outline(buns_plan("{lines}; SHOW 1/4 dough; DROP bun"))
+  expect outline(plan_for(buns, lines))
+    == "480 g flour; 1; 1; Discard 5/6 batch of risen dough; 1/6"
+  expect outline(plan_for(buns, "{lines}; SHOW 1/4 dough; DROP bun"))
     == "120 g flour; 1/4; skip it; skip it"
 }
 
 test "each step is rounded to its own size, after the steps that it feeds" {
   sizes = "ROUND step 1 to 0.5; round STEP 2 TO 1/3"
-  expect outline(buns_plan("{sizes}; SHOW 4 buns"))
+  expect outline(plan_for(buns, "{sizes}; SHOW 4 buns"))
     == "240 g flour; 1/2; Discard 1/6 batch of dough; 1/3; 1/3"
-  expect outline(buns_plan("{sizes}; SHOW 5 buns"))
+  expect outline(plan_for(buns, "{sizes}; SHOW 5 buns"))
     == "480 g flour; 1; Discard 1/3 batch of dough; 2/3; Discard 1/4 batch of risen dough; 5/12"
 }
 
 test "a step with a size can be done more than once over" {
-  sheet = buns_plan("ROUND step 1 to 1/2; SHOW 13 buns")
+  sheet = plan_for(buns, "ROUND step 1 to 1/2; SHOW 13 buns")
   expect sheet.contains("720 g flour: 720 g to step 1\n")
     and sheet.contains("3 x eggs: 3 to step 1\n")
   expect sheet.contains("Step 1. Knead: 1 1/2 x the recipe, so 1/2 extra\n")
@@ -1092,29 +1063,30 @@ test "a step with a size can be done more than once over" {
 }
 
 test "a size can be replaced, removed and brought back by UNDO" {
-  var session = buns_after("{bun_from_half_a_dough}; ROUND step 1 to 1/4")
-  in_quarters = session.say("PLAN")
+  var session = after(buns, "{bun_from_half_a_dough}; ROUND step 1 to 1/4")
+  in_quarters = say(edit session, "PLAN")
   expect outline(in_quarters).starts_with("120 g flour;")
 
-  expect session.say("ROUND step 1 to {each("any", "ANY")}") == "OK Step 1 is done in any amount."
-  expect outline(session.say("PLAN")).starts_with("80 g flour;")
-  expect session.say("PLAN") == buns_plan("SHOW bun, 1 spare")
+  expect say(edit session, "ROUND step 1 to {each("any", "ANY")}")
+    == "OK Step 1 is done in any amount."
+  expect outline(say(edit session, "PLAN")).starts_with("80 g flour;")
+  expect say(edit session, "PLAN") == plan_for(buns, "SHOW bun, 1 spare")
 
-  _ = session.say("UNDO")
-  expect session.say("PLAN") == in_quarters
-  expect session.say("ROUND step 3 to any") == "OK Step 3 is done in any amount."
-  expect session.say("PLAN") == in_quarters
+  _ = say(edit session, "UNDO")
+  expect say(edit session, "PLAN") == in_quarters
+  expect say(edit session, "ROUND step 3 to any") == "OK Step 3 is done in any amount."
+  expect say(edit session, "PLAN") == in_quarters
 }
 
 test "a size is written like any other number" {
   (typed, size) =
     each(("1", "1"), ("1.0", "1"), ("0.5", "1/2"), ("½", "1/2"), ("2/6", "1/3"), ("0.25", "1/4"))
-  expect after(buns).say("ROUND step 2 to {typed}")
+  expect reply_to(after(buns), "ROUND step 2 to {typed}")
     == "OK Step 2 is done in multiples of {size} x the recipe."
 }
 
 test "ROUND takes one of the recipe's steps and one of four sizes, in shot mode" {
-  session = buns_after(bun_from_half_a_dough)
+  session = after(buns, bun_from_half_a_dough)
   for line in ["ROUND", "ROUND step 1", "ROUND step 1 to", "ROUND 1 to 1", "ROUND step 1 1/2"] {
     expect_refusal(session, line, "Give a step and its size, as in ROUND step 1 to 1/2.")
   }
@@ -1138,7 +1110,7 @@ test "ROUND takes one of the recipe's steps and one of four sizes, in shot mode"
   for size in ["1", "any"] {
     expect_refusal(session, "ROUND step 4 to {size}", "There's no step 4.")
     expect_refusal(
-      buns_after("EDIT"),
+      after(buns, "EDIT"),
       "ROUND step 1 to {size}",
       "That's for shot mode. Finish the recipe with DONE first.",
     )
@@ -1146,28 +1118,28 @@ test "ROUND takes one of the recipe's steps and one of four sizes, in shot mode"
 }
 
 test "a size leaves TRACE alone, outlasts an EDIT and is scripted" {
-  var session = buns_after(bun_from_half_a_dough)
-  sheet = session.say("PLAN")
-  expect session.say("TRACE") == after(buns).say("TRACE")
+  var session = after(buns, bun_from_half_a_dough)
+  sheet = say(edit session, "PLAN")
+  expect say(edit session, "TRACE") == reply_to(after(buns), "TRACE")
 
-  for line in ["EDIT", "DONE"] { _ = session.say(line) }
-  expect session.say("PLAN") == sheet
-  expect after(session.say("SCRIPT").cut_text("\nOK ").0).say("PLAN") == sheet
+  for line in ["EDIT", "DONE"] { _ = say(edit session, line) }
+  expect say(edit session, "PLAN") == sheet
+  expect reply_to(after(say(edit session, "SCRIPT").cut_text("\nOK ").0), "PLAN") == sheet
 }
 
 test "MORE ignores a size, which is then a part of the larger step" {
   lines = "EDIT; STEP Shape: 1/4 dough -> 1 roll"
-  var session = buns_after("ROUND step 1 to 1/2; {lines}")
-  expect session.say("MORE") == buns_after(lines).say("MORE")
-  expect session.say("TRACE").starts_with("  600 g flour:")
+  var session = after(buns, "ROUND step 1 to 1/2; {lines}")
+  expect say(edit session, "MORE") == reply_to(after(buns, lines), "MORE")
+  expect say(edit session, "TRACE").starts_with("  600 g flour:")
 
-  for line in ["DONE", "DISCARD", "DISCARD", "SHOW roll"] { _ = session.say(line) }
-  expect outline(session.say("PLAN"))
+  for line in ["DONE", "DISCARD", "DISCARD", "SHOW roll"] { _ = say(edit session, line) }
+  expect outline(say(edit session, "PLAN"))
     == "300 g flour; 1/2; Discard 3/8 batch of dough; skip it; skip it; 1"
 }
 
 test "each table does a step in multiples of its size, and holds the surplus for the next" {
-  sheet = buns_plan("SHOW 1/4 dough; TABLE 2; ROUND step 1 to 1/2; SHOW 6 buns")
+  sheet = plan_for(buns, "SHOW 1/4 dough; TABLE 2; ROUND step 1 to 1/2; SHOW 6 buns")
   expect sheet.starts_with("  Shopping list\n    480 g flour:")
   expect steps_at(sheet, 1) == ["1. Knead: 1/2 x the recipe"]
   expect at_table(sheet, 1).ends_with("PHOTOGRAPH table 1; Hold 1/4 batch of dough")
@@ -1178,12 +1150,12 @@ test "each table does a step in multiples of its size, and holds the surplus for
 
 test "a size never has the cook bake part of a bun" {
   lines = "INGREDIENT 600 g dough\nSTEP Bake: dough -> 6 buns\nDONE\nROUND step 1 to 1/4"
-  expect outline(cooked_plan(after("{lines}\nSHOW bun"))) == "300 g dough; 1/2; Discard 2 x buns"
-  expect outline(cooked_plan(after("{lines}\nSHOW 4 buns"))) == "600 g dough; 1; Discard 2 x buns"
+  expect outline(plan_for(lines, "SHOW bun")) == "300 g dough; 1/2; Discard 2 x buns"
+  expect outline(plan_for(lines, "SHOW 4 buns")) == "600 g dough; 1; Discard 2 x buns"
 }
 
 test "HELP covers ROUND" {
-  help = Session().say("HELP")
+  help = reply_to(Session(), "HELP")
   expect help.contains("  ROUND step 1 to 1/2  ") and help.contains("  ROUND step 1 to any  ")
 }
 
@@ -1204,7 +1176,7 @@ test "moving a step in a script doesn't put the salt in the glaze" {
 
   var edited = after(glazed_buns(melting, kneading))
   expect_refusal(edited, add, "It's step 2 that makes dough.")
-  _ = edited.say("ADD 2")
+  _ = say(edit edited, "ADD 2")
   expect_refusal(edited, round, "It's step 2 that makes dough.")
 }
 
@@ -1221,7 +1193,7 @@ test "SCRIPT writes ADD and ROUND with what their step makes" {
     "\nADD 1 for salt, making dough\nROUND step 1 to 1/2, making dough\nSHOW bun\n"
   )
   expect cooked_plan(session).starts_with(one_glazed_bun.replace("_", "1"))
-  expect cooked_plan(after(session.script)) == cooked_plan(session)
+  expect plan_for(session.script) == cooked_plan(session)
 }
 
 test "a line that says what its step makes is accepted only for that step" {
@@ -1239,18 +1211,18 @@ test "a line that says what its step makes is accepted only for that step" {
     expect_refusal(session, line, reason)
   }
 
-  expect session.say(each("add 2, MAKING Dough", "ADD 2 for salt ,making the doughs"))
+  expect say(edit session, each("add 2, MAKING Dough", "ADD 2 for salt ,making the doughs"))
     .contains("\nOK ")
   for size in ["1/2", "any"] {
     expect_refusal(session, "ROUND step 1 to {size}, making dough", "It's step 2 that makes dough.")
   }
 
   for line in ["ROUND step 2 to 1/2, making dough", "ROUND step 3 to any, making bun"] {
-    expect session.say(line).starts_with("OK")
+    expect say(edit session, line).starts_with("OK")
   }
 
   expect session.script.ends_with("\nROUND step 3 to any, making buns\n")
-  _ = session.say("SHOW bun")
+  _ = say(edit session, "SHOW bun")
   expect cooked_plan(session).starts_with(one_glazed_bun.replace("_", "2"))
 }
 
@@ -1267,7 +1239,7 @@ test "ADD can name any of its step's outputs, and no other answer can name one" 
     "{each("DISCARD", "SERVE for butter for greasing", "MORE", "SPLIT 1/2")}, making yolks",
     "I don't understand that. HELP lists the commands.",
   )
-  expect session.say("ADD 1 for butter for greasing, making whites").contains("\nOK ")
+  expect say(edit session, "ADD 1 for butter for greasing, making whites").contains("\nOK ")
   expect session.script.ends_with("\nADD 1 for butter for greasing, making yolks\n")
 }
 
@@ -1280,26 +1252,7 @@ test "what a step makes can't be named by a word that could be either of two foo
   )
 }
 
-// Expects a script to come back whole if it has an ADD and a ROUND for a step that makes this.
-fn expect_output_survives_script(name: Str) {
-  var session = after("INGREDIENT 1 egg\nINGREDIENT 1 g salt")
-  if session.say("STEP Fry: egg -> 1 g {name}").starts_with("ERR") { return }
-
-  for line in ["DONE", "ADD 1", "ROUND step 1 to 1"] { _ = session.say(line) }
-  expect after(session.script) == session
-}
-
-test "a script can name a step by an awkward food" {
-  expect_output_survives_script(
-    each("oil for greasing", "making", "soup to go", "cup cakes", "CRÈME №½", "İzmir figs")
-  )
-}
-
-test "a script can name a step by any food" (name: Text) {
-  expect_output_survives_script("x{name}")
-}
-
-expect Session().say("HELP").contains("ADD 1 for salt, making dough")
+expect reply_to(Session(), "HELP").contains("ADD 1 for salt, making dough")
 
 // ## Numbers
 
@@ -1318,14 +1271,14 @@ fn each_blank() -> (Str, Str) {
 
 test "a heading's extra has a decimal if its fraction is hard to measure" {
   lines = "INGREDIENT 480 g flour\nSTEP Bake: flour -> 24 buns\nDONE\nSHOW 25 buns"
-  expect cooked_plan(after(lines))
+  expect plan_for(lines)
     .contains("\n  Step 1. Bake: 1 1/24 x the recipe (about 1.04), so 1/24 extra (about 0.0417)\n")
 
   (later, in_all) = each(
     (24, "2 1/24 x the recipe (about 2.04), so 1 1/24 extra (about 1.04)"),
     (2, "1 1/8 x the recipe, so 1/8 extra"),
   )
-  expect cooked_plan(after("{lines}\nTABLE 2\nSHOW {later} buns"))
+  expect plan_for(lines, "TABLE 2; SHOW {later} buns")
     .contains("Batches in all\n    Step 1. Bake: {in_all}\n")
 }
 
@@ -1333,15 +1286,15 @@ test "a fraction sign means the same as its digits, wherever an amount can go" {
   sign = each_sign()
   digits = unicode.nfkc(sign).replace("\u{2044}", "/")
   (so_far, line) = each_blank()
-  answer = after(so_far).say(line.replace("_", sign))
-  expect answer == after(so_far).say(line.replace("_", " {digits}"))
-  expect not answer.starts_with("ERR")
+  response = reply_to(after(so_far), line.replace("_", sign))
+  expect response == reply_to(after(so_far), line.replace("_", " {digits}"))
+  expect not response.starts_with("ERR")
 }
 
 test "a fraction sign ends its number" {
   number = each_sign() + each("0", "7", ".5", "/2", "½")
   (so_far, line) = each_blank()
-  expect after(so_far).say(line.replace("_", number)).starts_with("ERR")
+  expect reply_to(after(so_far), line.replace("_", number)).starts_with("ERR")
 }
 
 test "a stray digit doesn't become part of a fraction sign" {
@@ -1363,10 +1316,10 @@ test "a full stop after a unit changes nothing, wherever a unit can go" {
     for word in [unit.singular, unit.plural, unit.long_name, unit.plural.upper_ascii()] {
       for gap in ["", " "] {
         var plain = copy session, stopped = copy session
-        answer = plain.say(line.replace("_", "{gap}{word}"))
-        expect stopped.say(line.replace("_", "{gap}{word}.")) == answer
+        response = say(edit plain, line.replace("_", "{gap}{word}"))
+        expect say(edit stopped, line.replace("_", "{gap}{word}.")) == response
         expect stopped.dialogue == plain.dialogue
-        expect unit is :batch or not answer.starts_with("ERR")
+        expect unit is :batch or not response.starts_with("ERR")
       }
     }
   }
@@ -1387,11 +1340,11 @@ const apple_tart = """
   """
 
 test "half the apples is three of six" {
-  expect after(apples).say("STEP Stew: 1/2 the apples, sugar -> puree")
+  expect reply_to(after(apples), "STEP Stew: 1/2 the apples, sugar -> puree")
     == "OK Step 1. Stew: 3 x apples, 100 g sugar -> 1 batch of puree"
 
   var session = after(apple_tart)
-  traced = session.say("TRACE")
+  traced = say(edit session, "TRACE")
   expect traced.contains("Stew: 3 x apples, 50 g sugar ->")
   expect traced.contains("Slice: 3 x apples, 50 g sugar ->")
   expect cooked_plan(session)
@@ -1412,7 +1365,7 @@ test "SHOW tells a share from a count" {
     ("1/2 the tart", "1/2 x tart"),
     ("50 g of the sugar", "50 g sugar"),
   ] {
-    expect session.say("SHOW {typed}").contains("\n  {shown}, 0 spares\n")
+    expect say(edit session, "SHOW {typed}").contains("\n  {shown}, 0 spares\n")
   }
 }
 
@@ -1432,10 +1385,10 @@ test "a plate doesn't take all eight slices" {
     "STEP Plate: {each("slice", "half of slice")}, cream -> 1 plated slice",
     "The recipe has 8 x slices. Give a count, such as 1 slice, or write slices.",
   )
-  expect session.say("STEP Plate: 1 slice, cream -> 1 plated slice").starts_with("OK")
-  expect session.say("DONE").ends_with("ASK Unused: what happens to 7 x slices?")
+  expect say(edit session, "STEP Plate: 1 slice, cream -> 1 plated slice").starts_with("OK")
+  expect say(edit session, "DONE").ends_with("ASK Unused: what happens to 7 x slices?")
 
-  for line in ["DISCARD", "SHOW plated slice, 2 spares"] { _ = session.say(line) }
+  for line in ["DISCARD", "SHOW plated slice, 2 spares"] { _ = say(edit session, line) }
   expect cooked_plan(session)
     .starts_with("  Shopping list\n    200 g flour: 200 g to step 1\n    90 ml cream:")
 }
@@ -1451,13 +1404,13 @@ test "half of an apple isn't shown as three" {
 test "a singular that isn't doubtful takes all of its food" {
   var session =
     after("INGREDIENT 3 egg\nINGREDIENT 1 onions\nINGREDIENT 100 g oats\nINGREDIENT 2 lemons")
-  expect session.say("STEP Mix: egg, onion, oat, lemons -> batter")
+  expect say(edit session, "STEP Mix: egg, onion, oat, lemons -> batter")
     == "OK Step 1. Mix: 3 x egg, 1 x onions, 100 g oats, 2 x lemons -> 1 batch of batter"
 }
 
 test "a doubtful singular can have any amount but a share" {
   (amount, taken) = each(("rest of", "8"), ("3", "3"), ("1/2", "1/2"), ("1/4 batch of", "2"))
-  expect after(eight_slices).say("STEP Crumble: {amount} slice -> crumbs")
+  expect reply_to(after(eight_slices), "STEP Crumble: {amount} slice -> crumbs")
     == "OK Step 3. Crumble: {taken} x slices -> 1 batch of crumbs"
 }
 
@@ -1472,8 +1425,9 @@ test "a singular becomes doubtful once MORE has bought a second item" {
 test "the count that's suggested for a doubtful singular takes one item" {
   name = each("bun", "cup cake", "cup", "x bun", "of bun")
   var session = after("INGREDIENT 3 x {name}s")
-  (count, _) = cook.cut_at(cook.cut_at(session.say("STEP Ice: {name} -> treat"), "such as ").1, ",")
-  expect session.say("STEP Ice: {count} -> treat")
+  (count, _) =
+    cook.cut_at(cook.cut_at(say(edit session, "STEP Ice: {name} -> treat"), "such as ").1, ",")
+  expect say(edit session, "STEP Ice: {count} -> treat")
     == "OK Step 1. Ice: 1 x {name}s -> 1 batch of treat"
 }
 
@@ -1497,7 +1451,7 @@ test "no line panics, in any mode" (verb: u8, text: Text) {
     "ADD 2, making",
   ]
   var session = after(each(pantry, butter_twice, "{custard}\nDONE", tart))
-  _ = session.say("{verbs[verb % 14]} {text}")
+  _ = say(edit session, "{verbs[verb % 14]} {text}")
 }
 
 fn pick(edit rng: Rng, options: [Str]) -> Text { options[rng.below(options.size)] }
@@ -1514,9 +1468,9 @@ fn Session.muddle_through(edit self, edit rng: Rng, first_line: Str) {
   var line: Text = first_line
   loop {
     before = copy self
-    answer = @say(line)
-    cook.expect_decimals(answer)
-    if answer.starts_with("ERR") { expect self == before }
+    response = say(edit self, line)
+    cook.expect_decimals(response)
+    if response.starts_with("ERR") { expect self == before }
     line = match @dialogue.mode {
       :short(_) => pick(edit rng, ["MORE", "MORE", "REST", "SPLIT 1/2", "SPLIT 1/3", "UNDO"])
       :unused(_) => pick(edit rng, ["DISCARD", "SERVE", "ADD 1", "ADD 3", "ADD 5"])
@@ -1527,7 +1481,7 @@ fn Session.muddle_through(edit self, edit rng: Rng, first_line: Str) {
 
 // Returns a session that's in shot mode.
 fn any_recipe(edit rng: Rng) -> Session {
-  var session = after("{pantry}\nSTEP Chop: 1/2 of butter -> cubes")
+  var session = after(pantry, "STEP Chop: 1/2 of butter -> cubes")
   for step in 0..10 {
     inputs = List.filled_by(1 + rng.below(3), _ => any_food(edit rng, session))
     outputs = List.filled_by(
@@ -1538,14 +1492,14 @@ fn any_recipe(edit rng: Rng) -> Session {
   }
 
   session.muddle_through(edit rng, "DONE")
-  cook.expect_decimals(session.say("TRACE"))
+  cook.expect_decimals(say(edit session, "TRACE"))
   session
 }
 
 fn Session.round_at_random(edit self, edit rng: Rng) {
   for step in 1..=@dialogue.recipe.steps.size {
     size = pick(edit rng, ["1", "1/2", "1/3", "1/4", "any", "any"])
-    expect @say("ROUND step {step} to {size}").starts_with("OK")
+    expect say(edit self, "ROUND step {step} to {size}").starts_with("OK")
   }
 }
 
@@ -1556,42 +1510,41 @@ test "the plan for any recipe can be cooked, and wastes nothing" (seed: u64) {
     session.muddle_through(edit rng, line)
   }
 
-  expect_table_cooks(session)
+  expect_plan_cooks(session)
   session.round_at_random(edit rng)
-  expect_table_cooks(session)
+  expect_plan_cooks(session)
 }
 
-fn expect_table_cooks(session: Session) {
+// The model kitchen cooks table 1 by itself, and a model cook follows the plan for all the tables.
+fn expect_plan_cooks(session: Session) {
   Dialogue { recipe, tables, sizes, mode, .. } = session.dialogue
   shots = tables[0].shots
   expect mode is :shooting
   planned = plan.make(recipe, shots, sizes)
   kitchen.expect_it_cooks(recipe, shots, planned)
   kitchen.expect_no_waste(recipe, sizes, planned)
-  if not shots.is_empty() { _ = cooked_plan(session) }
+  if not session.dialogue.tables_with_shots().is_empty() { _ = cooked_plan(session) }
   expect after(session.script).dialogue == session.dialogue
 }
 
 test "any shoot can be cooked table by table, and wastes nothing" (seed: u64) {
   var rng = random.new(seed), session = any_recipe(edit rng)
   for _ in 0..16 {
-    _ = session.say("TABLE {pick(edit rng, ["1", "1", "2", "3", "7", "20"])}")
+    _ = say(edit session, "TABLE {pick(edit rng, ["1", "1", "2", "3", "7", "20"])}")
     ending = pick(edit rng, ["", ", reuse", ", reuse", ", 2 spares", ", 1 spare, reuse"])
     session.muddle_through(edit rng, "SHOW {any_food(edit rng, session)}{ending}")
   }
 
-  expect_shoot_cooks(session)
-  without_sizes = session.say("PLAN")
+  expect_plan_cooks(session)
+  without_sizes = say(edit session, "PLAN")
   session.round_at_random(edit rng)
-  expect_shoot_cooks(session)
+  expect_plan_cooks(session)
 
-  for step in 1..=session.dialogue.recipe.steps.size { _ = session.say("ROUND step {step} to any") }
-  expect session.say("PLAN") == without_sizes
-}
+  for step in 1..=session.dialogue.recipe.steps.size {
+    _ = say(edit session, "ROUND step {step} to any")
+  }
 
-fn expect_shoot_cooks(session: Session) {
-  if not session.dialogue.tables_with_shots().is_empty() { _ = cooked_plan(session) }
-  expect after(session.script).dialogue == session.dialogue
+  expect say(edit session, "PLAN") == without_sizes
 }
 
 // ## The dialogue against a model
@@ -1668,8 +1621,8 @@ fn expected_choices(expected: Model) -> List<Text> {
   choices + ["UNDO"]
 }
 
-fn expect_reply(answer: Str, expected: Model) {
-  lines = answer.lines()
+fn expect_reply(response: Str, expected: Model) {
+  lines = response.lines()
   expect lines[lines.size - 1].starts_with(expected_status(expected))
   if expected.question() is none { return }
 
@@ -1684,19 +1637,19 @@ test "every line, question and answer does what a plain model does" (seed: u64) 
   var rng = random.new(seed), session = Session(), expected = Model {}, past = List<Model>()
   for _ in 0..70 {
     if rng.below(25) == 0 and past.pop() is some(earlier) {
-      expect session.say("UNDO").starts_with("OK")
+      expect say(edit session, "UNDO").starts_with("OK")
       expected = earlier
     }
 
     line = stylist.next_line(edit rng, expected)
-    answer = session.say(stylist.typed(edit rng, line, expected))
+    response = say(edit session, stylist.typed(edit rng, line, expected))
     if expected.after(line) is some(next) {
-      expect_reply(answer, next)
+      expect_reply(response, next)
       if line is not :answer(_, _) { past.push(expected) }
       expected = next
       if line is :show(_, _, _) { _ = cooked_plan(session) }
     } else {
-      expect answer.starts_with("ERR ")
+      expect response.starts_with("ERR ")
     }
 
     expect_same_books(session, expected)
@@ -1719,7 +1672,7 @@ test "however a script is edited, each answer goes to its own food or is refused
     if line is :answer(_, some(_)) { continue }  // It's left to SCRIPT to name the foods.
     next = books.after(line) else continue
     meant_for.push(session.asks_about())
-    _ = session.say(stylist.typed(edit rng, line, books))
+    _ = say(edit session, stylist.typed(edit rng, line, books))
     books = next
   }
 
@@ -1731,7 +1684,7 @@ test "however a script is edited, each answer goes to its own food or is refused
     if rng.below(15) == 0 { continue }
     sent = if rng.below(4) == 0 { line.replace("INGREDIENT ", "INGREDIENT 1") } else { line }
     asked = edited.asks_about()
-    if not edited.say(sent).starts_with("ERR") { expect asked == meant_for[at] }
+    if not say(edit edited, sent).starts_with("ERR") { expect asked == meant_for[at] }
   }
 }
 
@@ -1766,7 +1719,7 @@ test "however a script's steps are moved, ADD and ROUND go to their own or are r
 
   var original = after("{listed}\n{steps.join("\n")}\nDONE")
   while original.asks_about() is not none {
-    _ = original.say(if rng.below(4) == 0 { "DISCARD" } else { "ADD {1 + rng.below(count)}" })
+    _ = say(edit original, if rng.below(4) == 0 { "DISCARD" } else { "ADD {1 + rng.below(count)}" })
   }
 
   original.round_at_random(edit rng)
@@ -1778,10 +1731,10 @@ test "however a script's steps are moved, ADD and ROUND go to their own or are r
   rng.shuffle(edit steps)
   var edited = after("{listed}\n{steps[rng.below(count)..].join("\n")}\nDONE")
   loop {
-    for line in lines { _ = edited.say(line) }
+    for line in lines { _ = say(edit edited, line) }
 
     expect original.step_settings().has_all(edited.step_settings())
     if edited.asks_about() is none { break }
-    _ = edited.say("DISCARD")
+    _ = say(edit edited, "DISCARD")
   }
 }
