@@ -1,15 +1,10 @@
-import random { Rng }
 import unicode
 import ./cook
-import ./fraction
 import ./helpers { after, cooked_plan, expect_refusal, plan_for, reply_to, say }
-import ./kitchen
 import ./knife
 import ./measure { Unit }
-import ./model { Model }
-import ./plan
-import ./rational { exact, number }
-import ./stylist
+import ./rational { number }
+import ./samples { butter_twice, custard, pantry, tart }
 
 // ## Ingredients
 
@@ -53,12 +48,6 @@ test "a word that isn't a unit begins the name of a whole item" {
 }
 
 // ## Steps
-
-const pantry = """
-  INGREDIENT 1 kg flour
-  INGREDIENT 200 g butter
-  INGREDIENT 3 eggs
-  """
 
 test "each mixture is followed through the steps" {
   var session = after(pantry)
@@ -166,13 +155,6 @@ test "SCRIPT has just the lines that still count" {
 }
 
 // ## Food that's used twice
-
-const butter_twice = """
-  INGREDIENT 200 g butter
-  INGREDIENT 3 eggs
-  STEP Rub in: 150 g butter, 2 eggs -> dough
-  STEP Melt: 100 g butter -> glaze
-  """
 
 test "the dialogue stops at food that's used twice" {
   var session = after(butter_twice, "UNDO")
@@ -386,13 +368,6 @@ test "any unit states a yield, for any of a step's outputs" {
 
 // ## Food that's unused
 
-const custard = """
-  INGREDIENT 3 eggs
-  INGREDIENT 500 ml milk
-  STEP Separate: eggs -> 3 yolks, 3 whites
-  STEP Cook: yolks, 400 ml milk -> custard
-  """
-
 test "DONE asks about each food that's unused, and serves the dish" {
   var session = after(custard)
   expect say(edit session, "DONE") == """
@@ -537,20 +512,6 @@ test "the name that SCRIPT adds to an answer counts toward its limit" {
 }
 
 // ## Shot mode
-
-const tart = """
-  INGREDIENT 250 g flour
-  INGREDIENT 125 g butter
-  INGREDIENT 3 eggs
-  INGREDIENT 300 ml cream
-  STEP Rub in: flour, butter, 1 egg -> dough
-  STEP Blind-bake: dough -> 1 shell
-  STEP Whisk: rest of eggs, cream -> filling
-  STEP Half fill: shell, half of filling -> 1 half-filled tart
-  STEP Top up and bake: half-filled tart, rest of filling -> 1 tart
-  STEP Cut: tart -> 8 slices
-  DONE
-  """
 
 test "raw dough, a half-filled tart and a slice are on the table together" {
   expect plan_for(tart, "SHOW 1/2 dough; SHOW half-filled tart; SHOW slice, 2 spares") == """
@@ -1429,312 +1390,4 @@ test "the count that's suggested for a doubtful singular takes one item" {
     cook.cut_at(cook.cut_at(say(edit session, "STEP Ice: {name} -> treat"), "such as ").1, ",")
   expect say(edit session, "STEP Ice: {count} -> treat")
     == "OK Step 1. Ice: 1 x {name}s -> 1 batch of treat"
-}
-
-// ## Random dialogues
-
-test "no line panics, in any mode" (verb: u8, text: Text) {
-  verbs = [
-    "",
-    "INGREDIENT",
-    "STEP Mix:",
-    "SHOW",
-    "DROP",
-    "SPLIT",
-    "ADD",
-    "TABLE",
-    "SHOW tart,",
-    "ROUND",
-    "ROUND step",
-    "ROUND step 1 to",
-    "ROUND step 1 to 1, making",
-    "ADD 2, making",
-  ]
-  var session = after(each(pantry, butter_twice, "{custard}\nDONE", tart))
-  _ = say(edit session, "{verbs[verb % 14]} {text}")
-}
-
-fn pick(edit rng: Rng, options: [Str]) -> Text { options[rng.below(options.size)] }
-
-fn any_food(edit rng: Rng, session: Session) -> Text {
-  foods = session.dialogue.recipe.foods
-  amount = pick(edit rng, ["", "", "1/2 of", "2/3 of", "rest of", "1/4 batch", "1", "50 g"])
-  "{amount} {foods[rng.below(foods.size)].name}"
-}
-
-// Sends a line, and then answers at random until there are no more questions. Many of these lines
-// are refused, as a real stylist's would be.
-fn Session.muddle_through(edit self, edit rng: Rng, first_line: Str) {
-  var line: Text = first_line
-  loop {
-    before = copy self
-    response = say(edit self, line)
-    cook.expect_decimals(response)
-    if response.starts_with("ERR") { expect self == before }
-    line = match @dialogue.mode {
-      :short(_) => pick(edit rng, ["MORE", "MORE", "REST", "SPLIT 1/2", "SPLIT 1/3", "UNDO"])
-      :unused(_) => pick(edit rng, ["DISCARD", "SERVE", "ADD 1", "ADD 3", "ADD 5"])
-      :entering | :shooting => return
-    }
-  }
-}
-
-// Returns a session that's in shot mode.
-fn any_recipe(edit rng: Rng) -> Session {
-  var session = after(pantry, "STEP Chop: 1/2 of butter -> cubes")
-  for step in 0..10 {
-    inputs = List.filled_by(1 + rng.below(3), _ => any_food(edit rng, session))
-    outputs = List.filled_by(
-      1 + rng.below(2),
-      at => "{pick(edit rng, ["", "", "1", "4", "6", "300 g"])} food {step}.{at}",
-    )
-    session.muddle_through(edit rng, "STEP Cook: {inputs.join(",")} -> {outputs.join(",")}")
-  }
-
-  session.muddle_through(edit rng, "DONE")
-  cook.expect_decimals(say(edit session, "TRACE"))
-  session
-}
-
-fn Session.round_at_random(edit self, edit rng: Rng) {
-  for step in 1..=@dialogue.recipe.steps.size {
-    size = pick(edit rng, ["1", "1/2", "1/3", "1/4", "any", "any"])
-    expect say(edit self, "ROUND step {step} to {size}").starts_with("OK")
-  }
-}
-
-test "the plan for any recipe can be cooked, and wastes nothing" (seed: u64) {
-  var rng = random.new(seed), session = any_recipe(edit rng)
-  for _ in 0..5 {
-    line = "SHOW {any_food(edit rng, session)}, {rng.below(4)} spares"
-    session.muddle_through(edit rng, line)
-  }
-
-  expect_plan_cooks(session)
-  session.round_at_random(edit rng)
-  expect_plan_cooks(session)
-}
-
-// The model kitchen cooks table 1 by itself, and a model cook follows the plan for all the tables.
-fn expect_plan_cooks(session: Session) {
-  Dialogue { recipe, tables, sizes, mode, .. } = session.dialogue
-  shots = tables[0].shots
-  expect mode is :shooting
-  planned = plan.make(recipe, shots, sizes)
-  kitchen.expect_it_cooks(recipe, shots, planned)
-  kitchen.expect_no_waste(recipe, sizes, planned)
-  if not session.dialogue.tables_with_shots().is_empty() { _ = cooked_plan(session) }
-  expect after(session.script).dialogue == session.dialogue
-}
-
-test "any shoot can be cooked table by table, and wastes nothing" (seed: u64) {
-  var rng = random.new(seed), session = any_recipe(edit rng)
-  for _ in 0..16 {
-    _ = say(edit session, "TABLE {pick(edit rng, ["1", "1", "2", "3", "7", "20"])}")
-    ending = pick(edit rng, ["", ", reuse", ", reuse", ", 2 spares", ", 1 spare, reuse"])
-    session.muddle_through(edit rng, "SHOW {any_food(edit rng, session)}{ending}")
-  }
-
-  expect_plan_cooks(session)
-  without_sizes = say(edit session, "PLAN")
-  session.round_at_random(edit rng)
-  expect_plan_cooks(session)
-
-  for step in 1..=session.dialogue.recipe.steps.size {
-    _ = say(edit session, "ROUND step {step} to any")
-  }
-
-  expect say(edit session, "PLAN") == without_sizes
-}
-
-// ## The dialogue against a model
-
-fn expect_same_books(session: Session, expected: Model) {
-  Dialogue { recipe, tables, chosen, sizes, mode } = session.dialogue
-  expect (recipe.steps.size, recipe.foods.size) == (expected.steps, expected.foods.size)
-  for at, food in recipe.foods {
-    sent = Map.of(food.stock.portions, portion => (portion.to, exact(portion.amount)))
-    expect sent.size == food.stock.portions.size
-    expect expected.foods[at] == model.Food {
-      unit: food.unit,
-      total: exact(food.stock.total),
-      is_plural: food.name.ends_with("s"),
-      source: food.source,
-      sent,
-    }
-  }
-
-  var shots = Map<(Int, Size), model.Shot>()
-  for table in tables {
-    for food, shot in table.shots {
-      shots[(table.number, food)] = model.Shot {
-        amount: exact(shot.amount),
-        spares: shot.spares,
-        is_reused: shot.is_reused,
-      }
-    }
-  }
-
-  expect expected.shots == shots and expected.chosen == chosen
-  expect expected.sizes == Map.of_pairs(sizes.map((step, size) => (Int(step), exact(size))))
-  expect (mode is :shooting) == (expected.is_done and expected.question() is none)
-}
-
-// Returns how the last line of a reply should begin.
-fn expected_status(expected: Model) -> Text {
-  (opening, at, amount) = match expected.question() {
-    none => return "OK "
-    some(:unused(food, left)) => ("Unused: what happens to", food, left)
-    some(:short(food, wanted)) if expected.foods[food].sent.is_empty() =>
-      ("Not enough: this step wants", food, wanted)
-    some(:short(food, wanted)) => ("Used twice: this step wants", food, wanted)
-  }
-
-  shown = fraction.parse("{amount}") else panic("{amount} doesn't fit")
-  asked = expected.foods[at]
-  "ASK {opening} {asked.unit.show_of(shown, stylist.name_of(at, asked.is_plural))}"
-}
-
-// Returns how each of a question's choices should begin. They're the answers that the model would
-// accept. A share can only be too large or too small, so it tries one at each extreme.
-fn expected_choices(expected: Model) -> List<Text> {
-  is_made = expected.question() is some(:short(food, _)) and expected.foods[food].source is not none
-  sliver = number(1, Int.max_value())
-  can_split = [sliver, number(1).sub(sliver)].any(share => expected.accepts(:split(share)))
-  answers: List<(model.Answer, Text)> = [
-    (:more, if is_made { "MORE       make" } else { "MORE       buy" }),
-    (:split(number(1, 2)), "SPLIT"),
-    (:use_rest, "REST"),
-    (:discard, "DISCARD"),
-    (:serve, "SERVE"),
-  ]
-  var choices = answers
-    .filter(pair => if pair.0 is :split(_) { can_split } else { expected.accepts(pair.0) })
-    .map(pair => pair.1)
-  steps = List
-    .filled_by(expected.steps, at => at)
-    .filter(step => expected.accepts(:add_to(step, making: none)))
-  if steps.first() is some(first) and steps.last() is some(last) {
-    choices.push("ADD n      put it into step n, from {first + 1} to {last + 1}")
-  }
-
-  choices + ["UNDO"]
-}
-
-fn expect_reply(response: Str, expected: Model) {
-  lines = response.lines()
-  expect lines[lines.size - 1].starts_with(expected_status(expected))
-  if expected.question() is none { return }
-
-  // Above the choices is what the last answer changed.
-  offered = lines[..lines.size - 1].filter(line => not line.starts_with("  Now "))
-  choices = expected_choices(expected)
-  expect offered.size == choices.size
-  for at, choice in choices { expect offered[at].starts_with("  {choice}") }
-}
-
-test "every line, question and answer does what a plain model does" (seed: u64) {
-  var rng = random.new(seed), session = Session(), expected = Model {}, past = List<Model>()
-  for _ in 0..70 {
-    if rng.below(25) == 0 and past.pop() is some(earlier) {
-      expect say(edit session, "UNDO").starts_with("OK")
-      expected = earlier
-    }
-
-    line = stylist.next_line(edit rng, expected)
-    response = say(edit session, stylist.typed(edit rng, line, expected))
-    if expected.after(line) is some(next) {
-      expect_reply(response, next)
-      if line is not :answer(_, _) { past.push(expected) }
-      expected = next
-      if line is :show(_, _, _) { _ = cooked_plan(session) }
-    } else {
-      expect response.starts_with("ERR ")
-    }
-
-    expect_same_books(session, expected)
-  }
-}
-
-// Returns the name of the food that a line would be answering for, if there's a question.
-fn Session.asks_about(self) -> Text? {
-  match @dialogue.mode {
-    :short(needs) => @dialogue.recipe.foods[needs[0].food].name
-    :unused(food) => @dialogue.recipe.foods[food].name
-    :entering | :shooting => none
-  }
-}
-
-test "however a script is edited, each answer goes to its own food or is refused" (seed: u64) {
-  var rng = random.new(seed), session = Session(), books = Model {}, meant_for = List<Text?>()
-  for _ in 0..50 {
-    line = stylist.next_line(edit rng, books)
-    if line is :answer(_, some(_)) { continue }  // It's left to SCRIPT to name the foods.
-    next = books.after(line) else continue
-    meant_for.push(session.asks_about())
-    _ = say(edit session, stylist.typed(edit rng, line, books))
-    books = next
-  }
-
-  script = session.script_lines()
-  expect script.size == meant_for.size
-  var edited = Session()
-  for at, line in script {
-    // Some lines are left out, and some have larger amounts.
-    if rng.below(15) == 0 { continue }
-    sent = if rng.below(4) == 0 { line.replace("INGREDIENT ", "INGREDIENT 1") } else { line }
-    asked = edited.asks_about()
-    if not say(edit edited, sent).starts_with("ERR") { expect asked == meant_for[at] }
-  }
-}
-
-// Says which foods each step takes and what size it has, going by its action and not its number.
-fn Session.step_settings(self) -> Set<Text> {
-  Dialogue { recipe, sizes, .. } = @dialogue
-  var settings = Set.of(sizes.map((step, size) => "{recipe.steps[step].action} in {size}"))
-  for food in recipe.foods {
-    for portion in food.stock.portions {
-      if portion.to is :step(step) {
-        settings.add("{recipe.steps[step].action} takes {food.name}")
-      }
-    }
-  }
-
-  settings
-}
-
-test "however a script's steps are moved, ADD and ROUND go to their own or are refused" (
-  seed: u64,
-) {
-  var rng = random.new(seed)
-  count = 1 + rng.below(5)
-  listed = List.filled_by(2 * count, at => "INGREDIENT 1 g spice {at}").join("\n")
-  var steps = List.filled_by(count, step => {
-    outputs = List.filled_by(
-      1 + rng.below(3),
-      at => "{pick(edit rng, ["", "6", "300 g"])} food {step}.{at}{pick(edit rng, ["", "s"])}",
-    )
-    "STEP Cook {step}: spice {step} -> {outputs.join(", ")}"
-  })
-
-  var original = after("{listed}\n{steps.join("\n")}\nDONE")
-  while original.asks_about() is not none {
-    _ = say(edit original, if rng.below(4) == 0 { "DISCARD" } else { "ADD {1 + rng.below(count)}" })
-  }
-
-  original.round_at_random(edit rng)
-  expect after(original.script).dialogue == original.dialogue
-  lines =
-    original.script_lines().filter(line => line.starts_with("ADD") or line.starts_with("ROUND"))
-
-  // The steps are shuffled, and some are left out. The lines are sent again after a refusal.
-  rng.shuffle(edit steps)
-  var edited = after("{listed}\n{steps[rng.below(count)..].join("\n")}\nDONE")
-  loop {
-    for line in lines { _ = say(edit edited, line) }
-
-    expect original.step_settings().has_all(edited.step_settings())
-    if edited.asks_about() is none { break }
-    _ = say(edit edited, "DISCARD")
-  }
 }
