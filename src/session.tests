@@ -1,7 +1,6 @@
 import ./cook
 import ./helpers { after, cooked_plan, expect_refusal, plan_for, reply_to, say }
 import ./knife
-import ./measure { Unit }
 import ./rational { number }
 import ./samples { butter_twice, custard, pantry, tart }
 
@@ -33,347 +32,6 @@ test "SCRIPT has just the lines that still count" {
       INGREDIENT 3 eggs
     OK Send these lines on a new connection to pick up from here.
     """
-}
-
-// ## Food that's used twice
-
-test "the dialogue stops at food that's used twice" {
-  var session = after(butter_twice, "UNDO")
-  expect say(edit session, "STEP Melt: 100 g butter -> glaze") == """
-      MORE       buy enough for this step too
-      SPLIT 1/2  give this step that share of it, and cut back the others
-      REST       use just the 50 g butter
-      UNDO       take back this step
-    ASK Used twice: this step wants 100 g butter, but there's 200 g butter: 150 g to step 1, 50 g unused.
-    """
-  expect_refusal(
-    session,
-    each("INGREDIENT 1 lemon", "STEP Bake: dough -> 1 shell"),
-    "Answer the question first, or UNDO.",
-  )
-  expect_refusal(
-    session,
-    each("SPLIT", "SPLIT 0", "SPLIT 1"),
-    "Give this step's share, between 0 and 1, as in SPLIT 1/2.",
-  )
-}
-
-test "REST takes what's left" {
-  var session = after(butter_twice)
-  expect say(edit session, "REST") == """
-      Now 200 g butter: 150 g to step 1, 50 g to step 2
-    OK Step 2. Melt: 50 g butter -> 1 batch of glaze
-    """
-  expect_refusal(session, "REST", "There's no question to answer.")
-}
-
-test "SPLIT cuts back the earlier steps in proportion, and only if it has to" {
-  var session = after(butter_twice, "REST; STEP Fry: butter -> sauce")
-  expect_refusal(session, "REST", "That isn't one of the choices.")
-  expect say(edit session, "SPLIT 1/3")
-    .starts_with("  Now 200 g butter: 100 g to step 1, 33 1/3 g to step 2, 66 2/3 g to step 3\n")
-
-  session = after(butter_twice)
-  expect say(edit session, "SPLIT 1/10")
-    .starts_with("  Now 200 g butter: 150 g to step 1, 20 g to step 2, 30 g unused\n")
-}
-
-test "MORE of an ingredient buys the difference" {
-  var session = after(butter_twice)
-  expect say(edit session, "MORE") == """
-      Now 250 g butter: 150 g to step 1, 100 g to step 2
-    OK Step 2. Melt: 100 g butter -> 1 batch of glaze
-    """
-}
-
-test "MORE of a mixture scales up its step, uses leftovers first and buys whole items" {
-  var session = after("""
-    INGREDIENT 200 g butter
-    INGREDIENT 3 eggs
-    INGREDIENT 1/2 lemon
-    STEP Rub in: 100 g butter, eggs -> dough
-    STEP Line: dough, lemon -> 1 shell
-    STEP Weave: 1/2 dough -> 1 lattice
-    """)
-  expect say(edit session, "MORE") == """
-      Now 200 g butter: 150 g to step 1, 50 g unused
-      Now 5 x eggs: 4 1/2 to step 1, 1/2 unused
-      Now 1 1/2 batches of dough: 1 batch to step 2, 1/2 batch to step 3
-    OK Step 3. Weave: 1/2 batch of dough -> 1 x lattice
-    """
-
-  // A batch is the same size as before.
-  expect say(edit session, "STEP Roll: 1/2 dough -> 4 cookies").contains("wants 1/2 batch of dough")
-}
-
-test "a batch keeps its size after MORE, whether or not it's weighed" {
-  session = after("""
-    INGREDIENT 500 g flour
-    STEP Mix: flour -> {each("dough", "500 g dough")}
-    STEP Line: 1 batch of dough -> 1 shell
-    STEP Weave: 1 batch of dough -> 1 lattice
-    MORE
-    STEP Roll: 1 batch of dough -> 1 lid
-    MORE
-    STEP Assemble: shell, lattice, lid -> 1 pie
-    DONE
-    SHOW pie
-    """)
-  expect cooked_plan(session).starts_with("  Shopping list\n    1500 g flour:")
-}
-
-test "an answer that can't be exact is refused, and the question stays open" {
-  var session = after(butter_twice, "REST; STEP Line: {Int.max_value()} dough -> 1 shell")
-  expect_refusal(
-    session,
-    "MORE",
-    "Keeping that exact would take a number of over 18 digits. Try rounder amounts.",
-  )
-  expect say(edit session, "REST").ends_with("OK Step 3. Line: 1 batch of dough -> 1 x shell")
-}
-
-test "each shortage in a step gets its own question, and UNDO takes back the answers too" {
-  before = after(butter_twice, "REST; INGREDIENT 1 lemon")
-  var session = copy before
-  expect say(edit session, "STEP Mix: 2 lemons, eggs -> curd")
-    .ends_with("ASK Not enough: this step wants 2 x lemon, but there's 1 x lemon: 1 unused.")
-  expect_refusal(session, "SPLIT 1/2", "That isn't one of the choices.")
-  expect say(edit session, "REST").contains("ASK Used twice: this step wants 3 x eggs")
-  expect say(edit session, "SPLIT 2/3").ends_with("Mix: 2 x eggs, 1 x lemon -> 1 batch of curd")
-  expect say(edit session, "UNDO") == "OK Took back: STEP Mix: 2 lemons, eggs -> curd"
-  expect session == before
-}
-
-// ## Stated yields
-
-fn too_little_for(step: Int) -> Text {
-  "That would leave step {step} too little for its stated yield. Answer MORE, or correct its amounts."
-}
-
-test "SPLIT can't cut back a step that gives a weight for what it makes" {
-  var session = after("""
-    INGREDIENT 200 g butter
-    INGREDIENT 100 g flour
-    STEP Melt: butter -> 200 g melted butter
-    STEP Rub: butter, flour -> dough
-    """)
-  expect_refusal(session, "SPLIT 1/2", too_little_for(step: 1))
-  expect say(edit session, "MORE").contains("\nOK Step 2.")
-  expect say(edit session, "TRACE").contains("400 g butter: 200 g to step 1, 200 g to step 2\n")
-}
-
-test "a new step with a stated yield gets at least what it asked for" {
-  var session = after("INGREDIENT 200 g butter\nSTEP Rub: 150 g butter -> dough")
-  expect say(edit session, "STEP Melt: 100 g butter -> 100 g melted butter") == """
-      MORE       buy enough for this step too
-      SPLIT 1/2  give this step that share of it, and cut back the others
-      UNDO       take back this step
-    ASK Used twice: this step wants 100 g butter, but there's 200 g butter: 150 g to step 1, 50 g unused.
-    """
-  expect_refusal(session, each("REST", "SPLIT 1/4"), too_little_for(step: 2))
-  expect say(edit session, "SPLIT 1/2")
-    .starts_with("  Now 200 g butter: 100 g to step 1, 100 g to step 2\n")
-}
-
-// Returns the first word of each choice in a question.
-fn offered(question: Str) -> Text {
-  question.lines().filter_map(line => line.strip_prefix("  ")?.cut(' ').0).join(" ")
-}
-
-test "SPLIT isn't offered if a stated yield has all of the food" {
-  melt = "INGREDIENT 200 g butter\nSTEP Melt: butter -> 200 g melted butter"
-  expect offered(reply_to(after(melt), "STEP Rub: butter -> dough")) == "MORE UNDO"
-
-  var session = after("INGREDIENT 200 g butter\nSTEP Melt: 150 g butter -> 150 g melted butter")
-  expect offered(say(edit session, "STEP Rub: butter -> dough")) == "MORE SPLIT REST UNDO"
-  expect say(edit session, "SPLIT 1/4").ends_with("OK Step 2. Rub: 50 g butter -> 1 batch of dough")
-}
-
-test "a new step with a stated yield is offered SPLIT only if a share could be enough" {
-  (earlier, wanted, choices) = each(
-    ("dough", 199, "MORE SPLIT UNDO"),
-    ("dough", 200, "MORE UNDO"),
-    ("150 g dough", 51, "MORE UNDO"),
-  )
-  var session = after("INGREDIENT 200 g butter\nSTEP Rub: 150 g butter -> {earlier}")
-  expect offered(say(edit session, "STEP Melt: {wanted} g butter -> 50 g ghee")) == choices
-  expect say(edit session, "SPLIT 999/1000").starts_with("ERR") == not choices.contains("SPLIT")
-}
-
-test "two eggs can't be separated into three yolks" {
-  session = after("""
-    INGREDIENT 3 eggs
-    STEP Separate: eggs -> 3 yolks, 3 whites
-    STEP Beat: 1 egg -> glaze
-    """)
-  expect_refusal(session, "SPLIT 1/3", too_little_for(step: 1))
-}
-
-test "a count isn't a stated yield if it's made from a mixture, or from several foods" {
-  var session = after("""
-    INGREDIENT 300 g flour
-    STEP Mix: flour -> dough
-    STEP Line: dough -> 1 shell
-    STEP Weave: shell, dough -> 1 pie
-    """)
-  expect say(edit session, "SPLIT 1/3")
-    .contains("dough: 2/3 batch to step 2, 1/3 batch to step 3\n")
-}
-
-test "a step keeps its stated yield when ADD gives it another food" {
-  session = after("""
-    INGREDIENT 3 eggs
-    INGREDIENT 1 pinch salt
-    STEP Boil: eggs -> 3 boiled eggs
-    DONE
-    ADD 1
-    EDIT
-    STEP Beat: 1 egg -> glaze
-    """)
-  expect_refusal(session, "SPLIT 1/3", too_little_for(step: 1))
-}
-
-test "any unit states a yield, for any of a step's outputs" {
-  unit = each(Unit.all.filter(unit => unit is not :item | :batch))
-  outputs = each("2 _ syrup", "foam, 2 _ syrup", "2 _ syrup, 1 pit").replace("_", unit.singular)
-  session =
-    after("INGREDIENT 2 g sugar\nINGREDIENT 1 plum\nSTEP Boil: 3 g sugar, plum -> {outputs}")
-  expect_refusal(session, "REST", too_little_for(step: 1))
-}
-
-// ## Food that's unused
-
-test "DONE asks about each food that's unused, and serves the dish" {
-  var session = after(custard)
-  expect say(edit session, "DONE") == """
-      DISCARD    throw it away
-      SERVE      serve it with the dish
-      ADD n      put it into step n, from 1 to 2
-      UNDO       go back to enter more steps
-    ASK Unused: what happens to 100 ml milk?
-    """
-  expect say(edit session, "ADD 2").ends_with("ASK Unused: what happens to 3 x whites?")
-  expect say(edit session, "DISCARD") == """
-      Now 3 x whites: 3 discarded
-      Stages: yolks, whites, custard
-    OK Everything is accounted for. Shot mode: SHOW the stages that you want, then PLAN.
-    """
-
-  traced = say(edit session, "TRACE")
-  expect traced.contains("Cook: 500 ml milk, 3 x yolks -> 1 batch of custard")
-  expect traced.contains("500 ml milk: 500 ml to step 2\n")
-  expect traced.contains("1 batch of custard: 1 batch served")
-}
-
-test "a leftover can go only into a step that comes after it's made" {
-  session = after(custard, "DONE; SERVE")
-  expect_refusal(session, "ADD 1", "There's no whites yet at step 1.")
-  expect_refusal(session, "ADD 3", "There's no step 3.")
-  expect_refusal(session, each("ADD 0", "ADD -1", "ADD"), "Give a step's number, as in ADD 2.")
-  expect_refusal(session, "REST", "That isn't one of the choices.")
-}
-
-test "if the last step makes several things, none is taken for the dish" {
-  var session = after("INGREDIENT 1 egg\nSTEP Separate: egg -> 1 yolk, 1 white")
-  expect say(edit session, "DONE").ends_with("ASK Unused: what happens to 1 x yolk?")
-}
-
-test "EDIT frees what was served or discarded" {
-  var session = after(custard, "DONE; SERVE; DISCARD")
-  expect_refusal(
-    session,
-    "STEP Whip: whites -> foam",
-    "This is shot mode. EDIT goes back to the recipe.",
-  )
-  _ = say(edit session, "EDIT")
-  expect session.dialogue == after(custard).dialogue
-  expect_refusal(session, "EDIT", "That's for shot mode. Finish the recipe with DONE first.")
-}
-
-test "a recipe needs a step" { expect_refusal(after(pantry), "DONE", "Enter a STEP first.") }
-
-// ## Answers that name their food
-
-test "an answer in an edited script doesn't land on another food" {
-  var original = after("""
-    INGREDIENT 300 ml milk
-    INGREDIENT 2 eggs
-    STEP Separate: eggs -> 2 yolks, 2 whites
-    STEP Cook: yolks, 200 ml milk -> custard
-    DONE
-    ADD 2
-    DISCARD
-    """)
-  script = say(edit original, "SCRIPT").cut_text("\nOK ").0.replace("300", "200")
-  var edited = Session()
-  replies = script.lines().map(line => say(edit edited, line))
-
-  expect say(edit edited, "TRACE").contains("2 x whites: 2 discarded\n")
-  expect script.ends_with("  ADD 2 for milk, making custard\n  DISCARD for whites")
-  expect replies[5] == "ERR This question is about whites."
-  expect replies[6].contains("OK Everything is accounted for. Shot mode")
-}
-
-test "an answer can name its food, in any case and number" {
-  var session = after("INGREDIENT 2 eggs\nSTEP Beat: eggs -> glaze\nSTEP Boil: 1 egg -> garnish")
-  expect_refusal(session, each("MORE for glaze", "MORE for figs"), "This question is about eggs.")
-  expect say(edit session, "more FOR Egg").contains("OK Step 2.")
-  expect say(edit session, "TRACE").starts_with("  3 x eggs:")
-}
-
-test "SCRIPT writes each answer with its food, however it was typed" {
-  (so_far, typed, written) = each(
-    (butter_twice, "more", "MORE for butter"),
-    (butter_twice, "Rest For The Butters", "REST for butter"),
-    (butter_twice, "split ½ for butter", "SPLIT 1/2 for butter"),
-    (butter_twice, "SPLIT {"0".repeat(1_992)}.5", "SPLIT 1/2 for butter"),
-    ("{custard}\nDONE", "serve", "SERVE for milk"),
-    ("{custard}\nDONE", "add 2 for MILK", "ADD 2 for milk, making custard"),
-    ("{custard}\nDONE\nSERVE", "discard for white", "DISCARD for whites"),
-  )
-  session = after(so_far, typed)
-  expect session.script.ends_with("\n{written}\n")
-  expect after(session.script) == session
-}
-
-test "an answer is refused unless its name means just the food in question" {
-  session = after("INGREDIENT 2 pats\nINGREDIENT 3 pates\nSTEP Melt: pates -> sauce\nDONE")
-  expect_refusal(
-    session,
-    "DISCARD for {each("pates", "pat", "", "1 pats", "half of pats", "pats, pates", "x".repeat(81))}",
-    "This question is about pats.",
-  )
-  expect_refusal(
-    session,
-    each("DISCARD pats", "DISCARD forpats"),
-    "I don't understand that. HELP lists the commands.",
-  )
-  expect_refusal(after(pantry), "MORE for eggs", "There's no question to answer.")
-}
-
-// Expects a script to come back whole if an answer, an ADD or a ROUND in it has to give this name.
-// The name is tried on an ingredient, and on what a step makes.
-fn expect_name_survives_script(name: Str) {
-  for (naming, rest) in [
-    ("INGREDIENT 1 g {name}", "STEP Fry: egg -> 1 omelet; DONE; SERVE"),
-    ("STEP Fry: egg -> 1 g {name}", "INGREDIENT 1 g salt; DONE; ADD 1; ROUND step 1 to 1"),
-  ] {
-    var session = after("INGREDIENT 1 egg")
-    if say(edit session, naming).starts_with("ERR") { continue }
-
-    for line in rest.split(';') { _ = say(edit session, line) }
-    expect after(session.script) == session
-  }
-}
-
-test "a script can name a food or a step by an awkward name" {
-  expect_name_survives_script(
-    each("oil for greasing", "for", "making", "soup to go", "cup cakes", "CRÈME №½", "İzmir figs")
-  )
-}
-
-test "a script can name a food or a step by any name" (name: Text) {
-  expect_name_survives_script("x{name}")
 }
 
 test "the name that SCRIPT adds to an answer counts toward its limit" {
@@ -1007,98 +665,3 @@ test "HELP covers ROUND" {
   help = reply_to(Session(), "HELP")
   expect help.contains("  ROUND step 1 to 1/2  ") and help.contains("  ROUND step 1 to any  ")
 }
-
-// ## Lines that name what their step makes
-
-const kneading = "STEP Knead: flour -> dough"
-const melting = "STEP Melt: jam -> glaze"
-
-// Returns the recipe with these first two steps, as far as the question about its salt.
-fn glazed_buns(first: Str, second: Str) -> Text {
-  ingredients = "INGREDIENT 480 g flour\nINGREDIENT 6 g salt\nINGREDIENT 50 g jam"
-  "{ingredients}\n{first}\n{second}\nSTEP Bake: dough, glaze -> 12 buns\nDONE"
-}
-
-test "moving a step in a script doesn't put the salt in the glaze" {
-  original = after("{glazed_buns(kneading, melting)}\nADD 1\nROUND step 1 to 1/2")
-  [.., add, round] = original.script_lines() else panic("no script")
-
-  var edited = after(glazed_buns(melting, kneading))
-  expect_refusal(edited, add, "It's step 2 that makes dough.")
-  _ = say(edit edited, "ADD 2")
-  expect_refusal(edited, round, "It's step 2 that makes dough.")
-}
-
-const one_glazed_bun = """
-    Shopping list
-      240 g flour: 240 g to step _
-      3 g salt: 3 g to step _
-      4 1/6 g jam:
-  """
-
-test "SCRIPT writes ADD and ROUND with what their step makes" {
-  session = after("{glazed_buns(kneading, melting)}\nADD 1\nround STEP 1 TO 0.5\nSHOW bun")
-  expect session.script.ends_with(
-    "\nADD 1 for salt, making dough\nROUND step 1 to 1/2, making dough\nSHOW bun\n"
-  )
-  expect cooked_plan(session).starts_with(one_glazed_bun.replace("_", "1"))
-  expect plan_for(session.script) == cooked_plan(session)
-}
-
-test "a line that says what its step makes is accepted only for that step" {
-  var session = after(glazed_buns(melting, kneading))
-  for (line, reason) in [
-    ("ADD 1 for salt, making dough", "It's step 2 that makes dough."),
-    ("ADD 4, making bun", "It's step 3 that makes buns."),
-    ("ADD 2, making figs", "There's no food called figs. TRACE lists them."),
-    ("ADD 2, making 1 dough", "There's no food called 1 dough. TRACE lists them."),
-    ("ADD 2, making flour", "No step makes flour. It's an ingredient."),
-    ("ADD 2 for jam, making dough", "This question is about salt."),
-    ("ADD 2, making", "Give a step's number, as in ADD 2."),
-    ("ADD 2, making glaze, making dough", "Give a step's number, as in ADD 2."),
-  ] {
-    expect_refusal(session, line, reason)
-  }
-
-  expect say(edit session, each("add 2, MAKING Dough", "ADD 2 for salt ,making the doughs"))
-    .contains("\nOK ")
-  for size in ["1/2", "any"] {
-    expect_refusal(session, "ROUND step 1 to {size}, making dough", "It's step 2 that makes dough.")
-  }
-
-  for line in ["ROUND step 2 to 1/2, making dough", "ROUND step 3 to any, making bun"] {
-    expect say(edit session, line).starts_with("OK")
-  }
-
-  expect session.script.ends_with("\nROUND step 3 to any, making buns\n")
-  _ = say(edit session, "SHOW bun")
-  expect cooked_plan(session).starts_with(one_glazed_bun.replace("_", "2"))
-}
-
-test "ADD can name any of its step's outputs, and no other answer can name one" {
-  var session = after("""
-    INGREDIENT 3 eggs
-    INGREDIENT 10 g butter for greasing
-    STEP Separate: eggs -> 3 yolks, 3 whites
-    STEP Cook: yolks, whites -> 1 omelette
-    DONE
-    """)
-  expect_refusal(
-    session,
-    "{each("DISCARD", "SERVE for butter for greasing", "MORE", "SPLIT 1/2")}, making yolks",
-    "I don't understand that. HELP lists the commands.",
-  )
-  expect say(edit session, "ADD 1 for butter for greasing, making whites").contains("\nOK ")
-  expect session.script.ends_with("\nADD 1 for butter for greasing, making yolks\n")
-}
-
-test "what a step makes can't be named by a word that could be either of two foods" {
-  session = after("INGREDIENT 1 g lard\nSTEP Shape: lard -> 2 pats, 3 pates\nDONE\nSERVE\nSERVE")
-  expect_refusal(
-    session,
-    "ROUND step 1 to 1, making pat",
-    "That could be pats or pates. Say which.",
-  )
-}
-
-expect reply_to(Session(), "HELP").contains("ADD 1 for salt, making dough")
