@@ -33,3 +33,13 @@ pub const tart = """
   STEP Cut: tart -> 8 slices
   DONE
   """
+
+pub const buns = """
+  INGREDIENT 480 g flour
+  INGREDIENT 6 g yeast
+  INGREDIENT 2 eggs
+  STEP Knead: flour, yeast, eggs -> dough
+  STEP Prove: dough -> risen dough
+  STEP Bake: risen dough -> 12 buns
+  DONE
+  """
