@@ -43,3 +43,13 @@ pub const buns = """
   STEP Bake: risen dough -> 12 buns
   DONE
   """
+
+pub const tart_with_cream = """
+  INGREDIENT 200 g flour
+  INGREDIENT 100 ml cream
+  INGREDIENT 2 lemons
+  STEP Bake: flour, 1 lemon -> 1 tart
+  DONE
+  SERVE
+  DISCARD
+  """

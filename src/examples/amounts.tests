@@ -84,3 +84,18 @@ test "a full stop after a unit changes nothing, wherever a unit can go" {
     }
   }
 }
+
+test "an amount that could be read in two ways is read in one, and the reply shows which" {
+  var session = Session()
+  expect say(edit session, "INGREDIENT 1 pound cake") == "OK Listed 1 lb cake."
+  expect say(edit session, "INGREDIENT 12 x cup cakes") == "OK Listed 12 x cup cakes."
+  expect say(edit session, "INGREDIENT 1 cup milk") == "OK Listed 1 cup of milk."
+  expect say(edit session, "STEP Brush: 1/4 tsp milk, 2 x cup cakes -> cookies")
+    == "OK Step 1. Brush: 2 x cup cakes, 1/192 cup of milk (about 0.00521) -> 1 batch of cookies"
+  expect say(edit session, "STEP Stack: 3 cookies -> 1 tower") == """
+      MORE       make enough for this step too
+      REST       use just the 1 batch of cookies
+      UNDO       take back this step
+    ASK Not enough: this step wants 3 batches of cookies, but there's 1 batch of cookies: 1 batch unused.
+    """
+}

@@ -129,6 +129,34 @@ test "a line that says what its step makes is accepted only for that step" {
   expect cooked_plan(session).starts_with(one_glazed_bun.replace("_", "2"))
 }
 
+test "a wrong step is refused first, then a wrong food, and then a line that doesn't suit the mode" {
+  recipe = glazed_buns(melting, kneading).trim_suffix("\nDONE")
+  not_yet = "That's for shot mode. Finish the recipe with DONE first."
+  var session = after(recipe)
+  expect_refusal(session, "ROUND step 1 to 1, making dough", "It's step 2 that makes dough.")
+  expect_refusal(session, "ROUND step 2 to 1, making dough", not_yet)
+  expect_refusal(session, "ADD 2, making dough", "There's no question to answer.")
+
+  expect say(edit session, "DONE").ends_with("\nASK Unused: what happens to 6 g salt?")
+  expect_refusal(session, "ADD 1 for jam, making dough", "It's step 2 that makes dough.")
+  expect_refusal(session, "MORE for jam", "This question is about salt.")
+  expect_refusal(session, "MORE for salt", "That isn't one of the choices.")
+  expect_refusal(session, "ROUND step 2 to 1", "Answer the question first, or UNDO.")
+  expect_refusal(session, "PLAN", not_yet)
+}
+
+test "UNDO quotes a ROUND as SCRIPT writes it, and takes back an ADD along with its DONE" {
+  recipe = glazed_buns(melting, kneading).trim_suffix("\nDONE")
+  var session = after(recipe, "DONE; ADD 2; round step 2 to 0.25")
+  expect say(edit session, "UNDO") == "OK Took back: ROUND step 2 to 1/4, making dough"
+  expect say(edit session, "UNDO") == "OK Took back: DONE"
+  expect say(edit session, "SCRIPT").cut_text("\nOK ").0.lines().map(line => line.trim())
+    == recipe.lines()
+
+  traced = say(edit session, "TRACE")
+  expect traced.contains("6 g salt: 6 g unused\n") and traced.contains("12 x buns: 12 unused\n")
+}
+
 test "ADD can name any of its step's outputs, and no other answer can name one" {
   var session = after("""
     INGREDIENT 3 eggs

@@ -2,7 +2,7 @@
 import ../helpers { after, cooked_plan, expect_refusal, plan_for, reply_to, say }
 import ../knife
 import ../rational { number }
-import ../samples { custard, tart }
+import ../samples { custard, tart, tart_with_cream }
 
 // ## The plan
 
@@ -61,6 +61,16 @@ test "an ingredient can be shown, and steps that no shot needs are skipped" {
   expect sheet.contains("3 x eggs: 1 to step 1, 1 to photograph, 1 spare\n")
   expect sheet.contains("Step 3. Whisk: skip it\n")
   expect not sheet.contains("cream")
+}
+
+test "served food is bought only if it's shown, and an ingredient gets no SET ASIDE line" {
+  expect not plan_for(tart_with_cream, "SHOW tart").contains("cream")
+
+  sheet = plan_for(tart_with_cream, "SHOW tart; SHOW lemon; SHOW 50 ml cream, 1 spare")
+  expect sheet.contains("\n    100 ml cream: 50 ml to photograph, 50 ml spare\n")
+  expect sheet.contains("\n    2 x lemons: 1 to step 1, 1 to photograph\n")
+  expect sheet.lines().filter(line => line.contains("SET ASIDE"))
+    == ["    SET ASIDE 1 x tart to photograph"]
 }
 
 test "a step's outputs come from the same batch, and the surplus is discarded" {
@@ -149,6 +159,24 @@ test "shots can be replaced and dropped, and outlast an EDIT" {
     each("SHOW tart, -1 spares", "SHOW tart, 1001 spares", "SHOW tart, dough"),
     "Ask for 0 to 1000 spares, as in SHOW slice, 2 spares.",
   )
+}
+
+test "after MORE, a share or a bare name is of the larger amount, but a batch is as it was" {
+  session = after("""
+    INGREDIENT 200 g flour
+    STEP Bake: flour -> 1 tart
+    STEP Cut: tart -> 8 slices
+    STEP Crumble: tart -> crumbs
+    MORE
+    DONE
+    DISCARD
+    """)
+  (typed, shown) = each(
+    ("half of tart", "1 x tart"),
+    ("1/2 batch of tart", "1/2 x tart"),
+    ("flour", "400 g flour"),
+  )
+  expect reply_to(session, "SHOW {typed}") == "  {shown}, 0 spares\nOK 1 stage on the table."
 }
 
 // ## Cutting a counted food

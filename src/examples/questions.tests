@@ -2,7 +2,6 @@
 import ../helpers { after, cooked_plan, expect_refusal, reply_to, say }
 import ../measure { Unit }
 import ../samples { butter_twice, custard, pantry }
-import ../session
 
 // ## Food that's used twice
 

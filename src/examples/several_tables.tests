@@ -1,6 +1,6 @@
 // Shots on several tables, and their plan.
 import ../helpers { after, expect_refusal, plan_for, reply_to, say }
-import ../samples { buns, custard }
+import ../samples { buns, custard, tart_with_cream }
 import ../session { Session }
 
 // ## Tables
@@ -116,6 +116,29 @@ test "a by-product is discarded each time that it's made" {
   sheet = plan_for(custard, "DONE; DISCARD; DISCARD; SHOW 2 yolks; TABLE 2; SHOW 1/2 custard")
   expect at_table(sheet, 1).ends_with("PHOTOGRAPH table 1; Discard 2 x whites")
   expect at_table(sheet, 2).ends_with("Discard 1/2 x yolks; Discard 2 x whites")
+}
+
+const with_ingredients_shown =
+  "SHOW tart; SHOW lemon; SHOW 50 ml cream, 1 spare; TABLE 2; SHOW tart"
+
+test "an ingredient's shot is set aside ahead of its table's steps" {
+  sheet = plan_for(tart_with_cream, with_ingredients_shown)
+  expect sheet.lines()[1..4].map(line => line.cut(':').0.trim())
+    == ["400 g flour", "100 ml cream", "3 x lemons"]
+  expect sheet.contains("""
+      Table 1
+        SET ASIDE 50 ml cream to photograph
+        SET ASIDE 50 ml cream as spare
+        SET ASIDE 1 x lemons to photograph
+        Step 1.
+    """)
+}
+
+test "DROP takes off a whole shot, whatever amount it names" {
+  var session = after(tart_with_cream, "{with_ingredients_shown}; TABLE 1")
+  expect say(edit session, "DROP 1/2 of lemon")
+    == "  1 x tart, 0 spares\n  50 ml cream, 1 spare\nOK 2 stages on the table."
+  expect say(edit session, "DROP 1 ml cream") == "  1 x tart, 0 spares\nOK 1 stage on the table."
 }
 
 // ## Food that comes back
@@ -261,4 +284,42 @@ test "each table does a step in multiples of its size, and holds the surplus for
   expect steps_at(sheet, 2)
     == ["1. Knead: 1/2 x the recipe", "2. Prove: 1/2 x the recipe", "3. Bake: 1/2 x the recipe"]
   expect at_table(sheet, 2).ends_with("PHOTOGRAPH table 2; Discard 1/4 batch of dough")
+}
+
+test "a step with a size and two outputs feeds two tables, and a photograph comes back" {
+  pie = """
+    INGREDIENT 4 eggs
+    STEP Separate: eggs -> 4 yolks, 4 whites
+    STEP Whip: whites -> meringue
+    STEP Cook: yolks -> curd
+    STEP Top: curd, meringue -> 1 pie
+    DONE
+    """
+  sheet =
+    plan_for(pie, "ROUND step 1 to 1/2; SHOW 1/4 meringue, reuse; SHOW yolk; TABLE 2; SHOW pie")
+  expect sheet.starts_with("  Shopping list\n    6 x eggs:")
+  expect sheet.contains("""
+      Table 1
+        Step 1. Separate: 1/2 x the recipe
+          Take 2 x eggs
+          Make 2 x yolks, 2 x whites
+        SET ASIDE 1 x yolks to photograph
+        Step 2. Whip: 1/4 x the recipe
+          Take 1 x whites
+          Make 1/4 batch of meringue
+        SET ASIDE 1/4 batch of meringue to photograph
+        PHOTOGRAPH table 1
+        TAKE BACK 1/4 batch of meringue
+        Hold 1 x yolks
+        Hold 1 x whites
+        Hold 1/4 batch of meringue
+      Table 2
+    """)
+  expect steps_at(sheet, 2) == [
+    "1. Separate: 1 x the recipe",
+    "2. Whip: 3/4 x the recipe",
+    "3. Cook: 1 x the recipe",
+    "4. Top: 1 x the recipe",
+  ]
+  expect at_table(sheet, 2).ends_with("; Discard 1 x yolks; Discard 2 x whites")
 }
