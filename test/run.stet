@@ -4,6 +4,8 @@ import net
 import settings
 import tasks
 
+const max_line_size = 2_000
+
 // Sends some lines and a QUIT on a new connection, and returns all that the server says.
 fn converse(port: net.Port, lines: Str) -> Text {
   client = net.connect("127.0.0.1", port)
@@ -37,6 +39,12 @@ fn spice(number: Int) -> Text { "spice {number.zero_pad(3)} ".pad_end(40, 'x') }
 
 fn stage(number: Int) -> Text { "stage {number.zero_pad(3)} ".pad_end(80, 'x') }
 
+// Returns a STEP with these inputs and outputs, and an action that fills the rest of the line.
+fn longest_step(foods: Str) -> Text {
+  ending = ":{foods}"
+  "STEP Stir".pad_end(max_line_size - ending.size, 'r') + ending
+}
+
 // Gives each of 100 steps a size, which is seldom the next step's.
 fn every_step_rounded() -> List<Text> {
   List.filled_by(100, step => "ROUND step {step + 1} to 1/{1 + step % 4}")
@@ -49,10 +57,7 @@ fn check_largest_recipe(port: net.Port, rounds: [Text]) {
   lines.push("INGREDIENT 1 {stage(0)}")
   for step in 0..100 {
     inputs = List.filled_by(29, i => "1 g {spice((step * 29 + i) % 199)}").join(",")
-    lines.push(
-      "STEP Stir".pad_end(2_000 - inputs.size - 167, 'r')
-        + ":{inputs},{stage(step)}-> 1 {stage(step + 1)}"
-    )
+    lines.push(longest_step("{inputs},{stage(step)}-> 1 {stage(step + 1)}"))
     for i in 0..29 {
       if step * 29 + i >= 199 { lines.push("MORE") }
     }
@@ -90,8 +95,7 @@ fn check_largest_shoot(port: net.Port, rounds: [Text], min_bytes: Int) {
   lines.push("INGREDIENT 1 pinch {stages[0]}")
   for step in 0..100 {
     inputs = List.filled_by(29, i => "2pinch {spices[(step * 29 + i) % 199]}").join(",")
-    foods = ":{inputs},{stages[step]}->{stages[step + 1]}"
-    lines.push("STEP Stir".pad_end(2_000 - foods.size, 'r') + foods)
+    lines.push(longest_step("{inputs},{stages[step]}->{stages[step + 1]}"))
   }
 
   lines.push("DONE")
@@ -155,9 +159,8 @@ fn check_longest_plan(port: net.Port) {
   ]
   for step in 3..=100 {
     earlier = if step == 3 { "" } else { ",t{step - 1}" }
-    foods = ":1 {first[0]},1 {second[0]}{earlier}->t{step}"
     if step > 3 { lines.push("EDIT") }
-    lines.push("STEP Stir".pad_end(2_000 - foods.size, 'r') + foods)
+    lines.push(longest_step("1 {first[0]},1 {second[0]}{earlier}->t{step}"))
     if step > 3 { lines.append(["MORE", "MORE"]) }
     lines.push("DONE")
     for _ in 0..27 { lines.push("ADD {step}") }
