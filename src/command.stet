@@ -2,10 +2,9 @@
 import ./fraction { Fraction }
 import ./measure { Quantity }
 import ./mention { Mention }
-import ./plan { Spares }
 import ./recipe { max_inputs, NewFood, too_many_inputs }
 import ./reply { refusal }
-import ./shoot { max_tables, TableNumber }
+import ./shot_list { max_tables, Spares, TableNumber }
 import ./step_size { StepSize }
 
 pub const max_line_size = 2_000

@@ -3,9 +3,9 @@
 import ./fraction
 import ./kitchen
 import ./measure { Unit }
-import ./plan { Shot }
 import ./rational { exact, number, Rational }
 import ./recipe { Recipe }
+import ./shot_list { Shot }
 import ./step_size { StepSizes }
 
 // Food is on the counter from when it's bought or made until a line says where it goes.

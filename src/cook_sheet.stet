@@ -3,9 +3,10 @@ import ./describe
 import ./food { Food }
 import ./fraction { Fraction }
 import ./measure
-import ./plan { Plan, Shot }
+import ./plan { Plan }
 import ./recipe { Recipe, Step }
-import ./shoot { Ledger, Shoot, Table }
+import ./shoot { Ledger, Shoot }
+import ./shot_list { Shot, Table }
 import ./stock { Destination }
 
 // ## One table

@@ -1,8 +1,8 @@
 // Puts a recipe into words.
 import ./food { Food }
 import ./fraction { Fraction }
-import ./plan { Shot }
 import ./recipe { Recipe }
+import ./shot_list { Shot }
 import ./stock { Destination, Portion }
 
 fn destination(to: Destination) -> Text {

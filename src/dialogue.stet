@@ -4,11 +4,12 @@ import ./cook_sheet
 import ./describe
 import ./fraction { at_most, Fraction }
 import ./mention { Mention }
-import ./plan { can_be_cut, Shot, Spares }
+import ./plan
 import ./questions
 import ./recipe { are_distinct, is_accounted_for, Need, NewFood, Recipe, too_little_for }
 import ./reply { refusal, Reply }
-import ./shoot { max_tables, Table, TableNumber }
+import ./shoot
+import ./shot_list { can_be_cut, max_tables, Shot, Spares, Table, TableNumber }
 import ./step_size { StepSize, StepSizes }
 import ./stock { Portion }
 

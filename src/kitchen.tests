@@ -1,9 +1,10 @@
 // A model kitchen that cooks a plan forward, with arithmetic of its own, to see that it works.
 import ./fraction
 import ./knife
-import ./plan { Plan, Shot }
+import ./plan { Plan }
 import ./rational { exact, number, Rational }
 import ./recipe { Recipe }
+import ./shot_list { Shot }
 import ./step_size { StepSizes }
 import ./stock { Destination, Stock }
 

@@ -10,18 +10,11 @@ import ./exact {
 }
 import ./food { Food }
 import ./fraction { at_most, Fraction, is_sum }
-import ./plan { on_table, Shot }
 import ./recipe { Recipe }
 import ./scaling { feeds_steps, is_for_step }
+import ./shot_list { on_table, Shot, Table }
 import ./step_size { difference_fits, fits_size, keeps_sizes, StepSizes }
 import ./stock { Portion, Stock }
-
-pub const max_tables = 20
-
-pub type TableNumber = Int where 1 <= it <= max_tables
-
-// Shots are found by their foods' positions in the recipe.
-pub data Table { number: TableNumber, shots: Map<Size, Shot> = Map() }
 
 // The cooking for one table.
 pub data Turn {

@@ -8,7 +8,7 @@ import ./kitchen
 import ./knife
 import ./rational { exact, number, Rational }
 import ./recipe { Recipe }
-import ./shoot { Table }
+import ./shot_list { Table }
 import ./step_size { StepSizes }
 
 // What she knows of one food.
