@@ -3,15 +3,15 @@ import ./describe
 import ./food { Food }
 import ./fraction { Fraction }
 import ./measure
-import ./plan { Plan }
+import ./one_table
 import ./recipe { Recipe, Step }
-import ./shoot { Ledger, Shoot }
+import ./several_tables { Ledger }
 import ./shot_list { Shot, Table }
 import ./stock { Destination }
 
 // ## One table
 
-pub fn lines(plan: Plan, steps: [Step]) -> List<Text> {
+pub fn for_one_table(plan: one_table.Plan, steps: [Step]) -> List<Text> {
   var sheet = shopping_list(plan.foods)
   for step, batches in plan.batches {
     sheet.push(heading(steps, step, describe_batches(batches)))
@@ -32,23 +32,27 @@ pub fn lines(plan: Plan, steps: [Step]) -> List<Text> {
 
 // ## Several tables
 
-pub fn shoot_lines(shoot: Shoot, recipe: Recipe, tables: [Table]) -> List<Text> {
+pub fn for_several_tables(
+  plan: several_tables.Plan,
+  recipe: Recipe,
+  tables: [Table],
+) -> List<Text> {
   var bought = List<Food>()
-  for at, ledger in shoot.ledgers {
+  for at, ledger in plan.ledgers {
     if ledger is :bought(stock) { bought.push(Food { ..recipe.foods[at], stock }) }
   }
 
   var sheet = shopping_list(bought)
   sheet.push("Batches in all")
-  for step, batches in shoot.turns[tables.size - 1].so_far {
+  for step, batches in plan.turns[tables.size - 1].so_far {
     sheet.push("  {heading(recipe.steps, step, describe_batches(batches))}")
   }
 
   for now, table in tables {
     sheet.push("Table {table.number}")
-    sheet.append(before_photograph(recipe, table, shoot.turns[now].batches))
+    sheet.append(before_photograph(recipe, table, plan.turns[now].batches))
     sheet.push("  PHOTOGRAPH table {table.number}")
-    sheet.append(after_photograph(recipe.foods, table, shoot.ledgers, now))
+    sheet.append(after_photograph(recipe.foods, table, plan.ledgers, now))
   }
 
   sheet

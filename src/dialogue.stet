@@ -4,11 +4,11 @@ import ./cook_sheet
 import ./describe
 import ./fraction { at_most, Fraction }
 import ./mention { Mention }
-import ./plan
+import ./one_table
 import ./questions
 import ./recipe { are_distinct, is_accounted_for, Need, NewFood, Recipe, too_little_for }
 import ./reply { refusal, Reply }
-import ./shoot
+import ./several_tables
 import ./shot_list { can_be_cut, max_tables, Shot, Spares, Table, TableNumber }
 import ./step_size { StepSize, StepSizes }
 import ./stock { Portion }
@@ -365,11 +365,11 @@ pub fn Dialogue.plan(self) -> Reply {
     [] => fail refusal("SHOW a stage first.")
     [only] => reply.ok(
       "That puts {stages} on the table together.",
-      cook_sheet.lines(plan.make(@recipe, only.shots, @sizes), @recipe.steps),
+      cook_sheet.for_one_table(one_table.plan(@recipe, only.shots, @sizes), @recipe.steps),
     )
     else => reply.ok(
       "That puts {stages} on {tables.size} tables.",
-      cook_sheet.shoot_lines(shoot.make(@recipe, tables, @sizes), @recipe, tables),
+      cook_sheet.for_several_tables(several_tables.plan(@recipe, tables, @sizes), @recipe, tables),
     )
   }
 }

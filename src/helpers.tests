@@ -2,7 +2,7 @@
 import ./cook
 import ./dialogue { Dialogue }
 import ./session { Session }
-import ./shoot_cook
+import ./several_tables_cook
 
 // Sends a line, and returns the reply.
 pub fn say(edit session: Session, line: Str) -> Text {
@@ -37,7 +37,7 @@ pub fn cooked_plan(session: Session) -> Text {
   Dialogue { recipe, sizes, .. } = session.dialogue
   match session.dialogue.tables_with_shots() {
     [only] => cook.expect_sheet_lays_table(recipe, only.shots, sizes, sheet)
-    tables => shoot_cook.expect_sheet_lays_tables(recipe, tables, sizes, sheet)
+    tables => several_tables_cook.expect_sheet_lays_tables(recipe, tables, sizes, sheet)
   }
 
   sheet

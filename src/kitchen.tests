@@ -1,7 +1,7 @@
 // A model kitchen that cooks a plan forward, with arithmetic of its own, to see that it works.
 import ./fraction
 import ./knife
-import ./plan { Plan }
+import ./one_table { Plan }
 import ./rational { exact, number, Rational }
 import ./recipe { Recipe }
 import ./shot_list { Shot }

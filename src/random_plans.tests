@@ -4,7 +4,7 @@ import ./dialogue { Dialogue }
 import ./helpers { after, cooked_plan, say }
 import ./kitchen
 import ./muddler { any_food, any_recipe, muddle_through, pick, round_at_random }
-import ./plan
+import ./one_table
 import ./session { Session }
 
 test "the plan for any recipe can be cooked, and wastes nothing" (seed: u64) {
@@ -24,7 +24,7 @@ fn expect_plan_cooks(session: Session) {
   Dialogue { recipe, tables, sizes, mode, .. } = session.dialogue
   shots = tables[0].shots
   expect mode is :shooting
-  planned = plan.make(recipe, shots, sizes)
+  planned = one_table.plan(recipe, shots, sizes)
   kitchen.expect_it_cooks(recipe, shots, planned)
   kitchen.expect_no_waste(recipe, sizes, planned)
   if not session.dialogue.tables_with_shots().is_empty() { _ = cooked_plan(session) }

@@ -1,4 +1,4 @@
-part of plan
+part of one_table
 
 // If there's room for a shot with its spares, the two can be taken one after the other.
 proof fn shot_fits(left: Fraction, shot: Shot, spares: Fraction) {

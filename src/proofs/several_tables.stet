@@ -1,4 +1,4 @@
-part of shoot
+part of several_tables
 
 // Adding to a running total keeps it equal to the sum that it stands for.
 proof fn adds_exactly(sum: Fraction, a: Fraction, b: Fraction, exact_a: Exact, exact_b: Exact) {

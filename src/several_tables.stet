@@ -1,5 +1,5 @@
 // Plans a shoot of several tables, which are photographed one after another.
-part shoot_rules, proofs/shoot
+part several_tables_rules, proofs/several_tables
 
 import ./demand {
   demand, is_just_enough, makes_enough, makes_just_enough, makes_whole_items, meets_demand, taken,
@@ -30,9 +30,9 @@ pub data Leftover { amount: Fraction, is_held: Bool }
 pub type Ledger = bought(Stock) | made(List<Leftover>)
 
 // There's a turn for each table, and a ledger for each food.
-pub data Shoot { turns: List<Turn>, ledgers: List<Ledger> }
+pub data Plan { turns: List<Turn>, ledgers: List<Ledger> }
 
-pub fn make(recipe: Recipe, tables: [Table], sizes: StepSizes) -> Shoot {
+pub fn plan(recipe: Recipe, tables: [Table], sizes: StepSizes) -> Plan {
   require not tables.is_empty()
 
   // By each table, each step has been done the fewest times that serve the tables so far.
@@ -64,7 +64,7 @@ pub fn make(recipe: Recipe, tables: [Table], sizes: StepSizes) -> Shoot {
     })
   }
 
-  Shoot { turns, ledgers }
+  Plan { turns, ledgers }
 }
 
 // ## Cooking

@@ -1,5 +1,5 @@
 // Plans a shoot of one table: what to buy and make so that every shot is on it at once.
-part proofs/plan
+part proofs/one_table
 
 import ./demand {
   demand, is_just_enough, makes_enough, makes_just_enough, makes_whole_items, taken,
@@ -104,7 +104,7 @@ pub spec fn is_thrifty(food: Food, is_to_order: Bool) -> Bool {
 }
 
 // Shots are found by their foods' positions in the recipe.
-pub fn make(recipe: Recipe, shots: Map<Size, Shot>, sizes: StepSizes) -> Plan {
+pub fn plan(recipe: Recipe, shots: Map<Size, Shot>, sizes: StepSizes) -> Plan {
   // The steps and the shots all get their amounts of each food, and all the rest is discarded.
   // A Stock's own claim adds that these portions don't overlap, and make up exactly its total.
   claim if succeeds {
@@ -134,7 +134,7 @@ pub fn make(recipe: Recipe, shots: Map<Size, Shot>, sizes: StepSizes) -> Plan {
     }
 
     proof in_order(on_table(shots.get(at)), exact(wanted[at]), exact(food.stock.left))
-    foods.push(set_aside(food, shots.get(at)))
+    foods.push(divide_rest(food, shots.get(at)))
     proof {
       spec is_lone_item = food.unit is :item and is_made_to_order(recipe.foods, at, sizes)
       if is_lone_item and food.source is some(step) {
@@ -164,7 +164,7 @@ pub fn wanted_on_table(food_count: Size, shots: Map<Size, Shot>) -> List<Fractio
 }
 
 // Divides what the steps leave of a food between the table and the bin.
-fn set_aside(take food: Food, shot: Shot?) -> Food {
+fn divide_rest(take food: Food, shot: Shot?) -> Food {
   proved require every portion in food.stock.portions { portion.to is :step(_) }
   proved require on_table(shot).at_most(exact(food.stock.left))
   claim if succeeds {

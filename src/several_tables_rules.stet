@@ -1,5 +1,5 @@
 // What the claims about a shoot mean. None of this is built.
-part of shoot
+part of several_tables
 
 pub spec fn is_ledger(
   ledger: Ledger,

@@ -31,15 +31,15 @@ fn tart_recipe() -> Recipe {
 }
 
 // Plans the tart with one shot on each table.
-fn shoot_of(shots: [(Size, Shot)], sizes: StepSizes = Map()) -> Shoot {
+fn shoot_of(shots: [(Size, Shot)], sizes: StepSizes = Map()) -> Plan {
   tables =
     List.filled_by(shots.size, at => Table { number: at + 1, shots: Map.of_pairs([shots[at]]) })
-  make(tart_recipe(), tables, sizes)
+  plan(tart_recipe(), tables, sizes)
 }
 
 fn shot(amount: Fraction, spares: Int = 0) -> Shot { Shot { amount, spares } }
 
-fn Shoot.batches_by_table(self) -> Text { @turns.map(turn => "{turn.batches}").join(" ") }
+fn Plan.batches_by_table(self) -> Text { @turns.map(turn => "{turn.batches}").join(" ") }
 
 test "a step runs again for a later table, and no sooner" {
   planned = shoot_of([(dough, shot(ratio(1, 2), spares: 1)), (tart, shot(whole(2)))])
@@ -70,7 +70,7 @@ test "a step with a size still makes whole items" {
 }
 
 // Says where an ingredient goes, or what's left of a made food after each table.
-fn Shoot.ledger(self, food: Size) -> Text {
+fn Plan.ledger(self, food: Size) -> Text {
   match @ledgers[food] {
     :bought(stock) => describe.balance(Food { ..tart_recipe().foods[food], stock })
     :made(left) =>
