@@ -60,6 +60,14 @@ pub proof fn sum_is_exact(sum: Fraction, a: Fraction, b: Fraction) {
   claim is_sum(sum, a, b) == exact(sum).equals(exact(a).plus(exact(b)))
 }
 
+// Adding to a running total keeps it equal to the sum that it stands for.
+pub proof fn adds_exactly(sum: Fraction, a: Fraction, b: Fraction, exact_a: Exact, exact_b: Exact) {
+  require is_sum(sum, a, b), exact(a).equals(exact_a), exact(b).equals(exact_b)
+  claim exact(sum).equals(exact_a.plus(exact_b))
+
+  equal_sums(exact(a), exact(b), exact_a, exact_b)
+}
+
 pub proof fn part_is_smaller(sum: Fraction, part: Fraction, rest: Fraction) {
   require is_sum(sum, part, rest)
   claim exact(part).at_most(exact(sum))
@@ -98,4 +106,31 @@ pub proof fn can_take(total: Exact, left: Fraction, gone: Exact, portion: Fracti
   }
 
   rest_covers(total, exact(left), gone, size)
+}
+
+// If there's room for two portions together, they can be taken one after the other, and what then
+// remains is less by just their sum.
+pub proof fn both_fit(left: Fraction, first: Fraction, second: Fraction, both: Exact) {
+  require exact(first).plus(exact(second)).equals(both), both.at_most(exact(left))
+  claim at_most(first, left)
+  claim every rest: Fraction {
+    if is_sum(left, rest, first) {
+      at_most(second, rest) and every remains: Fraction {
+        if is_sum(rest, remains, second) { exact(left).equals(exact(remains).plus(both)) }
+      }
+    }
+  } by {
+    sum_is_exact(left, rest, first)
+    can_take(exact(left), rest, exact(first), second, exact(second))
+    prove every remains: Fraction {
+      if is_sum(rest, remains, second) { exact(left).equals(exact(remains).plus(both)) }
+    } by {
+      equal_sums(exact(remains), exact(first).plus(exact(second)), exact(remains), both)
+    }
+  }
+
+  spec sum = exact(first).plus(exact(second))
+  in_order(sum, both, exact(left))
+  prove exact(first).at_most(sum)
+  in_order(exact(first), sum, exact(left))
 }

@@ -4,12 +4,9 @@ part proofs/one_table
 import ./demand {
   demand, is_just_enough, makes_enough, makes_just_enough, makes_whole_items, taken,
 }
-import ./exact {
-  can_take, equal_sums, exact, Exact, in_order, product_is_exact, rest_covers, sum_is_exact,
-  sums_regroup,
-}
+import ./exact { both_fit, equal_sums, exact, Exact, in_order, product_is_exact, rest_covers }
 import ./food { Food }
-import ./fraction { at_most, Fraction, is_product, is_sum }
+import ./fraction { at_most, Fraction, is_product }
 import ./measure { Unit }
 import ./recipe { Recipe }
 import ./scaling { feeds_steps, is_for_step, is_made_by, provides }
@@ -186,7 +183,8 @@ fn divide_rest(take food: Food, shot: Shot?) -> Food {
 
   if shot is some(shown) {
     spares = shown.for_spares()
-    proof shot_fits(food.stock.left, shown, spares)
+    prove exact(shown.amount).plus(exact(spares)).equals(on_table(shown))
+    proof both_fit(food.stock.left, shown.amount, spares, on_table(shown))
     food.stock.give(:photo, shown.amount)
     food.stock.give(:spares, spares)
   }

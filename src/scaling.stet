@@ -5,11 +5,11 @@ import ./demand {
   demand, is_just_enough, makes_enough, makes_just_enough, makes_whole_items, meets_demand, taken,
 }
 import ./exact {
-  can_take, equal_sums, exact, Exact, in_order, product_is_exact, rest_covers, scaling_keeps_order,
-  sum_is_exact, sums_regroup,
+  adds_exactly, can_take, exact, Exact, in_order, product_is_exact, rest_covers,
+  scaling_keeps_order, sums_regroup,
 }
 import ./food { Food }
-import ./fraction { at_most, Fraction, is_product, is_sum }
+import ./fraction { at_most, Fraction, is_product }
 import ./step_size { fits_size, StepSize, StepSizes }
 import ./stock { Destination, Portion, Stock }
 
@@ -277,14 +277,10 @@ pub fn combined_need(food: Food, batches: [Fraction], wanted: Fraction) -> Fract
     spec before = need
     need = need.plus(amount)
     proof {
-      adds_portion(
-        need,
-        before,
-        amount,
-        exact(wanted),
-        taken(portions[..at], batches),
-        exact(portion.amount).times(exact(batches[step])),
-      )
+      spec earlier = taken(portions[..at], batches)
+      spec next = exact(portion.amount).times(exact(batches[step]))
+      adds_exactly(need, before, amount, exact(wanted).plus(earlier), next)
+      sums_regroup(exact(wanted), earlier, next)
     }
   }
 

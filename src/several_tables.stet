@@ -5,8 +5,8 @@ import ./demand {
   demand, is_just_enough, makes_enough, makes_just_enough, makes_whole_items, meets_demand, taken,
 }
 import ./exact {
-  adding_keeps_order, can_take, equal_sums, exact, Exact, in_order, product_is_exact,
-  scaling_keeps_order, sum_is_exact, sums_regroup,
+  adding_keeps_order, adds_exactly, both_fit, equal_sums, exact, Exact, in_order, product_is_exact,
+  rest_covers, scaling_keeps_order, sums_regroup,
 }
 import ./food { Food }
 import ./fraction { at_most, Fraction, is_sum }
@@ -204,15 +204,17 @@ fn buy(food: Food, at: Size, tables: [Table], turns: [Turn]) -> Stock {
   spec for_steps = taken(food.stock.portions, last.so_far)
   proof all_uses_fit(exact(total), for_steps, exact(last.wanted[at]), tables, at)
   var stock = scaling.share_out(total, food.stock, last.so_far)
-  proof both_fit(
-    exact(total),
-    stock.left,
-    for_steps,
-    photos,
-    spent_on_photos(tables, at),
-    spares,
-    spent_on_spares(tables, at),
-  )
+  proof {
+    rest_covers(exact(total), exact(stock.left), for_steps, spent(tables, at))
+    equal_sums(
+      exact(photos),
+      exact(spares),
+      spent_on_photos(tables, at),
+      spent_on_spares(tables, at),
+    )
+    both_fit(stock.left, photos, spares, spent(tables, at))
+  }
+
   stock.give(:photo, photos)
   stock.give(:spares, spares)
   stock.give_rest(:discarded)

@@ -1,29 +1,5 @@
 part of one_table
 
-// If there's room for a shot with its spares, the two can be taken one after the other.
-proof fn shot_fits(left: Fraction, shot: Shot, spares: Fraction) {
-  require on_table(shot).at_most(exact(left))
-  require is_product(spares, shot.amount, fraction.whole(shot.spares))
-  claim exact(shot.amount).plus(exact(spares)).equals(on_table(shot))
-  claim at_most(shot.amount, left)
-  claim every rest: Fraction {
-    if is_sum(left, rest, shot.amount) {
-      at_most(spares, rest) and every binned: Fraction {
-        if is_sum(rest, binned, spares) { exact(left).equals(exact(binned).plus(on_table(shot))) }
-      }
-    }
-  } by {
-    spec both = exact(shot.amount).plus(exact(spares))
-    sum_is_exact(left, rest, shot.amount)
-    can_take(exact(left), rest, exact(shot.amount), spares, exact(spares))
-    prove every binned: Fraction {
-      if is_sum(rest, binned, spares) { exact(left).equals(exact(binned).plus(on_table(shot))) }
-    } by {
-      equal_sums(exact(binned), both, exact(binned), on_table(shot))
-    }
-  }
-}
-
 // What's discarded is the total less the demand, so it's small if the total is just enough.
 proof fn little_is_binned(
   stock: Stock,

@@ -10,25 +10,6 @@ proof fn taken_grows(portions: [Portion], batches: [Fraction], count: Int) {
   }
 }
 
-// Adding a step's portion keeps a running total equal to the demand so far.
-proof fn adds_portion(
-  sum: Fraction,
-  before: Fraction,
-  portion: Fraction,
-  wanted: Exact,
-  earlier: Exact,
-  next: Exact,
-) {
-  require exact(before).equals(wanted.plus(earlier)),
-    exact(portion).equals(next),
-    is_sum(sum, before, portion)
-  claim exact(sum).equals(wanted.plus(earlier.plus(next)))
-
-  sum_is_exact(sum, before, portion)
-  equal_sums(exact(before), exact(portion), wanted.plus(earlier), next)
-  sums_regroup(wanted, earlier, next)
-}
-
 // If a/b and c/d are equal, they round up to the same number.
 pub proof fn same_ceiling(ceiling: Int, a: Int, b: Int, c: Int, d: Int) {
   require b >= 1, d >= 1, a * d == c * b, (ceiling - 1) * b < a <= ceiling * b

@@ -1,13 +1,5 @@
 part of several_tables
 
-// Adding to a running total keeps it equal to the sum that it stands for.
-proof fn adds_exactly(sum: Fraction, a: Fraction, b: Fraction, exact_a: Exact, exact_b: Exact) {
-  require is_sum(sum, a, b), exact(a).equals(exact_a), exact(b).equals(exact_b)
-  claim exact(sum).equals(exact_a.plus(exact_b))
-
-  equal_sums(exact(a), exact(b), exact_a, exact_b)
-}
-
 // A table spends no more than is on it.
 proof fn spends_what_is_shown(tables: [Table], food: Size) {
   require tables.size > 0
@@ -44,29 +36,6 @@ proof fn all_uses_fit(total: Exact, for_steps: Exact, wanted: Exact, tables: [Ta
   adding_keeps_order(spent(tables, food), wanted, for_steps)
   prove for_steps.at_most(wanted.plus(for_steps))
   in_order(for_steps, wanted.plus(for_steps), total)
-}
-
-// If there's room for two portions together, they can be taken one after the other.
-proof fn both_fit(
-  total: Exact,
-  left: Fraction,
-  gone: Exact,
-  first: Fraction,
-  first_size: Exact,
-  second: Fraction,
-  second_size: Exact,
-) {
-  require total.equals(exact(left).plus(gone)),
-    first_size.plus(second_size).plus(gone).at_most(total)
-  require exact(first).equals(first_size), exact(second).equals(second_size)
-  claim at_most(first, left)
-  claim every rest: Fraction {
-    if is_sum(left, rest, first) { at_most(second, rest) }
-  } by {
-    can_take(total, rest, gone.plus(first_size), second, second_size)
-  }
-
-  can_take(total, left, gone, first, first_size)
 }
 
 // The greatest need, rounded up if it has to be, is the least purchase.
