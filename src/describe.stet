@@ -43,10 +43,12 @@ pub fn inputs(foods: [Food], step: Size, batches: Fraction = fraction.one) -> Te
 
 // Lists what comes out of a step.
 pub fn outputs(foods: [Food], step: Size, batches: Fraction = fraction.one) -> Text {
-  foods
-    .filter(food => food.source == step)
-    .map(food => food.show(food.stock.total.times(batches)))
-    .join(", ")
+  var parts = List<Text>()
+  for food in foods {
+    if food.source == step { parts.push(food.show(food.stock.total.times(batches))) }
+  }
+
+  parts.join(", ")
 }
 
 pub fn step(recipe: Recipe, at: Size) -> Text {
