@@ -1,8 +1,8 @@
-// Parses a line of the dialogue.
+// Parses a line of the dialogue, and writes the lines that a script keeps.
 import ./fraction { Fraction }
 import ./measure { Quantity }
 import ./mention { Mention }
-import ./recipe { max_inputs, NewFood, too_many_inputs }
+import ./recipe { max_inputs, NewFood, Recipe, too_many_inputs }
 import ./reply { refusal }
 import ./shot_list { max_tables, Spares, TableNumber }
 import ./step_size { StepSize }
@@ -16,20 +16,6 @@ pub data NamedStep { at: Size, making: Text? }
 
 // An answer to one of the server's questions.
 pub type Answer = more | use_rest | split(share: Fraction) | discard | serve | add_to(NamedStep)
-
-// Writes it as it's typed.
-pub Answer is Shown {
-  fn text(self) -> Text {
-    match self {
-      :more => "MORE"
-      :use_rest => "REST"
-      :split(share) => "SPLIT {share}"
-      :discard => "DISCARD"
-      :serve => "SERVE"
-      :add_to(step) => "ADD {step.at + 1}"
-    }
-  }
-}
 
 pub type Inputs = List<Mention> where it.size <= max_inputs
 
@@ -123,38 +109,7 @@ pub fn parse(line: Str) -> Command {
   }
 }
 
-// Returns none if the line isn't an answer.
-fn parse_answer(line: Str) -> Change? {
-  (lowered, making) = cut_making(line.lower_ascii())
-
-  // Any "for" after the first is part of the name, as in "MORE for butter for greasing".
-  padded = "{lowered} "
-  (choice, food) = padded.cut_text(" for ")
-  answer: Answer = match choice.trim_end().cut(' ') {
-    ("add", number) =>
-      :add_to(NamedStep { at: parse_step_number(number else "", example: "ADD 2"), making })
-    _ if making is not none => return none
-    ("discard", none) => :discard
-    ("serve", none) => :serve
-    ("more", none) => :more
-    ("rest", none) => :use_rest
-    ("split", share) => :split(parse_share(share else ""))
-    else => return none
-  }
-
-  :answer(answer, food.map(name => mention.read_name(name)))
-}
-
-// Takes an ending such as ", making dough" off some text in lower case. Returns the rest, and the
-// name.
-fn cut_making(text: Str) -> (Text, Text?) {
-  if text.cut_last(',') is (rest, some(ending))
-      and ending.trim().strip_prefix("making ") is some(name) {
-    return (rest.trim(), mention.read_name(name))
-  }
-
-  (text, none)
-}
+// ## The recipe
 
 fn parse_ingredient(text: Str) -> Change {
   food = mention.parse(text)
@@ -192,49 +147,11 @@ fn parse_output(text: Str) -> NewFood {
   NewFood { name, quantity }
 }
 
-fn parse_share(text: Str) -> Fraction {
-  if fraction.parse(fraction.spell_out_signs(text)) is some(share)
-      and not share.is_zero()
-      and fraction.one.exceeds(share) {
-    return share
-  }
-
-  fail refusal("Give this step's share, between 0 and 1, as in SPLIT 1/2.")
-}
-
-// People count steps from 1, and the code counts from 0.
-fn parse_step_number(text: Str, example: Str) -> Size {
-  if text.to_int() is some(number) and number >= 1 and Size.of(number - 1) is some(step) {
-    return step
-  }
-
-  fail refusal("Give a step's number, as in {example}.")
-}
+// ## Shots
 
 fn parse_table_number(text: Str) -> TableNumber {
   if text.to_int() is some(number) and TableNumber.of(number) is some(valid) { return valid }
   fail refusal("Give a table's number, from 1 to {max_tables}, as in TABLE 2.")
-}
-
-fn parse_round(text: Str) -> Change {
-  example = "ROUND step 1 to 1/2"
-  (lowered, making) = cut_making(text.lower_ascii())
-  if lowered.strip_prefix("step ") is some(rest) and rest.cut_text(" to ") is (step, some(size)) {
-    return :round(NamedStep { at: parse_step_number(step, example), making }, parse_step_size(size))
-  }
-
-  fail refusal("Give a step and its size, as in {example}.")
-}
-
-// Returns none for "any".
-fn parse_step_size(text: Str) -> StepSize? {
-  if text == "any" { return none }
-  if fraction.parse(fraction.spell_out_signs(text)) is some(number)
-      and StepSize.of(number) is some(size) {
-    return size
-  }
-
-  fail refusal("A step's size is 1, 1/2, 1/3 or 1/4, or else any.")
 }
 
 fn parse_show(text: Str) -> Change {
@@ -257,4 +174,123 @@ fn parse_spares(text: Str) -> Spares? {
     [count, "spare" | "spares"] => Spares.of(try count.to_int())
     else => none
   }
+}
+
+// ## Answers and ROUND
+// A script has these in one form, with an answer's food and with what a numbered step makes, so
+// that editing it can't move them to another. All that's written here has to be read back below.
+
+// Returns the line that a script has for a change. One that's to have a name is written afresh,
+// since the line that was typed may have no room for it.
+pub fn Change.script_line(self, typed: Str, recipe: Recipe, food_in_question: Size?) -> Text {
+  line = match self {
+    :answer(answer, _) if food_in_question is some(food) =>
+      "{answer.words()} for {recipe.foods[food].name}"
+    :round(step, some(size)) => "ROUND step {step.at + 1} to {size}"
+    :round(step, none) => "ROUND step {step.at + 1} to any"
+    else => return typed
+  }
+
+  if @named_step() is some(step) and recipe.first_output(step.at) is some(output) {
+    return "{line}, making {output.name}"
+  }
+
+  line
+}
+
+// Writes the part of an answer's line that comes before any name.
+fn Answer.words(self) -> Text {
+  match self {
+    :more => "MORE"
+    :use_rest => "REST"
+    :split(share) => "SPLIT {share}"
+    :discard => "DISCARD"
+    :serve => "SERVE"
+    :add_to(step) => "ADD {step.at + 1}"
+  }
+}
+
+// Returns none if the line isn't an answer.
+fn parse_answer(line: Str) -> Change? {
+  (lowered, making) = cut_making(line.lower_ascii())
+  (words, food) = cut_for(lowered)
+  (verb, number) = words.cut(' ')
+
+  // No other answer has a step to name.
+  if making is not none and verb != "add" { return none }
+
+  answer: Answer = match (verb, number) {
+    ("more", none) => :more
+    ("rest", none) => :use_rest
+    ("split", _) => :split(parse_share(number else ""))
+    ("discard", none) => :discard
+    ("serve", none) => :serve
+    ("add", _) =>
+      :add_to(NamedStep { at: parse_step_number(number else "", example: "ADD 2"), making })
+    else => return none
+  }
+
+  :answer(answer, food.map(name => mention.read_name(name)))
+}
+
+fn parse_round(text: Str) -> Change {
+  example = "ROUND step 1 to 1/2"
+  (lowered, making) = cut_making(text.lower_ascii())
+  if lowered.strip_prefix("step ") is some(rest) and rest.cut_text(" to ") is (step, some(size)) {
+    return :round(NamedStep { at: parse_step_number(step, example), making }, parse_step_size(size))
+  }
+
+  fail refusal("Give a step and its size, as in {example}.")
+}
+
+// Takes an ending such as ", making dough" off some text in lower case. Returns the rest, and the
+// name.
+fn cut_making(text: Str) -> (Text, Text?) {
+  if text.cut_last(',') is (rest, some(ending))
+      and ending.trim().strip_prefix("making ") is some(name) {
+    return (rest.trim(), mention.read_name(name))
+  }
+
+  (text, none)
+}
+
+// Takes an ending such as " for milk" off some text in lower case. Returns the rest, and the name.
+fn cut_for(text: Str) -> (Str, Str?) {
+  // Any "for" after the first is part of the name, as in "MORE for butter for greasing".
+  if text.cut_text(" for ") is (rest, some(name)) { return (rest, name) }
+
+  // A name that's missing is read as an empty one, so the refusal says what the question is about.
+  if text.strip_suffix(" for") is some(rest) { return (rest, "") }
+
+  (text, none)
+}
+
+fn parse_share(text: Str) -> Fraction {
+  if fraction.parse(fraction.spell_out_signs(text)) is some(share)
+      and not share.is_zero()
+      and fraction.one.exceeds(share) {
+    return share
+  }
+
+  fail refusal("Give this step's share, between 0 and 1, as in SPLIT 1/2.")
+}
+
+// People count steps from 1, and the code counts from 0.
+fn parse_step_number(text: Str, example: Str) -> Size {
+  if text.to_int() is some(number) and number >= 1 and Size.of(number - 1) is some(step) {
+    return step
+  }
+
+  fail refusal("Give a step's number, as in {example}.")
+}
+
+// Returns none for "any".
+fn parse_step_size(text: Str) -> StepSize? {
+  if text == "any" { return none }
+  if fraction.parse(fraction.spell_out_signs(text)) is some(number)
+      and StepSize.of(number) is some(size) {
+    return size
+  }
+
+  fail refusal("A step's size is 1, 1/2, 1/3 or 1/4, or else any.")
 }

@@ -30,7 +30,8 @@ fn Session.run(edit self, line: Str) -> Reply {
   claim if fails { identical(self, old self) }
 
   match command.parse(line) {
-    :change(change) => @change(change, @script_line(change, line))
+    :change(change) =>
+      @change(change, change.script_line(line, @dialogue.recipe, @dialogue.food_in_question()))
     :undo => @undo()
     :plan => @dialogue.plan()
     :trace => @dialogue.trace()
@@ -39,26 +40,6 @@ fn Session.run(edit self, line: Str) -> Reply {
     :help => reply.ok("Commands and names can be in any case.", command.help)
     :quit => reply.goodbye("Happy shooting.")
   }
-}
-
-// An answer is written with its food, and a step's number with what the step makes, so that editing
-// the script can't move them to another. Such a line is written afresh, since the one that was
-// typed may have no room for a name.
-fn Session.script_line(self, change: Change, typed: Str) -> Text {
-  recipe = @dialogue.recipe
-  line = match change {
-    :answer(answer, _) if @dialogue.food_in_question() is some(food) =>
-      "{answer} for {recipe.foods[food].name}"
-    :round(step, some(size)) => "ROUND step {step.at + 1} to {size}"
-    :round(step, none) => "ROUND step {step.at + 1} to any"
-    else => return typed
-  }
-
-  if change.named_step() is some(step) and recipe.first_output(step.at) is some(output) {
-    return "{line}, making {output.name}"
-  }
-
-  line
 }
 
 fn Session.change(edit self, change: Change, line: Str) -> Reply {
