@@ -30,11 +30,7 @@ fn normalize(text: Str) -> Text { fraction.spell_out_signs(unicode.name_key(text
 
 // Returns the amount, and the text after it.
 fn split_amount(text: Str) -> (Amount, Text) {
-  if text.strip_prefix("rest of ") is some(name) { return (:rest, name) }
-  if text.strip_prefix("the rest of ") is some(name) { return (:rest, name) }
-  if text.strip_prefix("half ") is some(words) and food_of_share(words) is some(name) {
-    return (:share(fraction.ratio(1, 2)), name)
-  }
+  if split_amount_in_words(text) is some((amount, name)) { return (amount, name) }
 
   number_size = text.bytes.skip(0, ascii_set("0123456789./ "))
   if number_size == 0 { return (:unstated, text) }
@@ -61,6 +57,14 @@ fn split_amount(text: Str) -> (Amount, Text) {
   (:exactly(Quantity { amount: number, unit: :item }), text[number_size..].trim_prefix("x "))
 }
 
+// Does the same for an amount that has no number. Returns none if the text doesn't begin with one.
+fn split_amount_in_words(text: Str) -> (Amount, Str)? {
+  if text.trim_prefix("the ").strip_prefix("rest of ") is some(name) { return (:rest, name) }
+
+  name = try food_of_share(try text.strip_prefix("half "))
+  (:share(fraction.ratio(1, 2)), name)
+}
+
 // A number or "half" is a share if "of" or "the" comes next. Returns none if these words don't
 // begin that way.
 fn food_of_share(words: Str) -> Str? {
@@ -72,7 +76,7 @@ fn food_of_share(words: Str) -> Str? {
 }
 
 // Reads a number that's more than 0.
-pub fn parse_number(text: Str) -> Fraction {
+fn parse_number(text: Str) -> Fraction {
   number = fraction.parse(text) else fail refusal("I can't read \"{text}\" as a number.")
   if number.is_zero() { fail refusal("An amount has to be more than 0.") }
   number
@@ -89,11 +93,9 @@ fn check_name(name: Str) -> Text {
     fail refusal("A name can't have a comma, a colon or an arrow in it.")
   }
 
-  is_share = name.strip_prefix("half ") is some(words) and food_of_share(words) is not none
   if not unicode.is_letter(first)
-      or is_share
       or name.starts_with("the ")
-      or name.starts_with("rest of ") {
+      or split_amount_in_words(name) is not none {
     fail refusal("\"{name}\" can't be a name. Begin it with a letter, and not with an amount.")
   }
 
