@@ -20,9 +20,9 @@ fn connect(connection: Str) {
 test "blank lines and comments get no reply, and QUIT closes the connection" {
   with_server(() => {
     connect("ann")
-    answer = write_bytes("ann", "\r\n  # a note\n quit \r\nHELP\n", 1s)
-    expect answer.bytes() == "BYE Happy shooting.\n"
-    expect answer.is_closed()
+    response = write_bytes("ann", "\r\n  # a note\n quit \r\nHELP\n", 1s)
+    expect response.bytes() == "BYE Happy shooting.\n"
+    expect response.is_closed()
   })
 }
 
@@ -61,8 +61,8 @@ test "SCRIPT's lines can be sent back as they are, even the longest" {
 test "a browser's request is hung up on" {
   with_server(() => {
     connect("browser")
-    answer = write_bytes("browser", "POST / HTTP/1.1\r\n\r\nHELP\n", 1s)
-    expect answer.bytes().is_empty() and answer.is_closed()
+    response = write_bytes("browser", "POST / HTTP/1.1\r\n\r\nHELP\n", 1s)
+    expect response.bytes().is_empty() and response.is_closed()
   })
 }
 

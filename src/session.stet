@@ -48,7 +48,7 @@ fn Session.change(edit self, change: Change, line: Str) -> Reply {
   }
 
   var draft = copy @dialogue
-  answer = draft.apply(change)
+  response = draft.apply(change)
   before = replace(edit @dialogue, draft)
 
   // An answer is undone along with the command that raised its question.
@@ -58,13 +58,13 @@ fn Session.change(edit self, change: Change, line: Str) -> Reply {
   }
 
   @script.add("{line}\n")
-  answer
+  response
 }
 
 fn Session.undo(edit self) -> Reply {
   checkpoint = @checkpoints.pop() else fail refusal("There's nothing more to undo.")
-  answer = reply.ok("Took back: {@script[checkpoint.script_size..].cut('\n').0}")
+  response = reply.ok("Took back: {@script[checkpoint.script_size..].cut('\n').0}")
   @script.truncate(checkpoint.script_size)
   @dialogue = checkpoint.dialogue
-  answer
+  response
 }

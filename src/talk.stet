@@ -33,7 +33,7 @@ pub fn handle_connection(edit connection: listener.Connection) {
   }
 }
 
-// Answers each line, until the stylist quits.
+// Replies to each line, until the stylist quits.
 fn converse(edit connection: listener.Connection, edit session: Session) {
   connection.send(reply.ok("Recipe to Photo Prep. Enter a recipe, or ask for HELP.").lines())
   loop {
@@ -45,21 +45,21 @@ fn converse(edit connection: listener.Connection, edit session: Session) {
 
     // A bad line leaves the connection open, since a typo shouldn't cost the stylist her recipe.
     // A client that speaks another protocol can reach only its own session.
-    answer = session.respond(line) else continue
-    send_reply(edit connection, answer)
-    if answer.status is :goodbye { return }
+    response = session.respond(line) else continue
+    send_reply(edit connection, response)
+    if response.status is :goodbye { return }
   }
 }
 
 // A plan of many tables can run to megabytes, so it's sent in parts and isn't copied whole.
-fn send_reply(edit connection: listener.Connection, answer: Reply) {
+fn send_reply(edit connection: listener.Connection, response: Reply) {
   var sent = 0
-  while answer.details.size - sent > lines_per_send {
-    connection.send(reply.indent(answer.details[sent..sent + lines_per_send]))
+  while response.details.size - sent > lines_per_send {
+    connection.send(reply.indent(response.details[sent..sent + lines_per_send]))
     sent += lines_per_send
   }
 
-  connection.send(answer.lines(after: sent))
+  connection.send(response.lines(after: sent))
 }
 
 // Returns none for a line that's too long, once it has ended. This avoids `skip_line`, because
