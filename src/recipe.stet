@@ -1,4 +1,6 @@
 // A recipe is its foods, each with a stock that says where it goes, and the steps between them.
+part recipe_names, recipe_rules, proofs/recipe
+
 import ./demand { makes_just_enough }
 import ./food { Food }
 import ./fraction { at_most, Fraction }
@@ -12,58 +14,6 @@ const max_foods = 300
 const max_steps = 100
 pub const max_inputs = 30  // This is also what keeps a plan within its connection's memory.
 
-pub data NewFood { name: Text, quantity: Quantity }
-
-// An amount of one of a recipe's foods, in that food's unit.
-pub data Need { food: Size, amount: Fraction }
-
-// Returns an amount for each food, which is nothing for all but this one.
-pub fn Need.as_list(self, food_count: Size) -> List<Fraction> {
-  claim result.size == food_count and every at, amount in result {
-    amount == if at == @food { @amount } else { fraction.zero }
-  }
-
-  var wanted = List.filled(food_count, fraction.zero)
-  wanted[@food] = @amount
-  wanted
-}
-
-pub spec fn are_distinct(needs: [Need]) -> Bool {
-  every at, need in needs {
-    every earlier in 0..at { needs[earlier].food != need.food }
-  }
-}
-
-// Returns how many foods go to a step.
-pub fn input_count(foods: [Food], step: Size) -> Size {
-  foods.count(food => food.stock.goes_to(:step(step)))
-}
-
-pub fn too_many_inputs() -> Refusal { refusal("A step can take at most {max_inputs} foods.") }
-
-proof fn no_new_inputs(foods: [Food], before: [Food], step: Size) {
-  require foods.size == before.size
-  require every at, food in foods {
-    if food.stock.goes_to(:step(step)) { before[at].stock.goes_to(:step(step)) }
-  }
-
-  claim input_count(foods, step) <= input_count(before, step)
-
-  if foods.size > 0 {
-    no_new_inputs(foods[..foods.size - 1], before[..foods.size - 1], step)
-  }
-}
-
-// A stated yield is one that the step couldn't make from less food. It's settled as the step is
-// entered, so a leftover that's added later doesn't change it.
-pub data Step { action: Text, has_stated_yield: Bool }
-
-pub fn too_little_for(step: Size) -> Refusal {
-  refusal(
-    "That would leave step {step + 1} too little for its stated yield. Answer MORE, or correct its amounts."
-  )
-}
-
 // Foods and steps are named by their positions, which never change.
 pub type Recipe { pub readonly foods: List<Food> = [], pub readonly steps: List<Step> = [] }
   // No step takes food that isn't made yet. Working backward relies on that.
@@ -75,58 +25,20 @@ pub type Recipe { pub readonly foods: List<Food> = [], pub readonly steps: List<
   claim every method { @keeps_stated_yields(old self) }
   claim every method { @keeps_units(old self) }
 
+// A stated yield is one that the step couldn't make from less food. It's settled as the step is
+// entered, so a leftover that's added later doesn't change it.
+pub data Step { action: Text, has_stated_yield: Bool }
+
+pub data NewFood { name: Text, quantity: Quantity }
+
+// An amount of one of a recipe's foods, in that food's unit.
+pub data Need { food: Size, amount: Fraction }
+
 pub fn Recipe.new() -> Recipe { Recipe {} }
 
-// ## Reading
+// ## Entering ingredients and steps
 
-// Returns the foods that a name could mean. "pat" could be both "pats" and "pates".
-fn Recipe.lookup(self, name: Str) -> List<Size> {
-  claim every at in result { @can_mean(name, at) }
-
-  if @foods.find_where(food => food.name == name) is some(at) { return [at] }
-
-  var matches = List<Size>()
-  for at, food in @foods {
-    if mention.differ_by_plural(food.name, name) { matches.push(at) }
-  }
-
-  matches
-}
-
-// Whether a name is a food's own, or is its singular or plural and no food's own.
-pub spec fn Recipe.can_mean(self, name: Str, food: Size) -> Bool {
-  food < @foods.size
-    and if @foods[food].name != name {
-      mention.differ_by_plural(@foods[food].name, name)
-        and every other in @foods { other.name != name }
-    }
-}
-
-pub fn Recipe.find(self, name: Str) -> Size {
-  match @lookup(name) {
-    [] => fail refusal("There's no food called {name}. TRACE lists them.")
-    [food] => food
-    [first, second, ..] =>
-      fail refusal("That could be {@foods[first].name} or {@foods[second].name}. Say which.")
-  }
-}
-
-// Whether a name means this food, and no other.
-pub fn Recipe.is_called(self, food: Size, name: Str) -> Bool { @lookup(name) == [food] }
-
-// Fails unless a name means a food that this step makes.
-pub fn Recipe.check_makes(self, step: Size, name: Str) {
-  food = @foods[@find(name)]
-  source = food.source else fail refusal("No step makes {food.name}. It's an ingredient.")
-  if source != step {
-    fail refusal("It's step {source + 1} that makes {food.name}.")
-  }
-}
-
-// Returns none if there's no such step.
-pub fn Recipe.first_output(self, step: Size) -> read Food? {
-  @foods.first_where(food => food.source == step)
-}
+pub fn Recipe.add_ingredient(edit self, food: NewFood) { @add_food(food, none) }
 
 // Works out what a step's inputs come to.
 pub fn Recipe.needs(self, inputs: [Mention]) -> List<Need> {
@@ -156,113 +68,6 @@ pub fn Recipe.needs(self, inputs: [Mention]) -> List<Need> {
 
   needs
 }
-
-// Returns the first food that has some left with nowhere to go.
-pub fn Recipe.first_unused(self) -> Size? {
-  claim (result is none) == is_accounted_for(self)
-
-  @foods.find_where(food => not food.stock.left.is_zero())
-}
-
-pub spec fn is_accounted_for(recipe: Recipe) -> Bool {
-  every food in recipe.foods { food.stock.left.top == 0 }
-}
-
-// Whether a food is there in time for the latest step, which hasn't had any of it yet.
-pub spec fn Recipe.can_supply(self, food: Size) -> Bool {
-  food < @foods.size
-    and @steps.size > 0
-    and @foods[food].is_ready_for(@steps.size - 1)
-    and not @foods[food].stock.goes_to(:step(@steps.size - 1))
-}
-
-// Whether the latest step can take this many more foods.
-pub spec fn Recipe.has_room_for(self, count: Int) -> Bool {
-  @steps.size > 0 and input_count(@foods, @steps.size - 1) + count <= max_inputs
-}
-
-// Whether the latest step can still be given what it could before, and no step has gained a food.
-pub spec fn Recipe.can_still_supply(self, before: Recipe) -> Bool {
-  (every food in 0..before.foods.size {
-    if before.can_supply(food) { @can_supply(food) }
-  }) and every step: Size { input_count(@foods, step) <= input_count(before.foods, step) }
-}
-
-// Whether each step with a stated yield still has it, and has at least as much of every food.
-pub spec fn Recipe.keeps_stated_yields(self, before: Recipe) -> Bool {
-  @foods.size >= before.foods.size
-    and @steps.size >= before.steps.size
-    and (every at, step in before.steps { @steps[at] == step })
-    and every at, food in before.foods {
-      every portion in food.stock.portions {
-        if portion.to is :step(step) and before.steps.get(step)?.has_stated_yield == true {
-          @foods[at].stock.covers(portion)
-        }
-      }
-    }
-}
-
-pub spec fn Recipe.keeps_units(self, before: Recipe) -> Bool {
-  @foods.size >= before.foods.size
-    and every at, food in before.foods { @foods[at].unit == food.unit }
-}
-
-// Whether all is as it was, apart from one food's stock.
-pub spec fn Recipe.differs_only_in(self, food: Size, before: Recipe) -> Bool {
-  @steps == before.steps
-    and food < @foods.size
-    and food < before.foods.size
-    and @foods
-      == before.foods.with_item_at(food, Food { ..before.foods[food], stock: @foods[food].stock })
-}
-
-// Whether each step keeps its proportions, and has grown just enough to leave what's wanted.
-pub spec fn Recipe.is_scaled_up(
-  self,
-  before: Recipe,
-  batches: [Fraction],
-  wanted: [Fraction],
-) -> Bool {
-  @steps == before.steps
-    and batches.size == @steps.size
-    and @foods.size == before.foods.size
-    and wanted.size == @foods.size
-    and (every step, count in batches {
-      makes_just_enough(before.foods, step, count, batches, wanted, fraction.one, size: none)
-    })
-    and every at, food in @foods {
-      is_scaled(food, before.foods[at], batches)
-        and is_stocked(food.stock, before.foods[at], batches, wanted[at], fraction.one)
-        and at_most(wanted[at], food.stock.left)
-    }
-}
-
-// Whether SPLIT could give the latest step any share of a food that it's short of.
-pub fn Recipe.can_split(self, need: Need) -> Bool {
-  stock = @foods[need.food].stock
-  if stock.portions.is_empty() { return false }
-
-  can_cut_back =
-    not stock.portions.any(portion => portion.to is :step(step) and @steps[step].has_stated_yield)
-
-  // A share is less than all. A step with no stated yield can settle for one that's already left.
-  if @steps[@steps.size - 1].has_stated_yield {
-    can_cut_back and stock.total.exceeds(need.amount)
-  } else {
-    can_cut_back or not stock.left.is_zero()
-  }
-}
-
-// The dish is what the last step makes, unless it makes several things.
-pub fn Recipe.dish(self) -> Size? {
-  last_step = @steps.size - 1
-  if @foods.count(food => food.source == last_step) != 1 { return none }
-  @foods.find_where(food => food.source == last_step)
-}
-
-// ## Changing
-
-pub fn Recipe.add_ingredient(edit self, food: NewFood) { @add_food(food, none) }
 
 // Adds a step that hasn't been given its inputs yet.
 pub fn Recipe.add_step(edit self, action: Str, inputs: [Need], outputs: [NewFood]) {
@@ -304,6 +109,22 @@ pub fn Recipe.supply(edit self, need: Need) -> Bool {
   true
 }
 
+fn Recipe.add_food(edit self, food: NewFood, source: Size?) {
+  require not food.quantity.amount.is_zero()
+  require source is none or food.quantity.unit is not :item or food.quantity.amount.is_whole()
+  proved require if source is some(step) { step < @steps.size }
+
+  NewFood { name, quantity: Quantity { amount, unit } } = food
+  if @lookup(name).first() is some(other) {
+    fail refusal("There's already a food called {@foods[other].name}. Give this one another name.")
+  }
+
+  if @foods.size >= max_foods { fail refusal("A recipe can have at most {max_foods} foods.") }
+  @foods.push(Food { name, unit, batch_size: amount, source, stock: Stock(amount) })
+}
+
+// ## Making up a shortage
+
 // Scales up whatever leads to a food until `need` is left. Leftovers are used before more is
 // bought.
 pub fn Recipe.make_more(edit self, need: Need) {
@@ -335,6 +156,17 @@ pub fn Recipe.make_more(edit self, need: Need) {
   prove @is_scaled_up(before, batches, wanted)
 }
 
+// Returns an amount for each food, which is nothing for all but this one.
+pub fn Need.as_list(self, food_count: Size) -> List<Fraction> {
+  claim result.size == food_count and every at, amount in result {
+    amount == if at == @food { @amount } else { fraction.zero }
+  }
+
+  var wanted = List.filled(food_count, fraction.zero)
+  wanted[@food] = @amount
+  wanted
+}
+
 // Cuts back the earlier uses of a food, all in the same proportion, until `need` is left.
 pub fn Recipe.make_room(edit self, need: Need) {
   claim @can_still_supply(old self)
@@ -355,6 +187,44 @@ pub fn Recipe.make_room(edit self, need: Need) {
   }
 
   @foods[need.food].stock = @foods[need.food].stock.cut_back(need.amount)
+}
+
+// Whether SPLIT could give the latest step any share of a food that it's short of.
+pub fn Recipe.can_split(self, need: Need) -> Bool {
+  stock = @foods[need.food].stock
+  if stock.portions.is_empty() { return false }
+
+  can_cut_back =
+    not stock.portions.any(portion => portion.to is :step(step) and @steps[step].has_stated_yield)
+
+  // A share is less than all. A step with no stated yield can settle for one that's already left.
+  if @steps[@steps.size - 1].has_stated_yield {
+    can_cut_back and stock.total.exceeds(need.amount)
+  } else {
+    can_cut_back or not stock.left.is_zero()
+  }
+}
+
+pub fn too_little_for(step: Size) -> Refusal {
+  refusal(
+    "That would leave step {step + 1} too little for its stated yield. Answer MORE, or correct its amounts."
+  )
+}
+
+// ## Placing what's unused
+
+// The dish is what the last step makes, unless it makes several things.
+pub fn Recipe.dish(self) -> Size? {
+  last_step = @steps.size - 1
+  if @foods.count(food => food.source == last_step) != 1 { return none }
+  @foods.find_where(food => food.source == last_step)
+}
+
+// Returns the first food that has some left with nowhere to go.
+pub fn Recipe.first_unused(self) -> Size? {
+  claim (result is none) == is_accounted_for(self)
+
+  @foods.find_where(food => not food.stock.left.is_zero())
 }
 
 // Sends all that's left of a food somewhere.
@@ -380,16 +250,16 @@ pub fn Recipe.reopen(edit self) {
   for edit food in @foods { food.stock.take_back(to => to is not :step(_)) }
 }
 
-fn Recipe.add_food(edit self, food: NewFood, source: Size?) {
-  require not food.quantity.amount.is_zero()
-  require source is none or food.quantity.unit is not :item or food.quantity.amount.is_whole()
-  proved require if source is some(step) { step < @steps.size }
+// ## Steps, by their numbers
 
-  NewFood { name, quantity: Quantity { amount, unit } } = food
-  if @lookup(name).first() is some(other) {
-    fail refusal("There's already a food called {@foods[other].name}. Give this one another name.")
-  }
-
-  if @foods.size >= max_foods { fail refusal("A recipe can have at most {max_foods} foods.") }
-  @foods.push(Food { name, unit, batch_size: amount, source, stock: Stock(amount) })
+// Returns none if there's no such step.
+pub fn Recipe.first_output(self, step: Size) -> read Food? {
+  @foods.first_where(food => food.source == step)
 }
+
+// Returns how many foods go to a step.
+pub fn input_count(foods: [Food], step: Size) -> Size {
+  foods.count(food => food.stock.goes_to(:step(step)))
+}
+
+pub fn too_many_inputs() -> Refusal { refusal("A step can take at most {max_inputs} foods.") }
