@@ -128,7 +128,7 @@ fn Recipe.add_food(edit self, food: NewFood, source: Size?) {
 // Scales up whatever leads to a food until `need` is left. Leftovers are used before more is
 // bought.
 pub fn Recipe.make_more(edit self, need: Need) {
-  claim @can_still_supply(old self)
+  claim @can_still_supply(old self) and @adds_no_inputs(old self)
   claim if succeeds {
     any batches: List<Fraction> { @is_scaled_up(old self, batches, need.as_list(@foods.size)) }
   }
@@ -169,7 +169,7 @@ pub fn Need.as_list(self, food_count: Size) -> List<Fraction> {
 
 // Cuts back the earlier uses of a food, all in the same proportion, until `need` is left.
 pub fn Recipe.make_room(edit self, need: Need) {
-  claim @can_still_supply(old self)
+  claim @can_still_supply(old self) and @adds_no_inputs(old self)
   claim if succeeds {
     before = (old @foods)[need.food].stock
     after = @foods[need.food].stock

@@ -37,11 +37,16 @@ pub spec fn Recipe.has_room_for(self, count: Int) -> Bool {
 
 // ## Before and after a change
 
-// Whether the latest step can still be given what it could before, and no step has gained a food.
+// Whether the latest step can still be given what it could before.
 pub spec fn Recipe.can_still_supply(self, before: Recipe) -> Bool {
-  (every food in 0..before.foods.size {
+  every food in 0..before.foods.size {
     if before.can_supply(food) { @can_supply(food) }
-  }) and every step: Size { input_count(@foods, step) <= input_count(before.foods, step) }
+  }
+}
+
+// Whether each step takes no more foods than it did.
+pub spec fn Recipe.adds_no_inputs(self, before: Recipe) -> Bool {
+  every step: Size { input_count(@foods, step) <= input_count(before.foods, step) }
 }
 
 // Whether each step with a stated yield still has it, and has at least as much of every food.
