@@ -6,9 +6,10 @@ import ./fraction { at_most, Fraction }
 import ./mention { Mention }
 import ./one_table
 import ./questions
-import ./recipe { are_distinct, is_accounted_for, Need, NewFood, Recipe, too_little_for }
-import ./reply { refusal, Reply }
+import ./recipe { are_distinct, is_accounted_for, Need, NewFood, Recipe }
+import ./reply { not_a_choice, refusal, Reply }
 import ./several_tables
+import ./shortage
 import ./shot_list { can_be_cut, max_tables, Shot, Spares, Table, TableNumber }
 import ./step_size { StepSize, StepSizes }
 import ./stock { Portion }
@@ -185,7 +186,7 @@ fn Dialogue.supply_step(edit self, needs: [Need]) -> Reply {
 
     if not @recipe.supply(need) {
       @mode = :short(copy needs[at..])
-      return questions.shortage(@recipe, need)
+      return questions.about_shortage(@recipe, need)
     }
   }
 
@@ -201,24 +202,18 @@ fn Dialogue.settle_shortage(edit self, take needs: List<Need>, answer: Answer) -
   }
 
   before = copy @recipe
-  stock = before.foods[needs[0].food].stock
-  step = before.steps.size - 1
-  has_stated_yield = before.steps[step].has_stated_yield
   match answer {
     :more => @recipe.make_more(needs[0])
-    :use_rest if has_stated_yield => fail too_little_for(step)
-    :split(share) if has_stated_yield and needs[0].amount.exceeds(stock.total.times(share)) =>
-      fail too_little_for(step)
-    :use_rest if not stock.left.is_zero() => needs[0].amount = stock.left
-    :split(share) if not stock.portions.is_empty() => {
-      needs[0].amount = stock.total.times(share)
+    :use_rest => needs[0].amount = shortage.amount_for_rest(@recipe, needs[0])
+    :split(share) => {
+      needs[0].amount = shortage.amount_for_split(@recipe, needs[0], share)
       @recipe.make_room(needs[0])
     }
-    else => fail refusal("That isn't one of the choices.")
+    :discard | :serve | :add_to(_) => fail not_a_choice()
   }
 
   next = @supply_step(needs)
-  proof if has_stated_yield { provides_for_less(self, needs[0], (old needs)[0]) }
+  proof if before.latest_has_stated_yield() { provides_for_less(self, needs[0], (old needs)[0]) }
   @with_changes(before, next)
 }
 
@@ -243,7 +238,7 @@ fn Dialogue.ask_about_leftovers(edit self) -> Reply {
 
   if @recipe.first_unused() is some(food) {
     @mode = :unused(food)
-    return questions.leftover(@recipe.foods[food], @recipe.steps.size)
+    return questions.about_leftover(@recipe.foods[food], @recipe.steps.size)
   }
 
   @mode = :shooting
@@ -261,7 +256,7 @@ fn Dialogue.settle_leftover(edit self, food: Size, answer: Answer) -> Reply {
     :discard => @recipe.place_rest(food, :discarded)
     :serve => @recipe.place_rest(food, :served)
     :add_to(step) => @recipe.place_rest(food, :step(step.at))
-    else => fail refusal("That isn't one of the choices.")
+    :more | :use_rest | :split(_) => fail not_a_choice()
   }
 
   next = @ask_about_leftovers()

@@ -3,18 +3,18 @@ import ./describe
 import ./food { Food }
 import ./recipe { Need, Recipe }
 import ./reply { Reply }
+import ./shortage
 
 // Asks about a food that has less left than the latest step wants.
-pub fn shortage(recipe: Recipe, need: Need) -> Reply {
-  step = recipe.steps[recipe.steps.size - 1]
+pub fn about_shortage(recipe: Recipe, need: Need) -> Reply {
   food = recipe.foods[need.food]
   verb = if food.source is none { "buy" } else { "make" }
   var choices: List<Text> = ["MORE       {verb} enough for this step too"]
-  if recipe.can_split(need) {
+  if shortage.offers_split(recipe, need) {
     choices.push("SPLIT 1/2  give this step that share of it, and cut back the others")
   }
 
-  if not food.stock.left.is_zero() and not step.has_stated_yield {
+  if shortage.offers_rest(recipe, need) {
     choices.push("REST       use just the {food.show(food.stock.left)}")
   }
 
@@ -27,7 +27,7 @@ pub fn shortage(recipe: Recipe, need: Need) -> Reply {
 }
 
 // Asks about a food that has some left at the end of the recipe.
-pub fn leftover(food: Food, step_count: Size) -> Reply {
+pub fn about_leftover(food: Food, step_count: Size) -> Reply {
   var choices: List<Text> = ["DISCARD    throw it away", "SERVE      serve it with the dish"]
   if food.first_step() < step_count {
     choices.push("ADD n      put it into step n, from {food.first_step() + 1} to {step_count}")

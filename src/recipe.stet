@@ -169,6 +169,7 @@ pub fn Need.as_list(self, food_count: Size) -> List<Fraction> {
 
 // Cuts back the earlier uses of a food, all in the same proportion, until `need` is left.
 pub fn Recipe.make_room(edit self, need: Need) {
+  proved require at_most(need.amount, @foods[need.food].stock.left) or @can_cut_back(need.food)
   claim @can_still_supply(old self) and @adds_no_inputs(old self)
   claim if succeeds {
     before = (old @foods)[need.food].stock
@@ -182,34 +183,21 @@ pub fn Recipe.make_room(edit self, need: Need) {
   }
 
   if @foods[need.food].stock.can_give(need.amount) { return }
-  for portion in @foods[need.food].stock.portions {
-    if portion.to is :step(step) and @steps[step].has_stated_yield { fail too_little_for(step) }
-  }
-
   @foods[need.food].stock = @foods[need.food].stock.cut_back(need.amount)
 }
 
-// Whether SPLIT could give the latest step any share of a food that it's short of.
-pub fn Recipe.can_split(self, need: Need) -> Bool {
-  stock = @foods[need.food].stock
-  if stock.portions.is_empty() { return false }
+// Returns the first step with a stated yield to have been given some of a food.
+pub fn Recipe.stated_yield_fed_by(self, food: Size) -> Size? {
+  claim (result is none) == @can_cut_back(food)
 
-  can_cut_back =
-    not stock.portions.any(portion => portion.to is :step(step) and @steps[step].has_stated_yield)
-
-  // A share is less than all. A step with no stated yield can settle for one that's already left.
-  if @steps[@steps.size - 1].has_stated_yield {
-    can_cut_back and stock.total.exceeds(need.amount)
-  } else {
-    can_cut_back or not stock.left.is_zero()
+  for portion in @foods[food].stock.portions {
+    if portion.to is :step(step) and @steps[step].has_stated_yield { return step }
   }
+
+  none
 }
 
-pub fn too_little_for(step: Size) -> Refusal {
-  refusal(
-    "That would leave step {step + 1} too little for its stated yield. Answer MORE, or correct its amounts."
-  )
-}
+pub fn Recipe.latest_has_stated_yield(self) -> Bool { @steps[@steps.size - 1].has_stated_yield }
 
 // ## Placing what's unused
 

@@ -35,6 +35,13 @@ pub spec fn Recipe.has_room_for(self, count: Int) -> Bool {
   @steps.size > 0 and input_count(@foods, @steps.size - 1) + count <= max_inputs
 }
 
+// Whether none of a food has gone to a step with a stated yield.
+pub spec fn Recipe.can_cut_back(self, food: Size) -> Bool {
+  food < @foods.size and every portion in @foods[food].stock.portions {
+    if portion.to is :step(step) { @steps.get(step)?.has_stated_yield != true }
+  }
+}
+
 // ## Before and after a change
 
 // Whether the latest step can still be given what it could before.

@@ -14,6 +14,8 @@ pub data Refusal { reason: Text }
 
 pub fn refusal(take reason: Text) -> Refusal { Refusal { reason } }
 
+pub fn not_a_choice() -> Refusal { refusal("That isn't one of the choices.") }
+
 pub fn ok(take summary: Text, take details: List<Text> = []) -> Reply {
   Reply { status: :ok, summary, details }
 }
