@@ -1,4 +1,6 @@
-// Where the dialogue stands, and how each command moves it on.
+// Where the dialogue stands, and which commands it accepts there. Its parts carry them out.
+part dialogue_entering, dialogue_questions, dialogue_shots
+
 import ./command { Answer, Change, Inputs }
 import ./cook_sheet
 import ./describe
@@ -45,37 +47,6 @@ pub type Dialogue {
       if is_counted and shot.amount.bottom > 1 { at == 0 and not shot.is_reused }
     }
   }
-
-spec fn can_supply_all(recipe: Recipe, needs: [Need]) -> Bool {
-  are_distinct(needs)
-    and recipe.has_room_for(needs.size)
-    and every need in needs { recipe.can_supply(need.food) }
-}
-
-// Whether the latest step has at least this much of a food, or is still waiting for it.
-spec fn Dialogue.provides_for(self, need: Need) -> Bool {
-  is_awaited = @mode is :short(needs) and any awaited in needs {
-    awaited.food == need.food and at_most(need.amount, awaited.amount)
-  }
-
-  is_given = need.food < @recipe.foods.size
-    and @recipe.steps.size > 0
-    and @recipe.foods[need.food].stock.covers(Portion {
-      to: :step(@recipe.steps.size - 1),
-      amount: need.amount,
-    })
-
-  need.amount.top == 0 or is_awaited or is_given
-}
-
-proof fn provides_for_less(dialogue: Dialogue, more: Need, less: Need) {
-  require dialogue.provides_for(more), more.food == less.food, at_most(less.amount, more.amount)
-  claim dialogue.provides_for(less)
-}
-
-fn empty_tables() -> List<Frozen<Table>> {
-  List.filled_by(max_tables, at => Frozen.of(Table { number: at + 1 }))
-}
 
 pub fn Dialogue.new() -> Dialogue { Dialogue {} }
 
@@ -128,243 +99,8 @@ pub fn Dialogue.apply(edit self, change: Change) -> Reply {
   }
 }
 
-// Returns none if no question is open.
-pub fn Dialogue.food_in_question(self) -> Size? {
-  match @mode {
-    :short(needs) => needs[0].food
-    :unused(food) => food
-    :entering | :shooting => none
-  }
-}
-
 pub fn Dialogue.trace(self) -> Reply {
   foods = @recipe.foods.size.with_noun("food", "foods")
   steps = @recipe.steps.size.with_noun("step", "steps")
   reply.ok("{foods} in {steps}.", describe.trace(@recipe))
-}
-
-// ## Entering the recipe
-
-fn Dialogue.add_ingredient(edit self, food: NewFood) -> Reply {
-  proved require @mode is :entering
-
-  @recipe.add_ingredient(food)
-  reply.ok("Listed {food.quantity.unit.show_of(food.quantity.amount, food.name)}.")
-}
-
-fn Dialogue.add_step(edit self, action: Str, inputs: Inputs, outputs: [NewFood]) -> Reply {
-  proved require @mode is :entering
-
-  needs = @recipe.needs(inputs)
-  @recipe.add_step(action, needs, outputs)
-  @supply_step(needs)
-}
-
-// Gives the latest step its inputs, and stops to ask at the first that has run out.
-fn Dialogue.supply_step(edit self, needs: [Need]) -> Reply {
-  proved require can_supply_all(@recipe, needs)
-  claim if succeeds {
-    is_short = any need in needs {
-      not at_most(need.amount, (old @recipe).foods[need.food].stock.left)
-    }
-
-    (@mode is :short(_)) == is_short and (result.status is :question) == is_short
-  }
-
-  claim if succeeds {
-    every need in needs { @provides_for(need) }
-  }
-
-  step = @recipe.steps.size - 1
-  @mode = :entering
-  for at, need in needs {
-    invariant @recipe.has_room_for(needs.size - at)
-    invariant every later in at..needs.size {
-      food = needs[later].food
-      @recipe.can_supply(food) and @recipe.foods[food] == (old @recipe).foods[food]
-    }
-
-    if not @recipe.supply(need) {
-      @mode = :short(copy needs[at..])
-      return questions.about_shortage(@recipe, need)
-    }
-  }
-
-  reply.ok(describe.step(@recipe, step))
-}
-
-fn Dialogue.settle_shortage(edit self, take needs: List<Need>, answer: Answer) -> Reply {
-  proved require @mode == :short(needs)
-
-  // No answer makes a new step with a stated yield settle for less than it asked for.
-  claim if succeeds and (old @recipe).steps.last()?.has_stated_yield == true {
-    every need in old needs { @provides_for(need) }
-  }
-
-  before = copy @recipe
-  match answer {
-    :more => @recipe.make_more(needs[0])
-    :use_rest => needs[0].amount = shortage.amount_for_rest(@recipe, needs[0])
-    :split(share) => {
-      needs[0].amount = shortage.amount_for_split(@recipe, needs[0], share)
-      @recipe.make_room(needs[0])
-    }
-    :discard | :serve | :add_to(_) => fail not_a_choice()
-  }
-
-  next = @supply_step(needs)
-  proof if before.latest_has_stated_yield() { provides_for_less(self, needs[0], (old needs)[0]) }
-  @with_changes(before, next)
-}
-
-// ## Finishing the recipe
-
-fn Dialogue.finish(edit self) -> Reply {
-  proved require @mode is :entering
-
-  if @recipe.steps.is_empty() { fail refusal("Enter a STEP first.") }
-  if @recipe.dish() is some(dish) { @recipe.place_rest(dish, :served) }
-  @ask_about_leftovers()
-}
-
-// Asks about the next food that's unused, or goes to shot mode if there's none.
-fn Dialogue.ask_about_leftovers(edit self) -> Reply {
-  claim @recipe == old @recipe
-  claim if is_accounted_for(@recipe) {
-    @mode is :shooting and result.status is :ok
-  } else {
-    @mode is :unused(food) and @recipe.foods[food].stock.left.top > 0 and result.status is :question
-  }
-
-  if @recipe.first_unused() is some(food) {
-    @mode = :unused(food)
-    return questions.about_leftover(@recipe.foods[food], @recipe.steps.size)
-  }
-
-  @mode = :shooting
-  stages = @recipe.foods.filter(food => food.source is not none).map(food => food.name)
-  reply.ok("Everything is accounted for. Shot mode: SHOW the stages that you want, then PLAN.", [
-    "Stages: {stages.join(", ")}",
-  ])
-}
-
-fn Dialogue.settle_leftover(edit self, food: Size, answer: Answer) -> Reply {
-  proved require @mode is :unused(_)
-
-  before = copy @recipe
-  match answer {
-    :discard => @recipe.place_rest(food, :discarded)
-    :serve => @recipe.place_rest(food, :served)
-    :add_to(step) => @recipe.place_rest(food, :step(step.at))
-    :more | :use_rest | :split(_) => fail not_a_choice()
-  }
-
-  next = @ask_about_leftovers()
-  @with_changes(before, next)
-}
-
-fn Dialogue.reopen(edit self) -> Reply {
-  @mode = :entering
-  @recipe.reopen()
-  reply.ok("Back in the recipe. What was served or discarded is free to use again.")
-}
-
-// Puts what an answer changed at the top of the next reply.
-fn Dialogue.with_changes(self, before: Recipe, next: Reply) -> Reply {
-  Reply { ..next, details: describe.changes(before, @recipe) + next.details }
-}
-
-// ## Shot mode
-
-fn Dialogue.choose_table(edit self, number: TableNumber) -> Reply {
-  @chosen = number
-  @table_reply()
-}
-
-// Replaces any earlier shot of the same food on this table.
-fn Dialogue.show(edit self, stage: Mention, spares: Spares, is_reused: Bool) -> Reply {
-  // A singular never shows several items.
-  claim if succeeds {
-    any shown, taken in @tables[@chosen - 1].shots {
-      @recipe.can_mean(stage.name, shown)
-        and @recipe.foods[shown].fits_singular(stage, taken.amount)
-    }
-  }
-
-  at = @recipe.find(stage.name)
-  food = @recipe.foods[at]
-
-  // A shot of "slices" is one slice, and a shot of "dough" is all the dough.
-  amount = if stage.amount is :unstated and food.unit is :item {
-    fraction.one
-  } else {
-    food.measure(stage)
-  }
-
-  shot = Shot { amount, spares, is_reused }
-
-  // A cut can't be undone, so later tables couldn't tell such pieces from whole items.
-  if food.unit is :item and not amount.is_whole() and (@chosen != 1 or is_reused) {
-    fail refusal(
-      "Part of {food.name} can be shown only on table 1, without reuse. Enter the cut as a step."
-    )
-  }
-
-  if food.unit is :item and shot.needs_scraps() {
-    fail refusal(
-      "Cutting that much {food.name} would leave a spare in scraps. Show whole ones instead."
-    )
-  }
-
-  @tables[@chosen - 1].edit_value(table => { table.shots[at] = shot })
-  @table_reply()
-}
-
-fn Dialogue.drop_shot(edit self, name: Str) -> Reply {
-  at = @recipe.find(name)
-  if not @tables[@chosen - 1].shots.has(at) { fail refusal("There's no {name} on the table.") }
-  @tables[@chosen - 1].edit_value(table => table.shots.retain((food, _) => food != at))
-  @table_reply()
-}
-
-fn Dialogue.round(edit self, step: Size, size: StepSize?) -> Reply {
-  if step >= @recipe.steps.size { fail refusal("There's no step {step + 1}.") }
-
-  if size is some(part) {
-    @sizes[step] = part
-    reply.ok("Step {step + 1} is done in multiples of {part} x the recipe.")
-  } else {
-    _ = @sizes.swap_remove(step)
-    reply.ok("Step {step + 1} is done in any amount.")
-  }
-}
-
-fn Dialogue.table_reply(self) -> Reply {
-  shots = @tables[@chosen - 1].shots
-  lines = shots.map((food, shot) => describe.shot(@recipe.foods[food], shot))
-  reply.ok("{shots.size.with_noun("stage", "stages")} on the table.", lines)
-}
-
-pub fn Dialogue.tables_with_shots(self) -> List<Table> {
-  @tables.filter(table => not table.shots.is_empty()).map(table => table.value)
-}
-
-pub fn Dialogue.plan(self) -> Reply {
-  if @mode is not :shooting {
-    fail refusal("That's for shot mode. Finish the recipe with DONE first.")
-  }
-
-  tables = @tables_with_shots()
-  stages = tables.sum(table => table.shots.size).with_noun("stage", "stages")
-  match tables {
-    [] => fail refusal("SHOW a stage first.")
-    [only] => reply.ok(
-      "That puts {stages} on the table together.",
-      cook_sheet.for_one_table(one_table.plan(@recipe, only.shots, @sizes), @recipe.steps),
-    )
-    else => reply.ok(
-      "That puts {stages} on {tables.size} tables.",
-      cook_sheet.for_several_tables(several_tables.plan(@recipe, tables, @sizes), @recipe, tables),
-    )
-  }
 }
