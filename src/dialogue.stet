@@ -9,7 +9,7 @@ import ./mention { Mention }
 import ./one_table
 import ./questions
 import ./recipe { are_distinct, is_accounted_for, Need, NewFood, Recipe }
-import ./reply { not_a_choice, refusal, Reply }
+import ./reply { not_a_choice, refusal, Refusal, Reply }
 import ./several_tables
 import ./shortage
 import ./shot_list { can_be_cut, max_tables, Shot, Spares, Table, TableNumber }
@@ -71,16 +71,7 @@ pub fn Dialogue.apply(edit self, change: Change) -> Reply {
     identical(@sizes, old @sizes)
   }
 
-  if change.named_step() is some(step) and step.making is some(name) {
-    @recipe.check_makes(step.at, name)
-  }
-
-  if change is :answer(_, some(name))
-      and @food_in_question() is some(food)
-      and not @recipe.is_called(food, name) {
-    fail refusal("This question is about {@recipe.foods[food].name}.")
-  }
-
+  @check_names(change)
   match (copy @mode, change) {
     (:entering, :ingredient(food)) => @add_ingredient(food)
     (:entering, :step(action, inputs, outputs)) => @add_step(action, inputs, outputs)
@@ -94,9 +85,27 @@ pub fn Dialogue.apply(edit self, change: Change) -> Reply {
     (:short(needs), :answer(answer, _)) => @settle_shortage(needs, answer)
     (:short(_) | :unused(_), _) => fail refusal("Answer the question first, or UNDO.")
     (_, :answer(_, _)) => fail refusal("There's no question to answer.")
-    (:entering, _) => fail refusal("That's for shot mode. Finish the recipe with DONE first.")
+    (:entering, _) => fail needs_shot_mode()
     (:shooting, _) => fail refusal("This is shot mode. EDIT goes back to the recipe.")
   }
+}
+
+// Fails if a line names a step's output or a question's food that isn't the one it would act on.
+// That refusal comes ahead of any about the mode.
+fn Dialogue.check_names(self, change: Change) {
+  if change.named_step() is some(step) and step.making is some(name) {
+    @recipe.check_makes(step.at, name)
+  }
+
+  if change is :answer(_, some(name))
+      and @food_in_question() is some(food)
+      and not @recipe.is_called(food, name) {
+    fail refusal("This question is about {@recipe.foods[food].name}.")
+  }
+}
+
+fn needs_shot_mode() -> Refusal {
+  refusal("That's for shot mode. Finish the recipe with DONE first.")
 }
 
 pub fn Dialogue.trace(self) -> Reply {

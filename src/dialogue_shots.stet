@@ -7,6 +7,8 @@ fn empty_tables() -> List<Frozen<Table>> {
   List.filled_by(max_tables, at => Frozen.of(Table { number: at + 1 }))
 }
 
+fn Dialogue.chosen_table(self) -> edit Frozen<Table> { @tables[@chosen - 1] }
+
 fn Dialogue.choose_table(edit self, number: TableNumber) -> Reply {
   @chosen = number
   @table_reply()
@@ -14,7 +16,7 @@ fn Dialogue.choose_table(edit self, number: TableNumber) -> Reply {
 
 // Replaces any earlier shot of the same food on this table.
 fn Dialogue.show(edit self, stage: Mention, spares: Spares, is_reused: Bool) -> Reply {
-  // A singular never shows several items.
+  // A singular never shows several items. This finds the table for itself, to check `chosen_table`.
   claim if succeeds {
     any shown, taken in @tables[@chosen - 1].shots {
       @recipe.can_mean(stage.name, shown)
@@ -47,19 +49,19 @@ fn Dialogue.show(edit self, stage: Mention, spares: Spares, is_reused: Bool) -> 
     )
   }
 
-  @tables[@chosen - 1].edit_value(table => { table.shots[at] = shot })
+  @chosen_table().edit_value(table => { table.shots[at] = shot })
   @table_reply()
 }
 
 fn Dialogue.drop_shot(edit self, name: Str) -> Reply {
   at = @recipe.find(name)
-  if not @tables[@chosen - 1].shots.has(at) { fail refusal("There's no {name} on the table.") }
-  @tables[@chosen - 1].edit_value(table => table.shots.retain((food, _) => food != at))
+  if not @chosen_table().shots.has(at) { fail refusal("There's no {name} on the table.") }
+  @chosen_table().edit_value(table => table.shots.retain((food, _) => food != at))
   @table_reply()
 }
 
 fn Dialogue.table_reply(self) -> Reply {
-  shots = @tables[@chosen - 1].shots
+  shots = @chosen_table().shots
   lines = shots.map((food, shot) => describe.shot(@recipe.foods[food], shot))
   reply.ok("{shots.size.with_noun("stage", "stages")} on the table.", lines)
 }
@@ -67,8 +69,7 @@ fn Dialogue.table_reply(self) -> Reply {
 // ## The plan
 
 fn Dialogue.round(edit self, step: Size, size: StepSize?) -> Reply {
-  if step >= @recipe.steps.size { fail refusal("There's no step {step + 1}.") }
-
+  @recipe.check_has_step(step)
   if size is some(part) {
     @sizes[step] = part
     reply.ok("Step {step + 1} is done in multiples of {part} x the recipe.")
@@ -83,9 +84,7 @@ pub fn Dialogue.tables_with_shots(self) -> List<Table> {
 }
 
 pub fn Dialogue.plan(self) -> Reply {
-  if @mode is not :shooting {
-    fail refusal("That's for shot mode. Finish the recipe with DONE first.")
-  }
+  if @mode is not :shooting { fail needs_shot_mode() }
 
   tables = @tables_with_shots()
   stages = tables.sum(table => table.shots.size).with_noun("stage", "stages")

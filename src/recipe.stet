@@ -218,7 +218,7 @@ pub fn Recipe.first_unused(self) -> Size? {
 // Sends all that's left of a food somewhere.
 pub fn Recipe.place_rest(edit self, food: Size, to: Destination) {
   if to is :step(step) {
-    if step >= @steps.size { fail refusal("There's no step {step + 1}.") }
+    @check_has_step(step)
     if step < @foods[food].first_step() {
       fail refusal("There's no {@foods[food].name} yet at step {step + 1}.")
     }
@@ -239,6 +239,10 @@ pub fn Recipe.reopen(edit self) {
 }
 
 // ## Steps, by their numbers
+
+pub fn Recipe.check_has_step(self, step: Size) {
+  if step >= @steps.size { fail refusal("There's no step {step + 1}.") }
+}
 
 // Returns none if there's no such step.
 pub fn Recipe.first_output(self, step: Size) -> read Food? {
