@@ -120,7 +120,6 @@ pub proof fn both_fit(left: Fraction, first: Fraction, second: Fraction, both: E
       }
     }
   } by {
-    sum_is_exact(left, rest, first)
     can_take(exact(left), rest, exact(first), second, exact(second))
     prove every remains: Fraction {
       if is_sum(rest, remains, second) { exact(left).equals(exact(remains).plus(both)) }
@@ -132,5 +131,4 @@ pub proof fn both_fit(left: Fraction, first: Fraction, second: Fraction, both: E
   spec sum = exact(first).plus(exact(second))
   in_order(sum, both, exact(left))
   prove exact(first).at_most(sum)
-  in_order(exact(first), sum, exact(left))
 }

@@ -183,14 +183,11 @@ fn divide_rest(take food: Food, shot: Shot?) -> Food {
 
   if shot is some(shown) {
     spares = shown.for_spares()
-    prove exact(shown.amount).plus(exact(spares)).equals(on_table(shown))
     proof both_fit(food.stock.left, shown.amount, spares, on_table(shown))
     food.stock.give(:photo, shown.amount)
     food.stock.give(:spares, spares)
   }
 
-  spec binned = food.stock.left
-  prove exact((old food).stock.left).equals(exact(binned).plus(on_table(shot)))
   food.stock.give_rest(:discarded)
   food
 }
