@@ -144,8 +144,8 @@ A mixer can't knead a sixth of a dough, so in shot mode `ROUND` can give a step 
 - No answer takes food from a step with a stated yield, or gives a new one less than it asked for.
 - A line with `for` is accepted only while the question is about that food, and one with `making` only if its step makes that food.
 - The singular of a counted food that was entered in the plural is at most one item if it has no amount, and a share of it is at most that share of one.
-- Every shot of a counted food can be cut, with its spares, without joining scraps, and the check for that refuses none that can. Part of one is shown only on table 1, without `reuse`.
-- No step takes more than 30 foods. `ROUND` changes only a size, which nothing else but `UNDO` does. A refused command changes nothing.
+- Every shot of a counted food can be cut, with its spares, without joining scraps, and the check for that refuses none that can. That doesn't cover a cut that's entered as a step. Part of a counted food is shown only on table 1, without `reuse`.
+- No step takes more than 30 foods. `ROUND` changes only the sizes, and nothing else but `UNDO` changes them. A refused command changes nothing.
 
 The proofs don't say that a good line is accepted, that a plan is found, or that a step's inputs can really make its yield. Four facts that they rely on are checked as the server runs: a new food's amount is more than 0, a step's count of items is whole, a `SPLIT` share is less than 1, and a table's leftover isn't negative.
 
