@@ -54,7 +54,7 @@ pub fn Unit.show_of(self, amount: Fraction, name: Str) -> Text {
 
 fn Unit.show_exactly(self, amount: Fraction) -> Text {
   word = if amount.is_zero() or amount.exceeds(fraction.one) { @plural } else { @singular }
-  "{amount} {word}".trim_end()
+  if word.is_empty() { "{amount}" } else { "{amount} {word}" }
 }
 
 // A fraction that no cook could measure is followed by a decimal. It has two places, or as many as
